@@ -1,0 +1,109 @@
+// Splits a JSON or INI file into named values.
+//
+// A name is the path to its value, as in cooling/setpoint or zones[0]/limit. No two places in a
+// file get the same name, or a change to one could hide behind the other.
+import json
+import ./values { Value, Values }
+
+pub type Format = json | ini
+
+// Returns none for a file that isn't split into values.
+pub fn format_of(path: Str) -> Format? {
+  match (try path.cut_last('.').1).lower_ascii() {
+    "json" => :json
+    "ini" | "conf" | "cfg" => :ini
+    else => none
+  }
+}
+
+// Returns none if the file is malformed.
+pub fn parse(format: Format, contents: [u8]) -> Values? {
+  match format {
+    :json => parse_json(contents)
+    :ini => parse_ini(try contents.utf8())
+  }
+}
+
+// Escapes a key as a JSON Pointer does, and `[` as well.
+fn escaped(key: Str) -> Text { key.replace("~", "~0").replace("/", "~1").replace("[", "~2") }
+
+fn name_below(parent: Str?, key: Str) -> Text {
+  if parent is some(above) { "{above}/{escaped(key)}" } else { escaped(key) }
+}
+
+// Reads a JSON value that has nothing inside it. Returns none for any other.
+pub fn leaf_value(tree: json.Tree) -> Value? {
+  match tree {
+    :null => :keyword("null")
+    :bool(flag) => :keyword("{flag}")
+    :number(number) => :number(number)
+    :text(text) => :text(text)
+    :list(items) => if items.is_empty() { :keyword("[]") } else { none }
+    :object(fields) => if fields.names.is_empty() { :keyword(`{}`) } else { none }
+  }
+}
+
+fn parse_json(contents: [u8]) -> Values? {
+  // The first parse refuses a repeated name and deep nesting. Normalizing then gives each number
+  // one spelling, since tools that rewrite JSON turn 20.0 into 20.
+  _ = json.parse_with(contents, json.Options {}) catch _ { return none }
+  tree = json.parse(json.normalize(contents)).tree() catch _ { return none }
+  if tree is not :object(_) | :list(_) { return none }
+
+  var found = Values()
+  add_leaves(edit found, none, tree)
+  found
+}
+
+fn add_leaves(edit found: Values, name: Str?, tree: json.Tree) {
+  if name is some(own) and leaf_value(tree) is some(value) {
+    found[own] = value
+  } else if tree is :list(items) {
+    for index, item in items { add_leaves(edit found, "{name else ""}[{index}]", item) }
+  } else if tree is :object(fields) {
+    for index, key in fields.names {
+      add_leaves(edit found, name_below(name, key), fields.values[index])
+    }
+  }
+}
+
+fn parse_ini(text: Str) -> Values? {
+  var found = Values(), times_seen = Map<Text, Int>()
+  var section: Text? = none
+  for untrimmed in text.lines() {
+    line = untrimmed.trim()
+    if line.is_empty() or is_comment(line) { continue }
+    if line.strip_prefix("[") is some(header) {
+      (title, some(rest)) = header.cut(']') else return none
+      if not rest.is_empty() and not is_comment(rest.trim()) { return none }
+      section = escaped(title.trim())
+      continue
+    }
+
+    (key, some(value)) = line.cut('=') else return none
+    if key.is_empty() { return none }
+
+    // Controllers differ on which of two lines with the same key wins, so both are followed.
+    name = name_below(section, key.trim())
+    earlier = times_seen.get(name) else 0
+    times_seen[name] = earlier + 1
+    found[if earlier == 0 { name } else { "{name}[{earlier}]" }] = ini_value(value.trim())
+  }
+
+  found
+}
+
+fn is_comment(text: Str) -> Bool { text.starts_with(";") or text.starts_with("#") }
+
+// A number keeps its spelling, since 1.10 may be a version. A comment can follow a number, true or
+// false. After anything else it may be part of the value, so it's kept.
+fn ini_value(text: Str) -> Value {
+  word = text.words().first() else ""
+  rest = text[word.size..].trim()
+  if rest.is_empty() or is_comment(rest) {
+    if json.Number.of(word) is some(number) { return :number(number) }
+    if word is "true" | "false" { return :keyword(word) }
+  }
+
+  :text(text)
+}

@@ -1,0 +1,41 @@
+fn listed(format: Format, contents: Str) -> Text {
+  found = parse(format, contents) else return "malformed"
+  found.map((name, value) => "{name}={value.shown()}").join(" ")
+}
+
+expect format_of("line1/AHU.JSON") == :json and format_of("a.conf") == :ini
+expect format_of("json") is none and format_of("a.ini/firmware") is none
+
+test "JSON is split into its leaves" {
+  expect listed(:json, `{"pid": {"kp": 1.50, "on": true}, "zones": [{"limit": 2e1}, "x", null]}`)
+    == `pid/kp=1.5 pid/on=true zones[0]/limit=20 zones[1]="x" zones[2]=null`
+  expect listed(:json, `{"a": [], "b": {}}`) == `a=[] b={}`
+  expect listed(:json, `{}`) == "" and listed(:json, "[7]") == "[0]=7"
+  expect listed(:json, `{"big": 9007199254740993}`) == "big=9007199254740993"
+}
+
+test "keys that look like paths don't hide each other" {
+  expect listed(:json, `{"a": {"b": 1}, "a/b": 2, "a~1b": 3, "c": [4], "c[0]": 5, "": {"a": 6}}`)
+    == "/a=6 a/b=1 a~1b=2 a~01b=3 c[0]=4 c~20]=5"
+  expect listed(:ini, "a/b = 1\n[a]\nb = 2\nb = 3\nb[1] = 4") == "a~1b=1 a/b=2 a/b[1]=3 a/b~21]=4"
+}
+
+test "JSON that's broken, ambiguous or too deep is malformed" {
+  deep = "[".repeat(5000) + "]".repeat(5000)
+  expect listed(:json, each("", "5", `{"a": 1`, `{"a": 1, "a": 2}`, deep)) == "malformed"
+}
+
+test "INI has sections, comments and values of each kind" {
+  text = "# top\r\nid=A 7\r\n\r\n[ cooling ] ; note\nsetpoint = 21.50 ; deg C\non = true\nnote ="
+  expect listed(:ini, text) == `id="A 7" cooling/setpoint=21.50 cooling/on=true cooling/note=""`
+  expect listed(:ini, "a = 010\nb = 5 V\nc = x ; y\nd = 5;6") == `a="010" b="5 V" c="x ; y" d="5;6"`
+}
+
+test "an INI line that isn't understood makes the file malformed" {
+  expect listed(:ini, each("a = 1\nbypass", "[a", "[a] b = 1", "= 1")) == "malformed"
+  expect parse(:ini, ['a', '=', 0xff]) is none
+}
+
+test "no input makes a parser panic" (format: Format, contents: List<u8>) {
+  _ = parse(format, contents)
+}
