@@ -1,0 +1,133 @@
+// Work orders, and the files that they're written in.
+import json { Json }
+import time
+import ./formats
+import ./values { Value }
+
+// A window includes the moment that it opens, and not the one that it closes.
+pub data Window { opens: Moment, closes: Moment } where opens < closes
+
+pub data Setting { file: Text, name: Text }
+
+// Both ends are included, and an end that's none is unbounded.
+pub data Range { min: json.Number?, max: json.Number? }
+
+pub type Allowed = range(Range) | one_of(List<Value>) | removal
+
+// One setting that an order lets its technician alter. An optional one may be left alone, unless
+// another with the same `together` label is altered.
+pub data Item {
+  setting: Setting,
+  allowed: Allowed,
+  is_optional: Bool = false,
+  together: Text? = none,
+}
+
+pub data Order { id: Text, technician: Text, window: Window, items: List<Item> }
+pub Order is Json
+
+// `value` is none for a setting that was removed.
+pub fn Allowed.accepts(self, value: Value?) -> Bool {
+  match self {
+    :range(range) => value is some(:number(number)) and range.has(number)
+    :one_of(choices) => value is some(given) and choices.any(choice => choice.means(given))
+    :removal => value is none
+  }
+}
+
+fn Range.has(self, number: json.Number) -> Bool {
+  if @min is some(low) and not is_at_most(low, number) { return false }
+  if @max is some(high) and not is_at_most(number, high) { return false }
+  true
+}
+
+// False if an exponent is too large for the two to be compared.
+fn is_at_most(a: json.Number, b: json.Number) -> Bool { a.compare(b) is some(sign) and sign <= 0 }
+
+// An order as a planner writes it.
+data OrderFile is Json {
+  technician: Text,
+  opens: time.Timestamp,
+  closes: time.Timestamp,
+  changes: List<ItemFile>,
+}
+
+data ItemFile {
+  file: Text,
+  setting: Text,
+  min: json.Number?,
+  max: json.Number?,
+  one_of: List<json.Tree>?,
+  remove: Bool = false,
+  optional: Bool = false,
+  together: Text?,
+}
+
+pub data InvalidOrder { reason: Text }
+
+// Returns the ID of the order in a file of this name, or none if such a file isn't an order.
+pub fn id_of(file_name: Str) -> Str? {
+  if file_name.starts_with(".") { none } else { file_name.strip_suffix(".json") }
+}
+
+pub fn parse(id: Str, contents: [u8]) -> Order {
+  // Strict, because a misspelled "max" would otherwise approve any value.
+  written = json.decode_strict<OrderFile>(contents) catch e { fail InvalidOrder { reason: "{e}" } }
+  (opens, closes) = (written.opens.moment(), written.closes.moment())
+  if closes <= opens {
+    fail InvalidOrder { reason: "it has to close after it opens" }
+  }
+
+  if written.changes.is_empty() { fail InvalidOrder { reason: "it lists no changes" } }
+
+  var items = List<Item>(), named = Set<Setting>()
+  for index, change in written.changes {
+    item = parse_item(change) catch e {
+      fail InvalidOrder { reason: "changes[{index}]: {e.reason}" }
+    }
+
+    if named.has(item.setting) {
+      fail InvalidOrder { reason: "changes[{index}]: that setting is already listed" }
+    }
+
+    named.add(item.setting)
+    items.push(item)
+  }
+
+  Order { id, technician: written.technician, window: Window { opens, closes }, items }
+}
+
+fn parse_item(written: ItemFile) -> Item {
+  // Files are matched by spelling, so each has to have just one.
+  if written.file.split('/').any(part => part is "" | "." | "..") {
+    fail InvalidOrder { reason: "file has to be a plain path in the tree, such as line1/ahu.ini" }
+  }
+
+  Item {
+    setting: Setting { file: written.file, name: written.setting },
+    allowed: parse_allowed(written),
+    is_optional: written.optional,
+    together: written.together,
+  }
+}
+
+fn parse_allowed(written: ItemFile) -> Allowed {
+  has_range = written.min is not none or written.max is not none
+  if [has_range, written.one_of is not none, written.remove].count(is_given => is_given) != 1 {
+    fail InvalidOrder { reason: "give just one of a range (min, max), one_of and remove" }
+  }
+
+  if written.remove { return :removal }
+  if written.one_of is some(choices) {
+    if choices.is_empty() { fail InvalidOrder { reason: "one_of is empty" } }
+    return :one_of(choices.map(choice => {
+      formats.leaf_value(choice) else fail InvalidOrder { reason: "one_of takes single values" }
+    }))
+  }
+
+  if written.min is some(low) and written.max is some(high) and not is_at_most(low, high) {
+    fail InvalidOrder { reason: "min is above max" }
+  }
+
+  :range(Range { min: written.min, max: written.max })
+}
