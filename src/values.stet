@@ -41,12 +41,22 @@ pub fn differences(before: Values, after: Values) -> List<Difference> {
 
   var found = List<Difference>()
   for name, value in after {
+    invariant every done, _ in after {
+      _rest.has(done) or before.get(done) == after.get(done) or found.any(each => each.name == done)
+    }
+
     if before.get(name) != value {
       found.push(Difference { name, before: before.get(name), after: value })
     }
   }
 
   for name, value in before {
+    invariant every done: Text {
+      before.get(done) == after.get(done)
+        or (_rest.has(done) and not after.has(done))
+        or found.any(each => each.name == done)
+    }
+
     if not after.has(name) { found.push(Difference { name, before: value, after: none }) }
   }
 
