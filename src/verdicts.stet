@@ -1,0 +1,142 @@
+// Decides how a work order went, from the changes that were found.
+//
+// A verdict goes by what's certain. If something uncertain could alter it, it's marked.
+import json { Json }
+import ./findings { Finding }
+import ./orders { Item, Order }
+
+pub type Verdict = fulfilled | partial | exceeded
+
+pub type Progress =
+  | done
+  | not_done
+  | undone      // It was done, and then put back or overwritten without approval.
+  | maybe_done  // It was given an allowed value, but perhaps outside the window.
+
+pub data Outcome {
+  verdict: Verdict,
+  is_uncertain: Bool,
+  progress: List<Progress>,  // for each of the order's items
+}
+
+pub Outcome is Json
+
+// `found` is in the order that the changes were recorded.
+fn progress_of(order: Order, item: Item, found: [Finding]) -> Progress {
+  // Only a change that this order covers can do the job.
+  claim if result == :done {
+    any finding in found {
+      finding.change.setting == item.setting and finding.covered_by.has(order.id)
+    }
+  }
+
+  // It isn't done if the window's last change to it was one that nobody covers.
+  claim if changes_to(item, order, found).last() is some(last) and last.covered_by.is_empty() {
+    result != :done
+  }
+
+  // A change under another order neither does this one's job nor undoes it.
+  inside = changes_to(item, order, found)
+  deciding = inside.last_where(finding => {
+    finding.covered_by.has(order.id) or finding.covered_by.is_empty()
+  })
+
+  if deciding is some(last)
+      and last.covered_by.has(order.id)
+      and last.change.after != inside[0].change.before {
+    return :done
+  }
+
+  if found.any(finding => {
+    finding.change.setting == item.setting and finding.maybe_covered_by.has(order.id)
+  }) {
+    return :maybe_done
+  }
+
+  if inside.any(finding => finding.covered_by.has(order.id)) { :undone } else { :not_done }
+}
+
+fn changes_to(item: Item, order: Order, found: [Finding]) -> List<Finding> {
+  found.filter(finding => {
+    finding.change.setting == item.setting and finding.change.when.is_inside(order.window)
+  })
+}
+
+pub fn names_file_of(order: Order, finding: Finding) -> Bool {
+  order.items.any(item => item.setting.file == finding.change.setting.file)
+}
+
+pub fn exceeds(order: Order, finding: Finding) -> Bool {
+  finding.standing() == :unapproved
+    and finding.change.when.is_inside(order.window)
+    and names_file_of(order, finding)
+}
+
+fn casts_doubt(order: Order, finding: Finding) -> Bool {
+  finding.maybe_covered_by.has(order.id)
+    or (finding.standing() != :covered
+      and finding.change.when.overlaps(order.window)
+      and names_file_of(order, finding))
+}
+
+// Whether the order needs this item, given what else was done.
+fn is_needed(item: Item, items: [Item], progress: [Progress]) -> Bool {
+  require items.size == progress.size
+
+  if not item.is_optional { return true }
+  item.together is not none and any at in 0..items.size {
+    items[at].together == item.together and progress[at] == :done
+  }
+}
+
+pub fn outcome_of(order: Order, found: [Finding]) -> Outcome {
+  claim result.progress.size == order.items.size
+  claim every at, item in order.items { result.progress[at] == progress_of(order, item, found) }
+
+  // It's exceeded exactly when one of its files had an unapproved change during its window.
+  claim (result.verdict == :exceeded) == any finding in found {
+    finding.covered_by.is_empty()
+      and finding.maybe_covered_by.is_empty()
+      and order.window.opens <= finding.change.when.earliest
+      and finding.change.when.latest < order.window.closes
+      and any item in order.items { item.setting.file == finding.change.setting.file }
+  }
+
+  // Otherwise it's fulfilled exactly when something was done, and nothing was left half done.
+  claim result.verdict == :exceeded
+    or (result.verdict == :fulfilled)
+      == (result.progress.has(:done) and every at, item in order.items {
+        result.progress[at] == :done
+          or (item.is_optional and every other_at, other in order.items {
+            item.together is none
+              or other.together != item.together
+              or result.progress[other_at] != :done
+          })
+      })
+
+  // An unmarked "fulfilled" can be trusted: every change to its files that may have been in its
+  // window is covered.
+  claim if result.verdict == :fulfilled and not result.is_uncertain {
+    every finding in found {
+      not finding.covered_by.is_empty()
+        or finding.change.when.latest < order.window.opens
+        or order.window.closes <= finding.change.when.earliest
+        or every item in order.items { item.setting.file != finding.change.setting.file }
+    }
+  }
+
+  progress = order.items.map(item => progress_of(order, item, found))
+  if found.any(finding => exceeds(order, finding)) {
+    return Outcome { verdict: :exceeded, is_uncertain: false, progress }
+  }
+
+  is_complete = progress.has(:done) and every at, item in order.items {
+    progress[at] == :done or not is_needed(item, order.items, progress)
+  }
+
+  Outcome {
+    verdict: if is_complete { :fulfilled } else { :partial },
+    is_uncertain: found.any(finding => casts_doubt(order, finding)),
+    progress,
+  }
+}

@@ -1,0 +1,72 @@
+import ./findings { Change }
+import ./samples { at, change, during, item, order }
+
+fn job() -> Order {
+  order("A", 10, 20, [item("a.ini x", 1, 5), item("b.ini y", 1, 5)])
+}
+
+fn both_done() -> List<Change> {
+  [change("a.ini x", 1, 2, at(11)), change("b.ini y", 1, 2, at(12))]
+}
+
+// Describes how `subject` went, while order B was also open from 15 to 30.
+fn went(subject: Order, changes: [Change]) -> Text {
+  other = order("B", 15, 30, [item("a.ini x", 7, 9), item("a.ini z", 1, 5)])
+  outcome = outcome_of(subject, changes.map(each => findings.judge(each, [subject, other])))
+  "{outcome.verdict.name}{if outcome.is_uncertain { "?" } else { "" }}: "
+    + outcome.progress.map(each => each.name).join(" ")
+}
+
+fn after_both(extra: Change) -> Text { went(job(), both_done() + [extra]) }
+
+test "every file has to change" {
+  expect went(job(), both_done()) == "fulfilled: done done"
+  expect went(job(), both_done()[..1]) == "partial: done not_done"
+  expect went(job(), []) == "partial: not_done not_done"
+}
+
+test "a value that's put back is a job undone, even if the old value is in range" {
+  expect after_both(change("a.ini x", 2, 1, at(13))) == "partial: undone done"
+  expect after_both(change("a.ini x", 2, 3, at(13))) == "fulfilled: done done"
+}
+
+test "an unapproved change exceeds an order that names its file" {
+  expect after_both(change("a.ini x", 2, 6, at(13))) == "exceeded: undone done"
+  expect after_both(change("a.ini w", 2, 3, at(13))) == "exceeded: done done"
+  expect after_both(change("c.ini x", 2, 3, at(13))) == "fulfilled: done done"
+  expect after_both(change("a.ini x", 2, 6, at(20))) == "fulfilled: done done"
+}
+
+test "an order stays exceeded after the value is put back" {
+  changes = both_done() + [change("a.ini x", 2, 6, at(13)), change("a.ini x", 6, 2, at(14))]
+  expect went(job(), changes) == "exceeded: done done"
+}
+
+test "work under an overlapping order counts neither for nor against" {
+  expect after_both(change(each("a.ini x", "b.ini y"), 2, 3, at(16))) == "fulfilled: done done"
+  expect after_both(change("a.ini x", 2, 8, at(16))) == "fulfilled: done done"
+  expect after_both(change("a.ini z", 2, 3, at(16))) == "fulfilled: done done"
+  expect went(job(), [change("a.ini x", 1, 8, at(16))]) == "partial: not_done not_done"
+}
+
+test "a change that crosses an edge makes the verdict uncertain" {
+  late = change("b.ini y", 1, 2, during(18, 22))
+  expect went(job(), both_done()[..1] + [late]) == "partial?: done maybe_done"
+  expect after_both(change("a.ini w", 1, 2, during(18, 22))) == "fulfilled?: done done"
+  expect after_both(change("a.ini z", 1, 2, during(13, 16))) == "fulfilled?: done done"
+  expect after_both(change("c.ini w", 1, 2, during(18, 22))) == "fulfilled: done done"
+}
+
+test "optional settings that go together are all done or all left" {
+  paired = ["b.ini y", "c.ini y"].map(place => {
+    Item { ..item(place, 1, 5), is_optional: true, together: "fans" }
+  })
+
+  lone = Item { ..item("d.ini y", 1, 5), is_optional: true }
+  subject = order("A", 10, 20, [item("a.ini x", 1, 5), lone] + paired)
+  changes = ["a.ini x", "b.ini y", "c.ini y"].map(place => change(place, 1, 2, at(11)))
+  expect went(subject, changes[..1]) == "fulfilled: done not_done not_done not_done"
+  expect went(subject, changes[..2]) == "partial: done not_done done not_done"
+  expect went(subject, changes) == "fulfilled: done not_done done done"
+  expect went(order("A", 10, 20, [lone]), []) == "partial: not_done"
+}
