@@ -1,0 +1,90 @@
+// The last known values of every file in the tree.
+import json { Json }
+import ./findings { Change, Interval }
+import ./orders { Setting }
+import ./values { Values }
+
+// The setting that stands for all of an opaque file. No key gets this name, since `[` is escaped.
+pub const whole_file = "[file]"
+
+// What a look at one file found. A missing file has no values. An opaque one can't be split into
+// values, and is described by a text such as its checksum.
+pub type Reading = values(Values) | opaque(Text)
+
+pub type Snapshot { files: Map<Text, KnownFile> = Map() }
+
+// A file keeps its values while it's opaque, so that a typing mistake doesn't count as the removal
+// of every setting in it.
+data KnownFile { values: Values = Map(), opaque_since: Moment? = none }
+
+// The tree as it was when it was first watched.
+pub data Baseline { at: Moment, files: Map<Text, Values> }
+pub Baseline is Json
+
+pub fn Baseline.add(edit self, file: Str, reading: Reading) {
+  found = values_after(Values(), reading)
+  if not found.is_empty() { @files[file] = found }
+}
+
+pub fn Snapshot.empty() -> Snapshot { Snapshot {} }
+
+pub fn Snapshot.of(baseline: Baseline) -> Snapshot {
+  var files = Map<Text, KnownFile>()
+  for file, found in baseline.files {
+    opaque_since = if found.has(whole_file) { baseline.at } else { none }
+    files[file] = KnownFile { values: found, opaque_since }
+  }
+
+  Snapshot { files }
+}
+
+pub fn Snapshot.file_names(self) -> List<Text> { @files.keys() }
+
+fn values_after(before: Values, reading: Reading) -> Values {
+  match reading {
+    :values(found) => found
+    :opaque(description) => {
+      var kept = copy before
+      kept[whole_file] = :text(description)
+      kept
+    }
+  }
+}
+
+// Returns the changes that would make the snapshot agree with a reading of a save made `when`.
+pub fn Snapshot.changes(self, file: Str, reading: Reading, when: Interval) -> List<Change> {
+  known = @files.get(file) else KnownFile {}
+
+  // A value may have changed at any time while its file was opaque.
+  unseen_from = min(known.opaque_since else when.earliest, when.earliest)
+  values.differences(known.values, values_after(known.values, reading)).map(difference => Change {
+    setting: Setting { file, name: difference.name },
+    before: difference.before,
+    after: difference.after,
+    when: if difference.name == whole_file {
+      when
+    } else {
+      Interval.between(unseen_from, when.latest)
+    },
+  })
+}
+
+pub fn Snapshot.apply(edit self, change: Change) {
+  Setting { file, name } = change.setting
+  edit known = @files.get_or_insert(file, KnownFile {})
+  if change.after is some(value) {
+    known.values[name] = value
+  } else {
+    known.values.swap_remove(name)
+  }
+
+  if name == whole_file {
+    known.opaque_since = if change.after is none {
+      none
+    } else {
+      known.opaque_since else change.when.earliest
+    }
+  }
+
+  if known.values.is_empty() { @files.swap_remove(file) }
+}
