@@ -1,0 +1,112 @@
+// All that's on record. It changes only by entries, so replaying the journal rebuilds it.
+import json { Json }
+import ./findings { Finding, Interval }
+import ./orders { Order }
+import ./snapshot { Baseline, Reading, Snapshot }
+import ./verdicts { Outcome }
+
+pub type Entry =
+  | baseline(Baseline)
+  | filed(Order)
+  | withdrawn(id: Text)
+  | change(Finding)
+  | gap(Interval)  // Saves may have been missed in this time.
+  | closed(ClosedOrder)
+
+pub data ClosedOrder { order: Order, outcome: Outcome }
+pub Entry is Json { is_saved = true }
+
+pub type Ledger {
+  pub readonly started: Moment? = none,
+  pub readonly known: Snapshot,
+  pub readonly open: Map<Text, Order> = Map(),  // These include orders that haven't opened yet.
+  pub readonly closed: Map<Text, ClosedOrder> = Map(),
+  pub readonly found: List<Finding> = [],
+  pub readonly gaps: List<Interval> = [],
+}
+  // A recorded change is never removed or judged again.
+  claim every method {
+    (old @found).size <= @found.size and @found[..(old @found).size] == old @found
+  }
+  // A verdict is final.
+  claim every method {
+    every id, final in old @closed { @closed.get(id) == final }
+  }
+
+pub fn Ledger.new() -> Ledger { Ledger { known: Snapshot.empty() } }
+
+pub fn Ledger.apply(edit self, entry: Entry) {
+  claim if entry is :change(finding) { @found == old @found + [finding] }
+
+  match entry {
+    :baseline(baseline) => {
+      @started = baseline.at
+      @known = Snapshot.of(baseline)
+    }
+    :filed(order) => @open[order.id] = order
+    :withdrawn(id) => @open.swap_remove(id)
+    :change(finding) => {
+      @known.apply(finding.change)
+      @found.push(finding)
+    }
+    :gap(interval) => @gaps.push(interval)
+    :closed(closing) => {
+      @open.swap_remove(closing.order.id)
+      if not @closed.has(closing.order.id) { @closed[closing.order.id] = closing }
+    }
+  }
+}
+
+pub fn Ledger.order(self, id: Str) -> read Order? {
+  if @closed.get(id) is some(closing) { closing.order } else { @open.get(id) }
+}
+
+// An order can't be amended or withdrawn once its window has opened. Otherwise it could be bent to
+// fit the work.
+pub fn Ledger.is_fixed(self, id: Str, now: Moment) -> Bool {
+  @closed.has(id) or (@open.get(id) is some(order) and order.window.opens <= now)
+}
+
+// Returns an entry for each value that differs from the last known one.
+pub fn Ledger.entries_for_save(self, file: Str, reading: Reading, when: Interval) -> List<Entry> {
+  changes = @known.changes(file, reading, when)
+  earliest = changes.map(change => change.when.earliest).min() else return []
+  candidates = @orders_during(Interval.between(earliest, when.latest))
+  changes.map(change => Entry.change(findings.judge(change, candidates)))
+}
+
+// A closed order can make a change uncertain, as when its file was unreadable at the close. But it
+// can't cover one, even if someone sets the clock back into its window.
+fn Ledger.orders_during(self, when: Interval) -> List<Order> {
+  var during = List<Order>()
+  for _, order in @open {
+    if when.overlaps(order.window) { during.push(order) }
+  }
+
+  for _, closing in @closed {
+    if when.crosses_edge(closing.order.window) { during.push(closing.order) }
+  }
+
+  during.sorted_by(order => order.id)
+}
+
+// The outcome that the order would have if nothing more were found.
+pub fn Ledger.outcome_so_far(self, order: Order) -> Outcome {
+  verdicts.outcome_of(order, @found.filter(finding => finding.change.when.overlaps(order.window)))
+}
+
+// Returns the orders that can be closed, given that every change before `checked_until` is on
+// record.
+pub fn Ledger.due_to_close(self, checked_until: Moment) -> List<ClosedOrder> {
+  claim every closing in result { closing.order.window.closes <= checked_until }
+
+  due = @open.filter_map((_, order) => if order.window.closes <= checked_until {
+    order
+  } else {
+    none
+  })
+
+  due
+    .sorted_by(order => (order.window.closes, order.id))
+    .map(order => ClosedOrder { order, outcome: @outcome_so_far(order) })
+}
