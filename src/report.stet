@@ -1,0 +1,163 @@
+// Puts the ledger into words.
+import json
+import printf
+import time
+import ./findings { Finding, Interval }
+import ./ledger { Entry, Ledger }
+import ./orders { Order, Setting }
+import ./values { Value }
+import ./verdicts { Outcome, Progress }
+
+// A change that no order covers.
+data Exception { finding: Finding, put_back: Interval? = none }
+
+// What the watcher prints once it has recorded an entry.
+pub fn announcement(books: Ledger, entry: Entry) -> List<Text> {
+  match entry {
+    :baseline(baseline) => {
+      count = baseline.files.values().sum(found => found.size).with_noun("value", "values")
+      ["baseline at {moment_text(baseline.at)}: {count}"]
+    }
+    :filed(order) => ["{heading(order)}: filed"]
+    :withdrawn(id) => ["{word(id)}: withdrawn"]
+    :change(finding) => [finding_text(finding)]
+    :gap(interval) => [gap_text(interval)]
+    :closed(closing) => order_lines(books, closing.order, exceptions_in(books.found))
+  }
+}
+
+// Returns none if there's no such order.
+pub fn of_order(books: Ledger, id: Str) -> List<Text>? {
+  order_lines(books, try books.order(id), exceptions_in(books.found))
+}
+
+pub fn of_everything(books: Ledger) -> List<Text> {
+  exceptions = exceptions_in(books.found)
+  all = books.closed.map((_, closing) => closing.order) + books.open.values()
+  var lines = List<Text>()
+  for order in all.sorted_by(each => (each.window.opens, each.id)) {
+    lines.append(order_lines(books, order, exceptions))
+  }
+
+  lines.push("Changes that no order covers: {exceptions.size}")
+  for exception in exceptions { lines.push("  {exception_text(exception)}") }
+  lines
+}
+
+fn exceptions_in(found: [Finding]) -> List<Exception> {
+  // Every change that isn't covered is listed, whatever came after it.
+  claim result.size == found.count(finding => finding.covered_by.is_empty())
+
+  var exceptions = List<Exception>()
+  var awaiting = Map<(Setting, Text), List<Size>>()  // by the value that would put them back
+  for finding in found {
+    change = finding.change
+    for index in awaiting.swap_remove((change.setting, value_text(change.after))) else [] {
+      exceptions[index].put_back = change.when
+    }
+
+    if finding.standing() != :covered {
+      awaiting.get_or_insert((change.setting, value_text(change.before)), []).push(exceptions.size)
+      exceptions.push(Exception { finding })
+    }
+  }
+
+  exceptions
+}
+
+fn order_lines(books: Ledger, order: Order, exceptions: [Exception]) -> List<Text> {
+  outcome = books.closed.get(order.id)?.outcome else books.outcome_so_far(order)
+  status = if books.closed.has(order.id) { verdict_text(outcome) } else { "not closed yet" }
+  var lines: List<Text> = ["{heading(order)}: {status}"]
+  for index, item in order.items {
+    together = if item.together is some(label) { ", together: {word(label)}" } else { "" }
+    note = if item.is_optional { " (optional{together})" } else { "" }
+    lines.push("  {progress_text(outcome.progress[index])}: {setting_text(item.setting)}{note}")
+  }
+
+  for exception in exceptions {
+    if not exception.finding.change.when.overlaps(order.window) { continue }
+    place = if verdicts.names_file_of(order, exception.finding) { "" } else { "elsewhere, " }
+    lines.push("  {place}{exception_text(exception)}")
+  }
+
+  if books.started is some(started) and order.window.opens < started {
+    lines.push("  not watched before {moment_text(started)}")
+  }
+
+  for gap in books.gaps {
+    if gap.overlaps(order.window) { lines.push("  {gap_text(gap)}") }
+  }
+
+  lines
+}
+
+fn heading(order: Order) -> Text {
+  window = "{moment_text(order.window.opens)} to {moment_text(order.window.closes)}"
+  "{word(order.id)} ({printf.replace_control_chars(order.technician)}), {window}"
+}
+
+fn verdict_text(outcome: Outcome) -> Text {
+  if outcome.is_uncertain { "{outcome.verdict.name} (uncertain)" } else { outcome.verdict.name }
+}
+
+table progress_text(progress: Progress) -> Str {
+  :done       => "done"
+  :not_done   => "not done"
+  :undone     => "undone"
+  :maybe_done => "maybe done"
+}
+
+fn exception_text(exception: Exception) -> Text {
+  text = finding_text(exception.finding)
+  if exception.put_back is some(when) { "{text}; put back {interval_text(when)}" } else { text }
+}
+
+fn finding_text(finding: Finding) -> Text {
+  standing = match finding.standing() {
+    :covered => "covered by {ids_text(finding.covered_by)}"
+    :uncertain => "maybe covered by {ids_text(finding.maybe_covered_by)}"
+    :unapproved => "unapproved"
+  }
+
+  change = finding.change
+  text = "{standing}: {setting_text(change.setting)} {value_text(change.before)} -> "
+    + "{value_text(change.after)} {interval_text(change.when)}"
+  if finding.crosses.is_empty() { return text }
+  "{text} (uncertain: crosses an edge of {ids_text(finding.crosses)})"
+}
+
+fn gap_text(gap: Interval) -> Text { "not watched {interval_text(gap)}" }
+fn ids_text(ids: [Text]) -> Text { ids.map(id => word(id)).join(", ") }
+fn setting_text(setting: Setting) -> Text { "{word(setting.file)} {word(setting.name)}" }
+
+fn value_text(value: Value?) -> Text {
+  if value is some(given) { visible(given.shown()) } else { "(none)" }
+}
+
+// Technicians choose names and values, so these mustn't be able to pass for other parts of a
+// report.
+fn word(name: Str) -> Text {
+  quoted = visible(json.quote(name))
+  if name.is_empty() or name.has(' ') or quoted.size != name.size + 2 { quoted } else { name }
+}
+
+fn visible(text: Str) -> Text {
+  var shown = ""
+  for char in text.chars {
+    if char.is_unsafe_to_print() {
+      shown.add("\\u{Int(char).hex(4)}")
+    } else {
+      shown.push_char(char)
+    }
+  }
+
+  shown
+}
+
+fn interval_text(when: Interval) -> Text {
+  if when.latest - when.earliest < 1s { return "at {moment_text(when.latest)}" }
+  "between {moment_text(when.earliest)} and {moment_text(when.latest.round_up(1s))}"
+}
+
+fn moment_text(moment: Moment) -> Text { time.Timestamp.of(moment.round_down(1s)).text() }
