@@ -22,3 +22,13 @@ test "check says whether an order is well formed" with scenarios {
     expect run_command("check").exit_code == 2
   })
 }
+
+test "report doesn't call an empty or damaged record clean" with scenarios {
+  scenarios.run(main, autostart: false, () => {
+    expect run_command("report state")
+      == CommandResult { exit_code: 1, stderr: "workwatch: state: nothing is on record\n" }
+    write_file("state/journal.jsonl", "x\n")
+    expect run_command("report state")
+      == CommandResult { exit_code: 1, stderr: "workwatch: state: checkpoint.json is missing\n" }
+  })
+}

@@ -44,6 +44,8 @@ pub fn of_everything(books: Ledger) -> List<Text> {
   lines
 }
 
+pub fn checked_line(checked_until: Moment) -> Text { "Checked until {moment_text(checked_until)}" }
+
 fn exceptions_in(found: [Finding]) -> List<Exception> {
   // Every change that isn't covered is listed, whatever came after it.
   claim result.size == found.count(finding => finding.covered_by.is_empty())
