@@ -1,0 +1,115 @@
+// Reads the files in the settings tree. Technicians fill it, so no link in it is followed, and
+// nothing that's in it can make these functions fail.
+import codec
+import file_details
+import io
+import sha256 { Sha256 }
+import ./formats
+import ./snapshot { Reading }
+
+// A larger file is followed by its checksum, so that it can't use up the watcher's memory.
+const max_parsed_bytes = 16 << 20
+
+pub const ignored_folder = ".git"
+
+// Whether some program has the file open for writing. Linux only tells its owner and root.
+pub type Writer = open | closed | unknown
+
+pub data Look { reading: Reading, writer: Writer }
+
+fn base_name(file: Str) -> Str { file.cut_last('/').1 else file }
+
+// Editors keep their backups, locks and swap files beside the file that's being edited.
+pub fn is_ignored(file: Str) -> Bool {
+  name = base_name(file)
+  name == ignored_folder
+    or name.ends_with("~")
+    or name.starts_with(".#")
+    or (name.starts_with("#") and name.ends_with("#"))
+    or (name.starts_with(".") and [".swp", ".swo", ".swx"].any(end => name.ends_with(end)))
+}
+
+// Lists all but the folders that can be read. If the top can't be, there's nothing to list, and
+// `read_file` says what became of the files that were known.
+pub fn list(top: Path) -> List<Text> {
+  var unreadable = List<Text>()
+  entries = io.Folder.open_to_read(top).walk(
+    enter: below => base_name(below) != ignored_folder,
+    on_failure: (below, _) => unreadable.push(below),
+  ) catch _ {
+    return []
+  }
+
+  var files = unreadable
+  for entry in entries {
+    if entry.stat.kind is not :folder { files.push(entry.name) }
+  }
+
+  files.retain(file => not is_ignored(file))
+  files.sorted()
+}
+
+pub fn read_file(top: Path, file: Str) -> Reading {
+  read_in(io.Folder.open_to_read(top), file) catch e { reading_for(e) }
+}
+
+// Reads a file, and finds out whether that may have been in the middle of a save.
+pub fn look(top: Path, file: Str) -> Look {
+  {
+    folder = io.Folder.open_to_read(top)
+    before = folder.stat(file)
+    reading = read_in(folder, file)
+
+    // In this order, a writer that was at work during the read is either still there or has left
+    // the file different.
+    is_open = folder.is_open_for_writing(file)
+    writer: Writer = if is_open == true or folder.stat(file) != before {
+      :open
+    } else if is_open is none {
+      :unknown
+    } else {
+      :closed
+    }
+
+    Look { reading, writer }
+  } catch e {
+    Look { reading: reading_for(e), writer: if e.reason is :busy { :open } else { :unknown } }
+  }
+}
+
+fn reading_for(failure: io.Error) -> Reading {
+  // :link means that a folder above the file has become a link, which is recorded under its own
+  // name.
+  if failure.reason is :missing | :not_folder | :link {
+    :values(Map())
+  } else {
+    :opaque("unreadable")
+  }
+}
+
+fn read_in(folder: io.Folder, file: Str) -> Reading {
+  stat = folder.stat(file) else return :values(Map())
+  match stat.kind {
+    :file => read_regular(folder.open(file), formats.format_of(file))
+    :folder => {
+      _ = folder.list_names(file)  // A folder only counts as a setting while this fails.
+      :values(Map())
+    }
+    :link => :opaque("link to {file_details.link_target_in(folder, file).utf8_lossy()}")
+    :pipe | :socket | :char_device | :block_device | :unknown => :opaque("special file")
+  }
+}
+
+fn read_regular(file: io.File, format: formats.Format?) -> Reading {
+  var hash = Sha256.new()
+  if format is some(known) and file.size() <= max_parsed_bytes {
+    var contents = List<u8>()
+    file.read_with(max_bytes: max_parsed_bytes, piece => contents.extend(piece))
+    if formats.parse(known, contents) is some(found) { return :values(found) }
+    hash.add(contents)
+  } else {
+    file.read_with(piece => hash.add(piece))
+  }
+
+  :opaque("sha256:{codec.hex(hash.digest())}")
+}

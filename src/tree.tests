@@ -1,0 +1,45 @@
+import system { FakeDisk }
+import ./samples { number }
+
+fn plant() -> FakeDisk {
+  var disk = FakeDisk.new()
+  for file in ["a.ini", "line/b.ini", "a.ini~", ".a.ini.swp", ".git/config"] {
+    disk.files["top/{file}"] = copy "x = 1".bytes
+  }
+
+  disk.files["secret.ini"] = copy "key = 5".bytes
+  disk
+}
+
+with Fs, Disk, FileInfo, FileControl = plant()
+
+expect list("top") == ["a.ini", "line/b.ini"] and list("elsewhere").is_empty()
+expect read_file("top", "line/b.ini") == :values(Map.of_pairs([("x", number(1))]))
+expect read_file("top", each("gone.ini", "a.ini/below", "line")) == :values(Map())
+
+test "a malformed file, or one of another kind, is known by its checksum" {
+  file = each("c.json", "c.ini", "firmware.bin")
+  Fs.files["top/{file}"] = copy "abc".bytes
+  expect read_file("top", file)
+    == :opaque("sha256:ba7816bf8f01cfea414140de5dae2223b00361a396177a9cb410ff61f20015ad")
+}
+
+test "a link is recorded and not followed" {
+  file_details.make_symlink("..", "top/up")
+  expect list("top") == ["a.ini", "line/b.ini", "up"]
+  expect look("top", "up").reading == :opaque("link to ..")
+  expect look("top", "up/secret.ini").reading == :values(Map())
+}
+
+test "what can't be read isn't taken for removed" {
+  file_details.chmod("top/line", 0)
+  file_details.chmod("top/a.ini", 0)
+  expect list("top") == ["a.ini", "line"]
+  expect look("top", each("a.ini", "line", "line/b.ini")).reading == :opaque("unreadable")
+}
+
+test "a look notices a writer" {
+  expect look("top", "a.ini").writer == :closed
+  _writing = io.open_to_write("top/a.ini")
+  expect look("top", "a.ini").writer == :open
+}
