@@ -69,6 +69,24 @@ pub fn Snapshot.changes(self, file: Str, reading: Reading, when: Interval) -> Li
   })
 }
 
+// The largest thing that a reading would do to what's known of its file.
+pub type Effect =
+  | nothing
+  | sets_values
+  | removes_values
+  | replaces_file  // The file is new, gone, empty or opaque.
+
+pub fn Snapshot.effect_of(self, file: Str, reading: Reading) -> Effect {
+  known = @files.get(file) else {
+    return if reading == :values(Map()) { :nothing } else { :replaces_file }
+  }
+
+  after = values_after(known.values, reading)
+  if after == known.values { return :nothing }
+  if after.is_empty() or reading is :opaque(_) { return :replaces_file }
+  if known.values.all((name, _) => after.has(name)) { :sets_values } else { :removes_values }
+}
+
 pub fn Snapshot.apply(edit self, change: Change) {
   Setting { file, name } = change.setting
   edit known = @files.get_or_insert(file, KnownFile {})

@@ -34,6 +34,15 @@ test "a removed file is forgotten" {
   expect known.file_names().is_empty()
 }
 
+test "each kind of effect is told apart" {
+  known = starting_with(x_is(1))
+  expect known.effect_of("a.ini", x_is(2)) == :sets_values
+  expect known.effect_of("a.ini", :values(Map.of_pairs([("y", number(1))]))) == :removes_values
+  expect known.effect_of("a.ini", each(Reading.values(Map()), Reading.opaque("?")))
+    == :replaces_file
+  expect known.effect_of("b.ini", x_is(1)) == :replaces_file
+}
+
 type Key = a | b | c
 type Save = parsed(List<(Key, Bool)>) | garbled(Bool)
 
@@ -46,7 +55,8 @@ test "once its changes are applied, a save has nothing more to record" (saves: L
       :garbled(variant) => :opaque("{variant}")
     }
 
-    _ = known.save(reading, index)
+    is_same = known.effect_of("a.ini", reading) == :nothing
+    expect known.save(reading, index).is_empty() == is_same
     expect known.save(reading, index).is_empty()
   }
 }
