@@ -2,16 +2,32 @@
 import cli
 import io
 import printf
+import sockets
 import ./journal
 import ./orders
 import ./report
+import ./watcher
 
 // Matches edits in a tree of controller settings to approved work orders.
 type Command =
+  | watch(Watch)                           // follow the settings, until a signal arrives
   | report(state: cli.File, order: Text?)  // print what's on record, or just one order
   | check(order_file: cli.File)            // say whether a work order is well formed
 
+data Watch {
+  settings: cli.File,  // the tree of controller settings
+  orders: cli.File,    // the folder of approved work orders
+  state: cli.File,     // where to keep the record
+}
+
 Command is cli.Cli
+
+Watch is cli.Cli {
+  settings as "--settings FOLDER", orders as "--orders FOLDER", state as "--state FOLDER"
+}
+
+// Why a command can't be carried out.
+data Refusal { message: Text }
 
 // Prints a message on standard error, and returns the exit code for a command that failed.
 fn complain(message: Str) -> u8 {
@@ -19,45 +35,76 @@ fn complain(message: Str) -> u8 {
   1
 }
 
-fn print_report(state: cli.File, order_id: Text?) -> u8 {
-  (saved, books) = journal.load(state.path()) catch e {
-    return match e {
-      io.Error(failure) => complain(failure.unquoted())
-      journal.Damaged(damage) => complain("{state.text()}: {damage.reason}")
-    }
+fn watch(options: Watch) {
+  folders = watcher.Folders {
+    settings: options.settings.path(),
+    orders: options.orders.path(),
+    state: options.state.path(),
   }
 
-  checked_until = saved.checked_until else return complain("{state.text()}: nothing is on record")
+  // A tree that isn't mounted yet mustn't be recorded as the removal of everything.
+  _ = io.list_names(folders.settings)
+  _ = io.list_names(folders.orders)
+  if io.is_within(folders.orders, folders.settings)
+      or io.is_within(folders.state, folders.settings) {
+    fail Refusal { message: "the orders and the state have to be outside the settings tree" }
+  }
+
+  if io.is_within(folders.state, folders.orders) {
+    fail Refusal { message: "the state has to be outside the folder of orders" }
+  }
+
+  io.make_folders(folders.state)
+  _lock = io.lock("{folders.state}/lock", 0s) catch io.Error { reason: :busy, .. } {
+    fail Refusal { message: "another watcher is using {options.state.text()}" }
+  }
+
+  sockets.receive_signals([:int, :term, :hup], signals => watcher.run(folders, signals))
+}
+
+fn print_report(state: cli.File, order_id: Text?) {
+  (saved, books) = journal.load(state.path())
+  checked_until = saved.checked_until
+    else fail Refusal { message: "{state.text()}: nothing is on record" }
   lines = if order_id is some(id) {
-    report.of_order(books, id) else return complain("no order {id} is on record")
+    report.of_order(books, id) else fail Refusal { message: "no order {id} is on record" }
   } else {
     report.of_everything(books)
   }
 
   for line in lines { Console.print(line) }
   Console.print(report.checked_line(checked_until))
-  0
 }
 
-fn check(file: cli.File) -> u8 {
-  name = file.text().split('/').last() else ""
-  id = orders.id_of(name) else return complain("{file.text()}: an order's file is named ID.json")
-  order = orders.parse(id, io.read(file.path())) catch e {
-    return match e {
-      io.Error(failure) => complain(failure.unquoted())
-      orders.InvalidOrder(invalid) => complain("{file.text()}: {invalid.reason}")
-    }
+fn check(file: cli.File) {
+  name = file.text().cut_last('/').1 else file.text()
+  id = orders.id_of(name)
+    else fail Refusal { message: "{file.text()}: an order's file is named ID.json" }
+  order = orders.parse(id, io.read(file.path())) catch orders.InvalidOrder(invalid) {
+    fail Refusal { message: "{file.text()}: {invalid.reason}" }
   }
 
   count = order.items.size.with_noun("setting", "settings")
   Console.print(printf.replace_control_chars("{id} is well formed, and names {count}"))
-  0
+}
+
+fn run(command: Command) {
+  match command {
+    :watch(options) => watch(options)
+    :report(state, order) => print_report(state, order)
+    :check(order_file) => check(order_file)
+  }
 }
 
 fn main() -> u8 {
   command = cli.read<Command>("workwatch") catch e { return cli.report(e) }
-  match command {
-    :report(state, order) => print_report(state, order)
-    :check(order_file) => check(order_file)
+  run(command) catch e {
+    return match e {
+      Refusal(refusal) => complain(refusal.message)
+      io.Error(failure) => complain(failure.unquoted())
+      journal.Damaged(damage) => complain("the record is damaged: {damage.reason}")
+    }
   }
+
+  0
 }

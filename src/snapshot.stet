@@ -40,6 +40,11 @@ pub fn Snapshot.of(baseline: Baseline) -> Snapshot {
 
 pub fn Snapshot.file_names(self) -> List<Text> { @files.keys() }
 
+pub fn Snapshot.files_below(self, folder: Str) -> List<Text> {
+  prefix = "{folder}/"
+  @files.filter_map((file, _) => if file.starts_with(prefix) { copy file } else { none })
+}
+
 fn values_after(before: Values, reading: Reading) -> Values {
   match reading {
     :values(found) => found

@@ -1,0 +1,225 @@
+// The event loop. It owns the ledger, and is the only writer of the journal.
+import clock
+import io
+import sockets
+import system
+import unix
+import ./backlog { Activity, Backlog, Now }
+import ./feed { Feed }
+import ./findings { Interval }
+import ./journal { Journal }
+import ./ledger { Entry, Ledger }
+import ./order_folder { OrderFolder }
+import ./report
+import ./snapshot { Baseline }
+import ./tree
+
+pub data Folders { settings: Path, orders: Path, state: Path }
+
+const longest_wait = 500ms
+const orders_period = 1s
+
+// A scan finds what inotify doesn't report, such as a write through a hard link or a mapping.
+const scan_period = 1m
+
+// A round that takes longer than this is recorded as a gap.
+const longest_round = 5s
+
+type Watcher {
+  top: Path,
+  books: Ledger,
+  journal: Journal,
+  feed: Feed,
+  backlog: Backlog,
+  orders: OrderFolder,
+  started: MonotonicTime,
+  last_round: Moment,
+  last_scan: Moment,
+  next_scan: Duration = 0s,
+  next_orders: Duration = 0s,
+  unwritten: List<Entry> = [],    // in the ledger, and not yet in the journal
+  unannounced: List<Entry> = [],  // in the journal, and not yet committed
+  is_watch_failing: Bool = false,
+  is_disk_failing: Bool = false,
+}
+
+// Watches until a signal arrives.
+pub fn run(folders: Folders, signals: sockets.SignalQueue) {
+  var watcher = Watcher.start(folders)
+  loop {
+    watcher.work()
+    batch = watcher.feed.wait(watcher.time_to_wait(), signals)
+    for event in batch.events { watcher.note(event) }
+    if batch.signal is not none { break }
+  }
+
+  // A last scan makes the downtime begin now. What it finds is left for the next start.
+  watcher.next_scan = 0s
+  watcher.work()
+  watcher.save()
+}
+
+fn Watcher.start(folders: Folders) -> Watcher {
+  (saved, books) = journal.load(folders.state)
+  now = Clock.now()
+  checked_until = saved.checked_until else now
+  var watcher = Watcher {
+    top: folders.settings,
+    books,
+    journal: saved,
+    feed: Feed.new(folders.settings, checked_until),
+    backlog: Backlog.new(),
+    orders: OrderFolder.new(folders.orders),
+    started: Clock.monotonic(),
+    last_round: now,
+    last_scan: checked_until,
+  }
+
+  watcher.feed.ensure_watch()
+  if watcher.books.started is none { watcher.take_baseline(now) }
+  watcher
+}
+
+fn Watcher.take_baseline(edit self, at: Moment) {
+  var baseline = Baseline { at, files: Map() }
+  for file in tree.list(@top) { baseline.add(file, tree.read_file(@top, file)) }
+  _ = @feed.note_scan(at)
+  @record(:baseline(baseline))
+  @save()
+}
+
+fn Watcher.now(self) -> Now { Now { wall: Clock.now(), uptime: clock.since(@started) } }
+
+fn Watcher.time_to_wait(self) -> Duration {
+  due = @backlog.next_due() else return longest_wait
+  min(max(due - @now().uptime, 1ms), longest_wait)
+}
+
+fn Watcher.note(edit self, event: unix.Change) {
+  activity: Activity = match event.kind {
+    :written => :writing
+    :closed_after_write | :moved_here | :moved_away | :removed => :finished
+    :created | :metadata_changed | :unreadable => :other
+    :events_lost | :watch_ended => return  // The feed asks for a scan.
+  }
+
+  name = system.decode_file_name(event.name)
+  if name.is_empty() { return }
+  now = @now()
+  if not tree.is_ignored(name) { @backlog.add_reported(name, activity, @feed.caught_up, now) }
+
+  // One event stands for all that was in a folder. What's in a new one is reported by itself.
+  if event.is_folder and event.kind is not :created {
+    for file in @books.known.files_below(name) {
+      @backlog.add_reported(file, :other, @feed.caught_up, now)
+    }
+  }
+}
+
+// One round. Orders come before changes, which are judged by them, and verdicts come last.
+fn Watcher.work(edit self) {
+  now = @now()
+  round = Interval.between(@last_round, now.wall)
+  if round.latest - round.earliest > longest_round { @record(:gap(round)) }
+  @last_round = now.wall
+
+  due = @backlog.files_due(now.uptime)
+  if now.uptime >= @next_orders or not due.is_empty() {
+    for entry in @orders.news(@books, now.wall) { @record(entry) }
+    @next_orders = now.uptime + orders_period
+  }
+
+  for file in due { @examine(file) }
+  if @is_scan_due(now) {
+    @save_or_warn()  // A scan can take a while.
+    @scan()
+  }
+
+  for closing in @books.due_to_close(@checked_until()) { @record(:closed(closing)) }
+  @save_or_warn()
+}
+
+fn Watcher.examine(edit self, file: Str) {
+  look = tree.look(@top, file)
+  effect = @books.known.effect_of(file, look.reading)
+  when = @backlog.settle(file, look, effect, @now()) else return
+  for entry in @books.entries_for_save(file, look.reading, when) { @record(entry) }
+}
+
+// A scan at each edge of a window puts an unreported change on the right side of it.
+fn Watcher.is_scan_due(self, now: Now) -> Bool {
+  since_scan = Interval.between(@last_scan, now.wall)
+  @feed.blind_since is not none
+    or now.uptime >= @next_scan
+    or now.wall < @last_scan
+    or @books.open.any((_, order) => since_scan.crosses_edge(order.window))
+}
+
+fn Watcher.scan(edit self) {
+  @ensure_watch_or_warn()
+  started = Clock.now()
+  var files = Set.of(tree.list(@top))
+  files.extend(@books.known.file_names())
+  differing = files.filter(file => {
+    @books.known.effect_of(file, tree.read_file(@top, file)) != :nothing
+  })
+
+  now = @now()
+  for file in differing { @backlog.add_scanned(file, @last_scan, @feed.caught_up, now) }
+  if @feed.note_scan(started) is some(blind_since) {
+    @record(:gap(Interval.between(blind_since, started)))
+  }
+
+  @last_scan = started
+  @next_scan = now.uptime + scan_period
+  @orders.forget_reads()
+}
+
+// With no watch, as while the tree is missing, there's a scan in every round.
+fn Watcher.ensure_watch_or_warn(edit self) {
+  @feed.ensure_watch() catch e {
+    if not @is_watch_failing {
+      Log.line("workwatch: can't watch the tree, so polling it: {e}")
+    }
+
+    @is_watch_failing = true
+    return
+  }
+
+  @is_watch_failing = false
+}
+
+// Every change before this is in the ledger.
+fn Watcher.checked_until(self) -> Moment { min(@backlog.earliest() else @last_scan, @last_scan) }
+
+fn Watcher.record(edit self, take entry: Entry) {
+  @books.apply(entry)
+  @unwritten.push(entry)
+}
+
+// Makes what's new durable, and only then prints it.
+fn Watcher.save(edit self) {
+  if not @unwritten.is_empty() {
+    @journal.append(@unwritten)
+    @unannounced.append(replace(edit @unwritten, []))
+  }
+
+  checked_until = @checked_until()
+  if @unannounced.is_empty() and @journal.checked_until == checked_until { return }
+  @journal.commit(checked_until)
+  for entry in replace(edit @unannounced, []) {
+    for line in report.announcement(@books, entry) { Console.print(line) }
+  }
+}
+
+// Stopping at a full disk would lose the values that are put back meanwhile. So entries wait in
+// memory, and each round tries again.
+fn Watcher.save_or_warn(edit self) {
+  @save() catch io.Error(e) {
+    if not @is_disk_failing { Log.line("workwatch: can't save, and will keep trying: {e}") }
+    @is_disk_failing = true
+    return
+  }
+
+  @is_disk_failing = false
+}
