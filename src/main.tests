@@ -166,3 +166,156 @@ test "the watcher refuses folders that are missing, nested or in use" with scena
     stop(watching)
   })
 }
+
+test "a change in downtime is covered if the window holds all of that time" with scenarios {
+  in_plant(() => {
+    file_order("A", 5, 15)
+    first = start_watcher()
+    until(6)
+    stop(first)
+    save_ahu(21)
+    save_fan(55)
+    until(10)
+    second_run = start_watcher()
+    until(16)
+    stop(second_run)
+    expect short(second_run.stdout()) == """
+      not watched between 00:06 and 00:11
+      covered by A: ahu.ini setpoint 20 -> 21 between 00:06 and 00:11
+      covered by A: line/fan.json speed 50 -> 55 between 00:06 and 00:11
+      A (Ann), 00:05 to 00:15: fulfilled
+        done: ahu.ini setpoint
+        done: line/fan.json speed
+        not watched between 00:06 and 00:11
+      """
+  })
+}
+
+test "a change in downtime that crosses the close is uncertain" with scenarios {
+  in_plant(() => {
+    file_order("A", 5, 15)
+    first = start_watcher()
+    until(6)
+    save_ahu(21)
+    until(8)
+    stop(first)
+    save_fan(55)
+    until(20)
+    stop_after_a_second(start_watcher())
+    expect reported("A") == """
+      A (Ann), 00:05 to 00:15: partial (uncertain)
+        done: ahu.ini setpoint
+        maybe done: line/fan.json speed
+        maybe covered by A: line/fan.json speed 50 -> 55 between 00:08 and 00:21 (uncertain: crosses an edge of A)
+        not watched between 00:08 and 00:21
+      Checked until 00:21
+      """
+  })
+}
+
+fn stop_after_a_second(process: HostProcess) {
+  wait(1s)
+  stop(process)
+}
+
+test "freezing the watcher doesn't move an early change into the window" with scenarios {
+  in_plant(() => {
+    file_order("A", 10, 20)
+    watching = start_watcher()
+    until(3)
+    wait(600ms)  // The watcher has had a round in this second.
+    watching.signal(:stop)
+    until(4)
+    save_ahu(21)
+    until(12)
+    watching.signal(:cont)
+    stop_after_a_second(watching)
+    expect short(watching.stdout()).lines()[2..] == [
+      "not watched between 00:03 and 00:13",
+      "maybe covered by A: ahu.ini setpoint 20 -> 21 between 00:03 and 00:13 (uncertain: crosses an edge of A)",
+    ]
+  })
+}
+
+test "setting the clock back into a closed window approves nothing" with scenarios {
+  in_plant(() => {
+    file_order("A", 2, 6)
+    watching = start_watcher()
+    until(10)
+    scenarios.move_clock(-7s)
+    until(4)
+    save_ahu(21)
+    stop_after_a_second(watching)
+    expect reported().starts_with("A (Ann), 00:02 to 00:06: partial\n")
+    expect reported().contains("\n  unapproved: ahu.ini setpoint 20 -> 21 at 00:04\n")
+  })
+}
+
+test "a change that inotify doesn't report is found by the scan at the next edge" with scenarios {
+  in_plant(() => {
+    file_order("A", 5, 15)
+    watching = start_watcher()
+    until(7)
+    main_host().edit_disk(disk => disk.files["plant/ahu.ini"] = copy "setpoint = 20".bytes)
+    until(16)
+    stop(watching)
+    expect reported("A").starts_with("A (Ann), 00:05 to 00:15: partial (uncertain)\n")
+    expect reported("A").contains("unapproved: ahu.ini alarm 30 -> (none) between 00:05 and 00:16")
+  })
+}
+
+test "a value that's put back while the disk is full is still recorded" with scenarios {
+  in_plant(() => {
+    watching = start_watcher()
+    scenarios.set_disk_fault(:error)
+    until(2)
+    save_ahu(99)
+    until(3)
+    save_ahu(20)
+    until(4)
+    expect not watching.stdout().contains("unapproved")
+    scenarios.set_disk_fault(:ok)
+    stop_after_a_second(watching)
+    expect watching.stderr().count("can't save") == 1
+    expect reported() == """
+      Changes that no order covers: 2
+        unapproved: ahu.ini setpoint 20 -> 99 at 00:02; put back at 00:03
+        unapproved: ahu.ini setpoint 99 -> 20 at 00:03
+      Checked until 00:05
+      """
+  })
+}
+
+test "whatever fails, what was printed stays on record, and nothing is there twice" with scenarios {
+  in_plant(() => {
+    file_order("A", 1, 3)
+    var watching = start_watcher()
+    until(1)
+    simulate(() => {
+      save_ahu(99)
+      wait(600ms)
+      save_ahu(21)
+      until(4)
+    })
+
+    printed = short(watching.stdout())
+    watching.signal(:kill)
+    _ = watching.wait_for_exit(1s)
+    main_host().power_loss()
+    main_host().start()
+    watching = start_watcher()
+    stop_after_a_second(watching)
+
+    books = main_host().run_function(() => journal.load("state").1)
+    moves = books.found.map(finding => {
+      "{finding.change.before?.shown() else ""}>{finding.change.after?.shown() else ""}"
+    })
+
+    expect moves == ["20>99", "99>21"] or (moves == ["20>21"] and not printed.contains("99"))
+    expect books.closed.keys() == ["A"]
+    verdict = reported("A").lines()[0]
+    for line in printed.lines() {
+      if line.starts_with("A (Ann)") and not line.ends_with("filed") { expect line == verdict }
+    }
+  })
+}

@@ -62,7 +62,7 @@ pub fn look(top: Path, file: Str) -> Look {
 
     // In this order, a writer that was at work during the read is either still there or has left
     // the file different.
-    is_open = folder.is_open_for_writing(file)
+    is_open = folder.is_open_for_writing(file) catch _ { none }
     writer: Writer = if is_open == true or folder.stat(file) != before {
       :open
     } else if is_open is none {
@@ -73,18 +73,18 @@ pub fn look(top: Path, file: Str) -> Look {
 
     Look { reading, writer }
   } catch e {
-    Look { reading: reading_for(e), writer: if e.reason is :busy { :open } else { :unknown } }
+    // A fault of the disk or the machine is nobody's doing and may pass, so it gets as long to
+    // clear as a writer does.
+    is_fault = e.reason is not :denied and not is_gone(e)
+    Look { reading: reading_for(e), writer: if is_fault { :open } else { :unknown } }
   }
 }
 
+// :link means that a folder above the file has become a link, which is recorded under its own name.
+fn is_gone(failure: io.Error) -> Bool { failure.reason is :missing | :not_folder | :link }
+
 fn reading_for(failure: io.Error) -> Reading {
-  // :link means that a folder above the file has become a link, which is recorded under its own
-  // name.
-  if failure.reason is :missing | :not_folder | :link {
-    :values(Map())
-  } else {
-    :opaque("unreadable")
-  }
+  if is_gone(failure) { :values(Map()) } else { :opaque("unreadable") }
 }
 
 fn read_in(folder: io.Folder, file: Str) -> Reading {

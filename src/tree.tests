@@ -43,3 +43,8 @@ test "a look notices a writer" {
   _writing = io.open_to_write("top/a.ini")
   expect look("top", "a.ini").writer == :open
 }
+
+test "a file is still read if the system fails to say whether it has a writer" {
+  FileInfo.has_writer_in.answer_next(:failed(:other))
+  expect look("top", "a.ini") == Look { reading: read_file("top", "a.ini"), writer: :unknown }
+}
