@@ -1,4 +1,5 @@
 // These tests run the real main on a simulated machine.
+import file_details
 import time
 import server/scenarios {
   CommandResult, HostProcess, checkpoint, main_host, run_command, start_command, wait, write_file,
@@ -317,5 +318,42 @@ test "whatever fails, what was printed stays on record, and nothing is there twi
     for line in printed.lines() {
       if line.starts_with("A (Ann)") and not line.ends_with("filed") { expect line == verdict }
     }
+  })
+}
+
+test "a file that was put in an unreadable folder gets all of that time" with scenarios {
+  in_plant(() => {
+    file_order("A", 4, 6)  // Its edges bring scans while the folder is unreadable.
+    watching = start_watcher()
+    until(2)
+    main_host().run_function(() => file_details.chmod("plant/line", 0))
+    until(5)
+    main_host().edit_disk(disk => disk.files["plant/line/new.ini"] = copy "bypass = 1".bytes)
+    until(8)
+    main_host().run_function(() => file_details.chmod("plant/line", 0o755))
+    until(10)
+    stop(watching)
+    expect reported().contains(`line [file] (none) -> "unreadable" at 00:02; put back at 00:08`)
+    expect reported().contains("line/new.ini bypass (none) -> 1 between 00:02 and 00:09")
+  })
+}
+
+test "a fault at a restart doesn't pass off a new file as made later" with scenarios {
+  in_plant(() => {
+    file_order("A", 3, 6)
+    stop(start_watcher())
+    write_file("plant/line/new.ini", "bypass = 1")
+    until(4)
+    simulate(() => {
+      first = start_watcher()
+      wait(3s)
+      first.signal(:kill)
+    })
+
+    main_host().start()
+    last = start_watcher()
+    wait(1s)
+    stop_after_a_second(last)
+    expect reported().contains("\n  unapproved: line/new.ini bypass (none) -> 1 between 00:00 and ")
   })
 }

@@ -45,6 +45,21 @@ pub fn Snapshot.files_below(self, folder: Str) -> List<Text> {
   @files.filter_map((file, _) => if file.starts_with(prefix) { copy file } else { none })
 }
 
+pub fn Snapshot.is_opaque(self, file: Str) -> Bool { @files.get(file)?.opaque_since is not none }
+
+// A file may have changed at any time while a folder above it couldn't be read. Returns when that
+// began, or else `otherwise`.
+pub fn Snapshot.last_in_view(self, file: Str, otherwise: Moment) -> Moment {
+  var earliest = otherwise
+  for at, byte in file.bytes {
+    if byte == '/' and @files.get(file[..at])?.opaque_since is some(since) {
+      earliest = min(earliest, since)
+    }
+  }
+
+  earliest
+}
+
 fn values_after(before: Values, reading: Reading) -> Values {
   match reading {
     :values(found) => found

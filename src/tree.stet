@@ -29,24 +29,25 @@ pub fn is_ignored(file: Str) -> Bool {
     or (name.starts_with(".") and [".swp", ".swo", ".swx"].any(end => name.ends_with(end)))
 }
 
-// Lists all but the folders that can be read. If the top can't be, there's nothing to list, and
-// `read_file` says what became of the files that were known.
-pub fn list(top: Path) -> List<Text> {
-  var unreadable = List<Text>()
-  entries = io.Folder.open_to_read(top).walk(
-    enter: below => base_name(below) != ignored_folder,
-    on_failure: (below, _) => unreadable.push(below),
-  ) catch _ {
-    return []
+// `files` is everything but the folders that were listed. The top is "" in `unlisted`.
+pub data Listing { files: List<Text>, unlisted: List<Text> }
+
+pub fn list(top: Path) -> Listing {
+  var unlisted = List<Text>()
+  entries = io.Folder.open_to_read(top)
+      .walk(
+        enter: below => base_name(below) != ignored_folder,
+        on_failure: (below, _) => if not is_ignored(below) { unlisted.push(below) },
+      ) catch e {
+    return Listing { files: [], unlisted: if is_gone(e) { [] } else { [""] } }
   }
 
-  var files = unreadable
+  var files = copy unlisted
   for entry in entries {
-    if entry.stat.kind is not :folder { files.push(entry.name) }
+    if entry.stat.kind is not :folder and not is_ignored(entry.name) { files.push(entry.name) }
   }
 
-  files.retain(file => not is_ignored(file))
-  files.sorted()
+  Listing { files: files.sorted(), unlisted }
 }
 
 pub fn read_file(top: Path, file: Str) -> Reading {
@@ -92,7 +93,7 @@ fn read_in(folder: io.Folder, file: Str) -> Reading {
   match stat.kind {
     :file => read_regular(folder.open(file), formats.format_of(file))
     :folder => {
-      _ = folder.list_names(file)  // A folder only counts as a setting while this fails.
+      _ = folder.list(file)  // A folder only counts as a setting while this fails.
       :values(Map())
     }
     :link => :opaque("link to {file_details.link_target_in(folder, file).utf8_lossy()}")

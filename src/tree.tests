@@ -13,7 +13,8 @@ fn plant() -> FakeDisk {
 
 with Fs, Disk, FileInfo, FileControl = plant()
 
-expect list("top") == ["a.ini", "line/b.ini"] and list("elsewhere").is_empty()
+expect list("top") == Listing { files: ["a.ini", "line/b.ini"], unlisted: [] }
+expect list("elsewhere") == Listing { files: [], unlisted: [] }
 expect read_file("top", "line/b.ini") == :values(Map.of_pairs([("x", number(1))]))
 expect read_file("top", each("gone.ini", "a.ini/below", "line")) == :values(Map())
 
@@ -26,7 +27,7 @@ test "a malformed file, or one of another kind, is known by its checksum" {
 
 test "a link is recorded and not followed" {
   file_details.make_symlink("..", "top/up")
-  expect list("top") == ["a.ini", "line/b.ini", "up"]
+  expect list("top").files == ["a.ini", "line/b.ini", "up"]
   expect look("top", "up").reading == :opaque("link to ..")
   expect look("top", "up/secret.ini").reading == :values(Map())
 }
@@ -34,7 +35,7 @@ test "a link is recorded and not followed" {
 test "what can't be read isn't taken for removed" {
   file_details.chmod("top/line", 0)
   file_details.chmod("top/a.ini", 0)
-  expect list("top") == ["a.ini", "line"]
+  expect list("top") == Listing { files: ["a.ini", "line"], unlisted: ["line"] }
   expect look("top", each("a.ini", "line", "line/b.ini")).reading == :opaque("unreadable")
 }
 

@@ -36,6 +36,7 @@ type Watcher {
   last_round: Moment,
   last_scan: Moment,
   next_scan: Duration = 0s,
+  give_up_listing: Duration? = none,
   next_orders: Duration = 0s,
   unwritten: List<Entry> = [],    // in the ledger, and not yet in the journal
   unannounced: List<Entry> = [],  // in the journal, and not yet committed
@@ -82,7 +83,7 @@ fn Watcher.start(folders: Folders) -> Watcher {
 
 fn Watcher.take_baseline(edit self, at: Moment) {
   var baseline = Baseline { at, files: Map() }
-  for file in tree.list(@top) { baseline.add(file, tree.read_file(@top, file)) }
+  for file in tree.list(@top).files { baseline.add(file, tree.read_file(@top, file)) }
   _ = @feed.note_scan(at)
   @record(:baseline(baseline))
   @save()
@@ -106,13 +107,17 @@ fn Watcher.note(edit self, event: unix.Change) {
   name = system.decode_file_name(event.name)
   if name.is_empty() { return }
   now = @now()
-  if not tree.is_ignored(name) { @backlog.add_reported(name, activity, @feed.caught_up, now) }
+  if not tree.is_ignored(name) {
+    @backlog.add_reported(name, activity, @books.known.last_in_view(name, @feed.caught_up), now)
+  }
 
   // One event stands for all that was in a folder. What's in a new one is reported by itself.
   if event.is_folder and event.kind is not :created {
     for file in @books.known.files_below(name) {
       @backlog.add_reported(file, :other, @feed.caught_up, now)
     }
+
+    if @books.known.is_opaque(name) { @next_scan = 0s }
   }
 }
 
@@ -158,14 +163,28 @@ fn Watcher.is_scan_due(self, now: Now) -> Bool {
 fn Watcher.scan(edit self) {
   @ensure_watch_or_warn()
   started = Clock.now()
-  var files = Set.of(tree.list(@top))
+  listing = tree.list(@top)
+  var files = Set.of(listing.files)
   files.extend(@books.known.file_names())
   differing = files.filter(file => {
     @books.known.effect_of(file, tree.read_file(@top, file)) != :nothing
   })
 
   now = @now()
-  for file in differing { @backlog.add_scanned(file, @last_scan, @feed.caught_up, now) }
+  for file in differing {
+    last_scan = @books.known.last_in_view(file, @last_scan)
+    @backlog.add_scanned(file, last_scan, @books.known.last_in_view(file, @feed.caught_up), now)
+  }
+
+  // A scan that missed a folder doesn't count until that folder is on record as unreadable. It's
+  // repeated meanwhile, though not for ever, or no order could close.
+  if listing.unlisted.any(folder => not @books.known.is_opaque(folder)) {
+    give_up = @give_up_listing else now.uptime + scan_period
+    @give_up_listing = give_up
+    if now.uptime < give_up { return }
+  }
+
+  @give_up_listing = none
   if @feed.note_scan(started) is some(blind_since) {
     @record(:gap(Interval.between(blind_since, started)))
   }
