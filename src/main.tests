@@ -1,6 +1,8 @@
 // These tests run the real main on a simulated machine.
 import file_details
+import tasks
 import time
+import ./findings
 import server/scenarios {
   CommandResult, HostProcess, checkpoint, main_host, run_command, start_command, wait, write_file,
 }
@@ -355,5 +357,86 @@ test "a fault at a restart doesn't pass off a new file as made later" with scena
     wait(1s)
     stop_after_a_second(last)
     expect reported().contains("\n  unapproved: line/new.ini bypass (none) -> 1 between 00:00 and ")
+  })
+}
+
+type Speed = Int where 0 <= it <= 3
+
+// In each step, two technicians may save at once, and the watcher may stop or start.
+data Step { ahu: Speed?, fan: Speed?, toggles_watcher: Bool }
+type Shift = List<Step> where it.size <= 12
+
+// What a watcher can know of one setting, worked out from the saves and not from the program.
+data Truth { name: Text, recorded: Int, current: Int }
+
+test "the record matches what technicians did, whenever the watcher was down" (shift: Shift)
+    with scenarios {
+  set_time_limit(120s)
+  in_plant(() => {
+    // Step n is at second n + 1, and the window holds steps 3 to 7.
+    file_order("A", 4, 9)
+    var watching: HostProcess? = start_watcher()
+    var down_since = 0
+    var truths = [
+      Truth { name: "setpoint", recorded: 20, current: 20 },
+      Truth { name: "speed", recorded: 50, current: 50 },
+    ]
+
+    var expected = List<(Text, Text, Int, Int, findings.Standing)>()
+    for index, step in shift + [Step { ahu: none, fan: none, toggles_watcher: false }] {
+      time_now = index + 1
+      until(time_now)
+      ahu = step.ahu.map(choice => [17, 18, 20, 22][choice])
+      fan = step.fan.map(choice => [50, 55, 60, 61][choice])
+      _ = tasks.all(
+        () => if ahu is some(value) { save_ahu(value) },
+        () => if fan is some(value) { save_fan(value) },
+      )
+
+      truths[0].current = ahu else truths[0].current
+      truths[1].current = fan else truths[1].current
+      wait(200ms)
+
+      from = if watching is none { down_since } else { time_now }
+      is_last = index == shift.size
+      if watching is none and (step.toggles_watcher or is_last) {
+        watching = start_watcher()
+      } else if watching is none {
+        continue
+      } else if step.toggles_watcher {
+        stop(watching.take() else panic("it's running"))
+        down_since = time_now
+      }
+
+      for edit truth in truths {
+        if truth.current == truth.recorded { continue }
+        seconds_inside =
+          List.filled_by(time_now - from + 1, at => from + at).count(at => 4 <= at < 9)
+        standing: findings.Standing = if truth.current is 17 | 61 or seconds_inside == 0 {
+          :unapproved
+        } else if seconds_inside == time_now - from + 1 {
+          :covered
+        } else {
+          :uncertain
+        }
+
+        expected.push((truth.name, "{truth.recorded}>{truth.current}", from, time_now, standing))
+        truth.recorded = truth.current
+      }
+    }
+
+    stop(watching else panic("the last step starts it"))
+    found = main_host().run_function(() => journal.load("state").1).found.map(finding => {
+      change = finding.change
+      (
+        change.setting.name,
+        "{change.before?.shown() else ""}>{change.after?.shown() else ""}",
+        (change.when.earliest - second(0)).seconds(),
+        (change.when.latest - second(0)).seconds(),
+        finding.standing(),
+      )
+    })
+
+    expect found.sorted_by(each => (each.3, each.0)) == expected
   })
 }
