@@ -129,7 +129,7 @@ fn finding_text(finding: Finding) -> Text {
   "{text} (uncertain: crosses an edge of {ids_text(finding.crosses)})"
 }
 
-fn gap_text(gap: Interval) -> Text { "not watched {interval_text(gap)}" }
+fn gap_text(gap: Interval) -> Text { "not watched {between_text(gap)}" }
 fn ids_text(ids: [Text]) -> Text { ids.map(id => word(id)).join(", ") }
 fn setting_text(setting: Setting) -> Text { "{word(setting.file)} {word(setting.name)}" }
 
@@ -147,10 +147,12 @@ fn word(name: Str) -> Text {
 fn visible(text: Str) -> Text {
   var shown = ""
   for char in text.chars {
-    if char.is_unsafe_to_print() {
+    if not char.is_unsafe_to_print() {
+      shown.push_char(char)
+    } else if Int(char) <= 0xffff {
       shown.add("\\u{Int(char).hex(4)}")
     } else {
-      shown.push_char(char)
+      shown.add("\\U{Int(char).hex(8)}")
     }
   }
 
@@ -158,7 +160,14 @@ fn visible(text: Str) -> Text {
 }
 
 fn interval_text(when: Interval) -> Text {
-  if when.latest - when.earliest < 1s { return "at {moment_text(when.latest)}" }
+  if when.latest - when.earliest < 1s {
+    "at {moment_text(when.latest)}"
+  } else {
+    between_text(when)
+  }
+}
+
+fn between_text(when: Interval) -> Text {
   "between {moment_text(when.earliest)} and {moment_text(when.latest.round_up(1s))}"
 }
 

@@ -1,0 +1,42 @@
+# Helpers for the scripts, which test the built program, $PROGRAM, in an empty folder.
+
+watcher=
+trap 'test -z "$watcher" || kill -KILL $watcher 2> /dev/null || true' EXIT
+
+die() { echo "$*"; tail -n 40 out err; exit 1; }
+
+# printed PATTERN [COUNT]: waits up to a minute until the watcher has printed that many such lines.
+printed() {
+  for _ in $(seq 1200); do
+    if [ "$(grep -c -- "$1" out)" -ge "${2:-1}" ]; then return; fi
+    sleep 0.05
+  done
+  die "never printed: $1"
+}
+
+# Starts the watcher, and waits for its first line.
+start() {
+  : > out
+  "$PROGRAM" watch --settings plant --orders orders --state state >> out 2>> err &
+  watcher=$!
+  printed '^baseline\|^not watched'
+}
+
+stop() {
+  kill -TERM $watcher
+  wait $watcher || die "the watcher exited with $?"
+  watcher=
+}
+
+# Prints the changes that no order covers, sorted and without their times.
+uncovered() {
+  "$PROGRAM" report state | sed -n '/^Changes that/,$s/^  //p' | sed -E 's/ (at|between) [0-9]{4}-.*//' | LC_ALL=C sort
+}
+
+# file_order ID OPENS CLOSES CHANGES: the times are seconds from now.
+file_order() {
+  cat > "orders/$1.json" <<END
+{"technician": "Ann", "opens": "$(date -u -d "$2 seconds" +%FT%TZ)",
+ "closes": "$(date -u -d "$3 seconds" +%FT%TZ)", "changes": [$4]}
+END
+}
