@@ -23,7 +23,8 @@ data Waiting {
   seen: Sighting? = none,
 }
 
-data Sighting { reading: Reading, first_at: Moment }
+// What the last look found. `closed_since` is none if the file had a writer.
+data Sighting { reading: Reading, first_at: Moment, closed_since: Duration? }
 
 // How long a file is given to reach its final state. Each wait ends, so that holding a file open
 // doesn't hide what's written to it.
@@ -31,12 +32,13 @@ table patience(effect: Effect, writer: Writer) -> Duration {
   :nothing        | _       => 0s
   :sets_values    | :open   => 2s
   :sets_values    | _       => 0s
-  _               | :open   => 1m
+  _               | :open   => longest_wait
   :removes_values | :closed => 0s
   _               | _       => 1s
 }
 
 const shortest_delay = 10ms
+const longest_wait = 1m
 
 pub fn Backlog.new() -> Backlog { Backlog {} }
 
@@ -77,34 +79,32 @@ pub fn Backlog.earliest(self) -> Moment? { @files.map((_, waiting) => waiting.ea
 // Otherwise the file comes due again.
 pub fn Backlog.settle(edit self, file: Str, look: Look, effect: Effect, now: Now) -> Interval? {
   edit waiting = @files.get(file) else panic("only a file that's due is looked at")
-  first_at = if waiting.seen is some(seen) and seen.reading == look.reading {
-    seen.first_at
-  } else {
-    now.wall
-  }
-
+  same = if waiting.seen?.reading == look.reading { waiting.seen } else { none }
+  first_at = same?.first_at else now.wall
   writer: Writer = if look.writer is :unknown and waiting.is_being_written {
     :open
   } else {
     look.writer
   }
 
-  waited = now.uptime - waiting.noticed
-  if waited >= patience(effect, writer) {
+  // A closed file's wait starts again at each new state. Otherwise a temporary file that took long
+  // to write would be believed in the instant before it's renamed.
+  closed_since = if writer is :open { none } else { same?.closed_since else now.uptime }
+  deadline = min(
+    (closed_since else waiting.noticed) + patience(effect, writer),
+    waiting.noticed + longest_wait,
+  )
+  if now.uptime >= deadline {
     when = Interval.between(waiting.earliest, first_at)
     @files.swap_remove(file)
     return when
   }
 
-  waiting.seen = Sighting { reading: look.reading, first_at }
+  waiting.seen = Sighting { reading: look.reading, first_at, closed_since }
   waiting.earliest_if_reported = none
 
   // Linux reports a close just before it stops counting the writer, so the first retries are quick.
-  waiting.due = if writer is :open {
-    now.uptime + min(max(waited, shortest_delay), 1s)
-  } else {
-    waiting.noticed + patience(effect, writer)
-  }
-
+  retry_delay = min(max(now.uptime - waiting.noticed, shortest_delay), 1s)
+  waiting.due = if writer is :open { min(now.uptime + retry_delay, deadline) } else { deadline }
   none
 }

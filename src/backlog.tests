@@ -21,9 +21,9 @@ test "a complete save is taken at once" {
 test "a removal is believed after a second, and keeps its own time" {
   var backlog = reported(:finished)
   expect backlog.see("", :replaces_file, :closed, 3) is none
-  expect backlog.files_due(999ms).is_empty() and backlog.files_due(1s) == ["a"]
+  expect backlog.files_due(1002ms).is_empty() and backlog.files_due(1003ms) == ["a"]
   expect backlog.earliest() == ms(0)
-  expect backlog.see("", :replaces_file, :closed, 1000) == span(0, 3)
+  expect backlog.see("", :replaces_file, :closed, 1003) == span(0, 3)
 }
 
 test "a slow save gets the time from its first write to its last" {
@@ -32,6 +32,13 @@ test "a slow save gets the time from its first write to its last" {
   backlog.add_reported("a", :finished, ms(9100), time(9100))
   expect backlog.files_due(9100ms) == ["a"]
   expect backlog.see("whole", :sets_values, :unknown, 9100) == span(0, 9100)
+}
+
+test "a temporary file isn't believed just because it took long to write" {
+  var backlog = reported(:writing)
+  expect backlog.see("whole", :replaces_file, :open, 4000) is none
+  expect backlog.see("whole", :replaces_file, :closed, 5000) is none
+  expect backlog.next_due() == 6s
 }
 
 test "nothing can keep a file waiting for over a minute" {

@@ -30,6 +30,11 @@ printed 'x 3 -> 4'
 { sleep 1.5; echo 'x = 5'; sleep 1.5; echo 'kept = 0'; } > plant/a.ini
 printed 'x 4 -> 5'
 
+# As rsync does, slowly and by a temporary file.
+{ sleep 1.5; settings 5; } > plant/.a.ini.Xy12
+sleep 0.1
+mv plant/.a.ini.Xy12 plant/a.ini
+
 # In place by a program that never closes the file.
 exec 3<> plant/a.ini
 printf 'x = 6' >&3
