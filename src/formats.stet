@@ -16,12 +16,26 @@ pub fn format_of(path: Str) -> Format? {
   }
 }
 
-// Returns none if the file is malformed.
+// Returns none if the file is malformed, or would take too much memory.
 pub fn parse(format: Format, contents: [u8]) -> Values? {
   match format {
     :json => parse_json(contents)
     :ini => parse_ini(try contents.utf8())
+  } catch TooLarge(_) {
+    none
   }
+}
+
+// Each name repeats the keys above it, so a small file with a long key could fill the memory.
+const max_name_bytes = 64 << 20
+
+data Collected { values: Values = Map(), name_bytes: Int = 0 }
+data TooLarge {}
+
+fn Collected.add(edit self, name: Str, value: Value) {
+  @name_bytes += name.size
+  if @name_bytes > max_name_bytes { fail TooLarge {} }
+  @values[name] = value
 }
 
 // Escapes a key as a JSON Pointer does, and `[` as well.
@@ -50,14 +64,14 @@ fn parse_json(contents: [u8]) -> Values? {
   tree = json.parse(json.normalize(contents)).tree() catch _ { return none }
   if tree is not :object(_) | :list(_) { return none }
 
-  var found = Values()
+  var found = Collected {}
   add_leaves(edit found, none, tree)
-  found
+  found.values
 }
 
-fn add_leaves(edit found: Values, name: Str?, tree: json.Tree) {
+fn add_leaves(edit found: Collected, name: Str?, tree: json.Tree) {
   if name is some(own) and leaf_value(tree) is some(value) {
-    found[own] = value
+    found.add(own, value)
   } else if tree is :list(items) {
     for index, item in items { add_leaves(edit found, "{name else ""}[{index}]", item) }
   } else if tree is :object(fields) {
@@ -68,7 +82,7 @@ fn add_leaves(edit found: Values, name: Str?, tree: json.Tree) {
 }
 
 fn parse_ini(text: Str) -> Values? {
-  var found = Values(), times_seen = Map<Text, Int>()
+  var found = Collected {}, times_seen = Map<Text, Int>()
   var section: Text? = none
   for untrimmed in text.lines() {
     line = untrimmed.trim()
@@ -87,10 +101,10 @@ fn parse_ini(text: Str) -> Values? {
     name = name_below(section, key.trim())
     earlier = times_seen.get(name) else 0
     times_seen[name] = earlier + 1
-    found[if earlier == 0 { name } else { "{name}[{earlier}]" }] = ini_value(value.trim())
+    found.add(if earlier == 0 { name } else { "{name}[{earlier}]" }, ini_value(value.trim()))
   }
 
-  found
+  found.values
 }
 
 fn is_comment(text: Str) -> Bool { text.starts_with(";") or text.starts_with("#") }

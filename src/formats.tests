@@ -36,6 +36,12 @@ test "an INI line that isn't understood makes the file malformed" {
   expect parse(:ini, ['a', '=', 0xff]) is none
 }
 
+test "a long key above many values can't fill the memory" {
+  key = "k".repeat(1 << 20)
+  expect parse(:json, `{"` + key + `": [` + "0,".repeat(100_000) + "0]}") is none
+  expect parse(:ini, "[{key}]\n" + "a = 0\n".repeat(100_000)) is none
+}
+
 test "no input makes a parser panic" (format: Format, contents: List<u8>) {
   _ = parse(format, contents)
 }
