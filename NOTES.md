@@ -7,13 +7,40 @@ SPEC.md is a brief, so these were decided without the owner.
 - **Can an order approve a change afterward?** No. A change is judged once, by the orders on file when it's found. So an order that's filed late is exceeded by the work that came before it. After downtime, nobody can tell which came first, and the orders on file at the restart count.
 - **Does putting a value back need approval?** Yes. It's a change like any other, so both it and the first one are listed.
 - **What if a change fits two orders?** It counts toward both.
+- **What if an uncertain change could alter a verdict?** The verdict goes by what's certain and is marked, so an order can be "fulfilled (uncertain)".
 - **What's an order under which nothing was done?** Partial, even if the values were already in range.
 
 ## Rules that must always hold
 1. A change is covered only when its setting, its value and its time all fit the same order.
-2. Every value that a save changes is recorded, and no value that it left alone.
+2. Every value that a save changes is recorded, if it lasts until it can be read, and no value that the save left alone.
 3. An unapproved value stays on record, even after it's put back, and through a crash or a power cut.
 4. A change found after downtime gets an interval that holds its real time. If that crosses a window's edge, it's marked uncertain, and that order never covers it.
-5. A job that's half done, or that went beyond its order, is never reported as fulfilled.
+5. A job that's half done, or that went beyond its order, is never reported as fulfilled. One that may have is marked uncertain.
 6. An order gets one verdict, after its window has closed, and the verdict never changes.
 7. The watcher never changes the settings or the orders.
+
+## Other rules
+Orders
+- An order can be amended or withdrawn until its window opens. From then on, as seen by the watcher, an edit or a removal is logged and ignored, and the ID can't be used again.
+- A malformed order is logged and approves nothing. If it was an amendment, the earlier version stands.
+- A job is undone if its setting ends at the value that it began the window with, or is overwritten without approval. A change that only another order covers doesn't undo it.
+- A closed order covers nothing more, even if the clock is set back.
+
+Values
+- JSON numbers are compared by value. In INI, a new spelling such as 1.10 for 1.1 is a change.
+- An INI value is a number, true or false if JSON would read it so, and may then have a comment after it. Anything else is a text, with its quotes and any comment.
+- A repeated INI key is named `key[1]`, `key[2]` and so on. In a key, `~`, `/` and `[` are written `~0`, `~1` and `~2`. An empty JSON list or object is a value.
+- A file that's malformed, over 16 MB, unreadable, a link or a special file is a change to `[file]`, and keeps its last known values. What differs once it can be read gets all of that time as its interval, and doesn't reopen a verdict.
+- No link in the tree is followed. Modes, owners, comments and layout aren't settings. A move is a removal and an addition.
+- .git and editors' files are ignored: `*~`, `.#*`, `#*#`, and `.*.swp`, `.swo` and `.swx`.
+
+Timing
+- A complete save of a known file is recorded at once. A file that's new, gone, empty or not split into values has to stay so for a second.
+- A file that's open for writing gets 2 seconds if it has only gained or changed values, and otherwise a minute. A disk fault gets a minute too. Then it's recorded as it stands.
+- Times are by the machine's clock, in UTC, and are good to a second. A change gets an interval if the save was slow, or the watcher was frozen or busy.
+- The whole tree is read every minute, at each window's edge, after lost events, and at a start or a stop. What only that finds is dated from the scan before, as is downtime after a crash.
+
+Failures
+- If the record can't be saved, the watcher carries on in memory and keeps trying. Nothing is printed until it's saved.
+- A damaged record is refused. To begin again, move the state folder aside.
+- A missing tree stops the watcher from starting. One that goes missing later is recorded as the removal of every setting.
