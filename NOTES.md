@@ -1,15 +1,5 @@
 # Notes
 
-## Open questions
-SPEC.md is a brief, so these were decided without the owner.
-
-- **Which unapproved changes make an order exceeded?** Those made during its window in a file that it names. Ones in other files are listed with the order, and don't count against it. Linux doesn't tell a watcher who saved a file, so nothing is matched by technician.
-- **Can an order approve a change afterward?** No. A change is judged once, by the orders on file when it's found. So an order that's filed late is exceeded by the work that came before it. After downtime, nobody can tell which came first, and the orders on file at the restart count.
-- **Does putting a value back need approval?** Yes. It's a change like any other, so both it and the first one are listed.
-- **What if a change fits two orders?** It counts toward both.
-- **What if an uncertain change could alter a verdict?** The verdict goes by what's certain and is marked, so an order can be "fulfilled (uncertain)".
-- **What's an order under which nothing was done?** Partial, even if the values were already in range.
-
 ## Rules that must always hold
 1. A change is covered only when its setting, its value and its time all fit the same order.
 2. Every value that a save changes is recorded, if it lasts until it can be read, and no value that the save left alone.
@@ -20,6 +10,14 @@ SPEC.md is a brief, so these were decided without the owner.
 7. The watcher never changes the settings or the orders.
 
 ## Other rules
+Coverage and verdicts
+- An order is exceeded by an unapproved change made during its window in a file that it names. Ones in other files are listed with the order, and don't count against it. Linux doesn't tell a watcher who saved a file, so nothing is matched by technician.
+- An order can't approve a change afterward. A change is judged once, by the orders on file when it's found. So an order that's filed late is exceeded by the work that came before it. After downtime, nobody can tell which came first, and the orders on file at the restart count.
+- Putting a value back needs approval. It's a change like any other, so both it and the first one are listed.
+- A change that fits two orders counts toward both.
+- If an uncertain change could alter a verdict, the verdict goes by what's certain and is marked, so an order can be "fulfilled (uncertain)".
+- An order under which nothing was done is partial, even if the values were already in range.
+
 Orders
 - An order can be amended or withdrawn until its window opens. From then on, as seen by the watcher, an edit or a removal is logged and ignored, and the ID can't be used again.
 - A malformed order is logged and approves nothing. If it was an amendment, the earlier version stands.
@@ -28,7 +26,7 @@ Orders
 
 Values
 - JSON numbers are compared by value. In INI, a new spelling such as 1.10 for 1.1 is a change.
-- An INI value is a number, true or false if JSON would read it so, and may then have a comment after it. Anything else is a text, with its quotes and any comment.
+- An INI value is a number, true or false if JSON would read it so, and may then have a comment after it. That comment needs a space before it, so `20 ; note` is a number and `20; note` is a text. Anything else is a text, with its quotes and any comment.
 - A repeated INI key is named `key[1]`, `key[2]` and so on. In a key, `~`, `/` and `[` are written `~0`, `~1` and `~2`. An empty JSON list or object is a value.
 - A file that's malformed, over 16 MB, unreadable, a link or a special file is a change to `[file]`, and keeps its last known values. What differs once it can be read gets all of that time as its interval, and doesn't reopen a verdict.
 - No link in the tree is followed. Modes, owners, comments and layout aren't settings. A move is a removal and an addition.
