@@ -1,8 +1,11 @@
 // These tests run the real main on a simulated machine.
+import codec
 import file_details
+import sha256
 import tasks
 import time
 import ./findings
+import ./samples { latin1 }
 import server/scenarios {
   CommandResult, HostProcess, checkpoint, main_host, run_command, start_command, wait, write_file,
 }
@@ -438,5 +441,123 @@ test "the record matches what technicians did, whenever the watcher was down" (s
     })
 
     expect found.sorted_by(each => (each.3, each.0)) == expected
+  })
+}
+
+const ahu_ini = "; in °C\n[cooling]\nsetpoint = 20\nalarm = 30\n"
+const setpoint_rule = `"setting": "cooling/setpoint", "min": 18, "max": 22`
+
+// Files an order for one setting of ahu.ini, from second 5 to second 15.
+fn allow(id: Str, rule: Str) {
+  write_file(
+    "orders/{id}.json",
+    `{"technician": "Ann", "opens": "2027-03-01T08:00:05Z", "closes": "2027-03-01T08:00:15Z",`
+      + `"changes": [{"file": "ahu.ini", `
+      + rule
+      + "}]}",
+  )
+}
+
+// Watches ahu.ini alone under order A, and saves it every half second from second 6. Returns what
+// the watcher printed.
+fn watch_saves(rule: Str, first: [u8], saves: [List<u8>]) -> Text {
+  write_file("plant/line/fan.json", `{}`)
+  write_file("plant/ahu.ini", first)
+  allow("A", rule)
+  watching = start_watcher()
+  until(6)
+  for contents in saves {
+    write_file("plant/ahu.ini", contents)
+    wait(500ms)
+  }
+
+  until(16)
+  stop(watching)
+  expect watching.stderr() == ""
+  short(watching.stdout())
+}
+
+test "a job is fulfilled though its file has, or gains, a Latin-1 comment" with scenarios {
+  in_plant(() => {
+    first = latin1(each(ahu_ini, ahu_ini.replace("; in °C\n", "")))
+    expect watch_saves(setpoint_rule, first, [latin1(ahu_ini.replace("20", "21"))]) == """
+      baseline at 00:00: 2 values
+      A (Ann), 00:05 to 00:15: filed
+      covered by A: ahu.ini cooling/setpoint 20 -> 21 at 00:06
+      A (Ann), 00:05 to 00:15: fulfilled
+        done: ahu.ini cooling/setpoint
+      """
+    expect reported().contains("Changes that no order covers: 0\n")
+  })
+}
+
+test "a Latin-1 comment doesn't hide a value that's soon put back" with scenarios {
+  in_plant(() => {
+    saves = [latin1(ahu_ini.replace("20", "99")), latin1(ahu_ini)]
+    _ = watch_saves(setpoint_rule, latin1(ahu_ini), saves)
+    expect reported("A") == """
+      A (Ann), 00:05 to 00:15: exceeded
+        undone: ahu.ini cooling/setpoint
+        unapproved: ahu.ini cooling/setpoint 20 -> 99 at 00:06; put back at 00:06
+      Checked until 00:16
+      """
+  })
+}
+
+test "an order in UTF-8 covers a value in Latin-1" with scenarios {
+  in_plant(() => {
+    rule = `"setting": "cooling/unit", "one_of": ["°F"]`
+    printed = watch_saves(rule, latin1("{ahu_ini}unit = °C\n"), [latin1("{ahu_ini}unit = °F\n")])
+    expect printed.lines()[2..] == [
+      `covered by A: ahu.ini cooling/unit "°C" -> "°F" at 00:06`,
+      "A (Ann), 00:05 to 00:15: fulfilled",
+      "  done: ahu.ini cooling/unit",
+    ]
+  })
+}
+
+test "an order in UTF-8 covers a setting whose section is in Latin-1" with scenarios {
+  in_plant(() => {
+    rule = `"setting": "Kühlung/soll", "min": 18, "max": 22`
+    printed =
+      watch_saves(rule, latin1("[Kühlung]\nsoll = 20\n"), [latin1("[Kühlung]\nsoll = 21\n")])
+    expect printed.lines()[2..] == [
+      "covered by A: ahu.ini Kühlung/soll 20 -> 21 at 00:06",
+      "A (Ann), 00:05 to 00:15: fulfilled",
+      "  done: ahu.ini Kühlung/soll",
+    ]
+  })
+}
+
+test "saving the same characters in the other encoding changes nothing" with scenarios {
+  in_plant(() => {
+    text = "{ahu_ini}unit = °C\n"
+    saves = [copy text.bytes, concat([latin1("; in °C\n"), text.trim_prefix("; in °C\n")])]
+    expect watch_saves(setpoint_rule, latin1(text), saves) == """
+      baseline at 00:00: 3 values
+      A (Ann), 00:05 to 00:15: filed
+      A (Ann), 00:05 to 00:15: partial
+        not done: ahu.ini cooling/setpoint
+      """
+  })
+}
+
+fn utf16(text: Str) -> List<u8> {
+  var encoded: List<u8> = [0xff, 0xfe]
+  for char in text.chars { encoded.put_le16(u16(Int(char))) }
+  encoded
+}
+
+fn checksum(contents: [u8]) -> Text { "\"sha256:{codec.hex(sha256.sha256(contents))}\"" }
+
+test "a file in UTF-16 is followed whole" with scenarios {
+  in_plant(() => {
+    (before, after) = (utf16(ahu_ini), utf16(ahu_ini.replace("20", "21")))
+    _ = watch_saves(setpoint_rule, before, [after])
+    expect reported().ends_with("""
+      Changes that no order covers: 1
+        unapproved: ahu.ini [file] {checksum(before)} -> {checksum(after)} at 00:06
+      Checked until 00:16
+      """)
   })
 }

@@ -28,3 +28,6 @@ pub fn order(id: Str, opens: Int, closes: Int, items: [Item]) -> Order {
 pub fn change(place: Str, before: Int, after: Int, when: Interval) -> Change {
   Change { setting: setting(place), before: number(before), after: number(after), when }
 }
+
+// The text as a Windows tool would save it.
+pub fn latin1(text: Str) -> List<u8> { text.char_list().map(char => u8(Int(char))) }
