@@ -1,3 +1,5 @@
+import ./samples { latin1, number }
+
 fn listed(format: Format, contents: Str) -> Text {
   found = parse(format, contents) else return "malformed"
   found.map((name, value) => "{name}={value.shown()}").join(" ")
@@ -44,4 +46,63 @@ test "a long key above many values can't fill the memory" {
 
 test "no input makes a parser panic" (format: Format, contents: List<u8>) {
   _ = parse(format, contents)
+}
+
+// A word is ASCII, or has one other character that both encodings can write.
+type Accent = u8 where it >= 0x80
+data Word { accent: Accent? }
+
+fn Word.text(self) -> Text {
+  if @accent is some(code) { "a{Char(code)}z" } else { "az" }
+}
+
+// A comment can hold any bytes, so it needn't be in the encoding of the rest of its line.
+data Comment { is_hash: Bool, contents: List<u8> }
+
+fn Comment.written(self) -> List<u8> {
+  concat([if @is_hash { " #" } else { " ;" }, @contents.filter(byte => byte is not 0 | '\n')])
+}
+
+type Content =
+  | blank(comment: Comment?)
+  | section(title: Word, comment: Comment?)
+  | number(key: Word, value: u8, comment: Comment?)
+  | flag(key: Word, value: Bool, comment: Comment?)
+  | text(key: Word, value: Word)
+
+data Line { content: Content, is_latin1: Bool, has_cr: Bool }
+
+test "an INI file has the settings that were written, whatever its encodings and comments" (
+  has_byte_order_mark: Bool,
+  lines: List<Line>,
+) {
+  var contents = List<u8>(), written = Values(), prefix = ""
+  if has_byte_order_mark { contents.extend("\u{feff}") }
+  for index, line in lines {
+    (text, comment): (Text, Comment?) = match line.content {
+      :blank(after) => ("", after)
+      :section(title, after) => {
+        prefix = "{title.text()}/"
+        ("[{title.text()}]", after)
+      }
+      :number(key, value, after) => {
+        written["{prefix}{key.text()}{index}"] = number(value)
+        ("{key.text()}{index} = {value}", after)
+      }
+      :flag(key, value, after) => {
+        written["{prefix}{key.text()}{index}"] = :keyword("{value}")
+        ("{key.text()}{index}={value}", after)
+      }
+      :text(key, value) => {
+        written["{prefix}{key.text()}{index}"] = :text(value.text())
+        ("{key.text()}{index} = {value.text()}", none)
+      }
+    }
+
+    if line.is_latin1 { contents.extend(latin1(text)) } else { contents.extend(text) }
+    if comment is some(given) { contents.extend(given.written()) }
+    contents.extend(if line.has_cr { "\r\n" } else { "\n" })
+  }
+
+  expect parse(:ini, contents) == written
 }
