@@ -1,13 +1,17 @@
 # Notes
 
+## Open questions
+- **What if a line is valid UTF-8 but for the comment at its end?** Reading all of it as Latin-1 would let the comment rename a key or a section, against rule 8. So the comment is left out when the line's encoding is chosen.
+
 ## Rules that must always hold
 1. A change is covered only when its setting, its value and its time all fit the same order.
-2. Every value that a save changes is recorded, if it lasts until it can be read, and no value that the save left alone.
+2. Every value that a save changes is recorded, if it lasts until it can be read, and no value that the save left alone, in either encoding.
 3. An unapproved value stays on record, even after it's put back, and through a crash or a power cut.
 4. A change found after downtime gets an interval that holds its real time. If that crosses a window's edge, it's marked uncertain, and that order never covers it.
 5. A job that's half done, or that went beyond its order, is never reported as fulfilled. One that may have is marked uncertain.
 6. An order gets one verdict, after its window has closed, and the verdict never changes.
 7. The watcher never changes the settings or the orders.
+8. A comment's bytes never hide a changed value, and, short of a zero byte, never make a change.
 
 ## Other rules
 Coverage and verdicts
@@ -26,7 +30,8 @@ Orders
 
 Values
 - JSON numbers are compared by value. In INI, a new spelling such as 1.10 for 1.1 is a change.
-- An INI value is a number, true or false if JSON would read it so, and may then have a comment after it. That comment needs a space before it, so `20 ; note` is a number and `20; note` is a text. Anything else is a text, with its quotes and any comment.
+- An INI value is a number, true or false if JSON would read it so, and may then have a comment after it. That comment needs a space before it, so `20 ; note` is a number and `20; note` is a text. Anything else is a text. That includes its quotes and all the rest of its line, so nothing after a text counts as a comment.
+- A UTF-8 byte order mark at the start of an INI file is skipped, even if the first line is Latin-1.
 - A repeated INI key is named `key[1]`, `key[2]` and so on. In a key, `~`, `/` and `[` are written `~0`, `~1` and `~2`. An empty JSON list or object is a value.
 - A file that's malformed, over 16 MB, unreadable, a link or a special file is a change to `[file]`, and keeps its last known values. What differs once it can be read gets all of that time as its interval, and doesn't reopen a verdict.
 - No link in the tree is followed. Modes, owners, comments and layout aren't settings. A move is a removal and an addition.

@@ -65,6 +65,8 @@ A change that's found after downtime gets an interval. If that crosses a window'
 ## Settings
 Files that end in .json, .ini, .conf or .cfg are split into settings, with names such as `cooling/setpoint` and `zones[0]/limit`. Anything else is one setting, `[file]`, whose value is a text such as `sha256:…`. NOTES.md has the details.
 
+Bytes can't tell their encoding, so a line of an INI file is read as UTF-8 if it's valid UTF-8, and otherwise as Latin-1. A comment at the end of the line has no say in that. Saving the same characters in the other encoding changes nothing, and orders and reports are always in UTF-8. The rule has limits: Latin-1 that happens to be valid UTF-8, such as `Ã¼`, is read as UTF-8, and any other encoding is misread, including the `€` of Windows-1252. A file that isn't valid UTF-8 is followed whole if it's JSON, or if it has a zero byte, as UTF-16 does.
+
 inotify doesn't deliver a file's contents, so a value that's overwritten before the watcher can read it is missed. That usually takes milliseconds, and longer during a scan or if the file stays open. So is a value that's changed and put back during downtime, which is why an order's report lists the times that weren't watched.
 
 ## What's proved

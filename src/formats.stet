@@ -20,7 +20,7 @@ pub fn format_of(path: Str) -> Format? {
 pub fn parse(format: Format, contents: [u8]) -> Values? {
   match format {
     :json => parse_json(contents)
-    :ini => parse_ini(try contents.utf8())
+    :ini => parse_ini(contents)
   } catch TooLarge(_) {
     none
   }
@@ -81,43 +81,57 @@ fn add_leaves(edit found: Collected, name: Str?, tree: json.Tree) {
   }
 }
 
-fn parse_ini(text: Str) -> Values? {
+const byte_order_mark = "\u{feff}"
+
+fn parse_ini(contents: [u8]) -> Values? {
+  // Any bytes would pass for Latin-1, but a zero shows that they're something else, such as UTF-16.
+  if contents.has(0) and contents.utf8() is none { return none }
+
   var found = Collected {}, times_seen = Map<Text, Int>()
   var section: Text? = none
-  for untrimmed in text.lines() {
+  for untrimmed in (contents.strip_prefix(byte_order_mark) else contents).split('\n') {
     line = untrimmed.trim()
     if line.is_empty() or is_comment(line) { continue }
     if line.strip_prefix("[") is some(header) {
       (title, some(rest)) = header.cut(']') else return none
       if not rest.is_empty() and not is_comment(rest.trim()) { return none }
-      section = escaped(title.trim())
+      section = escaped(decoded(title.trim(), title))
       continue
     }
 
     (key, some(value)) = line.cut('=') else return none
     if key.is_empty() { return none }
 
+    // A comment has no say in its line's encoding, or adding one could rename the setting.
+    literal = ini_literal(value.trim())
+    uncommented = if literal is none { line } else { key }
+
     // Controllers differ on which of two lines with the same key wins, so both are followed.
-    name = name_below(section, key.trim())
+    name = name_below(section, decoded(key.trim(), uncommented))
     earlier = times_seen.get(name) else 0
     times_seen[name] = earlier + 1
-    found.add(if earlier == 0 { name } else { "{name}[{earlier}]" }, ini_value(value.trim()))
+    found.add(
+      if earlier == 0 { name } else { "{name}[{earlier}]" },
+      literal else :text(decoded(value.trim(), line)),
+    )
   }
 
   found.values
 }
 
-fn is_comment(text: Str) -> Bool { text.starts_with(";") or text.starts_with("#") }
+// Reads a part of a line as UTF-8 if all of the line is valid UTF-8, and otherwise as Latin-1.
+fn decoded(part: [u8], line: [u8]) -> Text {
+  if line.utf8() is not none and part.utf8() is some(text) { text } else { Text.from_latin1(part) }
+}
 
-// A number keeps its spelling, since 1.10 may be a version. A comment can follow a number, true or
-// false. After anything else it may be part of the value, so it's kept.
-fn ini_value(text: Str) -> Value {
-  word = text.words().first() else ""
-  rest = text[word.size..].trim()
-  if rest.is_empty() or is_comment(rest) {
-    if json.Number.of(word) is some(number) { return :number(number) }
-    if word is "true" | "false" { return :keyword(word) }
-  }
+fn is_comment(text: [u8]) -> Bool { text.starts_with(";") or text.starts_with("#") }
 
-  :text(text)
+// Reads a number, true or false, which a comment can follow. A number keeps its spelling, since
+// 1.10 may be a version. Anything else is a text, and what looks like a comment may be part of it.
+fn ini_literal(value: [u8]) -> Value? {
+  word = try (try value.words().first()).utf8()
+  rest = value[word.size..].trim()
+  if not rest.is_empty() and not is_comment(rest) { return none }
+  if json.Number.of(word) is some(number) { return :number(number) }
+  if word is "true" | "false" { :keyword(word) } else { none }
 }

@@ -1,6 +1,6 @@
 import ./samples { latin1, number }
 
-fn listed(format: Format, contents: Str) -> Text {
+fn listed(format: Format, contents: [u8]) -> Text {
   found = parse(format, contents) else return "malformed"
   found.map((name, value) => "{name}={value.shown()}").join(" ")
 }
@@ -35,7 +35,23 @@ test "INI has sections, comments and values of each kind" {
 
 test "an INI line that isn't understood makes the file malformed" {
   expect listed(:ini, each("a = 1\nbypass", "[a", "[a] b = 1", "= 1")) == "malformed"
-  expect parse(:ini, ['a', '=', 0xff]) is none
+  expect listed(:ini, latin1("a = 1\nKühlung")) == "malformed"
+}
+
+test "an INI line is Latin-1 unless it's valid UTF-8, apart from its comment" {
+  expect listed(:ini, ['a', '=', 0xff]) == `a="ÿ"`
+  expect listed(:ini, concat(["a = °C\n", latin1("b = °C")])) == `a="°C" b="°C"`
+  expect listed(:ini, concat(["ü = ", latin1("°C")])) == `Ã¼="°C"`
+  expect listed(:ini, concat([latin1("ü = "), "°C"])) == `ü="Â°C"`
+  expect listed(:ini, concat(["[ü] ", latin1("; °C\n"), "ä = 1 ", latin1("; °C")])) == "ü/ä=1"
+  expect listed(:ini, concat(["\u{feff}", latin1("; °C\na = 1")])) == "a=1"
+  expect listed(:ini, latin1("a = auto ; °C\nb = 5;°C")) == `a="auto ; °C" b="5;°C"`
+}
+
+test "a file that isn't UTF-8 isn't split if it has a zero byte, or is JSON" {
+  expect listed(:ini, latin1("; °C\n; \u{0}\na = 1")) == "malformed"
+  expect listed(:ini, "; °C\n; \u{0}\na = 1") == "a=1"
+  expect listed(:json, latin1(`{"unit": "°C"}`)) == "malformed"
 }
 
 test "a long key above many values can't fill the memory" {
