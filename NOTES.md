@@ -2,6 +2,7 @@
 
 ## Open questions
 - **What if a line is valid UTF-8 but for the comment at its end?** Reading all of it as Latin-1 would let the comment rename a key or a section, against rule 8. So the comment is left out when the line's encoding is chosen.
+- **What if an old record has a file's checksum, and also its values from before it stopped being UTF-8?** The values that differ are listed at the upgrade, even if the file is untouched, as for any file that can be read again. They really did change, and staying quiet would break rule 2.
 
 ## Rules that must always hold
 1. A change is covered only when its setting, its value and its time all fit the same order.
@@ -42,6 +43,9 @@ Timing
 - A file that's open for writing gets 2 seconds if it has only gained or changed values, and otherwise a minute. A disk fault gets a minute too. Then it's recorded as it stands.
 - Times are by the machine's clock, in UTC, and are good to a second. A change gets an interval if the save was slow, or the watcher was frozen or busy.
 - The whole tree is read every minute, at each window's edge, after lost events, and at a start or a stop. What only that finds is dated from the scan before, as is downtime after a crash.
+
+Records from before Latin-1 was read
+- An INI file that's known only by a checksum, and changed before the upgrade's first start, is one change to `[file]`, whatever its encoding now. Nothing shows which of its values changed.
 
 Failures
 - If the record can't be saved, the watcher carries on in memory and keeps trying. Nothing is printed until it's saved.

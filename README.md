@@ -67,6 +67,8 @@ Files that end in .json, .ini, .conf or .cfg are split into settings, with names
 
 Bytes can't tell their encoding, so a line of an INI file is read as UTF-8 if it's valid UTF-8, and otherwise as Latin-1. A comment at the end of the line has no say in that. Saving the same characters in the other encoding changes nothing, and orders and reports are always in UTF-8. The rule has limits: Latin-1 that happens to be valid UTF-8, such as `Ã¼`, is read as UTF-8, and any other encoding is misread, including the `€` of Windows-1252. A file that isn't valid UTF-8 is followed whole if it's JSON, or if it has a zero byte, as UTF-16 does.
 
+Earlier versions followed such INI files by their checksums. Their records still load, and the first start splits those files. An untouched one brings no change, and one that changed meanwhile is recorded as a change to `[file]`, with an interval. If the record also has values from before the file was followed whole, those that differ are listed. An earlier version can't read a record that this one has watched with.
+
 inotify doesn't deliver a file's contents, so a value that's overwritten before the watcher can read it is missed. That usually takes milliseconds, and longer during a scan or if the file stays open. So is a value that's changed and put back during downtime, which is why an order's report lists the times that weren't watched.
 
 ## What's proved

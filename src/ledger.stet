@@ -1,8 +1,9 @@
 // All that's on record. It changes only by entries, so replaying the journal rebuilds it.
 import json { Json }
-import ./findings { Finding, Interval }
+import ./findings { Change, Finding, Interval }
 import ./orders { Order }
 import ./snapshot { Baseline, Reading, Snapshot }
+import ./values { Values }
 import ./verdicts { Outcome }
 
 pub type Entry =
@@ -12,12 +13,16 @@ pub type Entry =
   | change(Finding)
   | gap(Interval)  // Saves may have been missed in this time.
   | closed(ClosedOrder)
+  | split(SplitFile)  // A file that an earlier version knew by its checksum has these values.
+  | reads_latin1(since: Moment)  // From here on, no INI file is opaque just for being in Latin-1.
 
 pub data ClosedOrder { order: Order, outcome: Outcome }
+pub data SplitFile { file: Text, values: Values }
 pub Entry is Json { is_saved = true }
 
 pub type Ledger {
   pub readonly started: Moment? = none,
+  pub readonly reads_latin1: Bool = false,
   pub readonly known: Snapshot,
   pub readonly open: Map<Text, Order> = Map(),  // These include orders that haven't opened yet.
   pub readonly closed: Map<Text, ClosedOrder> = Map(),
@@ -54,6 +59,8 @@ pub fn Ledger.apply(edit self, entry: Entry) {
       @open.swap_remove(closing.order.id)
       if not @closed.has(closing.order.id) { @closed[closing.order.id] = closing }
     }
+    :split(split) => @known.split(split.file, split.values)
+    :reads_latin1(_) => @reads_latin1 = true
   }
 }
 
@@ -67,9 +74,15 @@ pub fn Ledger.is_fixed(self, id: Str, now: Moment) -> Bool {
   @closed.has(id) or (@open.get(id) is some(order) and order.window.opens <= now)
 }
 
-// Returns an entry for each value that differs from the last known one.
+// Returns an entry for each value that differs from the last known one. A file that was read both
+// ways is followed by its values after that.
 pub fn Ledger.entries_for_save(self, file: Str, reading: Reading, when: Interval) -> List<Entry> {
-  changes = @known.changes(file, reading, when)
+  var entries = @judged(@known.changes(file, reading, when), when)
+  if reading is :both(found, _) { entries.push(:split(SplitFile { file, values: found })) }
+  entries
+}
+
+fn Ledger.judged(self, changes: [Change], when: Interval) -> List<Entry> {
   earliest = changes.map(change => change.when.earliest).min() else return []
   candidates = @orders_during(Interval.between(earliest, when.latest))
   changes.map(change => Entry.change(findings.judge(change, candidates)))

@@ -561,3 +561,174 @@ test "a file in UTF-16 is followed whole" with scenarios {
       """)
   })
 }
+
+// Leaves a record as the version before Latin-1 wrote it, checked until second 2. Its baseline has
+// these values for ahu.ini, and `later` has its other lines.
+fn write_old_record(ahu_values: Str, later: [Text] = []) {
+  baseline = `{"baseline":{"at":"2027-03-01T08:00:00.000Z","files":{"ahu.ini":`
+    + ahu_values
+    + `,"line/fan.json":{"speed":{"number":50}}}}}`
+  lines = ([baseline] + later).join("\n") + "\n"
+  write_file("state/journal.jsonl", lines)
+  write_file(
+    "state/checkpoint.json",
+    "\{\"size\":{lines.size},\"checksum\":\"{codec.hex(sha256.sha256(lines))}\","
+      + `"checked_until":"2027-03-01T08:00:02.000Z"}`,
+  )
+
+  until(3)
+}
+
+fn old_checksum(contents: [u8]) -> Text { `{"text":` + checksum(contents) + "}" }
+fn only_checksum(contents: [u8]) -> Text { `{"[file]":` + old_checksum(contents) + "}" }
+
+// That version's line for a save at second 1 that it couldn't split.
+fn old_change(before: Str, after: [u8]) -> Text {
+  `{"change":{"change":{"setting":{"file":"ahu.ini","name":"[file]"},"before":`
+    + "{before},\"after\":{old_checksum(after)},"
+    + `"when":{"earliest":"2027-03-01T08:00:01.000Z","latest":"2027-03-01T08:00:01.000Z"}},`
+    + `"covered_by":[],"maybe_covered_by":[],"crosses":[]}}`
+}
+
+fn ahu_at(setpoint: Int) -> List<u8> { latin1(ahu_ini.replace("20", "{setpoint}")) }
+
+// Every change on record, covered or not.
+fn changes_on_record() -> List<Text> {
+  books = main_host().run_function(() => journal.load("state").1)
+  books.found.flat_map(
+    finding => report.announcement(books, :change(finding)).map(line => short(line))
+  )
+}
+
+test "an untouched file that an old record knows by its checksum is split quietly" with scenarios {
+  in_plant(() => {
+    write_file("plant/ahu.ini", ahu_at(20))
+    write_old_record(only_checksum(ahu_at(20)))
+    allow("A", setpoint_rule)
+    for _ in 0..each(0, 2) { stop(start_watcher()) }
+    watching = start_watcher()
+    until(6)
+    expect changes_on_record().is_empty()
+    write_file("plant/ahu.ini", ahu_at(21))
+    until(16)
+    stop(watching)
+    expect changes_on_record() == ["covered by A: ahu.ini cooling/setpoint 20 -> 21 at 00:06"]
+    expect reported("A").starts_with("A (Ann), 00:05 to 00:15: fulfilled\n")
+  })
+}
+
+test "an old record keeps its changes and verdicts" with scenarios {
+  in_plant(() => {
+    closed = `{"closed":{"order":{"id":"A","technician":"Ann","window":{`
+      + `"opens":"2027-03-01T08:00:00.000Z","closes":"2027-03-01T08:00:02.000Z"},"items":[{`
+      + `"setting":{"file":"ahu.ini","name":"cooling/setpoint"},`
+      + `"allowed":{"range":{"min":18,"max":22}},"is_optional":false}]},`
+      + `"outcome":{"verdict":"exceeded","is_uncertain":false,"progress":["not_done"]}}}`
+    write_file("plant/ahu.ini", ahu_at(21))
+    write_old_record(only_checksum(ahu_at(20)), [
+      old_change(old_checksum(ahu_at(20)), ahu_at(21)),
+      closed,
+    ])
+
+    before = reported()
+    expect before.starts_with("A (Ann), 00:00 to 00:02: exceeded\n")
+    stop(start_watcher())
+    expect reported() == before.replace("Checked until 00:02", "Checked until 00:03")
+  })
+}
+
+test "a file that no longer has its old checksum is one change, and is then split" with scenarios {
+  in_plant(() => {
+    changed = each(ahu_at(21), copy ahu_ini.replace("20", "21").bytes)
+    write_file("plant/ahu.ini", changed)
+    write_old_record(only_checksum(ahu_at(20)))
+    watching = start_watcher()
+    until(4)
+    write_file("plant/ahu.ini", ahu_at(22))
+    stop_after_a_second(watching)
+    expect changes_on_record() == [
+      "unapproved: ahu.ini [file] {checksum(ahu_at(20))} -> {checksum(changed)} between 00:02 and 00:04",
+      "unapproved: ahu.ini cooling/setpoint 21 -> 22 at 00:04",
+    ]
+  })
+}
+
+test "a value that an old record lost sight of is listed if it differs" with scenarios {
+  in_plant(() => {
+    setpoint = each(20, 99)
+    write_file("plant/ahu.ini", ahu_at(setpoint))
+    write_old_record(`{"cooling/setpoint":{"number":20},"cooling/alarm":{"number":30}}`, [
+      old_change("null", ahu_at(setpoint)),
+    ])
+
+    for _ in 0..2 { stop(start_watcher()) }
+    expect changes_on_record()[1..].join("\n")
+      == if setpoint == 20 {
+        ""
+      } else {
+        "unapproved: ahu.ini cooling/setpoint 20 -> 99 between 00:01 and 00:04"
+      }
+  })
+}
+
+test "a file that's half saved at the upgrade isn't split until it's whole" with scenarios {
+  in_plant(() => {
+    write_file("plant/ahu.ini", latin1("; in °C\n"))
+    write_old_record(only_checksum(ahu_at(20)))
+    watching = start_watcher()
+    if each(false, true) {
+      stop(watching)
+      write_file("plant/ahu.ini", ahu_at(20))
+      stop_after_a_second(start_watcher())
+    } else {
+      write_file("plant/ahu.ini", ahu_at(20))
+      stop_after_a_second(watching)
+    }
+
+    expect changes_on_record().is_empty()
+  })
+}
+
+test "mending a malformed file lists its values, in an upgraded record or a new one"
+    with scenarios {
+  in_plant(() => {
+    broken = latin1("; in °C\nbypass\n")
+    write_file("plant/ahu.ini", broken)
+    if each(true, false) { write_old_record(only_checksum(broken)) }
+    stop(start_watcher())
+    write_file("plant/ahu.ini", latin1("; in °C\nbypass = 1\n"))
+    until(5)
+    stop_after_a_second(start_watcher())
+    changes = changes_on_record()
+    expect changes.size == 2
+    expect changes[0] == "unapproved: ahu.ini bypass (none) -> 1 between 00:00 and 00:06"
+    expect changes[1].starts_with(
+      "unapproved: ahu.ini [file] {checksum(broken)} -> (none) between "
+    )
+  })
+}
+
+test "whatever fails during an upgrade, an untouched file has no change" with scenarios {
+  in_plant(() => {
+    write_file("plant/ahu.ini", ahu_at(20))
+    write_old_record(only_checksum(ahu_at(20)))
+    simulate(() => {
+      first = start_watcher()
+      wait(1s)
+      first.signal(:kill)
+    })
+
+    main_host().power_loss()
+    main_host().start()
+    last = start_watcher()
+    save_at = (now() - second(0)).seconds() + 3  // The simulation may have let minutes pass.
+    until(save_at)
+    write_file("plant/ahu.ini", ahu_at(21))
+    stop_after_a_second(last)
+    expect changes_on_record() == [
+      short(
+        "unapproved: ahu.ini cooling/setpoint 20 -> 21 at {time.Timestamp.of(second(save_at)).text()}"
+      ),
+    ]
+  })
+}

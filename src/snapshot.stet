@@ -9,7 +9,10 @@ pub const whole_file = "[file]"
 
 // What a look at one file found. A missing file has no values. An opaque one can't be split into
 // values, and is described by a text such as its checksum.
-pub type Reading = values(Values) | opaque(Text)
+// One that an earlier version knew by its checksum is read both ways, once.
+pub type Reading = values(Values) | opaque(Text) | both(values: Values, checksum: Text)
+
+pub const checksum_prefix = "sha256:"
 
 pub type Snapshot { files: Map<Text, KnownFile> = Map() }
 
@@ -47,6 +50,11 @@ pub fn Snapshot.files_below(self, folder: Str) -> List<Text> {
 
 pub fn Snapshot.is_opaque(self, file: Str) -> Bool { @files.get(file)?.opaque_since is not none }
 
+pub fn Snapshot.has_checksum(self, file: Str) -> Bool {
+  @files.get(file)?.values.get(whole_file) is some(:text(text))
+    and text.starts_with(checksum_prefix)
+}
+
 // A file may have changed at any time while a folder above it couldn't be read. Returns when that
 // began, or else `otherwise`.
 pub fn Snapshot.last_in_view(self, file: Str, otherwise: Moment) -> Moment {
@@ -67,6 +75,11 @@ fn values_after(before: Values, reading: Reading) -> Values {
       var kept = copy before
       kept[whole_file] = :text(description)
       kept
+    }
+    // If only a checksum is known, nothing shows that any one value was added or changed.
+    :both(found, checksum) => {
+      has_values = before.any((name, _) => name != whole_file)
+      values_after(if has_values { found } else { before }, :opaque(checksum))
     }
   }
 }
@@ -104,7 +117,19 @@ pub fn Snapshot.effect_of(self, file: Str, reading: Reading) -> Effect {
   after = values_after(known.values, reading)
   if after == known.values { return :nothing }
   if after.is_empty() or reading is :opaque(_) { return :replaces_file }
+
+  // A checksum can't show that a save is whole.
+  if reading is :both(found, _) {
+    return if found.is_empty() { :replaces_file } else { :removes_values }
+  }
+
   if known.values.all((name, _) => after.has(name)) { :sets_values } else { :removes_values }
+}
+
+// Follows an opaque file by these values from now on.
+pub fn Snapshot.split(edit self, file: Str, found: Values) {
+  @files[file] = KnownFile { values: found }
+  if found.is_empty() { @files.swap_remove(file) }
 }
 
 pub fn Snapshot.apply(edit self, change: Change) {

@@ -43,6 +43,14 @@ test "each kind of effect is told apart" {
   expect known.effect_of("b.ini", x_is(1)) == :replaces_file
 }
 
+test "a file that's read both ways is only believed at once if its checksum is the known one" {
+  known = starting_with(:opaque("sha256:00"))
+  found: Values = Map.of_pairs([("x", number(1))])
+  expect known.effect_of("a.ini", :both(found, "sha256:00")) == :nothing
+  expect known.effect_of("a.ini", :both(found, "sha256:01")) == :removes_values
+  expect known.effect_of("a.ini", :both(Map(), "sha256:01")) == :replaces_file
+}
+
 type Key = a | b | c
 type Save = parsed(List<(Key, Bool)>) | garbled(Bool)
 

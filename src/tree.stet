@@ -5,7 +5,7 @@ import file_details
 import io
 import sha256 { Sha256 }
 import ./formats
-import ./snapshot { Reading }
+import ./snapshot { Reading, checksum_prefix }
 
 // A larger file is followed by its checksum, so that it can't use up the watcher's memory.
 const max_parsed_bytes = 16 << 20
@@ -51,15 +51,15 @@ pub fn list(top: Path) -> Listing {
 }
 
 pub fn read_file(top: Path, file: Str) -> Reading {
-  read_in(io.Folder.open_to_read(top), file) catch e { reading_for(e) }
+  read_in(io.Folder.open_to_read(top), file, false) catch e { reading_for(e) }
 }
 
 // Reads a file, and finds out whether that may have been in the middle of a save.
-pub fn look(top: Path, file: Str) -> Look {
+pub fn look(top: Path, file: Str, wants_checksum: Bool = false) -> Look {
   {
     folder = io.Folder.open_to_read(top)
     before = folder.stat(file)
-    reading = read_in(folder, file)
+    reading = read_in(folder, file, wants_checksum)
 
     // In this order, a writer that was at work during the read is either still there or has left
     // the file different.
@@ -88,10 +88,10 @@ fn reading_for(failure: io.Error) -> Reading {
   if is_gone(failure) { :values(Map()) } else { :opaque("unreadable") }
 }
 
-fn read_in(folder: io.Folder, file: Str) -> Reading {
+fn read_in(folder: io.Folder, file: Str, wants_checksum: Bool) -> Reading {
   stat = folder.stat(file) else return :values(Map())
   match stat.kind {
-    :file => read_regular(folder.open(file), formats.format_of(file))
+    :file => read_regular(folder.open(file), formats.format_of(file), wants_checksum)
     :folder => {
       _ = folder.list(file)  // A folder only counts as a setting while this fails.
       :values(Map())
@@ -101,16 +101,20 @@ fn read_in(folder: io.Folder, file: Str) -> Reading {
   }
 }
 
-fn read_regular(file: io.File, format: formats.Format?) -> Reading {
+fn read_regular(file: io.File, format: formats.Format?, wants_checksum: Bool) -> Reading {
   var hash = Sha256.new()
   if format is some(known) and file.size() <= max_parsed_bytes {
     var contents = List<u8>()
     file.read_with(max_bytes: max_parsed_bytes, piece => contents.extend(piece))
-    if formats.parse(known, contents) is some(found) { return :values(found) }
+    parsed = formats.parse(known, contents)
+    if not wants_checksum and parsed is some(found) { return :values(found) }
     hash.add(contents)
+    if parsed is some(found) { return :both(found, checksum_of(hash)) }
   } else {
     file.read_with(piece => hash.add(piece))
   }
 
-  :opaque("sha256:{codec.hex(hash.digest())}")
+  :opaque(checksum_of(hash))
 }
+
+fn checksum_of(hash: Sha256) -> Text { "{checksum_prefix}{codec.hex(hash.digest())}" }

@@ -7,6 +7,7 @@ import unix
 import ./backlog { Activity, Backlog, Now }
 import ./feed { Feed }
 import ./findings { Interval }
+import ./formats
 import ./journal { Journal }
 import ./ledger { Entry, Ledger }
 import ./order_folder { OrderFolder }
@@ -38,6 +39,7 @@ type Watcher {
   next_scan: Duration = 0s,
   give_up_listing: Duration? = none,
   next_orders: Duration = 0s,
+  to_reread: Set<Text> = Set(),   // INI files whose checksums are from an earlier version
   unwritten: List<Entry> = [],    // in the ledger, and not yet in the journal
   unannounced: List<Entry> = [],  // in the journal, and not yet committed
   is_watch_failing: Bool = false,
@@ -78,6 +80,7 @@ fn Watcher.start(folders: Folders) -> Watcher {
 
   watcher.feed.ensure_watch()
   if watcher.books.started is none { watcher.take_baseline(now) }
+  if not watcher.books.reads_latin1 { watcher.queue_rereads() }
   watcher
 }
 
@@ -86,7 +89,19 @@ fn Watcher.take_baseline(edit self, at: Moment) {
   for file in tree.list(@top).files { baseline.add(file, tree.read_file(@top, file)) }
   _ = @feed.note_scan(at)
   @record(:baseline(baseline))
+  @record(:reads_latin1(at))
   @save()
+}
+
+// Earlier versions followed an INI file by its checksum unless it was UTF-8. Each file that may be
+// such a one is looked at once, and goes through the backlog in case it's being saved.
+fn Watcher.queue_rereads(edit self) {
+  for file in @books.known.file_names() {
+    if formats.format_of(file) == :ini and @books.known.has_checksum(file) {
+      @to_reread.add(file)
+      @backlog.add_reported(file, :other, @books.known.last_in_view(file, @last_scan), @now())
+    }
+  }
 }
 
 fn Watcher.now(self) -> Now { Now { wall: Clock.now(), uptime: clock.since(@started) } }
@@ -135,6 +150,7 @@ fn Watcher.work(edit self) {
   }
 
   for file in due { @examine(file) }
+  if not @books.reads_latin1 and @to_reread.is_empty() { @record(:reads_latin1(now.wall)) }
   if @is_scan_due(now) {
     @save_or_warn()  // A scan can take a while.
     @scan()
@@ -145,9 +161,10 @@ fn Watcher.work(edit self) {
 }
 
 fn Watcher.examine(edit self, file: Str) {
-  look = tree.look(@top, file)
+  look = tree.look(@top, file, wants_checksum: @to_reread.has(file))
   effect = @books.known.effect_of(file, look.reading)
   when = @backlog.settle(file, look, effect, @now()) else return
+  @to_reread.swap_remove(file)
   for entry in @books.entries_for_save(file, look.reading, when) { @record(entry) }
 }
 
