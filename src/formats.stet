@@ -83,6 +83,7 @@ fn add_leaves(edit found: Collected, name: Str?, tree: json.Tree) {
 
 const byte_order_mark = "\u{feff}"
 
+// Each line is read as UTF-8 if it's valid UTF-8, and otherwise as Latin-1.
 fn parse_ini(contents: [u8]) -> Values? {
   // Any bytes would pass for Latin-1, but a zero shows that they're something else, such as UTF-16.
   if contents.has(0) and contents.utf8() is none { return none }
@@ -95,7 +96,7 @@ fn parse_ini(contents: [u8]) -> Values? {
     if line.strip_prefix("[") is some(header) {
       (title, some(rest)) = header.cut(']') else return none
       if not rest.is_empty() and not is_comment(rest.trim()) { return none }
-      section = escaped(decoded(title.trim(), title))
+      section = escaped(decoded(title.trim(), title.utf8() is not none))
       continue
     }
 
@@ -105,23 +106,23 @@ fn parse_ini(contents: [u8]) -> Values? {
     // A comment has no say in its line's encoding, or adding one could rename the setting.
     literal = ini_literal(value.trim())
     uncommented = if literal is none { line } else { key }
+    is_utf8 = uncommented.utf8() is not none
 
     // Controllers differ on which of two lines with the same key wins, so both are followed.
-    name = name_below(section, decoded(key.trim(), uncommented))
+    name = name_below(section, decoded(key.trim(), is_utf8))
     earlier = times_seen.get(name) else 0
     times_seen[name] = earlier + 1
     found.add(
       if earlier == 0 { name } else { "{name}[{earlier}]" },
-      literal else :text(decoded(value.trim(), line)),
+      literal else :text(decoded(value.trim(), is_utf8)),
     )
   }
 
   found.values
 }
 
-// Reads a part of a line as UTF-8 if all of the line is valid UTF-8, and otherwise as Latin-1.
-fn decoded(part: [u8], line: [u8]) -> Text {
-  if line.utf8() is not none and part.utf8() is some(text) { text } else { Text.from_latin1(part) }
+fn decoded(part: [u8], is_utf8: Bool) -> Text {
+  if is_utf8 and part.utf8() is some(text) { text } else { Text.from_latin1(part) }
 }
 
 fn is_comment(text: [u8]) -> Bool { text.starts_with(";") or text.starts_with("#") }
