@@ -80,4 +80,4 @@ inotify doesn't deliver a file's contents, so a value that's overwritten before 
 The runtime's limits let the program write only in the state folder. The journal's checksum is checked each time that it's loaded. That catches damage, but not a forger who can write there.
 
 ## What's only tested
-Parsing, whether a value is within a rule, which orders and changes those proved functions are given, when a job does count as done, the reports, and all that touches the system. That includes the intervals themselves, and keeping the record through crashes, power cuts and disk faults. Those run on a simulated machine, against a model too. The scripts in test/ use real inotify, signals, racing saves and a tree of 10,000 files. Running as a user who doesn't own the files has only unit tests.
+Parsing, with its encodings and comments, upgrading an old record, whether a value is within a rule, which orders and changes those proved functions are given, when a job does count as done, the reports, and all that touches the system. That includes the intervals themselves, and keeping the record through crashes, power cuts and disk faults. Those run on a simulated machine, against a model too. The scripts in test/ use real inotify, signals, racing saves, a tree of 10,000 files and a Latin-1 file of nearly 16 MB. Running as a user who doesn't own the files has only unit tests.
