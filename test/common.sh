@@ -5,6 +5,8 @@ trap 'test -z "$watcher" || kill -KILL $watcher 2> /dev/null || true' EXIT
 
 die() { echo "$*"; tail -n 40 out err; exit 1; }
 
+logged_nothing() { test ! -s err || die "the watcher logged a problem"; }
+
 # printed PATTERN [COUNT]: waits up to a minute until the watcher has printed that many such lines.
 printed() {
   for _ in $(seq 1200); do

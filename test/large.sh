@@ -30,4 +30,4 @@ write_all 3
 printed 'x 2 -> 3' 10000
 stop
 test "$(uncovered | wc -l)" = 20000 || die "something else was recorded"
-test ! -s err
+logged_nothing

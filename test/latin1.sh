@@ -25,4 +25,4 @@ save '\302\260' 22
 printed '^covered by A: ahu.ini cooling/setpoint 21 -> 22'
 stop
 test -z "$(uncovered)" || die "something else was recorded"
-test ! -s err
+logged_nothing

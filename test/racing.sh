@@ -27,4 +27,4 @@ sed 1d out | grep -v '^not watched' | awk '
   $3 != "x" || $4 != ($2 in last ? last[$2] : 17) || $6 !~ /^[0-9]+7$/ || $6 <= $4 { print; bad = 1 }
   { last[$2] = $6 }
   END { exit bad }'
-test ! -s err
+logged_nothing

@@ -11,7 +11,7 @@ start
 file_order whole -60 15 "$(x_in a), $(x_in b)"
 file_order half -60 15 "$(x_in b), $(x_in c)"
 file_order extra -60 15 "$(x_in d)"
-"$PROGRAM" check orders/whole.json | grep -q 'names 2 settings'
+"$PROGRAM" check orders/whole.json | grep -q 'names 2 settings' || die "check said something else"
 sed -i 's/x = 1/x = 2/' plant/a.ini plant/b.ini plant/d.ini
 sed -i 's/y = 1/y = 9/' plant/d.ini
 printed '^covered by half, whole: b.ini loop/x 1 -> 2'
@@ -28,5 +28,6 @@ printed '^whole .*: fulfilled$'
 printed '^half .*: partial$'
 printed '^extra .*: exceeded$'
 stop
-"$PROGRAM" report state extra | grep -q 'unapproved: d.ini loop/y 1 -> 9 .*; put back between'
-test ! -s err
+"$PROGRAM" report state extra | grep -q 'unapproved: d.ini loop/y 1 -> 9 .*; put back between' ||
+  die "the report doesn't say that the value was put back"
+logged_nothing

@@ -94,4 +94,4 @@ unapproved: moved/b.ini kept (none) -> 0
 unapproved: moved/b.ini x (none) -> 1
 unapproved: pipe.ini [file] (none) -> "special file"
 END
-test ! -s err
+logged_nothing
