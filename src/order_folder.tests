@@ -61,6 +61,15 @@ test "a bad order is logged once, and doesn't stop the others" {
   expect Log.lines == ["workwatch: order A is refused: changes[0]: min is above max"]
 }
 
+test "an order that's seen before its text is written isn't called refused" {
+  var office = Office.new()
+  io.make_folders("orders")
+  io.save("orders/A.json", "")
+  expect office.refresh(1) == 0
+  file_order("A", 5)
+  expect office.refresh(2) == 1 and Log.lines == []
+}
+
 test "a folder that can't be listed withdraws nothing" {
   var office = Office.new()
   file_order("A", 5)
