@@ -1,6 +1,7 @@
 // Follows the folder where planners file approved orders.
 import io
 import system
+import ./findings { Interval }
 import ./ledger { Entry, Ledger }
 import ./orders
 
@@ -8,7 +9,11 @@ pub type OrderFolder {
   path: Path,
   read_as: Map<Text, io.Stat> = Map(),   // Each file as it was when it was last read.
   problems: Map<Text, LogLine> = Map(),  // What was last logged about each, so it's said once.
+  doubts: Map<Text, Doubt> = Map(),
 }
+
+// A file that's malformed, unreadable or gone, and when it was first seen in that state.
+data Doubt { stat: io.Stat?, since: Moment }
 
 pub fn OrderFolder.new(path: Path) -> OrderFolder { OrderFolder { path } }
 
@@ -34,9 +39,11 @@ pub fn OrderFolder.news(edit self, books: Ledger, now: Moment) -> List<Entry> {
   }
 
   @read_as.retain((id, _) => present.has(id))
+  @doubts.retain((id, _) => present.has(id) or books.open.has(id))
   for id, _ in books.open {
     if present.has(id) { continue }
     if books.is_fixed(id, now) {
+      if @may_be_mid_save(id, now) { continue }
       @warn(id, "order {id}: its file is gone, but it still stands, since its window has opened")
     } else {
       entries.push(:withdrawn(id))
@@ -47,7 +54,12 @@ pub fn OrderFolder.news(edit self, books: Ledger, now: Moment) -> List<Entry> {
 }
 
 fn OrderFolder.filing(edit self, id: Str, books: Ledger, now: Moment) -> Entry? {
-  order = orders.parse(id, io.read("{@path}/{id}.json")) catch e {
+  order = orders.parse(id, io.read(@file_of(id))) catch e {
+    if @may_be_mid_save(id, now) {
+      @read_as.swap_remove(id)
+      return none
+    }
+
     match e {
       io.Error(failure) => {
         @read_as.swap_remove(id)  // A change of mode may mend this, and wouldn't show in the Stat.
@@ -60,6 +72,7 @@ fn OrderFolder.filing(edit self, id: Str, books: Ledger, now: Moment) -> Entry? 
     return none
   }
 
+  @doubts.swap_remove(id)
   is_known = books.order(id) == order
   if not is_known and books.is_fixed(id, now) {
     @warn(id, "order {id}: the edit is ignored, since its window has opened")
@@ -68,6 +81,20 @@ fn OrderFolder.filing(edit self, id: Str, books: Ledger, now: Moment) -> Entry? 
 
   @problems.swap_remove(id)
   if is_known { none } else { :filed(order) }
+}
+
+fn OrderFolder.file_of(self, id: Str) -> Path { "{@path}/{id}.json" }
+
+// A save passes through states in which the file is gone, empty or cut short. So such a state is
+// only believed once it has lasted a second, or a minute if the file is open for writing.
+fn OrderFolder.may_be_mid_save(edit self, id: Str, now: Moment) -> Bool {
+  // In this order, a writer is either still there or has left the file different.
+  is_open = io.is_open_for_writing(@file_of(id)) catch _ { none }
+  stat = io.stat(@file_of(id)) catch _ { none }
+  edit doubt = @doubts.get_or_insert(id, Doubt { stat, since: now })
+  if doubt.stat != stat { doubt = Doubt { stat, since: now } }
+  lasted = Interval.between(doubt.since, now)
+  lasted.latest - lasted.earliest < (if is_open == true { 1m } else { 1s })
 }
 
 fn OrderFolder.warn(edit self, id: Str, message: LogLine) {
