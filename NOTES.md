@@ -1,6 +1,7 @@
 # Notes
 
 ## Open questions
+- **What if a comment has a stray CR, in a file whose lines end with LF?** It ends the line there too, so what follows isn't a comment's bytes under rule 8. If that isn't a valid line, the file is followed whole. Skipping it would let one LF at the end of a CR file hide settings again.
 - **What if a line is valid UTF-8 but for the comment at its end?** Reading all of it as Latin-1 would let the comment rename a key or a section, against rule 8. So the comment is left out when the line's encoding is chosen.
 - **What if an old record has a file's checksum, and also its values from before it stopped being UTF-8?** The values that differ are listed at the upgrade, even if the file is untouched, as for any file that can be read again. They really did change, and staying quiet would break rule 2.
 - **Does rule 8 shorten the wait for a file that's followed whole?** No. If a zero byte in a comment stops a file from being split, its saves have to last a second, like those of any such file. One that's put back sooner is missed.
@@ -34,7 +35,7 @@ Orders
 Values
 - JSON numbers are compared by value. In INI, a new spelling such as 1.10 for 1.1 is a change.
 - An INI value is a number, true or false if JSON would read it so, and may then have a comment after it. That comment needs a space before it, so `20 ; note` is a number and `20; note` is a text. Anything else is a text. That includes its quotes and all the rest of its line, so nothing after a text counts as a comment.
-- An INI line ends with LF or CR LF. A lone CR doesn't end a line or a comment.
+- An INI line ends with LF, CR LF or a lone CR, in any mix, and its comment ends with it.
 - A UTF-8 byte order mark at the start of an INI file is skipped, even if the first line is Latin-1.
 - A repeated INI key is named `key[1]`, `key[2]` and so on. In a key, `~`, `/` and `[` are written `~0`, `~1` and `~2`. An empty JSON list or object is a value.
 - A file that's malformed, over 16 MB, unreadable, a link or a special file is a change to `[file]`, and keeps its last known values. What differs once it can be read gets all of that time as its interval, and doesn't reopen a verdict.

@@ -20,7 +20,7 @@ pub fn format_of(path: Str) -> Format? {
 pub fn parse(format: Format, contents: [u8]) -> Values? {
   match format {
     :json => parse_json(contents)
-    :ini => parse_ini(contents)
+    :ini => parse_ini(contents.replace("\r", "\n"))  // A lone CR ends a line too.
   } catch TooLarge(_) {
     none
   }

@@ -33,6 +33,15 @@ test "INI has sections, comments and values of each kind" {
   expect listed(:ini, "a = 010\nb = 5 V\nc = x ; y\nd = 5;6") == `a="010" b="5 V" c="x ; y" d="5;6"`
 }
 
+test "a lone CR ends a line, and so ends its comment" {
+  ending = each("\r", "\r\n", "\r\r\n")
+  expect listed(:ini, "; site 4\r[cooling] ; a\rsetpoint = 20 ; b\runit = C\ralarm = 30{ending}")
+    == `cooling/setpoint=20 cooling/unit="C" cooling/alarm=30`
+
+  // Such a file is followed whole, so even a line that isn't understood isn't hidden.
+  expect listed(:ini, "; site 4\rsetpoint: 20{ending}") == "malformed"
+}
+
 test "an INI line that isn't understood makes the file malformed" {
   expect listed(:ini, each("a = 1\nbypass", "[a", "[a] b = 1", "= 1")) == "malformed"
   expect listed(:ini, latin1("a = 1\nKühlung")) == "malformed"
@@ -72,11 +81,12 @@ fn Word.text(self) -> Text {
   if @accent is some(code) { "a{Char(code)}z" } else { "az" }
 }
 
-// A comment can hold any bytes, so it needn't be in the encoding of the rest of its line.
+// A comment can hold any bytes up to its line's end, so it needn't be in the line's encoding.
 data Comment { is_hash: Bool, contents: List<u8> }
 
 fn Comment.written(self) -> List<u8> {
-  concat([if @is_hash { " #" } else { " ;" }, @contents.filter(byte => byte is not 0 | '\n')])
+  text = @contents.filter(byte => byte is not 0 | '\n' | '\r')
+  concat([if @is_hash { " #" } else { " ;" }, text])
 }
 
 type Content =
@@ -86,9 +96,15 @@ type Content =
   | flag(key: Word, value: Bool, comment: Comment?)
   | text(key: Word, value: Word)
 
-data Line { content: Content, is_latin1: Bool, has_cr: Bool }
+table Ending | written: Str {
+  lf         | "\n"
+  cr_lf      | "\r\n"
+  cr         | "\r"
+}
 
-test "an INI file has the settings that were written, whatever its encodings and comments" (
+data Line { content: Content, is_latin1: Bool, ending: Ending }
+
+test "an INI file has the settings that were written, whatever its encodings, comments and line ends" (
   has_byte_order_mark: Bool,
   lines: List<Line>,
 ) {
@@ -117,7 +133,7 @@ test "an INI file has the settings that were written, whatever its encodings and
 
     if line.is_latin1 { contents.extend(latin1(text)) } else { contents.extend(text) }
     if comment is some(given) { contents.extend(given.written()) }
-    contents.extend(if line.has_cr { "\r\n" } else { "\n" })
+    contents.extend(line.ending.written)
   }
 
   expect parse(:ini, contents) == written

@@ -542,6 +542,21 @@ test "saving the same characters in the other encoding changes nothing" with sce
   })
 }
 
+test "a comment doesn't hide the lines after it in a file that ends them with CR" with scenarios {
+  in_plant(() => {
+    text = "; site 4\r[cooling]\rsetpoint = 20\r"
+    saves = [text.replace("\r", "\n"), text.replace("20", "99")].map(save => copy save.bytes)
+    expect watch_saves(setpoint_rule, text, saves) == """
+      baseline at 00:00: 1 value
+      A (Ann), 00:05 to 00:15: filed
+      unapproved: ahu.ini cooling/setpoint 20 -> 99 at 00:06
+      A (Ann), 00:05 to 00:15: exceeded
+        not done: ahu.ini cooling/setpoint
+        unapproved: ahu.ini cooling/setpoint 20 -> 99 at 00:06
+      """
+  })
+}
+
 fn utf16(text: Str) -> List<u8> {
   var encoded: List<u8> = [0xff, 0xfe]
   for char in text.chars { encoded.put_le16(u16(Int(char))) }
