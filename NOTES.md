@@ -48,7 +48,8 @@ Timing
 - Times are by the machine's clock, in UTC, and are good to a second. A change gets an interval if the save was slow, or the watcher was frozen or busy.
 - The whole tree is read every minute, at each window's edge, after lost events, and at a start or a stop. What only that finds is dated from the scan before, as is downtime after a crash.
 
-Records from before Latin-1 was read
+Records from before Latin-1 was read, or a lone CR ended a line
+- The values that a comment hid are taken as they are at the upgrade's first start, if the rest of the file is as it was recorded. Nothing shows what they were before. Otherwise every value that differs from the record is listed.
 - An INI file that's known only by a checksum, and changed before the upgrade's first start, is one change to `[file]`, whatever its encoding now. Nothing shows which of its values changed.
 
 Failures

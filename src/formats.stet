@@ -26,6 +26,11 @@ pub fn parse(format: Format, contents: [u8]) -> Values? {
   }
 }
 
+// What earlier versions made of an INI file, when a lone CR didn't end a line.
+pub fn parse_ini_as_before(contents: [u8]) -> Values? {
+  parse_ini(contents) catch TooLarge(_) { none }
+}
+
 // Each name repeats the keys above it, so a small file with a long key could fill the memory.
 const max_name_bytes = 64 << 20
 

@@ -13,8 +13,9 @@ pub type Entry =
   | change(Finding)
   | gap(Interval)  // Saves may have been missed in this time.
   | closed(ClosedOrder)
-  | split(SplitFile)  // A file that an earlier version knew by its checksum has these values.
+  | split(SplitFile)  // A file that an earlier version read another way has these values.
   | reads_latin1(since: Moment)  // From here on, no INI file is opaque just for being in Latin-1.
+  | reads_cr(since: Moment)  // The same, and a lone CR has ended a line in every INI file.
 
 pub data ClosedOrder { order: Order, outcome: Outcome }
 pub data SplitFile { file: Text, values: Values }
@@ -22,7 +23,7 @@ pub Entry is Json { is_saved = true }
 
 pub type Ledger {
   pub readonly started: Moment? = none,
-  pub readonly reads_latin1: Bool = false,
+  pub readonly is_upgraded: Bool = false,
   pub readonly known: Snapshot,
   pub readonly open: Map<Text, Order> = Map(),  // These include orders that haven't opened yet.
   pub readonly closed: Map<Text, ClosedOrder> = Map(),
@@ -60,7 +61,8 @@ pub fn Ledger.apply(edit self, entry: Entry) {
       if not @closed.has(closing.order.id) { @closed[closing.order.id] = closing }
     }
     :split(split) => @known.split(split.file, split.values)
-    :reads_latin1(_) => @reads_latin1 = true
+    :reads_latin1(_) => {}
+    :reads_cr(_) => @is_upgraded = true
   }
 }
 
@@ -78,7 +80,10 @@ pub fn Ledger.is_fixed(self, id: Str, now: Moment) -> Bool {
 // ways is followed by its values after that.
 pub fn Ledger.entries_for_save(self, file: Str, reading: Reading, when: Interval) -> List<Entry> {
   var entries = @judged(@known.changes(file, reading, when), when)
-  if reading is :both(found, _) { entries.push(:split(SplitFile { file, values: found })) }
+  if reading is :both(found, _) | :resplit(found, _) {
+    entries.push(:split(SplitFile { file, values: found }))
+  }
+
   entries
 }
 

@@ -578,11 +578,11 @@ test "a file in UTF-16 is followed whole" with scenarios {
 }
 
 // Leaves a record as the version before Latin-1 wrote it, checked until second 2. Its baseline has
-// these values for ahu.ini, and `later` has its other lines.
+// these values for ahu.ini, if any, and `later` has its other lines.
 fn write_old_record(ahu_values: Str, later: [Text] = []) {
-  baseline = `{"baseline":{"at":"2027-03-01T08:00:00.000Z","files":{"ahu.ini":`
-    + ahu_values
-    + `,"line/fan.json":{"speed":{"number":50}}}}}`
+  baseline = `{"baseline":{"at":"2027-03-01T08:00:00.000Z","files":{`
+    + (if ahu_values.is_empty() { "" } else { "\"ahu.ini\":{ahu_values}," })
+    + `"line/fan.json":{"speed":{"number":50}}}}}`
   lines = ([baseline] + later).join("\n") + "\n"
   write_file("state/journal.jsonl", lines)
   write_file(
@@ -725,8 +725,11 @@ test "mending a malformed file lists its values, in an upgraded record or a new 
 
 test "whatever fails during an upgrade, an untouched file has no change" with scenarios {
   in_plant(() => {
-    write_file("plant/ahu.ini", ahu_at(20))
-    write_old_record(only_checksum(ahu_at(20)))
+    (contents, recorded) =
+      each((ahu_at(20), only_checksum(ahu_at(20))), (ahu_at(20).replace("\n", "\r"), ""))
+
+    write_file("plant/ahu.ini", contents)
+    write_old_record(recorded)
     simulate(() => {
       first = start_watcher()
       wait(1s)
@@ -745,5 +748,55 @@ test "whatever fails during an upgrade, an untouched file has no change" with sc
         "unapproved: ahu.ini cooling/setpoint 20 -> 21 at {time.Timestamp.of(second(save_at)).text()}"
       ),
     ]
+  })
+}
+
+// Each is a file whose lines end with CR, and the values that the version before gave it.
+fn misread_files() -> List<(Text, Text)> {
+  malformed = "[cooling]\rsetpoint = 20\r"
+  [
+    ("; site 4\r[cooling]\rsetpoint = 20\r", ""),
+    ("id = 4\r[cooling]\rsetpoint = 20\r", `{"id":{"text":"4\r[cooling]\rsetpoint = 20"}}`),
+    (malformed, only_checksum(malformed)),
+  ]
+}
+
+test "an untouched file that an old record didn't split at CR is split quietly" with scenarios {
+  in_plant(() => {
+    (text, misread) = misread_files()[each(0..3)]
+    write_file("plant/ahu.ini", text)
+    write_old_record(misread, each([], [`{"reads_latin1":"2027-03-01T08:00:00.000Z"}`]))
+    if each(false, true) { stop(start_watcher()) }
+    watching = start_watcher()
+    until(6)
+    write_file("plant/ahu.ini", text.replace("20", "99"))
+    stop_after_a_second(watching)
+    expect changes_on_record() == ["unapproved: ahu.ini cooling/setpoint 20 -> 99 at 00:06"]
+  })
+}
+
+test "an upgrade still lists a change that was saved with CR while it was down" with scenarios {
+  in_plant(() => {
+    write_file("plant/ahu.ini", "{each("", "; site 4\r")}[cooling]\rsetpoint = 99\r")
+    write_old_record(`{"cooling/setpoint":{"number":20}}`)
+    stop_after_a_second(start_watcher())
+    expect changes_on_record()
+      == ["unapproved: ahu.ini cooling/setpoint 20 -> 99 between 00:02 and 00:04"]
+  })
+}
+
+test "after the upgrade, a new file can't pass for one that a comment had hidden" with scenarios {
+  in_plant(() => {
+    if each(true, false) {
+      write_old_record(`{"setpoint":{"number":20},"alarm":{"number":30}}`)
+    }
+
+    stop(start_watcher())
+    write_file("plant/new.ini", "; site 4\rbypass = 1\r")
+    last = start_watcher()
+    wait(1s)
+    stop_after_a_second(last)
+    expect changes_on_record().size == 1
+    expect changes_on_record()[0].starts_with("unapproved: new.ini bypass (none) -> 1 ")
   })
 }

@@ -8,9 +8,13 @@ import ./values { Values }
 pub const whole_file = "[file]"
 
 // What a look at one file found. A missing file has no values. An opaque one can't be split into
-// values, and is described by a text such as its checksum.
-// One that an earlier version knew by its checksum is read both ways, once.
-pub type Reading = values(Values) | opaque(Text) | both(values: Values, checksum: Text)
+// values, and is described by a text such as its checksum. An INI file that an earlier version knew
+// by its checksum, or split in other places, is read that way too, once.
+pub type Reading =
+  | values(Values)
+  | opaque(Text)
+  | both(values: Values, checksum: Text)
+  | resplit(values: Values, as_before: Values)
 
 pub const checksum_prefix = "sha256:"
 
@@ -81,6 +85,7 @@ fn values_after(before: Values, reading: Reading) -> Values {
       has_values = before.any((name, _) => name != whole_file)
       values_after(if has_values { found } else { before }, :opaque(checksum))
     }
+    :resplit(found, as_before) => if as_before == before { before } else { found }
   }
 }
 

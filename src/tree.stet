@@ -17,6 +17,9 @@ pub type Writer = open | closed | unknown
 
 pub data Look { reading: Reading, writer: Writer }
 
+// How an earlier version followed an INI file, if it's to be read that way too.
+pub type Earlier = by_checksum | by_values
+
 fn base_name(file: Str) -> Str { file.cut_last('/').1 else file }
 
 // Editors keep their backups, locks and swap files beside the file that's being edited.
@@ -51,15 +54,15 @@ pub fn list(top: Path) -> Listing {
 }
 
 pub fn read_file(top: Path, file: Str) -> Reading {
-  read_in(io.Folder.open_to_read(top), file, false) catch e { reading_for(e) }
+  read_in(io.Folder.open_to_read(top), file, none) catch e { reading_for(e) }
 }
 
 // Reads a file, and finds out whether that may have been in the middle of a save.
-pub fn look(top: Path, file: Str, wants_checksum: Bool = false) -> Look {
+pub fn look(top: Path, file: Str, earlier: Earlier? = none) -> Look {
   {
     folder = io.Folder.open_to_read(top)
     before = folder.stat(file)
-    reading = read_in(folder, file, wants_checksum)
+    reading = read_in(folder, file, earlier)
 
     // In this order, a writer that was at work during the read is either still there or has left
     // the file different.
@@ -88,10 +91,10 @@ fn reading_for(failure: io.Error) -> Reading {
   if is_gone(failure) { :values(Map()) } else { :opaque("unreadable") }
 }
 
-fn read_in(folder: io.Folder, file: Str, wants_checksum: Bool) -> Reading {
+fn read_in(folder: io.Folder, file: Str, earlier: Earlier?) -> Reading {
   stat = folder.stat(file) else return :values(Map())
   match stat.kind {
-    :file => read_regular(folder.open(file), formats.format_of(file), wants_checksum)
+    :file => read_regular(folder.open(file), formats.format_of(file), earlier)
     :folder => {
       _ = folder.list(file)  // A folder only counts as a setting while this fails.
       :values(Map())
@@ -101,13 +104,21 @@ fn read_in(folder: io.Folder, file: Str, wants_checksum: Bool) -> Reading {
   }
 }
 
-fn read_regular(file: io.File, format: formats.Format?, wants_checksum: Bool) -> Reading {
+fn read_regular(file: io.File, format: formats.Format?, earlier: Earlier?) -> Reading {
   var hash = Sha256.new()
   if format is some(known) and file.size() <= max_parsed_bytes {
     var contents = List<u8>()
     file.read_with(max_bytes: max_parsed_bytes, piece => contents.extend(piece))
     parsed = formats.parse(known, contents)
-    if not wants_checksum and parsed is some(found) { return :values(found) }
+    if earlier != :by_checksum and parsed is some(found) {
+      as_before = if earlier is none { none } else { formats.parse_ini_as_before(contents) }
+      return if as_before is some(misread) and misread != found {
+        :resplit(found, misread)
+      } else {
+        :values(found)
+      }
+    }
+
     hash.add(contents)
     if parsed is some(found) { return :both(found, checksum_of(hash)) }
   } else {

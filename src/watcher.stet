@@ -39,9 +39,10 @@ type Watcher {
   next_scan: Duration = 0s,
   give_up_listing: Duration? = none,
   next_orders: Duration = 0s,
-  to_reread: Set<Text> = Set(),   // INI files whose checksums are from an earlier version
+  to_reread: Set<Text> = Set(),   // INI files that an earlier version may have read another way
   unwritten: List<Entry> = [],    // in the ledger, and not yet in the journal
   unannounced: List<Entry> = [],  // in the journal, and not yet committed
+  has_scanned: Bool = false,
   is_watch_failing: Bool = false,
   is_disk_failing: Bool = false,
 }
@@ -80,7 +81,6 @@ fn Watcher.start(folders: Folders) -> Watcher {
 
   watcher.feed.ensure_watch()
   if watcher.books.started is none { watcher.take_baseline(now) }
-  if not watcher.books.reads_latin1 { watcher.queue_rereads() }
   watcher
 }
 
@@ -89,19 +89,8 @@ fn Watcher.take_baseline(edit self, at: Moment) {
   for file in tree.list(@top).files { baseline.add(file, tree.read_file(@top, file)) }
   _ = @feed.note_scan(at)
   @record(:baseline(baseline))
-  @record(:reads_latin1(at))
+  @record(:reads_cr(at))
   @save()
-}
-
-// Earlier versions followed an INI file by its checksum unless it was UTF-8. Each file that may be
-// such a one is looked at once, and goes through the backlog in case it's being saved.
-fn Watcher.queue_rereads(edit self) {
-  for file in @books.known.file_names() {
-    if formats.format_of(file) == :ini and @books.known.has_checksum(file) {
-      @to_reread.add(file)
-      @backlog.add_reported(file, :other, @books.known.last_in_view(file, @last_scan), @now())
-    }
-  }
 }
 
 fn Watcher.now(self) -> Now { Now { wall: Clock.now(), uptime: clock.since(@started) } }
@@ -150,10 +139,13 @@ fn Watcher.work(edit self) {
   }
 
   for file in due { @examine(file) }
-  if not @books.reads_latin1 and @to_reread.is_empty() { @record(:reads_latin1(now.wall)) }
   if @is_scan_due(now) {
     @save_or_warn()  // A scan can take a while.
     @scan()
+  }
+
+  if not @books.is_upgraded and @has_scanned and @to_reread.is_empty() {
+    @record(:reads_cr(now.wall))
   }
 
   for closing in @books.due_to_close(@checked_until()) { @record(:closed(closing)) }
@@ -161,11 +153,16 @@ fn Watcher.work(edit self) {
 }
 
 fn Watcher.examine(edit self, file: Str) {
-  look = tree.look(@top, file, wants_checksum: @to_reread.has(file))
+  look = tree.look(@top, file, @earlier_way(file))
   effect = @books.known.effect_of(file, look.reading)
   when = @backlog.settle(file, look, effect, @now()) else return
   @to_reread.swap_remove(file)
   for entry in @books.entries_for_save(file, look.reading, when) { @record(entry) }
+}
+
+fn Watcher.earlier_way(self, file: Str) -> tree.Earlier? {
+  if not @to_reread.has(file) { return none }
+  if @books.known.has_checksum(file) { :by_checksum } else { :by_values }
 }
 
 // A scan at each edge of a window puts an unreported change on the right side of it.
@@ -189,6 +186,12 @@ fn Watcher.scan(edit self) {
 
   now = @now()
   for file in differing {
+    // Earlier versions didn't read Latin-1, or end a line at a lone CR, so the file may be
+    // untouched.
+    if not @books.is_upgraded and not @has_scanned and formats.format_of(file) == :ini {
+      @to_reread.add(file)
+    }
+
     last_scan = @books.known.last_in_view(file, @last_scan)
     @backlog.add_scanned(file, last_scan, @books.known.last_in_view(file, @feed.caught_up), now)
   }
@@ -202,6 +205,7 @@ fn Watcher.scan(edit self) {
   }
 
   @give_up_listing = none
+  @has_scanned = true
   if @feed.note_scan(started) is some(blind_since) {
     @record(:gap(Interval.between(blind_since, started)))
   }
