@@ -45,6 +45,11 @@ pub fn Feed.note_scan(edit self, started: Moment) -> Moment? {
   if @watch is none { none } else { @blind_since.take() }
 }
 
+// If events are being missed, returns since when, and counts the rest of that spell from `now`.
+pub fn Feed.restart_blind_spell(edit self, now: Moment) -> Moment? {
+  if @blind_since is none { none } else { replace(edit @blind_since, now) }
+}
+
 // Waits for events or a signal, for at most `limit`.
 pub fn Feed.wait(edit self, limit: Duration, signals: sockets.SignalQueue) -> Batch {
   edit watch = @watch else return Batch { events: [], signal: signals.next(wait: limit) }

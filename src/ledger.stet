@@ -110,7 +110,14 @@ fn Ledger.orders_during(self, when: Interval) -> List<Order> {
 
 // The outcome that the order would have if nothing more were found.
 pub fn Ledger.outcome_so_far(self, order: Order) -> Outcome {
-  verdicts.outcome_of(order, @found.filter(finding => finding.change.when.overlaps(order.window)))
+  found = @found.filter(finding => finding.change.when.overlaps(order.window))
+  verdicts.outcome_of(order, found, @was_watched(order))
+}
+
+// A value that's changed and put back while nobody is watching leaves no trace.
+fn Ledger.was_watched(self, order: Order) -> Bool {
+  if @started is some(started) and order.window.opens < started { return false }
+  not @gaps.any(gap => gap.overlaps(order.window))
 }
 
 // Returns the orders that can be closed, given that every change before `checked_until` is on

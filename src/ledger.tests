@@ -29,6 +29,27 @@ test "an order closes once its whole window has been checked" {
   expect books.due_to_close(minute(99)).is_empty()
 }
 
+test "a verdict is marked if any of its window wasn't watched, unless it's exceeded" {
+  (lapse, is_in_window) = each(
+    (Entry.gap(during(0, 9)), false),
+    (Entry.gap(during(0, 10)), true),
+    (Entry.gap(during(12, 13)), true),
+    (Entry.gap(during(19, 30)), true),
+    (Entry.gap(during(20, 30)), false),
+    (Entry.baseline(Baseline { at: minute(10), files: Map() }), false),
+    (Entry.baseline(Baseline { at: minute(11), files: Map() }), true),
+  )
+
+  (value, verdict) = each((2, verdicts.Verdict.fulfilled), (9, verdicts.Verdict.exceeded))
+  var books = with_order()
+  books.apply(lapse)
+  expect books.outcome_so_far(books.open["A"]).is_uncertain == is_in_window
+  _ = books.save(x_is(value), at(11))
+  books.close(30)
+  expect books.closed["A"].outcome.verdict == verdict
+  expect books.closed["A"].outcome.is_uncertain == (is_in_window and verdict == :fulfilled)
+}
+
 test "an order that's filed late doesn't approve what's already been found" {
   var books = Ledger.new()
   expect books.save(x_is(2), at(11)) == [:unapproved]

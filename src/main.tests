@@ -2,6 +2,7 @@
 import codec
 import file_details
 import sha256
+import sim
 import tasks
 import time
 import ./findings
@@ -189,7 +190,7 @@ test "a change in downtime is covered if the window holds all of that time" with
       not watched between 00:06 and 00:11
       covered by A: ahu.ini setpoint 20 -> 21 between 00:06 and 00:11
       covered by A: line/fan.json speed 50 -> 55 between 00:06 and 00:11
-      A (Ann), 00:05 to 00:15: fulfilled
+      A (Ann), 00:05 to 00:15: fulfilled (uncertain)
         done: ahu.ini setpoint
         done: line/fan.json speed
         not watched between 00:06 and 00:11
@@ -240,6 +241,41 @@ test "freezing the watcher doesn't move an early change into the window" with sc
       "not watched between 00:03 and 00:13",
       "maybe covered by A: ahu.ini setpoint 20 -> 21 between 00:03 and 00:13 (uncertain: crosses an edge of A)",
     ]
+  })
+}
+
+test "a freeze marks the verdict, wherever in a round it begins" with scenarios {
+  sim.set_max_delay(0ms)
+  in_plant(() => {
+    file_order("A", 2, 5)
+    watching = start_watcher()
+
+    // This save changes nothing, and brings the round that has the scan for the window's opening.
+    wait(second(2) - now())
+    save_ahu(20)
+    (_, freeze) = sim.pause_at_file_operation(each(1..=30), 1m, () => until(16), _ => wait(10s))
+    expect freeze is not none
+    stop(watching)
+    expect reported("A").starts_with("A (Ann), 00:02 to 00:05: partial (uncertain)\n")
+    expect reported("A").contains("\n  not watched between ")
+  })
+}
+
+test "a verdict that's reached while the tree is only polled is marked" with scenarios {
+  in_plant(() => {
+    file_order("A", 5, 15)
+    watching = start_watcher()
+    until(2)
+    main_host().edit_disk(disk => disk.max_watches = 1)
+    write_file("plant/more/a~", "")
+    until(6)
+    save_ahu(21)
+    save_fan(55)
+    until(17)
+    stop(watching)
+    expect watching.stderr().contains("polling")
+    expect reported("A").starts_with("A (Ann), 00:05 to 00:15: fulfilled (uncertain)\n")
+    expect reported("A").contains("\n  not watched between 00:02 and ")
   })
 }
 

@@ -89,7 +89,8 @@ fn is_needed(item: Item, items: [Item], progress: [Progress]) -> Bool {
   }
 }
 
-pub fn outcome_of(order: Order, found: [Finding]) -> Outcome {
+// `was_watched` is false if a change during the window may have been missed.
+pub fn outcome_of(order: Order, found: [Finding], was_watched: Bool) -> Outcome {
   claim result.progress.size == order.items.size
   claim every at, item in order.items { result.progress[at] == progress_of(order, item, found) }
 
@@ -114,10 +115,10 @@ pub fn outcome_of(order: Order, found: [Finding]) -> Outcome {
           })
       })
 
-  // An unmarked "fulfilled" can be trusted: every change to its files that may have been in its
-  // window is covered.
+  // An unmarked "fulfilled" can be trusted: it was watched, and every change to its files that may
+  // have been in its window is covered.
   claim if result.verdict == :fulfilled and not result.is_uncertain {
-    every finding in found {
+    was_watched and every finding in found {
       not finding.covered_by.is_empty()
         or finding.change.when.latest < order.window.opens
         or order.window.closes <= finding.change.when.earliest
@@ -136,7 +137,7 @@ pub fn outcome_of(order: Order, found: [Finding]) -> Outcome {
 
   Outcome {
     verdict: if is_complete { :fulfilled } else { :partial },
-    is_uncertain: found.any(finding => casts_doubt(order, finding)),
+    is_uncertain: not was_watched or found.any(finding => casts_doubt(order, finding)),
     progress,
   }
 }

@@ -12,7 +12,7 @@ fn both_done() -> List<Change> {
 // Describes how `subject` went, while order B was also open from 15 to 30.
 fn went(subject: Order, changes: [Change]) -> Text {
   other = order("B", 15, 30, [item("a.ini x", 7, 9), item("a.ini z", 1, 5)])
-  outcome = outcome_of(subject, changes.map(each => findings.judge(each, [subject, other])))
+  outcome = outcome_of(subject, changes.map(each => findings.judge(each, [subject, other])), true)
   "{outcome.verdict.name}{if outcome.is_uncertain { "?" } else { "" }}: "
     + outcome.progress.map(each => each.name).join(" ")
 }

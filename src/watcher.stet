@@ -128,9 +128,7 @@ fn Watcher.note(edit self, event: unix.Change) {
 // One round. Orders come before changes, which are judged by them, and verdicts come last.
 fn Watcher.work(edit self) {
   now = @now()
-  round = Interval.between(@last_round, now.wall)
-  if round.latest - round.earliest > longest_round { @record(:gap(round)) }
-  @last_round = now.wall
+  @end_round(now.wall)
 
   due = @backlog.files_due(now.uptime)
   if now.uptime >= @next_orders or not due.is_empty() {
@@ -148,8 +146,24 @@ fn Watcher.work(edit self) {
     @record(:reads_cr(now.wall))
   }
 
-  for closing in @books.due_to_close(@checked_until()) { @record(:closed(closing)) }
+  @close_orders()
   @save_or_warn()
+}
+
+fn Watcher.end_round(edit self, now: Moment) {
+  round = Interval.between(@last_round, now)
+  if round.latest - round.earliest > longest_round { @record(:gap(round)) }
+  @last_round = now
+}
+
+// A verdict is final, so a gap that's still going on has to be on record before it.
+fn Watcher.close_orders(edit self) {
+  checked_until = @checked_until()
+  if not @books.open.any((_, order) => order.window.closes <= checked_until) { return }
+  now = Clock.now()
+  @end_round(now)
+  if @feed.restart_blind_spell(now) is some(since) { @record(:gap(Interval.between(since, now))) }
+  for closing in @books.due_to_close(checked_until) { @record(:closed(closing)) }
 }
 
 fn Watcher.examine(edit self, file: Str) {

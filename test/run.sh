@@ -1,10 +1,10 @@
 #!/bin/sh
-# Follows three overlapping orders on the real clock, through a kill and a restart.
+# Follows four overlapping orders on the real clock, three of them through a kill and a restart.
 set -eu
 . "$(dirname "$0")/common.sh"
 
 mkdir plant orders
-for name in a b c d; do printf '[loop]\nx = 1\ny = 1\n' > plant/$name.ini; done
+for name in a b c d e; do printf '[loop]\nx = 1\ny = 1\n' > plant/$name.ini; done
 x_in() { echo "{\"file\": \"$1.ini\", \"setting\": \"loop/x\", \"min\": 2, \"max\": 5}"; }
 start
 
@@ -24,8 +24,14 @@ sleep 1
 start
 printed '^unapproved: d.ini loop/y 9 -> 1 between'
 
-printed '^whole .*: fulfilled$'
-printed '^half .*: partial$'
+# Only an order that was watched throughout is fulfilled with no mark.
+file_order later 2 12 "$(x_in e)"
+sleep 4
+sed -i 's/x = 1/x = 2/' plant/e.ini
+
+printed '^later .*: fulfilled$'
+printed '^whole .*: fulfilled (uncertain)$'
+printed '^half .*: partial (uncertain)$'
 printed '^extra .*: exceeded$'
 stop
 "$PROGRAM" report state extra | grep -q 'unapproved: d.ini loop/y 1 -> 9 .*; put back between' ||
