@@ -24,6 +24,7 @@ Coverage and verdicts
 - A change that fits two orders counts toward both.
 - If an uncertain change could alter a verdict, the verdict goes by what's certain and is marked, so an order can be "fulfilled (uncertain)".
 - A verdict other than exceeded is also marked if any of its window wasn't watched: before the first start, in downtime, after lost events, while the tree could only be polled, or while the watcher was frozen or busy for over 5 seconds. A shorter stall isn't noted.
+- So is one whose order names a file that was out of view for any of its window. That's a file that's a link, special or unreadable, or is in a folder that is, or a JSON or INI file that can't be split.
 - An order under which nothing was done is partial, even if the values were already in range.
 
 Orders

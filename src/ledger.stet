@@ -21,6 +21,10 @@ pub data ClosedOrder { order: Order, outcome: Outcome }
 pub data SplitFile { file: Text, values: Values }
 pub Entry is Json { is_saved = true }
 
+// A time in which a file, or all that's in a folder, could change unseen. `until` is none if that
+// hasn't ended.
+pub data BlindSpot { path: Text, since: Moment, until: Moment? }
+
 pub type Ledger {
   pub readonly started: Moment? = none,
   pub readonly is_upgraded: Bool = false,
@@ -29,6 +33,7 @@ pub type Ledger {
   pub readonly closed: Map<Text, ClosedOrder> = Map(),
   pub readonly found: List<Finding> = [],
   pub readonly gaps: List<Interval> = [],
+  past_blind_spots: List<BlindSpot> = [],
 }
   // A recorded change is never removed or judged again.
   claim every method {
@@ -52,7 +57,13 @@ pub fn Ledger.apply(edit self, entry: Entry) {
     :filed(order) => @open[order.id] = order
     :withdrawn(id) => @open.swap_remove(id)
     :change(finding) => {
+      file = finding.change.setting.file
+      hidden_since = @known.hidden_since(file)
       @known.apply(finding.change)
+      if hidden_since is some(since) and @known.hidden_since(file) is none {
+        @past_blind_spots.push(BlindSpot { path: file, since, until: finding.change.when.latest })
+      }
+
       @found.push(finding)
     }
     :gap(interval) => @gaps.push(interval)
@@ -117,7 +128,23 @@ pub fn Ledger.outcome_so_far(self, order: Order) -> Outcome {
 // A value that's changed and put back while nobody is watching leaves no trace.
 fn Ledger.was_watched(self, order: Order) -> Bool {
   if @started is some(started) and order.window.opens < started { return false }
-  not @gaps.any(gap => gap.overlaps(order.window))
+  not @gaps.any(gap => gap.overlaps(order.window)) and @blind_spots_of(order).is_empty()
+}
+
+// Those that hid one of the order's files during its window.
+pub fn Ledger.blind_spots_of(self, order: Order) -> List<BlindSpot> {
+  current = @known.hidden().map(((path, since)) => BlindSpot { path, since, until: none })
+  @past_blind_spots.filter(spot => spot.hides(order)) + current.filter(spot => spot.hides(order))
+}
+
+fn BlindSpot.hides(self, order: Order) -> Bool {
+  @since < order.window.closes
+    and order.window.opens <= (@until else order.window.opens)
+    and order.items.any(item => is_at_or_below(item.setting.file, @path))
+}
+
+fn is_at_or_below(file: Str, path: Str) -> Bool {
+  file.strip_prefix(path) is some(rest) and (rest.is_empty() or rest.starts_with("/"))
 }
 
 // Returns the orders that can be closed, given that every change before `checked_until` is on

@@ -78,3 +78,29 @@ test "an order is fixed from the moment that it opens" {
   books.apply(:withdrawn("A"))
   expect books.order("A") is none and books.save(x_is(2), during(11, 12)) == [:unapproved]
 }
+
+// Returns whether an order for `file` is marked, if `path` is opaque from one minute until another.
+fn is_marked(file: Str, path: Str, description: Str, from: Int, until: Int?) -> Bool {
+  var books = Ledger.new()
+  for entry in books.entries_for_save(path, :opaque(description), at(from)) { books.apply(entry) }
+  if until is some(end) {
+    for entry in books.entries_for_save(path, :values(Map()), at(end)) { books.apply(entry) }
+  }
+
+  books.outcome_so_far(order("A", 10, 20, [item("{file} x", 1, 5)])).is_uncertain
+}
+
+test is_marked {
+  "a.ini", "a.ini", "link to b", 5, none       => true
+  "a.ini", "a.ini", "link to b", 5, 25         => true
+  "a.ini", "a.ini", "link to b", 5, 9          => false
+  "a.ini", "a.ini", "link to b", 20, none      => false
+  "a.ini", "a.ini", "sha256:00", 5, none       => true
+  "a.ini", "b.ini", "link to b", 5, none       => false
+  "a.bin", "a.bin", "sha256:00", 5, none       => false
+  "a.bin", "a.bin", "unreadable", 5, none      => true
+  "line/a.ini", "line", "unreadable", 5, 10    => true
+  "line/a.ini", "line", "link to b", 19, none  => true
+  "line/a.ini", "line", "sha256:00", 5, none   => false
+  "line2/a.ini", "line", "unreadable", 5, none => false
+}

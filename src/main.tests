@@ -379,6 +379,35 @@ test "a file that was put in an unreadable folder gets all of that time" with sc
   })
 }
 
+test "an order is marked if one of its files is a link throughout its window" with scenarios {
+  in_plant(() => {
+    write_file("fan.json", `{"speed": 50}`)
+    main_host().run_function(() => file_details.make_symlink("../fan.json", "plant/fan.json"))
+    allow(
+      "A",
+      setpoint_rule + `}, {"file": "fan.json", "setting": "speed", "max": 60, "optional": true`,
+    )
+
+    write_file("plant/ahu.ini", ahu_ini)
+    watching = start_watcher()
+    until(6)
+    write_file("plant/ahu.ini", ahu_ini.replace("20", "21"))
+    write_file("fan.json", `{"speed": 99}`)
+    until(17)
+    expect short(watching.stdout()).ends_with("\n  out of view: fan.json since 00:00")
+    main_host().run_function(() => io.rename("fan.json", "plant/fan.json"))
+    stop_after_a_second(watching)
+    expect reported("A") == """
+      A (Ann), 00:05 to 00:15: fulfilled (uncertain)
+        done: ahu.ini cooling/setpoint
+        not done: fan.json speed (optional)
+        unapproved: fan.json speed (none) -> 99 between 00:00 and 00:18 (uncertain: crosses an edge of A)
+        out of view: fan.json between 00:00 and 00:18
+      Checked until 00:18
+      """
+  })
+}
+
 test "a fault at a restart doesn't pass off a new file as made later" with scenarios {
   in_plant(() => {
     file_order("A", 3, 6)

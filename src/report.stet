@@ -3,7 +3,7 @@ import json
 import printf
 import time
 import ./findings { Finding, Interval }
-import ./ledger { Entry, Ledger }
+import ./ledger { BlindSpot, Entry, Ledger }
 import ./orders { Order, Setting }
 import ./values { Value }
 import ./verdicts { Outcome, Progress }
@@ -92,6 +92,10 @@ fn order_lines(books: Ledger, order: Order, exceptions: [Exception]) -> List<Tex
     if gap.overlaps(order.window) { lines.push("  {gap_text(gap)}") }
   }
 
+  if outcome.is_uncertain {
+    for spot in books.blind_spots_of(order) { lines.push("  {blind_spot_text(spot)}") }
+  }
+
   lines
 }
 
@@ -128,6 +132,16 @@ fn finding_text(finding: Finding) -> Text {
     + "{value_text(change.after)} {interval_text(change.when)}"
   if finding.crosses.is_empty() { return text }
   "{text} (uncertain: crosses an edge of {ids_text(finding.crosses)})"
+}
+
+fn blind_spot_text(spot: BlindSpot) -> Text {
+  when = if spot.until is some(until) {
+    between_text(Interval.between(spot.since, until))
+  } else {
+    "since {moment_text(spot.since)}"
+  }
+
+  "out of view: {word(spot.path)} {when}"
 }
 
 fn gap_text(gap: Interval) -> Text { "not watched {between_text(gap)}" }

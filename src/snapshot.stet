@@ -1,8 +1,9 @@
 // The last known values of every file in the tree.
 import json { Json }
 import ./findings { Change, Interval }
+import ./formats
 import ./orders { Setting }
-import ./values { Values }
+import ./values { Value, Values }
 
 // The setting that stands for all of an opaque file. No key gets this name, since `[` is escaped.
 pub const whole_file = "[file]"
@@ -22,7 +23,17 @@ pub type Snapshot { files: Map<Text, KnownFile> = Map() }
 
 // A file keeps its values while it's opaque, so that a typing mistake doesn't count as the removal
 // of every setting in it.
-data KnownFile { values: Values = Map(), opaque_since: Moment? = none }
+data KnownFile { values: Values = Map(), hidden_since: Moment? = none }
+
+// Whether something can change unseen in or below a file whose `[file]` has this value. A checksum
+// is all that there is to know of a file of a kind that's never split.
+fn hides(file: Str, description: Value?) -> Bool {
+  description is not none and (formats.format_of(file) is not none or not is_checksum(description))
+}
+
+fn is_checksum(description: Value?) -> Bool {
+  description is some(:text(text)) and text.starts_with(checksum_prefix)
+}
 
 // The tree as it was when it was first watched.
 pub data Baseline { at: Moment, files: Map<Text, Values> }
@@ -38,8 +49,8 @@ pub fn Snapshot.empty() -> Snapshot { Snapshot {} }
 pub fn Snapshot.of(baseline: Baseline) -> Snapshot {
   var files = Map<Text, KnownFile>()
   for file, found in baseline.files {
-    opaque_since = if found.has(whole_file) { baseline.at } else { none }
-    files[file] = KnownFile { values: found, opaque_since }
+    hidden_since = if hides(file, found.get(whole_file)) { baseline.at } else { none }
+    files[file] = KnownFile { values: found, hidden_since }
   }
 
   Snapshot { files }
@@ -52,11 +63,15 @@ pub fn Snapshot.files_below(self, folder: Str) -> List<Text> {
   @files.filter_map((file, _) => if file.starts_with(prefix) { copy file } else { none })
 }
 
-pub fn Snapshot.is_opaque(self, file: Str) -> Bool { @files.get(file)?.opaque_since is not none }
+pub fn Snapshot.hidden_since(self, file: Str) -> Moment? { @files.get(file)?.hidden_since }
+
+// The files and folders that are out of view now, and since when.
+pub fn Snapshot.hidden(self) -> List<(Text, Moment)> {
+  @files.filter_map((file, known) => known.hidden_since.map(since => (copy file, since)))
+}
 
 pub fn Snapshot.has_checksum(self, file: Str) -> Bool {
-  @files.get(file)?.values.get(whole_file) is some(:text(text))
-    and text.starts_with(checksum_prefix)
+  is_checksum(@files.get(file)?.values.get(whole_file))
 }
 
 // A file may have changed at any time while a folder above it couldn't be read. Returns when that
@@ -64,7 +79,7 @@ pub fn Snapshot.has_checksum(self, file: Str) -> Bool {
 pub fn Snapshot.last_in_view(self, file: Str, otherwise: Moment) -> Moment {
   var earliest = otherwise
   for at, byte in file.bytes {
-    if byte == '/' and @files.get(file[..at])?.opaque_since is some(since) {
+    if byte == '/' and @files.get(file[..at])?.hidden_since is some(since) {
       earliest = min(earliest, since)
     }
   }
@@ -94,7 +109,7 @@ pub fn Snapshot.changes(self, file: Str, reading: Reading, when: Interval) -> Li
   known = @files.get(file) else KnownFile {}
 
   // A value may have changed at any time while its file was opaque.
-  unseen_from = min(known.opaque_since else when.earliest, when.earliest)
+  unseen_from = min(known.hidden_since else when.earliest, when.earliest)
   values.differences(known.values, values_after(known.values, reading)).map(difference => Change {
     setting: Setting { file, name: difference.name },
     before: difference.before,
@@ -147,10 +162,10 @@ pub fn Snapshot.apply(edit self, change: Change) {
   }
 
   if name == whole_file {
-    known.opaque_since = if change.after is none {
-      none
+    known.hidden_since = if hides(file, change.after) {
+      known.hidden_since else change.when.earliest
     } else {
-      known.opaque_since else change.when.earliest
+      none
     }
   }
 

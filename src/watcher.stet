@@ -121,7 +121,7 @@ fn Watcher.note(edit self, event: unix.Change) {
       @backlog.add_reported(file, :other, @feed.caught_up, now)
     }
 
-    if @books.known.is_opaque(name) { @next_scan = 0s }
+    if @books.known.hidden_since(name) is not none { @next_scan = 0s }
   }
 }
 
@@ -212,7 +212,7 @@ fn Watcher.scan(edit self) {
 
   // A scan that missed a folder doesn't count until that folder is on record as unreadable. It's
   // repeated meanwhile, though not for ever, or no order could close.
-  if listing.unlisted.any(folder => not @books.known.is_opaque(folder)) {
+  if listing.unlisted.any(folder => @books.known.hidden_since(folder) is none) {
     give_up = @give_up_listing else now.uptime + scan_period
     @give_up_listing = give_up
     if now.uptime < give_up { return }
