@@ -45,7 +45,7 @@ Values
 - .git and editors' files are ignored: `*~`, `.#*`, `#*#`, and `.*.swp`, `.swo` and `.swx`.
 
 Timing
-- A complete save of a known file is recorded at once. A file that's new, gone, empty or not split into values has to stay so for a second.
+- A complete save of a known file is recorded at once. That's one that was written and closed, even if another program keeps the file open, so a `touch` in the middle of a stalled save passes it off as complete. A file that's new, gone, empty or not split into values has to stay so for a second.
 - A file that's open for writing gets 2 seconds if it has only gained or changed values, and otherwise a minute. A disk fault gets a minute too. Then it's recorded as it stands.
 - Times are by the machine's clock, in UTC, and are good to a second. A change gets an interval if the save was slow, or the watcher was frozen or busy.
 - The whole tree is read every minute, at each window's edge, after lost events, and at a start or a stop. What only that finds is dated from the scan before, as is downtime after a crash.

@@ -8,9 +8,13 @@ import ./snapshot { Effect, Reading }
 import ./tree { Look, Writer }
 
 // Waits are measured in uptime, so that setting the clock can't hold a file back.
-pub data Now { wall: Moment, uptime: Duration }
+// Every event from before `caught_up` has been reported.
+pub data Now { wall: Moment, uptime: Duration, caught_up: Moment }
 
-pub type Activity = writing | finished | other
+pub type Activity = writing | finished | moved | other
+
+// What the events say of the latest save.
+type Stage = unknown | being_written | saved(at: Duration)
 
 pub type Backlog { files: Map<Text, Waiting> = Map() }
 
@@ -19,7 +23,8 @@ data Waiting {
   earliest_if_reported: Moment? = none,
   noticed: Duration,
   due: Duration,
-  is_being_written: Bool = false,
+  stage: Stage = :unknown,
+  quiet_look: Moment? = none,  // the first look since the latest event
   seen: Sighting? = none,
 }
 
@@ -47,9 +52,12 @@ pub fn Backlog.add_reported(edit self, file: Str, activity: Activity, earliest: 
   edit waiting =
     @files.get_or_insert(file, Waiting { earliest, noticed: now.uptime, due: now.uptime })
   if waiting.earliest_if_reported.take() is some(later) { waiting.earliest = later }
+  waiting.quiet_look = none
+  if activity is :finished | :moved { waiting.due = now.uptime }
   match activity {
-    :writing => waiting.is_being_written = true
-    :finished => (waiting.is_being_written, waiting.due) = (false, now.uptime)
+    :writing => waiting.stage = :being_written
+    :finished => if waiting.stage is :being_written { waiting.stage = :saved(now.uptime) }
+    :moved => waiting.stage = :unknown
     :other => {}
   }
 }
@@ -81,11 +89,7 @@ pub fn Backlog.settle(edit self, file: Str, look: Look, effect: Effect, now: Now
   edit waiting = @files.get(file) else panic("only a file that's due is looked at")
   same = if waiting.seen?.reading == look.reading { waiting.seen } else { none }
   first_at = same?.first_at else now.wall
-  writer: Writer = if look.writer is :unknown and waiting.is_being_written {
-    :open
-  } else {
-    look.writer
-  }
+  writer = waiting.writer_at(look, now)
 
   // A closed file's wait starts again at each new state. Otherwise a temporary file that took long
   // to write would be believed in the instant before it's renamed.
@@ -102,9 +106,23 @@ pub fn Backlog.settle(edit self, file: Str, look: Look, effect: Effect, now: Now
 
   waiting.seen = Sighting { reading: look.reading, first_at, closed_since }
   waiting.earliest_if_reported = none
+  waiting.quiet_look = waiting.quiet_look else now.wall
 
   // Linux reports a close just before it stops counting the writer, so the first retries are quick.
-  retry_delay = min(max(now.uptime - waiting.noticed, shortest_delay), 1s)
-  waiting.due = if writer is :open { min(now.uptime + retry_delay, deadline) } else { deadline }
+  retries_from = if waiting.stage is :saved(at) { at } else { waiting.noticed }
+  retry_delay = min(max(now.uptime - retries_from, shortest_delay), 1s)
+  may_settle_sooner = writer is :open or (writer is :unknown and waiting.stage is :saved(_))
+  waiting.due = if may_settle_sooner { min(now.uptime + retry_delay, deadline) } else { deadline }
   none
+}
+
+// A save that was written and closed is whole, even if another program keeps the file open. But a
+// look may have caught the next save, so it only counts once no event can still be on its way.
+fn Waiting.writer_at(self, look: Look, now: Now) -> Writer {
+  is_confirmed = @seen?.reading == look.reading and @quiet_look is some(at) and at < now.caught_up
+  match @stage {
+    :saved(_) if is_confirmed and not look.is_fault => :closed
+    :being_written if look.writer is :unknown => :open
+    else => look.writer
+  }
 }

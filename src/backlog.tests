@@ -1,5 +1,9 @@
 fn ms(count: Int) -> Moment { Moment.from_ms(count) }
-fn time(count: Int) -> Now { Now { wall: ms(count), uptime: Duration.from_ms(count) } }
+
+fn time(count: Int) -> Now {
+  Now { wall: ms(count), uptime: Duration.from_ms(count), caught_up: ms(count) }
+}
+
 fn span(from: Int, to: Int) -> Interval { Interval.between(ms(from), ms(to)) }
 
 fn reported(activity: Activity) -> Backlog {
@@ -39,6 +43,36 @@ test "a temporary file isn't believed just because it took long to write" {
   expect backlog.see("whole", :replaces_file, :open, 4000) is none
   expect backlog.see("whole", :replaces_file, :closed, 5000) is none
   expect backlog.next_due() == 6s
+}
+
+// A save that was written and closed, and then seen while the file had a writer.
+fn saved_and_seen() -> Backlog {
+  var backlog = reported(:writing)
+  backlog.add_reported("a", :finished, ms(1), time(1))
+  expect backlog.see("x", :removes_values, :open, 2) is none
+  backlog
+}
+
+test "a whole save is taken at the second look, though another program has the file open" {
+  var backlog = saved_and_seen()
+  expect backlog.next_due() == 12ms
+  expect backlog.see("x", :removes_values, each(Writer.open, Writer.unknown), 12) == span(0, 2)
+}
+
+test "a close doesn't vouch for a look that may have caught the next save" {
+  var backlog = saved_and_seen()
+  backlog.add_reported("a", each(Activity.writing, Activity.moved), ms(5), time(5))
+  backlog.add_reported("a", each(Activity.all), ms(5), time(5))
+  expect backlog.see("x", :removes_values, :open, 12) is none
+}
+
+test "a close vouches for nothing while events are queued, or if nothing was written" {
+  var behind = saved_and_seen()
+  look = Look { reading: :opaque("x"), writer: :open }
+  expect behind.settle("a", look, :removes_values, Now { ..time(900), caught_up: ms(1) }) is none
+
+  var touched = reported(:finished)
+  for at in [2, 12, 900] { expect touched.see("x", :removes_values, :open, at) is none }
 }
 
 test "nothing can keep a file waiting for over a minute" {

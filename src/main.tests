@@ -149,6 +149,34 @@ test "an extra change exceeds the order, though it's put back at once" with scen
   })
 }
 
+// Runs a scene while another program has ahu.ini open for writing.
+fn while_held_open(scene: fn(io.File)) {
+  main_host().run_function(() => scene(io.open_to_write("plant/ahu.ini")))
+}
+
+test "a whole save is recorded though another program keeps the file open" with scenarios {
+  in_plant(() => {
+    file_order("A", 5, 25)
+    watching = start_watcher()
+    while_held_open(_ => {
+      until(6)
+      save_ahu(21)
+      save_fan(55)
+      until(9)
+      write_file("plant/ahu.ini", "setpoint = 99\n")
+      wait(each(100ms, 10s))
+      save_ahu(21)
+      until(26)
+    })
+
+    stop(watching)
+    lines = reported("A").lines()
+    expect lines[0] == "A (Ann), 00:05 to 00:25: exceeded"
+    expect lines[3].starts_with("  unapproved: ahu.ini setpoint 21 -> 99 at 00:09; put back at ")
+    expect lines[4].starts_with("  unapproved: ahu.ini alarm 30 -> (none) at 00:09; put back at ")
+  })
+}
+
 test "the watcher refuses folders that are missing, nested or in use" with scenarios {
   in_plant(() => {
     refusal = each(

@@ -15,7 +15,7 @@ pub const ignored_folder = ".git"
 // Whether some program has the file open for writing. Linux only tells its owner and root.
 pub type Writer = open | closed | unknown
 
-pub data Look { reading: Reading, writer: Writer }
+pub data Look { reading: Reading, writer: Writer, is_fault: Bool = false }
 
 // How an earlier version followed an INI file, if it's to be read that way too.
 pub type Earlier = by_checksum | by_values
@@ -80,7 +80,7 @@ pub fn look(top: Path, file: Str, earlier: Earlier? = none) -> Look {
     // A fault of the disk or the machine is nobody's doing and may pass, so it gets as long to
     // clear as a writer does.
     is_fault = e.reason is not :denied and not is_gone(e)
-    Look { reading: reading_for(e), writer: if is_fault { :open } else { :unknown } }
+    Look { reading: reading_for(e), writer: if is_fault { :open } else { :unknown }, is_fault }
   }
 }
 

@@ -93,7 +93,9 @@ fn Watcher.take_baseline(edit self, at: Moment) {
   @save()
 }
 
-fn Watcher.now(self) -> Now { Now { wall: Clock.now(), uptime: clock.since(@started) } }
+fn Watcher.now(self) -> Now {
+  Now { wall: Clock.now(), uptime: clock.since(@started), caught_up: @feed.caught_up }
+}
 
 fn Watcher.time_to_wait(self) -> Duration {
   due = @backlog.next_due() else return longest_wait
@@ -103,7 +105,8 @@ fn Watcher.time_to_wait(self) -> Duration {
 fn Watcher.note(edit self, event: unix.Change) {
   activity: Activity = match event.kind {
     :written => :writing
-    :closed_after_write | :moved_here | :moved_away | :removed => :finished
+    :closed_after_write => :finished
+    :moved_here | :moved_away | :removed => :moved
     :created | :metadata_changed | :unreadable => :other
     :events_lost | :watch_ended => return  // The feed asks for a scan.
   }
