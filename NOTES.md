@@ -4,7 +4,6 @@
 - **What if a comment has a stray CR, in a file whose lines end with LF?** It ends the line there too, so what follows isn't a comment's bytes under rule 8. If that isn't a valid line, the file is followed whole. Skipping it would let one LF at the end of a CR file hide settings again.
 - **What if a line is valid UTF-8 but for the comment at its end?** Reading all of it as Latin-1 would let the comment rename a key or a section, against rule 8. So the comment is left out when the line's encoding is chosen.
 - **What if an old record has a file's checksum, and also its values from before it stopped being UTF-8?** The values that differ are listed at the upgrade, even if the file is untouched, as for any file that can be read again. They really did change, and staying quiet would break rule 2.
-- **Does rule 8 shorten the wait for a file that's followed whole?** No. If a zero byte in a comment stops a file from being split, its saves have to last a second, like those of any such file. One that's put back sooner is missed.
 
 ## Rules that must always hold
 1. A change is covered only when its setting, its value and its time all fit the same order.
@@ -47,6 +46,7 @@ Values
 Timing
 - A complete save of a known file is recorded at once. That's one that was written and closed, even if another program keeps the file open, so a `touch` in the middle of a stalled save passes it off as complete. A file that's new, gone, empty or not split into values has to stay so for a second.
 - A file that's open for writing gets 2 seconds if it has only gained or changed values, and otherwise a minute. A disk fault gets a minute too. Then it's recorded as it stands.
+- If a known file is overwritten during either wait, the state that was waiting is still recorded, provided that it was closed or was seen for 2 seconds. It isn't if the file was gone or empty, or has only grown since, as it does in a slow save.
 - Times are by the machine's clock, in UTC, and are good to a second. A change gets an interval if the save was slow, or the watcher was frozen or busy.
 - The whole tree is read every minute, at each window's edge, after lost events, and at a start or a stop. What only that finds is dated from the scan before, as is downtime after a crash.
 

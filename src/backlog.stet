@@ -2,10 +2,11 @@
 //
 // A record is permanent, so a save that's caught halfway mustn't get into it. An editor may empty a
 // file, move it aside or write a temporary one beside it. But a value can be put back at any
-// moment, so a save that looks complete is taken at once.
+// moment, so a save that looks complete is taken at once. One that's held back is still recorded if
+// it's overwritten, and not just added to.
 import ./findings { Interval }
 import ./snapshot { Effect, Reading }
-import ./tree { Look, Writer }
+import ./tree { Extent, Look, Writer }
 
 // Waits are measured in uptime, so that setting the clock can't hold a file back.
 // Every event from before `caught_up` has been reported.
@@ -29,13 +30,24 @@ data Waiting {
 }
 
 // What the last look found. `closed_since` is none if the file had a writer.
-data Sighting { reading: Reading, first_at: Moment, closed_since: Duration? }
+data Sighting {
+  reading: Reading,
+  extent: Extent?,
+  first: Now,
+  last: Now,
+  closed_since: Duration?,
+  was_closed: Bool,
+  may_be_kept: Bool,  // It's of a known file, and isn't a fault.
+}
+
+// A state of a file that can be believed, and when it was saved.
+pub data Save { reading: Reading, when: Interval }
 
 // How long a file is given to reach its final state. Each wait ends, so that holding a file open
 // doesn't hide what's written to it.
 table patience(effect: Effect, writer: Writer) -> Duration {
   :nothing        | _       => 0s
-  :sets_values    | :open   => 2s
+  :sets_values    | :open   => longest_stall
   :sets_values    | _       => 0s
   _               | :open   => longest_wait
   :removes_values | :closed => 0s
@@ -43,6 +55,7 @@ table patience(effect: Effect, writer: Writer) -> Duration {
 }
 
 const shortest_delay = 10ms
+const longest_stall = 2s
 const longest_wait = 1m
 
 pub fn Backlog.new() -> Backlog { Backlog {} }
@@ -83,12 +96,26 @@ pub fn Backlog.next_due(self) -> Duration? { @files.map((_, waiting) => waiting.
 // The earliest that any of these files may have changed.
 pub fn Backlog.earliest(self) -> Moment? { @files.map((_, waiting) => waiting.earliest).min() }
 
-// Returns when the save was made if this look can be believed, and takes the file off the backlog.
-// Otherwise the file comes due again.
-pub fn Backlog.settle(edit self, file: Str, look: Look, effect: Effect, now: Now) -> Interval? {
+pub fn Backlog.last_extent(self, file: Str) -> Extent? { @files.get(file)?.seen?.extent }
+
+// Returns the save if this look can be believed, and takes the file off the backlog. Otherwise the
+// file comes due again, and at once if what's returned is a save that this look found overwritten.
+pub fn Backlog.settle(edit self, file: Str, look: Look, effect: Effect, now: Now) -> Save? {
   edit waiting = @files.get(file) else panic("only a file that's due is looked at")
+  if waiting.seen is some(seen) and seen.is_overwritten_by(look) and seen.was_a_save(look) {
+    save = Save { reading: seen.reading, when: Interval.between(waiting.earliest, seen.first.wall) }
+    waiting = Waiting {
+      earliest: seen.last.caught_up,
+      noticed: now.uptime,
+      due: now.uptime,
+      stage: waiting.stage,
+    }
+
+    return save
+  }
+
   same = if waiting.seen?.reading == look.reading { waiting.seen } else { none }
-  first_at = same?.first_at else now.wall
+  first = same?.first else now
   writer = waiting.writer_at(look, now)
 
   // A closed file's wait starts again at each new state. Otherwise a temporary file that took long
@@ -99,12 +126,21 @@ pub fn Backlog.settle(edit self, file: Str, look: Look, effect: Effect, now: Now
     waiting.noticed + longest_wait,
   )
   if now.uptime >= deadline {
-    when = Interval.between(waiting.earliest, first_at)
+    when = Interval.between(waiting.earliest, first.wall)
     @files.swap_remove(file)
-    return when
+    return Save { reading: look.reading, when }
   }
 
-  waiting.seen = Sighting { reading: look.reading, first_at, closed_since }
+  waiting.seen = Sighting {
+    reading: look.reading,
+    extent: look.extent,
+    first,
+    last: now,
+    closed_since,
+    was_closed: writer is :closed,
+    may_be_kept: effect is not :adds_file and not look.is_fault,
+  }
+
   waiting.earliest_if_reported = none
   waiting.quiet_look = waiting.quiet_look else now.wall
 
@@ -126,3 +162,15 @@ fn Waiting.writer_at(self, look: Look, now: Now) -> Writer {
     else => look.writer
   }
 }
+
+// A file that's gone, empty or shorter than it later is may have been on its way there.
+fn Sighting.is_overwritten_by(self, look: Look) -> Bool {
+  @reading != look.reading and @extent?.size != 0 and not look.has_grown
+}
+
+// A writer that overwrites in place leaves a mix of old and new bytes, but not for long.
+fn Sighting.was_a_save(self, next: Look) -> Bool {
+  @may_be_kept and not next.is_fault and (@was_closed or @has_stalled())
+}
+
+fn Sighting.has_stalled(self) -> Bool { @last.uptime - @first.uptime >= longest_stall }

@@ -13,7 +13,7 @@ fn reported(activity: Activity) -> Backlog {
 }
 
 fn Backlog.see(edit self, contents: Str, effect: Effect, writer: Writer, at: Int) -> Interval? {
-  @settle("a", Look { reading: :opaque(contents), writer }, effect, time(at))
+  @settle("a", Look { reading: :opaque(contents), writer }, effect, time(at))?.when
 }
 
 test "a complete save is taken at once" {
@@ -73,6 +73,36 @@ test "a close vouches for nothing while events are queued, or if nothing was wri
 
   var touched = reported(:finished)
   for at in [2, 12, 900] { expect touched.see("x", :removes_values, :open, at) is none }
+}
+
+// Returns the reading that's believed at a look that finds these bytes.
+fn Backlog.read(edit self, contents: Str, has_grown: Bool, writer: Writer, at: Int) -> Save? {
+  extent = Extent { size: contents.size, hash: [0; 32] }
+  look = Look { reading: :opaque(contents), writer, extent, has_grown }
+  @settle("a", look, :replaces_file, time(at))
+}
+
+test "a save that's held back is recorded if it's overwritten, and what follows comes after it" {
+  var backlog = reported(:finished)
+  writer = each(Writer.closed, Writer.open)
+  last_seen = if writer is :closed { 3 } else { 2003 }
+  for at in [3, last_seen] { expect backlog.read("99", false, writer, at) is none }
+  expect backlog.read(each("20", ""), false, each(Writer.all), last_seen + 800)
+    == Save { reading: :opaque("99"), when: span(0, 3) }
+  expect backlog.earliest() == ms(last_seen) and backlog.next_due() == time(last_seen + 800).uptime
+}
+
+test "what may have been a stage of a save isn't recorded" {
+  (contents, has_grown, writer, last_seen) = each(
+    ("2", true, Writer.closed, 500),
+    ("2", true, Writer.open, 9000),
+    ("", false, Writer.open, 9000),
+    ("99", false, Writer.open, 2002),
+  )
+
+  var backlog = reported(:writing)
+  for at in [3, last_seen] { expect backlog.read(contents, false, writer, at) is none }
+  expect backlog.read("20", has_grown, :closed, last_seen + 10) is none
 }
 
 test "nothing can keep a file waiting for over a minute" {

@@ -177,6 +177,66 @@ test "a whole save is recorded though another program keeps the file open" with 
   })
 }
 
+fn rewrite(file: io.File, contents: Str) {
+  file.resize(0)
+  file.write_at(0, contents)
+}
+
+test "a save by a program that never closes the file is recorded once it's put back"
+    with scenarios {
+  sim.set_max_delay(0ms)  // The last two intervals depend on just when the watcher looks.
+  in_plant(() => {
+    watching = start_watcher()
+    while_held_open(file => {
+      until(2)
+      rewrite(file, "setpoint = 99\n")
+      until(12)
+      rewrite(file, "setpoint = 20\nalarm = 30\n")
+      until(16)
+    })
+
+    stop(watching)
+    expect changes_on_record() == [
+      "unapproved: ahu.ini setpoint 20 -> 99 at 00:02",
+      "unapproved: ahu.ini alarm 30 -> (none) at 00:02",
+      "unapproved: ahu.ini setpoint 99 -> 20 between 00:11 and 00:13",
+      "unapproved: ahu.ini alarm (none) -> 30 between 00:11 and 00:13",
+    ]
+  })
+}
+
+test "a file that isn't split is recorded though it's soon put back" with scenarios {
+  in_plant(() => {
+    write_file("plant/firmware.bin", "version 1")
+    watching = start_watcher()
+    until(2)
+    other = each("version 2", "v2", "version 1, patched")
+    write_file("plant/firmware.bin", other)
+    wait(each(50ms, 800ms))
+    write_file("plant/firmware.bin", "version 1")
+    until(5)
+    stop(watching)
+    expect changes_on_record() == [
+      "unapproved: firmware.bin [file] {checksum("version 1")} -> {checksum(other)} at 00:02",
+      "unapproved: firmware.bin [file] {checksum(other)} -> {checksum("version 1")} at 00:02",
+    ]
+  })
+}
+
+test "a file that's built by several appends is one save" with scenarios {
+  in_plant(() => {
+    watching = start_watcher()
+    until(2)
+    for part in ["", "\{", `{"speed": 5`, `{"speed": 55}`] {
+      write_file("plant/line/fan.json", part)
+      wait(200ms)
+    }
+
+    stop_after_a_second(watching)
+    expect changes_on_record() == ["unapproved: line/fan.json speed 50 -> 55 at 00:02"]
+  })
+}
+
 test "the watcher refuses folders that are missing, nested or in use" with scenarios {
   in_plant(() => {
     refusal = each(

@@ -127,11 +127,12 @@ pub type Effect =
   | nothing
   | sets_values
   | removes_values
-  | replaces_file  // The file is new, gone, empty or opaque.
+  | replaces_file  // The file is gone, empty or opaque.
+  | adds_file
 
 pub fn Snapshot.effect_of(self, file: Str, reading: Reading) -> Effect {
   known = @files.get(file) else {
-    return if reading == :values(Map()) { :nothing } else { :replaces_file }
+    return if reading == :values(Map()) { :nothing } else { :adds_file }
   }
 
   after = values_after(known.values, reading)

@@ -15,7 +15,34 @@ pub const ignored_folder = ".git"
 // Whether some program has the file open for writing. Linux only tells its owner and root.
 pub type Writer = open | closed | unknown
 
-pub data Look { reading: Reading, writer: Writer, is_fault: Bool = false }
+// Some bytes, by their number and their hash.
+pub data Extent { size: Int, hash: [u8; 32] }
+
+pub data Look {
+  reading: Reading,
+  writer: Writer,
+  is_fault: Bool = false,
+  extent: Extent? = none,   // none for a link, a special file or a fault
+  has_grown: Bool = false,  // The file begins with the bytes that the look was told of.
+}
+
+// Hashes a file as it's read, and finds out whether it begins with `start`.
+data Intake { hash: Sha256, start: Extent?, has_start: Bool }
+
+fn Intake.new(start: Extent?) -> Intake {
+  Intake { hash: Sha256.new(), start, has_start: start?.size == 0 }
+}
+
+fn Intake.add(edit self, piece: [u8]) {
+  if @start is some(start) and 0 < start.size - @hash.size() <= piece.size {
+    @has_start = @hash.digest_with(piece[..start.size - @hash.size()]) == start.hash
+  }
+
+  @hash.add(piece)
+}
+
+fn Intake.extent(self) -> Extent { Extent { size: @hash.size(), hash: @hash.digest() } }
+fn Intake.checksum(self) -> Text { "{checksum_prefix}{codec.hex(@hash.digest())}" }
 
 // How an earlier version followed an INI file, if it's to be read that way too.
 pub type Earlier = by_checksum | by_values
@@ -54,15 +81,18 @@ pub fn list(top: Path) -> Listing {
 }
 
 pub fn read_file(top: Path, file: Str) -> Reading {
-  read_in(io.Folder.open_to_read(top), file, none) catch e { reading_for(e) }
+  var intake = Intake.new(none)
+  read_in(io.Folder.open_to_read(top), file, none, edit intake) catch e { reading_for(e) }
 }
 
-// Reads a file, and finds out whether that may have been in the middle of a save.
-pub fn look(top: Path, file: Str, earlier: Earlier? = none) -> Look {
+// Reads a file, and finds out whether that may have been in the middle of a save. `last` is what
+// the look before this one read.
+pub fn look(top: Path, file: Str, earlier: Earlier? = none, last: Extent? = none) -> Look {
+  var intake = Intake.new(last)
   {
     folder = io.Folder.open_to_read(top)
     before = folder.stat(file)
-    reading = read_in(folder, file, earlier)
+    reading = read_in(folder, file, earlier, edit intake)
 
     // In this order, a writer that was at work during the read is either still there or has left
     // the file different.
@@ -75,12 +105,17 @@ pub fn look(top: Path, file: Str, earlier: Earlier? = none) -> Look {
       :closed
     }
 
-    Look { reading, writer }
+    has_bytes = before?.kind is none | some(:file) | some(:folder)
+    extent = if has_bytes { intake.extent() } else { none }
+    Look { reading, writer, extent, has_grown: intake.has_start }
   } catch e {
     // A fault of the disk or the machine is nobody's doing and may pass, so it gets as long to
     // clear as a writer does.
-    is_fault = e.reason is not :denied and not is_gone(e)
-    Look { reading: reading_for(e), writer: if is_fault { :open } else { :unknown }, is_fault }
+    if e.reason is not :denied and not is_gone(e) {
+      return Look { reading: reading_for(e), writer: :open, is_fault: true }
+    }
+
+    Look { reading: reading_for(e), writer: :unknown, extent: Intake.new(none).extent() }
   }
 }
 
@@ -91,10 +126,10 @@ fn reading_for(failure: io.Error) -> Reading {
   if is_gone(failure) { :values(Map()) } else { :opaque("unreadable") }
 }
 
-fn read_in(folder: io.Folder, file: Str, earlier: Earlier?) -> Reading {
+fn read_in(folder: io.Folder, file: Str, earlier: Earlier?, edit intake: Intake) -> Reading {
   stat = folder.stat(file) else return :values(Map())
   match stat.kind {
-    :file => read_regular(folder.open(file), formats.format_of(file), earlier)
+    :file => read_regular(folder.open(file), formats.format_of(file), earlier, edit intake)
     :folder => {
       _ = folder.list(file)  // A folder only counts as a setting while this fails.
       :values(Map())
@@ -104,28 +139,26 @@ fn read_in(folder: io.Folder, file: Str, earlier: Earlier?) -> Reading {
   }
 }
 
-fn read_regular(file: io.File, format: formats.Format?, earlier: Earlier?) -> Reading {
-  var hash = Sha256.new()
-  if format is some(known) and file.size() <= max_parsed_bytes {
-    var contents = List<u8>()
-    file.read_with(max_bytes: max_parsed_bytes, piece => contents.extend(piece))
-    parsed = formats.parse(known, contents)
-    if earlier != :by_checksum and parsed is some(found) {
-      as_before = if earlier is none { none } else { formats.parse_ini_as_before(contents) }
-      return if as_before is some(misread) and misread != found {
-        :resplit(found, misread)
-      } else {
-        :values(found)
-      }
-    }
-
-    hash.add(contents)
-    if parsed is some(found) { return :both(found, checksum_of(hash)) }
-  } else {
-    file.read_with(piece => hash.add(piece))
+fn read_regular(
+  file: io.File,
+  format: formats.Format?,
+  earlier: Earlier?,
+  edit intake: Intake,
+) -> Reading {
+  known = (if file.size() <= max_parsed_bytes { format } else { none }) else {
+    file.read_with(piece => intake.add(piece))
+    return :opaque(intake.checksum())
   }
 
-  :opaque(checksum_of(hash))
+  var contents = List<u8>()
+  file.read_with(max_bytes: max_parsed_bytes, piece => contents.extend(piece))
+  intake.add(contents)
+  found = formats.parse(known, contents) else return :opaque(intake.checksum())
+  match earlier {
+    some(:by_checksum) => :both(found, intake.checksum())
+    some(:by_values)
+      if formats.parse_ini_as_before(contents) is some(misread) and misread != found =>
+        :resplit(found, misread)
+    else => :values(found)
+  }
 }
-
-fn checksum_of(hash: Sha256) -> Text { "{checksum_prefix}{codec.hex(hash.digest())}" }

@@ -47,5 +47,23 @@ test "a look notices a writer" {
 
 test "a file is still read if the system fails to say whether it has a writer" {
   FileInfo.has_writer_in.answer_next(:failed(:other))
-  expect look("top", "a.ini") == Look { reading: read_file("top", "a.ini"), writer: :unknown }
+  seen = look("top", "a.ini")
+  expect seen.reading == read_file("top", "a.ini") and seen.writer == :unknown and not seen.is_fault
+}
+
+test "a look tells whether a file has only grown since the last one" {
+  file = each("c.ini", "firmware.bin")
+  first = "x = 1\n".repeat(each(1, 50_000))
+  Fs.files["top/{file}"] = copy first.bytes
+  last = look("top", file).extent
+  (second, has_grown) = each(
+    (first, true),
+    (first + "y = 2\n".repeat(50_000), true),
+    ("y{first[1..]}{first}", false),
+    (first.trim_suffix("\n"), false),
+    ("", false),
+  )
+
+  Fs.files["top/{file}"] = copy second.bytes
+  expect look("top", file, last: last).has_grown == has_grown
 }

@@ -170,11 +170,11 @@ fn Watcher.close_orders(edit self) {
 }
 
 fn Watcher.examine(edit self, file: Str) {
-  look = tree.look(@top, file, @earlier_way(file))
+  look = tree.look(@top, file, @earlier_way(file), @backlog.last_extent(file))
   effect = @books.known.effect_of(file, look.reading)
-  when = @backlog.settle(file, look, effect, @now()) else return
+  save = @backlog.settle(file, look, effect, @now()) else return
   @to_reread.swap_remove(file)
-  for entry in @books.entries_for_save(file, look.reading, when) { @record(entry) }
+  for entry in @books.entries_for_save(file, save.reading, save.when) { @record(entry) }
 }
 
 fn Watcher.earlier_way(self, file: Str) -> tree.Earlier? {
