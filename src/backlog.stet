@@ -27,6 +27,8 @@ data Waiting {
   stage: Stage = :unknown,
   quiet_look: Moment? = none,  // the first look since the latest event
   seen: Sighting? = none,
+  was_overwritten: Bool = false,  // A state that couldn't be believed was replaced by another.
+  was_cut_short: Bool = false,    // One that looked like a save was passed over as a stage of one.
 }
 
 // What the last look found. `closed_since` is none if the file had a writer.
@@ -40,8 +42,9 @@ data Sighting {
   may_be_kept: Bool,  // It's of a known file, and isn't a fault.
 }
 
-// A state of a file that can be believed, and when it was saved.
-pub data Save { reading: Reading, when: Interval }
+// A state of a file that can be believed, and when it was saved. `has_missed` is true if the file
+// was seen in another state in that time, which may have been a save too.
+pub data Save { reading: Reading, when: Interval, has_missed: Bool = false }
 
 // How long a file is given to reach its final state. Each wait ends, so that holding a file open
 // doesn't hide what's written to it.
@@ -102,16 +105,24 @@ pub fn Backlog.last_extent(self, file: Str) -> Extent? { @files.get(file)?.seen?
 // file comes due again, and at once if what's returned is a save that this look found overwritten.
 pub fn Backlog.settle(edit self, file: Str, look: Look, effect: Effect, now: Now) -> Save? {
   edit waiting = @files.get(file) else panic("only a file that's due is looked at")
-  if waiting.seen is some(seen) and seen.is_overwritten_by(look) and seen.was_a_save(look) {
-    save = Save { reading: seen.reading, when: Interval.between(waiting.earliest, seen.first.wall) }
-    waiting = Waiting {
-      earliest: seen.last.caught_up,
-      noticed: now.uptime,
-      due: now.uptime,
-      stage: waiting.stage,
-    }
+  if waiting.seen is some(seen) and seen.reading != look.reading {
+    if seen.may_have_led_to(look) {
+      if seen.has_stalled() or (seen.was_closed and seen.extent?.size != 0) {
+        waiting.was_cut_short = true
+      }
+    } else if seen.was_a_save(look) {
+      save = waiting.save_of(seen.reading, seen.first, false)
+      waiting = Waiting {
+        earliest: seen.last.caught_up,
+        noticed: now.uptime,
+        due: now.uptime,
+        stage: waiting.stage,
+      }
 
-    return save
+      return save
+    } else {
+      waiting.was_overwritten = true
+    }
   }
 
   same = if waiting.seen?.reading == look.reading { waiting.seen } else { none }
@@ -126,9 +137,9 @@ pub fn Backlog.settle(edit self, file: Str, look: Look, effect: Effect, now: Now
     waiting.noticed + longest_wait,
   )
   if now.uptime >= deadline {
-    when = Interval.between(waiting.earliest, first.wall)
+    save = waiting.save_of(look.reading, first, effect is :nothing)
     @files.swap_remove(file)
-    return Save { reading: look.reading, when }
+    return save
   }
 
   waiting.seen = Sighting {
@@ -152,6 +163,13 @@ pub fn Backlog.settle(edit self, file: Str, look: Look, effect: Effect, now: Now
   none
 }
 
+// A file that grows into something new was saved slowly. One that grows into what it was before may
+// have lost its last lines and been put back.
+fn Waiting.save_of(self, reading: Reading, first_seen: Now, is_unchanged: Bool) -> Save {
+  when = Interval.between(@earliest, first_seen.wall)
+  Save { reading, when, has_missed: @was_overwritten or (@was_cut_short and is_unchanged) }
+}
+
 // A save that was written and closed is whole, even if another program keeps the file open. But a
 // look may have caught the next save, so it only counts once no event can still be on its way.
 fn Waiting.writer_at(self, look: Look, now: Now) -> Writer {
@@ -164,9 +182,7 @@ fn Waiting.writer_at(self, look: Look, now: Now) -> Writer {
 }
 
 // A file that's gone, empty or shorter than it later is may have been on its way there.
-fn Sighting.is_overwritten_by(self, look: Look) -> Bool {
-  @reading != look.reading and @extent?.size != 0 and not look.has_grown
-}
+fn Sighting.may_have_led_to(self, next: Look) -> Bool { @extent?.size == 0 or next.has_grown }
 
 // A writer that overwrites in place leaves a mix of old and new bytes, but not for long.
 fn Sighting.was_a_save(self, next: Look) -> Bool {

@@ -12,12 +12,14 @@ pub type Entry =
   | withdrawn(id: Text)
   | change(Finding)
   | gap(Interval)  // Saves may have been missed in this time.
+  | missed(MissedSave)
   | closed(ClosedOrder)
   | split(SplitFile)  // A file that an earlier version read another way has these values.
   | reads_latin1(since: Moment)  // From here on, no INI file is opaque just for being in Latin-1.
   | reads_cr(since: Moment)  // The same, and a lone CR has ended a line in every INI file.
 
 pub data ClosedOrder { order: Order, outcome: Outcome }
+pub data MissedSave { file: Text, when: Interval }  // It was seen, but couldn't be believed.
 pub data SplitFile { file: Text, values: Values }
 pub Entry is Json { is_saved = true }
 
@@ -67,6 +69,8 @@ pub fn Ledger.apply(edit self, entry: Entry) {
       @found.push(finding)
     }
     :gap(interval) => @gaps.push(interval)
+    :missed(MissedSave { file, when }) =>
+      @past_blind_spots.push(BlindSpot { path: file, since: when.earliest, until: when.latest })
     :closed(closing) => {
       @open.swap_remove(closing.order.id)
       if not @closed.has(closing.order.id) { @closed[closing.order.id] = closing }
@@ -85,6 +89,11 @@ pub fn Ledger.order(self, id: Str) -> read Order? {
 // fit the work.
 pub fn Ledger.is_fixed(self, id: Str, now: Moment) -> Bool {
   @closed.has(id) or (@open.get(id) is some(order) and order.window.opens <= now)
+}
+
+// Whether the file is on record or in an order, as an editor's temporary file isn't.
+pub fn Ledger.follows(self, file: Str) -> Bool {
+  @known.has(file) or @open.any((_, order) => order.items.any(item => item.setting.file == file))
 }
 
 // Returns an entry for each value that differs from the last known one. A file that was read both

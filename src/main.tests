@@ -8,7 +8,8 @@ import time
 import ./findings
 import ./samples { latin1 }
 import server/scenarios {
-  CommandResult, HostProcess, checkpoint, main_host, run_command, start_command, wait, write_file,
+  CommandResult, HostProcess, checkpoint, main_host, remove_file, run_command, start_command, wait,
+  write_file,
 }
 
 const watch_command = "watch --settings plant --orders orders --state state"
@@ -202,6 +203,77 @@ test "a save by a program that never closes the file is recorded once it's put b
       "unapproved: ahu.ini setpoint 99 -> 20 between 00:11 and 00:13",
       "unapproved: ahu.ini alarm (none) -> 30 between 00:11 and 00:13",
     ]
+  })
+}
+
+// Does order A's job in seconds 6 and 7, and returns its report once `scene` has run from second 9.
+fn report_after_job(scene: fn(io.File)) -> Text {
+  file_order("A", 5, 25)
+  watching = start_watcher()
+  until(6)
+  save_ahu(21)
+  save_fan(55)
+  until(9)
+  while_held_open(scene)
+  until(26)
+  stop(watching)
+  reported("A")
+}
+
+test "a state that's put back before it can be believed marks the verdict" with scenarios {
+  in_plant(() => {
+    (contents, lasts) = each(
+      ("setpoint = 99\nalarm = 30\n", 500ms),
+      ("setpoint = 99\n", 500ms),
+      ("setpoint = 21\n", 10s),
+      ("", 10s),
+    )
+
+    report = report_after_job(file => {
+      rewrite(file, contents)
+      wait(lasts)
+      rewrite(file, "setpoint = 21\nalarm = 30\n")
+    })
+
+    expect report.starts_with("A (Ann), 00:05 to 00:25: fulfilled (uncertain)\n")
+    expect report.lines()[3].starts_with("  out of view: ahu.ini between 00:09 and ")
+  })
+}
+
+test "a slow save of an approved value neither counts against an order nor marks it"
+    with scenarios {
+  in_plant(() => {
+    report = report_after_job(file => {
+      file.resize(0)
+      for part in ["setpoint = 2", "2\n", "alarm", " = 30\n"] {
+        wait(3s)
+        file.add(part)
+      }
+    })
+
+    expect report == """
+      A (Ann), 00:05 to 00:25: fulfilled
+        done: ahu.ini setpoint
+        done: line/fan.json speed
+      Checked until 00:26
+      """
+  })
+}
+
+test "a new file that's soon gone marks an order only if that names it" with scenarios {
+  in_plant(() => {
+    allow("A", setpoint_rule)
+    remove_file("plant/ahu.ini")
+    watching = start_watcher()
+    until(6)
+    file = each("ahu.ini", "tmp1.ini")
+    write_file("plant/{file}", ahu_ini)
+    wait(500ms)
+    remove_file("plant/{file}")
+    until(16)
+    stop(watching)
+    expect changes_on_record().is_empty()
+    expect reported("A").lines()[0].ends_with("(uncertain)") == (file == "ahu.ini")
   })
 }
 

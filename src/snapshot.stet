@@ -56,6 +56,7 @@ pub fn Snapshot.of(baseline: Baseline) -> Snapshot {
   Snapshot { files }
 }
 
+pub fn Snapshot.has(self, file: Str) -> Bool { @files.has(file) }
 pub fn Snapshot.file_names(self) -> List<Text> { @files.keys() }
 
 pub fn Snapshot.files_below(self, folder: Str) -> List<Text> {

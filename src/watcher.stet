@@ -9,7 +9,7 @@ import ./feed { Feed }
 import ./findings { Interval }
 import ./formats
 import ./journal { Journal }
-import ./ledger { Entry, Ledger }
+import ./ledger { Entry, Ledger, MissedSave }
 import ./order_folder { OrderFolder }
 import ./report
 import ./snapshot { Baseline }
@@ -174,6 +174,10 @@ fn Watcher.examine(edit self, file: Str) {
   effect = @books.known.effect_of(file, look.reading)
   save = @backlog.settle(file, look, effect, @now()) else return
   @to_reread.swap_remove(file)
+  if save.has_missed and @books.follows(file) {
+    @record(:missed(MissedSave { file, when: save.when }))
+  }
+
   for entry in @books.entries_for_save(file, save.reading, save.when) { @record(entry) }
 }
 
