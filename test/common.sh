@@ -7,9 +7,10 @@ die() { echo "$*"; tail -n 40 out err; exit 1; }
 
 logged_nothing() { test ! -s err || die "the watcher logged a problem"; }
 
-# printed PATTERN [COUNT]: waits up to a minute until the watcher has printed that many such lines.
+# printed PATTERN [COUNT [SECONDS]]: waits, up to a minute unless told, until the watcher has printed
+# that many such lines.
 printed() {
-  for _ in $(seq 1200); do
+  for _ in $(seq $((${3:-60} * 20))); do
     if [ "$(grep -c -- "$1" out)" -ge "${2:-1}" ]; then return; fi
     sleep 0.05
   done

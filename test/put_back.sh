@@ -1,0 +1,48 @@
+#!/bin/sh
+# Changes values and puts them back while their files are waiting to be believed.
+set -eu
+. "$(dirname "$0")/common.sh"
+
+mkdir plant orders
+settings() { printf 'setpoint = %s\nalarm = 30\n' "$1"; }
+settings 20 > plant/shared.ini
+settings 20 > plant/own.ini
+echo 1 > plant/firmware.bin
+start
+
+# A whole save, beside a program that keeps the file open.
+exec 3>> plant/shared.ini
+echo 'setpoint = 99' > plant/shared.ini
+printed 'shared.ini alarm 30 -> (none)' 1 20
+settings 20 > plant/shared.ini
+printed 'shared.ini alarm (none) -> 30'
+exec 3>&-
+
+# A save by the program that keeps it open.
+exec 3> plant/own.ini
+echo 'setpoint = 99' >&3
+sleep 10
+settings 20 > plant/own.ini
+printed 'own.ini alarm (none) -> 30'
+exec 3>&-
+
+echo 2 > plant/firmware.bin
+sleep 0.8
+echo 1 > plant/firmware.bin
+printed 'firmware.bin' 2
+stop
+
+uncovered | sed -E 's/(sha256:....)[0-9a-f]*/\1/g' > found
+diff - found <<'END'
+unapproved: firmware.bin [file] "sha256:4355" -> "sha256:53c2"
+unapproved: firmware.bin [file] "sha256:53c2" -> "sha256:4355"
+unapproved: own.ini alarm (none) -> 30
+unapproved: own.ini alarm 30 -> (none)
+unapproved: own.ini setpoint 20 -> 99
+unapproved: own.ini setpoint 99 -> 20
+unapproved: shared.ini alarm (none) -> 30
+unapproved: shared.ini alarm 30 -> (none)
+unapproved: shared.ini setpoint 20 -> 99
+unapproved: shared.ini setpoint 99 -> 20
+END
+logged_nothing
