@@ -46,7 +46,7 @@ fn fits_but_for_time(order: Order, change: Change) -> Bool {
 // Whether the order would approve the change, if we knew that it was made at `moment`.
 pub spec fn approves_at(order: Order, change: Change, moment: Moment) -> Bool {
   order.window.opens <= moment < order.window.closes and any item in order.items {
-    item.setting == change.setting and item.allowed.accepts(change.after)
+    item.setting == change.setting and orders.allows(item.allowed, change.after)
   }
 }
 
@@ -59,6 +59,16 @@ pub fn judge(change: Change, on_file: [Order]) -> Finding {
       order.id == id
         and approves_at(order, change, change.when.earliest)
         and approves_at(order, change, change.when.latest)
+    }
+  }
+
+  // Those may cover it that would approve it at some moment of its interval, but not at all of
+  // them.
+  claim every id: Text {
+    result.maybe_covered_by.has(id) == any order in on_file {
+      order.id == id
+        and change.when.crosses_edge(order.window)
+        and approves_at(order, change, order.window.opens)
     }
   }
 

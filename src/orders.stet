@@ -26,8 +26,38 @@ pub data Item {
 pub data Order { id: Text, technician: Text, window: Window, items: List<Item> }
 pub Order is Json
 
+// README.md's table of rules. It shares nothing with the code but std's comparison of two numbers.
+pub spec fn allows(rule: Allowed, value: Value?) -> Bool {
+  match (rule, value) {
+    (:range(range), some(:number(number))) => is_in_range(number, range.min, range.max)
+    (:one_of(choices), some(given)) => any choice in choices { is_same_value(choice, given) }
+    (:removal, none) => true
+    else => false
+  }
+}
+
+spec fn is_in_range(number: json.Number, least: json.Number?, most: json.Number?) -> Bool {
+  is_too_low = least is some(low) and (low.compare(number) else 1) > 0
+  is_too_high = most is some(high) and (number.compare(high) else 1) > 0
+  not is_too_low and not is_too_high
+}
+
+spec fn is_same_value(a: Value, b: Value) -> Bool {
+  match (a, b) {
+    (:number(x), :number(y)) => x.compare(y) == 0
+    (:text(x), :text(y)) | (:keyword(x), :keyword(y)) => x == y
+    else => false
+  }
+}
+
 // `value` is none for a setting that was removed.
 pub fn Allowed.accepts(self, value: Value?) -> Bool {
+  claim result == allows(self, value)
+
+  // Leave to alter a setting is never leave to remove it, or to give it a value of another kind.
+  claim if result { (value is none) == (self is :removal) }
+  claim if result and self is :range(_) { value is some(:number(_)) }
+
   match self {
     :range(range) => value is some(:number(number)) and range.has(number)
     :one_of(choices) => value is some(given) and choices.any(choice => choice.means(given))
@@ -98,6 +128,32 @@ pub fn parse(id: Str, contents: [u8]) -> Order {
 }
 
 fn parse_item(written: ItemFile) -> Item {
+  claim if succeeds {
+    result.setting.file == written.file
+      and result.setting.name == written.setting
+      and result.is_optional == written.optional
+      and result.together == written.together
+  }
+
+  // It has the rule that the planner wrote, which was the only one, and no range is open at both
+  // ends.
+  claim if succeeds {
+    has_no_range = written.min is none and written.max is none
+    match result.allowed {
+      :range(range) => range.min == written.min
+        and range.max == written.max
+        and not has_no_range
+        and written.one_of is none
+        and not written.remove
+      :one_of(choices) => has_no_range
+        and not written.remove
+        and written.one_of is some(listed)
+        and choices.size == listed.size
+        and every at, choice in choices { formats.leaf_value(listed[at]) == choice }
+      :removal => written.remove and has_no_range and written.one_of is none
+    }
+  }
+
   // Files are matched by spelling, so each has to have just one.
   if written.file.split('/').any(part => part is "" | "." | "..") {
     fail InvalidOrder { reason: "file has to be a plain path in the tree, such as line1/ahu.ini" }

@@ -30,6 +30,33 @@ test "a range includes its ends, and compares exactly" {
   expect not accepts(range, "1e9999999999999999999")
 }
 
+// A count of tenths, in one of the ways to write it.
+type Spelling = decimal | padded | scaled | scaled_down
+data Tenths { count: i8, spelling: Spelling }
+
+fn Tenths.text(self) -> Text {
+  size = Int(@count).abs()
+  sign = if @count < 0 { "-" } else { "" }
+  match @spelling {
+    :decimal => "{sign}{size / 10}.{size % 10}"
+    :padded => "{sign}{size / 10}.{size % 10}000"
+    :scaled => "{sign}{size}e-1"
+    :scaled_down => "{sign}0.{size.zero_pad(3)}E+2"
+  }
+}
+
+test "a rule goes by a number's value, however it's spelled" (a: Tenths, b: Tenths, value: Tenths) {
+  (low, high) = if a.count <= b.count { (a, b) } else { (b, a) }
+  for tried in [value, Tenths { ..value, count: a.count }, Tenths { ..value, count: b.count }] {
+    expect accepts("\"min\": {low.text()}, \"max\": {high.text()}", tried.text())
+      == (low.count <= tried.count <= high.count)
+    expect accepts("\"min\": {a.text()}", tried.text()) == (tried.count >= a.count)
+    expect accepts("\"max\": {a.text()}", tried.text()) == (tried.count <= a.count)
+    expect accepts("\"one_of\": [{a.text()}, {b.text()}]", tried.text())
+      == (tried.count == a.count or tried.count == b.count)
+  }
+}
+
 expect accepts(`"min": 5`, "1e400") and not accepts(`"min": 5`, "4")
 expect accepts(`"max": 5`, "-1e400") and not accepts(`"max": 5`, "6")
 expect accepts(`"one_of": ["auto", 3, true]`, each(`"auto"`, "3.0", "true"))
