@@ -1,6 +1,6 @@
 // All that's on record. It changes only by entries, so replaying the journal rebuilds it.
 import json { Json }
-import ./findings { Change, Finding, Interval }
+import ./findings { Change, Finding, Interval, approves_at }
 import ./orders { Order }
 import ./snapshot { Baseline, Reading, Snapshot }
 import ./values { Values }
@@ -99,6 +99,18 @@ pub fn Ledger.follows(self, file: Str) -> Bool {
 // Returns an entry for each value that differs from the last known one. A file that was read both
 // ways is followed by its values after that.
 pub fn Ledger.entries_for_save(self, file: Str, reading: Reading, when: Interval) -> List<Entry> {
+  // Each change gets an entry, and is judged against every order on record.
+  claim every at, change in @known.changes(file, reading, when) {
+    at < result.size
+      and result[at] is :change(finding)
+      and finding.change == change
+      and @is_judged_by_all(finding)
+  }
+
+  claim every at, entry in result {
+    at < @known.changes(file, reading, when).size or entry is :split(_)
+  }
+
   var entries = @judged(@known.changes(file, reading, when), when)
   if reading is :both(found, _) | :resplit(found, _) {
     entries.push(:split(SplitFile { file, values: found }))
@@ -107,15 +119,74 @@ pub fn Ledger.entries_for_save(self, file: Str, reading: Reading, when: Interval
   entries
 }
 
+// Only an order that hasn't closed covers a change, but any order's edge makes it uncertain.
+spec fn Ledger.is_judged_by_all(self, finding: Finding) -> Bool {
+  change = finding.change
+  every id: Text {
+    is_covered = any _, order in @open {
+      order.id == id
+        and approves_at(order, change, change.when.earliest)
+        and approves_at(order, change, change.when.latest)
+    }
+
+    is_maybe_covered = @has_order(order => {
+      order.id == id
+        and change.when.crosses_edge(order.window)
+        and approves_at(order, change, order.window.opens)
+    })
+
+    is_crossed = @has_order(order => order.id == id and change.when.crosses_edge(order.window))
+    finding.covered_by.has(id) == is_covered
+      and finding.maybe_covered_by.has(id) == is_maybe_covered
+      and finding.crosses.has(id) == is_crossed
+  }
+}
+
+spec fn Ledger.has_order(self, test: fn(Order) -> Bool) -> Bool {
+  (any _, order in @open { test(order) }) or any _, closing in @closed { test(closing.order) }
+}
+
+// Most of the changes are made `when`, so their orders are only looked up once.
 fn Ledger.judged(self, changes: [Change], when: Interval) -> List<Entry> {
-  earliest = changes.map(change => change.when.earliest).min() else return []
-  candidates = @orders_during(Interval.between(earliest, when.latest))
-  changes.map(change => Entry.change(findings.judge(change, candidates)))
+  claim result.size == changes.size
+  claim every at, entry in result {
+    entry is :change(finding) and finding.change == changes[at] and @is_judged_by_all(finding)
+  }
+
+  var entries = List<Entry>(), latest = when, candidates = @orders_during(when)
+  for done, change in changes {
+    invariant @are_orders_during(candidates, latest) and entries.size == done
+    invariant every at, entry in entries {
+      entry is :change(finding) and finding.change == changes[at] and @is_judged_by_all(finding)
+    }
+
+    if change.when != latest {
+      (latest, candidates) = (change.when, @orders_during(change.when))
+    }
+
+    entries.push(:change(findings.judge(change, candidates)))
+  }
+
+  entries
+}
+
+spec fn Ledger.are_orders_during(self, during: [Order], when: Interval) -> Bool {
+  has_open = every _, order in @open { during.has(order) or not when.overlaps(order.window) }
+  has_closed = every _, closing in @closed {
+    during.has(closing.order) or not when.crosses_edge(closing.order.window)
+  }
+
+  has_open and has_closed and every order in during {
+    (any _, open in @open { open == order })
+      or (when.crosses_edge(order.window) and any _, closing in @closed { closing.order == order })
+  }
 }
 
 // A closed order can make a change uncertain, as when its file was unreadable at the close. But it
 // can't cover one, even if someone sets the clock back into its window.
 fn Ledger.orders_during(self, when: Interval) -> List<Order> {
+  claim @are_orders_during(result, when)
+
   var during = List<Order>()
   for _, order in @open {
     if when.overlaps(order.window) { during.push(order) }

@@ -65,6 +65,15 @@ test "setting the clock back doesn't reopen an order" {
   expect books.is_fixed("A", minute(0))
 }
 
+test "a closed order doesn't cover one change of a save because another crosses its edge" {
+  var books = Ledger.new()
+  mending = orders.Item { setting: samples.setting("a.ini [file]"), allowed: :removal }
+  books.apply(:filed(order("A", 10, 20, [mending])))
+  _ = books.save(:opaque("unreadable"), at(5))
+  books.close(20)
+  expect books.save(x_is(2), at(11)) == [:unapproved, :unapproved]
+}
+
 test "a value that was hidden while its order closed is uncertain" {
   var books = with_order()
   _ = books.save(:opaque("unreadable"), at(11))
