@@ -1,7 +1,7 @@
 // All that's on record. It changes only by entries, so replaying the journal rebuilds it.
 import json { Json }
 import ./findings { Change, Finding, Interval, approves_at }
-import ./orders { Order }
+import ./orders { Item, Order, Window }
 import ./snapshot { Baseline, Reading, Snapshot }
 import ./values { Values }
 import ./verdicts { Outcome }
@@ -41,6 +41,7 @@ pub type Ledger {
   claim every method {
     (old @found).size <= @found.size and @found[..(old @found).size] == old @found
   }
+  claim every id, order in @open { order.id == id }
   // A verdict is final.
   claim every method {
     every id, final in old @closed { @closed.get(id) == final }
@@ -50,6 +51,21 @@ pub fn Ledger.new() -> Ledger { Ledger { known: Snapshot.empty() } }
 
 pub fn Ledger.apply(edit self, entry: Entry) {
   claim if entry is :change(finding) { @found == old @found + [finding] }
+
+  // An order stays open until it's withdrawn or gets its verdict.
+  claim if entry is :closed(closing) {
+    id = closing.order.id
+    not @open.has(id) and @closed.get(id) == ((old @closed).get(id) else closing)
+  }
+
+  claim every id: Text {
+    match entry {
+      :filed(order) if order.id == id => @open.get(id) == order
+      :withdrawn(gone) if gone == id => not @open.has(id)
+      :closed(closing) if closing.order.id == id => true
+      else => @open.get(id) == (old @open).get(id) and @closed.get(id) == (old @closed).get(id)
+    }
+  }
 
   match entry {
     :baseline(baseline) => {
@@ -201,8 +217,58 @@ fn Ledger.orders_during(self, when: Interval) -> List<Order> {
 
 // The outcome that the order would have if nothing more were found.
 pub fn Ledger.outcome_so_far(self, order: Order) -> Outcome {
+  // It goes by the whole record, though it only looks at part.
+  claim result.progress.size == order.items.size
+  claim every at, item in order.items {
+    (result.progress[at] == :done) == verdicts.was_done(order, item, @found)
+  }
+
+  claim (result.verdict == :exceeded) == any finding in @found {
+    verdicts.may_exceed(order, finding)
+      and finding.maybe_covered_by.is_empty()
+      and not finding.change.when.crosses_edge(order.window)
+  }
+
+  // Nothing on record suggests that an order with no mark may have been exceeded.
+  claim if result.verdict != :exceeded and not result.is_uncertain {
+    (every finding in @found { not verdicts.may_exceed(order, finding) })
+      and (@started else order.window.opens) <= order.window.opens
+      and (every gap in @gaps {
+        gap.latest < order.window.opens or order.window.closes <= gap.earliest
+      })
+      and every item in order.items { @was_in_view(item.setting.file, order.window) }
+  }
+
   found = @found.filter(finding => finding.change.when.overlaps(order.window))
+  prove every item in order.items {
+    verdicts.made_in_window(order, item, found) == verdicts.made_in_window(order, item, @found)
+  } by {
+    overlapping_is_enough(order, item, @found)
+  }
+
   verdicts.outcome_of(order, found, @was_watched(order))
+}
+
+proof fn overlapping_is_enough(order: Order, item: Item, found: [Finding]) {
+  claim verdicts.made_in_window(
+    order,
+    item,
+    found.filter(finding => finding.change.when.overlaps(order.window)),
+  ) == verdicts.made_in_window(order, item, found)
+}
+
+spec fn Ledger.was_in_view(self, file: Str, window: Window) -> Bool {
+  has_past_spot = any spot in @past_blind_spots {
+    is_at_or_below(file, spot.path)
+      and spot.since < window.closes
+      and window.opens <= (spot.until else window.opens)
+  }
+
+  not has_past_spot and every path: Text {
+    if @known.hidden_since(path) is some(since) and is_at_or_below(file, path) {
+      window.closes <= since
+    }
+  }
 }
 
 // A value that's changed and put back while nobody is watching leaves no trace.
@@ -231,6 +297,16 @@ fn is_at_or_below(file: Str, path: Str) -> Bool {
 // record.
 pub fn Ledger.due_to_close(self, checked_until: Moment) -> List<ClosedOrder> {
   claim every closing in result { closing.order.window.closes <= checked_until }
+
+  // They're all the open ones that are due, and each has its own outcome.
+  claim every _, order in @open {
+    checked_until < order.window.closes or any closing in result { closing.order == order }
+  }
+
+  claim every closing in result {
+    closing.outcome == @outcome_so_far(closing.order)
+      and any _, order in @open { order == closing.order }
+  }
 
   due = @open.filter_map((_, order) => if order.window.closes <= checked_until {
     order

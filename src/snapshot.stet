@@ -68,6 +68,12 @@ pub fn Snapshot.hidden_since(self, file: Str) -> Moment? { @files.get(file)?.hid
 
 // The files and folders that are out of view now, and since when.
 pub fn Snapshot.hidden(self) -> List<(Text, Moment)> {
+  claim every file: Text {
+    if @hidden_since(file) is some(since) {
+      any each in result { each.0 == file and each.1 == since }
+    }
+  }
+
   @files.filter_map((file, known) => known.hidden_since.map(since => (copy file, since)))
 }
 

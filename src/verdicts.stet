@@ -21,8 +21,31 @@ pub data Outcome {
 
 pub Outcome is Json
 
+pub spec fn made_in_window(order: Order, item: Item, found: [Finding]) -> [Finding] {
+  found.filter(finding => {
+    finding.change.setting == item.setting
+      and order.window.opens <= finding.change.when.earliest
+      and finding.change.when.latest < order.window.closes
+  })
+}
+
+// A job was done if, inside the window, the order covers a change that leaves the setting other
+// than it began, and all that came after was other orders' work.
+pub spec fn was_done(order: Order, item: Item, found: [Finding]) -> Bool {
+  inside = made_in_window(order, item, found)
+  any at, finding in inside {
+    finding.covered_by.has(order.id)
+      and finding.change.after != inside[0].change.before
+      and every later in at + 1..inside.size {
+        not inside[later].covered_by.is_empty() and not inside[later].covered_by.has(order.id)
+      }
+  }
+}
+
 // `found` is in the order that the changes were recorded.
 fn progress_of(order: Order, item: Item, found: [Finding]) -> Progress {
+  claim (result == :done) == was_done(order, item, found)
+
   // Only a change that this order covers can do the job.
   claim if result == :done {
     any finding in found {
@@ -89,6 +112,15 @@ fn is_needed(item: Item, items: [Item], progress: [Progress]) -> Bool {
   }
 }
 
+// No order is sure to cover it, and it may have been made in this one's window, to one of its
+// files.
+pub spec fn may_exceed(order: Order, finding: Finding) -> Bool {
+  finding.covered_by.is_empty()
+    and order.window.opens <= finding.change.when.latest
+    and finding.change.when.earliest < order.window.closes
+    and any item in order.items { item.setting.file == finding.change.setting.file }
+}
+
 // `was_watched` is false if a change during the window may have been missed.
 pub fn outcome_of(order: Order, found: [Finding], was_watched: Bool) -> Outcome {
   claim result.progress.size == order.items.size
@@ -118,13 +150,15 @@ pub fn outcome_of(order: Order, found: [Finding], was_watched: Bool) -> Outcome 
   // An unmarked "fulfilled" can be trusted: it was watched, and every change to its files that may
   // have been in its window is covered.
   claim if result.verdict == :fulfilled and not result.is_uncertain {
-    was_watched and every finding in found {
-      not finding.covered_by.is_empty()
-        or finding.change.when.latest < order.window.opens
-        or order.window.closes <= finding.change.when.earliest
-        or every item in order.items { item.setting.file != finding.change.setting.file }
-    }
+    was_watched and every finding in found { not may_exceed(order, finding) }
   }
+
+  // A mark has a reason, so a clean job that was watched gets none.
+  claim result.is_uncertain
+    == (result.verdict != :exceeded
+      and (not was_watched or any finding in found {
+        finding.maybe_covered_by.has(order.id) or may_exceed(order, finding)
+      }))
 
   progress = order.items.map(item => progress_of(order, item, found))
   if found.any(finding => exceeds(order, finding)) {

@@ -161,12 +161,26 @@ fn Watcher.end_round(edit self, now: Moment) {
 
 // A verdict is final, so a gap that's still going on has to be on record before it.
 fn Watcher.close_orders(edit self) {
+  // Each order whose whole window has been checked has its verdict, and the others are still open.
+  claim every id, order in old @books.open {
+    is_due = order.window.closes <= (old self).checked_until()
+    @books.open.has(id) != is_due and (@books.closed.has(id) or not is_due)
+  }
+
   checked_until = @checked_until()
   if not @books.open.any((_, order) => order.window.closes <= checked_until) { return }
   now = Clock.now()
   @end_round(now)
   if @feed.restart_blind_spell(now) is some(since) { @record(:gap(Interval.between(since, now))) }
-  for closing in @books.due_to_close(checked_until) { @record(:closed(closing)) }
+  due = @books.due_to_close(checked_until)
+  for done, closing in due {
+    invariant every id, _ in old @books.open {
+      is_closed = any earlier in due[..done] { earlier.order.id == id }
+      @books.open.has(id) != is_closed and (@books.closed.has(id) or not is_closed)
+    }
+
+    @record(:closed(closing))
+  }
 }
 
 fn Watcher.examine(edit self, file: Str) {
