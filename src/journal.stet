@@ -69,6 +69,8 @@ fn Journal.checksum(self) -> Text { codec.hex(@hash.digest()) }
 
 // Writes entries, which count from the next commit. If it fails, it can be given them again.
 pub fn Journal.append(edit self, entries: [Entry]) {
+  claim if succeeds { io.Appender.sync returned _ }
+
   // There's a checkpoint before there's any entry, so that a lost one can be noticed.
   if @size == 0 { @commit(none) }
 
@@ -85,6 +87,8 @@ pub fn Journal.append(edit self, entries: [Entry]) {
 }
 
 pub fn Journal.commit(edit self, checked_until: Moment?) {
+  claim if succeeds { io.save returned _ }
+
   checkpoint = Checkpoint { size: @size, checksum: @checksum(), checked_until }
   io.save(checkpoint_path(@folder), json.encode(checkpoint))
   @checked_until = checked_until

@@ -6,6 +6,7 @@ import sim
 import tasks
 import time
 import ./findings
+import ./model { Job, Knob, Level, Move, Plan, Span }
 import ./samples { latin1 }
 import server/scenarios {
   CommandResult, HostProcess, checkpoint, main_host, remove_file, run_command, start_command, wait,
@@ -667,6 +668,137 @@ test "the record matches what technicians did, whenever the watcher was down" (s
 
     expect found.sorted_by(each => (each.3, each.0)) == expected
   })
+}
+
+type Second = Int where 1 <= it <= 6
+data Draft { opens: Second, lasts: Second, first: Job, second: Job, third: Job? }
+
+// A mishap ends the watcher, or else starts it again.
+type Mishap = stop | kill | power_cut
+data Turn { setpoint: Level?, alarm: Level?, speed: Level?, mishap: Mishap? }
+type Turns = List<Turn> where 4 <= it.size <= 10
+
+fn file_plan(id: Str, draft: Draft) -> Plan {
+  var jobs = List<Job>()
+  for job in [draft.first, draft.second, draft.third else draft.first] {
+    if jobs.all(other => other.knob != job.knob) { jobs.push(job) }
+  }
+
+  plan = Plan { id, opens: draft.opens, closes: draft.opens + draft.lasts, jobs }
+  changes = jobs.map(job => {
+    "\{\"file\": \"{job.knob.file}\", \"setting\": \"{job.knob.name}\", "
+      + "{job.rule.written}, {job.need.written}}"
+  })
+
+  write_file(
+    "orders/{id}.json",
+    "\{\"technician\": \"Ann\", \"opens\": \"{second(plan.opens)}\", "
+      + "\"closes\": \"{second(plan.closes)}\", \"changes\": [{changes.join(", ")}]}",
+  )
+
+  plan
+}
+
+fn moves_between(before: [Level], after: [Level], span: Span) -> List<Move> {
+  Knob.all
+    .map(knob => Move { knob, before: before[Int(knob)], after: after[Int(knob)], span })
+    .filter(move => move.before != move.after)
+}
+
+fn end_by(mishap: Mishap, process: HostProcess) {
+  if mishap is :stop { return stop(process) }
+  process.signal(:kill)
+  _ = process.wait_for_exit(1s)
+  if mishap is :power_cut {
+    main_host().power_loss()
+    main_host().start()
+  }
+}
+
+// Turn n has its saves early in second n + 1, and its mishap late in that second.
+fn check_against_model(drafts: [Draft], turns: [Turn]) {
+  plans = List.filled_by(drafts.size, at => file_plan("WO-{at}", drafts[at]))
+  var current: List<Level> = [0, 0, 0], recorded = copy current
+  save_ahu(0, 0)
+  save_fan(0)
+  var watching: HostProcess? = start_watcher(), scanned = 0
+  var made = List<Move>(), seen = List<Move>(), downtime = List<Span>()
+  for index, turn in turns + [Turn { setpoint: none, alarm: none, speed: none, mishap: none }] {
+    at = index + 1
+    until(at)
+    next: List<Level> = [
+      turn.setpoint else current[0],
+      turn.alarm else current[1],
+      turn.speed else current[2],
+    ]
+    made.append(moves_between(current, next, Span { from: at, to: at }))
+    current = next
+    _ = tasks.all(() => save_ahu(next[0], next[1]), () => save_fan(next[2]))
+    wait(600ms)
+
+    var from = at
+    if watching is some(process) {
+      if turn.mishap == :stop or plans.any(plan => at == plan.opens or at == plan.closes) {
+        scanned = at
+      }
+
+      if turn.mishap is some(mishap) {
+        end_by(mishap, process)
+        watching = none
+      }
+    } else if turn.mishap is not none or index == turns.size {
+      watching = start_watcher()
+      (from, scanned) = (scanned, at)
+      downtime.push(Span { from, to: at })
+    } else {
+      continue
+    }
+
+    seen.append(moves_between(recorded, current, Span { from, to: at }))
+    recorded = copy current
+  }
+
+  until(13)
+  stop(watching else panic("the last turn starts it"))
+  books = main_host().run_function(() => journal.load("state").1)
+  found = books.found.map(finding => {
+    change = finding.change
+    move = Move {
+      knob: Knob.from_name(change.setting.name) else panic("there are no other settings"),
+      before: change.before?.shown().to_int() else panic("it was a level"),
+      after: change.after?.shown().to_int() else panic("it's a level"),
+      span: Span {
+        from: (change.when.earliest - second(0)).seconds(),
+        to: (change.when.latest - second(0)).seconds(),
+      },
+    }
+
+    expect [finding.covered_by, finding.maybe_covered_by, finding.crosses][..]
+      == model.standing(move, plans)
+    move
+  })
+
+  expect found.sorted_by(move => (move.span.to, Int(move.knob))) == seen
+  for plan in plans {
+    verdict = reported(plan.id).lines()[0].split_text(": ").last() else ""
+    expect verdict == plan.verdict(seen, downtime, plans)
+
+    // Whatever the watcher missed, a verdict with no mark is the one that the real saves deserve.
+    expect verdict.ends_with("(uncertain)") or verdict == plan.verdict(made, [], plans)
+  }
+}
+
+test "overlapping orders get a model's verdicts" (a: Draft, b: Draft, c: Draft?, turns: Turns)
+    with scenarios {
+  set_time_limit(120s)
+  drafts = if c is some(third) { [a, b, third][..] } else { [a, b][..] }
+  in_plant(() => check_against_model(drafts, turns.map(turn => Turn { ..turn, mishap: none })))
+}
+
+test "so they do through stops, kills and power cuts" (a: Draft, b: Draft, turns: Turns)
+    with scenarios {
+  set_time_limit(120s)
+  in_plant(() => check_against_model([a, b], turns))
 }
 
 const ahu_ini = "; in °C\n[cooling]\nsetpoint = 20\nalarm = 30\n"

@@ -111,8 +111,35 @@ fn values_after(before: Values, reading: Reading) -> Values {
   }
 }
 
+spec fn Snapshot.value_of(self, file: Str, name: Str) -> Value? {
+  @files.get(file)?.values.get(name)
+}
+
 // Returns the changes that would make the snapshot agree with a reading of a save made `when`.
 pub fn Snapshot.changes(self, file: Str, reading: Reading, when: Interval) -> List<Change> {
+  // A file that's split has a change for each value that differs from the record, and no other.
+  claim if reading is :values(found) {
+    every name: Text {
+      (@value_of(file, name) != found.get(name))
+        == any change in result { change.setting.name == name }
+    }
+  }
+
+  claim every change in result {
+    change.setting.file == file
+      and change.before == @value_of(file, change.setting.name)
+      and if reading is :values(found) { change.after == found.get(change.setting.name) }
+  }
+
+  // Each interval holds the time of the save, and all the time that the value was out of view.
+  claim every change in result {
+    change.when.earliest <= when.earliest
+      and change.when.latest == when.latest
+      and if @hidden_since(file) is some(since) and change.setting.name != whole_file {
+        change.when.earliest <= since
+      }
+  }
+
   known = @files.get(file) else KnownFile {}
 
   // A value may have changed at any time while its file was opaque.
@@ -161,6 +188,16 @@ pub fn Snapshot.split(edit self, file: Str, found: Values) {
 }
 
 pub fn Snapshot.apply(edit self, change: Change) {
+  // It sets that one value, so the next save is compared with what's on record.
+  claim every other: Setting {
+    @value_of(other.file, other.name)
+      == if other == change.setting {
+        change.after
+      } else {
+        (old self).value_of(other.file, other.name)
+      }
+  }
+
   Setting { file, name } = change.setting
   edit known = @files.get_or_insert(file, KnownFile {})
   if change.after is some(value) {

@@ -274,6 +274,15 @@ fn Watcher.record(edit self, take entry: Entry) {
 
 // Makes what's new durable, and only then prints it.
 fn Watcher.save(edit self) {
+  // A commit with no time is the one that starts a journal, and counts no entries.
+  claim before Console.print(_) {
+    any Journal.commit(_, until) returned _ { until is not none }
+  }
+
+  claim before Journal.commit(_, until) {
+    until is none or (old @unwritten).is_empty() or Journal.append returned _
+  }
+
   if not @unwritten.is_empty() {
     @journal.append(@unwritten)
     @unannounced.append(replace(edit @unwritten, []))
