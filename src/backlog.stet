@@ -132,10 +132,11 @@ pub fn Backlog.settle(edit self, file: Str, look: Look, effect: Effect, now: Now
   // A closed file's wait starts again at each new state. Otherwise a temporary file that took long
   // to write would be believed in the instant before it's renamed.
   closed_since = if writer is :open { none } else { same?.closed_since else now.uptime }
-  deadline = min(
-    (closed_since else waiting.noticed) + patience(effect, writer),
-    waiting.noticed + longest_wait,
-  )
+
+  // So does the wait for a last line to end. Otherwise one save could use it up for the next.
+  open_since = if look.ends_mid_line { first.uptime } else { waiting.noticed }
+  deadline =
+    min((closed_since else open_since) + patience(effect, writer), waiting.noticed + longest_wait)
   if now.uptime >= deadline {
     save = waiting.save_of(look.reading, first, effect is :nothing)
     @files.swap_remove(file)

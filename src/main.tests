@@ -261,6 +261,69 @@ test "a slow save of an approved value neither counts against an order nor marks
   })
 }
 
+test "half of a number isn't believed because the save before it used up the wait" with scenarios {
+  in_plant(() => {
+    write_file("plant/ahu.ini", "setpoint = 20\n")
+    watching = start_watcher()
+    while_held_open(file => {
+      until(2)
+      rewrite(file, "setpoint = 21\n")
+      wait(1.7s)
+      rewrite(file, "setpoint = 2")
+      wait(600ms)
+      file.add("2\n")
+      until(8)
+    })
+
+    stop(watching)
+    expect changes_on_record() == ["unapproved: ahu.ini setpoint 20 -> 22 between 00:02 and 00:06"]
+  })
+}
+
+// By another program that closes the file, or by the one that keeps it open, at once or in two
+// parts.
+type Way = whole | unclosed | slow
+type Tenths = Int where 1 <= it <= 50
+data HeldSave { way: Way, is_approved: Bool, has_alarm: Bool, lasts: Tenths }
+type HeldSaves = List<HeldSave> where it.size <= 3
+
+test "while a file is kept open, no bad save goes unnoticed and no half of one is recorded" (
+  saves: HeldSaves,
+) with scenarios {
+  set_time_limit(120s)
+  in_plant(() => {
+    report = report_after_job(file => {
+      for save in saves {
+        contents = "setpoint = {if save.is_approved { 22 } else { 99 }}\n"
+          + if save.has_alarm { "alarm = 30\n" } else { "" }
+        match save.way {
+          :whole => write_file("plant/ahu.ini", contents)
+          :unclosed => rewrite(file, contents)
+          :slow => {
+            rewrite(file, contents.first_bytes("setpoint = 2".size))
+            wait(300ms)
+            file.add(contents["setpoint = 2".size..])
+          }
+        }
+
+        wait(100ms * save.lasts)
+      }
+
+      save_ahu(21)
+    })
+
+    expect not changes_on_record().any(line => line.contains("-> 2 ") or line.contains("-> 9 "))
+    verdict = report.lines()[0].split_text(": ").last() else ""
+    if saves.any(save => save.way is :whole and not (save.is_approved and save.has_alarm)) {
+      expect verdict == "exceeded"
+    } else if saves.any(save => not save.is_approved and save.lasts > 10) {
+      expect verdict is "exceeded" | "fulfilled (uncertain)"
+    } else if saves.all(save => save.is_approved and save.has_alarm) {
+      expect verdict is "fulfilled" | "fulfilled (uncertain)"
+    }
+  })
+}
+
 test "a new file that's soon gone marks an order only if that names it" with scenarios {
   in_plant(() => {
     allow("A", setpoint_rule)

@@ -22,12 +22,13 @@ pub data Look {
   reading: Reading,
   writer: Writer,
   is_fault: Bool = false,
-  extent: Extent? = none,   // none for a link, a special file or a fault
-  has_grown: Bool = false,  // The file begins with the bytes that the look was told of.
+  extent: Extent? = none,       // none for a link, a special file or a fault
+  has_grown: Bool = false,      // The file begins with the bytes that the look was told of.
+  ends_mid_line: Bool = false,  // It's an INI file whose last value may be cut short.
 }
 
 // Hashes a file as it's read, and finds out whether it begins with `start`.
-data Intake { hash: Sha256, start: Extent?, has_start: Bool }
+data Intake { hash: Sha256, start: Extent?, has_start: Bool, last_byte: u8? = none }
 
 fn Intake.new(start: Extent?) -> Intake {
   Intake { hash: Sha256.new(), start, has_start: start?.size == 0 }
@@ -39,6 +40,7 @@ fn Intake.add(edit self, piece: [u8]) {
   }
 
   @hash.add(piece)
+  @last_byte = piece.last() else @last_byte
 }
 
 fn Intake.extent(self) -> Extent { Extent { size: @hash.size(), hash: @hash.digest() } }
@@ -107,7 +109,10 @@ pub fn look(top: Path, file: Str, earlier: Earlier? = none, last: Extent? = none
 
     has_bytes = before?.kind is none | some(:file) | some(:folder)
     extent = if has_bytes { intake.extent() } else { none }
-    Look { reading, writer, extent, has_grown: intake.has_start }
+    ends_mid_line = formats.format_of(file) == :ini
+      and intake.last_byte is some(last_byte)
+      and last_byte is not '\n' | '\r'
+    Look { reading, writer, extent, has_grown: intake.has_start, ends_mid_line }
   } catch e {
     // A fault of the disk or the machine is nobody's doing and may pass, so it gets as long to
     // clear as a writer does.
