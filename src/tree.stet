@@ -28,7 +28,13 @@ pub data Look {
 }
 
 // Hashes a file as it's read, and finds out whether it begins with `start`.
-data Intake { hash: Sha256, start: Extent?, has_start: Bool, last_byte: u8? = none }
+data Intake {
+  hash: Sha256,
+  start: Extent?,
+  has_start: Bool,
+  last_byte: u8? = none,
+  is_for_scan: Bool = false,  // A scan needs no hash of a file that it can split.
+}
 
 fn Intake.new(start: Extent?) -> Intake {
   Intake { hash: Sha256.new(), start, has_start: start?.size == 0 }
@@ -83,7 +89,7 @@ pub fn list(top: Path) -> Listing {
 }
 
 pub fn read_file(top: Path, file: Str) -> Reading {
-  var intake = Intake.new(none)
+  var intake = Intake { ..Intake.new(none), is_for_scan: true }
   read_in(io.Folder.open_to_read(top), file, none, edit intake) catch e { reading_for(e) }
 }
 
@@ -157,8 +163,9 @@ fn read_regular(
 
   var contents = List<u8>()
   file.read_with(max_bytes: max_parsed_bytes, piece => contents.extend(piece))
-  intake.add(contents)
-  found = formats.parse(known, contents) else return :opaque(intake.checksum())
+  parsed = formats.parse(known, contents)
+  if parsed is none or not intake.is_for_scan { intake.add(contents) }
+  found = parsed else return :opaque(intake.checksum())
   match earlier {
     some(:by_checksum) => :both(found, intake.checksum())
     some(:by_values)
