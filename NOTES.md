@@ -1,6 +1,8 @@
 # Notes
 
 ## Open questions
+- **Should any downtime mark a verdict, however short?** It does, since by rule 5 the job may have gone beyond its order. So a restart in a window makes a correct job "fulfilled (uncertain)".
+- **Should a slow save mark a verdict?** It doesn't, though it looks the same as a writer that drops a file's last lines and brings them back with a change. Marking it would cast doubt on every save over a bad link. README.md lists this with the other things that can be missed, which are the limits of rules 2 and 5.
 - **What if a comment has a stray CR, in a file whose lines end with LF?** It ends the line there too, so what follows isn't a comment's bytes under rule 8. If that isn't a valid line, the file is followed whole. Skipping it would let one LF at the end of a CR file hide settings again.
 - **What if a line is valid UTF-8 but for the comment at its end?** Reading all of it as Latin-1 would let the comment rename a key or a section, against rule 8. So the comment is left out when the line's encoding is chosen.
 - **What if an old record has a file's checksum, and also its values from before it stopped being UTF-8?** The values that differ are listed at the upgrade, even if the file is untouched, as for any file that can be read again. They really did change, and staying quiet would break rule 2.

@@ -60,24 +60,41 @@ All of them have to be done, except those with `"optional": true`. Changes with 
 | fulfilled | it wasn't exceeded, something was done, and so was all that's needed |
 | partial | anything else |
 
-A change that's found after downtime gets an interval. If that crosses a window's edge, it's marked uncertain, and is at best "maybe covered" by that order. A verdict goes by what's certain, and has "(uncertain)" after it if such a change could alter it.
+A change that's found after downtime gets an interval. If that crosses a window's edge, it's marked uncertain, and is at best "maybe covered" by that order. A verdict goes by what's certain, and has "(uncertain)" after it if such a change could alter it. A value can also be changed and put back unseen, so "fulfilled" and "partial" are marked if part of the window wasn't watched, or one of the order's files was out of view, as a link is. The report lists those times.
 
 ## Settings
 Files that end in .json, .ini, .conf or .cfg are split into settings, with names such as `cooling/setpoint` and `zones[0]/limit`. Anything else is one setting, `[file]`, whose value is a text such as `sha256:…`. NOTES.md has the details.
 
 Bytes can't tell their encoding, so a line of an INI file is read as UTF-8 if it's valid UTF-8, and otherwise as Latin-1. A comment at the end of the line has no say in that. Saving the same characters in the other encoding changes nothing, and orders and reports are always in UTF-8. The rule has limits: Latin-1 that happens to be valid UTF-8, such as `Ã¼`, is read as UTF-8, and any other encoding is misread, including the `€` of Windows-1252. A file that isn't valid UTF-8 is followed whole if it's JSON, or if it has a zero byte, as UTF-16 does.
 
-Earlier versions followed such INI files by their checksums. Their records still load, and the first start splits those files. An untouched one brings no change, and one that changed meanwhile is recorded as a change to `[file]`, with an interval. If the record also has values from before the file was followed whole, those that differ are listed. An earlier version can't read a record that this one has watched with.
+Earlier versions followed such INI files by their checksums, and didn't end a line at a lone CR. Their records still load, and the first start splits those files. An untouched one brings no change, unless a lone CR now makes it malformed. One that was known by its checksum and changed meanwhile is recorded as a change to `[file]`, with an interval. If the record also has values from before the file was followed whole, those that differ are listed. An earlier version can't read a record that this one has watched with.
 
-inotify doesn't deliver a file's contents, so a value that's overwritten before the watcher can read it is missed. That usually takes milliseconds, and longer during a scan or if the file stays open. So is a value that's changed and put back during downtime, which is why an order's report lists the times that weren't watched.
+## What it can miss
+inotify doesn't deliver a file's contents, and a save that's caught halfway mustn't get on record. So these leave no trace, and no mark:
+- A value that's overwritten before the watcher looks. That usually takes milliseconds. It takes up to a second if the writer doesn't close the file, and up to 5 seconds if the watcher is frozen or busy, as in a scan.
+- A file that's gone or empty for under a second, or that its writer has cut short for under 2.
+- Last lines that are missing for under a minute, while their writer has the file open, if they come back changed or beside another change. That looks just like a slow save. So does a file that isn't split, and is added to within a second.
+- A value that's written through a hard link or a mapping, and put back before the next scan.
+
+These leave no change on record, but mark the orders that they bear on:
+- A value that's changed and put back during downtime, or while its file is out of view.
+- A value that's seen, and replaced within about 2 seconds by a writer that doesn't close the file.
+- Last lines that are missing for a while and come back as they were, if that isn't recorded: for under a second in a file that isn't split, or under a minute while their writer has the file open.
+- A new file that's gone within a second, or within a minute while it's open for writing.
 
 ## What's proved
-- Comparing two versions of a file's values finds every value that differs, and no other.
-- A change is covered by exactly those of the orders that it's judged against that fit its setting, its value and all of its interval. It's marked for exactly those whose edges it crosses. Wherever in the interval it really fell, it isn't called covered if none of them approved it, or unapproved if one did.
-- Of the changes that it's given, a verdict follows the table above. A job only counts as done if the order covers a change to that setting, and the last one in the window was approved. If an order is fulfilled with no mark, every change to its files that may have been in its window is covered.
-- In memory, a recorded change is never removed or judged again, and a verdict is never replaced. No order comes due before the time that's been checked reaches its close.
+- A range allows exactly the numbers between its ends, a list exactly its values, and a removal only a removal. Each of an order's changes has the rule that was written for it. Comparing two numbers and decoding the JSON are the library's work, and are only tested here.
+- Given the values that were read from a file, each one that differs from the record gets a change, and no other does. Its interval holds the time that's given for the save, and any time for which the file itself had been out of view.
+- Each of those changes is judged against every order on record. It's covered by exactly the unclosed orders that fit its setting, its value and all of its interval, and marked for exactly the orders whose edges it crosses. Wherever in the interval it really fell, it isn't called covered if none of the orders that could cover it approved it, or unapproved if one did.
+- Of the changes on record, a verdict follows the table above. A job counts as done exactly when the order covers a change in its window that leaves the setting other than it began, and only other orders' work came after it.
+- If an order is fulfilled or partial with no mark, every recorded change to its files that may have been in its window is covered. The window also began no sooner than the watching did, and the record has no gap in it and none of its files out of view. Noticing those times, and which files are in a folder, is only tested.
+- When a round closes orders, it closes exactly those whose windows have been checked to the end. That rounds go on, and that the time that's been checked is right and keeps up, is only tested.
+- In memory, a recorded change is never removed or judged again, and a verdict is never replaced.
+- When the watcher saves, it appends and syncs the new entries, then replaces the checkpoint, and only then prints. That this outlasts a power cut is only tested.
 
 The runtime's limits let the program write only in the state folder. The journal's checksum is checked each time that it's loaded. That catches damage, but not a forger who can write there.
 
 ## What's only tested
-Parsing, with its encodings and comments, upgrading an old record, whether a value is within a rule, which orders and changes those proved functions are given, when a job does count as done, the reports, and all that touches the system. That includes the intervals themselves, and keeping the record through crashes, power cuts and disk faults. Those run on a simulated machine, against a model too. The scripts in test/ use real inotify, signals, racing saves, a tree of 10,000 files and a Latin-1 file of nearly 16 MB. Running as a user who doesn't own the files has only unit tests.
+Parsing, with its encodings, comments and line ends, upgrading an old record, telling a whole save from half of one, the reports, and all that touches the system. That includes the intervals themselves, and keeping the record through crashes, power cuts and disk faults.
+
+Those run on a simulated machine. A model that shares no code with the program gives each change's standing and each verdict, for generated orders that overlap and have changes that go together, through stops, kills and power cuts. Saves to a file that's kept open are generated too. The scripts in test/ use real inotify, signals, racing saves, files that are kept open, a tree of 10,000 files and a Latin-1 file of nearly 16 MB. Running as a user who doesn't own the files has only unit tests.

@@ -229,6 +229,9 @@ pub fn Ledger.outcome_so_far(self, order: Order) -> Outcome {
       and not finding.change.when.crosses_edge(order.window)
   }
 
+  claim result.verdict == :exceeded
+    or (result.verdict == :fulfilled) == verdicts.is_whole_job(order, result.progress)
+
   // Nothing on record suggests that an order with no mark may have been exceeded.
   claim if result.verdict != :exceeded and not result.is_uncertain {
     (every finding in @found { not verdicts.may_exceed(order, finding) })

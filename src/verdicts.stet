@@ -112,6 +112,15 @@ fn is_needed(item: Item, items: [Item], progress: [Progress]) -> Bool {
   }
 }
 
+pub spec fn is_whole_job(order: Order, progress: [Progress]) -> Bool {
+  progress.size == order.items.size and progress.has(:done) and every at, item in order.items {
+    progress[at] == :done
+      or (item.is_optional and every other_at, other in order.items {
+        item.together is none or other.together != item.together or progress[other_at] != :done
+      })
+  }
+}
+
 // No order is sure to cover it, and it may have been made in this one's window, to one of its
 // files.
 pub spec fn may_exceed(order: Order, finding: Finding) -> Bool {
@@ -137,15 +146,7 @@ pub fn outcome_of(order: Order, found: [Finding], was_watched: Bool) -> Outcome 
 
   // Otherwise it's fulfilled exactly when something was done, and nothing was left half done.
   claim result.verdict == :exceeded
-    or (result.verdict == :fulfilled)
-      == (result.progress.has(:done) and every at, item in order.items {
-        result.progress[at] == :done
-          or (item.is_optional and every other_at, other in order.items {
-            item.together is none
-              or other.together != item.together
-              or result.progress[other_at] != :done
-          })
-      })
+    or (result.verdict == :fulfilled) == is_whole_job(order, result.progress)
 
   // An unmarked "fulfilled" can be trusted: it was watched, and every change to its files that may
   // have been in its window is covered.
