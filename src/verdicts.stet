@@ -112,6 +112,15 @@ fn is_needed(item: Item, items: [Item], progress: [Progress]) -> Bool {
   }
 }
 
+fn is_complete(order: Order, progress: [Progress]) -> Bool {
+  require order.items.size == progress.size
+  claim result == is_whole_job(order, progress)
+
+  progress.has(:done) and every at, item in order.items {
+    progress[at] == :done or not is_needed(item, order.items, progress)
+  }
+}
+
 pub spec fn is_whole_job(order: Order, progress: [Progress]) -> Bool {
   progress.size == order.items.size and progress.has(:done) and every at, item in order.items {
     progress[at] == :done
@@ -166,12 +175,8 @@ pub fn outcome_of(order: Order, found: [Finding], was_watched: Bool) -> Outcome 
     return Outcome { verdict: :exceeded, is_uncertain: false, progress }
   }
 
-  is_complete = progress.has(:done) and every at, item in order.items {
-    progress[at] == :done or not is_needed(item, order.items, progress)
-  }
-
   Outcome {
-    verdict: if is_complete { :fulfilled } else { :partial },
+    verdict: if is_complete(order, progress) { :fulfilled } else { :partial },
     is_uncertain: not was_watched or found.any(finding => casts_doubt(order, finding)),
     progress,
   }
