@@ -530,6 +530,35 @@ test "a change that inotify doesn't report is found by the scan at the next edge
   })
 }
 
+// As through a hard link or a mapping, so that inotify reports nothing.
+fn save_ahu_unreported(setpoint: Int, alarm: Int = 30) {
+  contents = "setpoint = {setpoint}\nalarm = {alarm}\n"
+  main_host().edit_disk(disk => disk.files["plant/ahu.ini"] = copy contents.bytes)
+}
+
+// Opens ahu.ini for writing and closes it, as `touch` does.
+fn touch_ahu() {
+  while_held_open(_ => {})
+}
+
+test "a touch just after the close doesn't move an unreported change out of the window"
+    with scenarios {
+  in_plant(() => {
+    file_order("A", 5, 15)
+    wait(400ms)  // So the first round after each edge is this far behind it.
+    watching = start_watcher()
+    until(6)
+    save_ahu(21)
+    save_fan(55)
+    until(7)
+    save_ahu_unreported(21, alarm: 99)
+    until(15)
+    touch_ahu()
+    stop_after_a_second(watching)
+    expect reported("A").starts_with("A (Ann), 00:05 to 00:15: exceeded\n")
+  })
+}
+
 test "a value that's put back while the disk is full is still recorded" with scenarios {
   in_plant(() => {
     watching = start_watcher()
