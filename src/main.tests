@@ -559,6 +559,36 @@ test "a touch just after the close doesn't move an unreported change out of the 
   })
 }
 
+type Phase = Int where 0 <= it <= 4
+
+test "an unreported change keeps to its side of an edge, whatever follows it" (
+  phase: Phase,
+  lead: Tenths,
+  is_at_close: Bool,
+  is_saved_again: Bool,
+) with scenarios {
+  set_time_limit(120s)
+  in_plant(() => {
+    file_order("A", 8, 16)
+    wait(100ms * phase)
+    watching = start_watcher()
+    edge = if is_at_close { 16 } else { 8 }
+    wait(second(edge - 1) - 100ms * lead - now())  // Times are only good to a second.
+    save_ahu_unreported(21)
+    until(edge)
+    if is_saved_again { save_ahu(21) } else { touch_ahu() }
+    until(17)
+    stop(watching)
+    expect changes_on_record().size == 1
+    expect changes_on_record()[0].starts_with(if is_at_close { "covered by" } else { "unapproved" })
+
+    // What wrote one value unseen may have written others, and put them back.
+    if is_at_close {
+      expect reported("A").lines()[0].ends_with("partial (uncertain)")
+    }
+  })
+}
+
 test "a value that's put back while the disk is full is still recorded" with scenarios {
   in_plant(() => {
     watching = start_watcher()
