@@ -51,7 +51,7 @@ Timing
 - If a known file is overwritten during either wait, the state that was waiting is still recorded, provided that it was closed or was seen for 2 seconds. It isn't if the file was gone or empty, or has only grown since, as it does in a slow save.
 - A state that was seen and isn't recorded counts as a time out of view, which marks the orders that name the file. That's unless it was a stage of a save: the file then grew into something new, or it grew back and had neither stalled for 2 seconds nor been closed with anything in it.
 - Times are by the machine's clock, in UTC, and are good to a second. A change gets an interval if the save was slow, or the watcher was frozen or busy.
-- The whole tree is read every minute, at each window's edge, after lost events, and at a start or a stop. What only that finds is dated from the scan before, as is downtime after a crash.
+- The whole tree is read every minute, a second before each window's edge and again at it, after lost events, and at a start or a stop. What only that finds is dated from the scan before, as is downtime after a crash, and its file counts as out of view for that time. But if an event for the file comes before the scan, the change gets the event's time.
 
 Records from before Latin-1 was read, or a lone CR ended a line
 - The values that a comment hid are taken as they are at the upgrade's first start, if the rest of the file is as it was recorded. Nothing shows what they were before. Otherwise every value that differs from the record is listed.

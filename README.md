@@ -77,7 +77,7 @@ inotify doesn't deliver a file's contents, and a save that's caught halfway must
 - A value that's written through a hard link or a mapping, and put back before the next scan.
 
 These leave no change on record, but mark the orders that they bear on:
-- A value that's changed and put back during downtime, or while its file is out of view.
+- A value that's changed and put back during downtime, or while its file is out of view. That includes the time between two scans, if the second finds a change to the file that inotify didn't report.
 - A value that's seen, and replaced within about 2 seconds by a writer that doesn't close the file.
 - Last lines that are missing for a while and come back as they were, if that isn't recorded: for under a second in a file that isn't split, or under a minute while their writer has the file open.
 - A new file that's gone within a second, or within a minute while it's open for writing.

@@ -28,6 +28,7 @@ data Waiting {
   quiet_look: Moment? = none,  // the first look since the latest event
   seen: Sighting? = none,
   was_overwritten: Bool = false,  // A state that couldn't be believed was replaced by another.
+  is_unreported: Bool = false,    // A scan found a change, and no event has come for it.
   was_cut_short: Bool = false,    // One that looked like a save was passed over as a stage of one.
 }
 
@@ -43,7 +44,7 @@ data Sighting {
 }
 
 // A state of a file that can be believed, and when it was saved. `has_missed` is true if the file
-// was seen in another state in that time, which may have been a save too.
+// may have had another save in that time.
 pub data Save { reading: Reading, when: Interval, has_missed: Bool = false }
 
 // How long a file is given to reach its final state. Each wait ends, so that holding a file open
@@ -68,6 +69,7 @@ pub fn Backlog.add_reported(edit self, file: Str, activity: Activity, earliest: 
   edit waiting =
     @files.get_or_insert(file, Waiting { earliest, noticed: now.uptime, due: now.uptime })
   if waiting.earliest_if_reported.take() is some(later) { waiting.earliest = later }
+  waiting.is_unreported = false
   waiting.quiet_look = none
   if activity is :finished | :moved { waiting.due = now.uptime }
   match activity {
@@ -80,13 +82,22 @@ pub fn Backlog.add_reported(edit self, file: Str, activity: Activity, earliest: 
 
 // Adds a file that a scan found to differ. It may have changed at any time since the last scan. But
 // if it was saved just now, its event is on the way, and `caught_up` is a closer bound.
-pub fn Backlog.add_scanned(edit self, file: Str, last_scan: Moment, caught_up: Moment, now: Now) {
+// `expects_event` is false while events are known to be missing.
+pub fn Backlog.add_scanned(
+  edit self,
+  file: Str,
+  last_scan: Moment,
+  caught_up: Moment,
+  expects_event: Bool,
+  now: Now,
+) {
   if @files.has(file) { return }
   @files[file] = Waiting {
     earliest: last_scan,
     earliest_if_reported: caught_up,
     noticed: now.uptime,
     due: now.uptime + shortest_delay,
+    is_unreported: expects_event,
   }
 }
 
@@ -165,10 +176,12 @@ pub fn Backlog.settle(edit self, file: Str, look: Look, effect: Effect, now: Now
 }
 
 // A file that grows into something new was saved slowly. One that grows into what it was before may
-// have lost its last lines and been put back.
+// have lost its last lines and been put back. Whatever changed a file without an event may have
+// done so more than once.
 fn Waiting.save_of(self, reading: Reading, first_seen: Now, is_unchanged: Bool) -> Save {
   when = Interval.between(@earliest, first_seen.wall)
-  Save { reading, when, has_missed: @was_overwritten or (@was_cut_short and is_unchanged) }
+  has_missed = @was_overwritten or if is_unchanged { @was_cut_short } else { @is_unreported }
+  Save { reading, when, has_missed }
 }
 
 // A save that was written and closed is whole, even if another program keeps the file open. But a

@@ -112,7 +112,7 @@ test "nothing can keep a file waiting for over a minute" {
 
 test "a scan's find may be as old as the last scan, unless its event follows" {
   var backlog = Backlog.new()
-  backlog.add_scanned("a", ms(100), ms(5000), time(5001))
+  backlog.add_scanned("a", ms(100), ms(5000), true, time(5001))
   is_reported = each(false, true)
   if is_reported { backlog.add_reported("a", :finished, ms(5005), time(5005)) }
   expect backlog.see("x", :sets_values, :closed, 5011)

@@ -521,12 +521,12 @@ test "a change that inotify doesn't report is found by the scan at the next edge
   in_plant(() => {
     file_order("A", 5, 15)
     watching = start_watcher()
-    until(7)
+    wait(second(15) - 200ms - now())  // This is after the scan that comes before the edge.
     main_host().edit_disk(disk => disk.files["plant/ahu.ini"] = copy "setpoint = 20".bytes)
     until(16)
     stop(watching)
     expect reported("A").starts_with("A (Ann), 00:05 to 00:15: partial (uncertain)\n")
-    expect reported("A").contains("unapproved: ahu.ini alarm 30 -> (none) between 00:05 and 00:16")
+    expect reported("A").contains("unapproved: ahu.ini alarm 30 -> (none) between 00:14 and 00:16")
   })
 }
 
@@ -860,9 +860,8 @@ fn check_against_model(drafts: [Draft], turns: [Turn]) {
 
     var from = at
     if watching is some(process) {
-      if turn.mishap == :stop or plans.any(plan => at == plan.opens or at == plan.closes) {
-        scanned = at
-      }
+      edges = plans.flat_map(plan => [plan.opens, plan.closes])
+      if turn.mishap == :stop or edges.has(at) or edges.has(at + 1) { scanned = at }
 
       if turn.mishap is some(mishap) {
         end_by(mishap, process)

@@ -23,6 +23,9 @@ const orders_period = 1s
 // A scan finds what inotify doesn't report, such as a write through a hard link or a mapping.
 const scan_period = 1m
 
+// How long before each edge of a window there's a scan.
+const scan_lead = 1s
+
 // A round that takes longer than this is recorded as a gap.
 const longest_round = 5s
 
@@ -200,13 +203,17 @@ fn Watcher.earlier_way(self, file: Str) -> tree.Earlier? {
   if @books.known.has_checksum(file) { :by_checksum } else { :by_values }
 }
 
-// A scan at each edge of a window puts an unreported change on the right side of it.
+// A scan at each edge of a window puts an unreported change on the right side of it. But an event
+// may get in first and lend the change its own time, so there's also one just before the edge.
 fn Watcher.is_scan_due(self, now: Now) -> Bool {
   since_scan = Interval.between(@last_scan, now.wall)
+  ahead = Interval.between(@last_scan + scan_lead, now.wall + scan_lead)
   @feed.blind_since is not none
     or now.uptime >= @next_scan
     or now.wall < @last_scan
-    or @books.open.any((_, order) => since_scan.crosses_edge(order.window))
+    or @books.open.any(
+      (_, order) => since_scan.crosses_edge(order.window) or ahead.crosses_edge(order.window)
+    )
 }
 
 fn Watcher.scan(edit self) {
@@ -228,7 +235,14 @@ fn Watcher.scan(edit self) {
     }
 
     last_scan = @books.known.last_in_view(file, @last_scan)
-    @backlog.add_scanned(file, last_scan, @books.known.last_in_view(file, @feed.caught_up), now)
+    caught_up = @books.known.last_in_view(file, @feed.caught_up)
+    @backlog.add_scanned(
+      file,
+      last_scan,
+      caught_up,
+      expects_event: @feed.blind_since is none,
+      now: now,
+    )
   }
 
   // A scan that missed a folder doesn't count until that folder is on record as unreadable. It's
