@@ -485,6 +485,31 @@ test "a freeze marks the verdict, wherever in a round it begins" with scenarios 
   })
 }
 
+test "a value that's put back during a short freeze marks the verdict" with scenarios {
+  in_plant(() => {
+    file_order("A", 5, 15)
+    watching = start_watcher()
+    until(6)
+    save_ahu(21)
+    save_fan(55)
+    until(7)
+    watching.signal(:stop)
+    save_ahu(21, alarm: 99)
+    wait(3.5s)
+    save_ahu(21)
+    watching.signal(:cont)
+    until(16)
+    stop(watching)
+    expect reported("A") == """
+      A (Ann), 00:05 to 00:15: fulfilled (uncertain)
+        done: ahu.ini setpoint
+        done: line/fan.json speed
+        out of view: ahu.ini between 00:07 and 00:11
+      Checked until 00:16
+      """
+  })
+}
+
 test "a verdict that's reached while the tree is only polled is marked" with scenarios {
   in_plant(() => {
     file_order("A", 5, 15)
