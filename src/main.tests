@@ -510,6 +510,50 @@ test "a value that's put back during a short freeze marks the verdict" with scen
   })
 }
 
+type Route = in_place | renamed | kept_open
+data FrozenSave { route: Route, setpoint: Level }
+type FrozenSaves = List<FrozenSave> where 1 <= it.size <= 3
+
+test "a short freeze marks a verdict exactly when it may have hidden a save" (saves: FrozenSaves)
+    with scenarios {
+  set_time_limit(120s)
+  in_plant(() => {
+    file_order("A", 5, 15)
+    watching = start_watcher()
+    until(6)
+    save_ahu(21)
+    save_fan(55)
+    until(7)
+    watching.signal(:stop)
+    is_kept_open = saves.any(save => save.route is :kept_open)
+    main_host().run_function(() => {
+      var writers = List<io.File>()
+      for save in saves {
+        contents = "setpoint = {19 + save.setpoint}\nalarm = 30\n"
+        match save.route {
+          :in_place => write_file("plant/ahu.ini", contents)
+          :renamed => io.save("plant/ahu.ini", contents)
+          :kept_open => {
+            writers.push(io.open_to_write("plant/ahu.ini"))
+            rewrite(writers[writers.size - 1], contents)
+          }
+        }
+
+        wait(1.2s)
+      }
+
+      watching.signal(:cont)
+      until(16)
+    })
+
+    stop(watching)
+
+    // The watcher can only be sure of one whole save, and only if it sees what that saved.
+    is_certain = saves.size == 1 and not is_kept_open and saves[0].setpoint != 2
+    expect reported("A").lines()[0].ends_with("(uncertain)") == not is_certain
+  })
+}
+
 test "a verdict that's reached while the tree is only polled is marked" with scenarios {
   in_plant(() => {
     file_order("A", 5, 15)
