@@ -24,7 +24,7 @@ Coverage and verdicts
 - Putting a value back needs approval. It's a change like any other, so both it and the first one are listed.
 - A change that fits two orders counts toward both.
 - If an uncertain change could alter a verdict, the verdict goes by what's certain and is marked, so an order can be "fulfilled (uncertain)".
-- A verdict other than exceeded is also marked if any of its window wasn't watched: before the first start, in downtime, after lost events, while the tree could only be polled, or while the watcher was frozen or busy for over 5 seconds. A shorter stall isn't noted.
+- A verdict other than exceeded is also marked if any of its window wasn't watched: before the first start, in downtime, after lost events, while the tree could only be polled, or while the watcher was frozen or busy for over 5 seconds. A shorter stall only bears on the files that were saved in it.
 - So is one whose order names a file that was out of view for any of its window. That's a file that's a link, special or unreadable, or is in a folder that is, or a JSON or INI file that can't be split.
 - An order under which nothing was done is partial, even if the values were already in range.
 
@@ -50,6 +50,7 @@ Timing
 - A file that's open for writing gets 2 seconds if it has only gained or changed values, and otherwise a minute. The 2 seconds start again whenever an INI file is seen in a new state with an unfinished last line. A disk fault gets a minute too. Then it's recorded as it stands.
 - If a known file is overwritten during either wait, the state that was waiting is still recorded, provided that it was closed or was seen for 2 seconds. It isn't if the file was gone or empty, or has only grown since, as it does in a slow save.
 - A state that was seen and isn't recorded counts as a time out of view, which marks the orders that name the file. That's unless it was a stage of a save: the file then grew into something new, or it grew back and had neither stalled for 2 seconds nor been closed with anything in it.
+- So does a stall of over a second in which a file was saved, unless that was one save, it changed something, and nobody has the file open.
 - Times are by the machine's clock, in UTC, and are good to a second. A change gets an interval if the save was slow, or the watcher was frozen or busy.
 - The whole tree is read every minute, a second before each window's edge and again at it, after lost events, and at a start or a stop. What only that finds is dated from the scan before, as is downtime after a crash, and its file counts as out of view for that time. But if an event for the file comes before the scan, the change gets the event's time.
 

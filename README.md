@@ -71,13 +71,14 @@ Earlier versions followed such INI files by their checksums, and didn't end a li
 
 ## What it can miss
 inotify doesn't deliver a file's contents, and a save that's caught halfway mustn't get on record. So these leave no trace, and no mark:
-- A value that's overwritten before the watcher looks. That usually takes milliseconds. It takes up to a second if the writer doesn't close the file, and up to 5 seconds if the watcher is frozen or busy, as in a scan.
+- A value that's overwritten before the watcher looks. That usually takes milliseconds. It takes up to a second if the writer doesn't close the file, or the watcher is frozen or busy, as in a scan. A stall of up to 5 seconds can also hide a file's absence, or a value that its writer replaced with another new one before it closed the file.
 - A file that's gone or empty for under a second, or that its writer has cut short for under 2.
 - Last lines that are missing for under a minute, while their writer has the file open, if they come back changed or beside another change. That looks just like a slow save. So does a file that isn't split, and is added to within a second.
 - A value that's written through a hard link or a mapping, and put back before the next scan.
 
 These leave no change on record, but mark the orders that they bear on:
 - A value that's changed and put back during downtime, or while its file is out of view. That includes the time between two scans, if the second finds a change to the file that inotify didn't report.
+- A value that's overwritten while the watcher is frozen or busy for over a second.
 - A value that's seen, and replaced within about 2 seconds by a writer that doesn't close the file.
 - Last lines that are missing for a while and come back as they were, if that isn't recorded: for under a second in a file that isn't split, or under a minute while their writer has the file open.
 - A new file that's gone within a second, or within a minute while it's open for writing.

@@ -9,10 +9,11 @@ import ./snapshot { Effect, Reading }
 import ./tree { Extent, Look, Writer }
 
 // Waits are measured in uptime, so that setting the clock can't hold a file back.
-// Every event from before `caught_up` has been reported.
-pub data Now { wall: Moment, uptime: Duration, caught_up: Moment }
+// Every event from before `caught_up` has been reported. `is_late` is true while the events are
+// ones that were queued during a stall.
+pub data Now { wall: Moment, uptime: Duration, caught_up: Moment, is_late: Bool = false }
 
-pub type Activity = writing | finished | moved | other
+pub type Activity = writing | finished | arrived | left | other
 
 // What the events say of the latest save.
 type Stage = unknown | being_written | saved(at: Duration)
@@ -27,9 +28,10 @@ data Waiting {
   stage: Stage = :unknown,
   quiet_look: Moment? = none,  // the first look since the latest event
   seen: Sighting? = none,
+  late_saves: Int = 0,  // Those that began in a stall, and were reported since the last look.
   was_overwritten: Bool = false,  // A state that couldn't be believed was replaced by another.
-  is_unreported: Bool = false,    // A scan found a change, and no event has come for it.
-  was_cut_short: Bool = false,    // One that looked like a save was passed over as a stage of one.
+  is_unreported: Bool = false,  // A scan found a change, and no event has come for it.
+  was_cut_short: Bool = false,  // One that looked like a save was passed over as a stage of one.
 }
 
 // What the last look found. `closed_since` is none if the file had a writer.
@@ -71,11 +73,14 @@ pub fn Backlog.add_reported(edit self, file: Str, activity: Activity, earliest: 
   if waiting.earliest_if_reported.take() is some(later) { waiting.earliest = later }
   waiting.is_unreported = false
   waiting.quiet_look = none
-  if activity is :finished | :moved { waiting.due = now.uptime }
+  if activity is :finished | :arrived | :left { waiting.due = now.uptime }
+  begins_save =
+    activity is :arrived or (activity is :writing and waiting.stage is not :being_written)
+  if begins_save and now.is_late { waiting.late_saves += 1 }
   match activity {
     :writing => waiting.stage = :being_written
     :finished => if waiting.stage is :being_written { waiting.stage = :saved(now.uptime) }
-    :moved => waiting.stage = :unknown
+    :arrived | :left => waiting.stage = :unknown
     :other => {}
   }
 }
@@ -128,6 +133,7 @@ pub fn Backlog.settle(edit self, file: Str, look: Look, effect: Effect, now: Now
         noticed: now.uptime,
         due: now.uptime,
         stage: waiting.stage,
+        late_saves: waiting.late_saves,
       }
 
       return save
@@ -136,6 +142,12 @@ pub fn Backlog.settle(edit self, file: Str, look: Look, effect: Effect, now: Now
     }
   }
 
+  if waiting.may_have_missed_save(look, effect) {
+    waiting.was_overwritten = true
+    waiting.seen = none
+  }
+
+  waiting.late_saves = 0
   same = if waiting.seen?.reading == look.reading { waiting.seen } else { none }
   first = same?.first else now
   writer = waiting.writer_at(look, now)
@@ -173,6 +185,14 @@ pub fn Backlog.settle(edit self, file: Str, look: Look, effect: Effect, now: Now
   may_settle_sooner = writer is :open or (writer is :unknown and waiting.stage is :saved(_))
   waiting.due = if may_settle_sooner { min(now.uptime + retry_delay, deadline) } else { deadline }
   none
+}
+
+// After a stall, a look accounts for one save, if it finds something new. It accounts for none if
+// the file is kept open, since that writer's saves can't be counted.
+fn Waiting.may_have_missed_save(self, look: Look, effect: Effect) -> Bool {
+  is_new = if @seen is some(seen) { seen.reading != look.reading } else { effect is not :nothing }
+  is_open = look.writer is :open or (look.writer is :unknown and @stage is :being_written)
+  @late_saves > if is_new and not is_open { 1 } else { 0 }
 }
 
 // A file that grows into something new was saved slowly. One that grows into what it was before may

@@ -61,7 +61,7 @@ test "a whole save is taken at the second look, though another program has the f
 
 test "a close doesn't vouch for a look that may have caught the next save" {
   var backlog = saved_and_seen()
-  backlog.add_reported("a", each(Activity.writing, Activity.moved), ms(5), time(5))
+  backlog.add_reported("a", each(Activity.writing, Activity.arrived, Activity.left), ms(5), time(5))
   backlog.add_reported("a", each(Activity.all), ms(5), time(5))
   expect backlog.see("x", :removes_values, :open, 12) is none
 }

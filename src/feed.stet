@@ -23,12 +23,15 @@ pub type Feed {
   pub readonly caught_up: Moment,
   // Events have been missed since this, so a scan is needed.
   pub readonly blind_since: Moment?,
+  // The watcher has stalled, and events may still be queued from then.
+  pub readonly is_late: Bool = false,
+  last_read: Moment,
 }
 
 pub data Batch { events: List<unix.Change>, signal: unix.SignalKind? }
 
 pub fn Feed.new(top: Path, caught_up: Moment) -> Feed {
-  Feed { top, caught_up, blind_since: caught_up }
+  Feed { top, caught_up, blind_since: caught_up, last_read: caught_up }
 }
 
 // Starts the watch unless it's running. Call it before a scan, so that nothing falls between the
@@ -73,7 +76,12 @@ pub fn Feed.wait(edit self, limit: Duration, signals: sockets.SignalQueue) -> Ba
   quiet_from = if events.is_empty() { started } else { @caught_up }
   if @blind_since is none and now - started >= shortest_idle and now - quiet_from <= longest_idle {
     @caught_up = now
+    @is_late = false
+  } else if now - @last_read > longest_idle {
+    @is_late = true
   }
+
+  @last_read = now
 
   Batch { events, signal }
 }

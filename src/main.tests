@@ -504,7 +504,7 @@ test "a value that's put back during a short freeze marks the verdict" with scen
       A (Ann), 00:05 to 00:15: fulfilled (uncertain)
         done: ahu.ini setpoint
         done: line/fan.json speed
-        out of view: ahu.ini between 00:07 and 00:11
+        out of view: ahu.ini between 00:06 and 00:11
       Checked until 00:16
       """
   })

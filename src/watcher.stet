@@ -97,7 +97,12 @@ fn Watcher.take_baseline(edit self, at: Moment) {
 }
 
 fn Watcher.now(self) -> Now {
-  Now { wall: Clock.now(), uptime: clock.since(@started), caught_up: @feed.caught_up }
+  Now {
+    wall: Clock.now(),
+    uptime: clock.since(@started),
+    caught_up: @feed.caught_up,
+    is_late: @feed.is_late,
+  }
 }
 
 fn Watcher.time_to_wait(self) -> Duration {
@@ -109,7 +114,8 @@ fn Watcher.note(edit self, event: unix.Change) {
   activity: Activity = match event.kind {
     :written => :writing
     :closed_after_write => :finished
-    :moved_here | :moved_away | :removed => :moved
+    :moved_here => :arrived
+    :moved_away | :removed => :left
     :created | :metadata_changed | :unreadable => :other
     :events_lost | :watch_ended => return  // The feed asks for a scan.
   }
