@@ -261,6 +261,20 @@ test "a slow save of an approved value neither counts against an order nor marks
   })
 }
 
+test "a touch doesn't pass off a stalled save as whole" with scenarios {
+  in_plant(() => {
+    report = report_after_job(file => {
+      rewrite(file, "setpoint = 2")
+      wait(1s)
+      touch_ahu()
+      wait(1s)
+      file.add("2\nalarm = 30\n")
+    })
+
+    expect report.starts_with("A (Ann), 00:05 to 00:25: fulfilled\n")
+  })
+}
+
 test "half of a number isn't believed because the save before it used up the wait" with scenarios {
   in_plant(() => {
     write_file("plant/ahu.ini", "setpoint = 20\n")
