@@ -275,6 +275,35 @@ test "a touch doesn't pass off a stalled save as whole" with scenarios {
   })
 }
 
+type Cut = Int where 1 <= it <= 16
+data Stall { after: Cut, lasts: Tenths, is_touched: Bool }
+type Stalls = List<Stall> where it.size <= 3
+
+test "a slow save is one change, wherever it stalls and whoever else closes the file" (
+  stalls: Stalls,
+) with scenarios {
+  set_time_limit(120s)
+  in_plant(() => {
+    contents = "setpoint = 22\nalarm = 30\n"
+    _ = report_after_job(file => {
+      file.resize(0)
+      var written = 0
+      for stall in stalls.sorted_by(each => each.after) {
+        file.add(contents[written..stall.after])
+        written = stall.after
+        wait(200ms + 50ms * stall.lasts)
+        if stall.is_touched { touch_ahu() }
+        wait(200ms)
+      }
+
+      file.add(contents[written..])
+    })
+
+    expect changes_on_record().size == 3  // The first two are the job's.
+    expect changes_on_record()[2].starts_with("covered by A: ahu.ini setpoint 21 -> 22 ")
+  })
+}
+
 test "half of a number isn't believed because the save before it used up the wait" with scenarios {
   in_plant(() => {
     write_file("plant/ahu.ini", "setpoint = 20\n")
