@@ -15,8 +15,9 @@ pub data Now { wall: Moment, uptime: Duration, caught_up: Moment, is_late: Bool 
 
 pub type Activity = writing | finished | arrived | left | other
 
-// What the events say of the latest save.
-type Stage = unknown | being_written | saved(at: Duration)
+// What the events say of the latest save. Linux doesn't say who closed a file, so a close that
+// doesn't follow promptly on a write may be another program's.
+type Stage = unknown | being_written(at: Duration) | saved(at: Duration, is_prompt: Bool)
 
 pub type Backlog { files: Map<Text, Waiting> = Map() }
 
@@ -61,6 +62,7 @@ table patience(effect: Effect, writer: Writer) -> Duration {
 }
 
 const shortest_delay = 10ms
+const longest_close = 100ms  // from a save's last write
 const longest_stall = 2s
 const longest_wait = 1m
 
@@ -75,11 +77,13 @@ pub fn Backlog.add_reported(edit self, file: Str, activity: Activity, earliest: 
   waiting.quiet_look = none
   if activity is :finished | :arrived | :left { waiting.due = now.uptime }
   begins_save =
-    activity is :arrived or (activity is :writing and waiting.stage is not :being_written)
+    activity is :arrived or (activity is :writing and waiting.stage is not :being_written(_))
   if begins_save and now.is_late { waiting.late_saves += 1 }
   match activity {
-    :writing => waiting.stage = :being_written
-    :finished => if waiting.stage is :being_written { waiting.stage = :saved(now.uptime) }
+    :writing => waiting.stage = :being_written(now.uptime)
+    :finished => if waiting.stage is :being_written(at) {
+      waiting.stage = :saved(now.uptime, now.uptime - at <= longest_close)
+    }
     :arrived | :left => waiting.stage = :unknown
     :other => {}
   }
@@ -180,9 +184,9 @@ pub fn Backlog.settle(edit self, file: Str, look: Look, effect: Effect, now: Now
   waiting.quiet_look = waiting.quiet_look else now.wall
 
   // Linux reports a close just before it stops counting the writer, so the first retries are quick.
-  retries_from = if waiting.stage is :saved(at) { at } else { waiting.noticed }
+  retries_from = if waiting.stage is :saved(at, _) { at } else { waiting.noticed }
   retry_delay = min(max(now.uptime - retries_from, shortest_delay), 1s)
-  may_settle_sooner = writer is :open or (writer is :unknown and waiting.stage is :saved(_))
+  may_settle_sooner = writer is :open or (writer is :unknown and waiting.stage is :saved(_, _))
   waiting.due = if may_settle_sooner { min(now.uptime + retry_delay, deadline) } else { deadline }
   none
 }
@@ -191,7 +195,7 @@ pub fn Backlog.settle(edit self, file: Str, look: Look, effect: Effect, now: Now
 // the file is kept open, since that writer's saves can't be counted.
 fn Waiting.may_have_missed_save(self, look: Look, effect: Effect) -> Bool {
   is_new = if @seen is some(seen) { seen.reading != look.reading } else { effect is not :nothing }
-  is_open = look.writer is :open or (look.writer is :unknown and @stage is :being_written)
+  is_open = look.writer is :open or (look.writer is :unknown and @stage is :being_written(_))
   @late_saves > if is_new and not is_open { 1 } else { 0 }
 }
 
@@ -204,13 +208,15 @@ fn Waiting.save_of(self, reading: Reading, first_seen: Now, is_unchanged: Bool) 
   Save { reading, when, has_missed }
 }
 
-// A save that was written and closed is whole, even if another program keeps the file open. But a
-// look may have caught the next save, so it only counts once no event can still be on its way.
+// A save that was written and promptly closed is whole, even if another program keeps the file
+// open. But a look may have caught the next save, so it only counts once no event can still be on
+// its way.
 fn Waiting.writer_at(self, look: Look, now: Now) -> Writer {
   is_confirmed = @seen?.reading == look.reading and @quiet_look is some(at) and at < now.caught_up
   match @stage {
-    :saved(_) if is_confirmed and not look.is_fault => :closed
-    :being_written if look.writer is :unknown => :open
+    :saved(_, is_prompt)
+      if is_confirmed and not look.is_fault and (is_prompt or look.writer is not :open) => :closed
+    :being_written(_) if look.writer is :unknown => :open
     else => look.writer
   }
 }
