@@ -323,6 +323,38 @@ test "half of a number isn't believed because the save before it used up the wai
   })
 }
 
+// From here on, Linux won't tell the watcher whether a file has a writer.
+fn become_another_user() {
+  main_host().edit_disk(disk => disk.user = 1000)
+  expect main_host().run_function(() => io.is_open_for_writing("plant/ahu.ini")) is none
+}
+
+test "a watcher that doesn't own a file doesn't take half of the next save for this one"
+    with scenarios {
+  sim.set_max_delay(0ms)
+  in_plant(() => {
+    write_file("plant/ahu.ini", "setpoint = 20\n")
+    become_another_user()
+    watching = start_watcher()
+    while_held_open(file => {
+      until(2)
+      write_file("plant/ahu.ini", "setpoint = 21\n")
+      (_, pause) = sim.pause_at_file_operation(
+        each(1..=20),
+        1s,
+        () => wait(900ms),
+        _ => rewrite(file, "setpoint = 2"),
+      )
+      expect pause is not none
+      file.add("2\n")
+    })
+
+    stop_after_a_second(watching)
+    expect not changes_on_record().any(line => line.contains("-> 2 "))
+    expect changes_on_record().last()?.contains("-> 22 ") == true
+  })
+}
+
 // By another program that closes the file, or by the one that keeps it open, at once or in two
 // parts.
 type Way = whole | unclosed | slow
