@@ -75,6 +75,22 @@ test "a close vouches for nothing while events are queued, or if nothing was wri
   for at in [2, 12, 900] { expect touched.see("x", :removes_values, :open, at) is none }
 }
 
+test "an unfinished line isn't believed at one look, unless the file is known to be closed" (
+  events: List<Activity>,
+  effect: Effect,
+  writer: Writer,
+) {
+  var backlog = reported(:writing)
+  look = Look { reading: :opaque("x = 2"), writer, ends_mid_line: true }
+  for at, activity in events.first_items(50) {
+    // The next save may be under way at each of these looks, with its event still to come.
+    backlog.add_reported("a", activity, ms(at), time(at))
+    if backlog.settle("a", look, effect, time(at)) is not none {
+      expect writer is :closed or effect is :nothing
+    }
+  }
+}
+
 // Returns the reading that's believed at a look that finds these bytes.
 fn Backlog.read(edit self, contents: Str, has_grown: Bool, writer: Writer, at: Int) -> Save? {
   extent = Extent { size: contents.size, hash: [0; 32] }

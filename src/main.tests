@@ -325,6 +325,7 @@ test "half of a number isn't believed because the save before it used up the wai
 
 // From here on, Linux won't tell the watcher whether a file has a writer.
 fn become_another_user() {
+  main_host().run_function(() => file_details.chown("plant/ahu.ini", 7, none))
   main_host().edit_disk(disk => disk.user = 1000)
   expect main_host().run_function(() => io.is_open_for_writing("plant/ahu.ini")) is none
 }
@@ -364,9 +365,11 @@ type HeldSaves = List<HeldSave> where it.size <= 3
 
 test "while a file is kept open, no bad save goes unnoticed and no half of one is recorded" (
   saves: HeldSaves,
+  is_owner: Bool,
 ) with scenarios {
   set_time_limit(120s)
   in_plant(() => {
+    if not is_owner { become_another_user() }
     report = report_after_job(file => {
       for save in saves {
         contents = "setpoint = {if save.is_approved { 22 } else { 99 }}\n"
