@@ -48,6 +48,7 @@ Values
 Timing
 - A complete save of a known file is recorded at once. That's one that was written and closed. If the file is still open, the close has to come within 0.1 seconds of the last write, since it may be another program's, as with `touch`. A file that's new, gone, empty or not split into values has to stay so for a second.
 - A file that's open for writing gets 2 seconds if it has only gained or changed values, and otherwise a minute. The 2 seconds start again whenever an INI file is seen in a new state with an unfinished last line. A disk fault gets a minute too. Then it's recorded as it stands.
+- If Linux won't say whether a file is open, the events decide. An INI file with an unfinished last line then counts as open until a second look agrees, which usually takes 10 ms.
 - If a known file is overwritten during either wait, the state that was waiting is still recorded, provided that it was closed or was seen for 2 seconds. It isn't if the file was gone or empty, or has only grown since, as it does in a slow save.
 - A state that was seen and isn't recorded counts as a time out of view, which marks the orders that name the file. That's unless it was a stage of a save: the file then grew into something new, or it grew back and had neither stalled for 2 seconds nor been closed with anything in it.
 - So does a stall of over a second in which a file was saved, unless that was one save, it changed something, and nobody has the file open.

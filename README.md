@@ -98,4 +98,4 @@ The runtime's limits let the program write only in the state folder. The journal
 ## What's only tested
 Parsing, with its encodings, comments and line ends, upgrading an old record, telling a whole save from half of one, the reports, and all that touches the system. That includes the intervals themselves, and keeping the record through crashes, power cuts and disk faults.
 
-Those run on a simulated machine. A model that shares no code with the program gives each change's standing and each verdict, for generated orders that overlap and have changes that go together, through stops, kills and power cuts. Saves to a file that's kept open are generated too. The scripts in test/ use real inotify, signals, racing saves, files that are kept open, a tree of 10,000 files and a Latin-1 file of nearly 16 MB. Running as a user who doesn't own the files has only unit tests.
+Those run on a simulated machine. A model that shares no code with the program gives each change's standing and each verdict, for generated orders that overlap and have changes that go together, through stops, kills and power cuts. Saves to a file that's kept open are generated too. The scripts in test/ use real inotify, signals, racing saves, files that are kept open, a tree of 10,000 files and a Latin-1 file of nearly 16 MB. Running as a user who doesn't own the files is only tested on the simulated machine.

@@ -217,6 +217,7 @@ fn Waiting.writer_at(self, look: Look, now: Now) -> Writer {
     :saved(_, is_prompt)
       if is_confirmed and not look.is_fault and (is_prompt or look.writer is not :open) => :closed
     :being_written(_) if look.writer is :unknown => :open
+    _ if look.writer is :unknown and look.ends_mid_line and not is_confirmed => :open
     else => look.writer
   }
 }
