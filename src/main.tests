@@ -664,6 +664,21 @@ test "setting the clock back into a closed window approves nothing" with scenari
   })
 }
 
+test "setting the clock back doesn't let an order be withdrawn after its work" with scenarios {
+  in_plant(() => {
+    file_order("A", 5, 15)
+    watching = start_watcher()
+    until(6)
+    save_ahu(21, alarm: 99)
+    remove_file("orders/A.json")
+    until(9)
+    scenarios.move_clock(-7s)
+    until(16)
+    stop(watching)
+    expect reported("A").starts_with("A (Ann), 00:05 to 00:15: exceeded\n")
+  })
+}
+
 test "a change that inotify doesn't report is found by the scan at the next edge" with scenarios {
   in_plant(() => {
     file_order("A", 5, 15)
