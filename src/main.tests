@@ -679,6 +679,37 @@ test "setting the clock back doesn't let an order be withdrawn after its work" w
   })
 }
 
+type Setback = Int where 1 <= it <= 9
+type Meddling = amend | withdraw | restart | set_back(Setback)
+type Meddlings = List<Meddling> where it.size <= 5
+
+test "an order that has opened gets its verdict as it was written" (steps: Meddlings)
+    with scenarios {
+  set_time_limit(120s)
+  in_plant(() => {
+    file_order("A", 2, 12)
+    var watching = start_watcher()
+    until(3)
+    for step in steps {
+      match step {
+        :amend => file_order("A", 1, 13)
+        :withdraw => remove_file("orders/A.json")
+        :restart => {
+          end_by(:kill, watching)
+          watching = start_watcher()
+        }
+        :set_back(seconds) => scenarios.move_clock(-1s * seconds)
+      }
+
+      wait(1.2s)
+    }
+
+    until(14)
+    stop(watching)
+    expect reported("A").starts_with("A (Ann), 00:02 to 00:12: partial")
+  })
+}
+
 test "a change that inotify doesn't report is found by the scan at the next edge" with scenarios {
   in_plant(() => {
     file_order("A", 5, 15)
