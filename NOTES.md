@@ -29,7 +29,7 @@ Coverage and verdicts
 - An order under which nothing was done is partial, even if the values were already in range.
 
 Orders
-- An order can be amended or withdrawn until its window opens. From then on, as seen by the watcher, an edit or a removal is logged and ignored, and the ID can't be used again.
+- An order can be amended or withdrawn until its window opens. From then on, as seen by the watcher, an edit or a removal is logged and ignored, even if the clock is set back, and the ID can't be used again.
 - A malformed order is logged and approves nothing. If it was an amendment, the earlier version stands.
 - An order's file may be in the middle of a save. So one that's malformed, unreadable or gone is only logged once it has stayed so for a second, or for a minute if it's open for writing. A withdrawal doesn't wait.
 - A job is undone if its setting ends at the value that it began the window with, or is overwritten without approval. A change that only another order covers doesn't undo it.

@@ -10,6 +10,7 @@ pub type Entry =
   | baseline(Baseline)
   | filed(Order)
   | withdrawn(id: Text)
+  | opened(id: Text)  // The order's window was seen to have opened.
   | change(Finding)
   | gap(Interval)  // Saves may have been missed in this time.
   | missed(MissedSave)
@@ -35,6 +36,7 @@ pub type Ledger {
   pub readonly closed: Map<Text, ClosedOrder> = Map(),
   pub readonly found: List<Finding> = [],
   pub readonly gaps: List<Interval> = [],
+  opened: Set<Text> = Set(),
   past_blind_spots: List<BlindSpot> = [],
 }
   // A recorded change is never removed or judged again.
@@ -74,6 +76,7 @@ pub fn Ledger.apply(edit self, entry: Entry) {
     }
     :filed(order) => @open[order.id] = order
     :withdrawn(id) => @open.swap_remove(id)
+    :opened(id) => @opened.add(id)
     :change(finding) => {
       file = finding.change.setting.file
       hidden_since = @known.hidden_since(file)
@@ -102,9 +105,18 @@ pub fn Ledger.order(self, id: Str) -> read Order? {
 }
 
 // An order can't be amended or withdrawn once its window has opened. Otherwise it could be bent to
-// fit the work.
+// fit the work. The opening is on record, so that setting the clock back can't undo it.
 pub fn Ledger.is_fixed(self, id: Str, now: Moment) -> Bool {
-  @closed.has(id) or (@open.get(id) is some(order) and order.window.opens <= now)
+  @closed.has(id) or @opened.has(id) or (@open.get(id) is some(order) and order.window.opens <= now)
+}
+
+// The IDs of the orders whose windows have opened, where that isn't on record yet.
+pub fn Ledger.due_to_open(self, now: Moment) -> List<Text> {
+  @open.filter_map((id, order) => if order.window.opens <= now and not @opened.has(id) {
+    copy id
+  } else {
+    none
+  })
 }
 
 // Whether the file is on record or in an order, as an editor's temporary file isn't.

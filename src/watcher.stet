@@ -148,6 +148,7 @@ fn Watcher.work(edit self) {
     @next_orders = now.uptime + orders_period
   }
 
+  for id in @books.due_to_open(now.wall) { @record(:opened(id)) }
   for file in due { @examine(file) }
   if @is_scan_due(now) {
     @save_or_warn()  // A scan can take a while.
