@@ -23,7 +23,8 @@ pub data Item {
   together: Text? = none,
 }
 
-pub data Order { id: Text, technician: Text, window: Window, items: List<Item> }
+// An order is copied for each save in its window, so the copies share their items.
+pub data Order { id: Text, technician: Text, window: Window, items: Frozen<List<Item>> }
 pub Order is Json
 
 // README.md's table of rules. It shares nothing with the code but std's comparison of two numbers.
@@ -124,7 +125,12 @@ pub fn parse(id: Str, contents: [u8]) -> Order {
     items.push(item)
   }
 
-  Order { id, technician: written.technician, window: Window { opens, closes }, items }
+  Order {
+    id,
+    technician: written.technician,
+    window: Window { opens, closes },
+    items: Frozen.of(items),
+  }
 }
 
 fn parse_item(written: ItemFile) -> Item {

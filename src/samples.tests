@@ -22,7 +22,7 @@ pub fn item(place: Str, low: Int, high: Int) -> Item {
 
 pub fn order(id: Str, opens: Int, closes: Int, items: [Item]) -> Order {
   window = Window { opens: minute(opens), closes: minute(closes) }
-  Order { id, technician: "Ann", window, items }
+  Order { id, technician: "Ann", window, items: Frozen.of(copy items) }
 }
 
 pub fn change(place: Str, before: Int, after: Int, when: Interval) -> Change {
