@@ -27,6 +27,11 @@ test "JSON that's broken, ambiguous or too deep is malformed" {
   expect listed(:json, each("", "5", `{"a": 1`, `{"a": 1, "a": 2}`, deep)) == "malformed"
 }
 
+test "a change to half of a surrogate pair isn't hidden" {
+  first = parse(:json, `{"unit": "\udcb0C"}`)
+  expect first is none or first != parse(:json, `{"unit": "\udcb5C"}`)
+}
+
 test "INI has sections, comments and values of each kind" {
   text = "# top\r\nid=A 7\r\n\r\n[ cooling ] ; note\nsetpoint = 21.50 ; deg C\non = true\nnote ="
   expect listed(:ini, text) == `id="A 7" cooling/setpoint=21.50 cooling/on=true cooling/note=""`
