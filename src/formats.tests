@@ -32,6 +32,39 @@ test "a change to half of a surrogate pair isn't hidden" {
   expect first is none or first != parse(:json, `{"unit": "\udcb5C"}`)
 }
 
+// A piece of a JSON string, and the UTF-16 that it stands for.
+table Piece   | written: Str | units: Str {
+  high        | `\ud83d`     | "d83d "
+  low         | `\uDE00`     | "de00 "
+  other_low   | `\udcb0`     | "dcb0 "
+  pair        | "\u{1f600}"  | "d83d de00 "
+  replacement | `\ufffd`     | "fffd "
+  backslash   | `\\`         | "005c "
+  lookalike   | "udcb0"      | "0075 0064 0063 0062 0030 "
+}
+
+type Pieces = List<Piece> where it.size <= 3
+
+fn json_with(pieces: Pieces, is_key: Bool) -> Values? {
+  text = pieces.map(piece => piece.written).join("")
+  parse(:json, if is_key { "\{\"{text}\": 1}" } else { "\{\"a\": \"{text}\"}" })
+}
+
+fn units_of(pieces: Pieces) -> Text { pieces.map(piece => piece.units).join("") }
+
+test "JSON files that are split have the same values only if their texts mean the same" (
+  a: Pieces,
+  b: Pieces,
+  is_key: Bool,
+) {
+  if json_with(a, is_key) is some(found) {
+    expect (json_with(b, is_key) == found) == (units_of(a) == units_of(b))
+  } else {
+    unpaired = units_of(a).replace("d83d de00 ", "").replace("d83d dcb0 ", "")
+    expect unpaired.words().any(unit => unit.starts_with("d"))
+  }
+}
+
 test "INI has sections, comments and values of each kind" {
   text = "# top\r\nid=A 7\r\n\r\n[ cooling ] ; note\nsetpoint = 21.50 ; deg C\non = true\nnote ="
   expect listed(:ini, text) == `id="A 7" cooling/setpoint=21.50 cooling/on=true cooling/note=""`
