@@ -66,13 +66,19 @@ fn parse_json(contents: [u8]) -> Values? {
   // The first parse refuses a repeated name and deep nesting. Normalizing then gives each number
   // one spelling, since tools that rewrite JSON turn 20.0 into 20.
   _ = json.parse_with(contents, json.Options {}) catch _ { return none }
-  tree = json.parse(json.normalize(contents)).tree() catch _ { return none }
+  normal = json.normalize(contents) catch _ { return none }
+  if has_lone_surrogate(normal) { return none }
+  tree = json.parse(normal).tree() catch _ { return none }
   if tree is not :object(_) | :list(_) { return none }
 
   var found = Collected {}
   add_leaves(edit found, none, tree)
   found.values
 }
+
+// A Text can't hold half of a surrogate pair, so all of them would read the same. In normalized
+// JSON, theirs are the only escapes that begin with \ud.
+fn has_lone_surrogate(normal: Str) -> Bool { normal.replace(`\\`, "").contains(`\ud`) }
 
 fn add_leaves(edit found: Collected, name: Str?, tree: json.Tree) {
   if name is some(own) and leaf_value(tree) is some(value) {

@@ -60,7 +60,7 @@ test "JSON files that are split have the same values only if their texts mean th
   if json_with(a, is_key) is some(found) {
     expect (json_with(b, is_key) == found) == (units_of(a) == units_of(b))
   } else {
-    unpaired = units_of(a).replace("d83d de00 ", "").replace("d83d dcb0 ", "")
+    unpaired = units_of(a).replace("d83d de00 ", "pair ").replace("d83d dcb0 ", "pair ")
     expect unpaired.words().any(unit => unit.starts_with("d"))
   }
 }
