@@ -69,7 +69,8 @@ fn Journal.checksum(self) -> Text { codec.hex(@hash.digest()) }
 
 // Writes entries, which count from the next commit. If it fails, it can be given them again.
 pub fn Journal.append(edit self, entries: [Entry]) {
-  claim if succeeds { io.Appender.sync returned _ }
+  claim if succeeds { io.Appender.add returned _ and io.Appender.sync returned _ }
+  claim before io.Appender.add(_, _) { io.Appender.sync never called }
 
   // There's a checkpoint before there's any entry, so that a lost one can be noticed.
   if @size == 0 { @commit(none) }

@@ -54,6 +54,22 @@ pub fn Ledger.new() -> Ledger { Ledger { known: Snapshot.empty() } }
 pub fn Ledger.apply(edit self, entry: Entry) {
   claim if entry is :change(finding) { @found == old @found + [finding] }
 
+  // No time that wasn't watched is left off the record, or dropped from it.
+  claim @gaps == if entry is :gap(gap) { old @gaps + [gap] } else { old @gaps }
+  claim every spot in old @past_blind_spots { @past_blind_spots.has(spot) }
+  claim if entry is :missed(missed) {
+    @past_blind_spots.has(BlindSpot {
+      path: missed.file,
+      since: missed.when.earliest,
+      until: missed.when.latest,
+    })
+  }
+
+  // An order whose opening is on record is fixed for good, whatever the clock says.
+  claim every id: Text, now: Moment {
+    if (old @opened).has(id) or entry == :opened(id) { @opened.has(id) and @is_fixed(id, now) }
+  }
+
   // An order stays open until it's withdrawn or gets its verdict.
   claim if entry is :closed(closing) {
     id = closing.order.id

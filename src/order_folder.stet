@@ -23,6 +23,15 @@ pub fn OrderFolder.forget_reads(edit self) { @read_as.clear() }
 // Returns the entries that bring the ledger's orders up to date. A file with a problem is logged
 // and changes nothing, so one bad order doesn't stop the others.
 pub fn OrderFolder.news(edit self, books: Ledger, now: Moment) -> List<Entry> {
+  // It only files and withdraws orders, and never one that's fixed.
+  claim every entry in result {
+    match entry {
+      :filed(order) => not books.is_fixed(order.id, now)
+      :withdrawn(id) => not books.is_fixed(id, now)
+      else => false
+    }
+  }
+
   listing = io.list(@path) catch e {
     @warn("", "can't list the orders: {e}")
     return []
@@ -54,6 +63,8 @@ pub fn OrderFolder.news(edit self, books: Ledger, now: Moment) -> List<Entry> {
 }
 
 fn OrderFolder.filing(edit self, id: Str, books: Ledger, now: Moment) -> Entry? {
+  claim if result is some(entry) { entry is :filed(order) and not books.is_fixed(order.id, now) }
+
   order = orders.parse(id, io.read(@file_of(id))) catch e {
     if @may_be_mid_save(id, now) {
       @read_as.swap_remove(id)

@@ -102,8 +102,23 @@ pub fn id_of(file_name: Str) -> Str? {
 }
 
 pub fn parse(id: Str, contents: [u8]) -> Order {
+  claim if succeeds { result.id == id }
+
   // Strict, because a misspelled "max" would otherwise approve any value.
   written = json.decode_strict<OrderFile>(contents) catch e { fail InvalidOrder { reason: "{e}" } }
+  order_of(id, written)
+}
+
+fn order_of(id: Str, written: OrderFile) -> Order {
+  // It has the window that was written, and each of the changes.
+  claim if succeeds {
+    result.id == id
+      and result.window.opens == written.opens.moment()
+      and result.window.closes == written.closes.moment()
+      and result.items.size == written.changes.size
+      and every at, item in result.items { is_as_written(item, written.changes[at]) }
+  }
+
   (opens, closes) = (written.opens.moment(), written.closes.moment())
   if closes <= opens {
     fail InvalidOrder { reason: "it has to close after it opens" }
@@ -133,32 +148,33 @@ pub fn parse(id: Str, contents: [u8]) -> Order {
   }
 }
 
-fn parse_item(written: ItemFile) -> Item {
-  claim if succeeds {
-    result.setting.file == written.file
-      and result.setting.name == written.setting
-      and result.is_optional == written.optional
-      and result.together == written.together
+// It has the rule that the planner wrote, which was the only one, and no range is open at both
+// ends.
+spec fn is_as_written(item: Item, written: ItemFile) -> Bool {
+  has_no_range = written.min is none and written.max is none
+  has_rule = match item.allowed {
+    :range(range) => range.min == written.min
+      and range.max == written.max
+      and not has_no_range
+      and written.one_of is none
+      and not written.remove
+    :one_of(choices) => has_no_range
+      and not written.remove
+      and written.one_of is some(listed)
+      and choices.size == listed.size
+      and every at, choice in choices { formats.leaf_value(listed[at]) == choice }
+    :removal => written.remove and has_no_range and written.one_of is none
   }
 
-  // It has the rule that the planner wrote, which was the only one, and no range is open at both
-  // ends.
-  claim if succeeds {
-    has_no_range = written.min is none and written.max is none
-    match result.allowed {
-      :range(range) => range.min == written.min
-        and range.max == written.max
-        and not has_no_range
-        and written.one_of is none
-        and not written.remove
-      :one_of(choices) => has_no_range
-        and not written.remove
-        and written.one_of is some(listed)
-        and choices.size == listed.size
-        and every at, choice in choices { formats.leaf_value(listed[at]) == choice }
-      :removal => written.remove and has_no_range and written.one_of is none
-    }
-  }
+  has_rule
+    and item.setting.file == written.file
+    and item.setting.name == written.setting
+    and item.is_optional == written.optional
+    and item.together == written.together
+}
+
+fn parse_item(written: ItemFile) -> Item {
+  claim if succeeds { is_as_written(result, written) }
 
   // Files are matched by spelling, so each has to have just one.
   if written.file.split('/').any(part => part is "" | "." | "..") {

@@ -125,6 +125,14 @@ pub fn Snapshot.changes(self, file: Str, reading: Reading, when: Interval) -> Li
     }
   }
 
+  // One that isn't has a change to `[file]` if its checksum or description differs, and no other.
+  claim if reading is :opaque(description) {
+    every name: Text {
+      (name == whole_file and @value_of(file, name) != Value.text(description))
+        == any change in result { change.setting.name == name }
+    }
+  }
+
   claim every change in result {
     change.setting.file == file
       and change.before == @value_of(file, change.setting.name)
