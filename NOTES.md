@@ -1,6 +1,11 @@
 # Notes
 
 ## Open questions
+- **Should a huge file be followed by its contents?** It is, so every scan hashes all of it. One of 20 GB, which `truncate` makes in an instant, blinds the watcher for half a minute at a time. That's recorded as a gap and marks every verdict, but a value that's put back meanwhile is lost. Following it by its size and time would be quick, and would miss an edit that keeps both.
+- **Should a new file that never settles be recorded?** It isn't, if it's gone within a second, or within a minute while it's open for writing, since it looks like an editor's or rsync's temporary file. So a file that no order names can be in force for that long, and show in no report. Recording it would list every slow temporary file as unapproved.
+- **Does a new spelling do a job?** In INI it does, so a tool that rewrites 20 as 20.0 can fulfill an order that allows 20, with nothing really altered. Going by value instead would leave a job of changing version 1.1 to 1.10 undone.
+- **Should every save that's overwritten unseen mark a verdict?** Only those in a stall of over a second do. Marking the rest would make a script that edits a file twice in a row uncertain at random.
+- **Should a file with a second hard link count as out of view?** It doesn't, until a scan finds a change that wasn't reported. Counting it always would mark every order on a tree that's backed up by hard links.
 - **Should any downtime mark a verdict, however short?** It does, since by rule 5 the job may have gone beyond its order. So a restart in a window makes a correct job "fulfilled (uncertain)".
 - **Should a slow save mark a verdict?** It doesn't, though it looks the same as a writer that drops a file's last lines and brings them back with a change. Marking it would cast doubt on every save over a bad link. README.md lists this with the other things that can be missed, which are the limits of rules 2 and 5.
 - **What if a comment has a stray CR, in a file whose lines end with LF?** It ends the line there too, so what follows isn't a comment's bytes under rule 8. If that isn't a valid line, the file is followed whole. Skipping it would let one LF at the end of a CR file hide settings again.

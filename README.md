@@ -72,11 +72,11 @@ Earlier versions followed such INI files by their checksums, and didn't end a li
 ## What it can miss
 inotify doesn't deliver a file's contents, and a save that's caught halfway mustn't get on record. So these leave no trace, and no mark:
 - A value that's overwritten before the watcher looks. That usually takes milliseconds. It takes up to a second if the writer doesn't close the file, or the watcher is frozen or busy, as in a scan. A stall of up to 5 seconds can also hide a file's absence, or a value that its writer replaced with another new one before it closed the file.
-- A file that's gone or empty for under a second, or that its writer has cut short for under 2.
+- A file that's gone, empty or unreadable for under a second, or that its writer has cut short for under 2.
 - Last lines that are missing for under a minute, while their writer has the file open, if they come back changed or beside another change. That looks just like a slow save. So does a file that isn't split, and is added to within a second.
-- A value that's written through a hard link or a mapping, and put back before the next scan.
+- A value that inotify doesn't report, and that's put back before the next scan. It doesn't report a write through a hard link or a mapping, from another machine, on a disk that was mounted inside the tree after the start, or to a path of over 4 KB.
 
-These leave no change on record, but mark the orders that they bear on:
+These leave no change on record, but mark the orders that name the file:
 - A value that's changed and put back during downtime, or while its file is out of view. That includes the time between two scans, if the second finds a change to the file that inotify didn't report.
 - A value that's overwritten while the watcher is frozen or busy for over a second.
 - A value that's seen, and replaced within about 2 seconds by a writer that doesn't close the file.
@@ -84,13 +84,14 @@ These leave no change on record, but mark the orders that they bear on:
 - A new file that's gone within a second, or within a minute while it's open for writing.
 
 ## What's proved
-- A range allows exactly the numbers between its ends, a list exactly its values, and a removal only a removal. Each of an order's changes has the rule that was written for it. Comparing two numbers and decoding the JSON are the library's work, and are only tested here.
-- Given the values that were read from a file, each one that differs from the record gets a change, and no other does. Its interval holds the time that's given for the save, and any time for which the file itself had been out of view.
+- A range allows exactly the numbers between its ends, a list exactly its values, and a removal only a removal. An order has the window and all the changes that were written, each with its own rule. Comparing two numbers and decoding the JSON are the library's work, and are only tested here.
+- Given the values that were read from a file, each one that differs from the record gets a change, and no other does. So does a file that isn't split, if its checksum differs. The interval holds the time that's given for the save, and any time for which the file itself had been out of view. That the watcher passes each save on, and records the changes that it gets back, is only tested.
 - Each of those changes is judged against every order on record. It's covered by exactly the unclosed orders that fit its setting, its value and all of its interval, and marked for exactly the orders whose edges it crosses. Wherever in the interval it really fell, it isn't called covered if none of the orders that could cover it approved it, or unapproved if one did.
 - Of the changes on record, a verdict follows the table above. A job counts as done exactly when the order covers a change in its window that leaves the setting other than it began, and only other orders' work came after it.
 - If an order is fulfilled or partial with no mark, every recorded change to its files that may have been in its window is covered. The window also began no sooner than the watching did, and the record has no gap in it and none of its files out of view. Noticing those times, and which files are in a folder, is only tested.
 - When a round closes orders, it closes exactly those whose windows have been checked to the end. That rounds go on, and that the time that's been checked is right and keeps up, is only tested.
-- In memory, a recorded change is never removed or judged again, and a verdict is never replaced.
+- Nothing in the folder of orders amends or withdraws an order whose opening is on record, whatever the clock says. That the opening is recorded is only tested.
+- No entry in the record removes an earlier change, gap or past time out of view, judges a change again or replaces a verdict.
 - When the watcher saves, it appends and syncs the new entries, then replaces the checkpoint, and only then prints. That this outlasts a power cut is only tested.
 
 The runtime's limits let the program write only in the state folder. The journal's checksum is checked each time that it's loaded. That catches damage, but not a forger who can write there.
