@@ -1471,3 +1471,38 @@ test "after the upgrade, a new file can't pass for one that a comment had hidden
     expect changes_on_record()[0].starts_with("unapproved: new.ini bypass (none) -> 1 ")
   })
 }
+
+// ahu.ini, with its two numbers spelled so.
+fn spelled(setpoint: Str, alarm: Str = "30") -> List<u8> {
+  copy "[cooling]\nsetpoint = {setpoint}\nalarm = {alarm}\n".bytes
+}
+
+test "a new spelling is a covered change, but doesn't do a job" with scenarios {
+  in_plant(() => {
+    rules = setpoint_rule
+      + `}, {"file": "ahu.ini", "setting": "cooling/alarm", `
+      + each(`"min": 30, "max": 35`, `"one_of": [30, 35]`)
+    expect watch_saves(rules, ahu_ini, [spelled("21.0", "30.0")]).lines()[2..] == [
+      "covered by A: ahu.ini cooling/setpoint 20 -> 21.0 at 00:06",
+      "covered by A: ahu.ini cooling/alarm 30 -> 30.0 at 00:06",
+      "A (Ann), 00:05 to 00:15: partial",
+      "  done: ahu.ini cooling/setpoint",
+      "  not done: ahu.ini cooling/alarm",
+    ]
+  })
+}
+
+test "a job goes by the number that its setting ends at" with scenarios {
+  in_plant(() => {
+    (saves, verdict, progress) = each(
+      ([spelled("21"), spelled("20.0")], "partial", "undone"),
+      ([spelled("21"), spelled("21.0")], "fulfilled", "done"),
+      ([spelled("20.0"), spelled("20")], "partial", "not done"),
+      ([spelled("21", "30.0"), spelled("21", "30.0")], "exceeded", "done"),
+    )
+
+    _ = watch_saves(setpoint_rule, ahu_ini, saves)
+    expect reported("A").lines()[..2]
+      == ["A (Ann), 00:05 to 00:15: {verdict}", "  {progress}: ahu.ini cooling/setpoint"]
+  })
+}
