@@ -990,7 +990,9 @@ data Draft { opens: Second, lasts: Second, first: Job, second: Job, third: Job? 
 
 // A mishap ends the watcher, or else starts it again.
 type Mishap = stop | kill | power_cut
-data Turn { setpoint: Level?, alarm: Level?, speed: Level?, mishap: Mishap? }
+
+// A turn that `has_decimals` is saved by a tool that writes 2 as 2.0.
+data Turn { setpoint: Level?, alarm: Level?, speed: Level?, has_decimals: Bool, mishap: Mishap? }
 type Turns = List<Turn> where 4 <= it.size <= 10
 
 fn file_plan(id: Str, draft: Draft) -> Plan {
@@ -1014,10 +1016,18 @@ fn file_plan(id: Str, draft: Draft) -> Plan {
   plan
 }
 
-fn moves_between(before: [Level], after: [Level], span: Span) -> List<Move> {
+data Saved { levels: List<Level>, has_decimals: Bool }
+
+fn moves_between(before: Saved, after: Saved, span: Span) -> List<Move> {
+  is_respelled = before.has_decimals != after.has_decimals
   Knob.all
-    .map(knob => Move { knob, before: before[Int(knob)], after: after[Int(knob)], span })
-    .filter(move => move.before != move.after)
+    .map(knob => Move {
+      knob,
+      before: before.levels[Int(knob)],
+      after: after.levels[Int(knob)],
+      span,
+    })
+    .filter(move => move.before != move.after or (is_respelled and move.knob.file == "ahu.ini"))
 }
 
 fn end_by(mishap: Mishap, process: HostProcess) {
@@ -1033,22 +1043,30 @@ fn end_by(mishap: Mishap, process: HostProcess) {
 // Turn n has its saves early in second n + 1, and its mishap late in that second.
 fn check_against_model(drafts: [Draft], turns: [Turn]) {
   plans = List.filled_by(drafts.size, at => file_plan("WO-{at}", drafts[at]))
-  var current: List<Level> = [0, 0, 0], recorded = copy current
+  var current = Saved { levels: [0, 0, 0], has_decimals: false }, recorded = copy current
   save_ahu(0, 0)
   save_fan(0)
   var watching: HostProcess? = start_watcher(), scanned = 0
   var made = List<Move>(), seen = List<Move>(), downtime = List<Span>()
-  for index, turn in turns + [Turn { setpoint: none, alarm: none, speed: none, mishap: none }] {
+  last = Turn { setpoint: none, alarm: none, speed: none, has_decimals: false, mishap: none }
+  for index, turn in turns + [last] {
     at = index + 1
     until(at)
-    next: List<Level> = [
-      turn.setpoint else current[0],
-      turn.alarm else current[1],
-      turn.speed else current[2],
+    levels: List<Level> = [
+      turn.setpoint else current.levels[0],
+      turn.alarm else current.levels[1],
+      turn.speed else current.levels[2],
     ]
+
+    next = Saved { levels, has_decimals: turn.has_decimals }
     made.append(moves_between(current, next, Span { from: at, to: at }))
     current = next
-    _ = tasks.all(() => save_ahu(next[0], next[1]), () => save_fan(next[2]))
+    words = levels.map(level => if turn.has_decimals { "{level}.0" } else { "{level}" })
+    _ = tasks.all(
+      () => write_file("plant/ahu.ini", "setpoint = {words[0]}\nalarm = {words[1]}\n"),
+      () => write_file("plant/line/fan.json", "\{\"speed\": {words[2]}}"),
+    )
+
     wait(600ms)
 
     var from = at
@@ -1079,8 +1097,8 @@ fn check_against_model(drafts: [Draft], turns: [Turn]) {
     change = finding.change
     move = Move {
       knob: Knob.from_name(change.setting.name) else panic("there are no other settings"),
-      before: change.before?.shown().to_int() else panic("it was a level"),
-      after: change.after?.shown().to_int() else panic("it's a level"),
+      before: change.before?.shown().trim_suffix(".0").to_int() else panic("it was a level"),
+      after: change.after?.shown().trim_suffix(".0").to_int() else panic("it's a level"),
       span: Span {
         from: (change.when.earliest - second(0)).seconds(),
         to: (change.when.latest - second(0)).seconds(),

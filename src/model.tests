@@ -35,6 +35,8 @@ pub data Plan { id: Text, opens: Int, closes: Int, jobs: List<Job> }
 
 // The seconds from `from` to `to`, both included.
 pub data Span { from: Int, to: Int }
+
+// A new spelling is a move from a level to the same one.
 pub data Move { knob: Knob, before: Level, after: Level, span: Span }
 
 fn Plan.seconds_of(self, span: Span) -> Int {

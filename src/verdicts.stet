@@ -4,6 +4,7 @@
 import json { Json }
 import ./findings { Finding }
 import ./orders { Item, Order }
+import ./values { Value }
 
 pub type Verdict = fulfilled | partial | exceeded
 
@@ -139,6 +140,10 @@ pub spec fn may_exceed(order: Order, finding: Finding) -> Bool {
     and any item in order.items { item.setting.file == finding.change.setting.file }
 }
 
+spec fn is_one_number(a: Value?, b: Value?) -> Bool {
+  a is some(:number(x)) and b is some(:number(y)) and x.compare(y) == 0
+}
+
 // `was_watched` is false if a change during the window may have been missed.
 pub fn outcome_of(order: Order, found: [Finding], was_watched: Bool) -> Outcome {
   claim result.progress.size == order.items.size
@@ -156,6 +161,15 @@ pub fn outcome_of(order: Order, found: [Finding], was_watched: Bool) -> Outcome 
   // Otherwise it's fulfilled exactly when something was done, and nothing was left half done.
   claim result.verdict == :exceeded
     or (result.verdict == :fulfilled) == is_whole_job(order, result.progress)
+
+  // It isn't fulfilled if all that it covers of a needed setting is new spellings.
+  claim every item in order.items {
+    item.is_optional or result.verdict != :fulfilled or any finding in found {
+      finding.change.setting == item.setting
+        and finding.covered_by.has(order.id)
+        and not is_one_number(finding.change.after, finding.change.before)
+    }
+  }
 
   // An unmarked "fulfilled" can be trusted: it was watched, and every change to its files that may
   // have been in its window is covered.
