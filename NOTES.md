@@ -1,9 +1,9 @@
 # Notes
 
 ## Open questions
+- **Is a job undone if only another order covers putting its number back?** It isn't, as before, though the setting then ends at the number that it began with. Otherwise one technician's approved work would make another's finished job partial.
 - **Should a huge file be followed by its contents?** It is, so every scan hashes all of it. One of 20 GB, which `truncate` makes in an instant, blinds the watcher for half a minute at a time. That's recorded as a gap and marks every verdict, but a value that's put back meanwhile is lost. Following it by its size and time would be quick, and would miss an edit that keeps both.
 - **Should a new file that never settles be recorded?** It isn't, if it's gone within a second, or within a minute while it's open for writing, since it looks like an editor's or rsync's temporary file. So a file that no order names can be in force for that long, and show in no report. Recording it would list every slow temporary file as unapproved.
-- **Does a new spelling do a job?** In INI it does, so a tool that rewrites 20 as 20.0 can fulfill an order that allows 20, with nothing really altered. Going by value instead would leave a job of changing version 1.1 to 1.10 undone.
 - **Should every save that's overwritten unseen mark a verdict?** Only those in a stall of over a second do. Marking the rest would make a script that edits a file twice in a row uncertain at random.
 - **Should a file with a second hard link count as out of view?** It doesn't, until a scan finds a change that wasn't reported. Counting it always would mark every order on a tree that's backed up by hard links.
 - **Should any downtime mark a verdict, however short?** It does, since by rule 5 the job may have gone beyond its order. So a restart in a window makes a correct job "fulfilled (uncertain)".
@@ -21,6 +21,7 @@
 6. An order gets one verdict, after its window has closed, and the verdict never changes.
 7. The watcher never changes the settings or the orders.
 8. A comment's bytes never hide a changed value, and, short of a zero byte, never make a change.
+9. A job in which a needed setting was only respelled is never fulfilled.
 
 ## Other rules
 Coverage and verdicts
@@ -37,11 +38,12 @@ Orders
 - An order can be amended or withdrawn until its window opens. From then on, as seen by the watcher, an edit or a removal is logged and ignored, even if the clock is set back, and the ID can't be used again.
 - A malformed order is logged and approves nothing. If it was an amendment, the earlier version stands.
 - An order's file may be in the middle of a save. So one that's malformed, unreadable or gone is only logged once it has stayed so for a second, or for a minute if it's open for writing. A withdrawal doesn't wait.
-- A job is undone if its setting ends at the value that it began the window with, or is overwritten without approval. A change that only another order covers doesn't undo it.
+- A job isn't done if its setting ends at the value that it began the window with, or is overwritten without approval. A change that only another order covers doesn't undo it.
+- That goes by a number's value, however it's spelled. Such a job is "undone" if the order covered a change to something other than the number that it began with, and otherwise "not done". A new spelling alone never makes it "undone" or "maybe done". A number with an exponent of over 15 digits can't be compared, so changing it to another counts as a new spelling.
 - A closed order covers nothing more, even if the clock is set back.
 
 Values
-- JSON numbers are compared by value. In INI, a new spelling such as 1.10 for 1.1 is a change.
+- JSON numbers are compared by value. In INI, a new spelling such as 1.10 for 1.1 is a change, and needs approval like any other.
 - An INI value is a number, true or false if JSON would read it so, and may then have a comment after it. That comment needs a space before it, so `20 ; note` is a number and `20; note` is a text. Anything else is a text. That includes its quotes and all the rest of its line, so nothing after a text counts as a comment.
 - An INI line ends with LF, CR LF or a lone CR, in any mix, and its comment ends with it.
 - A UTF-8 byte order mark at the start of an INI file is skipped, even if the first line is Latin-1.

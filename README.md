@@ -54,6 +54,8 @@ An order is a file named ID.json. Its window includes `opens` and not `closes`. 
 
 All of them have to be done, except those with `"optional": true`. Changes with the same label, as in `"together": "fans"`, are needed as soon as one of them is done.
 
+Whether a job is done goes by a number's value, for a range and for a list. In an INI file, writing 30 as 30.0 is recorded and judged as a change, but does no job. So changing a version from 1.1 to 1.10 can't do one either.
+
 | Verdict | Means |
 |-|-|
 | exceeded | a file that the order names had an unapproved change during the window |
@@ -87,7 +89,7 @@ These leave no change on record, but mark the orders that name the file:
 - A range allows exactly the numbers between its ends, a list exactly its values, and a removal only a removal. An order has the window and all the changes that were written, each with its own rule. Comparing two numbers and decoding the JSON are the library's work, and are only tested here.
 - Given the values that were read from a file, each one that differs from the record gets a change, and no other does. So does a file that isn't split, if its checksum differs. The interval holds the time that's given for the save, and any time for which the file itself had been out of view. That the watcher passes each save on, and records the changes that it gets back, is only tested.
 - Each of those changes is judged against every order on record. It's covered by exactly the unclosed orders that fit its setting, its value and all of its interval, and marked for exactly the orders whose edges it crosses. Wherever in the interval it really fell, it isn't called covered if none of the orders that could cover it approved it, or unapproved if one did.
-- Of the changes on record, a verdict follows the table above. A job counts as done exactly when the order covers a change in its window that leaves the setting other than it began, and only other orders' work came after it.
+- Of the changes on record, a verdict follows the table above. A job counts as done exactly when the order covers a change in its window that leaves the setting other than it began, by a number's value, only other orders' work came after it, and the order's own work was more than new spellings. So an order is never fulfilled if a setting that isn't optional was only respelled.
 - If an order is fulfilled or partial with no mark, every recorded change to its files that may have been in its window is covered. The window also began no sooner than the watching did, and the record has no gap in it and none of its files out of view. Noticing those times, and which files are in a folder, is only tested.
 - When a round closes orders, it closes exactly those whose windows have been checked to the end. That rounds go on, and that the time that's been checked is right and keeps up, is only tested.
 - Nothing in the folder of orders amends or withdraws an order whose opening is on record, whatever the clock says. That the opening is recorded is only tested.

@@ -1186,7 +1186,7 @@ test "a Latin-1 comment doesn't hide a value that's soon put back" with scenario
     _ = watch_saves(setpoint_rule, latin1(ahu_ini), saves)
     expect reported("A") == """
       A (Ann), 00:05 to 00:15: exceeded
-        undone: ahu.ini cooling/setpoint
+        not done: ahu.ini cooling/setpoint
         unapproved: ahu.ini cooling/setpoint 20 -> 99 at 00:06; put back at 00:06
       Checked until 00:16
       """

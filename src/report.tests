@@ -25,7 +25,7 @@ test "a closed order lists its jobs, and the changes that nobody approved" {
   books.apply(:closed(books.due_to_close(minute(30))[0]))
   expect short(of_order(books, "A") else []) == """
     A (Ann), 10:00Z to 20:00Z: exceeded
-      undone: a.ini x
+      not done: a.ini x
       maybe done: b.ini y
       unapproved: a.ini x 1 -> 9 at 11:00Z; put back at 12:00Z
       elsewhere, unapproved: c.ini z 1 -> 2 at 13:00Z

@@ -2,7 +2,7 @@
 //
 // A verdict goes by what's certain. If something uncertain could alter it, it's marked.
 import json { Json }
-import ./findings { Finding }
+import ./findings { Change, Finding }
 import ./orders { Item, Order }
 import ./values { Value }
 
@@ -30,13 +30,27 @@ pub spec fn made_in_window(order: Order, item: Item, found: [Finding]) -> [Findi
   })
 }
 
-// A job was done if, inside the window, the order covers a change that leaves the setting other
-// than it began, and all that came after was other orders' work.
+spec fn is_one_number(a: Value?, b: Value?) -> Bool {
+  a is some(:number(x)) and b is some(:number(y)) and x.compare(y) is none | some(0)
+}
+
+// The order covers a change that's more than a new spelling, and not to the number it began with.
+spec fn was_begun(order: Order, inside: [Finding]) -> Bool {
+  any finding in inside {
+    finding.covered_by.has(order.id)
+      and not is_one_number(finding.change.after, finding.change.before)
+      and not is_one_number(finding.change.after, inside[0].change.before)
+  }
+}
+
+// A job was done if, inside the window, it was begun, the order covers a change that leaves the
+// setting other than it began, and all that came after was other orders' work.
 pub spec fn was_done(order: Order, item: Item, found: [Finding]) -> Bool {
   inside = made_in_window(order, item, found)
-  any at, finding in inside {
+  was_begun(order, inside) and any at, finding in inside {
     finding.covered_by.has(order.id)
       and finding.change.after != inside[0].change.before
+      and not is_one_number(finding.change.after, inside[0].change.before)
       and every later in at + 1..inside.size {
         not inside[later].covered_by.is_empty() and not inside[later].covered_by.has(order.id)
       }
@@ -46,6 +60,8 @@ pub spec fn was_done(order: Order, item: Item, found: [Finding]) -> Bool {
 // `found` is in the order that the changes were recorded.
 fn progress_of(order: Order, item: Item, found: [Finding]) -> Progress {
   claim (result == :done) == was_done(order, item, found)
+  claim if result == :undone { was_begun(order, made_in_window(order, item, found)) }
+  claim if result == :not_done { not was_begun(order, made_in_window(order, item, found)) }
 
   // Only a change that this order covers can do the job.
   claim if result == :done {
@@ -59,25 +75,43 @@ fn progress_of(order: Order, item: Item, found: [Finding]) -> Progress {
     result != :done
   }
 
-  // A change under another order neither does this one's job nor undoes it.
   inside = changes_to(item, order, found)
+  began = inside.first()?.change.before
+  is_begun = inside.any(finding => {
+    finding.covered_by.has(order.id)
+      and not is_respelling(finding.change)
+      and not may_be_same_number(finding.change.after, began)
+  })
+
+  // A change under another order neither does this one's job nor undoes it.
   deciding = inside.last_where(finding => {
     finding.covered_by.has(order.id) or finding.covered_by.is_empty()
   })
 
-  if deciding is some(last)
+  if is_begun
+      and deciding is some(last)
       and last.covered_by.has(order.id)
-      and last.change.after != inside[0].change.before {
+      and last.change.after != began
+      and not may_be_same_number(last.change.after, began) {
     return :done
   }
 
   if found.any(finding => {
-    finding.change.setting == item.setting and finding.maybe_covered_by.has(order.id)
+    finding.change.setting == item.setting
+      and finding.maybe_covered_by.has(order.id)
+      and not is_respelling(finding.change)
   }) {
     return :maybe_done
   }
 
-  if inside.any(finding => finding.covered_by.has(order.id)) { :undone } else { :not_done }
+  if is_begun { :undone } else { :not_done }
+}
+
+fn is_respelling(change: Change) -> Bool { may_be_same_number(change.after, change.before) }
+
+// A number whose exponent is too large to compare may be any other, as 0e9999999999999999 is 0.
+fn may_be_same_number(a: Value?, b: Value?) -> Bool {
+  a is some(:number(x)) and b is some(:number(y)) and (x.compare(y) else 0) == 0
 }
 
 fn changes_to(item: Item, order: Order, found: [Finding]) -> List<Finding> {
@@ -138,10 +172,6 @@ pub spec fn may_exceed(order: Order, finding: Finding) -> Bool {
     and order.window.opens <= finding.change.when.latest
     and finding.change.when.earliest < order.window.closes
     and any item in order.items { item.setting.file == finding.change.setting.file }
-}
-
-spec fn is_one_number(a: Value?, b: Value?) -> Bool {
-  a is some(:number(x)) and b is some(:number(y)) and x.compare(y) == 0
 }
 
 // `was_watched` is false if a change during the window may have been missed.

@@ -1,4 +1,4 @@
-import ./findings { Change }
+import ./findings { Change, Interval }
 import ./samples { at, change, during, item, order }
 
 fn job() -> Order {
@@ -69,4 +69,47 @@ test "optional settings that go together are all done or all left" {
   expect went(subject, changes[..2]) == "partial: done not_done done not_done"
   expect went(subject, changes) == "fulfilled: done not_done done done"
   expect went(order("A", 10, 20, [lone]), []) == "partial: not_done"
+}
+
+fn respelled(before: Str, after: Str, when: Interval) -> Change {
+  [from, to] = [before, after].map(
+    word => Value.number(json.Number.of(word) else panic("bad word"))
+  ) else panic("there are two")
+  Change { setting: samples.setting("a.ini x"), before: from, after: to, when }
+}
+
+// Describes how an order for x from 0 to 5 went, if x had these values in turn.
+fn went_through(values: Str) -> Text {
+  words = values.words().list()
+  changes = List.filled_by(words.size - 1, n => respelled(words[n], words[n + 1], at(11)))
+  went(order("A", 10, 20, [item("a.ini x", 0, 5)]), changes)
+}
+
+test went_through {
+  "1 1.0"                       => "partial: not_done"
+  "1.1 1.10"                    => "partial: not_done"
+  "0 -0 0e3"                    => "partial: not_done"
+  "0e9999999999999999 0"        => "partial: not_done"
+  "1 2 10e-1"                   => "partial: undone"
+  "1 1.0 2 2.0"                 => "fulfilled: done"
+  "1 1.00000000000000000000001" => "fulfilled: done"
+  "1 9 1.0"                     => "exceeded: not_done"
+  "1 1.0 9"                     => "exceeded: not_done"
+}
+
+test "a new spelling that crosses an edge can't have done the job" {
+  late = respelled("1", "1.0", each(during(8, 12), during(18, 22)))
+  expect went(job(), [late]) == "partial?: not_done not_done"
+}
+
+test "an order that's filed late can't take another's work for its own by respelling it" {
+  subject = order("A", 10, 20, [item("a.ini x", 1, 5)])
+  other = order("B", 10, 20, subject.items)
+  found = [
+    findings.judge(respelled("1", "2", at(11)), [other]),
+    findings.judge(respelled("2", "2.0", at(12)), [subject, other]),
+  ]
+
+  expect outcome_of(subject, found, true).progress == [:not_done]
+  expect outcome_of(other, found, true).progress == [:done]
 }
