@@ -1524,3 +1524,66 @@ test "a job goes by the number that its setting ends at" with scenarios {
       == ["A (Ann), 00:05 to 00:15: {verdict}", "  {progress}: ahu.ini cooling/setpoint"]
   })
 }
+
+// Runs a scene from second 6 of order A's window, while its program has a new file open. Returns
+// the changes that the scene brought.
+fn with_new_file(name: Str, scene: fn(io.File)) -> List<Text> {
+  write_file("plant/ahu.ini", ahu_ini)
+  write_file(
+    "orders/A.json",
+    `{"technician": "Ann", "opens": "2027-03-01T08:00:05Z", "closes": "2027-03-01T08:00:25Z",`
+      + `"changes": [{"file": "ahu.ini", `
+      + setpoint_rule
+      + "}]}",
+  )
+
+  watching = start_watcher()
+  until(6)
+  write_file("plant/ahu.ini", spelled("21"))
+  main_host().run_function(() => scene(io.open_to_write("plant/{name}")))
+  until(26)
+  stop(watching)
+  expect reported("A").starts_with("A (Ann), 00:05 to 00:25: fulfilled\n")
+  copy changes_on_record()[1..]
+}
+
+test "a new settings file that's kept open and then removed is recorded" with scenarios {
+  in_plant(() => {
+    name = each("override.conf", ".ahu.ini.Xq3fT1")
+    changes = with_new_file(name, file => {
+      file.add("[cooling]\nalarm = 99\n")
+      wait(10s)
+      remove_file("plant/{name}")
+    })
+
+    expect changes.join("\n")
+      == if name == "override.conf" {
+        """
+          unapproved: override.conf cooling/alarm (none) -> 99 at 00:06
+          unapproved: override.conf cooling/alarm 99 -> (none) at 00:16
+          """
+      } else {
+        ""
+      }
+  })
+}
+
+test "a new file that's written slowly fulfills its order with no mark" with scenarios {
+  in_plant(() => {
+    write_file(
+      "orders/B.json",
+      `{"technician": "Ann", "opens": "2027-03-01T08:00:05Z", "closes": "2027-03-01T08:00:25Z",`
+        + `"changes": [{"file": "new.ini", "setting": "a", "min": 1, "max": 2},`
+        + `{"file": "new.ini", "setting": "b", "min": 1, "max": 2}]}`,
+    )
+
+    _ = with_new_file("new.ini", file => {
+      file.add("a = 1\n")
+      wait(3s)
+      file.add("b = 2\n")
+    })
+
+    expect reported("B").starts_with("B (Ann), 00:05 to 00:25: fulfilled\n")
+    expect reported().contains("Changes that no order covers: 0\n")
+  })
+}
