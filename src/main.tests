@@ -324,10 +324,10 @@ test "half of a number isn't believed because the save before it used up the wai
 }
 
 // From here on, Linux won't tell the watcher whether a file has a writer.
-fn become_another_user() {
-  main_host().run_function(() => file_details.chown("plant/ahu.ini", 7, none))
+fn become_another_user(file: Path = "plant/ahu.ini") {
+  main_host().run_function(() => file_details.chown(file, 7, none))
   main_host().edit_disk(disk => disk.user = 1000)
-  expect main_host().run_function(() => io.is_open_for_writing("plant/ahu.ini")) is none
+  expect main_host().run_function(() => io.is_open_for_writing(file)) is none
 }
 
 test "a watcher that doesn't own a file doesn't take half of the next save for this one"
@@ -1527,7 +1527,7 @@ test "a job goes by the number that its setting ends at" with scenarios {
 
 // Runs a scene from second 6 of order A's window, while its program has a new file open. Returns
 // the changes that the scene brought.
-fn with_new_file(name: Str, scene: fn(io.File)) -> List<Text> {
+fn with_new_file(name: Str, scene: fn(take io.File)) -> List<Text> {
   write_file("plant/ahu.ini", ahu_ini)
   write_file(
     "orders/A.json",
@@ -1585,5 +1585,53 @@ test "a new file that's written slowly fulfills its order with no mark" with sce
 
     expect reported("B").starts_with("B (Ann), 00:05 to 00:25: fulfilled\n")
     expect reported().contains("Changes that no order covers: 0\n")
+  })
+}
+
+// A write that leaves the alarm in the file, and changes another value.
+data Beat { is_rewrite: Bool, ends_line: Bool, lasts: Tenths }
+type Ending = removed | closed_and_removed | moved_aside | emptied
+
+test "a value that a new settings file holds for 4 seconds is recorded, whatever its writer does" (
+  beat: Beat,
+  other_beat: Beat?,
+  ending: Ending,
+  is_owner: Bool,
+) with scenarios {
+  set_time_limit(120s)
+  in_plant(() => {
+    changes = with_new_file("override.conf", file => {
+      if not is_owner { become_another_user("plant/override.conf") }
+      var lasted = 0s, count = 0
+      while lasted < 4s {
+        next = if count % 2 == 0 { beat } else { other_beat else beat }
+        end = if next.ends_line { "\n" } else { "" }
+        if count == 0 or next.is_rewrite {
+          rewrite(file, "alarm = 99\ncount = {count}{end}")
+        } else {
+          file.add("\ncount = {count}{end}")
+        }
+
+        wait(100ms * next.lasts)
+        lasted += 100ms * next.lasts
+        count += 1
+      }
+
+      match ending {
+        :removed => remove_file("plant/override.conf")
+        :closed_and_removed => {
+          file.close()
+          wait(500ms)
+          remove_file("plant/override.conf")
+        }
+        :moved_aside => io.rename("plant/override.conf", "plant/override.conf~")
+        :emptied => file.resize(0)
+      }
+    })
+
+    alarms = changes.filter(line => line.contains(" alarm "))
+    expect alarms.size == 2
+    expect alarms[0].starts_with("unapproved: override.conf alarm (none) -> 99 ")
+    expect alarms[1].starts_with("unapproved: override.conf alarm 99 -> (none) ")
   })
 }
