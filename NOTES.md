@@ -3,7 +3,6 @@
 ## Open questions
 - **Is a job undone if only another order covers putting its number back?** It isn't, as before, though the setting then ends at the number that it began with. Otherwise one technician's approved work would make another's finished job partial.
 - **Should a huge file be followed by its contents?** It is, so every scan hashes all of it. One of 20 GB, which `truncate` makes in an instant, blinds the watcher for half a minute at a time. That's recorded as a gap and marks every verdict, but a value that's put back meanwhile is lost. Following it by its size and time would be quick, and would miss an edit that keeps both.
-- **Should a new file that never settles be recorded?** It isn't, if it's gone within a second, or within a minute while it's open for writing, since it looks like an editor's or rsync's temporary file. So a file that no order names can be in force for that long, and show in no report. Recording it would list every slow temporary file as unapproved.
 - **Should every save that's overwritten unseen mark a verdict?** Only those in a stall of over a second do. Marking the rest would make a script that edits a file twice in a row uncertain at random.
 - **Should a file with a second hard link count as out of view?** It doesn't, until a scan finds a change that wasn't reported. Counting it always would mark every order on a tree that's backed up by hard links.
 - **Should any downtime mark a verdict, however short?** It does, since by rule 5 the job may have gone beyond its order. So a restart in a window makes a correct job "fulfilled (uncertain)".
@@ -22,6 +21,7 @@
 7. The watcher never changes the settings or the orders.
 8. A comment's bytes never hide a changed value, and, short of a zero byte, never make a change.
 9. A job in which a needed setting was only respelled is never fulfilled.
+10. A new settings file can't hide an unapproved value by being kept open and then removed.
 
 ## Other rules
 Coverage and verdicts
@@ -54,9 +54,10 @@ Values
 
 Timing
 - A complete save of a known file is recorded at once. That's one that was written and closed. If the file is still open, the close has to come within 0.1 seconds of the last write, since it may be another program's, as with `touch`. A file that's new, gone, empty or not split into values has to stay so for a second.
-- A file that's open for writing gets 2 seconds if it has only gained or changed values, and otherwise a minute. The 2 seconds start again whenever an INI file is seen in a new state with an unfinished last line. A disk fault gets a minute too. Then it's recorded as it stands.
+- A file that's open for writing gets 2 seconds if it has only gained or changed values, or is new and split into settings, and otherwise a minute. So a slow temporary file is listed if it has a settings file's name. The 2 seconds start again whenever an INI file is seen in a new state with an unfinished last line. A disk fault gets a minute too. Then it's recorded as it stands.
 - If Linux won't say whether a file is open, the events decide. An INI file with an unfinished last line then counts as open until a second look agrees, which usually takes 10 ms.
 - If a known file is overwritten during either wait, the state that was waiting is still recorded, provided that it was closed or was seen for 2 seconds. It isn't if the file was gone or empty, or has only grown since, as it does in a slow save.
+- If an unfinished last line keeps a new settings file waiting past its first 2 seconds, the state that was last seen is recorded once it's overwritten or removed, with that line as it stood.
 - A state that was seen and isn't recorded counts as a time out of view, which marks the orders that name the file. That's unless it was a stage of a save: the file then grew into something new, or it grew back and had neither stalled for 2 seconds nor been closed with anything in it.
 - So does a stall of over a second in which a file was saved, unless that was one save, it changed something, and nobody has the file open.
 - Times are by the machine's clock, in UTC, and are good to a second. A change gets an interval if the save was slow, or the watcher was frozen or busy.

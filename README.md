@@ -83,7 +83,7 @@ These leave no change on record, but mark the orders that name the file:
 - A value that's overwritten while the watcher is frozen or busy for over a second.
 - A value that's seen, and replaced within about 2 seconds by a writer that doesn't close the file.
 - Last lines that are missing for a while and come back as they were, if that isn't recorded: for under a second in a file that isn't split, or under a minute while their writer has the file open.
-- A new file that's gone within a second, or within a minute while it's open for writing.
+- A new file that's gone within a second of its last save, or within about 2 seconds while it's open for writing. That's a minute if it isn't split into settings, as rsync's temporary files and malformed ones aren't.
 
 ## What's proved
 - A range allows exactly the numbers between its ends, a list exactly its values, and a removal only a removal. An order has the window and all the changes that were written, each with its own rule. Comparing two numbers and decoding the JSON are the library's work, and are only tested here.

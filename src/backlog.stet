@@ -44,6 +44,7 @@ data Sighting {
   closed_since: Duration?,
   was_closed: Bool,
   may_be_kept: Bool,  // It's of a known file, and isn't a fault.
+  is_overdue: Bool,   // It's of a new settings file that has outlasted its wait.
 }
 
 // A state of a file that can be believed, and when it was saved. `has_missed` is true if the file
@@ -53,12 +54,13 @@ pub data Save { reading: Reading, when: Interval, has_missed: Bool = false }
 // How long a file is given to reach its final state. Each wait ends, so that holding a file open
 // doesn't hide what's written to it.
 table patience(effect: Effect, writer: Writer) -> Duration {
-  :nothing        | _       => 0s
-  :sets_values    | :open   => longest_stall
-  :sets_values    | _       => 0s
-  _               | :open   => longest_wait
-  :removes_values | :closed => 0s
-  _               | _       => 1s
+  :nothing         | _       => 0s
+  :sets_values     | :open   => longest_stall
+  :adds_split_file | :open   => longest_stall
+  :sets_values     | _       => 0s
+  _                | :open   => longest_wait
+  :removes_values  | :closed => 0s
+  _                | _       => 1s
 }
 
 const shortest_delay = 10ms
@@ -170,6 +172,12 @@ pub fn Backlog.settle(edit self, file: Str, look: Look, effect: Effect, now: Now
     return save
   }
 
+  // A writer can restart that wait again and again. A new file would then leave no trace, since it
+  // may be in no order, so from here on it's recorded if it's overwritten or removed.
+  is_overdue = waiting.seen?.is_overdue == true
+    or (effect is :adds_split_file
+      and writer is :open
+      and now.uptime >= waiting.noticed + longest_stall)
   waiting.seen = Sighting {
     reading: look.reading,
     extent: look.extent,
@@ -177,7 +185,8 @@ pub fn Backlog.settle(edit self, file: Str, look: Look, effect: Effect, now: Now
     last: now,
     closed_since,
     was_closed: writer is :closed,
-    may_be_kept: effect is not :adds_file and not look.is_fault,
+    may_be_kept: effect is not :adds_split_file | :adds_opaque_file and not look.is_fault,
+    is_overdue: is_overdue and not look.is_fault,
   }
 
   waiting.earliest_if_reported = none
@@ -227,7 +236,7 @@ fn Sighting.may_have_led_to(self, next: Look) -> Bool { @extent?.size == 0 or ne
 
 // A writer that overwrites in place leaves a mix of old and new bytes, but not for long.
 fn Sighting.was_a_save(self, next: Look) -> Bool {
-  @may_be_kept and not next.is_fault and (@was_closed or @has_stalled())
+  not next.is_fault and (@is_overdue or (@may_be_kept and (@was_closed or @has_stalled())))
 }
 
 fn Sighting.has_stalled(self) -> Bool { @last.uptime - @first.uptime >= longest_stall }

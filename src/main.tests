@@ -1635,3 +1635,16 @@ test "a value that a new settings file holds for 4 seconds is recorded, whatever
     expect alarms[1].starts_with("unapproved: override.conf alarm 99 -> (none) ")
   })
 }
+
+test "half of a number isn't recorded from a new file that's still growing" with scenarios {
+  in_plant(() => {
+    changes = with_new_file("new.ini", file => {
+      for part in ["a = 1", "2", "3", "4\n"] {
+        file.add(part)
+        wait(1.5s)
+      }
+    })
+
+    expect changes.size == 1 and changes[0].starts_with("unapproved: new.ini a (none) -> 1234 ")
+  })
+}

@@ -170,11 +170,13 @@ pub type Effect =
   | sets_values
   | removes_values
   | replaces_file  // The file is gone, empty or opaque.
-  | adds_file
+  | adds_split_file
+  | adds_opaque_file
 
 pub fn Snapshot.effect_of(self, file: Str, reading: Reading) -> Effect {
   known = @files.get(file) else {
-    return if reading == :values(Map()) { :nothing } else { :adds_file }
+    if reading == :values(Map()) { return :nothing }
+    return if reading is :opaque(_) { :adds_opaque_file } else { :adds_split_file }
   }
 
   after = values_after(known.values, reading)

@@ -40,7 +40,8 @@ test "each kind of effect is told apart" {
   expect known.effect_of("a.ini", :values(Map.of_pairs([("y", number(1))]))) == :removes_values
   expect known.effect_of("a.ini", each(Reading.values(Map()), Reading.opaque("?")))
     == :replaces_file
-  expect known.effect_of("b.ini", x_is(1)) == :adds_file
+  expect known.effect_of("b.ini", x_is(1)) == :adds_split_file
+  expect known.effect_of("b.ini", :opaque("?")) == :adds_opaque_file
 }
 
 test "a file that's read both ways is only believed at once if its checksum is the known one" {
