@@ -89,6 +89,10 @@ pub fn list(top: Path) -> Listing {
 }
 
 pub fn read_file(top: Path, file: Str) -> Reading {
+  // However large a file is or becomes, it can only keep the watcher busy for so long.
+  claim before io.File.read_with(max_bytes: limit) { limit <= 268_435_456 }
+  claim io.File.read_with.calls.size <= 1
+
   var intake = Intake { ..Intake.new(none), is_for_scan: true }
   read_in(io.Folder.open_to_read(top), file, none, edit intake) catch e { reading_for(e) }
 }
@@ -96,6 +100,9 @@ pub fn read_file(top: Path, file: Str) -> Reading {
 // Reads a file, and finds out whether that may have been in the middle of a save. `last` is what
 // the look before this one read.
 pub fn look(top: Path, file: Str, earlier: Earlier? = none, last: Extent? = none) -> Look {
+  claim before io.File.read_with(max_bytes: limit) { limit <= 268_435_456 }
+  claim io.File.read_with.calls.size <= 1
+
   var intake = Intake.new(last)
   {
     folder = io.Folder.open_to_read(top)
