@@ -2,7 +2,6 @@
 
 ## Open questions
 - **Is a job undone if only another order covers putting its number back?** It isn't, as before, though the setting then ends at the number that it began with. Otherwise one technician's approved work would make another's finished job partial.
-- **Should a huge file be followed by its contents?** It is, so every scan hashes all of it. One of 20 GB, which `truncate` makes in an instant, blinds the watcher for half a minute at a time. That's recorded as a gap and marks every verdict, but a value that's put back meanwhile is lost. Following it by its size and time would be quick, and would miss an edit that keeps both.
 - **Should every save that's overwritten unseen mark a verdict?** Only those in a stall of over a second do. Marking the rest would make a script that edits a file twice in a row uncertain at random.
 - **Should a file with a second hard link count as out of view?** It doesn't, until a scan finds a change that wasn't reported. Counting it always would mark every order on a tree that's backed up by hard links.
 - **Should any downtime mark a verdict, however short?** It does, since by rule 5 the job may have gone beyond its order. So a restart in a window makes a correct job "fulfilled (uncertain)".
@@ -31,7 +30,7 @@ Coverage and verdicts
 - A change that fits two orders counts toward both.
 - If an uncertain change could alter a verdict, the verdict goes by what's certain and is marked, so an order can be "fulfilled (uncertain)".
 - A verdict other than exceeded is also marked if any of its window wasn't watched: before the first start, in downtime, after lost events, while the tree could only be polled, or while the watcher was frozen or busy for over 5 seconds. A shorter stall only bears on the files that were saved in it.
-- So is one whose order names a file that was out of view for any of its window. That's a file that's a link, special or unreadable, or is in a folder that is, or a JSON or INI file that can't be split.
+- So is one whose order names a file that was out of view for any of its window. That's a file that's a link, special or unreadable, or is in a folder that is, a file of over 256 MB, or a JSON or INI file that can't be split.
 - An order under which nothing was done is partial, even if the values were already in range.
 
 Orders
@@ -58,6 +57,7 @@ Timing
 - If Linux won't say whether a file is open, the events decide. An INI file with an unfinished last line then counts as open until a second look agrees, which usually takes 10 ms.
 - If a known file is overwritten during either wait, the state that was waiting is still recorded, provided that it was closed or was seen for 2 seconds. It isn't if the file was gone or empty, or has only grown since, as it does in a slow save.
 - If an unfinished last line keeps a new settings file waiting past its first 2 seconds, the state that was last seen is recorded once it's overwritten or removed, with that line as it stood.
+- A file of over 256 MB counts as having only grown whenever it's larger than at the last look.
 - A state that was seen and isn't recorded counts as a time out of view, which marks the orders that name the file. That's unless it was a stage of a save: the file then grew into something new, or it grew back and had neither stalled for 2 seconds nor been closed with anything in it.
 - So does a stall of over a second in which a file was saved, unless that was one save, it changed something, and nobody has the file open.
 - Times are by the machine's clock, in UTC, and are good to a second. A change gets an interval if the save was slow, or the watcher was frozen or busy.

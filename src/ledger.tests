@@ -107,6 +107,8 @@ test is_marked {
   "a.ini", "a.ini", "sha256:00", 5, none       => true
   "a.ini", "b.ini", "link to b", 5, none       => false
   "a.bin", "a.bin", "sha256:00", 5, none       => false
+  "a.bin", "a.bin", "300000000 bytes", 5, none => true
+  "a.ini", "a.bin", "300000000 bytes", 5, none => false
   "a.bin", "a.bin", "unreadable", 5, none      => true
   "line/a.ini", "line", "unreadable", 5, 10    => true
   "line/a.ini", "line", "link to b", 19, none  => true

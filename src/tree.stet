@@ -4,19 +4,23 @@ import codec
 import file_details
 import io
 import sha256 { Sha256 }
+import time
 import ./formats
 import ./snapshot { Reading, checksum_prefix }
 
 // A larger file is followed by its checksum, so that it can't use up the watcher's memory.
 const max_parsed_bytes = 16 << 20
 
+// A larger file isn't read at all, since the watcher sees nothing else meanwhile.
+const max_read_bytes = 256 << 20
+
 pub const ignored_folder = ".git"
 
 // Whether some program has the file open for writing. Linux only tells its owner and root.
 pub type Writer = open | closed | unknown
 
-// Some bytes, by their number and their hash.
-pub data Extent { size: Int, hash: [u8; 32] }
+// Some bytes, by their number and, if they were read, their hash.
+pub data Extent { size: Int, hash: [u8; 32]? }
 
 pub data Look {
   reading: Reading,
@@ -33,6 +37,7 @@ data Intake {
   start: Extent?,
   has_start: Bool,
   last_byte: u8? = none,
+  unread_size: Int? = none,
   is_for_scan: Bool = false,  // A scan needs no hash of a file that it can split.
 }
 
@@ -49,7 +54,17 @@ fn Intake.add(edit self, piece: [u8]) {
   @last_byte = piece.last() else @last_byte
 }
 
-fn Intake.extent(self) -> Extent { Extent { size: @hash.size(), hash: @hash.digest() } }
+// Nothing but its size shows that a file that isn't read is still being added to.
+fn Intake.skip(edit self, size: Int) {
+  @unread_size = size
+  @has_start = @start is some(start) and start.size < size
+}
+
+fn Intake.extent(self) -> Extent {
+  if @unread_size is some(size) { return Extent { size, hash: none } }
+  Extent { size: @hash.size(), hash: @hash.digest() }
+}
+
 fn Intake.checksum(self) -> Text { "{checksum_prefix}{codec.hex(@hash.digest())}" }
 
 // How an earlier version followed an INI file, if it's to be read that way too.
@@ -163,8 +178,14 @@ fn read_regular(
   earlier: Earlier?,
   edit intake: Intake,
 ) -> Reading {
-  known = (if file.size() <= max_parsed_bytes { format } else { none }) else {
-    file.read_with(piece => intake.add(piece))
+  stat = file.stat()
+  if stat.size > max_read_bytes {
+    intake.skip(stat.size)
+    return :opaque(size_and_time(stat))
+  }
+
+  known = (if stat.size <= max_parsed_bytes { format } else { none }) else {
+    file.read_with(max_bytes: max_read_bytes, piece => intake.add(piece))
     return :opaque(intake.checksum())
   }
 
@@ -180,4 +201,10 @@ fn read_regular(
         :resplit(found, misread)
     else => :values(found)
   }
+}
+
+// A disk can store a time that's outside the years 0 to 9999.
+fn size_and_time(stat: io.Stat) -> Text {
+  when = time.Timestamp.from_stand_in((stat.modified.seconds, stat.modified.subsecond_nanos))
+  "{stat.size} bytes, modified {when?.format_fixed(9) else "{stat.modified} ns after 1970"}"
 }

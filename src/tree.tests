@@ -1,4 +1,4 @@
-import system { FakeDisk }
+import system { FakeDisk, FileTime }
 import ./samples { number }
 
 fn plant() -> FakeDisk {
@@ -66,4 +66,36 @@ test "a look tells whether a file has only grown since the last one" {
 
   Fs.files["top/{file}"] = copy second.bytes
   expect look("top", file, last: last).has_grown == has_grown
+}
+
+// Gives a file this many bytes more than 256 MB, and this time. Returns a look at it.
+fn look_at_large(file: Str, extra: Int, modified: FileTime, last: Extent? = none) -> Look {
+  io.open_to_write("top/{file}").resize(268_435_456 + extra)
+  file_details.set_times("top/{file}", modified, modified)
+  look("top", file, last: last)
+}
+
+test "a file of over 256 MB is known by its size and its time, to the nanosecond" {
+  (file, modified, shown) = each(
+    ("disk.img", FileTime.from_seconds(86_400, 1), "1970-01-02T00:00:00.000000001Z"),
+    ("a.ini", FileTime.from_seconds(-1), "1969-12-31T23:59:59.000000000Z"),
+  )
+
+  seen = look_at_large(file, 1, modified)
+  expect seen.reading == :opaque("268435457 bytes, modified {shown}")
+  expect read_file("top", file) == seen.reading
+  expect not look_at_large(file, 1, FileTime.from_seconds(0), seen.extent).has_grown
+  expect look_at_large(file, 2, FileTime.from_seconds(0), seen.extent).has_grown
+}
+
+test "a time that has no date still shows" {
+  stat = io.Stat {
+    kind: :file,
+    size: 5,
+    modified: FileTime.from_seconds(1 << 40),
+    device: 0,
+    inode: 0,
+  }
+
+  expect size_and_time(stat) == "5 bytes, modified 1099511627776000000000 ns after 1970"
 }
