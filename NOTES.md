@@ -67,6 +67,9 @@ Records from before Latin-1 was read, or a lone CR ended a line
 - The values that a comment hid are taken as they are at the upgrade's first start, if the rest of the file is as it was recorded. Nothing shows what they were before. Otherwise every value that differs from the record is listed.
 - An INI file that's known only by a checksum, and changed before the upgrade's first start, is one change to `[file]`, whatever its encoding now. Nothing shows which of its values changed.
 
+Records from before files of over 256 MB were left unread
+- Such a file that no longer has its recorded checksum is one change to `[file]`, from that checksum to its size and time. One that still has it is out of view from that start on, and a `touch` before then isn't listed.
+
 Failures
 - If the record can't be saved, the watcher carries on in memory and keeps trying. Nothing is printed until it's saved.
 - A damaged record is refused. To begin again, move the state folder aside.

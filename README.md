@@ -67,7 +67,7 @@ A change that's found after downtime gets an interval. If that crosses a window'
 ## Settings
 Files that end in .json, .ini, .conf or .cfg are split into settings, with names such as `cooling/setpoint` and `zones[0]/limit`. Anything else is one setting, `[file]`, whose value is a text such as `sha256:…`. NOTES.md has the details.
 
-A file of over 256 MB (268,435,456 bytes) isn't read. Its `[file]` is a text such as `4294967296 bytes, modified 2027-01-08T15:20:01.250000000Z`, and a difference in either is a change. So an edit that keeps both its size and its time is missed, and a `touch` is listed. It counts as out of view, so it marks the orders that name it, and no others.
+A file of over 256 MB (268,435,456 bytes) isn't read. Its `[file]` is a text such as `4294967296 bytes, modified 2027-01-08T15:20:01.250000000Z`, and a difference in either is a change. So an edit that keeps both its size and its time is missed, and a `touch` is listed. It counts as out of view, so it marks the orders that name it, and no others. Earlier versions hashed such files, so the first start on their record reads each one once, and an untouched one brings no change. Nothing else is watched meanwhile, so choose a time with no open window.
 
 Bytes can't tell their encoding, so a line of an INI file is read as UTF-8 if it's valid UTF-8, and otherwise as Latin-1. A comment at the end of the line has no say in that. Saving the same characters in the other encoding changes nothing, and orders and reports are always in UTF-8. The rule has limits: Latin-1 that happens to be valid UTF-8, such as `Ã¼`, is read as UTF-8, and any other encoding is misread, including the `€` of Windows-1252. A file that isn't valid UTF-8 is followed whole if it's JSON, or if it has a zero byte, as UTF-16 does. So is JSON with half of a surrogate pair, such as `\udcb0`. Earlier versions split that, so the first start after them records it as a change to `[file]`.
 

@@ -18,10 +18,13 @@ pub type Entry =
   | split(SplitFile)  // A file that an earlier version read another way has these values.
   | reads_latin1(since: Moment)  // From here on, no INI file is opaque just for being in Latin-1.
   | reads_cr(since: Moment)  // The same, and a lone CR has ended a line in every INI file.
+  | unread(LargeFile)  // A file that an earlier version knew by its checksum was found untouched.
+  | skips_large(since: Moment)  // From here on, a file of over 256 MB is never read.
 
 pub data ClosedOrder { order: Order, outcome: Outcome }
 pub data MissedSave { file: Text, when: Interval }  // It was seen, but couldn't be believed.
 pub data SplitFile { file: Text, values: Values }
+pub data LargeFile { file: Text, description: Text, since: Moment }
 pub Entry is Json { is_saved = true }
 
 // A time in which a file, or all that's in a folder, could change unseen. `until` is none if that
@@ -31,6 +34,7 @@ pub data BlindSpot { path: Text, since: Moment, until: Moment? }
 pub type Ledger {
   pub readonly started: Moment? = none,
   pub readonly is_upgraded: Bool = false,
+  pub readonly skips_large: Bool = false,
   pub readonly known: Snapshot,
   pub readonly open: Map<Text, Order> = Map(),  // These include orders that haven't opened yet.
   pub readonly closed: Map<Text, ClosedOrder> = Map(),
@@ -113,6 +117,8 @@ pub fn Ledger.apply(edit self, entry: Entry) {
     :split(split) => @known.split(split.file, split.values)
     :reads_latin1(_) => {}
     :reads_cr(_) => @is_upgraded = true
+    :unread(large) => @known.stop_reading(large.file, large.description, large.since)
+    :skips_large(_) => @skips_large = true
   }
 }
 

@@ -23,7 +23,13 @@ pub fn announcement(books: Ledger, entry: Entry) -> List<Text> {
     :change(finding) => [finding_text(finding)]
     :gap(interval) => [gap_text(interval)]
     :closed(closing) => order_lines(books, closing.order, exceptions_in(books.found))
-    :opened(_) | :missed(_) | :split(_) | :reads_latin1(_) | :reads_cr(_) => []
+    :opened(_)
+      | :missed(_)
+      | :split(_)
+      | :reads_latin1(_)
+      | :reads_cr(_)
+      | :unread(_)
+      | :skips_large(_) => []
   }
 }
 

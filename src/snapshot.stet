@@ -77,9 +77,11 @@ pub fn Snapshot.hidden(self) -> List<(Text, Moment)> {
   @files.filter_map((file, known) => known.hidden_since.map(since => (copy file, since)))
 }
 
-pub fn Snapshot.has_checksum(self, file: Str) -> Bool {
-  is_checksum(@files.get(file)?.values.get(whole_file))
+pub fn Snapshot.description_of(self, file: Str) -> Value? {
+  @files.get(file)?.values.get(whole_file)
 }
+
+pub fn Snapshot.has_checksum(self, file: Str) -> Bool { is_checksum(@description_of(file)) }
 
 // A file may have changed at any time while a folder above it couldn't be read. Returns when that
 // began, or else `otherwise`.
@@ -195,6 +197,13 @@ pub fn Snapshot.effect_of(self, file: Str, reading: Reading) -> Effect {
 pub fn Snapshot.split(edit self, file: Str, found: Values) {
   @files[file] = KnownFile { values: found }
   if found.is_empty() { @files.swap_remove(file) }
+}
+
+// Follows a file that's too large to read by this description from now on.
+pub fn Snapshot.stop_reading(edit self, file: Str, description: Str, since: Moment) {
+  edit known = @files.get_or_insert(file, KnownFile {})
+  known.values[whole_file] = :text(description)
+  known.hidden_since = known.hidden_since else since
 }
 
 pub fn Snapshot.apply(edit self, change: Change) {

@@ -26,9 +26,10 @@ pub data Look {
   reading: Reading,
   writer: Writer,
   is_fault: Bool = false,
-  extent: Extent? = none,       // none for a link, a special file or a fault
-  has_grown: Bool = false,      // The file begins with the bytes that the look was told of.
-  ends_mid_line: Bool = false,  // It's an INI file whose last value may be cut short.
+  extent: Extent? = none,        // none for a link, a special file or a fault
+  has_grown: Bool = false,       // The file begins with the bytes that the look was told of.
+  ends_mid_line: Bool = false,   // It's an INI file whose last value may be cut short.
+  large_checksum: Text? = none,  // of a file that was only read because the look was told to
 }
 
 // Hashes a file as it's read, and finds out whether it begins with `start`.
@@ -37,8 +38,9 @@ data Intake {
   start: Extent?,
   has_start: Bool,
   last_byte: u8? = none,
-  unread_size: Int? = none,
+  large_size: Int? = none,
   is_for_scan: Bool = false,  // A scan needs no hash of a file that it can split.
+  hashes_any_size: Bool = false,
 }
 
 fn Intake.new(start: Extent?) -> Intake {
@@ -55,13 +57,13 @@ fn Intake.add(edit self, piece: [u8]) {
 }
 
 // Nothing but its size shows that a file that isn't read is still being added to.
-fn Intake.skip(edit self, size: Int) {
-  @unread_size = size
+fn Intake.note_large(edit self, size: Int) {
+  @large_size = size
   @has_start = @start is some(start) and start.size < size
 }
 
 fn Intake.extent(self) -> Extent {
-  if @unread_size is some(size) { return Extent { size, hash: none } }
+  if @large_size is some(size) { return Extent { size, hash: none } }
   Extent { size: @hash.size(), hash: @hash.digest() }
 }
 
@@ -113,12 +115,19 @@ pub fn read_file(top: Path, file: Str) -> Reading {
 }
 
 // Reads a file, and finds out whether that may have been in the middle of a save. `last` is what
-// the look before this one read.
-pub fn look(top: Path, file: Str, earlier: Earlier? = none, last: Extent? = none) -> Look {
-  claim before io.File.read_with(max_bytes: limit) { limit <= 268_435_456 }
+// the look before this one read. `hashes_any_size` is for comparing with an earlier version's
+// record.
+pub fn look(
+  top: Path,
+  file: Str,
+  earlier: Earlier? = none,
+  last: Extent? = none,
+  hashes_any_size: Bool = false,
+) -> Look {
+  claim before io.File.read_with(max_bytes: limit) { limit <= 268_435_456 or hashes_any_size }
   claim io.File.read_with.calls.size <= 1
 
-  var intake = Intake.new(last)
+  var intake = Intake { ..Intake.new(last), hashes_any_size }
   {
     folder = io.Folder.open_to_read(top)
     before = folder.stat(file)
@@ -140,7 +149,13 @@ pub fn look(top: Path, file: Str, earlier: Earlier? = none, last: Extent? = none
     ends_mid_line = formats.format_of(file) == :ini
       and intake.last_byte is some(last_byte)
       and last_byte is not '\n' | '\r'
-    Look { reading, writer, extent, has_grown: intake.has_start, ends_mid_line }
+    large_checksum = if hashes_any_size and intake.large_size is not none {
+      intake.checksum()
+    } else {
+      none
+    }
+
+    Look { reading, writer, extent, has_grown: intake.has_start, ends_mid_line, large_checksum }
   } catch e {
     // A fault of the disk or the machine is nobody's doing and may pass, so it gets as long to
     // clear as a writer does.
@@ -180,7 +195,11 @@ fn read_regular(
 ) -> Reading {
   stat = file.stat()
   if stat.size > max_read_bytes {
-    intake.skip(stat.size)
+    if intake.hashes_any_size {
+      file.read_with(max_bytes: stat.size, piece => intake.add(piece))
+    }
+
+    intake.note_large(stat.size)
     return :opaque(size_and_time(stat))
   }
 

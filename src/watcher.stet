@@ -9,7 +9,7 @@ import ./feed { Feed }
 import ./findings { Interval }
 import ./formats
 import ./journal { Journal }
-import ./ledger { Entry, Ledger, MissedSave }
+import ./ledger { Entry, LargeFile, Ledger, MissedSave }
 import ./order_folder { OrderFolder }
 import ./report
 import ./snapshot { Baseline }
@@ -43,6 +43,7 @@ type Watcher {
   give_up_listing: Duration? = none,
   next_orders: Duration = 0s,
   to_reread: Set<Text> = Set(),   // INI files that an earlier version may have read another way
+  to_hash: Set<Text> = Set(),     // files that it knew by their checksums, and may now be too large
   unwritten: List<Entry> = [],    // in the ledger, and not yet in the journal
   unannounced: List<Entry> = [],  // in the journal, and not yet committed
   has_scanned: Bool = false,
@@ -84,6 +85,11 @@ fn Watcher.start(folders: Folders) -> Watcher {
 
   watcher.feed.ensure_watch()
   if watcher.books.started is none { watcher.take_baseline(now) }
+  if not watcher.books.skips_large {
+    known = watcher.books.known
+    watcher.to_hash = Set.of(known.file_names().filter(file => known.has_checksum(file)))
+  }
+
   watcher
 }
 
@@ -93,6 +99,7 @@ fn Watcher.take_baseline(edit self, at: Moment) {
   _ = @feed.note_scan(at)
   @record(:baseline(baseline))
   @record(:reads_cr(at))
+  @record(:skips_large(at))
   @save()
 }
 
@@ -159,6 +166,7 @@ fn Watcher.work(edit self) {
     @record(:reads_cr(now.wall))
   }
 
+  if not @books.skips_large and @to_hash.is_empty() { @record(:skips_large(now.wall)) }
   @close_orders()
   @save_or_warn()
 }
@@ -194,7 +202,8 @@ fn Watcher.close_orders(edit self) {
 }
 
 fn Watcher.examine(edit self, file: Str) {
-  look = tree.look(@top, file, @earlier_way(file), @backlog.last_extent(file))
+  look = tree.look(@top, file, @earlier_way(file), @backlog.last_extent(file), @to_hash.has(file))
+  @upgrade_large_file(file, look)
   effect = @books.known.effect_of(file, look.reading)
   save = @backlog.settle(file, look, effect, @now()) else return
   @to_reread.swap_remove(file)
@@ -203,6 +212,16 @@ fn Watcher.examine(edit self, file: Str) {
   }
 
   for entry in @books.entries_for_save(file, save.reading, save.when) { @record(entry) }
+}
+
+// An earlier version knew even a large file by its checksum. One read shows whether it's untouched.
+fn Watcher.upgrade_large_file(edit self, file: Str, look: tree.Look) {
+  if not look.is_fault { @to_hash.swap_remove(file) }
+  if look.large_checksum is some(checksum)
+      and @books.known.description_of(file) == :text(checksum)
+      and look.reading is :opaque(description) {
+    @record(:unread(LargeFile { file, description, since: @last_scan }))
+  }
 }
 
 fn Watcher.earlier_way(self, file: Str) -> tree.Earlier? {
@@ -233,6 +252,7 @@ fn Watcher.scan(edit self) {
     @books.known.effect_of(file, tree.read_file(@top, file)) != :nothing
   })
 
+  @to_hash.retain(file => differing.has(file))
   now = @now()
   for file in differing {
     // Earlier versions didn't read Latin-1, or end a line at a lone CR, so the file may be
