@@ -1648,3 +1648,27 @@ test "half of a number isn't recorded from a new file that's still growing" with
     expect changes.size == 1 and changes[0].starts_with("unapproved: new.ini a (none) -> 1234 ")
   })
 }
+
+test "the watcher carries on once the reader of its output has gone" with scenarios {
+  in_plant(() => {
+    file_order("A", 5, 15)
+    watching = start_watcher()
+    watching.close_output()
+    until(6)
+    save_ahu(21)
+    until(7)
+    save_ahu(21, alarm: 99)
+    until(8)
+    save_ahu(21)
+    until(16)
+    stop(watching)
+    expect reported("A") == """
+      A (Ann), 00:05 to 00:15: exceeded
+        done: ahu.ini setpoint
+        not done: line/fan.json speed
+        unapproved: ahu.ini alarm 30 -> 99 at 00:07; put back at 00:08
+        unapproved: ahu.ini alarm 99 -> 30 at 00:08
+      Checked until 00:16
+      """
+  })
+}
