@@ -53,6 +53,9 @@ type Watcher {
 
 // Watches until a signal arrives.
 pub fn run(folders: Folders, signals: sockets.SignalQueue) {
+  // Any other way of printing ends the program if the reader has gone.
+  claim never uses Stdout except [io.write_stdout]
+
   var watcher = Watcher.start(folders)
   loop {
     watcher.work()
