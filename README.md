@@ -41,6 +41,8 @@ The watcher prints each change once it's saved, and each order as it closes. The
 
 `workwatch report state` prints every order, and every change that no order covers. It can run beside the watcher. Each command exits with 0 whatever the verdicts are, with 1 if it fails and with 2 for a wrong command line.
 
+If the reader of either of the watcher's outputs ends, the watcher carries on, and drops the lines that it can't deliver. `report` still has the record. But if a reader stays and stops reading, the watcher waits for it once the pipe is full. Until that reader reads or ends, the watcher sees no saves, closes no orders and may not stop for SIGTERM. That counts as being frozen, so a wait of over 5 seconds is recorded as not watched, and marks verdicts. To rule that out, send both outputs to a file.
+
 The first start takes the tree as it is for the baseline. Keep one state folder for each tree, and don't let technicians write to it or to the orders. state/journal.jsonl has the whole record, with a line of JSON for each entry. Run the watcher as root or as the files' owner if you can, since only then does Linux tell it that a file is still being written.
 
 ## Orders

@@ -319,7 +319,7 @@ fn Watcher.record(edit self, take entry: Entry) {
 // Makes what's new durable, and only then prints it.
 fn Watcher.save(edit self) {
   // A commit with no time is the one that starts a journal, and counts no entries.
-  claim before Console.print(_) {
+  claim before io.write_stdout(_) {
     any Journal.commit(_, until) returned _ { until is not none }
   }
 
@@ -336,8 +336,14 @@ fn Watcher.save(edit self) {
   checked_until = @checked_until()
   if @unannounced.is_empty() and @journal.checked_until == checked_until { return }
   @journal.commit(checked_until)
+  var lines = ""
   for entry in replace(edit @unannounced, []) {
-    for line in report.announcement(@books, entry) { Console.print(line) }
+    for line in report.announcement(@books, entry) { lines.add("{line}\n") }
+  }
+
+  // Lines that can't be delivered are dropped, since the record has all that they say.
+  if not lines.is_empty() {
+    io.write_stdout(lines) catch _ {}
   }
 }
 
