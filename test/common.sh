@@ -43,3 +43,12 @@ file_order() {
  "closes": "$(date -u -d "$3 seconds" +%FT%TZ)", "changes": [$4]}
 END
 }
+
+# opened ID: waits until the watcher has seen that order's window open.
+opened() {
+  for _ in $(seq 1200); do
+    if grep -q "^{\"opened\":\"$1\"}" state/journal.jsonl; then return; fi
+    sleep 0.05
+  done
+  die "$1 never opened"
+}

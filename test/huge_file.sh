@@ -20,7 +20,7 @@ quickly start
 setpoint='{"file": "ahu.ini", "setting": "cooling/setpoint", "min": 18, "max": 22}'
 file_order A 3 9 "$setpoint"
 file_order C 3 9 "$setpoint"', {"file": "disk.img", "setting": "[file]", "remove": true, "optional": true}'
-until grep -q '"opened"' state/journal.jsonl; do sleep 0.05; done
+opened A
 echo '{"speed": 99}' > plant/fan.json
 sleep 1
 echo '{"speed": 50}' > plant/fan.json
