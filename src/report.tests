@@ -1,5 +1,6 @@
 import ./findings { Change }
-import ./samples { at, change, during, item, minute, order }
+import ./ledger { MissedSave }
+import ./samples { at, change, during, item, minute, number, order }
 
 fn recorded(changes: [Change]) -> Ledger {
   var books = Ledger.new()
@@ -62,4 +63,43 @@ test "a name or a value can't forge a line or move the cursor" {
 
   expect short([finding_text(findings.judge(forged, []))])
     == `unapproved: "a\nb.ini" "x 1 -> 2" (none) -> "\u001b[2K\u202e" at 01:00Z`
+}
+
+type Job = done | half_of_the_pairs | beside_other_changes | beside_missed_saves
+
+// Each run takes a second or so. If any step went through all of the order for each setting, file
+// or change, it would run out of time.
+test "a job of 60,000 settings is judged, closed and reported without delay, whatever its shape" {
+  set_time_limit(30s)
+  (job, file_count) = (each(Job.all), each(1, 60_000))
+  items = List.filled_by(60_000, n => {
+    plain = item("line/{n % file_count}.ini x{n}", 1, 5)
+    if job is :half_of_the_pairs {
+      orders.Item { ..plain, is_optional: true, together: "{n / 2}" }
+    } else {
+      plain
+    }
+  })
+
+  var books = Ledger.new()
+  books.apply(:filed(order("A", 10, 20, items)))
+  saved = if job is :half_of_the_pairs { items[30_000..] } else { items[..] }
+  for file, in_file in saved.group_by(each => each.setting.file) {
+    reading = Map.of(in_file, each => (each.setting.name, number(2)))
+    for entry in books.entries_for_save(file, :values(reading), at(11)) { books.apply(entry) }
+    other = "{file}.old"
+    if job is :beside_other_changes {
+      for entry in books.entries_for_save(other, :values(reading), at(12)) { books.apply(entry) }
+    } else if job is :beside_missed_saves {
+      expect not books.follows(other)
+      books.apply(:missed(MissedSave { file: other, when: at(12) }))
+    }
+  }
+
+  closed: Entry = :closed(books.due_to_close(minute(20))[0])
+  books.apply(closed)
+  lines = announcement(books, closed)
+  expect lines[0].ends_with(": fulfilled")
+  expect lines.count(line => line.starts_with("  done: ")) == saved.size
+  expect lines.size == if job is :beside_other_changes { 120_001 } else { 60_001 }
 }
