@@ -40,12 +40,12 @@ pub fn Interval.crosses_edge(self, window: Window) -> Bool {
 }
 
 fn fits_but_for_time(order: Order, change: Change) -> Bool {
-  order.items.any(item => item.setting == change.setting and item.allowed.accepts(change.after))
+  order.items.accepts(change.setting, change.after)
 }
 
 // Whether the order would approve the change, if we knew that it was made at `moment`.
 pub spec fn approves_at(order: Order, change: Change, moment: Moment) -> Bool {
-  order.window.opens <= moment < order.window.closes and any item in order.items {
+  order.window.opens <= moment < order.window.closes and any item in order.items.list {
     item.setting == change.setting and orders.allows(item.allowed, change.after)
   }
 }

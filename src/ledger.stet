@@ -143,7 +143,7 @@ pub fn Ledger.due_to_open(self, now: Moment) -> List<Text> {
 
 // Whether the file is on record or in an order, as an editor's temporary file isn't.
 pub fn Ledger.follows(self, file: Str) -> Bool {
-  @known.has(file) or @open.any((_, order) => order.items.any(item => item.setting.file == file))
+  @known.has(file) or @open.any((_, order) => order.items.names_file(file))
 }
 
 // Returns an entry for each value that differs from the last known one. A file that was read both
@@ -221,15 +221,20 @@ fn Ledger.judged(self, changes: [Change], when: Interval) -> List<Entry> {
 }
 
 spec fn Ledger.are_orders_during(self, during: [Order], when: Interval) -> Bool {
-  has_open = every _, order in @open { during.has(order) or not when.overlaps(order.window) }
+  has_open = every _, order in @open { is_among(order, during) or not when.overlaps(order.window) }
   has_closed = every _, closing in @closed {
-    during.has(closing.order) or not when.crosses_edge(closing.order.window)
+    is_among(closing.order, during) or not when.crosses_edge(closing.order.window)
   }
 
   has_open and has_closed and every order in during {
-    (any _, open in @open { open == order })
-      or (when.crosses_edge(order.window) and any _, closing in @closed { closing.order == order })
+    (any _, open in @open { identical(open, order) })
+      or (when.crosses_edge(order.window)
+        and any _, closing in @closed { identical(closing.order, order) })
   }
+}
+
+spec fn is_among(order: Order, others: [Order]) -> Bool {
+  any other in others { identical(other, order) }
 }
 
 // A closed order can make a change uncertain, as when its file was unreadable at the close. But it
@@ -237,23 +242,32 @@ spec fn Ledger.are_orders_during(self, during: [Order], when: Interval) -> Bool 
 fn Ledger.orders_during(self, when: Interval) -> List<Order> {
   claim @are_orders_during(result, when)
 
-  var during = List<Order>()
-  for _, order in @open {
-    if when.overlaps(order.window) { during.push(order) }
+  open = @open.filter_map((_, order) => if when.overlaps(order.window) { order } else { none })
+  closed = @closed.filter_map((_, closing) => if when.crosses_edge(closing.order.window) {
+    closing.order
+  } else {
+    none
+  })
+
+  prove every _, order in @open { is_among(order, open) or not when.overlaps(order.window) }
+  prove every _, closing in @closed {
+    is_among(closing.order, closed) or not when.crosses_edge(closing.order.window)
   }
 
-  for _, closing in @closed {
-    if when.crosses_edge(closing.order.window) { during.push(closing.order) }
-  }
-
-  during.sorted_by(order => order.id)
+  during = open + closed
+  prove @are_orders_during(during, when)
+  spec unsorted = during
+  sorted = during.sorted_by(order => order.id)
+  prove every order in unsorted { is_among(order, sorted) }
+  prove every order in sorted { is_among(order, unsorted) }
+  sorted
 }
 
 // The outcome that the order would have if nothing more were found.
 pub fn Ledger.outcome_so_far(self, order: Order) -> Outcome {
   // It goes by the whole record, though it only looks at part.
-  claim result.progress.size == order.items.size
-  claim every at, item in order.items {
+  claim result.progress.size == order.items.list.size
+  claim every at, item in order.items.list {
     (result.progress[at] == :done) == verdicts.was_done(order, item, @found)
   }
 
@@ -273,11 +287,11 @@ pub fn Ledger.outcome_so_far(self, order: Order) -> Outcome {
       and (every gap in @gaps {
         gap.latest < order.window.opens or order.window.closes <= gap.earliest
       })
-      and every item in order.items { @was_in_view(item.setting.file, order.window) }
+      and every item in order.items.list { @was_in_view(item.setting.file, order.window) }
   }
 
   found = @found.filter(finding => finding.change.when.overlaps(order.window))
-  prove every item in order.items {
+  prove every item in order.items.list {
     verdicts.made_in_window(order, item, found) == verdicts.made_in_window(order, item, @found)
   } by {
     overlapping_is_enough(order, item, @found)
@@ -293,6 +307,8 @@ proof fn overlapping_is_enough(order: Order, item: Item, found: [Finding]) {
     found.filter(finding => finding.change.when.overlaps(order.window)),
   ) == verdicts.made_in_window(order, item, found)
 }
+
+spec fn is_at_or_below(file: Str, path: Str) -> Bool { file == path or orders.is_below(file, path) }
 
 spec fn Ledger.was_in_view(self, file: Str, window: Window) -> Bool {
   has_past_spot = any spot in @past_blind_spots {
@@ -323,11 +339,7 @@ pub fn Ledger.blind_spots_of(self, order: Order) -> List<BlindSpot> {
 fn BlindSpot.hides(self, order: Order) -> Bool {
   @since < order.window.closes
     and order.window.opens <= (@until else order.window.opens)
-    and order.items.any(item => is_at_or_below(item.setting.file, @path))
-}
-
-fn is_at_or_below(file: Str, path: Str) -> Bool {
-  file.strip_prefix(path) is some(rest) and (rest.is_empty() or rest.starts_with("/"))
+    and (order.items.names_file(@path) or order.items.names_file_below(@path))
 }
 
 // Returns the orders that can be closed, given that every change before `checked_until` is on

@@ -84,7 +84,7 @@ fn check(file: cli.File) {
     fail Refusal { message: "{file.text()}: {invalid.reason}" }
   }
 
-  count = order.items.size.with_noun("setting", "settings")
+  count = order.items.list.size.with_noun("setting", "settings")
   Console.print(printf.replace_control_chars("{id} is well formed, and names {count}"))
 }
 

@@ -23,9 +23,77 @@ pub data Item {
   together: Text? = none,
 }
 
+// An order's items. There may be tens of thousands, and as many changes to judge, so they're
+// indexed.
+pub type Items {
+  pub readonly list: List<Item>,
+  by_setting: Map<Setting, List<Item>>,
+  files: Set<Text>,
+  folders: Set<Text>,
+}
+  claim every item in @list {
+    @by_setting.get(item.setting) is some(group) and group.has(item)
+  }
+  claim every setting, group in @by_setting {
+    every item in group { item.setting == setting and @list.has(item) }
+  }
+  claim every file: Text {
+    @files.has(file) == any item in @list { item.setting.file == file }
+  }
+  claim every folder: Text {
+    @folders.has(folder) == any item in @list { is_below(item.setting.file, folder) }
+  }
+
+pub Items is StandIn {
+  fn stand_in(self) -> List<Item> { copy @list }
+  fn from_stand_in(take list: List<Item>) -> Items? { Items.new(list) }
+}
+
 // An order is copied for each save in its window, so the copies share their items.
-pub data Order { id: Text, technician: Text, window: Window, items: Frozen<List<Item>> }
+pub data Order { id: Text, technician: Text, window: Window, items: Frozen<Items> }
 pub Order is Json
+
+pub fn Items.new(take list: List<Item>) -> Items {
+  claim result.list == list
+
+  files = Set.of(list.map(item => item.setting.file))
+  folders = Set.of(list.flat_map(item => folders_above(item.setting.file)))
+  by_setting = list.group_by(item => item.setting)
+  Items { list, by_setting, files, folders }
+}
+
+pub spec fn is_below(file: Str, folder: Str) -> Bool {
+  folder.size < file.size and file.starts_with(folder) and file[folder.size] == '/'
+}
+
+fn folders_above(file: Str) -> List<Text> {
+  claim every folder: Text { result.has(folder) == is_below(file, folder) }
+
+  var folders = List<Text>()
+  for at, byte in file.bytes {
+    if byte == '/' { folders.push(file[..at]) }
+  }
+
+  folders
+}
+
+pub fn Items.accepts(self, setting: Setting, value: Value?) -> Bool {
+  claim result == any item in @list { item.setting == setting and allows(item.allowed, value) }
+
+  @by_setting.get(setting) is some(group) and group.any(item => item.allowed.accepts(value))
+}
+
+pub fn Items.names_file(self, file: Str) -> Bool {
+  claim result == any item in @list { item.setting.file == file }
+
+  @files.has(file)
+}
+
+pub fn Items.names_file_below(self, folder: Str) -> Bool {
+  claim result == any item in @list { is_below(item.setting.file, folder) }
+
+  @folders.has(folder)
+}
 
 // README.md's table of rules. It shares nothing with the code but std's comparison of two numbers.
 pub spec fn allows(rule: Allowed, value: Value?) -> Bool {
@@ -115,8 +183,8 @@ fn order_of(id: Str, written: OrderFile) -> Order {
     result.id == id
       and result.window.opens == written.opens.moment()
       and result.window.closes == written.closes.moment()
-      and result.items.size == written.changes.size
-      and every at, item in result.items { is_as_written(item, written.changes[at]) }
+      and result.items.list.size == written.changes.size
+      and every at, item in result.items.list { is_as_written(item, written.changes[at]) }
   }
 
   (opens, closes) = (written.opens.moment(), written.closes.moment())
@@ -144,7 +212,7 @@ fn order_of(id: Str, written: OrderFile) -> Order {
     id,
     technician: written.technician,
     window: Window { opens, closes },
-    items: Frozen.of(items),
+    items: Frozen.of(Items.new(items)),
   }
 }
 

@@ -15,7 +15,7 @@ fn refusal(text: Str) -> Text {
 // `value` is JSON, or empty for a removal.
 fn accepts(rule: Str, value: Str) -> Bool {
   given = if value == "" { none } else { formats.leaf_value(json.parse(value).tree()) }
-  parse("WO-1", order_text(item_text(", {rule}"))).items[0].allowed.accepts(given)
+  parse("WO-1", order_text(item_text(", {rule}"))).items.list[0].allowed.accepts(given)
 }
 
 test "an order's times can be in any zone" {

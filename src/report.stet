@@ -78,7 +78,7 @@ fn order_lines(books: Ledger, order: Order, exceptions: [Exception]) -> List<Tex
   outcome = books.closed.get(order.id)?.outcome else books.outcome_so_far(order)
   status = if books.closed.has(order.id) { verdict_text(outcome) } else { "not closed yet" }
   var lines: List<Text> = ["{heading(order)}: {status}"]
-  for index, item in order.items {
+  for index, item in order.items.list {
     together = if item.together is some(label) { ", together: {word(label)}" } else { "" }
     note = if item.is_optional { " (optional{together})" } else { "" }
     lines.push("  {progress_text(outcome.progress[index])}: {setting_text(item.setting)}{note}")

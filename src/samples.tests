@@ -1,7 +1,7 @@
 // Short ways to write orders and changes in tests. Times are minutes since 1970.
 import json
 import ./findings { Change, Interval }
-import ./orders { Item, Order, Range, Setting, Window }
+import ./orders { Item, Items, Order, Range, Setting, Window }
 import ./values { Value }
 
 pub fn minute(count: Int) -> Moment { Moment.from_seconds(count * 60) }
@@ -22,7 +22,7 @@ pub fn item(place: Str, low: Int, high: Int) -> Item {
 
 pub fn order(id: Str, opens: Int, closes: Int, items: [Item]) -> Order {
   window = Window { opens: minute(opens), closes: minute(closes) }
-  Order { id, technician: "Ann", window, items: Frozen.of(copy items) }
+  Order { id, technician: "Ann", window, items: Frozen.of(Items.new(copy items)) }
 }
 
 pub fn change(place: Str, before: Int, after: Int, when: Interval) -> Change {

@@ -107,6 +107,31 @@ fn progress_of(order: Order, item: Item, found: [Finding]) -> Progress {
   if is_begun { :undone } else { :not_done }
 }
 
+spec fn of_setting(item: Item, found: [Finding]) -> [Finding] {
+  found.filter(finding => finding.change.setting == item.setting)
+}
+
+// Each item only goes through the changes to its own setting.
+fn progress_of_each(order: Order, found: [Finding]) -> List<Progress> {
+  claim result.size == order.items.list.size
+  claim every at, item in order.items.list {
+    result[at] == progress_of(order, item, of_setting(item, found))
+      and (result[at] == :done) == was_done(order, item, found)
+  }
+
+  by_setting = found.group_by(finding => finding.change.setting)
+  order.items.list.map(item => {
+    own = by_setting.get(item.setting) else []
+    prove identical(own[..], of_setting(item, found))
+    proof own_changes_are_enough(order, item, found)
+    progress_of(order, item, own)
+  })
+}
+
+proof fn own_changes_are_enough(order: Order, item: Item, found: [Finding]) {
+  claim made_in_window(order, item, of_setting(item, found)) == made_in_window(order, item, found)
+}
+
 fn is_respelling(change: Change) -> Bool { may_be_same_number(change.after, change.before) }
 
 // A number whose exponent is too large to compare may be any other, as 0e9999999999999999 is 0.
@@ -121,7 +146,7 @@ fn changes_to(item: Item, order: Order, found: [Finding]) -> List<Finding> {
 }
 
 pub fn names_file_of(order: Order, finding: Finding) -> Bool {
-  order.items.any(item => item.setting.file == finding.change.setting.file)
+  order.items.names_file(finding.change.setting.file)
 }
 
 pub fn exceeds(order: Order, finding: Finding) -> Bool {
@@ -137,32 +162,36 @@ fn casts_doubt(order: Order, finding: Finding) -> Bool {
       and names_file_of(order, finding))
 }
 
-// Whether the order needs this item, given what else was done.
-fn is_needed(item: Item, items: [Item], progress: [Progress]) -> Bool {
-  require items.size == progress.size
-
-  if not item.is_optional { return true }
-  item.together is not none and any at in 0..items.size {
-    items[at].together == item.together and progress[at] == :done
-  }
-}
-
 fn is_complete(order: Order, progress: [Progress]) -> Bool {
-  require order.items.size == progress.size
+  require order.items.list.size == progress.size
   claim result == is_whole_job(order, progress)
 
-  progress.has(:done) and every at, item in order.items {
-    progress[at] == :done or not is_needed(item, order.items, progress)
+  var begun = Set<Text>()  // An optional item is needed if one with its label was done.
+  for at, item in order.items.list {
+    invariant every label: Text {
+      begun.has(label) == any earlier in 0..at {
+        order.items.list[earlier].together == label and progress[earlier] == :done
+      }
+    }
+
+    if progress[at] == :done and item.together is some(label) { begun.add(label) }
+  }
+
+  progress.has(:done) and every at, item in order.items.list {
+    progress[at] == :done
+      or (item.is_optional and not (item.together is some(label) and begun.has(label)))
   }
 }
 
 pub spec fn is_whole_job(order: Order, progress: [Progress]) -> Bool {
-  progress.size == order.items.size and progress.has(:done) and every at, item in order.items {
-    progress[at] == :done
-      or (item.is_optional and every other_at, other in order.items {
-        item.together is none or other.together != item.together or progress[other_at] != :done
-      })
-  }
+  progress.size == order.items.list.size
+    and progress.has(:done)
+    and every at, item in order.items.list {
+      progress[at] == :done
+        or (item.is_optional and every other_at, other in order.items.list {
+          item.together is none or other.together != item.together or progress[other_at] != :done
+        })
+    }
 }
 
 // No order is sure to cover it, and it may have been made in this one's window, to one of its
@@ -171,13 +200,16 @@ pub spec fn may_exceed(order: Order, finding: Finding) -> Bool {
   finding.covered_by.is_empty()
     and order.window.opens <= finding.change.when.latest
     and finding.change.when.earliest < order.window.closes
-    and any item in order.items { item.setting.file == finding.change.setting.file }
+    and any item in order.items.list { item.setting.file == finding.change.setting.file }
 }
 
 // `was_watched` is false if a change during the window may have been missed.
 pub fn outcome_of(order: Order, found: [Finding], was_watched: Bool) -> Outcome {
-  claim result.progress.size == order.items.size
-  claim every at, item in order.items { result.progress[at] == progress_of(order, item, found) }
+  claim result.progress.size == order.items.list.size
+  claim every at, item in order.items.list {
+    result.progress[at] == progress_of(order, item, of_setting(item, found))
+      and (result.progress[at] == :done) == was_done(order, item, found)
+  }
 
   // It's exceeded exactly when one of its files had an unapproved change during its window.
   claim (result.verdict == :exceeded) == any finding in found {
@@ -185,7 +217,7 @@ pub fn outcome_of(order: Order, found: [Finding], was_watched: Bool) -> Outcome 
       and finding.maybe_covered_by.is_empty()
       and order.window.opens <= finding.change.when.earliest
       and finding.change.when.latest < order.window.closes
-      and any item in order.items { item.setting.file == finding.change.setting.file }
+      and any item in order.items.list { item.setting.file == finding.change.setting.file }
   }
 
   // Otherwise it's fulfilled exactly when something was done, and nothing was left half done.
@@ -193,7 +225,7 @@ pub fn outcome_of(order: Order, found: [Finding], was_watched: Bool) -> Outcome 
     or (result.verdict == :fulfilled) == is_whole_job(order, result.progress)
 
   // It isn't fulfilled if all that it covers of a needed setting is new spellings.
-  claim every item in order.items {
+  claim every item in order.items.list {
     item.is_optional or result.verdict != :fulfilled or any finding in found {
       finding.change.setting == item.setting
         and finding.covered_by.has(order.id)
@@ -214,7 +246,7 @@ pub fn outcome_of(order: Order, found: [Finding], was_watched: Bool) -> Outcome 
         finding.maybe_covered_by.has(order.id) or may_exceed(order, finding)
       }))
 
-  progress = order.items.map(item => progress_of(order, item, found))
+  progress = progress_of_each(order, found)
   if found.any(finding => exceeds(order, finding)) {
     return Outcome { verdict: :exceeded, is_uncertain: false, progress }
   }

@@ -104,7 +104,7 @@ test "a new spelling that crosses an edge can't have done the job" {
 
 test "an order that's filed late can't take another's work for its own by respelling it" {
   subject = order("A", 10, 20, [item("a.ini x", 1, 5)])
-  other = order("B", 10, 20, subject.items)
+  other = order("B", 10, 20, subject.items.list)
   found = [
     findings.judge(respelled("1", "2", at(11)), [other]),
     findings.judge(respelled("2", "2.0", at(12)), [subject, other]),
