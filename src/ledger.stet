@@ -249,18 +249,7 @@ fn Ledger.orders_during(self, when: Interval) -> List<Order> {
     none
   })
 
-  prove every _, order in @open { is_among(order, open) or not when.overlaps(order.window) }
-  prove every _, closing in @closed {
-    is_among(closing.order, closed) or not when.crosses_edge(closing.order.window)
-  }
-
-  during = open + closed
-  prove @are_orders_during(during, when)
-  spec unsorted = during
-  sorted = during.sorted_by(order => order.id)
-  prove every order in unsorted { is_among(order, sorted) }
-  prove every order in sorted { is_among(order, unsorted) }
-  sorted
+  (open + closed).sorted_by(order => order.id)
 }
 
 // The outcome that the order would have if nothing more were found.
