@@ -2,13 +2,7 @@
 
 ## Open questions
 - **Is a job undone if only another order covers putting its number back?** It isn't, as before, though the setting then ends at the number that it began with. Otherwise one technician's approved work would make another's finished job partial.
-- **Should every save that's overwritten unseen mark a verdict?** Only those in a stall of over a second do. Marking the rest would make a script that edits a file twice in a row uncertain at random.
-- **Should a file with a second hard link count as out of view?** It doesn't, until a scan finds a change that wasn't reported. Counting it always would mark every order on a tree that's backed up by hard links.
-- **Should any downtime mark a verdict, however short?** It does, since by rule 5 the job may have gone beyond its order. So a restart in a window makes a correct job "fulfilled (uncertain)".
-- **Should a slow save mark a verdict?** It doesn't, though it looks the same as a writer that drops a file's last lines and brings them back with a change. Marking it would cast doubt on every save over a bad link. README.md lists this with the other things that can be missed, which are the limits of rules 2 and 5.
-- **What if a comment has a stray CR, in a file whose lines end with LF?** It ends the line there too, so what follows isn't a comment's bytes under rule 8. If that isn't a valid line, the file is followed whole. Skipping it would let one LF at the end of a CR file hide settings again.
-- **What if a line is valid UTF-8 but for the comment at its end?** Reading all of it as Latin-1 would let the comment rename a key or a section, against rule 8. So the comment is left out when the line's encoding is chosen.
-- **What if an old record has a file's checksum, and also its values from before it stopped being UTF-8?** The values that differ are listed at the upgrade, even if the file is untouched, as for any file that can be read again. They really did change, and staying quiet would break rule 2.
+- **Should a known file's unfinished last line put off its other values?** It does, for up to a minute, if the writer keeps the file open and changes that line every second or so. What's then put back or removed only marks the orders that name the file. That's also so of a value that a new file gains after it's on record, which is the limit of rule 10. Recording such states could record half a number in a correct job's file.
 
 ## Rules that must always hold
 1. A change is covered only when its setting, its value and its time all fit the same order.
@@ -31,6 +25,10 @@ Coverage and verdicts
 - If an uncertain change could alter a verdict, the verdict goes by what's certain and is marked, so an order can be "fulfilled (uncertain)".
 - A verdict other than exceeded is also marked if any of its window wasn't watched: before the first start, in downtime, after lost events, while the tree could only be polled, or while the watcher was frozen or busy for over 5 seconds. A shorter stall only bears on the files that were saved in it.
 - So is one whose order names a file that was out of view for any of its window. That's a file that's a link, special or unreadable, or is in a folder that is, a file of over 256 MB, or a JSON or INI file that can't be split.
+- Any downtime in a window marks its verdict, however short, so a restart makes a correct job "fulfilled (uncertain)".
+- A save that's overwritten unseen only marks a verdict if that was in a stall of over a second.
+- A slow save marks no verdict, though it looks the same as a writer that drops a file's last lines and brings them back with a change. README.md lists this with the other things that can be missed, which are the limits of rules 2 and 5.
+- A file with a second hard link isn't out of view, until a scan finds a change to it that wasn't reported.
 - An order under which nothing was done is partial, even if the values were already in range.
 
 Orders
@@ -44,7 +42,8 @@ Orders
 Values
 - JSON numbers are compared by value. In INI, a new spelling such as 1.10 for 1.1 is a change, and needs approval like any other.
 - An INI value is a number, true or false if JSON would read it so, and may then have a comment after it. That comment needs a space before it, so `20 ; note` is a number and `20; note` is a text. Anything else is a text. That includes its quotes and all the rest of its line, so nothing after a text counts as a comment.
-- An INI line ends with LF, CR LF or a lone CR, in any mix, and its comment ends with it.
+- An INI line ends with LF, CR LF or a lone CR, in any mix, and its comment ends with it. So does a stray CR in a comment, in a file whose other lines end with LF. If what follows it isn't a valid line, the file is followed whole.
+- A comment at the end of a line is left out when that line's encoding is chosen.
 - A UTF-8 byte order mark at the start of an INI file is skipped, even if the first line is Latin-1.
 - A repeated INI key is named `key[1]`, `key[2]` and so on. In a key, `~`, `/` and `[` are written `~0`, `~1` and `~2`. An empty JSON list or object is a value.
 - A file that's malformed, over 16 MB, unreadable, a link or a special file is a change to `[file]`, and keeps its last known values. What differs once it can be read gets all of that time as its interval, and doesn't reopen a verdict.
@@ -66,6 +65,7 @@ Timing
 Records from before Latin-1 was read, or a lone CR ended a line
 - The values that a comment hid are taken as they are at the upgrade's first start, if the rest of the file is as it was recorded. Nothing shows what they were before. Otherwise every value that differs from the record is listed.
 - An INI file that's known only by a checksum, and changed before the upgrade's first start, is one change to `[file]`, whatever its encoding now. Nothing shows which of its values changed.
+- If the record has a file's checksum and also its values from before it stopped being UTF-8, the values that differ are listed at the upgrade, even if the file is untouched.
 
 Records from before files of over 256 MB were left unread
 - Such a file that no longer has its recorded checksum is one change to `[file]`, from that checksum to its size and time. One that still has it is out of view from that start on, and a `touch` before then isn't listed.

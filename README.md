@@ -85,9 +85,11 @@ inotify doesn't deliver a file's contents, and a save that's caught halfway must
 These leave no change on record, but mark the orders that name the file:
 - A value that's changed and put back during downtime, or while its file is out of view. That includes the time between two scans, if the second finds a change to the file that inotify didn't report.
 - A value that's overwritten while the watcher is frozen or busy for over a second.
-- A value that's seen, and replaced within about 2 seconds by a writer that doesn't close the file.
+- A value that's seen, and replaced within about 2 seconds by a writer that doesn't close the file. That's up to a minute if the file is already on record, and the writer keeps changing its unfinished last line.
 - Last lines that are missing for a while and come back as they were, if that isn't recorded: for under a second in a file that isn't split, or under a minute while their writer has the file open.
 - A new file that's gone within a second of its last save, or within about 2 seconds while it's open for writing. That's a minute if it isn't split into settings, as rsync's temporary files and malformed ones aren't.
+
+Half a save can still get on record. Linux doesn't say who closed a file, so a `touch` just after a write can pass off half a save as a whole one. That's one within 0.1 seconds, or a later one if the watcher doesn't own the file.
 
 ## What's proved
 - A range allows exactly the numbers between its ends, a list exactly its values, and a removal only a removal. An order has the window and all the changes that were written, each with its own rule. Comparing two numbers and decoding the JSON are the library's work, and are only tested here.
@@ -98,11 +100,13 @@ These leave no change on record, but mark the orders that name the file:
 - When a round closes orders, it closes exactly those whose windows have been checked to the end. That rounds go on, and that the time that's been checked is right and keeps up, is only tested.
 - Nothing in the folder of orders amends or withdraws an order whose opening is on record, whatever the clock says. That the opening is recorded is only tested.
 - No entry in the record removes an earlier change, gap or past time out of view, judges a change again or replaces a verdict.
+- A scan or a look reads at most 256 MB of a file, unless the look is told to compare it with an earlier record. That this happens only once is only tested.
+- The watcher only writes to standard output by a call that fails, and doesn't end the program, if the reader has gone. That it carries on, and that a closed standard error does no harm, is only tested.
 - When the watcher saves, it appends and syncs the new entries, then replaces the checkpoint, and only then prints. That this outlasts a power cut is only tested.
 
 The runtime's limits let the program write only in the state folder. The journal's checksum is checked each time that it's loaded. That catches damage, but not a forger who can write there.
 
 ## What's only tested
-Parsing, with its encodings, comments and line ends, upgrading an old record, telling a whole save from half of one, the reports, and all that touches the system. That includes the intervals themselves, and keeping the record through crashes, power cuts and disk faults.
+Parsing, with its encodings, comments and line ends, upgrading an old record, telling a whole save from half of one, how long a new file waits, a large file's size and time, the speed of a large job, the reports, and all that touches the system. That includes the intervals themselves, and keeping the record through crashes, power cuts and disk faults.
 
-Those run on a simulated machine. A model that shares no code with the program gives each change's standing and each verdict, for generated orders that overlap and have changes that go together, through stops, kills and power cuts. Saves to a file that's kept open are generated too. The scripts in test/ use real inotify, signals, racing saves, files that are kept open, a tree of 10,000 files and a Latin-1 file of nearly 16 MB. Running as a user who doesn't own the files is only tested on the simulated machine.
+Those run on a simulated machine. A model that shares no code with the program gives each change's standing and each verdict, for generated orders that overlap and have changes that go together, through new spellings, stops, kills and power cuts. Saves to a known or new file that's kept open are generated too. The scripts in test/ use real inotify, signals, racing saves, files that are kept open, a closed pipe, a tree of 10,000 files, a save of 40,000 settings, a Latin-1 file of nearly 16 MB and a sparse one of 20 GB. Running as a user who doesn't own the files is only tested on the simulated machine.
