@@ -175,6 +175,16 @@ fn reading_for(failure: io.Error) -> Reading {
 }
 
 fn read_in(folder: io.Folder, file: Str, earlier: Earlier?, edit intake: Intake) -> Reading {
+  // So the claims on read_with cover every byte that's read.
+  claim never uses files except [
+    io.File.read_with,
+    io.File.stat,
+    io.Folder.open,
+    io.Folder.stat,
+    io.Folder.list,
+    file_details.link_target_in,
+  ]
+
   stat = folder.stat(file) else return :values(Map())
   match stat.kind {
     :file => read_regular(folder.open(file), formats.format_of(file), earlier, edit intake)
