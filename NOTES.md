@@ -1,8 +1,8 @@
 # Notes
 
 ## Open questions
-- **Is a job undone if only another order covers putting its number back?** It isn't, as before, though the setting then ends at the number that it began with. Otherwise one technician's approved work would make another's finished job partial.
-- **Should a known file's unfinished last line put off its other values?** It does, for up to a minute, if the writer keeps the file open and changes that line every second or so. What's then put back or removed only marks the orders that name the file. That's also so of a value that a new file gains after it's on record, which is the limit of rule 10. Recording such states could record half a number in a correct job's file.
+- **Should damaged sign-offs stop the watcher too?** They don't, since it never reads them, and stopping would cost the record changes (rule 13). `report`, `outstanding`, `accept` and `reject` refuse them.
+- **Should a rejected value stay outstanding if it goes and comes back?** It doesn't, by the ticket's rule: the return is a new change. So accepting a range can accept that return, with no word of the earlier rejection.
 
 ## Rules that must always hold
 1. A change is covered only when its setting, its value and its time all fit the same order.
@@ -14,7 +14,11 @@
 7. The watcher never changes the settings or the orders.
 8. A comment's bytes never hide a changed value, and, short of a zero byte, never make a change.
 9. A job in which a needed setting was only respelled is never fulfilled.
-10. A new settings file can't hide an unapproved value by being kept open and then removed.
+10. A new settings file can't hide an unapproved value by being kept open and then removed. The limit is a value that it gains once it's on record, which an unfinished last line can put off for up to a minute (see Timing).
+11. A change that no order covers is outstanding until it's signed off, and a rejected one for as long as it's in force.
+12. A sign-off never removes a change from a report, covers one, or alters a verdict or its mark.
+13. A sign-off that succeeded is never lost, even through a crash or a power cut, and never costs the record a change.
+14. A change's number never moves.
 
 ## Other rules
 Coverage and verdicts
@@ -35,9 +39,20 @@ Orders
 - An order can be amended or withdrawn until its window opens. From then on, as seen by the watcher, an edit or a removal is logged and ignored, even if the clock is set back, and the ID can't be used again.
 - A malformed order is logged and approves nothing. If it was an amendment, the earlier version stands.
 - An order's file may be in the middle of a save. So one that's malformed, unreadable or gone is only logged once it has stayed so for a second, or for a minute if it's open for writing. A withdrawal doesn't wait.
-- A job isn't done if its setting ends at the value that it began the window with, or is overwritten without approval. A change that only another order covers doesn't undo it.
+- A job isn't done if its setting ends at the value that it began the window with, or is overwritten without approval. A change that only another order covers doesn't undo it, even if that puts its number back.
 - That goes by a number's value, however it's spelled. Such a job is "undone" if the order covered a change to something other than the number that it began with, and otherwise "not done". A new spelling alone never makes it "undone" or "maybe done". A number with an exponent of over 15 digits can't be compared, so changing it to another counts as a new spelling.
 - A closed order covers nothing more, even if the clock is set back.
+
+Sign-offs
+- Changes are numbered from 1 in the order recorded, covered ones too. Any that no order covers can be signed off, even a "maybe covered" one, or one in an open window.
+- A range skips covered changes and those already signed off, even if it's `5-5`. A single number may sign a change off again, even beside a range that holds it. The last decision recorded counts, whatever the clock says.
+- A number is decimal digits, and may have leading zeros. One that isn't on record, however large, exits with 1.
+- A command records all or nothing. If the disk fails at the very last step, it exits with 1 though all of it may be on record.
+- A change is in force until the record has a later change to its setting, other than a new spelling as under Orders. A change to `[file]` leaves that file's other settings in force.
+- A sign-off bears on its own change alone. Putting a rejected value back, or setting an accepted one again, is a new change.
+- The watcher prints no sign-offs, even as it closes an order.
+- Sign-offs take turns, and each waits for as long as that takes.
+- Sign-offs count as damaged if the record doesn't have the very changes that were signed, as when it alone is restored from an older backup.
 
 Values
 - JSON numbers are compared by value. In INI, a new spelling such as 1.10 for 1.1 is a change, and needs approval like any other.
@@ -55,6 +70,7 @@ Timing
 - A file that's open for writing gets 2 seconds if it has only gained or changed values, or is new and split into settings, and otherwise a minute. So a slow temporary file is listed if it has a settings file's name. The 2 seconds start again whenever an INI file is seen in a new state with an unfinished last line. A disk fault gets a minute too. Then it's recorded as it stands.
 - If Linux won't say whether a file is open, the events decide. An INI file with an unfinished last line then counts as open until a second look agrees, which usually takes 10 ms.
 - If a known file is overwritten during either wait, the state that was waiting is still recorded, provided that it was closed or was seen for 2 seconds. It isn't if the file was gone or empty, or has only grown since, as it does in a slow save.
+- A known file's unfinished last line puts off its other values for up to a minute, if the writer keeps the file open and changes that line every second or so. What's then put back or removed only marks the orders that name the file.
 - If an unfinished last line keeps a new settings file waiting past its first 2 seconds, the state that was last seen is recorded once it's overwritten or removed, with that line as it stood.
 - A file of over 256 MB counts as having only grown whenever it's larger than at the last look.
 - A state that was seen and isn't recorded counts as a time out of view, which marks the orders that name the file. That's unless it was a stage of a save: the file then grew into something new, or it grew back and had neither stalled for 2 seconds nor been closed with anything in it.
