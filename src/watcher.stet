@@ -29,6 +29,9 @@ const scan_lead = 1s
 // A round that takes longer than this is recorded as a gap.
 const longest_round = 5s
 
+// Orders that close together can have hundreds of MB to print, so it isn't all gathered first.
+const output_batch_bytes = 64 << 10
+
 type Watcher {
   top: Path,
   books: Ledger,
@@ -338,13 +341,18 @@ fn Watcher.save(edit self) {
   @journal.commit(checked_until)
   var lines = ""
   for entry in replace(edit @unannounced, []) {
-    for line in report.announcement(@books, entry) { lines.add("{line}\n") }
+    for line in report.announcement(@books, entry) {
+      lines.add("{line}\n")
+      if lines.size >= output_batch_bytes { print_or_drop(replace(edit lines, "")) }
+    }
   }
 
-  // Lines that can't be delivered are dropped, since the record has all that they say.
-  if not lines.is_empty() {
-    io.write_stdout(lines) catch _ {}
-  }
+  if not lines.is_empty() { print_or_drop(lines) }
+}
+
+// Lines that can't be delivered are dropped, since the record has all that they say.
+fn print_or_drop(lines: Str) {
+  io.write_stdout(lines) catch _ {}
 }
 
 // Stopping at a full disk would lose the values that are put back meanwhile. So entries wait in

@@ -1,0 +1,44 @@
+#!/bin/sh
+# Closes 1,000 orders at once, in a tree of 10,000 files. Each order lists all 9,100 unapproved
+# changes, which is far more output than the watcher may hold in memory.
+set -eu
+. "$(dirname "$0")/common.sh"
+
+mkdir plant orders
+# write_files FIRST LAST X
+write_files() {
+  awk -v first="$1" -v last="$2" -v x="$3" 'BEGIN {
+    for (unit = first; unit <= last; unit++) {
+      file = "plant/" unit ".ini"
+      print "x = " x > file
+      for (key = 1; key < 30; key++) print "limit" key " = " key > file
+      close(file)
+    }
+  }'
+}
+
+write_files 1 10000 1
+start
+opens=$(date -u -d '5 seconds' +%FT%TZ)
+closes=$(date -u -d '30 seconds' +%FT%TZ)
+for unit in $(seq 1000); do
+  echo "{\"technician\": \"Ann\", \"opens\": \"$opens\", \"closes\": \"$closes\", \"changes\":
+    [{\"file\": \"$unit.ini\", \"setting\": \"x\", \"min\": 2, \"max\": 3}]}" > orders/W$unit.json
+done
+
+opened W1000
+write_files 1 800 2
+
+# All at once, these would overflow inotify's queue, and lost events mark verdicts.
+for last in $(seq 2200 1300 10000); do
+  write_files $((last - 1299)) $last 9
+  printed '^unapproved' $((last - 900))
+done
+
+printed '^W999 .*: exceeded$'
+peak=$(awk '/^VmHWM/ { print $2 }' /proc/$watcher/status)
+stop
+verdicts=$(grep '^W' out | sed 's/.*: //' | sort | uniq -c | awk '{ $1 = $1; print }' | paste -sd ,)
+test "$verdicts" = '100 exceeded,1000 filed,800 fulfilled,100 partial' || die "orders: $verdicts"
+test $((peak * 1024)) -lt 150000000 || die "the watcher's peak memory was $peak KB"
+logged_nothing
