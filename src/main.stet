@@ -4,14 +4,17 @@ import io
 import printf
 import sockets
 import ./journal
+import ./ledger { Ledger }
 import ./orders
 import ./report
+import ./signoffs
 import ./watcher
 
 // Matches edits in a tree of controller settings to approved work orders.
 type Command =
   | watch(Watch)                           // follow the settings, until a signal arrives
   | report(state: cli.File, order: Text?)  // print what's on record, or just one order
+  | outstanding(state: cli.File)           // list the changes that are left to deal with
   | check(order_file: cli.File)            // say whether a work order is well formed
 
 data Watch {
@@ -62,10 +65,17 @@ fn watch(options: Watch) {
   sockets.receive_signals([:int, :term, :hup], signals => watcher.run(folders, signals))
 }
 
-fn print_report(state: cli.File, order_id: Text?) {
+data Record { books: Ledger, checked_until: Moment }
+
+fn load_record(state: cli.File) -> Record {
   (saved, books) = journal.load(state.path())
   checked_until = saved.checked_until
     else fail Refusal { message: "{state.text()}: nothing is on record" }
+  Record { books, checked_until }
+}
+
+fn print_report(state: cli.File, order_id: Text?) {
+  Record { books, checked_until } = load_record(state)
   lines = if order_id is some(id) {
     report.of_order(books, id) else fail Refusal { message: "no order {id} is on record" }
   } else {
@@ -74,6 +84,15 @@ fn print_report(state: cli.File, order_id: Text?) {
 
   for line in lines { Console.print(line) }
   Console.print(report.checked_line(checked_until))
+}
+
+// Returns the exit code.
+fn print_outstanding(state: cli.File) -> u8 {
+  Record { books, checked_until } = load_record(state)
+  left = signoffs.outstanding(books.found)
+  for line in report.of_outstanding(books, left) { Console.print(line) }
+  Console.print(report.checked_line(checked_until))
+  if left.is_empty() { 0 } else { 3 }
 }
 
 fn check(file: cli.File) {
@@ -88,12 +107,16 @@ fn check(file: cli.File) {
   Console.print(printf.replace_control_chars("{id} is well formed, and names {count}"))
 }
 
-fn run(command: Command) {
+// Returns the exit code.
+fn run(command: Command) -> u8 {
   match command {
     :watch(options) => watch(options)
     :report(state, order) => print_report(state, order)
+    :outstanding(state) => return print_outstanding(state)
     :check(order_file) => check(order_file)
   }
+
+  0
 }
 
 fn main() -> u8 {
@@ -105,6 +128,4 @@ fn main() -> u8 {
       journal.Damaged(damage) => complain("the record is damaged: {damage.reason}")
     }
   }
-
-  0
 }

@@ -1672,3 +1672,61 @@ test "the watcher carries on once the reader of its output has gone" with scenar
       """
   })
 }
+
+fn save_cooling(setpoint: Str, alarm: Str) {
+  write_file("plant/ahu.ini", spelled(setpoint, alarm))
+  wait(1s)
+}
+
+// Runs a scene from second 17, after five changes of which A covers just the second.
+fn after_five_changes(scene: fn(HostProcess)) {
+  in_plant(() => {
+    write_file("plant/ahu.ini", ahu_ini)
+    allow("A", setpoint_rule)
+    watching = start_watcher()
+    until(6)
+    save_cooling("210", "30")
+    save_cooling("21", "30")
+    save_cooling("21", "99")
+    save_cooling("21", "30")
+    until(16)
+    save_cooling("21", "45")
+    scene(watching)
+  })
+}
+
+// What `outstanding` prints, once its count and its exit code have been checked.
+fn outstanding_text() -> Text {
+  ran = run_command("outstanding state")
+  count = ran.stdout.count("\n  #")
+  expect ran.stdout.starts_with("Outstanding: {count}\n") and ran.stderr == ""
+  expect ran.exit_code == if count == 0 { 0 } else { 3 }
+  short(ran.stdout)
+}
+
+fn outstanding_numbers() -> List<Int> {
+  outstanding_text().lines().filter_map(line => (try line.strip_prefix("  #")).cut(' ').0.to_int())
+}
+
+test "the changes that no order covers are outstanding, by number" with scenarios {
+  after_five_changes(_ => {
+    expect outstanding_text() == """
+      Outstanding: 4
+        #1 unapproved: ahu.ini cooling/setpoint 20 -> 210 at 00:06
+        #3 unapproved: ahu.ini cooling/alarm 30 -> 99 at 00:08; put back at 00:09
+        #4 unapproved: ahu.ini cooling/alarm 99 -> 30 at 00:09
+        #5 unapproved: ahu.ini cooling/alarm 30 -> 45 at 00:16; in force
+      Checked until 00:15
+      """
+  })
+}
+
+test "outstanding tells a clean record from a missing one" with scenarios {
+  in_plant(() => {
+    expect run_command("outstanding state")
+      == CommandResult { exit_code: 1, stderr: "workwatch: state: nothing is on record\n" }
+    expect not main_host().run_function(() => io.exists("state"))
+    stop(start_watcher())
+    expect outstanding_text() == "Outstanding: 0\nChecked until 00:00"
+  })
+}

@@ -5,11 +5,12 @@ import time
 import ./findings { Finding, Interval }
 import ./ledger { BlindSpot, Entry, Ledger }
 import ./orders { Order, Setting }
+import ./signoffs { Outstanding }
 import ./values { Value }
 import ./verdicts { Outcome, Progress }
 
 // A change that no order covers.
-data Exception { finding: Finding, put_back: Interval? = none }
+data Exception { number: Int, finding: Finding, put_back: Interval? = none }
 
 // What the watcher prints once it has recorded an entry.
 pub fn announcement(books: Ledger, entry: Entry) -> List<Text> {
@@ -51,6 +52,17 @@ pub fn of_everything(books: Ledger) -> List<Text> {
   lines
 }
 
+pub fn of_outstanding(books: Ledger, left: [Outstanding]) -> List<Text> {
+  exceptions = Map.of(exceptions_in(books.found), exception => (exception.number, exception))
+  var lines: List<Text> = ["Outstanding: {left.size}"]
+  for change in left {
+    note = if change.is_in_force { "; in force" } else { "" }
+    lines.push("  #{change.number} {exception_text(exceptions[change.number])}{note}")
+  }
+
+  lines
+}
+
 pub fn checked_line(checked_until: Moment) -> Text { "Checked until {moment_text(checked_until)}" }
 
 fn exceptions_in(found: [Finding]) -> List<Exception> {
@@ -59,7 +71,7 @@ fn exceptions_in(found: [Finding]) -> List<Exception> {
 
   var exceptions = List<Exception>()
   var awaiting = Map<(Setting, Text), List<Size>>()  // by the value that would put them back
-  for finding in found {
+  for at, finding in found {
     change = finding.change
     for index in awaiting.swap_remove((change.setting, value_text(change.after))) else [] {
       exceptions[index].put_back = change.when
@@ -67,7 +79,7 @@ fn exceptions_in(found: [Finding]) -> List<Exception> {
 
     if finding.standing() != :covered {
       awaiting.get_or_insert((change.setting, value_text(change.before)), []).push(exceptions.size)
-      exceptions.push(Exception { finding })
+      exceptions.push(Exception { number: at + 1, finding })
     }
   }
 

@@ -132,7 +132,7 @@ proof fn own_changes_are_enough(order: Order, item: Item, found: [Finding]) {
   claim made_in_window(order, item, of_setting(item, found)) == made_in_window(order, item, found)
 }
 
-fn is_respelling(change: Change) -> Bool { may_be_same_number(change.after, change.before) }
+pub fn is_respelling(change: Change) -> Bool { may_be_same_number(change.after, change.before) }
 
 // A number whose exponent is too large to compare may be any other, as 0e9999999999999999 is 0.
 fn may_be_same_number(a: Value?, b: Value?) -> Bool {
