@@ -1,4 +1,4 @@
-// Saves the ledger's entries in the state folder.
+// Saves entries in a folder, as the ledger's are saved in the state folder.
 //
 // journal.jsonl has a line for each entry, and only grows. checkpoint.json says how much of it
 // counts, and is replaced after those lines are synced. So a crash keeps all of a batch or none,
@@ -29,13 +29,20 @@ pub data Damaged { reason: Text }
 fn entries_path(folder: Path) -> Path { "{folder}/journal.jsonl" }
 fn checkpoint_path(folder: Path) -> Path { "{folder}/checkpoint.json" }
 
-// Reads what's on record, which is nothing in a new folder. It's safe beside a running watcher.
+// Reads the watcher's record.
 pub fn load(folder: Path) -> (Journal, Ledger) {
-  var journal = Journal { folder, hash: Sha256.new() }, books = Ledger.new()
+  var books = Ledger.new()
+  journal = replay<Entry>(folder, entry => books.apply(entry))
+  (journal, books)
+}
+
+// Passes on each entry that counts, which is none in a new folder. It's safe beside a writer.
+pub fn replay<T: Json + Owned>(folder: Path, apply: fn(T)) -> Journal {
+  var journal = Journal { folder, hash: Sha256.new() }
   has_entries = io.stat(entries_path(folder)) is some(file) and file.size > 0
   saved = io.read(checkpoint_path(folder)) catch io.Error { reason: :missing, .. } {
     if has_entries { fail Damaged { reason: "checkpoint.json is missing" } }
-    return (journal, books)
+    return journal
   }
 
   checkpoint = json.decode_saved<Checkpoint>(saved) catch e {
@@ -55,20 +62,18 @@ pub fn load(folder: Path) -> (Journal, Ledger) {
 
   for line in lines.split('\n') {
     if line.is_empty() { continue }
-    books.apply(json.decode_saved<Entry>(line) catch e {
-      fail Damaged { reason: "journal.jsonl: {e}" }
-    })
+    apply(json.decode_saved<T>(line) catch e { fail Damaged { reason: "journal.jsonl: {e}" } })
   }
 
   journal.size = lines.size
   journal.checked_until = checkpoint.checked_until
-  (journal, books)
+  journal
 }
 
 fn Journal.checksum(self) -> Text { codec.hex(@hash.digest()) }
 
 // Writes entries, which count from the next commit. If it fails, it can be given them again.
-pub fn Journal.append(edit self, entries: [Entry]) {
+pub fn Journal.append<T: Json>(edit self, entries: [T]) {
   claim if succeeds { io.Appender.add returned _ and io.Appender.sync returned _ }
   claim before io.Appender.add(_, _) { io.Appender.sync never called }
 

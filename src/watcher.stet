@@ -326,7 +326,7 @@ fn Watcher.save(edit self) {
     any Journal.commit(_, until) returned _ { until is not none }
   }
 
-  claim before Journal.append(_, entries) { entries == old @unwritten }
+  claim before Journal.append<Entry>(_, entries) { entries == old @unwritten }
   claim before Journal.commit(_, until) {
     until is none or (old @unwritten).is_empty() or Journal.append returned _
   }
