@@ -4,8 +4,8 @@ import io
 import printf
 import sockets
 import ./journal
-import ./ledger { Ledger }
 import ./orders
+import ./record
 import ./report
 import ./signoffs
 import ./watcher
@@ -65,33 +65,28 @@ fn watch(options: Watch) {
   sockets.receive_signals([:int, :term, :hup], signals => watcher.run(folders, signals))
 }
 
-data Record { books: Ledger, checked_until: Moment }
-
-fn load_record(state: cli.File) -> Record {
-  (saved, books) = journal.load(state.path())
-  checked_until = saved.checked_until
-    else fail Refusal { message: "{state.text()}: nothing is on record" }
-  Record { books, checked_until }
+fn nothing_on_record(state: cli.File) -> Refusal {
+  Refusal { message: "{state.text()}: nothing is on record" }
 }
 
 fn print_report(state: cli.File, order_id: Text?) {
-  Record { books, checked_until } = load_record(state)
+  loaded = record.load(state.path()) else fail nothing_on_record(state)
   lines = if order_id is some(id) {
-    report.of_order(books, id) else fail Refusal { message: "no order {id} is on record" }
+    report.of_order(loaded.books, id) else fail Refusal { message: "no order {id} is on record" }
   } else {
-    report.of_everything(books)
+    report.of_everything(loaded.books)
   }
 
   for line in lines { Console.print(line) }
-  Console.print(report.checked_line(checked_until))
+  Console.print(report.checked_line(loaded.checked_until))
 }
 
 // Returns the exit code.
 fn print_outstanding(state: cli.File) -> u8 {
-  Record { books, checked_until } = load_record(state)
-  left = signoffs.outstanding(books.found)
-  for line in report.of_outstanding(books, left) { Console.print(line) }
-  Console.print(report.checked_line(checked_until))
+  loaded = record.load(state.path()) else fail nothing_on_record(state)
+  left = signoffs.outstanding(loaded.books.found, loaded.signed)
+  for line in report.of_outstanding(loaded.books, left) { Console.print(line) }
+  Console.print(report.checked_line(loaded.checked_until))
   if left.is_empty() { 0 } else { 3 }
 }
 

@@ -1,7 +1,8 @@
 // Short ways to write orders and changes in tests. Times are minutes since 1970.
 import json
-import ./findings { Change, Interval }
+import ./findings { Change, Finding, Interval }
 import ./orders { Item, Items, Order, Range, Setting, Window }
+import ./signoffs { Batch, Decision, SignOff, SignedChange }
 import ./values { Value }
 
 pub fn minute(count: Int) -> Moment { Moment.from_seconds(count * 60) }
@@ -27,6 +28,13 @@ pub fn order(id: Str, opens: Int, closes: Int, items: [Item]) -> Order {
 
 pub fn change(place: Str, before: Int, after: Int, when: Interval) -> Change {
   Change { setting: setting(place), before: number(before), after: number(after), when }
+}
+
+pub fn batch(decision: Decision, numbers: [Int], found: [Finding], when: Int = 0) -> Batch {
+  Batch {
+    sign_off: SignOff { decision, by: "lead", reason: "seen", at: minute(when) },
+    changes: numbers.map(each => SignedChange { number: each, change: found[each - 1].change }),
+  }
 }
 
 // The text as a Windows tool would save it.
