@@ -7,7 +7,8 @@ import ./journal
 import ./orders
 import ./record
 import ./report
-import ./signoffs
+import ./selection { Selection }
+import ./signoffs { Decision }
 import ./watcher
 
 // Matches edits in a tree of controller settings to approved work orders.
@@ -15,6 +16,8 @@ type Command =
   | watch(Watch)                           // follow the settings, until a signal arrives
   | report(state: cli.File, order: Text?)  // print what's on record, or just one order
   | outstanding(state: cli.File)           // list the changes that are left to deal with
+  | accept(Signing)                        // sign changes off as needing nothing more
+  | reject(Signing)                        // sign changes off as values that have to go
   | check(order_file: cli.File)            // say whether a work order is well formed
 
 data Watch {
@@ -23,10 +26,24 @@ data Watch {
   state: cli.File,     // where to keep the record
 }
 
+data Signing {
+  state: cli.File,   // where the record is kept
+  by: NotBlank,      // who decided
+  reason: NotBlank,  // why
+  changes: Changes,  // numbers, or ranges such as 4-9
+}
+
+type NotBlank = Text where not it.is_blank(), "can't be blank"
+type Changes = List<Selection> where it.size > 0
+
 Command is cli.Cli
 
 Watch is cli.Cli {
   settings as "--settings FOLDER", orders as "--orders FOLDER", state as "--state FOLDER"
+}
+
+Signing is cli.Cli {
+  state as "--state FOLDER", by as "--by NAME", reason as "--reason TEXT", changes as "CHANGE"
 }
 
 // Why a command can't be carried out.
@@ -90,6 +107,17 @@ fn print_outstanding(state: cli.File) -> u8 {
   if left.is_empty() { 0 } else { 3 }
 }
 
+fn sign_off(decision: Decision, options: Signing) {
+  count = record.sign_off(
+    options.state.path(),
+    options.changes,
+    decision,
+    options.by,
+    options.reason,
+  ) else fail nothing_on_record(options.state)
+  Console.print(report.signed_line(decision, count))
+}
+
 fn check(file: cli.File) {
   name = file.text().cut_last('/').1 else file.text()
   id = orders.id_of(name)
@@ -108,6 +136,8 @@ fn run(command: Command) -> u8 {
     :watch(options) => watch(options)
     :report(state, order) => print_report(state, order)
     :outstanding(state) => return print_outstanding(state)
+    :accept(options) => sign_off(:accepted, options)
+    :reject(options) => sign_off(:rejected, options)
     :check(order_file) => check(order_file)
   }
 
@@ -119,6 +149,7 @@ fn main() -> u8 {
   run(command) catch e {
     return match e {
       Refusal(refusal) => complain(refusal.message)
+      selection.Unsignable(refusal) => complain(refusal.message())
       io.Error(failure) => complain(failure.unquoted())
       journal.Damaged(damage) => complain("the record is damaged: {damage.reason}")
     }

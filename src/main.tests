@@ -1730,3 +1730,106 @@ test "outstanding tells a clean record from a missing one" with scenarios {
     expect outstanding_text() == "Outstanding: 0\nChecked until 00:00"
   })
 }
+
+// `words` is a command and its changes, as in "accept 1-5".
+fn signing(words: Str) -> Text { "{words} --state state --by lead --reason 'too high'" }
+
+fn sign(words: Str) -> Text {
+  ran = run_command(signing(words))
+  expect ran.exit_code == 0 and ran.stderr == ""
+  ran.stdout
+}
+
+test "accepting a change deals with it, but not with setting that value again" with scenarios {
+  after_five_changes(_ => {
+    expect sign("accept 1-5 3") == "Accepted 4 changes\n"
+    expect outstanding_text() == "Outstanding: 0\nChecked until 00:15"
+    save_cooling("21", "30")
+    save_cooling("21", "45")
+    expect outstanding_numbers() == [6, 7]
+  })
+}
+
+test "a sign-off that's refused says why, and records nothing" with scenarios {
+  after_five_changes(_ => {
+    (changes, message) = each(
+      ("1 2", "change 2 is covered by an order"),
+      ("1 6", "no change 6 is on record"),
+      ("1-6", "no change 6 is on record"),
+      ("2-2", "nothing to sign off: those changes are covered or already signed off"),
+      ("0", "no change 0 is on record"),
+      ("99999999999999999999", "no change 99999999999999999999 is on record"),
+    )
+
+    expect run_command(signing("accept {changes}"))
+      == CommandResult { exit_code: 1, stderr: "workwatch: {message}\n" }
+    expect outstanding_numbers() == [1, 3, 4, 5] and not reported().contains("#")
+  })
+}
+
+test "a sign-off needs a name, a reason and well formed changes" with scenarios {
+  after_five_changes(_ => {
+    for words in [
+      "--by lead --reason seen 5-3",
+      "--by lead --reason seen x",
+      "--by lead --reason seen 6 x",
+      "--by lead --reason seen",
+      "--by lead --reason ' ' 1",
+      "--by '' --reason seen 1",
+      "--by lead 1",
+      "--reason seen 1",
+    ] {
+      expect run_command("accept --state state {words}").exit_code == 2
+    }
+
+    expect outstanding_numbers() == [1, 3, 4, 5] and not reported().contains("#")
+  })
+}
+
+test "a sign-off doesn't create a state folder" with scenarios {
+  in_plant(() => {
+    expect run_command(signing(each("accept 1", "reject 1")))
+      == CommandResult { exit_code: 1, stderr: "workwatch: state: nothing is on record\n" }
+    expect not main_host().run_function(() => io.exists("state"))
+  })
+}
+
+test "a change that's accepted in an open window still exceeds its order" with scenarios {
+  in_plant(() => {
+    write_file("plant/ahu.ini", ahu_ini)
+    allow("A", setpoint_rule)
+    watching = start_watcher()
+    until(6)
+    save_cooling("21", "30")
+    save_cooling("21", "45")
+    expect sign("accept 2") == "Accepted 1 change\n"
+    until(16)
+    stop(watching)
+    expect short(watching.stdout()).lines().last_items(3).join("\n") == """
+      A (Ann), 00:05 to 00:15: exceeded
+        done: ahu.ini cooling/setpoint
+        unapproved: ahu.ini cooling/alarm 30 -> 45 at 00:07
+      """
+    expect outstanding_numbers() == []
+  })
+}
+
+test "accepting a change that's maybe covered doesn't do the job, or lift the mark" with scenarios {
+  in_plant(() => {
+    write_file("plant/ahu.ini", ahu_ini)
+    allow("A", setpoint_rule)
+    stop_after_a_second(start_watcher())
+    save_cooling("21", "30")
+    until(7)
+    watching = start_watcher()
+    until(9)
+    expect outstanding_text().lines()[1]
+      == "  #1 maybe covered by A: ahu.ini cooling/setpoint 20 -> 21 between 00:01 and 00:08 "
+        + "(uncertain: crosses an edge of A); in force"
+    expect sign("accept 1") == "Accepted 1 change\n"
+    until(16)
+    stop(watching)
+    expect outstanding_numbers() == []
+    expect reported("A").starts_with("A (Ann), 00:05 to 00:15: partial (uncertain)\n  maybe done: ")
+  })
+}

@@ -5,7 +5,7 @@ import time
 import ./findings { Finding, Interval }
 import ./ledger { BlindSpot, Entry, Ledger }
 import ./orders { Order, Setting }
-import ./signoffs { Outstanding }
+import ./signoffs { Decision, Outstanding }
 import ./values { Value }
 import ./verdicts { Outcome, Progress }
 
@@ -61,6 +61,14 @@ pub fn of_outstanding(books: Ledger, left: [Outstanding]) -> List<Text> {
   }
 
   lines
+}
+
+pub fn signed_line(decision: Decision, count: Size) -> Text {
+  changes = if count == 1 { "1 change" } else { "{count} changes" }
+  match decision {
+    :accepted => "Accepted {changes}"
+    :rejected => "Rejected {changes}"
+  }
 }
 
 pub fn checked_line(checked_until: Moment) -> Text { "Checked until {moment_text(checked_until)}" }

@@ -103,3 +103,5 @@ test "a job of 60,000 settings is judged, closed and reported without delay, wha
   expect lines.count(line => line.starts_with("  done: ")) == saved.size
   expect lines.size == if job is :beside_other_changes { 120_001 } else { 60_001 }
 }
+
+expect signed_line(:accepted, 9100) == "Accepted 9100 changes"

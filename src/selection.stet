@@ -8,8 +8,23 @@ pub type Selection =
   | range(first: Int, last: Int)
   | too_large(digits: Text)  // It's well formed, but no record could have such a number.
 
+pub Selection is Shown {
+  fn text(self) -> Text {
+    match self {
+      :single(number) => "{number}"
+      :range(first, last) => "{first}-{last}"
+      :too_large(digits) => digits
+    }
+  }
+}
+
+pub Selection is FromText {
+  misfit = "must be a number, or a forward range such as 4-9"
+  fn read(text: Str) -> Selection? { parse(text) }
+}
+
 // Reads a number, or a range such as 4-9. Returns none if it's malformed or backward.
-pub fn parse(text: Str) -> Selection? {
+fn parse(text: Str) -> Selection? {
   (from, after_dash) = text.cut('-')
   to = after_dash else from
   if (try parse_number(from)).compare(try parse_number(to)) > 0 { return none }
