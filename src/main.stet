@@ -88,13 +88,14 @@ fn nothing_on_record(state: cli.File) -> Refusal {
 
 fn print_report(state: cli.File, order_id: Text?) {
   loaded = record.load(state.path()) else fail nothing_on_record(state)
-  lines = if order_id is some(id) {
-    report.of_order(loaded.books, id) else fail Refusal { message: "no order {id} is on record" }
+  if order_id is some(id) {
+    lines = report.of_order(loaded.books, id)
+      else fail Refusal { message: "no order {id} is on record" }
+    for line in lines { Console.print(line) }
   } else {
-    report.of_everything(loaded.books)
+    report.of_everything(loaded.books, line => Console.print(line))
   }
 
-  for line in lines { Console.print(line) }
   Console.print(report.checked_line(loaded.checked_until))
 }
 

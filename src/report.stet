@@ -39,17 +39,16 @@ pub fn of_order(books: Ledger, id: Str) -> List<Text>? {
   order_lines(books, try books.order(id), exceptions_in(books.found))
 }
 
-pub fn of_everything(books: Ledger) -> List<Text> {
+// Each order lists all of its window's changes, so the whole may be too long to hold in memory.
+pub fn of_everything(books: Ledger, print: fn(Str)) {
   exceptions = exceptions_in(books.found)
   all = books.closed.map((_, closing) => closing.order) + books.open.values()
-  var lines = List<Text>()
   for order in all.sorted_by(each => (each.window.opens, each.id)) {
-    lines.append(order_lines(books, order, exceptions))
+    for line in order_lines(books, order, exceptions) { print(line) }
   }
 
-  lines.push("Changes that no order covers: {exceptions.size}")
-  for exception in exceptions { lines.push("  {exception_text(exception)}") }
-  lines
+  print("Changes that no order covers: {exceptions.size}")
+  for exception in exceptions { print("  {exception_text(exception)}") }
 }
 
 pub fn of_outstanding(books: Ledger, left: [Outstanding]) -> List<Text> {

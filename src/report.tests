@@ -43,7 +43,9 @@ test "the full report has the open orders, and changes outside every window" {
     change("a.ini x", 1, 3, at(11)),
   ])
 
-  expect short(of_everything(books)) == """
+  var lines = List<Text>()
+  of_everything(books, line => lines.push(line))
+  expect short(lines) == """
     A (Ann), 10:00Z to 20:00Z: not closed yet
       done: a.ini x
       not done: b.ini y
