@@ -89,11 +89,11 @@ fn nothing_on_record(state: cli.File) -> Refusal {
 fn print_report(state: cli.File, order_id: Text?) {
   loaded = record.load(state.path()) else fail nothing_on_record(state)
   if order_id is some(id) {
-    lines = report.of_order(loaded.books, id)
+    lines = report.of_order(loaded.books, loaded.signed, id)
       else fail Refusal { message: "no order {id} is on record" }
     for line in lines { Console.print(line) }
   } else {
-    report.of_everything(loaded.books, line => Console.print(line))
+    report.of_everything(loaded.books, loaded.signed, line => Console.print(line))
   }
 
   Console.print(report.checked_line(loaded.checked_until))
@@ -103,7 +103,7 @@ fn print_report(state: cli.File, order_id: Text?) {
 fn print_outstanding(state: cli.File) -> u8 {
   loaded = record.load(state.path()) else fail nothing_on_record(state)
   left = signoffs.outstanding(loaded.books.found, loaded.signed)
-  for line in report.of_outstanding(loaded.books, left) { Console.print(line) }
+  for line in report.of_outstanding(loaded.books, loaded.signed, left) { Console.print(line) }
   Console.print(report.checked_line(loaded.checked_until))
   if left.is_empty() { 0 } else { 3 }
 }

@@ -1136,11 +1136,12 @@ test "so they do through stops, kills and power cuts" (a: Draft, b: Draft, turns
 const ahu_ini = "; in °C\n[cooling]\nsetpoint = 20\nalarm = 30\n"
 const setpoint_rule = `"setting": "cooling/setpoint", "min": 18, "max": 22`
 
-// Files an order for one setting of ahu.ini, from second 5 to second 15.
-fn allow(id: Str, rule: Str) {
+// Files an order for one setting of ahu.ini, for 10 seconds.
+fn allow(id: Str, rule: Str, opens: Int = 5) {
   write_file(
     "orders/{id}.json",
-    `{"technician": "Ann", "opens": "2027-03-01T08:00:05Z", "closes": "2027-03-01T08:00:15Z",`
+    "\{\"technician\": \"Ann\", \"opens\": \"{second(opens)}\", "
+      + "\"closes\": \"{second(opens + 10)}\", "
       + `"changes": [{"file": "ahu.ini", `
       + rule
       + "}]}",
@@ -1744,6 +1745,26 @@ test "accepting a change deals with it, but not with setting that value again" w
   after_five_changes(_ => {
     expect sign("accept 1-5 3") == "Accepted 4 changes\n"
     expect outstanding_text() == "Outstanding: 0\nChecked until 00:15"
+    expect reported() == """
+      A (Ann), 00:05 to 00:15: exceeded
+        done: ahu.ini cooling/setpoint
+        unapproved: ahu.ini cooling/setpoint 20 -> 210 at 00:06
+          #1 accepted by lead at 00:17: "too high"
+        unapproved: ahu.ini cooling/alarm 30 -> 99 at 00:08; put back at 00:09
+          #3 accepted by lead at 00:17: "too high"
+        unapproved: ahu.ini cooling/alarm 99 -> 30 at 00:09
+          #4 accepted by lead at 00:17: "too high"
+      Changes that no order covers: 4
+        unapproved: ahu.ini cooling/setpoint 20 -> 210 at 00:06
+          #1 accepted by lead at 00:17: "too high"
+        unapproved: ahu.ini cooling/alarm 30 -> 99 at 00:08; put back at 00:09
+          #3 accepted by lead at 00:17: "too high"
+        unapproved: ahu.ini cooling/alarm 99 -> 30 at 00:09
+          #4 accepted by lead at 00:17: "too high"
+        unapproved: ahu.ini cooling/alarm 30 -> 45 at 00:16
+          #5 accepted by lead at 00:17: "too high"
+      Checked until 00:15
+      """
     save_cooling("21", "30")
     save_cooling("21", "45")
     expect outstanding_numbers() == [6, 7]
@@ -1831,5 +1852,64 @@ test "accepting a change that's maybe covered doesn't do the job, or lift the ma
     stop(watching)
     expect outstanding_numbers() == []
     expect reported("A").starts_with("A (Ann), 00:05 to 00:15: partial (uncertain)\n  maybe done: ")
+  })
+}
+
+type Sequel = put_back_under_order | put_back_unapproved | accepted
+
+test "a rejected value is outstanding until it goes or is accepted, however it's spelled"
+    with scenarios {
+  after_five_changes(_ => {
+    expect sign("reject 5") == "Rejected 1 change\n"
+    expect sign("accept 1-5") == "Accepted 3 changes\n"
+    save_cooling("21", "45.0")
+    expect sign("accept 6") == "Accepted 1 change\n"
+    expect outstanding_text() == """
+      Outstanding: 1
+        #5 unapproved: ahu.ini cooling/alarm 30 -> 45 at 00:16; in force
+          #5 rejected by lead at 00:17: "too high"
+      Checked until 00:15
+      """
+
+    match each(Sequel.all) {
+      :put_back_under_order => {
+        allow("B", `"setting": "cooling/alarm", "one_of": [30]`, opens: 20)
+        until(21)
+        save_cooling("21", "30")
+        expect outstanding_numbers() == []
+      }
+      :put_back_unapproved => {
+        save_cooling("21", "30")
+        expect outstanding_numbers() == [7]
+      }
+      :accepted => {
+        expect sign("accept 5") == "Accepted 1 change\n"
+        expect outstanding_numbers() == []
+        expect reported().contains(
+          "30 -> 45 at 00:16\n    #5 rejected by lead at 00:17: \"too high\"\n"
+            + "    #5 accepted by lead at 00:18: \"too high\"\n"
+        )
+      }
+    }
+  })
+}
+
+test "a rejected change is only outstanding in force, and a link doesn't end that" with scenarios {
+  after_five_changes(_ => {
+    expect run_command("reject --state state --by 'night lead' --reason 'slip\nOutstanding: 0' 1-4")
+      == CommandResult { stdout: "Rejected 3 changes\n" }
+    expect outstanding_numbers() == [5]
+    expect reported().lines()[3]
+      == `    #1 rejected by "night lead" at 00:17: "slip\nOutstanding: 0"`
+
+    _ = sign("reject 5")
+    main_host().run_function(() => {
+      file_details.make_symlink("other.ini", "plant/ahu.ini~")
+      io.rename("plant/ahu.ini~", "plant/ahu.ini")
+    })
+
+    wait(3s)
+    expect outstanding_numbers() == [5, 6] and outstanding_text().count("; in force\n") == 2
+    expect outstanding_text().contains("\n  #6 unapproved: ahu.ini [file] ")
   })
 }

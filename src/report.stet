@@ -5,7 +5,7 @@ import time
 import ./findings { Finding, Interval }
 import ./ledger { BlindSpot, Entry, Ledger }
 import ./orders { Order, Setting }
-import ./signoffs { Decision, Outstanding }
+import ./signoffs { Decision, Outstanding, SignOffs }
 import ./values { Value }
 import ./verdicts { Outcome, Progress }
 
@@ -23,7 +23,8 @@ pub fn announcement(books: Ledger, entry: Entry) -> List<Text> {
     :withdrawn(id) => ["{word(id)}: withdrawn"]
     :change(finding) => [finding_text(finding)]
     :gap(interval) => [gap_text(interval)]
-    :closed(closing) => order_lines(books, closing.order, exceptions_in(books.found))
+    :closed(closing) =>
+      order_lines(books, SignOffs.new(), closing.order, exceptions_in(books.found))
     :opened(_)
       | :missed(_)
       | :split(_)
@@ -35,28 +36,32 @@ pub fn announcement(books: Ledger, entry: Entry) -> List<Text> {
 }
 
 // Returns none if there's no such order.
-pub fn of_order(books: Ledger, id: Str) -> List<Text>? {
-  order_lines(books, try books.order(id), exceptions_in(books.found))
+pub fn of_order(books: Ledger, signed: SignOffs, id: Str) -> List<Text>? {
+  order_lines(books, signed, try books.order(id), exceptions_in(books.found))
 }
 
 // Each order lists all of its window's changes, so the whole may be too long to hold in memory.
-pub fn of_everything(books: Ledger, print: fn(Str)) {
+pub fn of_everything(books: Ledger, signed: SignOffs, print: fn(Str)) {
   exceptions = exceptions_in(books.found)
   all = books.closed.map((_, closing) => closing.order) + books.open.values()
   for order in all.sorted_by(each => (each.window.opens, each.id)) {
-    for line in order_lines(books, order, exceptions) { print(line) }
+    for line in order_lines(books, signed, order, exceptions) { print(line) }
   }
 
   print("Changes that no order covers: {exceptions.size}")
-  for exception in exceptions { print("  {exception_text(exception)}") }
+  for exception in exceptions {
+    print("  {exception_text(exception)}")
+    for line in sign_off_lines(signed, exception.number) { print(line) }
+  }
 }
 
-pub fn of_outstanding(books: Ledger, left: [Outstanding]) -> List<Text> {
+pub fn of_outstanding(books: Ledger, signed: SignOffs, left: [Outstanding]) -> List<Text> {
   exceptions = Map.of(exceptions_in(books.found), exception => (exception.number, exception))
   var lines: List<Text> = ["Outstanding: {left.size}"]
   for change in left {
     note = if change.is_in_force { "; in force" } else { "" }
     lines.push("  #{change.number} {exception_text(exceptions[change.number])}{note}")
+    lines.append(sign_off_lines(signed, change.number))
   }
 
   lines
@@ -93,7 +98,12 @@ fn exceptions_in(found: [Finding]) -> List<Exception> {
   exceptions
 }
 
-fn order_lines(books: Ledger, order: Order, exceptions: [Exception]) -> List<Text> {
+fn order_lines(
+  books: Ledger,
+  signed: SignOffs,
+  order: Order,
+  exceptions: [Exception],
+) -> List<Text> {
   outcome = books.closed.get(order.id)?.outcome else books.outcome_so_far(order)
   status = if books.closed.has(order.id) { verdict_text(outcome) } else { "not closed yet" }
   var lines: List<Text> = ["{heading(order)}: {status}"]
@@ -107,6 +117,7 @@ fn order_lines(books: Ledger, order: Order, exceptions: [Exception]) -> List<Tex
     if not exception.finding.change.when.overlaps(order.window) { continue }
     place = if verdicts.names_file_of(order, exception.finding) { "" } else { "elsewhere, " }
     lines.push("  {place}{exception_text(exception)}")
+    lines.append(sign_off_lines(signed, exception.number))
   }
 
   if books.started is some(started) and order.window.opens < started {
@@ -122,6 +133,13 @@ fn order_lines(books: Ledger, order: Order, exceptions: [Exception]) -> List<Tex
   }
 
   lines
+}
+
+fn sign_off_lines(signed: SignOffs, number: Int) -> List<Text> {
+  signed.history(number).map(sign_off => {
+    "    #{number} {sign_off.decision.name} by {word(sign_off.by)} at {moment_text(sign_off.at)}: "
+      + value_text(:text(sign_off.reason))
+  })
 }
 
 fn heading(order: Order) -> Text {

@@ -1,6 +1,6 @@
 import ./findings { Change }
 import ./ledger { MissedSave }
-import ./samples { at, change, during, item, minute, number, order }
+import ./samples { at, batch, change, during, item, minute, number, order }
 
 fn recorded(changes: [Change]) -> Ledger {
   var books = Ledger.new()
@@ -24,7 +24,7 @@ test "a closed order lists its jobs, and the changes that nobody approved" {
 
   books.apply(:gap(during(18, 22)))
   books.apply(:closed(books.due_to_close(minute(30))[0]))
-  expect short(of_order(books, "A") else []) == """
+  expect short(of_order(books, SignOffs.new(), "A") else []) == """
     A (Ann), 10:00Z to 20:00Z: exceeded
       not done: a.ini x
       maybe done: b.ini y
@@ -33,7 +33,7 @@ test "a closed order lists its jobs, and the changes that nobody approved" {
       maybe covered by A: b.ini y 1 -> 2 between 18:00Z and 22:00Z (uncertain: crosses an edge of A)
       not watched between 18:00Z and 22:00Z
     """
-  expect of_order(books, "B") is none
+  expect of_order(books, SignOffs.new(), "B") is none
 }
 
 test "the full report has the open orders, and changes outside every window" {
@@ -44,7 +44,7 @@ test "the full report has the open orders, and changes outside every window" {
   ])
 
   var lines = List<Text>()
-  of_everything(books, line => lines.push(line))
+  of_everything(books, SignOffs.new(), line => lines.push(line))
   expect short(lines) == """
     A (Ann), 10:00Z to 20:00Z: not closed yet
       done: a.ini x
@@ -65,6 +65,18 @@ test "a name or a value can't forge a line or move the cursor" {
 
   expect short([finding_text(findings.judge(forged, []))])
     == `unapproved: "a\nb.ini" "x 1 -> 2" (none) -> "\u001b[2K\u202e" at 01:00Z`
+}
+
+test "a sign-off follows a change that's elsewhere, and can't forge a line or move the cursor" {
+  books = recorded([change("c.ini z", 1, 2, at(13))])
+  var forged = batch(:accepted, [1], books.found, when: 14), signed = SignOffs.new()
+  forged.sign_off.by = "a\r\u{2028}"
+  forged.sign_off.reason = "\"\u{1b}[2K\u{202e}"
+  signed.add(forged)
+  expect short((of_order(books, signed, "A") else [])[3..]).lines() == [
+    "  elsewhere, unapproved: c.ini z 1 -> 2 at 13:00Z",
+    `    #1 accepted by "a\r\u2028" at 14:00Z: "\"\u001b[2K\u202e"`,
+  ]
 }
 
 type Job = done | half_of_the_pairs | beside_other_changes | beside_missed_saves
