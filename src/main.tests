@@ -1913,3 +1913,107 @@ test "a rejected change is only outstanding in force, and a link doesn't end tha
     expect outstanding_text().contains("\n  #6 unapproved: ahu.ini [file] ")
   })
 }
+
+test "sign-offs run beside each other and a job, and while the watcher is down" with scenarios {
+  after_five_changes(watching => {
+    allow("B", setpoint_rule, opens: 20)
+    until(22)
+    signers = [1, 3, 4, 5].map(number => start_command(signing("accept {number}")))
+    save_cooling("22", "45")
+    for signer in signers { expect signer.wait_for_exit(5s) == 0 }
+    until(31)
+    expect reported("B").starts_with("B (Ann), 00:20 to 00:30: fulfilled\n")
+
+    end_by(:kill, watching)
+    expect sign("reject 5") == "Rejected 1 change\n"
+    expect outstanding_numbers() == [5]
+    stop_after_a_second(start_watcher())
+    expect outstanding_numbers() == [5]
+    expect reported().cut_text("Changes that").1?.count("\n    #") == 5
+  })
+}
+
+test "two sign-offs at once act as if one came first" with scenarios {
+  after_five_changes(watching => {
+    stop(watching)
+    scenarios.check_concurrent(signing("accept 1-4"), signing("accept 3-5"), reads: [
+      "outstanding state",
+    ])
+  })
+}
+
+test "a sign-off is all or nothing, and keeps the earlier ones, whatever fails" with scenarios {
+  set_time_limit(120s)
+  after_five_changes(watching => {
+    stop(watching)
+    if each(false, true) { _ = sign("accept 3") }
+    scenarios.check_all_or_nothing(signing("accept 1 4"), reads: ["outstanding state"])
+  })
+}
+
+// Freezes a command at each of its file operations in turn, and has it succeed after the scene.
+fn while_frozen(command: Str, scene: fn()) {
+  process = start_command(command)
+  _ = sim.pause_at_file_operation(each(1..=80), 1s, () => wait(100ms), _ => process.signal(:stop))
+  scene()
+  process.signal(:cont)
+  expect process.wait_for_exit(5s) == 0
+}
+
+test "a frozen sign-off doesn't hold up the watcher or a reader" with scenarios {
+  after_five_changes(watching => while_frozen(signing("accept 1 3"), () => {
+    save_cooling("21", "46")
+    expect watching.stdout().contains("45 -> 46") and watching.stderr() == ""
+    expect outstanding_numbers() is [1, 3, 4, 5, 6] | [4, 5, 6]
+  }))
+}
+
+test "a frozen report doesn't take a newer change's sign-off for damage" with scenarios {
+  after_five_changes(_ => while_frozen("report state", () => {
+    save_cooling("21", "46")
+    expect sign("accept 6") == "Accepted 1 change\n"
+  }))
+}
+
+test "a sign-off that can't be saved says so" with scenarios {
+  after_five_changes(watching => {
+    stop(watching)
+    scenarios.set_disk_fault(:error)
+    ran = run_command(signing("accept 1-5"))
+    expect ran.exit_code == 1 and ran.stdout == "" and ran.stderr.starts_with("workwatch: state")
+    scenarios.set_disk_fault(:ok)
+    expect outstanding_numbers() == [1, 3, 4, 5]
+  })
+}
+
+type SignOffDamage = edited | emptied | no_checkpoint
+
+test "damaged sign-offs are refused, and the watcher carries on" with scenarios {
+  after_five_changes(watching => {
+    _ = sign("reject 5")
+    lines = scenarios.read_file("state/signoffs/journal.jsonl") else panic("it was saved")
+    match each(SignOffDamage.all) {
+      :edited => write_file("state/signoffs/journal.jsonl", lines.replace("rejected", "accepted"))
+      :emptied => write_file("state/signoffs/journal.jsonl", "")
+      :no_checkpoint => remove_file("state/signoffs/checkpoint.json")
+    }
+
+    commands: List<Text> = [
+      signing("accept 1"),
+      "outstanding state",
+      "report state",
+      "report state A",
+    ]
+    for command in commands {
+      ran = run_command(command)
+      expect ran.exit_code == 1 and ran.stdout == ""
+      expect ran.stderr.starts_with("workwatch: the record is damaged: signoffs/")
+    }
+
+    stop(watching)
+    restarted = start_watcher()
+    save_cooling("21", "46")
+    stop(restarted)
+    expect changes_on_record().size == 6
+  })
+}
