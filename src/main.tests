@@ -6,7 +6,7 @@ import sim
 import tasks
 import time
 import ./findings
-import ./model { Job, Knob, Level, Move, Plan, Span }
+import ./model { Job, Knob, Level, Move, Pick, Plan, Row, Span }
 import ./samples { latin1 }
 import server/scenarios {
   CommandResult, HostProcess, checkpoint, main_host, remove_file, run_command, start_command, wait,
@@ -2015,5 +2015,60 @@ test "damaged sign-offs are refused, and the watcher carries on" with scenarios 
     save_cooling("21", "46")
     stop(restarted)
     expect changes_on_record().size == 6
+  })
+}
+
+type Deed =
+  | save(is_alarm: Bool, level: Level, has_decimals: Bool)
+  | decide(is_accepted: Bool, first: Pick, second: Pick?)
+  | restart(Mishap)
+
+type Deeds = List<Deed> where it.size <= 8
+
+fn pick_text(pick: Pick) -> Text {
+  if pick.more is some(more) { "{pick.number}-{pick.number + more}" } else { "{pick.number}" }
+}
+
+test "what's outstanding matches a model, through sign-offs, kills and power cuts" (deeds: Deeds)
+    with scenarios {
+  set_time_limit(120s)
+  in_plant(() => {
+    save_ahu(0, 0)
+    allow("A", `"setting": "setpoint", "max": 1`, opens: 0)
+    var watching = start_watcher(), rows = List<Row>()
+    var levels: List<Level> = [0, 0], spellings: List<Text> = ["0", "0"]
+    first_saves: List<Deed> = [
+      :save(true, 1, false),
+      :save(false, 1, false),
+      :save(false, 2, false),
+    ]
+    for deed in first_saves + deeds {
+      match deed {
+        :save(is_alarm, level, has_decimals) => {
+          knob = if is_alarm { Knob.alarm } else { Knob.setpoint }
+          spelling = if has_decimals { "{level}.0" } else { "{level}" }
+          if replace(edit spellings[Int(knob)], spelling) == spelling { continue }
+          before = replace(edit levels[Int(knob)], level)
+          move = Move { knob, before, after: level, span: Span { from: 0, to: 9 } }
+          rows.push(Row { move, is_covered: not is_alarm and level <= 1 })
+          write_file("plant/ahu.ini", "setpoint = {spellings[0]}\nalarm = {spellings[1]}\n")
+          wait(300ms)
+        }
+        :decide(is_accepted, first, other) => {
+          picks = [first, other else first]
+          verb = if is_accepted { "accept" } else { "reject" }
+          ran = run_command(signing("{verb} {picks.map(pick => pick_text(pick)).join(" ")}"))
+          count = model.sign(edit rows, picks, is_accepted)
+          expect ran.exit_code == if count == 0 { 1 } else { 0 }
+          expect count == 0 or ran.stdout.contains(" {count} change")
+        }
+        :restart(mishap) => {
+          end_by(mishap, watching)
+          watching = start_watcher()
+        }
+      }
+
+      expect outstanding_numbers() == model.outstanding(rows)
+    }
   })
 }

@@ -1,5 +1,5 @@
-// Coverage and verdicts, worked out from README.md and NOTES.md with none of the program's code.
-// Times are whole seconds, and each stands for some moment within it.
+// Coverage, verdicts and sign-offs, worked out from README.md and NOTES.md with none of the
+// program's code. Times are whole seconds, and each stands for some moment within it.
 
 pub type Level = Int where 0 <= it <= 3
 
@@ -97,4 +97,43 @@ pub fn Plan.verdict(self, moves: [Move], downtime: [Span], plans: [Plan]) -> Tex
     left.any(job => job.need is :required | :leading or (job.need is :paired and is_pair_begun))
   verdict = if done.is_empty() or is_half_done { "partial" } else { "fulfilled" }
   if downtime.any(span => @touches(span)) { "{verdict} (uncertain)" } else { verdict }
+}
+
+// A change on record, and whether its last sign-off accepted it.
+pub data Row { move: Move, is_covered: Bool, is_accepted: Bool? = none }
+
+// A number, or a range that has `more` after it.
+pub type Count = Int where 0 <= it <= 5
+pub data Pick { number: Count, more: Count? }
+
+// Returns how many changes it signed off, which is 0 if it's refused.
+pub fn sign(edit rows: List<Row>, picks: [Pick], is_accepted: Bool) -> Int {
+  for pick in picks {
+    if pick.number == 0 or pick.number + (pick.more else 0) > rows.size { return 0 }
+    if pick.more is none and rows[pick.number - 1].is_covered { return 0 }
+  }
+
+  var count = 0
+  for number in 1..=rows.size {
+    edit row = rows[number - 1]
+    is_named = picks.any(pick => pick.more is none and pick.number == number)
+    is_in_range = picks.any(pick => pick.more is some(more) and 0 <= number - pick.number <= more)
+    if is_named or (is_in_range and not row.is_covered and row.is_accepted is none) {
+      row.is_accepted = is_accepted
+      count += 1
+    }
+  }
+
+  count
+}
+
+pub fn outstanding(rows: [Row]) -> List<Int> {
+  List.filled_by(rows.size, at => at + 1).filter(number => {
+    row = rows[number - 1]
+    has_gone = rows[number..].any(later => {
+      later.move.knob == row.move.knob and later.move.after != row.move.after
+    })
+
+    not row.is_covered and (row.is_accepted is none or (row.is_accepted == false and not has_gone))
+  })
 }
