@@ -1,6 +1,6 @@
 #!/bin/sh
 # Closes 1,000 orders at once, in a tree of 10,000 files. Each order lists all 9,100 unapproved
-# changes, which is far more output than the watcher may hold in memory.
+# changes, which is far more output than the watcher may hold in memory. Then signs them off.
 set -eu
 . "$(dirname "$0")/common.sh"
 
@@ -42,3 +42,18 @@ verdicts=$(grep '^W' out | sed 's/.*: //' | sort | uniq -c | awk '{ $1 = $1; pri
 test "$verdicts" = '100 exceeded,1000 filed,800 fulfilled,100 partial' || die "orders: $verdicts"
 test $((peak * 1024)) -lt 150000000 || die "the watcher's peak memory was $peak KB"
 logged_nothing
+
+# answers CODE LINE ARGUMENTS...: a command has to exit so within 2 seconds, with that first line.
+answers() {
+  expected="$1 $2"
+  shift 2
+  code=0
+  timeout 2 "$PROGRAM" "$@" > answer || code=$?
+  test "$code $(head -n 1 answer)" = "$expected" || die "$1 gave $code: $(head -n 1 answer)"
+}
+
+# The watcher's output goes first, so that the sign-off's syncs don't wait for it to be written.
+: > out
+answers 3 'Outstanding: 9100' outstanding state
+answers 0 'Accepted 9100 changes' accept --state state --by lead --reason seen 1-9900
+answers 0 'Outstanding: 0' outstanding state
