@@ -50,6 +50,14 @@ pub fn sign_off(
   by: Str,
   reason: Str,
 ) -> Size? {
+  claim before load(_) { io.lock returned _ }
+  claim before Journal.append(_, _) { selection.choose returned _ and io.sync returned _ }
+  claim if succeeds and result is not none {
+    Journal.append returned _ and Journal.commit returned _
+  }
+
+  claim after Journal.append(_, _) returned _ { Journal.commit called }
+
   // The watcher's lock is another one, on a file in this folder.
   _turn = io.lock("{state}/") catch io.Error { reason: :missing, .. } { return none }
   var loaded = try load(state)

@@ -44,15 +44,64 @@ pub fn Unsignable.message(self) -> Text {
   }
 }
 
+spec fn Selection.is_valid(self, found: [Finding]) -> Bool {
+  match self {
+    :single(number) => 1 <= number <= found.size and found[number - 1].covered_by.is_empty()
+    :range(first, last) => 1 <= first <= found.size and 1 <= last <= found.size
+    :too_large(_) => false
+  }
+}
+
+spec fn Selection.picks(self, number: Int, found: [Finding], signed: SignOffs) -> Bool {
+  1 <= number <= found.size and found[number - 1].covered_by.is_empty() and match self {
+    :single(named) => number == named
+    :range(first, last) => first <= number <= last and signed.history(number).is_empty()
+    :too_large(_) => false
+  }
+}
+
 // Returns the numbers to sign off, in order.
 pub fn choose(selections: [Selection], found: [Finding], signed: SignOffs) -> List<Int> {
+  claim succeeds
+    == ((every selection in selections { selection.is_valid(found) })
+      and any selection in selections {
+        any number: Int { selection.picks(number, found, signed) }
+      })
+
+  claim if succeeds {
+    every number: Int {
+      result.has(number) == any selection in selections { selection.picks(number, found, signed) }
+    }
+  }
+
+  // Nobody overrules an earlier decision without naming that very change.
+  claim if succeeds {
+    every number in result {
+      signed.decision(number) is none or selections.has(:single(number))
+    }
+  }
+
   var chosen = Set<Int>()
-  for selection in selections { chosen.extend(selection.numbers(found, signed)) }
+  for done, selection in selections {
+    invariant every earlier in selections[..done] { earlier.is_valid(found) }
+    invariant every number: Int {
+      chosen.has(number)
+        == any earlier in selections[..done] { earlier.picks(number, found, signed) }
+    }
+
+    chosen.extend(selection.numbers(found, signed))
+  }
+
   if chosen.is_empty() { fail Unsignable.nothing_left }
   chosen.keys().sorted()
 }
 
 fn Selection.numbers(self, found: [Finding], signed: SignOffs) -> List<Int> {
+  claim succeeds == @is_valid(found)
+  claim if succeeds {
+    every number: Int { result.has(number) == @picks(number, found, signed) }
+  }
+
   match self {
     :single(number) => {
       check_on_record(number, found)

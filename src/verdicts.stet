@@ -30,7 +30,7 @@ pub spec fn made_in_window(order: Order, item: Item, found: [Finding]) -> [Findi
   })
 }
 
-spec fn is_one_number(a: Value?, b: Value?) -> Bool {
+pub spec fn is_one_number(a: Value?, b: Value?) -> Bool {
   a is some(:number(x)) and b is some(:number(y)) and x.compare(y) is none | some(0)
 }
 
