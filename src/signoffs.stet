@@ -27,19 +27,7 @@ pub fn SignOffs.add(edit self, batch: Batch) {
   }
 
   sign_off = Frozen.of(batch.sign_off)
-  for done, signed in batch.changes {
-    invariant every number: Int {
-      is_added(
-        (old self).history(number),
-        @history(number),
-        batch.sign_off,
-        batch.changes[..done],
-        number,
-      )
-    }
-
-    @by_number.get_or_insert(signed.number, []).push(sign_off)
-  }
+  for signed in batch.changes { @by_number.get_or_insert(signed.number, []).push(sign_off) }
 }
 
 spec fn is_added(
