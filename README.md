@@ -39,11 +39,11 @@ The watcher prints each change once it's saved, and each order as it closes. The
       unapproved: ahu.ini cooling/alarm 30 -> 45 at 2027-01-08T15:20:01Z
     Checked until 2027-01-08T15:20:06Z
 
-`workwatch report state` prints every order, and every change that no order covers. It can run beside the watcher. Each command exits with 0 whatever the verdicts are, with 1 if it fails and with 2 for a wrong command line.
+`workwatch report state` prints every order, and every change that no order covers. It can run beside the watcher. Each command exits with 0 whatever the verdicts are, with 1 if it fails and with 2 for a wrong command line. `outstanding` exits with 3 if it lists anything.
 
 If the reader of either of the watcher's outputs ends, the watcher carries on, and drops the lines that it can't deliver. `report` still has the record. But if a reader stays and stops reading, the watcher waits for it once the pipe is full. Until that reader reads or ends, the watcher sees no saves, closes no orders and may not stop for SIGTERM. That counts as being frozen, so a wait of over 5 seconds is recorded as not watched, and marks verdicts. To rule that out, send both outputs to a file.
 
-The first start takes the tree as it is for the baseline. Keep one state folder for each tree, and don't let technicians write to it or to the orders. state/journal.jsonl has the whole record, with a line of JSON for each entry. Run the watcher as root or as the files' owner if you can, since only then does Linux tell it that a file is still being written.
+The first start takes the tree as it is for the baseline. Keep one state folder for each tree, and don't let technicians write to it or to the orders. state/journal.jsonl has all that the watcher recorded, with a line of JSON for each entry, and state/signoffs/ has the sign-offs. Run the watcher as root or as the files' owner if you can, since only then does Linux tell it that a file is still being written.
 
 ## Orders
 An order is a file named ID.json. Its window includes `opens` and not `closes`. Each of its `changes` has a `file`, a `setting` and one of these:
@@ -65,6 +65,28 @@ Whether a job is done goes by a number's value, for a range and for a list. In a
 | partial | anything else |
 
 A change that's found after downtime gets an interval. If that crosses a window's edge, it's marked uncertain, and is at best "maybe covered" by that order. A verdict goes by what's certain, and has "(uncertain)" after it if such a change could alter it. A value can also be changed and put back unseen, so "fulfilled" and "partial" are marked if part of the window wasn't watched, or one of the order's files was out of view, as a link is. The report lists those times.
+
+## Signing off
+`workwatch outstanding state` lists the changes that are left to deal with. Changes are numbered from 1 in the order recorded, covered ones too, and a number never moves.
+
+    Outstanding: 2
+      #4 unapproved: ahu.ini cooling/alarm 99 -> 30 at 2027-01-08T15:10:09Z
+      #5 unapproved: ahu.ini cooling/alarm 30 -> 45 at 2027-01-08T15:10:16Z; in force
+        #5 rejected by lead at 2027-01-08T15:20:01Z: "too high"
+    Checked until 2027-01-08T15:20:06Z
+
+A change is *in force* if the record has no later change to its setting, except new spellings of the same number. One that no order covers is *outstanding* if it has no sign-off, or is rejected and in force.
+
+```sh
+workwatch reject --state state --by lead --reason "too high" 5
+workwatch accept --state state --by lead --reason "put back at once" 1-4
+```
+
+Accepting means that nothing more is needed, and rejecting that the value has to go. A range skips covered changes and those already signed off. A single number may sign a change off again, and the last decision counts. `report` lists every sign-off under its change. None covers a change or alters a verdict, and putting a rejected value back is a new change.
+
+A command records all or nothing, whether or not the watcher is running. It exits with 1 if a number or a range's end isn't on record, a single number is covered, nothing would be signed off, or it can't save.
+
+**Names aren't verified.** Anyone who can write to state/signoffs/ and its files can sign off under any name. The first sign-off creates that folder. Back up and restore the state folder as a whole, since sign-offs are refused if they're damaged or the record lacks their changes. If all of state/signoffs/ is removed, that isn't noticed, and its changes are outstanding again.
 
 ## Settings
 Files that end in .json, .ini, .conf or .cfg are split into settings, with names such as `cooling/setpoint` and `zones[0]/limit`. Anything else is one setting, `[file]`, whose value is a text such as `sha256:…`. NOTES.md has the details.
@@ -103,10 +125,13 @@ Half a save can still get on record. Linux doesn't say who closed a file, so a `
 - A scan or a look reads at most 256 MB of a file, unless the look is told to compare it with an earlier record. That this happens only once is only tested.
 - The watcher only writes to standard output by a call that fails, and doesn't end the program, if the reader has gone. That it carries on, and that a closed standard error does no harm, is only tested.
 - When the watcher saves, it appends and syncs the new entries, then replaces the checkpoint, and only then prints. That this outlasts a power cut is only tested.
+- Given the changes and sign-offs on record, exactly those changes are outstanding, and in force, that Signing off says. So if nothing is outstanding, each setting's last change is covered or accepted. Loading the sign-offs and printing the list are only tested.
+- A command's numbers and ranges choose exactly the changes that Signing off says, and are refused exactly when it says. An earlier decision is only overruled by naming that change's number. Reading the command line, and saving the changes that were chosen, are only tested.
+- A sign-off becomes the last decision on each of its changes, keeps the earlier ones, and bears on no other change's. A command takes a lock before it reads the record, and only succeeds if it has appended, synced and saved a checkpoint. That none is lost to another command, a crash or a power cut, and that none bears on the watcher or a verdict, is only tested.
 
-The runtime's limits let the program write only in the state folder. The journal's checksum is checked each time that it's loaded. That catches damage, but not a forger who can write there.
+The runtime's limits let the program write only in the state folder. Each journal's checksum is checked each time that it's loaded. That catches damage, but not a forger who can write there.
 
 ## What's only tested
 Parsing, with its encodings, comments and line ends, upgrading an old record, telling a whole save from half of one, how long a new file waits, a large file's size and time, the speed of a large job, the reports, and all that touches the system. That includes the intervals themselves, and keeping the record through crashes, power cuts and disk faults.
 
-Those run on a simulated machine. A model that shares no code with the program gives each change's standing and each verdict, for generated orders that overlap and have changes that go together, through new spellings, stops, kills and power cuts. Saves to a known or new file that's kept open are generated too. The scripts in test/ use real inotify, signals, racing saves, files that are kept open, a closed pipe, a tree of 10,000 files, a save of 40,000 settings, a Latin-1 file of nearly 16 MB and a sparse one of 20 GB. Running as a user who doesn't own the files is only tested on the simulated machine.
+Those run on a simulated machine. A model that shares no code with the program gives each change's standing and each verdict, for generated orders that overlap and have changes that go together, through new spellings, stops, kills and power cuts. It also gives what's outstanding after generated sign-offs, and a sign-off is tried with a kill, a power cut and a disk fault at each step. Saves to a known or new file that's kept open are generated too. The scripts in test/ use real inotify, signals, racing saves, files that are kept open, a closed pipe, a tree of 10,000 files, a save of 40,000 settings, the memory for 1,000 orders that close together, 40 sign-offs at once, a Latin-1 file of nearly 16 MB and a sparse one of 20 GB. Running as a user who doesn't own the files is only tested on the simulated machine.
