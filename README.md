@@ -125,7 +125,7 @@ Half a save can still get on record. Linux doesn't say who closed a file, so a `
 - A scan or a look reads at most 256 MB of a file, unless the look is told to compare it with an earlier record. That this happens only once is only tested.
 - The watcher only writes to standard output by a call that fails, and doesn't end the program, if the reader has gone. That it carries on, and that a closed standard error does no harm, is only tested.
 - When the watcher saves, it appends and syncs the new entries, then replaces the checkpoint, and only then prints. That this outlasts a power cut is only tested.
-- Given the changes and sign-offs on record, exactly those changes are outstanding, and in force, that Signing off says. So if nothing is outstanding, each setting's last change is covered or accepted. Loading the sign-offs and printing the list are only tested.
+- Given the changes and sign-offs on record, exactly those changes are outstanding, and in force, that Signing off says, where a number with an exponent of over 15 digits counts as a spelling of any other. So if nothing is outstanding, each setting's last change is covered or accepted. Loading the sign-offs and printing the list are only tested.
 - A command's numbers and ranges choose exactly the changes that Signing off says, and are refused exactly when it says. An earlier decision is only overruled by naming that change's number. Reading the command line, and saving the changes that were chosen, are only tested.
 - A sign-off becomes the last decision on each of its changes, keeps the earlier ones, and bears on no other change's. A command takes a lock before it reads the record, and only succeeds if it has appended, synced and saved a checkpoint. That none is lost to another command, a crash or a power cut, and that none bears on the watcher or a verdict, is only tested.
 
