@@ -1,14 +1,13 @@
 # Notes
 
 ## Open questions
-- **Should damaged sign-offs stop the watcher too?** They don't, since it never reads them, and stopping would cost the record changes (rule 13). `report`, `outstanding`, `accept` and `reject` refuse them.
-- **Should a rejected value stay outstanding if it goes and comes back?** It doesn't, by the ticket's rule: the return is a new change. So accepting a range can accept that return, with no word of the earlier rejection.
+- **What should become of an order that names an ignored file?** The file stays ignored, and counts as out of view, so the verdict is marked unless it's exceeded (rule 5). A job in that file is never seen to be done. The watcher could instead follow a file while an order names it.
 
 ## Rules that must always hold
 1. A change is covered only when its setting, its value and its time all fit the same order.
-2. Every value that a save changes is recorded, if it lasts until it can be read, and no value that the save left alone, in either encoding.
+2. Every value that a save changes is recorded, if it lasts until it can be read and its file isn't ignored, and no value that the save left alone, in either encoding.
 3. An unapproved value stays on record, even after it's put back, and through a crash or a power cut.
-4. A change found after downtime gets an interval that holds its real time. If that crosses a window's edge, it's marked uncertain, and that order never covers it.
+4. A change found after downtime, or after its file was ignored, gets an interval that holds its real time. If that crosses a window's edge, it's marked uncertain, and that order never covers it.
 5. A job that's half done, or that went beyond its order, is never reported as fulfilled. One that may have is marked uncertain.
 6. An order gets one verdict, after its window has closed, and the verdict never changes.
 7. The watcher never changes the settings or the orders.
@@ -19,6 +18,8 @@
 12. A sign-off never removes a change from a report, covers one, or alters a verdict or its mark.
 13. A sign-off that succeeded is never lost, even through a crash or a power cut, and never costs the record a change.
 14. A change's number never moves.
+15. A file that no pattern matches is followed just as it is without `--ignore`.
+16. Ignoring a file takes nothing off the record, and moves no change's number.
 
 ## Other rules
 Coverage and verdicts
@@ -50,6 +51,8 @@ Sign-offs
 - A command records all or nothing. If the disk fails at the very last step, it exits with 1 though all of it may be on record.
 - A change is in force until the record has a later change to its setting, other than a new spelling as under Orders. A change to `[file]` leaves that file's other settings in force.
 - A sign-off bears on its own change alone. Putting a rejected value back, or setting an accepted one again, is a new change.
+- So a rejected value that goes and comes back doesn't stay outstanding as rejected. A range can accept its return, with no word of the earlier rejection.
+- Damaged sign-offs don't stop the watcher, which never reads them (rule 13). `report`, `outstanding`, `accept` and `reject` refuse them.
 - The watcher prints no sign-offs, even as it closes an order.
 - Sign-offs take turns, and each waits for as long as that takes.
 - Sign-offs count as damaged if the record doesn't have the very changes that were signed, as when it alone is restored from an older backup.
@@ -64,6 +67,15 @@ Values
 - A file that's malformed, over 16 MB, unreadable, a link or a special file is a change to `[file]`, and keeps its last known values. What differs once it can be read gets all of that time as its interval, and doesn't reopen a verdict.
 - No link in the tree is followed. Modes, owners, comments and layout aren't settings. A move is a removal and an addition.
 - .git and editors' files are ignored: `*~`, `.#*`, `#*#`, and `.*.swp`, `.swo` and `.swx`.
+
+Patterns
+- A pattern may start with a dash. One that's given twice is printed twice. Those lines come before any other, once the patterns are on record.
+- Links and special files are ignored by their names, as other files are. If one stands where an order's file needs a folder, it marks that order.
+- An ignored file keeps its last known values, so a rejected change to it stays in force.
+- A file counts as ignored from the start of the downtime before the run that ignores it. What differs once it's followed again gets all of that time as its interval, and doesn't reopen a verdict. A file that the baseline left out is an addition.
+- A folder that can't be read is a change to `[file]`, whatever its name. The record doesn't say that it was a folder, so if a pattern matches its name and it's removed in downtime, that's taken for an ignored file's removal.
+- An ignored file's removal is listed in one case: a folder takes its name, and either can't be read, or the file was out of view on record. Otherwise what's in that folder couldn't be followed (rule 15).
+- A file that's ignored at an upgrade's first start has its upgrade, as below, at the first start that follows it.
 
 Timing
 - A complete save of a known file is recorded at once. That's one that was written and closed. If the file is still open, the close has to come within 0.1 seconds of the last write, since it may be another program's, as with `touch`. A file that's new, gone, empty or not split into values has to stay so for a second.
