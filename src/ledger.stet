@@ -1,6 +1,7 @@
 // All that's on record. It changes only by entries, so replaying the journal rebuilds it.
 import json { Json }
 import ./findings { Change, Finding, Interval, approves_at }
+import ./ignoring { Ignoring }
 import ./orders { Item, Order, Window }
 import ./snapshot { Baseline, Reading, Snapshot }
 import ./values { Values }
@@ -20,6 +21,7 @@ pub type Entry =
   | reads_cr(since: Moment)  // The same, and a lone CR has ended a line in every INI file.
   | unread(LargeFile)  // A file that an earlier version knew by its checksum was found untouched.
   | skips_large(since: Moment)  // From here on, a file of over 256 MB is never read.
+  | ignoring(Ignoring)  // These patterns replace any earlier ones.
 
 pub data ClosedOrder { order: Order, outcome: Outcome }
 pub data MissedSave { file: Text, when: Interval }  // It was seen, but couldn't be believed.
@@ -115,7 +117,7 @@ pub fn Ledger.apply(edit self, entry: Entry) {
       if not @closed.has(closing.order.id) { @closed[closing.order.id] = closing }
     }
     :split(split) => @known.split(split.file, split.values)
-    :reads_latin1(_) => {}
+    :reads_latin1(_) | :ignoring(_) => {}
     :reads_cr(_) => @is_upgraded = true
     :unread(large) => @known.stop_reading(large.file, large.description, large.since)
     :skips_large(_) => @skips_large = true

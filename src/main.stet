@@ -3,6 +3,7 @@ import cli
 import io
 import printf
 import sockets
+import ./ignoring
 import ./journal
 import ./orders
 import ./record
@@ -24,6 +25,7 @@ data Watch {
   settings: cli.File,  // the tree of controller settings
   orders: cli.File,    // the folder of approved work orders
   state: cli.File,     // where to keep the record
+  ignore: Patterns,    // leave out files with such a name, where * is any run of characters
 }
 
 data Signing {
@@ -33,13 +35,19 @@ data Signing {
   changes: Changes,  // numbers, or ranges such as 4-9
 }
 
+type Patterns = List<cli.AnyText>
+  where it.all(pattern => ignoring.is_pattern(pattern.text())), "can't be empty or have a /"
+
 type NotBlank = Text where not it.is_blank(), "can't be blank"
 type Changes = List<Selection> where it.size > 0
 
 Command is cli.Cli
 
 Watch is cli.Cli {
-  settings as "--settings FOLDER", orders as "--orders FOLDER", state as "--state FOLDER"
+  settings as "--settings FOLDER",
+  orders as "--orders FOLDER",
+  state as "--state FOLDER",
+  ignore as "--ignore PATTERN"
 }
 
 Signing is cli.Cli {
@@ -79,7 +87,8 @@ fn watch(options: Watch) {
     fail Refusal { message: "another watcher is using {options.state.text()}" }
   }
 
-  sockets.receive_signals([:int, :term, :hup], signals => watcher.run(folders, signals))
+  patterns = options.ignore.map(pattern => pattern.text())
+  sockets.receive_signals([:int, :term, :hup], signals => watcher.run(folders, patterns, signals))
 }
 
 fn nothing_on_record(state: cli.File) -> Refusal {

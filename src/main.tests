@@ -57,8 +57,8 @@ fn save_ahu(setpoint: Int, alarm: Int = 30) {
 
 fn save_fan(speed: Int) { write_file("plant/line/fan.json", "\{\"speed\": {speed}}") }
 
-fn start_watcher() -> HostProcess {
-  process = start_command(watch_command)
+fn start_watcher(patterns: [Str] = []) -> HostProcess {
+  process = start_command(watch_command + patterns.map(pattern => " --ignore '{pattern}'").join(""))
   wait(100ms)
   process
 }
@@ -2069,6 +2069,176 @@ test "what's outstanding matches a model, through sign-offs, kills and power cut
       }
 
       expect outstanding_numbers() == model.outstanding(rows)
+    }
+  })
+}
+
+// Runs a scene whose tree has just ahu.ini.
+fn with_ahu_alone(scene: fn()) {
+  in_plant(() => {
+    remove_file("plant/line/fan.json")
+    write_file("plant/ahu.ini", ahu_ini)
+    scene()
+  })
+}
+
+fn add_line(file: Str) {
+  write_file("plant/{file}", "{scenarios.read_file("plant/{file}") else ""}a line\n")
+}
+
+fn move_file(from: Path, to: Path) { main_host().run_function(() => io.rename(from, to)) }
+
+test "a log and a backup copy bring no change, and leave a job unmarked" with scenarios {
+  with_ahu_alone(() => {
+    add_line("logs/trend.log")
+    allow("A", setpoint_rule)
+    watching = start_watcher(["*.log", "*.bak"])
+    for at in 1..=21 {
+      until(at)
+      add_line("logs/trend.log")
+      match at {
+        6 => write_file("plant/ahu.ini.bak", ahu_ini)
+        9 => write_file("plant/ahu.ini", spelled("21"))
+        12 => remove_file("plant/ahu.ini.bak")
+        17 => expect reported().contains("\nChanges that no order covers: 0\n")
+        18 => write_file("plant/ahu.ini", spelled("21", "45"))
+        else => {}
+      }
+    }
+
+    stop(watching)
+    expect short(watching.stdout()) == """
+      ignoring "*.log"
+      ignoring "*.bak"
+      baseline at 00:00: 2 values
+      A (Ann), 00:05 to 00:15: filed
+      covered by A: ahu.ini cooling/setpoint 20 -> 21 at 00:09
+      A (Ann), 00:05 to 00:15: fulfilled
+        done: ahu.ini cooling/setpoint
+      unapproved: ahu.ini cooling/alarm 30 -> 45 at 00:18
+      """
+    expect outstanding_text() == """
+      Outstanding: 1
+        #2 unapproved: ahu.ini cooling/alarm 30 -> 45 at 00:18; in force
+      Checked until 00:21
+      """
+  })
+}
+
+// The file of each change on record.
+fn changed_files() -> List<Text> {
+  main_host()
+    .run_function(() => journal.load("state").1).found
+    .map(each => each.change.setting.file)
+}
+
+test "a pattern matches the whole of a file's name, and no folder's" with scenarios {
+  with_ahu_alone(() => {
+    watching = start_watcher(["*.log", "tmp*x*.ini", "a?.ini"])
+    ignored = [".log", ".old.log", "x/y/b.log", "tmpx.ini", "tmp1x2x.ini", "a?.ini"]
+    followed: List<Text> = ["b.LOG", "b.log.1", "blog", "tmp1.ini", "ab.ini", "old.log/c.ini"]
+    for file in ignored.map(name => copy name) + followed {
+      write_file("plant/{file}", "k = 1\n")
+      wait(3s)
+    }
+
+    stop(watching)
+    expect changed_files() == followed and outstanding_numbers().size == 6
+  })
+}
+
+test "renaming from an ignored name is a save, and renaming to one is a removal" with scenarios {
+  with_ahu_alone(() => {
+    watching = start_watcher(["*.bak"])
+    until(3)
+    write_file("plant/new.bak", spelled("20", "45"))
+    until(6)
+    move_file("plant/new.bak", "plant/ahu.ini")
+    until(9)
+    move_file("plant/ahu.ini", "plant/ahu.ini.bak")
+    until(12)
+    move_file("plant/ahu.ini.bak", "plant/other.ini")
+    until(15)
+    stop(watching)
+    expect changes_on_record() == [
+      "unapproved: ahu.ini cooling/alarm 30 -> 45 at 00:06",
+      "unapproved: ahu.ini cooling/setpoint 20 -> (none) at 00:09",
+      "unapproved: ahu.ini cooling/alarm 45 -> (none) at 00:09",
+      "unapproved: other.ini cooling/setpoint (none) -> 20 at 00:12",
+      "unapproved: other.ini cooling/alarm (none) -> 45 at 00:12",
+    ]
+  })
+}
+
+test "a pattern that's added to a record in use takes nothing off it" with scenarios {
+  with_ahu_alone(() => {
+    add_line("trend.log")
+    first = start_watcher()
+    until(3)
+    add_line("trend.log")
+    until(6)
+    stop(first)
+    add_line("trend.log")
+    until(9)
+    last = start_watcher(["*.log"])
+    until(12)
+    add_line("trend.log")
+    until(15)
+    remove_file("plant/trend.log")
+    until(18)
+    write_file("plant/ahu.ini", spelled("20", "45"))
+    until(21)
+    expect short(last.stdout()) == """
+      ignoring "*.log"
+      not watched between 00:06 and 00:10
+      unapproved: ahu.ini cooling/alarm 30 -> 45 at 00:18
+      """
+    expect outstanding_numbers() == [1, 2] and changed_files() == ["trend.log", "ahu.ini"]
+    expect sign("accept 1-2") == "Accepted 2 changes\n"
+  })
+}
+
+test "a file that's ignored for one run and never touched has no change" with scenarios {
+  with_ahu_alone(() => {
+    add_line("trend.log")
+    stop_after_a_second(start_watcher())
+    stop_after_a_second(start_watcher(["*.log"]))
+    last = start_watcher()
+    wait(3s)
+    stop(last)
+    expect changes_on_record().is_empty() and not last.stdout().contains("ignoring")
+  })
+}
+
+test "moving a folder away doesn't list the ignored files that are on record in it" with scenarios {
+  in_plant(() => {
+    add_line("line/trend.log")
+    stop(start_watcher())
+    watching = start_watcher(["*.log"])
+    move_file("plant/line", "line")
+    wait(3s)
+    stop(watching)
+    expect changed_files() == ["line/fan.json"]
+  })
+}
+
+test "an empty pattern, or one with a slash, is refused and creates nothing" with scenarios {
+  in_plant(() => {
+    good = each("", "--ignore '*.bak'")
+    ran = run_command("{watch_command} {good} --ignore '{each("", "logs/*.log")}' {good}")
+    expect ran.exit_code == 2 and ran.stdout == ""
+    expect ran.stderr.contains("can't be empty or have a /")
+    expect not main_host().run_function(() => io.exists("state"))
+  })
+}
+
+test "every start prints its patterns as text values, whatever they look like" with scenarios {
+  in_plant(() => {
+    for _ in 0..2 {
+      watching = start_watcher(["-*", "a\"\nb", "-*"])
+      stop(watching)
+      expect watching.stdout().lines()[..3]
+        == [`ignoring "-*"`, `ignoring "a\"\nb"`, `ignoring "-*"`]
     }
   })
 }

@@ -23,6 +23,7 @@ pub fn announcement(books: Ledger, entry: Entry) -> List<Text> {
     :withdrawn(id) => ["{word(id)}: withdrawn"]
     :change(finding) => [finding_text(finding)]
     :gap(interval) => [gap_text(interval)]
+    :ignoring(run) => run.patterns.map(pattern => "ignoring {value_text(:text(pattern))}")
     :closed(closing) =>
       order_lines(books, SignOffs.new(), closing.order, exceptions_in(books.found))
     :opened(_)

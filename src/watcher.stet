@@ -8,6 +8,7 @@ import ./backlog { Activity, Backlog, Now }
 import ./feed { Feed }
 import ./findings { Interval }
 import ./formats
+import ./ignoring { Ignoring }
 import ./journal { Journal }
 import ./ledger { Entry, LargeFile, Ledger, MissedSave }
 import ./order_folder { OrderFolder }
@@ -34,6 +35,7 @@ const output_batch_bytes = 64 << 10
 
 type Watcher {
   top: Path,
+  patterns: List<Text>,
   books: Ledger,
   journal: Journal,
   feed: Feed,
@@ -55,11 +57,11 @@ type Watcher {
 }
 
 // Watches until a signal arrives.
-pub fn run(folders: Folders, signals: sockets.SignalQueue) {
+pub fn run(folders: Folders, patterns: [Text], signals: sockets.SignalQueue) {
   // Any other way of printing ends the program if the reader has gone.
   claim never uses Stdout except [io.write_stdout]
 
-  var watcher = Watcher.start(folders)
+  var watcher = Watcher.start(folders, patterns)
   loop {
     watcher.work()
     batch = watcher.feed.wait(watcher.time_to_wait(), signals)
@@ -73,12 +75,13 @@ pub fn run(folders: Folders, signals: sockets.SignalQueue) {
   watcher.save()
 }
 
-fn Watcher.start(folders: Folders) -> Watcher {
+fn Watcher.start(folders: Folders, patterns: [Text]) -> Watcher {
   (saved, books) = journal.load(folders.state)
   now = Clock.now()
   checked_until = saved.checked_until else now
   var watcher = Watcher {
     top: folders.settings,
+    patterns,
     books,
     journal: saved,
     feed: Feed.new(folders.settings, checked_until),
@@ -90,6 +93,10 @@ fn Watcher.start(folders: Folders) -> Watcher {
   }
 
   watcher.feed.ensure_watch()
+  if not patterns.is_empty() {
+    watcher.record(:ignoring(Ignoring { patterns, since: checked_until }))
+  }
+
   if watcher.books.started is none { watcher.take_baseline(now) }
   if not watcher.books.skips_large {
     known = watcher.books.known
@@ -101,13 +108,18 @@ fn Watcher.start(folders: Folders) -> Watcher {
 
 fn Watcher.take_baseline(edit self, at: Moment) {
   var baseline = Baseline { at, files: Map() }
-  for file in tree.list(@top).files { baseline.add(file, tree.read_file(@top, file)) }
+  for file in tree.list(@top).files {
+    if not @ignores(file) { baseline.add(file, tree.read_file(@top, file)) }
+  }
+
   _ = @feed.note_scan(at)
   @record(:baseline(baseline))
   @record(:reads_cr(at))
   @record(:skips_large(at))
   @save()
 }
+
+fn Watcher.ignores(self, file: Str) -> Bool { ignoring.matches(@patterns, file) }
 
 fn Watcher.now(self) -> Now {
   Now {
@@ -136,14 +148,14 @@ fn Watcher.note(edit self, event: unix.Change) {
   name = system.decode_file_name(event.name)
   if name.is_empty() { return }
   now = @now()
-  if not tree.is_ignored(name) {
+  if not tree.is_ignored(name) and not @ignores(name) {
     @backlog.add_reported(name, activity, @books.known.last_in_view(name, @feed.caught_up), now)
   }
 
   // One event stands for all that was in a folder. What's in a new one is reported by itself.
   if event.is_folder and event.kind is not :created {
     for file in @books.known.files_below(name) {
-      @backlog.add_reported(file, :other, @feed.caught_up, now)
+      if not @ignores(file) { @backlog.add_reported(file, :other, @feed.caught_up, now) }
     }
 
     if @books.known.hidden_since(name) is not none { @next_scan = 0s }
@@ -254,6 +266,7 @@ fn Watcher.scan(edit self) {
   listing = tree.list(@top)
   var files = Set.of(listing.files)
   files.extend(@books.known.file_names())
+  files.retain(file => not @ignores(file))
   differing = files.filter(file => {
     @books.known.effect_of(file, tree.read_file(@top, file)) != :nothing
   })
