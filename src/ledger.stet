@@ -33,6 +33,9 @@ pub Entry is Json { is_saved = true }
 // hasn't ended.
 pub data BlindSpot { path: Text, since: Moment, until: Moment? }
 
+// Runs in a row that had the same patterns, or none. It lasts until the next spell's `since`.
+data Spell { patterns: List<Text>, since: Moment }
+
 pub type Ledger {
   pub readonly started: Moment? = none,
   pub readonly is_upgraded: Bool = false,
@@ -44,6 +47,7 @@ pub type Ledger {
   pub readonly gaps: List<Interval> = [],
   opened: Set<Text> = Set(),
   past_blind_spots: List<BlindSpot> = [],
+  spells: List<Spell> = [],
 }
   // A recorded change is never removed or judged again.
   claim every method {
@@ -117,11 +121,19 @@ pub fn Ledger.apply(edit self, entry: Entry) {
       if not @closed.has(closing.order.id) { @closed[closing.order.id] = closing }
     }
     :split(split) => @known.split(split.file, split.values)
-    :reads_latin1(_) | :ignoring(_) => {}
+    :reads_latin1(_) => {}
     :reads_cr(_) => @is_upgraded = true
     :unread(large) => @known.stop_reading(large.file, large.description, large.since)
     :skips_large(_) => @skips_large = true
+    :ignoring(Ignoring { patterns, since }) => if @spells.last()?.patterns != patterns {
+      @spells.push(Spell { patterns, since })
+    }
   }
+}
+
+// Whether the latest run on record had patterns.
+pub fn Ledger.has_patterns(self) -> Bool {
+  @spells.last() is some(spell) and not spell.patterns.is_empty()
 }
 
 pub fn Ledger.order(self, id: Str) -> read Order? {
@@ -324,7 +336,25 @@ fn Ledger.was_watched(self, order: Order) -> Bool {
 // Those that hid one of the order's files during its window.
 pub fn Ledger.blind_spots_of(self, order: Order) -> List<BlindSpot> {
   current = @known.hidden().map(((path, since)) => BlindSpot { path, since, until: none })
-  @past_blind_spots.filter(spot => spot.hides(order)) + current.filter(spot => spot.hides(order))
+  @past_blind_spots.filter(spot => spot.hides(order))
+    + current.filter(spot => spot.hides(order))
+    + @ignored_in(order)
+}
+
+// A spot for each of the order's files, and each spell that ignored it during the window.
+fn Ledger.ignored_in(self, order: Order) -> List<BlindSpot> {
+  var spots = List<BlindSpot>()
+  for at, spell in @spells {
+    until = @spells.get(at + 1)?.since
+    if order.window.closes <= spell.since or (until is some(end) and end < order.window.opens) {
+      continue
+    }
+
+    ignored = order.items.file_names().filter(file => ignoring.matches(spell.patterns, file))
+    spots.append(ignored.map(path => BlindSpot { path, since: spell.since, until }))
+  }
+
+  spots
 }
 
 fn BlindSpot.hides(self, order: Order) -> Bool {

@@ -115,3 +115,22 @@ test is_marked {
   "line/a.ini", "line", "sha256:00", 5, none   => false
   "line2/a.ini", "line", "unreadable", 5, none => false
 }
+
+fn Ledger.ignore(edit self, patterns: [Text], since: Int) {
+  @apply(:ignoring(Ignoring { patterns, since: minute(since) }))
+}
+
+test "a verdict is marked if one of its files was ignored for any of its window" {
+  (pattern, since, until, is_marked) = each(
+    ("*.ini", 0, 9, false),
+    ("*.ini", 0, 10, true),
+    ("*.ini", 19, 30, true),
+    ("*.ini", 20, 30, false),
+    ("*.log", 0, 30, false),
+  )
+
+  var books = with_order()
+  books.ignore([pattern], since)
+  books.ignore(each([], ["*.bak"]), until)
+  expect books.outcome_so_far(books.open["A"]).is_uncertain == is_marked
+}

@@ -2242,3 +2242,49 @@ test "every start prints its patterns as text values, whatever they look like" w
     }
   })
 }
+
+// Files order A for the setpoint, and an optional setting in another file.
+fn allow_setpoint_and(file: Str) {
+  allow(
+    "A",
+    setpoint_rule + "}, \{\"file\": \"{file}\", " + `"setting": "k", "max": 1, "optional": true`,
+  )
+}
+
+test "an order that names an ignored file is never fulfilled without a mark" with scenarios {
+  with_ahu_alone(() => {
+    write_file("plant/tmp.ini", "k = 1\n")
+    allow_setpoint_and("tmp.ini")
+    stop_after_a_second(start_watcher(["tmp*"]))
+    watching = start_watcher(["tmp*"])
+    until(6)
+    write_file("plant/ahu.ini", spelled("21"))
+    write_file("plant/tmp.ini", "k = 99\n")
+    until(9)
+    write_file("plant/tmp.ini", "k = 1\n")
+    until(16)
+    stop(watching)
+    expect reported("A") == """
+      A (Ann), 00:05 to 00:15: fulfilled (uncertain)
+        done: ahu.ini cooling/setpoint
+        not done: tmp.ini k (optional)
+        out of view: tmp.ini since 00:00
+      Checked until 00:16
+      """
+    stop(start_watcher())
+    expect reported("A").contains("\n  out of view: tmp.ini between 00:00 and 00:17\n")
+  })
+}
+
+test "an order isn't marked for a file that was only ignored before its window" with scenarios {
+  with_ahu_alone(() => {
+    allow("A", setpoint_rule)
+    stop_after_a_second(start_watcher(["*.ini"]))
+    watching = start_watcher(each([], ["*.log"]))
+    until(6)
+    write_file("plant/ahu.ini", spelled("21"))
+    until(16)
+    stop(watching)
+    expect reported("A").starts_with("A (Ann), 00:05 to 00:15: fulfilled\n")
+  })
+}

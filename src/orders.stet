@@ -89,6 +89,8 @@ pub fn Items.names_file(self, file: Str) -> Bool {
   @files.has(file)
 }
 
+pub fn Items.file_names(self) -> List<Text> { @files.keys() }
+
 pub fn Items.names_file_below(self, folder: Str) -> Bool {
   claim result == any item in @list { is_below(item.setting.file, folder) }
 

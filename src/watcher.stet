@@ -93,7 +93,7 @@ fn Watcher.start(folders: Folders, patterns: [Text]) -> Watcher {
   }
 
   watcher.feed.ensure_watch()
-  if not patterns.is_empty() {
+  if not patterns.is_empty() or watcher.books.has_patterns() {
     watcher.record(:ignoring(Ignoring { patterns, since: checked_until }))
   }
 
