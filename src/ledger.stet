@@ -34,7 +34,21 @@ pub Entry is Json { is_saved = true }
 pub data BlindSpot { path: Text, since: Moment, until: Moment? }
 
 // Runs in a row that had the same patterns, or none. It lasts until the next spell's `since`.
-data Spell { patterns: List<Text>, since: Moment }
+data Spell {
+  patterns: List<Text>,
+  since: Moment,
+  hidden: Map<Text, Moment>,  // what was already out of view, and since when
+}
+
+// When a file that the spell ignores was last in view.
+fn Spell.last_in_view(self, file: Str) -> Moment {
+  var earliest = @since
+  for at, byte in file.bytes {
+    if byte == '/' and @hidden.get(file[..at]) is some(since) { earliest = min(earliest, since) }
+  }
+
+  earliest
+}
 
 pub type Ledger {
   pub readonly started: Moment? = none,
@@ -126,7 +140,7 @@ pub fn Ledger.apply(edit self, entry: Entry) {
     :unread(large) => @known.stop_reading(large.file, large.description, large.since)
     :skips_large(_) => @skips_large = true
     :ignoring(Ignoring { patterns, since }) => if @spells.last()?.patterns != patterns {
-      @spells.push(Spell { patterns, since })
+      @spells.push(Spell { patterns, since, hidden: Map.of_pairs(@known.hidden()) })
     }
   }
 }
@@ -158,6 +172,20 @@ pub fn Ledger.due_to_open(self, now: Moment) -> List<Text> {
 // Whether the file is on record or in an order, as an editor's temporary file isn't.
 pub fn Ledger.follows(self, file: Str) -> Bool {
   @known.has(file) or @open.any((_, order) => order.items.names_file(file))
+}
+
+// A save that may be as old as the end of a spell that ignored its file may be as old as its start.
+pub fn Ledger.with_time_ignored(self, file: Str, when: Interval) -> Interval {
+  var earliest = when.earliest
+  for at, spell in reverse @spells {
+    if @spells.get(at + 1)?.since is some(end)
+        and earliest <= end <= when.latest
+        and ignoring.matches(spell.patterns, file) {
+      earliest = min(earliest, spell.last_in_view(file))
+    }
+  }
+
+  Interval { earliest, latest: when.latest }
 }
 
 // Returns an entry for each value that differs from the last known one. A file that was read both

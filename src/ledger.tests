@@ -134,3 +134,18 @@ test "a verdict is marked if one of its files was ignored for any of its window"
   books.ignore(each([], ["*.bak"]), until)
   expect books.outcome_so_far(books.open["A"]).is_uncertain == is_marked
 }
+
+test "a save's interval goes back through just the spells in a row that ignored its file" {
+  var books = Ledger.new()
+  books.ignore(["a*"], 10)
+  books.ignore(["b*"], 20)
+  books.ignore(["a*", "b*"], 30)
+  books.ignore([], 40)
+  expect books.with_time_ignored("a.ini", during(40, 45)) == during(30, 45)
+  expect books.with_time_ignored("b.ini", during(40, 45)) == during(20, 45)
+  expect books.with_time_ignored("c.ini", during(40, 45)) == during(40, 45)
+
+  // These were seen as they were made, the second with the clock set back.
+  when = each(during(41, 45), at(35))
+  expect books.with_time_ignored("a.ini", when) == when
+}

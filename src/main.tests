@@ -2288,3 +2288,70 @@ test "an order isn't marked for a file that was only ignored before its window" 
     expect reported("A").starts_with("A (Ann), 00:05 to 00:15: fulfilled\n")
   })
 }
+
+test "an order can't cover what was changed before its window, while the file was ignored"
+    with scenarios {
+  with_ahu_alone(() => {
+    allow("A", setpoint_rule)
+    stop_after_a_second(start_watcher())
+    first = start_watcher(["*.ini"])
+    until(3)
+    write_file("plant/ahu.ini", spelled("21"))
+    until(6)
+    end_by(each(Mishap.all), first)
+    stop_after_a_second(start_watcher(each(["*.ini"], ["ahu*"])))
+    until(9)
+    last = start_watcher()
+    until(12)
+    write_file("plant/ahu.ini", spelled("21", "45"))
+    stop_after_a_second(last)
+    expect changes_on_record() == [
+      "maybe covered by A: ahu.ini cooling/setpoint 20 -> 21 between 00:01 and 00:10 "
+        + "(uncertain: crosses an edge of A)",
+      "unapproved: ahu.ini cooling/alarm 30 -> 45 at 00:12",
+    ]
+  })
+}
+
+test "whatever fails once a file is followed again, its change gets all the time it was ignored"
+    with scenarios {
+  with_ahu_alone(() => {
+    first = start_watcher(["new*"])
+    until(2)
+    write_file("plant/new.ini", "bypass = 1\n")
+    until(5)
+    stop(first)
+    simulate(() => {
+      next = start_watcher()
+      wait(500ms)
+      next.signal(:kill)
+    })
+
+    main_host().power_loss()
+    main_host().start()
+    last = start_watcher()
+    wait(1s)
+    stop_after_a_second(last)
+    expect reported().contains("\n  unapproved: new.ini bypass (none) -> 1 between 00:00 and ")
+  })
+}
+
+test "a file that was put in an unreadable folder and then ignored gets both times" with scenarios {
+  in_plant(() => {
+    first = start_watcher()
+    until(2)
+    main_host().run_function(() => file_details.chmod("plant/line", 0))
+    until(4)
+    main_host().edit_disk(disk => disk.files["plant/line/new.ini"] = copy "bypass = 1".bytes)
+    until(6)
+    stop(first)
+    main_host().run_function(() => file_details.chmod("plant/line", 0o755))
+    for patterns in [["new*"][..], []] {
+      watching = start_watcher(patterns)
+      wait(3s)
+      stop(watching)
+    }
+
+    expect reported().contains("line/new.ini bypass (none) -> 1 between 00:02 and 00:10")
+  })
+}

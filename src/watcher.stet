@@ -229,7 +229,8 @@ fn Watcher.examine(edit self, file: Str) {
     @record(:missed(MissedSave { file, when: save.when }))
   }
 
-  for entry in @books.entries_for_save(file, save.reading, save.when) { @record(entry) }
+  when = @books.with_time_ignored(file, save.when)
+  for entry in @books.entries_for_save(file, save.reading, when) { @record(entry) }
 }
 
 // An earlier version knew even a large file by its checksum. One read shows whether it's untouched.
