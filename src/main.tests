@@ -2355,3 +2355,93 @@ test "a file that was put in an unreadable folder and then ignored gets both tim
     expect reported().contains("line/new.ini bypass (none) -> 1 between 00:02 and 00:10")
   })
 }
+
+fn set_mode(path: Path, mode: u32) {
+  main_host().run_function(() => file_details.chmod(path, mode))
+}
+
+type FolderFate = opened | opened_in_downtime | removed | replaced_by_file
+
+test "a folder that can't be read is on record for just that time, whatever its name"
+    with scenarios {
+  with_ahu_alone(() => {
+    main_host().run_function(() => io.make_folders("plant/old.log"))
+    var watching = start_watcher(["*.log"])
+    until(2)
+    set_mode("plant/old.log", 0)
+    until(5)
+    if each(false, true) {
+      stop(watching)
+      watching = start_watcher(["*.log"])
+    }
+
+    until(8)
+    match each(FolderFate.all) {
+      :opened => set_mode("plant/old.log", 0o755)
+      :opened_in_downtime => {
+        stop(watching)
+        set_mode("plant/old.log", 0o755)
+        watching = start_watcher(["*.log"])
+      }
+      :removed => main_host().run_function(() => io.remove("plant/old.log"))
+      :replaced_by_file => {
+        main_host().run_function(() => io.remove("plant/old.log"))
+        add_line("old.log")
+      }
+    }
+
+    until(11)
+    stop(watching)
+    expect changes_on_record() == [
+      `unapproved: old.log [file] (none) -> "unreadable" at 00:02`,
+      `unapproved: old.log [file] "unreadable" -> (none) at 00:08`,
+    ]
+  })
+}
+
+test "an ignored file on record brings no change, whatever becomes of it or its folder"
+    with scenarios {
+  with_ahu_alone(() => {
+    add_line("logs/trend.log")
+    is_readable = each(true, false)
+    if not is_readable { set_mode("plant/logs/trend.log", 0) }
+    stop(start_watcher())
+    watching = start_watcher(["*.log"])
+    for mode in [u32(0), 0o755] {
+      set_mode("plant/logs", mode)
+      wait(3s)
+    }
+
+    remove_file("plant/logs/trend.log")
+    wait(3s)
+    if is_readable {
+      main_host().run_function(() => io.make_folders("plant/logs/trend.log"))
+    }
+
+    wait(3s)
+    stop(watching)
+    expect changed_files() == ["logs", "logs"]
+  })
+}
+
+test "what's in a folder is in view once that has replaced an ignored link on record"
+    with scenarios {
+  with_ahu_alone(() => {
+    main_host().run_function(() => file_details.make_symlink("..", "plant/old.log"))
+    stop(start_watcher())
+    watching = start_watcher(["*.log"])
+    main_host().run_function(() => {
+      io.remove("plant/old.log")
+      io.make_folders("plant/old.log")
+    })
+
+    until(5)
+    write_file("plant/old.log/c.ini", "k = 1\n")
+    until(8)
+    stop(watching)
+    expect changes_on_record() == [
+      `unapproved: old.log [file] "link to .." -> (none) at 00:00`,
+      "unapproved: old.log/c.ini k (none) -> 1 at 00:05",
+    ]
+  })
+}

@@ -105,6 +105,12 @@ pub fn list(top: Path) -> Listing {
   Listing { files: files.sorted(), unlisted }
 }
 
+// Returns none if the system won't say.
+pub fn is_folder(top: Path, name: Str) -> Bool? {
+  stat = io.Folder.open_to_read(top).stat(name) catch _ { return none }
+  stat?.kind == :folder
+}
+
 pub fn read_file(top: Path, file: Str) -> Reading {
   // However large a file is or becomes, it can only keep the watcher busy for so long.
   claim before io.File.read_with(max_bytes: limit) { limit <= 268_435_456 }

@@ -36,6 +36,7 @@ const output_batch_bytes = 64 << 10
 type Watcher {
   top: Path,
   patterns: List<Text>,
+  hidden_folders: Set<Text> = Set(),  // those that have been out of view, and have ignored names
   books: Ledger,
   journal: Journal,
   feed: Feed,
@@ -119,7 +120,22 @@ fn Watcher.take_baseline(edit self, at: Moment) {
   @save()
 }
 
-fn Watcher.ignores(self, file: Str) -> Bool { ignoring.matches(@patterns, file) }
+fn Watcher.matches(self, name: Str) -> Bool { ignoring.matches(@patterns, name) }
+
+// A folder's name is never matched. But a folder has nothing to record unless it can't be listed,
+// or the record has it out of view. Otherwise it's passed over, as an ignored file on record may
+// have had its name.
+fn Watcher.ignores(edit self, name: Str) -> Bool {
+  if not @matches(name) { return false }
+  is_hidden = @books.known.hidden_since(name) is not none
+  if tree.is_folder(@top, name) == true
+      and (is_hidden or tree.read_file(@top, name) is :opaque(_)) {
+    @hidden_folders.add(name)
+    return false
+  }
+
+  not (is_hidden and @hidden_folders.has(name))
+}
 
 fn Watcher.now(self) -> Now {
   Now {
@@ -148,7 +164,8 @@ fn Watcher.note(edit self, event: unix.Change) {
   name = system.decode_file_name(event.name)
   if name.is_empty() { return }
   now = @now()
-  if not tree.is_ignored(name) and not @ignores(name) {
+  is_ignored = if event.is_folder { @ignores(name) } else { @matches(name) }
+  if not is_ignored and not tree.is_ignored(name) {
     @backlog.add_reported(name, activity, @books.known.last_in_view(name, @feed.caught_up), now)
   }
 
@@ -220,7 +237,7 @@ fn Watcher.close_orders(edit self) {
 }
 
 fn Watcher.examine(edit self, file: Str) {
-  look = tree.look(@top, file, @earlier_way(file), @backlog.last_extent(file), @to_hash.has(file))
+  look = @look_at(file)
   @upgrade_large_file(file, look)
   effect = @books.known.effect_of(file, look.reading)
   save = @backlog.settle(file, look, effect, @now()) else return
@@ -231,6 +248,15 @@ fn Watcher.examine(edit self, file: Str) {
 
   when = @books.with_time_ignored(file, save.when)
   for entry in @books.entries_for_save(file, save.reading, when) { @record(entry) }
+}
+
+fn Watcher.look_at(self, file: Str) -> tree.Look {
+  // A name that a pattern matches is only followed as a folder's, and a file may have taken it.
+  if @matches(file) and tree.is_folder(@top, file) == false {
+    return tree.Look { reading: :values(Map()), writer: :unknown }
+  }
+
+  tree.look(@top, file, @earlier_way(file), @backlog.last_extent(file), @to_hash.has(file))
 }
 
 // An earlier version knew even a large file by its checksum. One read shows whether it's untouched.
