@@ -2445,3 +2445,28 @@ test "what's in a folder is in view once that has replaced an ignored link on re
     ]
   })
 }
+
+test "an ignored link marks an order whose file is behind it, and a folder of that name doesn't"
+    with scenarios {
+  with_ahu_alone(() => {
+    allow_setpoint_and("old.log/c.ini")
+    (is_link, made_at) = each((true, 1), (true, 7), (false, 1))
+    watching = start_watcher(["*.log"])
+    until(made_at)
+    main_host().run_function(() => if is_link {
+      file_details.make_symlink("..", "plant/old.log")
+    } else {
+      io.make_folders("plant/old.log")
+    })
+
+    until(8)
+    write_file("plant/ahu.ini", spelled("21"))
+    if made_at == 7 { main_host().run_function(() => io.remove("plant/old.log")) }
+    until(16)
+    stop(watching)
+    expect changed_files() == ["ahu.ini"]
+    verdict = if is_link { "fulfilled (uncertain)" } else { "fulfilled" }
+    expect reported("A").starts_with("A (Ann), 00:05 to 00:15: {verdict}\n")
+    expect reported("A").contains("\n  out of view: old.log between ") == is_link
+  })
+}

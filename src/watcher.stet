@@ -165,7 +165,11 @@ fn Watcher.note(edit self, event: unix.Change) {
   if name.is_empty() { return }
   now = @now()
   is_ignored = if event.is_folder { @ignores(name) } else { @matches(name) }
-  if not is_ignored and not tree.is_ignored(name) {
+  if is_ignored {
+    if not event.is_folder {
+      @note_ignored(name, Interval.between(@feed.caught_up, now.wall))
+    }
+  } else if not tree.is_ignored(name) {
     @backlog.add_reported(name, activity, @books.known.last_in_view(name, @feed.caught_up), now)
   }
 
@@ -176,6 +180,15 @@ fn Watcher.note(edit self, event: unix.Change) {
     }
 
     if @books.known.hidden_since(name) is not none { @next_scan = 0s }
+  }
+}
+
+// An ignored file may be a link that stands for a folder, and hides an order's files.
+fn Watcher.note_ignored(edit self, file: Str, when: Interval) {
+  if @books.open.any(
+    (_, order) => when.overlaps(order.window) and order.items.names_file_below(file)
+  ) {
+    @record(:missed(MissedSave { file, when }))
   }
 }
 
@@ -291,6 +304,10 @@ fn Watcher.scan(edit self) {
   @ensure_watch_or_warn()
   started = Clock.now()
   listing = tree.list(@top)
+  for file in listing.files {
+    if @ignores(file) { @note_ignored(file, Interval.between(@last_scan, started)) }
+  }
+
   var files = Set.of(listing.files)
   files.extend(@books.known.file_names())
   files.retain(file => not @ignores(file))
