@@ -38,6 +38,8 @@ data Spell {
   patterns: List<Text>,
   since: Moment,
   hidden: Map<Text, Moment>,  // what was already out of view, and since when
+  is_before_cr: Bool,
+  is_before_large: Bool,
 }
 
 // When a file that the spell ignores was last in view.
@@ -140,7 +142,13 @@ pub fn Ledger.apply(edit self, entry: Entry) {
     :unread(large) => @known.stop_reading(large.file, large.description, large.since)
     :skips_large(_) => @skips_large = true
     :ignoring(Ignoring { patterns, since }) => if @spells.last()?.patterns != patterns {
-      @spells.push(Spell { patterns, since, hidden: Map.of_pairs(@known.hidden()) })
+      @spells.push(Spell {
+        patterns,
+        since,
+        hidden: Map.of_pairs(@known.hidden()),
+        is_before_cr: @started is not none and not @is_upgraded,
+        is_before_large: @started is not none and not @skips_large,
+      })
     }
   }
 }
@@ -186,6 +194,23 @@ pub fn Ledger.with_time_ignored(self, file: Str, when: Interval) -> Interval {
   }
 
   Interval { earliest, latest: when.latest }
+}
+
+// An upgrade leaves out the files that are being ignored, so each has it once it's followed again.
+// `downtime` is the time before the run that asks.
+pub fn Ledger.has_reread(self, file: Str, downtime: Interval) -> Bool {
+  @is_upgraded and not @is_ignored_since(file, downtime, spell => spell.is_before_cr)
+}
+
+pub fn Ledger.has_hashed(self, file: Str, downtime: Interval) -> Bool {
+  @skips_large and not @is_ignored_since(file, downtime, spell => spell.is_before_large)
+}
+
+fn Ledger.is_ignored_since(self, file: Str, downtime: Interval, test: fn(Spell) -> Bool) -> Bool {
+  earliest = @with_time_ignored(file, downtime).earliest
+  @spells.any(
+    spell => test(spell) and earliest <= spell.since and ignoring.matches(spell.patterns, file)
+  )
 }
 
 // Returns an entry for each value that differs from the last known one. A file that was read both

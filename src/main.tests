@@ -2470,3 +2470,30 @@ test "an ignored link marks an order whose file is behind it, and a folder of th
     expect reported("A").contains("\n  out of view: old.log between ") == is_link
   })
 }
+
+test "an untouched file that was ignored at an upgrade is split quietly later" with scenarios {
+  in_plant(() => {
+    (text, misread) = misread_files()[each(0..3)]
+    write_file("plant/ahu.ini", text)
+    write_old_record(misread)
+    for patterns in [["*.ini"][..], ["ahu*"], []] { stop_after_a_second(start_watcher(patterns)) }
+    expect changes_on_record().is_empty()
+  })
+}
+
+test "ignoring a new file doesn't let it pass for one that a comment had hidden" with scenarios {
+  in_plant(() => {
+    if each(true, false) {
+      write_old_record(`{"setpoint":{"number":20},"alarm":{"number":30}}`)
+      stop_after_a_second(start_watcher(["new*"]))
+      stop_after_a_second(start_watcher())
+    }
+
+    stop_after_a_second(start_watcher(["new*"]))
+    write_file("plant/new.ini", "; site 4\rbypass = 1\r")
+    last = start_watcher()
+    wait(1s)
+    stop_after_a_second(last)
+    expect changed_files() == ["new.ini"]
+  })
+}

@@ -99,10 +99,11 @@ fn Watcher.start(folders: Folders, patterns: [Text]) -> Watcher {
   }
 
   if watcher.books.started is none { watcher.take_baseline(now) }
-  if not watcher.books.skips_large {
-    known = watcher.books.known
-    watcher.to_hash = Set.of(known.file_names().filter(file => known.has_checksum(file)))
-  }
+  known = watcher.books.known
+  downtime = Interval.between(checked_until, now)
+  watcher.to_hash = Set.of(known.file_names().filter(file => {
+    known.has_checksum(file) and not watcher.books.has_hashed(file, downtime)
+  }))
 
   watcher
 }
@@ -320,7 +321,9 @@ fn Watcher.scan(edit self) {
   for file in differing {
     // Earlier versions didn't read Latin-1, or end a line at a lone CR, so the file may be
     // untouched.
-    if not @books.is_upgraded and not @has_scanned and formats.format_of(file) == :ini {
+    if not @has_scanned
+        and formats.format_of(file) == :ini
+        and not @books.has_reread(file, Interval.between(@last_scan, started)) {
       @to_reread.add(file)
     }
 

@@ -17,10 +17,10 @@ printed() {
   die "never printed: $1"
 }
 
-# Starts the watcher, and waits for its first line.
+# Starts the watcher with any further options, and waits until it's watching.
 start() {
   : > out
-  "$PROGRAM" watch --settings plant --orders orders --state state >> out 2>> err &
+  "$PROGRAM" watch --settings plant --orders orders --state state "$@" >> out 2>> err &
   watcher=$!
   printed '^baseline\|^not watched'
 }
