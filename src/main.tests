@@ -2497,3 +2497,88 @@ test "ignoring a new file doesn't let it pass for one that a comment had hidden"
     expect changed_files() == ["new.ini"]
   })
 }
+
+// A run ignores ahu.ini, line/fan.json, both or neither. Each is saved in the downtime before it,
+// or while it's running.
+data Outing { ignores_ahu: Bool, ignores_fan: Bool, before: Levels, during: Levels, end: Mishap }
+data Levels { ahu: Level?, fan: Level? }
+type Outings = List<Outing> where it.size <= 4
+
+// What's known of one file, and when it was last followed.
+data Trail { file: Text, recorded: Int = 0, current: Int = 0, followed_until: Int = 0 }
+
+fn save_levels(edit trails: List<Trail>, levels: Levels) {
+  _ = tasks.all(
+    () => if levels.ahu is some(level) { save_ahu(level) },
+    () => if levels.fan is some(level) { save_fan(level) },
+  )
+
+  trails[0].current = levels.ahu else trails[0].current
+  trails[1].current = levels.fan else trails[1].current
+}
+
+test "each file's changes match a model, whichever runs ignore it and however they end" (
+  outings: Outings,
+) with scenarios {
+  set_time_limit(120s)
+  in_plant(() => {
+    var trails: List<Trail> = [Trail { file: "ahu.ini" }, Trail { file: "line/fan.json" }]
+    save_levels(edit trails, Levels { ahu: 0, fan: 0 })
+    stop(start_watcher())
+    untouched = Levels { ahu: none, fan: none }
+    last = Outing {
+      ignores_ahu: false,
+      ignores_fan: false,
+      before: untouched,
+      during: untouched,
+      end: :stop,
+    }
+
+    var expected = List<(Text, Text, Int, Int)>()
+    for index, outing in outings + [last] {
+      start = 4 * index + 2
+      is_ignored = [outing.ignores_ahu, outing.ignores_fan]
+      until(start - 1)
+      save_levels(edit trails, outing.before)
+      until(start)
+      watching = start_watcher([
+        if outing.ignores_ahu { "*.ini" } else { "*.INI" },
+        if outing.ignores_fan { "f*" } else { "line*" },
+      ])
+
+      for at in [start, start + 1] {
+        if at > start {
+          until(at)
+          save_levels(edit trails, outing.during)
+        }
+
+        for place, edit trail in trails {
+          if is_ignored[place] { continue }
+          if trail.current != trail.recorded {
+            from = if at == start { trail.followed_until } else { at }
+            expected.push((trail.file, "{trail.recorded}>{trail.current}", from, at))
+          }
+
+          // A crash leaves the record checked until the scan at the start.
+          trail.followed_until = if outing.end is :stop { start + 2 } else { start }
+          trail.recorded = trail.current
+        }
+      }
+
+      until(start + 2)
+      end_by(outing.end, watching)
+    }
+
+    found = main_host().run_function(() => journal.load("state").1).found.map(finding => {
+      change = finding.change
+      (
+        change.setting.file,
+        "{change.before?.shown() else ""}>{change.after?.shown() else ""}",
+        (change.when.earliest - second(0)).seconds(),
+        (change.when.latest - second(0)).seconds(),
+      )
+    })
+
+    expect found.sorted_by(each => (each.3, each.0)) == expected
+  })
+}
