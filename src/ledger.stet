@@ -70,6 +70,10 @@ pub type Ledger {
     (old @found).size <= @found.size and @found[..(old @found).size] == old @found
   }
   claim every id, order in @open { order.id == id }
+  // A time in which files were ignored stays on record.
+  claim every method {
+    (old @spells).size <= @spells.size and identical(@spells[..(old @spells).size], old @spells[..])
+  }
   // A verdict is final.
   claim every method {
     every id, final in old @closed { @closed.get(id) == final }
@@ -89,6 +93,15 @@ pub fn Ledger.apply(edit self, entry: Entry) {
       since: missed.when.earliest,
       until: missed.when.latest,
     })
+  }
+
+  // New patterns take effect, and leave the changes and the last known values as they were.
+  claim if entry is :ignoring(run) {
+    @found == old @found
+      and identical(@known, old @known)
+      and @spells.last() is some(spell)
+      and spell.patterns == run.patterns
+      and (spell.since == run.since or identical(@spells, old @spells))
   }
 
   // An order whose opening is on record is fixed for good, whatever the clock says.
@@ -184,8 +197,33 @@ pub fn Ledger.follows(self, file: Str) -> Bool {
 
 // A save that may be as old as the end of a spell that ignored its file may be as old as its start.
 pub fn Ledger.with_time_ignored(self, file: Str, when: Interval) -> Interval {
+  claim result.earliest <= when.earliest and result.latest == when.latest
+  claim if every spell in @spells { not ignoring.matches(spell.patterns, file) } { result == when }
+
+  // It goes back through any number of spells in a row.
+  claim every first in 0..@spells.size, next in first + 1..@spells.size {
+    is_ignored = every at in first..next { ignoring.matches(@spells[at].patterns, file) }
+    if is_ignored
+        and when.earliest <= @spells[next].since <= when.latest
+        and (every at in first..next { @spells[at].since <= when.latest }) {
+      result.earliest <= @spells[first].since
+    }
+  }
+
   var earliest = when.earliest
   for at, spell in reverse @spells {
+    invariant earliest <= when.earliest
+    invariant earliest == when.earliest
+      or any each in @spells { ignoring.matches(each.patterns, file) }
+    invariant every first in at..@spells.size, next in first + 1..@spells.size {
+      is_ignored = every each in first..next { ignoring.matches(@spells[each].patterns, file) }
+      if is_ignored
+          and when.earliest <= @spells[next].since <= when.latest
+          and (every each in first..next { @spells[each].since <= when.latest }) {
+        earliest <= @spells[first].since
+      }
+    }
+
     if @spells.get(at + 1)?.since is some(end)
         and earliest <= end <= when.latest
         and ignoring.matches(spell.patterns, file) {
@@ -346,6 +384,11 @@ pub fn Ledger.outcome_so_far(self, order: Order) -> Outcome {
       and every item in order.items.list { @was_in_view(item.setting.file, order.window) }
   }
 
+  // Nor was one of its files ignored for any of its window.
+  claim if result.verdict != :exceeded and not result.is_uncertain {
+    every at in 0..@spells.size { not @ignores_file_of(at, order) }
+  }
+
   found = @found.filter(finding => finding.change.when.overlaps(order.window))
   prove every item in order.items.list {
     verdicts.made_in_window(order, item, found) == verdicts.made_in_window(order, item, @found)
@@ -380,6 +423,13 @@ spec fn Ledger.was_in_view(self, file: Str, window: Window) -> Bool {
   }
 }
 
+spec fn Ledger.ignores_file_of(self, at: Int, order: Order) -> Bool {
+  @spells.get(at) is some(spell)
+    and spell.since < order.window.closes
+    and order.window.opens <= (@spells.get(at + 1)?.since else order.window.opens)
+    and any item in order.items.list { ignoring.matches(spell.patterns, item.setting.file) }
+}
+
 // A value that's changed and put back while nobody is watching leaves no trace.
 fn Ledger.was_watched(self, order: Order) -> Bool {
   if @started is some(started) and order.window.opens < started { return false }
@@ -396,14 +446,19 @@ pub fn Ledger.blind_spots_of(self, order: Order) -> List<BlindSpot> {
 
 // A spot for each of the order's files, and each spell that ignored it during the window.
 fn Ledger.ignored_in(self, order: Order) -> List<BlindSpot> {
+  claim result.is_empty() == every at in 0..@spells.size { not @ignores_file_of(at, order) }
+
   var spots = List<BlindSpot>()
   for at, spell in @spells {
+    invariant spots.is_empty() == every done in 0..at { not @ignores_file_of(done, order) }
+
     until = @spells.get(at + 1)?.since
     if order.window.closes <= spell.since or (until is some(end) and end < order.window.opens) {
       continue
     }
 
-    ignored = order.items.file_names().filter(file => ignoring.matches(spell.patterns, file))
+    ignored = order.items.files_where(file => ignoring.matches(spell.patterns, file))
+    prove ignored.is_empty() != @ignores_file_of(at, order)
     spots.append(ignored.map(path => BlindSpot { path, since: spell.since, until }))
   }
 

@@ -89,7 +89,18 @@ pub fn Items.names_file(self, file: Str) -> Bool {
   @files.has(file)
 }
 
-pub fn Items.file_names(self) -> List<Text> { @files.keys() }
+pub fn Items.files_where(self, test: fn(Text) -> Bool) -> List<Text> {
+  claim result.is_empty() == every item in @list { not test(item.setting.file) }
+
+  found = @files.keys().filter(file => test(file))
+  prove every item in @list {
+    @files.has(item.setting.file) and @files.keys().has(item.setting.file)
+  }
+
+  prove every item in @list { found.has(item.setting.file) or not test(item.setting.file) }
+  prove if found.first() is some(file) { test(file) and @files.has(file) }
+  found
+}
 
 pub fn Items.names_file_below(self, folder: Str) -> Bool {
   claim result == any item in @list { is_below(item.setting.file, folder) }
