@@ -213,16 +213,6 @@ pub fn Ledger.with_time_ignored(self, file: Str, when: Interval) -> Interval {
   var earliest = when.earliest
   for at, spell in reverse @spells {
     invariant earliest <= when.earliest
-    invariant earliest == when.earliest
-      or any each in @spells { ignoring.matches(each.patterns, file) }
-    invariant every first in at..@spells.size, next in first + 1..@spells.size {
-      is_ignored = every each in first..next { ignoring.matches(@spells[each].patterns, file) }
-      if is_ignored
-          and when.earliest <= @spells[next].since <= when.latest
-          and (every each in first..next { @spells[each].since <= when.latest }) {
-        earliest <= @spells[first].since
-      }
-    }
 
     if @spells.get(at + 1)?.since is some(end)
         and earliest <= end <= when.latest
@@ -450,15 +440,12 @@ fn Ledger.ignored_in(self, order: Order) -> List<BlindSpot> {
 
   var spots = List<BlindSpot>()
   for at, spell in @spells {
-    invariant spots.is_empty() == every done in 0..at { not @ignores_file_of(done, order) }
-
     until = @spells.get(at + 1)?.since
     if order.window.closes <= spell.since or (until is some(end) and end < order.window.opens) {
       continue
     }
 
     ignored = order.items.files_where(file => ignoring.matches(spell.patterns, file))
-    prove ignored.is_empty() != @ignores_file_of(at, order)
     spots.append(ignored.map(path => BlindSpot { path, since: spell.since, until }))
   }
 

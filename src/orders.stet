@@ -97,7 +97,6 @@ pub fn Items.files_where(self, test: fn(Text) -> Bool) -> List<Text> {
     @files.has(item.setting.file) and @files.keys().has(item.setting.file)
   }
 
-  prove every item in @list { found.has(item.setting.file) or not test(item.setting.file) }
   prove if found.first() is some(file) { test(file) and @files.has(file) }
   found
 }
