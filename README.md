@@ -97,6 +97,21 @@ Bytes can't tell their encoding, so a line of an INI file is read as UTF-8 if it
 
 Earlier versions followed such INI files by their checksums, and didn't end a line at a lone CR. Their records still load, and the first start splits those files. An untouched one brings no change, unless a lone CR now makes it malformed. One that was known by its checksum and changed meanwhile is recorded as a change to `[file]`, with an interval. If the record also has values from before the file was followed whole, those that differ are listed. An earlier version can't read a record that this one has watched with.
 
+## Ignoring files
+To leave out logs and backup copies, give `--ignore` any number of times:
+
+```sh
+workwatch watch --settings plant --orders orders --state state --ignore '*.log' --ignore '*.bak'
+```
+
+A pattern is matched against the whole of a file's name, without its folders, at any depth. `*` stands for any run of characters, even none, or a leading dot. Every other character stands for itself, and case counts. A folder's name is never matched. An empty pattern, or one with a `/`, exits with 2. At its start, the watcher prints a line such as `ignoring "*.log"` for each.
+
+Creating, saving or removing an ignored file brings no change, and the baseline leaves it out. Renaming a followed file to an ignored name is a removal, and the reverse is an addition.
+
+Patterns last for one run, and adding one takes nothing off the record. A later start without it lists whatever differs from the record, with an interval that holds all the time that the file was ignored. An ignored file counts as out of view, so it marks the orders that name it, and no job in it is seen to be done.
+
+Linux still reports each write to an ignored file. One that's written over 100 times a second, with no pause, widens the intervals of other files' changes, as it does when it's followed. An earlier version can't read a record that has been watched with `--ignore`.
+
 ## What it can miss
 inotify doesn't deliver a file's contents, and a save that's caught halfway mustn't get on record. So these leave no trace, and no mark:
 - A value that's overwritten before the watcher looks. That usually takes milliseconds. It takes up to a second if the writer doesn't close the file, or the watcher is frozen or busy, as in a scan. A stall of up to 5 seconds can also hide a file's absence, or a value that its writer replaced with another new one before it closed the file.
@@ -122,6 +137,7 @@ Half a save can still get on record. Linux doesn't say who closed a file, so a `
 - When a round closes orders, it closes exactly those whose windows have been checked to the end. That rounds go on, and that the time that's been checked is right and keeps up, is only tested.
 - Nothing in the folder of orders amends or withdraws an order whose opening is on record, whatever the clock says. That the opening is recorded is only tested.
 - No entry in the record removes an earlier change, gap or past time out of view, judges a change again or replaces a verdict.
+- Putting patterns on record leaves the changes, their numbers and the last known values as they were. An order that's fulfilled or partial with no mark names no file that the record has as ignored in its window. Given a save's interval, it's taken back through all the runs in a row that ignored its file, unless the clock was set back, and is left alone if no pattern on record matches the file. Matching a name, leaving out just the files that match, and recording each run's patterns and times are only tested.
 - A scan or a look reads at most 256 MB of a file, unless the look is told to compare it with an earlier record. That this happens only once is only tested.
 - The watcher only writes to standard output by a call that fails, and doesn't end the program, if the reader has gone. That it carries on, and that a closed standard error does no harm, is only tested.
 - When the watcher saves, it appends and syncs the new entries, then replaces the checkpoint, and only then prints. That this outlasts a power cut is only tested.
@@ -134,4 +150,4 @@ The runtime's limits let the program write only in the state folder. Each journa
 ## What's only tested
 Parsing, with its encodings, comments and line ends, upgrading an old record, telling a whole save from half of one, how long a new file waits, a large file's size and time, the speed of a large job, the reports, and all that touches the system. That includes the intervals themselves, and keeping the record through crashes, power cuts and disk faults.
 
-Those run on a simulated machine. A model that shares no code with the program gives each change's standing and each verdict, for generated orders that overlap and have changes that go together, through new spellings, stops, kills and power cuts. It also gives what's outstanding after generated sign-offs, and a sign-off is tried with a kill, a power cut and a disk fault at each step. Saves to a known or new file that's kept open are generated too. The scripts in test/ use real inotify, signals, racing saves, files that are kept open, a closed pipe, a tree of 10,000 files, a save of 40,000 settings, the memory for 1,000 orders that close together, 40 sign-offs at once, a Latin-1 file of nearly 16 MB and a sparse one of 20 GB. Running as a user who doesn't own the files is only tested on the simulated machine.
+Those run on a simulated machine. A model that shares no code with the program gives each change's standing and each verdict, for generated orders that overlap and have changes that go together, through new spellings, stops, kills and power cuts. It also gives what's outstanding after generated sign-offs, and a sign-off is tried with a kill, a power cut and a disk fault at each step. Saves to a known or new file that's kept open are generated too. Two more models say which names a pattern matches, and what's recorded through runs that ignore different files. The scripts in test/ use real inotify, signals, racing saves, files that are kept open, a closed pipe, a tree of 10,000 files, as many ignored logs, a save of 40,000 settings, the memory for 1,000 orders that close together, 40 sign-offs at once, a Latin-1 file of nearly 16 MB and a sparse one of 20 GB. Running as a user who doesn't own the files is only tested on the simulated machine.
