@@ -137,7 +137,7 @@ Half a save can still get on record. Linux doesn't say who closed a file, so a `
 - When a round closes orders, it closes exactly those whose windows have been checked to the end. That rounds go on, and that the time that's been checked is right and keeps up, is only tested.
 - Nothing in the folder of orders amends or withdraws an order whose opening is on record, whatever the clock says. That the opening is recorded is only tested.
 - No entry in the record removes an earlier change, gap or past time out of view, judges a change again or replaces a verdict.
-- Putting patterns on record leaves the changes, their numbers and the last known values as they were. An order that's fulfilled or partial with no mark names no file that the record has as ignored in its window. Given a save's interval, it's taken back through all the runs in a row that ignored its file, unless the clock was set back, and is left alone if no pattern on record matches the file. Matching a name, leaving out just the files that match, and recording each run's patterns and times are only tested.
+- Putting patterns on record leaves the changes, their numbers and the last known values as they were. An order that's fulfilled or partial with no mark names no file that the record has as ignored in its window. If a save's interval holds the end of a time in which its file was ignored, it's taken back through all the runs in a row that ignored it, unless the clock was set back. It's left alone if no pattern on record matches the file. Matching a name, leaving out just the files that match, recording each run's patterns and times, and that the watcher uses that interval are only tested.
 - A scan or a look reads at most 256 MB of a file, unless the look is told to compare it with an earlier record. That this happens only once is only tested.
 - The watcher only writes to standard output by a call that fails, and doesn't end the program, if the reader has gone. That it carries on, and that a closed standard error does no harm, is only tested.
 - When the watcher saves, it appends and syncs the new entries, then replaces the checkpoint, and only then prints. That this outlasts a power cut is only tested.
