@@ -129,21 +129,42 @@ These leave no change on record, but mark the orders that name the file:
 Half a save can still get on record. Linux doesn't say who closed a file, so a `touch` just after a write can pass off half a save as a whole one. That's one within 0.1 seconds, or a later one if the watcher doesn't own the file.
 
 ## What's proved
-- A range allows exactly the numbers between its ends, a list exactly its values, and a removal only a removal. An order has the window and all the changes that were written, each with its own rule. Comparing two numbers and decoding the JSON are the library's work, and are only tested here.
-- Given the values that were read from a file, each one that differs from the record gets a change, and no other does. So does a file that isn't split, if its checksum differs. The interval holds the time that's given for the save, and any time for which the file itself had been out of view. That the watcher passes each save on, and records the changes that it gets back, is only tested.
-- Each of those changes is judged against every order on record. It's covered by exactly the unclosed orders that fit its setting, its value and all of its interval, and marked for exactly the orders whose edges it crosses. Wherever in the interval it really fell, it isn't called covered if none of the orders that could cover it approved it, or unapproved if one did.
-- Of the changes on record, a verdict follows the table above. A job counts as done exactly when the order covers a change in its window that leaves the setting other than it began, by a number's value, only other orders' work came after it, and the order's own work was more than new spellings. So an order is never fulfilled if a setting that isn't optional was only respelled.
-- If an order is fulfilled or partial with no mark, every recorded change to its files that may have been in its window is covered. The window also began no sooner than the watching did, and the record has no gap in it and none of its files out of view. Noticing those times, and which files are in a folder, is only tested.
-- When a round closes orders, it closes exactly those whose windows have been checked to the end. That rounds go on, and that the time that's been checked is right and keeps up, is only tested.
-- Nothing in the folder of orders amends or withdraws an order whose opening is on record, whatever the clock says. That the opening is recorded is only tested.
-- No entry in the record removes an earlier change, gap or past time out of view, judges a change again or replaces a verdict.
-- Putting patterns on record leaves the changes, their numbers and the last known values as they were. An order that's fulfilled or partial with no mark names no file that the record has as ignored in its window. If a save's interval holds the end of a time in which its file was ignored, it's taken back through all the runs in a row that ignored it, unless the clock was set back. It's left alone if no pattern on record matches the file. Matching a name, leaving out just the files that match, recording each run's patterns and times, and that the watcher uses that interval are only tested.
-- A scan or a look reads at most 256 MB of a file, unless the look is told to compare it with an earlier record. That this happens only once is only tested.
-- The watcher only writes to standard output by a call that fails, and doesn't end the program, if the reader has gone. That it carries on, and that a closed standard error does no harm, is only tested.
-- When the watcher saves, it appends and syncs the new entries, then replaces the checkpoint, and only then prints. That this outlasts a power cut is only tested.
-- Given the changes and sign-offs on record, exactly those changes are outstanding, and in force, that Signing off says, where a number with an exponent of over 15 digits counts as a spelling of any other. So if nothing is outstanding, each setting's last change is covered or accepted. Loading the sign-offs and printing the list are only tested.
+The proofs are about what the program decides, given what it has read and what's on record. The work around them is only tested: noticing each save and order, timing it, putting it on record, loading the record again and printing the answers. So no proof says that the record is complete.
+
+Orders
+- A range allows exactly the numbers between its ends, a list exactly its values, and a removal only a removal. Comparing two numbers is the library's work, and is only tested here.
+- An order has the window and all the changes that were written, each with its own rule. Reading its JSON, with the values in a list, is only tested.
+- Once an order's opening is on record, nothing in the folder of orders amends or withdraws it, whatever the clock says.
+
+Changes
+- Each value that differs from its last known one gets a change, and no other does. A file that isn't split gets one if its checksum differs. Keeping the last known values up to date is only tested.
+- A change's interval holds the time that's given for its save. If its file was out of view until then, a changed value's interval holds that time too.
+- A change is covered by exactly the orders that haven't closed and that fit its setting, its value and all of its interval. It's marked for exactly the orders whose edges it crosses.
+- Wherever in its interval a change really fell, it isn't called covered if no order approved it then, or unapproved if one did that hasn't closed.
+- Nothing that's added to the record removes a change, judges it again or replaces a verdict. Nor does it remove a time that wasn't watched, or a save that's noted as missed.
+
+Verdicts
+- A verdict follows the table under Orders, going by the changes that are certain.
+- A job on a setting is done exactly when the order covers a change that leaves it other than it began the window, and only other orders' work follows in that window. Numbers go by their values, and the order's own work has to be more than new spellings. So an order is never fulfilled if a needed setting was only respelled.
+- If an order is fulfilled or partial with no mark, every recorded change to its files that may have been in its window is covered.
+- The record also has no time in that order's window that wasn't watched, or in which one of its files was out of view or ignored by a pattern. Noticing those times before the verdict, and remembering one once its file is back in view, is only tested.
+- When the watcher closes orders, it closes exactly those whose windows it counts as checked to the end. That they really were, and that it gets to them promptly, is only tested.
+
+Ignoring files
+- Starting with other patterns leaves the recorded changes, their numbers and the last known values as they were.
+- When a file is followed again, the interval that's worked out for it reaches back through all the runs in a row that ignored it, unless the clock was set back. The interval is left alone if no pattern on record matches the file.
+- Matching a name, leaving out just the files that match, and giving a change that interval are only tested.
+
+Sign-offs
+- Exactly those changes are outstanding, and in force, that Signing off says. A number with an exponent of over 15 digits counts as a new spelling of any other.
+- If nothing is outstanding, each setting's last recorded change is covered or accepted.
 - A command's numbers and ranges choose exactly the changes that Signing off says, and are refused exactly when it says. An earlier decision is only overruled by naming that change's number. Reading the command line, and saving the changes that were chosen, are only tested.
-- A sign-off becomes the last decision on each of its changes, keeps the earlier ones, and bears on no other change's. A command takes a lock before it reads the record, and only succeeds if it has appended, synced and saved a checkpoint. That none is lost to another command, a crash or a power cut, and that none bears on the watcher or a verdict, is only tested.
+- A sign-off becomes the last decision on each of its changes, keeps the earlier ones, and leaves other changes' decisions alone. That it has no effect on the watcher or a verdict is only tested.
+
+Saving, printing and reading
+- The watcher syncs new entries to disk before it prints them. A sign-off takes a lock before it reads the record, and only succeeds once it's synced. That nothing is lost to another command, a crash or a power cut is only tested.
+- Printing to standard output doesn't itself end the watcher if the reader has gone. That it then carries on, and that a closed standard error does no harm, is only tested.
+- Each read of a settings file takes at most 256 MB, except to compare it with an earlier version's record. That this happens only once is only tested. Nothing limits how much a scan of the whole tree reads.
 
 The runtime's limits let the program write only in the state folder. Each journal's checksum is checked each time that it's loaded. That catches damage, but not a forger who can write there.
 
