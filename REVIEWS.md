@@ -45,3 +45,67 @@ All of it ran against the built program, as root. Another user, a clock that's s
 - Latin-1 file names, JSON with huge numbers, a byte order mark or deep nesting, a JSON file of 14 MB, and windows from the year 1 to 9999.
 - A journal that's cut, altered or moved aside while in use, 29 sign-offs at once, odd numbers and ranges, and damaged sign-offs.
 - `nohup`, an ignored log that's written without a pause, and `chmod -R` on 10,000 folders.
+
+## 2027-01-09, again, at 9e3a147
+The code is the same as above, so bugs 1 and 2 stand. This review looked where that one didn't, and found four more, worst first. The numbers carry on, and ahu.ini and A are as above.
+
+### Bug 3: an exceeded job is "fulfilled" with no mark, if its saves are moved into the tree in a stall
+Unlike bug 1, this needs no other events, and no edge of the window.
+
+**Input.** The tree has just line1/ahu.ini, which A names. stage/ is outside the tree, on the same disk. Early in A's window of 10 seconds:
+1. Send the watcher SIGSTOP.
+2. Write stage/x with setpoint 21 and alarm 99, and run `mv stage/x plant/line1/ahu.ini`.
+3. 2 seconds later, do the same with setpoint 21 and alarm 30.
+4. Send SIGCONT.
+
+**Right answer.** "fulfilled (uncertain)", with the file out of view. Rule 5 asks for it, and README.md promises that mark for "a value that's overwritten while the watcher is frozen or busy for over a second". The program does give it if x is written in line1/ before the `mv`.
+
+**What it did.** A closed as `fulfilled`, with no mark and `Changes that no order covers: 0`. That was 3 runs of 3. It did the same in two other cases:
+- With no signal, where the stall was the watcher's own scan (3 runs of 4, and in the other the stall passed 5 seconds). The tree also had 24 sparse files of 200 MB, and another order opened in the middle of A's 30 seconds. The moves came 0.3 seconds before that opening and 1.2 after it. With `cp` for `mv`, A was marked.
+- With the setpoint already at 21, and each save made by removing the file, linking the staged one in with `ln`, and removing the staged name (3 runs of 3).
+
+### Bug 4: after downtime across many windows' edges, the watcher prints 9 GB and is blind for minutes
+Unlike bug 2, this needs no long record. It has about 1,000 changes.
+
+**Input.** The tree has ahu.ini, and u0.ini to u999.ini, each with `x = 1`. Orders WO-0000 to WO-0999 share a window of 8 seconds, and each allows x from 2 to 3 in a file of its own. Stop the watcher before they open. Just after they do, set every x to 2, and start it again, with its output going to a file. A opens 3 seconds before they close and lasts 28, and its setpoint goes to 21. 3 seconds after they close, the alarm goes to 99, and 10 seconds later back to 30.
+
+**Right answer.** The orders close within seconds, as "partial (uncertain)". Both changes to the alarm are recorded (rules 2 and 3), and A is exceeded. Without the downtime, A is exceeded, and the whole report is 90 KB.
+
+**What it did.** The watcher printed 9.15 GB, and saw nothing for 92 seconds in one run and 133 in another. Both changes to the alarm were lost, and A was "fulfilled (uncertain)". `report state` then printed 9.15 GB too, which took 131 and 89 seconds through a pipe. With 300 orders, each printed 257 MB, and nothing was lost.
+
+### Bug 5: a clock that's briefly a year ahead marks verdicts for the next year
+**Input.** With no order on file, the watcher's clock goes a year ahead for 2 seconds, and is then put right. Restart the watcher, file A, and set the setpoint to 21 in its window. Only the watcher's clock was moved, by altering what its calls for the time returned.
+
+**Right answer.** `fulfilled`, with no mark, as it is without the jump. All of A's window was watched, and the clock was right throughout. NOTES.md gives a mark for a window that wasn't watched.
+
+**What it did.** A was "fulfilled (uncertain)", with two lines such as `not watched between 2027-01-09T06:32:19Z and 2028-01-09T06:32:20Z`, a time that has mostly yet to come (2 runs of 2). So was a correct job 100 days later, in a third run. No command clears it, short of beginning a new record.
+
+### Bug 6, a small one: a command that can't write its output exits with 101
+**Input.** `workwatch report state > /dev/full`, or `accept` or `reject` with the same output.
+
+**Right answer.** 1 for `report`. README.md has each command exit with 0, 1, 2 or 3.
+
+**What it did.** Each exited with 101, and said that it couldn't write its output. The sign-offs were recorded all the same.
+
+### For the owner to decide
+Each was seen. README.md or NOTES.md allows 12 to 17, but they could hurt a user. The last two are in neither.
+
+12. **Should an order for version 2.1 approve 2.10?** With `"one_of": [2.1]`, changing `fw = 2.0` to `fw = 2.10` was fulfilled with no mark. With `"one_of": ["2.10"]`, it was exceeded. So no order can tell the two apart in an INI file.
+13. **Should a comment or a leading zero make a correct job exceeded?** `mode = off ; summer` became `mode = auto ; summer` under `"one_of": ["auto"]`, and `s = 020` became `s = 021` under a range of 18 to 22. Both were exceeded.
+14. **Should a script that writes a file a line at a time exceed its order?** `echo … > a.ini` and then two of `echo … >> a.ini`, 50 ms apart, did a correct job. It was exceeded, for the alarm's removal and return.
+15. **Should a step of the clock change a verdict?** The setpoint went to 21 early in A's window, the clock went back 4 seconds, and the alarm went to 99. That was dated before the window, so it was listed as unapproved, but A was fulfilled with no mark. And bug 5's jump closed an order that hadn't opened yet, for good, so its correct work was unapproved.
+16. **Should a stop on a full disk lose what's in memory?** The alarm was 99 for 2 seconds while the journal couldn't grow, and then came SIGTERM. The watcher exited with 1, and never printed or recorded either change. A was marked.
+17. **Should a new file with no values be listed?** An empty bypass.conf, and an x.ini with just `[bypass]`, left no trace. A controller may act on either.
+18. **Should one leased file blind the watcher to all the others?** A program took a write lease (`F_SETLEASE`) on another file, wrote to it, and kept the lease for 20 seconds. The watcher saw nothing meanwhile, so an alarm of 99 for 10 seconds was lost. A was marked.
+19. **Should a huge file among the orders be read?** A 3 GB export.json there was refused as too large, but the watcher's memory reached 3 GB, and a correct job was "partial (uncertain)".
+
+### What else was tried, with no fault found
+All of it ran against the built program. Another user, a really full disk, a power cut and running out of inotify watches weren't tried.
+- Records made by five earlier versions, from a5cfe98 to d28f9ff, with Latin-1, lone CRs, a link and a 300 MB file. Each was upgraded through a kill, with and without `--ignore`, and its report stayed the same.
+- A watcher with no capabilities, on files that it doesn't own, and on files, folders and a tree that are unreadable for a while.
+- A journal that can't grow for a while, by a limit on file size. A clock that's set back an hour, or that reads 1970 at a start.
+- 150 random runs that move, exchange, copy and remove folders, with and without stalls. After each round, a value that lasted 0.7 seconds was still recorded in every followed file.
+- A folder that's restored or swapped in a stall, SIGTERM in a stall across a close, and renaming a folder of 10,000 files under 1,000 open orders.
+- Orders that are pipes, folders or broken links, among good ones. Orders with repeated keys, offsets, a leap second, a byte order mark or a Latin-1 name.
+- A number of 3 million digits, control characters in names and values, and folders 900 deep, each through a restart.
+- A watcher whose outputs are closed, full, or written into the tree.
