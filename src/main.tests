@@ -2582,3 +2582,56 @@ test "each file's changes match a model, whichever runs ignore it and however th
     expect found.sorted_by(each => (each.3, each.0)) == expected
   })
 }
+
+// Saves a file by way of one that's written outside the tree.
+fn bring_in(file: Path, contents: [u8], is_linked: Bool = false) {
+  write_file("staged", contents)
+  if not is_linked { return move_file("staged", file) }
+  main_host().run_function(() => {
+    io.remove(file)
+    file_details.make_hard_link("staged", file)
+    io.remove("staged")
+  })
+}
+
+fn verdict_of(order: Str) -> Text { reported(order).lines()[0].split_text(": ").last() else "" }
+
+test "saves that are moved or linked in during a stall mark the verdict" with scenarios {
+  with_ahu_alone(() => {
+    is_linked = each(false, true)
+    allow("A", setpoint_rule)
+    watching = start_watcher()
+    until(6)
+    if is_linked { write_file("plant/ahu.ini", spelled("21")) }
+    until(7)
+    watching.signal(:stop)
+    bring_in("plant/ahu.ini", spelled("21", "99"), is_linked)
+    wait(2s)
+    bring_in("plant/ahu.ini", spelled("21"), is_linked)
+    watching.signal(:cont)
+    until(16)
+    stop(watching)
+    expect verdict_of("A") == "fulfilled (uncertain)"
+    expect reported("A").contains("\n  out of view: ahu.ini between ")
+  })
+}
+
+test "with no stall, saves that are moved in are recorded and leave no mark" with scenarios {
+  with_ahu_alone(() => {
+    has_alarm = each(true, false)
+    allow("A", setpoint_rule)
+    watching = start_watcher()
+    until(7)
+    if has_alarm { bring_in("plant/ahu.ini", spelled("21", "99")) }
+    until(9)
+    bring_in("plant/ahu.ini", spelled("21"))
+    until(16)
+    stop(watching)
+    expect verdict_of("A") == if has_alarm { "exceeded" } else { "fulfilled" }
+    expect not has_alarm
+      or changes_on_record()[1..] == [
+        "unapproved: ahu.ini cooling/alarm 30 -> 99 at 00:07",
+        "unapproved: ahu.ini cooling/alarm 99 -> 30 at 00:09",
+      ]
+  })
+}

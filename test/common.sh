@@ -52,3 +52,9 @@ opened() {
   done
   die "$1 never opened"
 }
+
+# ahu SETPOINT ALARM: prints ahu.ini.
+ahu() { printf '[cooling]\nsetpoint = %s\nalarm = %s\n' "$1" "$2"; }
+
+# setpoint_in FILE: prints an order's rule for that file's setpoint.
+setpoint_in() { echo "{\"file\": \"$1\", \"setting\": \"cooling/setpoint\", \"min\": 18, \"max\": 22}"; }
