@@ -603,7 +603,6 @@ test "a short freeze marks a verdict exactly when it may have hidden a save" (sa
     save_fan(55)
     until(7)
     watching.signal(:stop)
-    is_kept_open = saves.any(save => save.route is :kept_open)
     main_host().run_function(() => {
       var writers = List<io.File>()
       for save in saves {
@@ -626,8 +625,9 @@ test "a short freeze marks a verdict exactly when it may have hidden a save" (sa
 
     stop(watching)
 
-    // The watcher can only be sure of one whole save, and only if it sees what that saved.
-    is_certain = saves.size == 1 and not is_kept_open and saves[0].setpoint != 2
+    // The watcher can only be sure of one whole save, and only if it sees what that saved. Linux
+    // reports any number of renames in a row as one.
+    is_certain = saves.size == 1 and saves[0].route is :in_place and saves[0].setpoint != 2
     expect reported("A").lines()[0].ends_with("(uncertain)") == not is_certain
   })
 }
@@ -2633,5 +2633,134 @@ test "with no stall, saves that are moved in are recorded and leave no mark" wit
         "unapproved: ahu.ini cooling/alarm 30 -> 99 at 00:07",
         "unapproved: ahu.ini cooling/alarm 99 -> 30 at 00:09",
       ]
+  })
+}
+
+// What can be done to line/fan.json.
+type Act =
+  | overwrite
+  | link_in
+  | remove
+  | remove_folder
+  | move_in
+  | replace_from_beside
+  | create_again
+  | swap_folder
+
+fn act_on_fan(act: Act, speed: Int) {
+  contents = "\{\"speed\": {speed}}"
+  match act {
+    :overwrite => save_fan(speed)
+    :link_in => bring_in("plant/line/fan.json", contents, is_linked: true)
+    :remove => main_host().run_function(() => io.remove("plant/line/fan.json"))
+    :remove_folder => move_file("plant/line", "line{speed}")
+    :move_in => bring_in("plant/line/fan.json", contents)
+    :replace_from_beside => main_host().run_function(() => io.save("plant/line/fan.json", contents))
+    :create_again => {
+      act_on_fan(:remove, speed)
+      save_fan(speed)
+    }
+    :swap_folder => {
+      write_file("next/fan.json", contents)
+      act_on_fan(:remove_folder, speed)
+      move_file("next", "plant/line")
+    }
+  }
+}
+
+fn Act.saves(self) -> Bool { self is not :remove | :remove_folder }
+
+// Returns the report on an order that allows whatever a scene may leave, once that has run in a
+// stall. The order is for the setpoint and `rule`.
+fn report_after_stall(rule: Str, scene: fn(HostProcess)) -> Text {
+  write_file("plant/ahu.ini", ahu_ini)
+  allow("A", setpoint_rule + `}, {"optional": true, ` + rule)
+  watching = start_watcher()
+  until(6)
+  write_file("plant/ahu.ini", spelled("21"))
+  until(7)
+  scene(watching)
+  watching.signal(:cont)
+  until(17)
+  stop(watching)
+  reported("A")
+}
+
+const fan_speed = `"file": "line/fan.json", "setting": "speed", `
+
+fn fan_rule(last: Act) -> Text {
+  fan_speed + if last.saves() { `"max": 60` } else { `"remove": true` }
+}
+
+test "a value that's replaced in a stall marks its order, however it came and went" with scenarios {
+  set_time_limit(120s)
+  in_plant(() => {
+    (first, last) = (each(Act.all.filter(act => act.saves())), each(Act.all))
+    report = report_after_stall(fan_rule(last), watching => {
+      watching.signal(:stop)
+      act_on_fan(first, 99)
+      wait(2s)
+      act_on_fan(last, 55)
+    })
+
+    expect report.starts_with("A (Ann), 00:05 to 00:15: fulfilled (uncertain)\n")
+    expect report.contains("\n  out of view: line")
+  })
+}
+
+test "one act in a stall marks its order only if two could have looked the same" with scenarios {
+  in_plant(() => {
+    act = each(Act.all)
+    _ = report_after_stall(fan_rule(act), watching => {
+      watching.signal(:stop)
+      act_on_fan(act, 55)
+      wait(2s)
+    })
+
+    // A rename may be several, and a file that's created and written may have been linked in first.
+    is_certain = act is :overwrite | :link_in | :remove | :remove_folder
+    expect verdict_of("A") == if is_certain { "fulfilled" } else { "fulfilled (uncertain)" }
+  })
+}
+
+test "a save that began before a stall and is replaced in it marks its order" with scenarios {
+  in_plant(() => {
+    _ = report_after_stall(fan_rule(:overwrite), watching => {
+      main_host().run_function(() => {
+        file = io.open_to_write("plant/line/fan.json")
+        file.resize(0)
+        wait(300ms)
+        watching.signal(:stop)
+        file.add(`{"speed": 99}`)
+      })
+
+      wait(2s)
+      save_fan(55)
+    })
+
+    expect verdict_of("A") == "fulfilled (uncertain)"
+  })
+}
+
+test "a folder or a link that comes and goes in a stall marks the orders for what's below it"
+    with scenarios {
+  in_plant(() => {
+    is_link = each(false, true)
+    rule = `"file": "extra/fan.json", "setting": "speed", "max": 60`
+    report = report_after_stall(rule, watching => {
+      watching.signal(:stop)
+      write_file("next/fan.json", `{"speed": 99}`)
+      if is_link {
+        main_host().run_function(() => file_details.make_symlink("../next", "plant/extra"))
+      } else {
+        move_file("next", "plant/extra")
+      }
+
+      wait(2s)
+      move_file("plant/extra", "gone")
+    })
+
+    expect report.starts_with("A (Ann), 00:05 to 00:15: fulfilled (uncertain)\n")
+    expect report.contains("\n  out of view: extra between ")
   })
 }
