@@ -1,7 +1,7 @@
 # Notes
 
 ## Open questions
-- **What should become of an order that names an ignored file?** The file stays ignored, and counts as out of view, so the verdict is marked unless it's exceeded (rule 5). A job in that file is never seen to be done. The watcher could instead follow a file while an order names it.
+None.
 
 ## Rules that must always hold
 1. A change is covered only when its setting, its value and its time all fit the same order.
@@ -20,6 +20,7 @@
 14. A change's number never moves.
 15. A file that no pattern matches is followed just as it is without `--ignore`.
 16. Ignoring a file takes nothing off the record, and moves no change's number.
+17. A job that may have gone beyond its order in a stall of over a second is marked, however its file was saved and whatever else went on, within README.md's limits.
 
 ## Other rules
 Coverage and verdicts
@@ -71,6 +72,7 @@ Values
 Patterns
 - A pattern may start with a dash. One that's given twice is printed twice. Those lines come before any other, once the patterns are on record.
 - Links and special files are ignored by their names, as other files are. If one stands where an order's file needs a folder, it marks that order.
+- A file stays ignored though an order names it. It counts as out of view, so the verdict is marked unless it's exceeded (rule 5), and a job in it is never seen to be done.
 - An ignored file keeps its last known values, so a rejected change to it stays in force.
 - A file counts as ignored from the start of the downtime before the run that ignores it. What differs once it's followed again gets all of that time as its interval, and doesn't reopen a verdict. A file that the baseline left out is an addition.
 - A folder that can't be read is a change to `[file]`, whatever its name. The record doesn't say that it was a folder, so if a pattern matches its name and it's removed in downtime, that's taken for an ignored file's removal.
@@ -86,7 +88,8 @@ Timing
 - If an unfinished last line keeps a new settings file waiting past its first 2 seconds, the state that was last seen is recorded once it's overwritten or removed, with that line as it stood.
 - A file of over 256 MB counts as having only grown whenever it's larger than at the last look.
 - A state that was seen and isn't recorded counts as a time out of view, which marks the orders that name the file. That's unless it was a stage of a save: the file then grew into something new, or it grew back and had neither stalled for 2 seconds nor been closed with anything in it.
-- So does a stall of over a second in which a file was saved, unless that was one save, it changed something, and nobody has the file open.
+- So does a stall of over a second in which a file was saved, unless that can only have been one save, it changed something, and nobody has the file open. One write in place, one link or one removal can be told from several. A rename onto the file can't, even from inside the tree, and nor can a file that's created and then written, since it may have been linked in.
+- A folder or a link that comes or goes during such a stall puts all that's below it out of view.
 - Times are by the machine's clock, in UTC, and are good to a second. A change gets an interval if the save was slow, or the watcher was frozen or busy.
 - The whole tree is read every minute, a second before each window's edge and again at it, after lost events, and at a start or a stop. What only that finds is dated from the scan before, as is downtime after a crash, and its file counts as out of view for that time. But if an event for the file comes before the scan, the change gets the event's time.
 

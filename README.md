@@ -121,7 +121,7 @@ inotify doesn't deliver a file's contents, and a save that's caught halfway must
 
 These leave no change on record, but mark the orders that name the file:
 - A value that's changed and put back during downtime, or while its file is out of view. That includes the time between two scans, if the second finds a change to the file that inotify didn't report.
-- A value that's overwritten while the watcher is frozen or busy for over a second.
+- A value that's overwritten while the watcher is frozen or busy for over a second. Where it can't be told whether such a stall held one save of a file or several, the file counts as out of view, so a correct job can be marked. That's so if the file was renamed into place, as by `mv` or `sed -i`, was created and then written, or came or went with a folder.
 - A value that's seen, and replaced within about 2 seconds by a writer that doesn't close the file. That's up to a minute if the file is already on record, and the writer keeps changing its unfinished last line.
 - Last lines that are missing for a while and come back as they were, if that isn't recorded: for under a second in a file that isn't split, or under a minute while their writer has the file open.
 - A new file that's gone within a second of its last save, or within about 2 seconds while it's open for writing. That's a minute if it isn't split into settings, as rsync's temporary files and malformed ones aren't.

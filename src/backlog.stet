@@ -13,11 +13,11 @@ import ./tree { Extent, Look, Writer }
 // ones that were queued during a stall.
 pub data Now { wall: Moment, uptime: Duration, caught_up: Moment, is_late: Bool = false }
 
-pub type Activity = writing | finished | arrived | left | other
+pub type Activity = created | writing | finished | arrived | left | other
 
 // What the events say of the latest save. Linux doesn't say who closed a file, so a close that
 // doesn't follow promptly on a write may be another program's.
-type Stage = unknown | being_written(at: Duration) | saved(at: Duration, is_prompt: Bool)
+type Stage = unknown | gone | being_written(at: Duration) | saved(at: Duration, is_prompt: Bool)
 
 pub type Backlog { files: Map<Text, Waiting> = Map() }
 
@@ -29,10 +29,11 @@ data Waiting {
   stage: Stage = :unknown,
   quiet_look: Moment? = none,  // the first look since the latest event
   seen: Sighting? = none,
-  late_saves: Int = 0,  // Those that began in a stall, and were reported since the last look.
+  unseen_saves: Int = 0,          // how many the events since the last look may stand for
+  is_late: Bool = false,          // One of those events was queued during a stall.
   was_overwritten: Bool = false,  // A state that couldn't be believed was replaced by another.
-  is_unreported: Bool = false,  // A scan found a change, and no event has come for it.
-  was_cut_short: Bool = false,  // One that looked like a save was passed over as a stage of one.
+  is_unreported: Bool = false,    // A scan found a change, and no event has come for it.
+  was_cut_short: Bool = false,    // One that looked like a save was passed over as a stage of one.
 }
 
 // What the last look found. `closed_since` is none if the file had a writer.
@@ -78,16 +79,28 @@ pub fn Backlog.add_reported(edit self, file: Str, activity: Activity, earliest: 
   waiting.is_unreported = false
   waiting.quiet_look = none
   if activity is :finished | :arrived | :left { waiting.due = now.uptime }
-  begins_save =
-    activity is :arrived or (activity is :writing and waiting.stage is not :being_written(_))
-  if begins_save and now.is_late { waiting.late_saves += 1 }
+  waiting.unseen_saves += waiting.saves_in(activity)
+  if now.is_late { waiting.is_late = true }
   match activity {
     :writing => waiting.stage = :being_written(now.uptime)
     :finished => if waiting.stage is :being_written(at) {
       waiting.stage = :saved(now.uptime, now.uptime - at <= longest_close)
     }
-    :arrived | :left => waiting.stage = :unknown
+    :created | :arrived => waiting.stage = :unknown
+    :left => waiting.stage = :gone
     :other => {}
+  }
+}
+
+// How many more saves an event may stand for. A file that's created may have been linked in, with
+// values that a write then replaces.
+fn Waiting.saves_in(self, activity: Activity) -> Int {
+  match activity {
+    :arrived => 2  // Linux reports any number of renames in a row onto one name as one.
+    :created => if @stage is :gone and @unseen_saves > 0 { 0 } else { 1 }
+    :writing => if @stage is :being_written(_) and @unseen_saves > 0 { 0 } else { 1 }
+    :left => 1
+    :finished | :other => 0
   }
 }
 
@@ -139,7 +152,8 @@ pub fn Backlog.settle(edit self, file: Str, look: Look, effect: Effect, now: Now
         noticed: now.uptime,
         due: now.uptime,
         stage: waiting.stage,
-        late_saves: waiting.late_saves,
+        unseen_saves: waiting.unseen_saves,
+        is_late: waiting.is_late,
       }
 
       return save
@@ -153,7 +167,8 @@ pub fn Backlog.settle(edit self, file: Str, look: Look, effect: Effect, now: Now
     waiting.seen = none
   }
 
-  waiting.late_saves = 0
+  waiting.unseen_saves = 0
+  waiting.is_late = false
   same = if waiting.seen?.reading == look.reading { waiting.seen } else { none }
   first = same?.first else now
   writer = waiting.writer_at(look, now)
@@ -205,7 +220,7 @@ pub fn Backlog.settle(edit self, file: Str, look: Look, effect: Effect, now: Now
 fn Waiting.may_have_missed_save(self, look: Look, effect: Effect) -> Bool {
   is_new = if @seen is some(seen) { seen.reading != look.reading } else { effect is not :nothing }
   is_open = look.writer is :open or (look.writer is :unknown and @stage is :being_written(_))
-  @late_saves > if is_new and not is_open { 1 } else { 0 }
+  @is_late and @unseen_saves > if is_new and not is_open { 1 } else { 0 }
 }
 
 // A file that grows into something new was saved slowly. One that grows into what it was before may

@@ -190,9 +190,10 @@ pub fn Ledger.due_to_open(self, now: Moment) -> List<Text> {
   })
 }
 
-// Whether the file is on record or in an order, as an editor's temporary file isn't.
+// Whether the file is on record or in an order's path, as an editor's temporary file isn't.
 pub fn Ledger.follows(self, file: Str) -> Bool {
-  @known.has(file) or @open.any((_, order) => order.items.names_file(file))
+  @known.has(file)
+    or @open.any((_, order) => order.items.names_file(file) or order.items.names_file_below(file))
 }
 
 // A save that may be as old as the end of a spell that ignored its file may be as old as its start.

@@ -2672,10 +2672,10 @@ fn Act.saves(self) -> Bool { self is not :remove | :remove_folder }
 
 // Returns the report on an order that allows whatever a scene may leave, once that has run in a
 // stall. The order is for the setpoint and `rule`.
-fn report_after_stall(rule: Str, scene: fn(HostProcess)) -> Text {
+fn report_after_stall(rule: Str, scene: fn(HostProcess), patterns: [Str] = []) -> Text {
   write_file("plant/ahu.ini", ahu_ini)
   allow("A", setpoint_rule + `}, {"optional": true, ` + rule)
-  watching = start_watcher()
+  watching = start_watcher(patterns)
   until(6)
   write_file("plant/ahu.ini", spelled("21"))
   until(7)
@@ -2717,8 +2717,9 @@ test "one act in a stall marks its order only if two could have looked the same"
       wait(2s)
     })
 
-    // A rename may be several, and a file that's created and written may have been linked in first.
-    is_certain = act is :overwrite | :link_in | :remove | :remove_folder
+    // A rename may be several, a file that's created and written may have been linked in first, and
+    // one event stands for all that was in a folder.
+    is_certain = act is :overwrite | :link_in | :remove
     expect verdict_of("A") == if is_certain { "fulfilled" } else { "fulfilled (uncertain)" }
   })
 }
@@ -2732,6 +2733,7 @@ test "a save that began before a stall and is replaced in it marks its order" wi
         wait(300ms)
         watching.signal(:stop)
         file.add(`{"speed": 99}`)
+        file.close()
       })
 
       wait(2s)
@@ -2745,7 +2747,7 @@ test "a save that began before a stall and is replaced in it marks its order" wi
 test "a folder or a link that comes and goes in a stall marks the orders for what's below it"
     with scenarios {
   in_plant(() => {
-    is_link = each(false, true)
+    (is_link, patterns) = (each(false, true), each([], ["extra"][..]))
     rule = `"file": "extra/fan.json", "setting": "speed", "max": 60`
     report = report_after_stall(rule, watching => {
       watching.signal(:stop)
@@ -2758,7 +2760,7 @@ test "a folder or a link that comes and goes in a stall marks the orders for wha
 
       wait(2s)
       move_file("plant/extra", "gone")
-    })
+    }, patterns)
 
     expect report.starts_with("A (Ann), 00:05 to 00:15: fulfilled (uncertain)\n")
     expect report.contains("\n  out of view: extra between ")

@@ -154,11 +154,12 @@ fn Watcher.time_to_wait(self) -> Duration {
 
 fn Watcher.note(edit self, event: unix.Change) {
   activity: Activity = match event.kind {
+    :created => :created
     :written => :writing
     :closed_after_write => :finished
     :moved_here => :arrived
     :moved_away | :removed => :left
-    :created | :metadata_changed | :unreadable => :other
+    :metadata_changed | :unreadable => :other
     :events_lost | :watch_ended => return  // The feed asks for a scan.
   }
 
@@ -167,7 +168,7 @@ fn Watcher.note(edit self, event: unix.Change) {
   now = @now()
   is_ignored = if event.is_folder { @ignores(name) } else { @matches(name) }
   if is_ignored {
-    if not event.is_folder {
+    if not event.is_folder or (now.is_late and activity is not :other) {
       @note_ignored(name, Interval.between(@feed.caught_up, now.wall))
     }
   } else if not tree.is_ignored(name) {
@@ -184,7 +185,7 @@ fn Watcher.note(edit self, event: unix.Change) {
   }
 }
 
-// An ignored file may be a link that stands for a folder, and hides an order's files.
+// An ignored name can hide an order's files, if it's a link, or a folder that moved in a stall.
 fn Watcher.note_ignored(edit self, file: Str, when: Interval) {
   if @books.open.any(
     (_, order) => when.overlaps(order.window) and order.items.names_file_below(file)
