@@ -58,3 +58,9 @@ ahu() { printf '[cooling]\nsetpoint = %s\nalarm = %s\n' "$1" "$2"; }
 
 # setpoint_in FILE: prints an order's rule for that file's setpoint.
 setpoint_in() { echo "{\"file\": \"$1\", \"setting\": \"cooling/setpoint\", \"min\": 18, \"max\": 22}"; }
+
+# sleep_until SECONDS: that's since 1970, and may have a fraction.
+sleep_until() { sleep "$(awk -v at="$1" -v now="$(date +%s.%N)" 'BEGIN { print (at > now ? at - now : 0) }')"; }
+
+# closing ID: prints when that order closes, in seconds since 1970.
+closing() { date -u -d "$(sed -n 's/.*"closes": "\([^"]*\)".*/\1/p' "orders/$1.json")" +%s; }
