@@ -2766,3 +2766,85 @@ test "a folder or a link that comes and goes in a stall marks the orders for wha
     expect report.contains("\n  out of view: extra between ")
   })
 }
+
+type Crowd = Int where 0 <= it <= 5
+
+fn save_others(count: Int, value: Int) {
+  for n in 0..count { write_file("plant/c{n}.ini", "k = {value}\n") }
+}
+
+// The freeze begins `lead` before the close, and lasts for 3.5 seconds.
+test "a value that's put back in a stall is marked, wherever that falls and whatever else goes on" (
+  lead: Tenths,
+  crowd: Crowd,
+  is_ignored: Bool,
+  is_stopped: Bool,
+) with scenarios {
+  set_time_limit(120s)
+  with_ahu_alone(() => {
+    allow("A", setpoint_rule)
+    save_others(crowd, 1)
+    watching = start_watcher(if is_ignored { ["c*"][..] } else { [] })
+    until(6)
+    write_file("plant/ahu.ini", spelled("21"))
+    wait(second(15) - 100ms * lead - now())
+    watching.signal(:stop)
+    save_others(crowd, 2)
+    write_file("plant/ahu.ini", spelled("21", "99"))
+    wait(2s)
+    write_file("plant/ahu.ini", spelled("21"))
+    wait(1.5s)
+    if is_stopped { watching.signal(:term) }
+    watching.signal(:cont)
+    until(20)
+    stop(watching)
+    stop_after_a_second(start_watcher())  // The stop may have come before the close.
+    expect verdict_of("A") == "fulfilled (uncertain)"
+    expect reported("A").contains("\n  out of view: ahu.ini between ")
+  })
+}
+
+test "so it is wherever in a round the stall begins" with scenarios {
+  sim.set_max_delay(0ms)
+  set_time_limit(120s)
+  with_ahu_alone(() => {
+    allow("A", setpoint_rule)
+    watching = start_watcher()
+    until(6)
+    write_file("plant/ahu.ini", spelled("21"))
+    wait(second(13) + 900ms - now())
+    (_, freeze) = sim.pause_at_file_operation(
+      each(1..=20),
+      1m,
+      () => until(20),
+      _ => {
+        write_file("plant/ahu.ini", spelled("21", "99"))
+        wait(2s)
+        write_file("plant/ahu.ini", spelled("21"))
+      },
+    )
+
+    expect freeze is not none
+    stop(watching)
+    expect verdict_of("A") == "fulfilled (uncertain)"
+  })
+}
+
+test "a stall across the close marks nothing if the order's files weren't saved" with scenarios {
+  with_ahu_alone(() => {
+    allow("A", setpoint_rule)
+    save_others(2, 1)
+    watching = start_watcher(["c0*"])
+    until(6)
+    write_file("plant/ahu.ini", spelled("21"))
+    until(12)
+    watching.signal(:stop)
+    save_others(2, 1)
+    until(15)
+    if each(false, true) { watching.signal(:term) }
+    watching.signal(:cont)
+    until(18)
+    stop(watching)
+    expect verdict_of("A") == "fulfilled"
+  })
+}
