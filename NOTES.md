@@ -91,6 +91,8 @@ Timing
 - So does a stall of over a second in which a file was saved, unless that can only have been one save, it changed something, and nobody has the file open. One write in place, one link or one removal can be told from several. A rename onto the file can't, even from inside the tree, and nor can a file that's created and then written, since it may have been linked in.
 - A folder or a link that comes or goes during such a stall puts all that's below it out of view.
 - Times are by the machine's clock, in UTC, and are good to a second. A change gets an interval if the save was slow, or the watcher was frozen or busy.
+- An order doesn't close until the events from its window have been read. A stall lasts until the files that were saved in it have been read too.
+- Events that come faster than the watcher can read them count as lost.
 - The whole tree is read every minute, a second before each window's edge and again at it, after lost events, and at a start or a stop. What only that finds is dated from the scan before, as is downtime after a crash, and its file counts as out of view for that time. But if an event for the file comes before the scan, the change gets the event's time.
 
 Records from before Latin-1 was read, or a lone CR ended a line

@@ -110,7 +110,7 @@ Creating, saving or removing an ignored file brings no change, and the baseline 
 
 Patterns last for one run, and adding one takes nothing off the record. A later start without it lists whatever differs from the record, with an interval that holds all the time that the file was ignored. An ignored file counts as out of view, so it marks the orders that name it, and no job in it is seen to be done.
 
-Linux still reports each write to an ignored file. One that's written over 100 times a second, with no pause, widens the intervals of other files' changes, as it does when it's followed. An earlier version can't read a record that has been watched with `--ignore`.
+Linux still reports each write to an ignored file, so a busy one can overflow its queue of events during a stall, which counts as a time not watched. An earlier version can't read a record that has been watched with `--ignore`.
 
 ## What it can miss
 inotify doesn't deliver a file's contents, and a save that's caught halfway mustn't get on record. So these leave no trace, and no mark:

@@ -637,6 +637,7 @@ test "a verdict that's reached while the tree is only polled is marked" with sce
     file_order("A", 5, 15)
     watching = start_watcher()
     until(2)
+    wait(600ms)  // The watcher has had a round in this second.
     main_host().edit_disk(disk => disk.max_watches = 1)
     write_file("plant/more/a~", "")
     until(6)
@@ -2784,7 +2785,8 @@ test "a value that's put back in a stall is marked, wherever that falls and what
   with_ahu_alone(() => {
     allow("A", setpoint_rule)
     save_others(crowd, 1)
-    watching = start_watcher(if is_ignored { ["c*"][..] } else { [] })
+    patterns = if is_ignored { ["c*"][..] } else { [] }
+    watching = start_watcher(patterns)
     until(6)
     write_file("plant/ahu.ini", spelled("21"))
     wait(second(15) - 100ms * lead - now())
@@ -2798,7 +2800,7 @@ test "a value that's put back in a stall is marked, wherever that falls and what
     watching.signal(:cont)
     until(20)
     stop(watching)
-    stop_after_a_second(start_watcher())  // The stop may have come before the close.
+    stop_after_a_second(start_watcher(patterns))  // The stop may have come before the close.
     expect verdict_of("A") == "fulfilled (uncertain)"
     expect reported("A").contains("\n  out of view: ahu.ini between ")
   })

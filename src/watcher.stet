@@ -65,9 +65,12 @@ pub fn run(folders: Folders, patterns: [Text], signals: sockets.SignalQueue) {
   var watcher = Watcher.start(folders, patterns)
   loop {
     watcher.work()
-    batch = watcher.feed.wait(watcher.time_to_wait(), signals)
-    for event in batch.events { watcher.note(event) }
-    if batch.signal is not none { break }
+    if watcher.listen(watcher.time_to_wait(), signals) is not none { break }
+  }
+
+  if watcher.feed.is_late {  // It takes another round to catch up with a stall.
+    watcher.work()
+    _ = watcher.listen(0s, signals)
   }
 
   // A last scan makes the downtime begin now. What it finds is left for the next start.
@@ -152,7 +155,14 @@ fn Watcher.time_to_wait(self) -> Duration {
   min(max(due - @now().uptime, 1ms), longest_wait)
 }
 
-fn Watcher.note(edit self, event: unix.Change) {
+// Notes the events that come within `limit`, and returns any signal.
+fn Watcher.listen(edit self, limit: Duration, signals: sockets.SignalQueue) -> unix.SignalKind? {
+  batch = @feed.wait(limit, signals)
+  for event in batch.events { @note(event, batch.since) }
+  batch.signal
+}
+
+fn Watcher.note(edit self, event: unix.Change, since: Moment) {
   activity: Activity = match event.kind {
     :created => :created
     :written => :writing
@@ -169,16 +179,16 @@ fn Watcher.note(edit self, event: unix.Change) {
   is_ignored = if event.is_folder { @ignores(name) } else { @matches(name) }
   if is_ignored {
     if not event.is_folder or (now.is_late and activity is not :other) {
-      @note_ignored(name, Interval.between(@feed.caught_up, now.wall))
+      @note_ignored(name, Interval.between(since, now.wall))
     }
   } else if not tree.is_ignored(name) {
-    @backlog.add_reported(name, activity, @books.known.last_in_view(name, @feed.caught_up), now)
+    @backlog.add_reported(name, activity, @books.known.last_in_view(name, since), now)
   }
 
   // One event stands for all that was in a folder. What's in a new one is reported by itself.
   if event.is_folder and event.kind is not :created {
     for file in @books.known.files_below(name) {
-      if not @ignores(file) { @backlog.add_reported(file, :other, @feed.caught_up, now) }
+      if not @ignores(file) { @backlog.add_reported(file, :other, since, now) }
     }
 
     if @books.known.hidden_since(name) is not none { @next_scan = 0s }
@@ -233,6 +243,11 @@ fn Watcher.close_orders(edit self) {
   claim every id, order in old @books.open {
     is_due = order.window.closes <= (old self).checked_until()
     @books.open.has(id) != is_due and (@books.closed.has(id) or not is_due)
+  }
+
+  // None is closed while an event from its window may still be queued.
+  claim every id, order in old @books.open {
+    @books.open.has(id) or order.window.closes <= old @feed.caught_up
   }
 
   checked_until = @checked_until()
@@ -372,8 +387,11 @@ fn Watcher.ensure_watch_or_warn(edit self) {
   @is_watch_failing = false
 }
 
-// Every change before this is in the ledger.
-fn Watcher.checked_until(self) -> Moment { min(@backlog.earliest() else @last_scan, @last_scan) }
+// Every change before this is in the ledger, and so is every save that was missed.
+fn Watcher.checked_until(self) -> Moment {
+  reported_until = min(@last_scan, @feed.caught_up)
+  min(@backlog.earliest() else reported_until, reported_until)
+}
 
 fn Watcher.record(edit self, take entry: Entry) {
   @books.apply(entry)
