@@ -64,3 +64,30 @@ sleep_until() { sleep "$(awk -v at="$1" -v now="$(date +%s.%N)" 'BEGIN { print (
 
 # closing ID: prints when that order closes, in seconds since 1970.
 closing() { date -u -d "$(sed -n 's/.*"closes": "\([^"]*\)".*/\1/p' "orders/$1.json")" +%s; }
+
+# write_units COUNT X: writes u0.ini and so on.
+write_units() { for n in $(seq 0 $(($1 - 1))); do echo "x = $2" > plant/u$n.ini; done; }
+
+# file_units COUNT OPENS CLOSES: files WO-0000 and so on, one for each of those files. The times are
+# seconds since 1970.
+file_units() {
+  awk -v count="$1" -v opens="$(date -u -d "@$2" +%FT%TZ)" -v closes="$(date -u -d "@$3" +%FT%TZ)" 'BEGIN {
+    for (n = 0; n < count; n++) {
+      file = sprintf("orders/WO-%04d.json", n)
+      printf "{\"technician\": \"Ann\", \"opens\": \"%s\", \"closes\": \"%s\", \"changes\": " \
+        "[{\"file\": \"u%d.ini\", \"setting\": \"x\", \"min\": 2, \"max\": 3}]}", opens, closes, n > file
+      close(file)
+    }
+  }'
+}
+
+# alarm_is_caught AT: sets the alarm to 99 at that time for 10 seconds, which has to exceed order A.
+alarm_is_caught() {
+  sleep_until $1
+  ahu 21 99 > plant/ahu.ini
+  sleep 10
+  ahu 21 30 > plant/ahu.ini
+  printed '^A .*: exceeded$' 1 30
+  test "$("$PROGRAM" report state A | grep -c '^  unapproved: ahu.ini cooling/alarm')" = 2 ||
+    die "a change to the alarm was lost"
+}
