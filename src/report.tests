@@ -119,3 +119,39 @@ test "a job of 60,000 settings is judged, closed and reported without delay, wha
 }
 
 expect signed_line(:accepted, 9100) == "Accepted 9100 changes"
+
+// Where the many changes are, in relation to the orders that close.
+type History = in_other_files | in_their_file | under_a_long_order
+
+// Each run takes a second or two. If any step went through the old changes for each order, it would
+// run out of time.
+test "changes from long before their windows don't hold up orders that close" {
+  set_time_limit(30s)
+  history = each(History.all)
+  var books = Ledger.new()
+  if history is :under_a_long_order {
+    books.apply(:filed(order("long", 0, 20, [item("a.ini x", 1, 5)])))
+  }
+
+  file = if history is :in_their_file { "b.ini" } else { "old.ini" }
+  for n in 0..100_000 {
+    books.apply(:change(findings.judge(change("{file} x{n}", 1, 9, at(1)), [])))
+  }
+
+  for n in 0..5000 {
+    job = order("{n}", 10 - n % 5, 20, [item("b.ini x{n}", 1, 5)])
+    books.apply(:filed(job))
+  }
+
+  books.apply(:change(findings.judge(change("c.ini z", 1, 2, at(13)), [])))
+  lines = close_all(edit books)
+  expect lines.count(line => line.ends_with(": partial")) == books.closed.size
+  expect lines.count(line => line.contains("c.ini z 1 -> 2")) >= 5000
+}
+
+// Closes the orders as the watcher does, and returns what it prints.
+fn close_all(edit books: Ledger) -> List<Text> {
+  entries = books.due_to_close(minute(20)).map(closing => Entry.closed(closing))
+  for entry in entries { books.apply(entry) }
+  entries.flat_map(entry => announcement(books, entry))
+}
