@@ -61,6 +61,7 @@ pub type Ledger {
   pub readonly closed: Map<Text, ClosedOrder> = Map(),
   pub readonly found: List<Finding> = [],
   pub readonly gaps: List<Interval> = [],
+  latest_so_far: List<Moment> = [],  // for each change, the latest time of it and those before it
   opened: Set<Text> = Set(),
   past_blind_spots: List<BlindSpot> = [],
   spells: List<Spell> = [],
@@ -68,6 +69,10 @@ pub type Ledger {
   // A recorded change is never removed or judged again.
   claim every method {
     (old @found).size <= @found.size and @found[..(old @found).size] == old @found
+  }
+  claim @latest_so_far.size == @found.size
+  claim every at in 0..@found.size, earlier in 0..=at {
+    @found[earlier].change.when.latest <= @latest_so_far[at]
   }
   claim every id, order in @open { order.id == id }
   // A time in which files were ignored stays on record.
@@ -140,6 +145,8 @@ pub fn Ledger.apply(edit self, entry: Entry) {
         @past_blind_spots.push(BlindSpot { path: file, since, until: finding.change.when.latest })
       }
 
+      latest = finding.change.when.latest
+      @latest_so_far.push(max(@latest_so_far.last() else latest, latest))
       @found.push(finding)
     }
     :gap(interval) => @gaps.push(interval)
@@ -348,6 +355,13 @@ fn Ledger.orders_during(self, when: Interval) -> List<Order> {
   (open + closed).sorted_by(order => order.id)
 }
 
+// How many of the record's first changes can be passed over, as they were made before `moment`.
+pub fn Ledger.count_before(self, moment: Moment) -> Size {
+  claim result <= @found.size and every at in 0..result { @found[at].change.when.latest < moment }
+
+  @latest_so_far.partition_point(latest => latest < moment)
+}
+
 // The outcome that the order would have if nothing more were found.
 pub fn Ledger.outcome_so_far(self, order: Order) -> Outcome {
   // It goes by the whole record, though it only looks at part.
@@ -380,7 +394,8 @@ pub fn Ledger.outcome_so_far(self, order: Order) -> Outcome {
     every at in 0..@spells.size { not @ignores_file_of(at, order) }
   }
 
-  found = @found.filter(finding => finding.change.when.overlaps(order.window))
+  recent = @found[@count_before(order.window.opens)..]
+  found = recent.filter(finding => finding.change.when.overlaps(order.window))
   prove every item in order.items.list {
     verdicts.made_in_window(order, item, found) == verdicts.made_in_window(order, item, @found)
   } by {

@@ -149,3 +149,15 @@ test "a save's interval goes back through just the spells in a row that ignored 
   when = each(during(41, 45), at(35))
   expect books.with_time_ignored("a.ini", when) == when
 }
+
+type Minute = Int where 0 <= it <= 30
+
+test "no change in a window is passed over, in whatever order the clock had them" (
+  times: List<(Minute, Minute)>,
+) {
+  var books = with_order()
+  for index, (from, to) in times { _ = books.save(x_is(10 + index), during(from, to)) }
+  books.close(20)
+  expect (books.closed["A"].outcome.verdict == :exceeded)
+    == times.any(((from, to)) => 10 <= from < 20 and 10 <= to < 20)
+}

@@ -1301,9 +1301,13 @@ fn ahu_at(setpoint: Int) -> List<u8> { latin1(ahu_ini.replace("20", "{setpoint}"
 // Every change on record, covered or not.
 fn changes_on_record() -> List<Text> {
   books = main_host().run_function(() => journal.load("state").1)
-  books.found.flat_map(
-    finding => report.announcement(books, :change(finding)).map(line => short(line))
+  var lines = List<Text>()
+  report.announce(
+    books,
+    books.found.map(finding => :change(finding)),
+    line => lines.push(short(line)),
   )
+  lines
 }
 
 test "an untouched file that an old record knows by its checksum is split quietly" with scenarios {

@@ -10,10 +10,21 @@ import ./values { Value }
 import ./verdicts { Outcome, Progress }
 
 // A change that no order covers.
-data Exception { number: Int, finding: Finding, put_back: Interval? = none }
+data Exception { number: Int, finding: read Finding, put_back: Interval? = none }
 
-// What the watcher prints once it has recorded an entry.
-pub fn announcement(books: Ledger, entry: Entry) -> List<Text> {
+// Prints what the watcher has to say once it has recorded these entries.
+pub fn announce(books: Ledger, entries: [Entry], print: fn(Str)) {
+  first_opening = entries
+    .filter_map(entry => if entry is :closed(closing) { closing.order.window.opens } else { none })
+    .min()
+  skipped = if first_opening is some(opens) { books.count_before(opens) } else { books.found.size }
+  exceptions = exceptions_in(books.found, skipped)
+  for entry in entries {
+    for line in announcement(books, entry, exceptions) { print(line) }
+  }
+}
+
+fn announcement(books: Ledger, entry: Entry, exceptions: [Exception]) -> List<Text> {
   match entry {
     :baseline(baseline) => {
       count = baseline.files.values().sum(found => found.size).with_noun("value", "values")
@@ -24,8 +35,7 @@ pub fn announcement(books: Ledger, entry: Entry) -> List<Text> {
     :change(finding) => [finding_text(finding)]
     :gap(interval) => [gap_text(interval)]
     :ignoring(run) => run.patterns.map(pattern => "ignoring {value_text(:text(pattern))}")
-    :closed(closing) =>
-      order_lines(books, SignOffs.new(), closing.order, exceptions_in(books.found))
+    :closed(closing) => order_lines(books, SignOffs.new(), closing.order, exceptions)
     :opened(_)
       | :missed(_)
       | :split(_)
@@ -78,13 +88,16 @@ pub fn signed_line(decision: Decision, count: Size) -> Text {
 
 pub fn checked_line(checked_until: Moment) -> Text { "Checked until {moment_text(checked_until)}" }
 
-fn exceptions_in(found: [Finding]) -> List<Exception> {
+// Leaves out the first `skipped` changes.
+fn exceptions_in(found: [Finding], skipped: Size = 0) -> List<Exception> {
+  require skipped <= found.size
+
   // Every change that isn't covered is listed, whatever came after it.
-  claim result.size == found.count(finding => finding.covered_by.is_empty())
+  claim result.size == found[skipped..].count(finding => finding.covered_by.is_empty())
 
   var exceptions = List<Exception>()
   var awaiting = Map<(Setting, Text), List<Size>>()  // by the value that would put them back
-  for at, finding in found {
+  for at, finding in found[skipped..] {
     change = finding.change
     for index in awaiting.swap_remove((change.setting, value_text(change.after))) else [] {
       exceptions[index].put_back = change.when
@@ -92,7 +105,7 @@ fn exceptions_in(found: [Finding]) -> List<Exception> {
 
     if finding.standing() != :covered {
       awaiting.get_or_insert((change.setting, value_text(change.before)), []).push(exceptions.size)
-      exceptions.push(Exception { number: at + 1, finding })
+      exceptions.push(Exception { number: skipped + at + 1, finding })
     }
   }
 
@@ -114,7 +127,8 @@ fn order_lines(
     lines.push("  {progress_text(outcome.progress[index])}: {setting_text(item.setting)}{note}")
   }
 
-  for exception in exceptions {
+  skipped = books.count_before(order.window.opens)
+  for exception in exceptions[exceptions.partition_point(each => each.number <= skipped)..] {
     if not exception.finding.change.when.overlaps(order.window) { continue }
     place = if verdicts.names_file_of(order, exception.finding) { "" } else { "elsewhere, " }
     lines.push("  {place}{exception_text(exception)}")

@@ -110,9 +110,7 @@ test "a job of 60,000 settings is judged, closed and reported without delay, wha
     }
   }
 
-  closed: Entry = :closed(books.due_to_close(minute(20))[0])
-  books.apply(closed)
-  lines = announcement(books, closed)
+  lines = close_all(edit books)
   expect lines[0].ends_with(": fulfilled")
   expect lines.count(line => line.starts_with("  done: ")) == saved.size
   expect lines.size == if job is :beside_other_changes { 120_001 } else { 60_001 }
@@ -153,5 +151,7 @@ test "changes from long before their windows don't hold up orders that close" {
 fn close_all(edit books: Ledger) -> List<Text> {
   entries = books.due_to_close(minute(20)).map(closing => Entry.closed(closing))
   for entry in entries { books.apply(entry) }
-  entries.flat_map(entry => announcement(books, entry))
+  var lines = List<Text>()
+  announce(books, entries, line => lines.push(line))
+  lines
 }

@@ -419,12 +419,10 @@ fn Watcher.save(edit self) {
   if @unannounced.is_empty() and @journal.checked_until == checked_until { return }
   @journal.commit(checked_until)
   var lines = ""
-  for entry in replace(edit @unannounced, []) {
-    for line in report.announcement(@books, entry) {
-      lines.add("{line}\n")
-      if lines.size >= output_batch_bytes { print_or_drop(replace(edit lines, "")) }
-    }
-  }
+  report.announce(@books, replace(edit @unannounced, []), line => {
+    lines.add("{line}\n")
+    if lines.size >= output_batch_bytes { print_or_drop(replace(edit lines, "")) }
+  })
 
   if not lines.is_empty() { print_or_drop(lines) }
 }
