@@ -2854,3 +2854,39 @@ test "a stall across the close marks nothing if the order's files weren't saved"
     expect verdict_of("A") == "fulfilled"
   })
 }
+
+test "a change names five of the edges that it crosses, and a close prints 100 changes elsewhere"
+    with scenarios {
+  set_time_limit(120s)
+  in_plant(() => {
+    (count, ending) =
+      each((5, ")"), (6, " and 1 more)"), (101, " and 96 more)"), (102, " and 97 more)"))
+    save_others(count, 1)
+    for n in 0..count {
+      write_file(
+        "orders/WO-{n.zero_pad(4)}.json",
+        `{"technician": "Ann", "opens": "2027-03-01T08:00:20Z", "closes": "2027-03-01T08:00:50Z",`
+          + "\"changes\": [\{\"file\": \"c{n}.ini\", \"setting\": \"k\", \"min\": 2, \"max\": 3}]}",
+      )
+    }
+
+    first = start_watcher()
+    until(10)
+    stop(first)
+    until(21)
+    save_others(count, 2)
+    watching = start_watcher()
+    until(55)
+    stop(watching)
+
+    edges = "(uncertain: crosses an edge of WO-0000, WO-0001, WO-0002, WO-0003, WO-0004{ending}"
+    (printed, report) = (watching.stdout(), reported("WO-0001"))
+    expect printed.count(edges) == count + count * min(count, 101)
+    expect printed.count("\n  elsewhere, ") == count * min(count - 1, 100)
+    expect printed.count("more elsewhere") == if count == 102 { 102 } else { 0 }
+    expect count < 102 or printed.count("{edges}\n  and 1 more elsewhere\n  not watched ") == 102
+    expect report.count(edges) == count and report.count("\n  elsewhere, ") == count - 1
+    expect not report.contains("more elsewhere") and outstanding_text().count(edges) == count
+    expect main_host().run_function(() => journal.load("state").1).found[0].crosses.size == count
+  })
+}
