@@ -155,3 +155,47 @@ fn close_all(edit books: Ledger) -> List<Text> {
   announce(books, entries, line => lines.push(line))
   lines
 }
+
+type Crowding = unapproved_elsewhere | across_edges_elsewhere | across_edges_in_their_file
+
+// What a close prints and copies mustn't grow with orders times changes times orders, or with the
+// changes in other files.
+test "orders that close together print little and take little time, whatever is in their window" {
+  set_time_limit(30s)
+  crowding = each(Crowding.all)
+  (order_count, change_count) = match crowding {
+    :unapproved_elsewhere => (300, 5000)
+    :across_edges_elsewhere => (500, 500)
+    :across_edges_in_their_file => (3000, 20)
+  }
+
+  var books = Ledger.new()
+  for n in 0..order_count {
+    books.apply(:filed(order("{n}", 10, 20, [item("a.ini x{n}", 1, 5)])))
+  }
+
+  file = if crowding is :across_edges_in_their_file { "a.ini" } else { "b.ini" }
+  when = if crowding is :unapproved_elsewhere { at(11) } else { during(9, 11) }
+  reading = Map.of_pairs(List.filled_by(change_count, n => ("y{n}", number(9))))
+  for entry in books.entries_for_save(file, :values(reading), when) { books.apply(entry) }
+
+  lines = close_all(edit books)
+  expect lines.size == order_count * if file == "a.ini" { 22 } else { 103 }
+  expect lines.all(line => line.size < 200)
+}
+
+test "a close prints all of an order's own changes, and then counts the rest elsewhere" {
+  elsewhere = List.filled_by(102, n => change("c.ini z{n}", 1, 2, at(11)))
+  var books =
+    recorded(elsewhere + [change("a.ini x", 1, 9, at(12)), change("c.ini z0", 2, 1, at(21))])
+  books.apply(:gap(during(18, 22)))
+  lines = close_all(edit books)
+  expect short(lines[3..4])
+    == "  elsewhere, unapproved: c.ini z0 1 -> 2 at 11:00Z; put back at 21:00Z"
+  expect short(lines[102..]).lines() == [
+    "  elsewhere, unapproved: c.ini z99 1 -> 2 at 11:00Z",
+    "  unapproved: a.ini x 1 -> 9 at 12:00Z",
+    "  and 2 more elsewhere",
+    "  not watched between 18:00Z and 22:00Z",
+  ]
+}
