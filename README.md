@@ -39,6 +39,8 @@ The watcher prints each change once it's saved, and each order as it closes. The
       unapproved: ahu.ini cooling/alarm 30 -> 45 at 2027-01-08T15:20:01Z
     Checked until 2027-01-08T15:20:06Z
 
+Unapproved changes to other files are listed with an order as "elsewhere". As it closes one, the watcher prints only the first 100 of them, and then a line such as `  and 899 more elsewhere`. `report` lists them all.
+
 `workwatch report state` prints every order, and every change that no order covers. It can run beside the watcher. Each command exits with 0 whatever the verdicts are, with 1 if it fails and with 2 for a wrong command line. `outstanding` exits with 3 if it lists anything.
 
 If the reader of either of the watcher's outputs ends, the watcher carries on, and drops the lines that it can't deliver. `report` still has the record. But if a reader stays and stops reading, the watcher waits for it once the pipe is full. Until that reader reads or ends, the watcher sees no saves, closes no orders and may not stop for SIGTERM. That counts as being frozen, so a wait of over 5 seconds is recorded as not watched, and marks verdicts. To rule that out, send both outputs to a file.
@@ -64,7 +66,7 @@ Whether a job is done goes by a number's value, for a range and for a list. In a
 | fulfilled | it wasn't exceeded, something was done, and so was all that's needed |
 | partial | anything else |
 
-A change that's found after downtime gets an interval. If that crosses a window's edge, it's marked uncertain, and is at best "maybe covered" by that order. A verdict goes by what's certain, and has "(uncertain)" after it if such a change could alter it. A value can also be changed and put back unseen, so "fulfilled" and "partial" are marked if part of the window wasn't watched, or one of the order's files was out of view, as a link is. The report lists those times.
+A change that's found after downtime gets an interval. If that crosses a window's edge, it's marked uncertain, and is at best "maybe covered" by that order. Its line names the first five such orders by ID, and counts the rest, as in `WO-0003, WO-0004 and 995 more)`. The record has them all. A verdict goes by what's certain, and has "(uncertain)" after it if such a change could alter it. A value can also be changed and put back unseen, so "fulfilled" and "partial" are marked if part of the window wasn't watched, or one of the order's files was out of view, as a link is. The report lists those times.
 
 ## Signing off
 `workwatch outstanding state` lists the changes that are left to deal with. Changes are numbered from 1 in the order recorded, covered ones too, and a number never moves.

@@ -8,12 +8,13 @@ pub data Interval { earliest: Moment, latest: Moment } where earliest <= latest
 
 pub data Change { setting: Setting, before: Value?, after: Value?, when: Interval }
 
-// A change, and the IDs of the orders that bear on it.
+// A change, and the IDs of the orders that bear on it. It may cross the edges of thousands, and be
+// copied for each one's verdict, so the copies share that list.
 pub data Finding {
   change: Change,
   covered_by: List<Text>,        // Its setting, value and time fit these.
   maybe_covered_by: List<Text>,  // Its setting and value fit these, and its time may.
-  crosses: List<Text>,           // It may have been inside or outside the windows of these.
+  crosses: Frozen<List<Text>>,   // It may have been inside or outside the windows of these.
 }
 
 pub Finding is Json
@@ -99,7 +100,7 @@ pub fn judge(change: Change, on_file: [Order]) -> Finding {
     maybe_covered_by: ids_where(on_file, order => {
       when.crosses_edge(order.window) and fits_but_for_time(order, change)
     }),
-    crosses: ids_where(on_file, order => when.crosses_edge(order.window)),
+    crosses: Frozen.of(ids_where(on_file, order => when.crosses_edge(order.window))),
   }
 }
 

@@ -32,7 +32,7 @@ test "two windows don't add up to cover an interval" {
 
 test "an edge is marked even where it can't alter the standing" {
   covered = judged("a.ini x", 1, during(12, 17))
-  expect covered.covered_by == ["A"] and covered.crosses == ["B"]
+  expect covered.covered_by == ["A"] and covered.crosses.value == ["B"]
   unapproved = judged("a.ini x", 99, during(5, 12))
-  expect unapproved.standing() == :unapproved and unapproved.crosses == ["A"]
+  expect unapproved.standing() == :unapproved and unapproved.crosses.value == ["A"]
 }

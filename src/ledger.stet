@@ -395,22 +395,24 @@ pub fn Ledger.outcome_so_far(self, order: Order) -> Outcome {
   }
 
   recent = @found[@count_before(order.window.opens)..]
-  found = recent.filter(finding => finding.change.when.overlaps(order.window))
+  found = recent.filter(finding => bears_on(order, finding))
   prove every item in order.items.list {
     verdicts.made_in_window(order, item, found) == verdicts.made_in_window(order, item, @found)
   } by {
-    overlapping_is_enough(order, item, @found)
+    these_are_enough(order, item, @found)
   }
 
   verdicts.outcome_of(order, found, @was_watched(order))
 }
 
-proof fn overlapping_is_enough(order: Order, item: Item, found: [Finding]) {
-  claim verdicts.made_in_window(
-    order,
-    item,
-    found.filter(finding => finding.change.when.overlaps(order.window)),
-  ) == verdicts.made_in_window(order, item, found)
+fn bears_on(order: Order, finding: Finding) -> Bool {
+  finding.change.when.overlaps(order.window) and verdicts.names_file_of(order, finding)
+}
+
+proof fn these_are_enough(order: Order, item: Item, found: [Finding]) {
+  require order.items.list.has(item)
+  claim verdicts.made_in_window(order, item, found.filter(finding => bears_on(order, finding)))
+    == verdicts.made_in_window(order, item, found)
 }
 
 spec fn is_at_or_below(file: Str, path: Str) -> Bool { file == path or orders.is_below(file, path) }

@@ -1106,7 +1106,7 @@ fn check_against_model(drafts: [Draft], turns: [Turn]) {
       },
     }
 
-    expect [finding.covered_by, finding.maybe_covered_by, finding.crosses][..]
+    expect [finding.covered_by, finding.maybe_covered_by, finding.crosses.value][..]
       == model.standing(move, plans)
     move
   })

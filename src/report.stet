@@ -9,6 +9,10 @@ import ./signoffs { Decision, Outstanding, SignOffs }
 import ./values { Value }
 import ./verdicts { Outcome, Progress }
 
+// The watcher sees nothing while it prints, so that mustn't grow with the square of the orders.
+const most_edges_named = 5
+const most_elsewhere_at_close = 100
+
 // A change that no order covers.
 data Exception { number: Int, finding: read Finding, put_back: Interval? = none }
 
@@ -35,7 +39,8 @@ fn announcement(books: Ledger, entry: Entry, exceptions: [Exception]) -> List<Te
     :change(finding) => [finding_text(finding)]
     :gap(interval) => [gap_text(interval)]
     :ignoring(run) => run.patterns.map(pattern => "ignoring {value_text(:text(pattern))}")
-    :closed(closing) => order_lines(books, SignOffs.new(), closing.order, exceptions)
+    :closed(closing) =>
+      order_lines(books, SignOffs.new(), closing.order, exceptions, most_elsewhere_at_close)
     :opened(_)
       | :missed(_)
       | :split(_)
@@ -117,6 +122,7 @@ fn order_lines(
   signed: SignOffs,
   order: Order,
   exceptions: [Exception],
+  most_elsewhere: Size = Size.largest(),
 ) -> List<Text> {
   outcome = books.closed.get(order.id)?.outcome else books.outcome_so_far(order)
   status = if books.closed.has(order.id) { verdict_text(outcome) } else { "not closed yet" }
@@ -128,11 +134,22 @@ fn order_lines(
   }
 
   skipped = books.count_before(order.window.opens)
+  var elsewhere = 0
   for exception in exceptions[exceptions.partition_point(each => each.number <= skipped)..] {
     if not exception.finding.change.when.overlaps(order.window) { continue }
-    place = if verdicts.names_file_of(order, exception.finding) { "" } else { "elsewhere, " }
+    is_elsewhere = not verdicts.names_file_of(order, exception.finding)
+    if is_elsewhere {
+      elsewhere += 1
+      if elsewhere > most_elsewhere { continue }
+    }
+
+    place = if is_elsewhere { "elsewhere, " } else { "" }
     lines.push("  {place}{exception_text(exception)}")
     lines.append(sign_off_lines(signed, exception.number))
+  }
+
+  if elsewhere > most_elsewhere {
+    lines.push("  and {elsewhere - most_elsewhere} more elsewhere")
   }
 
   if books.started is some(started) and order.window.opens < started {
@@ -189,7 +206,10 @@ fn finding_text(finding: Finding) -> Text {
   text = "{standing}: {setting_text(change.setting)} {value_text(change.before)} -> "
     + "{value_text(change.after)} {interval_text(change.when)}"
   if finding.crosses.is_empty() { return text }
-  "{text} (uncertain: crosses an edge of {ids_text(finding.crosses)})"
+  named = finding.crosses.first_items(most_edges_named)
+  more = finding.crosses.size - named.size
+  rest = if more > 0 { " and {more} more" } else { "" }
+  "{text} (uncertain: crosses an edge of {ids_text(named)}{rest})"
 }
 
 fn blind_spot_text(spot: BlindSpot) -> Text {

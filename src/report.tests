@@ -113,7 +113,9 @@ test "a job of 60,000 settings is judged, closed and reported without delay, wha
   lines = close_all(edit books)
   expect lines[0].ends_with(": fulfilled")
   expect lines.count(line => line.starts_with("  done: ")) == saved.size
-  expect lines.size == if job is :beside_other_changes { 120_001 } else { 60_001 }
+  expect lines.size == if job is :beside_other_changes { 60_102 } else { 60_001 }
+  expect of_order(books, SignOffs.new(), "A")?.size
+    == if job is :beside_other_changes { 120_001 } else { 60_001 }
 }
 
 expect signed_line(:accepted, 9100) == "Accepted 9100 changes"

@@ -1,6 +1,6 @@
 #!/bin/sh
-# Closes 1,000 orders at once, in a tree of 10,000 files. Each order lists all 9,100 unapproved
-# changes, which is far more output than the watcher may hold in memory. Then signs them off.
+# Closes 1,000 orders at once, in a tree of 10,000 files. There are 9,100 unapproved changes in
+# their window, which mustn't hold the watcher up or fill its memory. Then signs them off.
 set -eu
 . "$(dirname "$0")/common.sh"
 
@@ -36,6 +36,10 @@ for last in $(seq 2200 1300 10000); do
 done
 
 printed '^W999 .*: exceeded$'
+write_files 10000 10000 8
+printed '^unapproved: 10000.ini x 9 -> 8 '
+! sed -n '/: fulfilled$/,$p' out | grep '^not watched' || die "closing held the watcher up"
+test "$(grep -c '^  and 9000 more elsewhere$' out)" = 900 || die "the rest weren't counted"
 peak=$(awk '/^VmHWM/ { print $2 }' /proc/$watcher/status)
 stop
 verdicts=$(grep '^W' out | sed 's/.*: //' | sort | uniq -c | awk '{ $1 = $1; print }' | paste -sd ,)
@@ -54,6 +58,6 @@ answers() {
 
 # The watcher's output goes first, so that the sign-off's syncs don't wait for it to be written.
 : > out
-answers 3 'Outstanding: 9100' outstanding state
-answers 0 'Accepted 9100 changes' accept --state state --by lead --reason seen 1-9900
+answers 3 'Outstanding: 9101' outstanding state
+answers 0 'Accepted 9101 changes' accept --state state --by lead --reason seen 1-9901
 answers 0 'Outstanding: 0' outstanding state
