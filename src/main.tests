@@ -2890,3 +2890,59 @@ test "a change names five of the edges that it crosses, and a close prints 100 c
     expect main_host().run_function(() => journal.load("state").1).found[0].crosses.size == count
   })
 }
+
+// Why the watcher doesn't see fan.cfg being created.
+type Lapse = downtime | ignored | stall
+
+// Creates fan.cfg unseen at second 3, before order B's window. Returns at second 7, inside it.
+fn create_fan_early(lapse: Lapse, contents: Str) -> HostProcess {
+  write_file(
+    "orders/B.json",
+    `{"technician": "Ann", "opens": "2027-03-01T08:00:05Z", "closes": "2027-03-01T08:00:25Z",`
+      + `"changes": [{"file": "fan.cfg", "setting": "speed", "min": 50, "max": 60}]}`,
+  )
+
+  first = start_watcher(if lapse is :ignored { ["*.cfg"][..] } else { [] })
+  until(2)
+  wait(700ms)
+  if lapse is :stall { first.signal(:stop) }
+  if lapse is :downtime { stop(first) }
+  until(3)
+  write_file("plant/fan.cfg", contents)
+  until(6)
+  if lapse is :ignored { stop(first) }
+  until(7)
+  first
+}
+
+fn end_lapse(lapse: Lapse, take first: HostProcess) -> HostProcess {
+  if lapse is not :stall { return start_watcher() }
+  first.signal(:cont)
+  wait(100ms)
+  first
+}
+
+test "saving a value from before the window again doesn't get it covered" with scenarios {
+  in_plant(() => {
+    lapse = each(Lapse.downtime, Lapse.ignored)
+    watching = end_lapse(lapse, create_fan_early(lapse, "speed = 55\n"))
+    wait(200ms)
+    main_host().run_function(() => {
+      file = io.open_to_write("plant/fan.cfg")
+      file.resize(0)
+      wait(900ms)
+      file.add("speed = 55\n")
+      file.close()
+    })
+
+    until(26)
+    stop(watching)
+    expect verdict_of("B") == "partial (uncertain)"
+    expect reported("B").lines()[1] == "  maybe done: fan.cfg speed"
+    expect outstanding_numbers() == [1]
+    expect changes_on_record().size == 1
+      and changes_on_record()[0].starts_with(
+        "maybe covered by B: fan.cfg speed (none) -> 55 between 00:0{if lapse is :ignored { 0 } else { 2 }} and "
+      )
+  })
+}
