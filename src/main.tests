@@ -2946,3 +2946,70 @@ test "saving a value from before the window again doesn't get it covered" with s
       )
   })
 }
+
+// How a file is taken away before its text is saved again. A writer that keeps it open may stall
+// between the lines, and may have begun before the watcher is back.
+type Resave = removed | emptied | kept_open(pause: Tenths, is_early: Bool)
+
+test "no order covers a value that was set unseen before its window, however it's saved again" (
+  lapse: Lapse,
+  resave: Resave,
+  delay: Phase,
+  absence: Tenths,
+) with scenarios {
+  set_time_limit(120s)
+  in_plant(() => {
+    contents = "mode = 1\nspeed = 55\n"
+    first = create_fan_early(lapse, contents)
+    watching = main_host().run_function(() => {
+      is_early = resave is :kept_open(_, true) and lapse is not :stall
+      early = if is_early { io.open_to_write("plant/fan.cfg") } else { none }
+      if early is some(file) { file.resize(0) }
+      resumed = end_lapse(lapse, first)
+      wait(200ms * delay)
+      if resave is :kept_open(pause, _) {
+        file = take early else io.open_to_write("plant/fan.cfg")
+        file.resize(0)
+        wait(100ms * absence)
+        file.add("mode = 1\n")
+        wait(100ms * pause)
+        file.add("speed = 55\n")
+        file.close()
+      } else {
+        if resave is :removed {
+          remove_file("plant/fan.cfg")
+        } else {
+          write_file("plant/fan.cfg", "")
+        }
+
+        wait(100ms * absence)
+        write_file("plant/fan.cfg", contents)
+      }
+
+      resumed
+    })
+
+    until(26)
+    stop(watching)
+    expect not reported("B").contains("\n  done: ")
+    found = main_host().run_function(() => journal.load("state").1).found
+    speed =
+      found.first_where(each => each.change.setting.name == "speed") else panic("it's on record")
+    expect speed.covered_by.is_empty() and speed.change.when.earliest <= second(3) + 100ms
+  })
+}
+
+test "a restart doesn't put a temporary file on record, or backdate a file that was empty"
+    with scenarios {
+  in_plant(() => {
+    first = create_fan_early(:downtime, "")
+    write_file("plant/tmp1.ini", "k = 1\n")
+    watching = end_lapse(:downtime, first)
+    wait(200ms)
+    remove_file("plant/tmp1.ini")
+    write_file("plant/fan.cfg", "speed = 55\n")
+    until(26)
+    stop(watching)
+    expect changes_on_record() == ["covered by B: fan.cfg speed (none) -> 55 at 00:07"]
+  })
+}
