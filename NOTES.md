@@ -21,6 +21,8 @@ None.
 15. A file that no pattern matches is followed just as it is without `--ignore`.
 16. Ignoring a file takes nothing off the record, and moves no change's number.
 17. A job that may have gone beyond its order in a stall of over a second is marked, however its file was saved and whatever else went on, within README.md's limits.
+18. An order never covers a value that may have been set in downtime before its window.
+19. Earlier records still load, with every change, number and verdict as it was.
 
 ## Other rules
 Coverage and verdicts
@@ -84,6 +86,8 @@ Timing
 - A file that's open for writing gets 2 seconds if it has only gained or changed values, or is new and split into settings, and otherwise a minute. So a slow temporary file is listed if it has a settings file's name. The 2 seconds start again whenever an INI file is seen in a new state with an unfinished last line. A disk fault gets a minute too. Then it's recorded as it stands.
 - If Linux won't say whether a file is open, the events decide. An INI file with an unfinished last line then counts as open until a second look agrees, which usually takes 10 ms.
 - If a known file is overwritten during either wait, the state that was waiting is still recorded, provided that it was closed or was seen for 2 seconds. It isn't if the file was gone or empty, or has only grown since, as it does in a slow save.
+- A new settings file that's found after downtime, being ignored or a stall is recorded in that way too, if it's closed and was last modified over a second ago.
+- If any other state that's found then goes or loses values before it's recorded, the file waits as a known one does when it's emptied: a second, or a minute while it's open for writing. What it holds by then gets the whole interval. So does an order's file that has no values at a start, if it's open or was just modified.
 - A known file's unfinished last line puts off its other values for up to a minute, if the writer keeps the file open and changes that line every second or so. What's then put back or removed only marks the orders that name the file.
 - If an unfinished last line keeps a new settings file waiting past its first 2 seconds, the state that was last seen is recorded once it's overwritten or removed, with that line as it stood.
 - A file of over 256 MB counts as having only grown whenever it's larger than at the last look.

@@ -29,11 +29,13 @@ data Waiting {
   stage: Stage = :unknown,
   quiet_look: Moment? = none,  // the first look since the latest event
   seen: Sighting? = none,
-  unseen_saves: Int = 0,          // how many the events since the last look may stand for
-  is_late: Bool = false,          // One of those events was queued during a stall.
+  unseen_saves: Int = 0,  // how many the events since the last look may stand for
+  is_late: Bool = false,  // One of those events was queued during a stall.
   was_overwritten: Bool = false,  // A state that couldn't be believed was replaced by another.
-  is_unreported: Bool = false,    // A scan found a change, and no event has come for it.
-  was_cut_short: Bool = false,    // One that looked like a save was passed over as a stage of one.
+  is_unreported: Bool = false,  // A scan found a change, and no event has come for it.
+  is_old: Bool = false,  // It may have been changed long before it was first looked at.
+  may_return: Bool = false,  // That old state is gone unrecorded, and a save may bring it back.
+  was_cut_short: Bool = false,  // One that looked like a save was passed over as a stage of one.
 }
 
 // What the last look found. `closed_since` is none if the file had a writer.
@@ -44,7 +46,7 @@ data Sighting {
   last: Now,
   closed_since: Duration?,
   was_closed: Bool,
-  may_be_kept: Bool,  // It's of a known file, and isn't a fault.
+  may_be_kept: Bool,  // It's of a known file or an old settings file, and isn't a fault.
   is_overdue: Bool,   // It's of a new settings file that has outlasted its wait.
 }
 
@@ -61,11 +63,12 @@ table patience(effect: Effect, writer: Writer) -> Duration {
   :sets_values     | _       => 0s
   _                | :open   => longest_wait
   :removes_values  | :closed => 0s
-  _                | _       => 1s
+  _                | _       => shortest_life
 }
 
 const shortest_delay = 10ms
 const longest_close = 100ms  // from a save's last write
+const shortest_life = 1s     // of a file that isn't a temporary one
 const longest_stall = 2s
 const longest_wait = 1m
 
@@ -122,6 +125,7 @@ pub fn Backlog.add_scanned(
     noticed: now.uptime,
     due: now.uptime + shortest_delay,
     is_unreported: expects_event,
+    is_old: not expects_event,
   }
 }
 
@@ -159,9 +163,13 @@ pub fn Backlog.settle(edit self, file: Str, look: Look, effect: Effect, now: Now
       return save
     } else {
       waiting.was_overwritten = true
+      if waiting.is_old and value_count(look.reading) < value_count(seen.reading) {
+        waiting.may_return = true
+      }
     }
   }
 
+  waiting.note_age(look, effect, now)
   if waiting.may_have_missed_save(look, effect) {
     waiting.was_overwritten = true
     waiting.seen = none
@@ -179,8 +187,12 @@ pub fn Backlog.settle(edit self, file: Str, look: Look, effect: Effect, now: Now
 
   // So does the wait for a last line to end. Otherwise one save could use it up for the next.
   open_since = if look.ends_mid_line { first.uptime } else { waiting.noticed }
-  deadline =
-    min((closed_since else open_since) + patience(effect, writer), waiting.noticed + longest_wait)
+
+  // An old state's values would get the time of their return. So the file waits as a known one does
+  // when it's emptied, and keeps its interval.
+  is_refilling = waiting.may_return and (effect is :nothing or writer is :open)
+  wait = patience(if is_refilling { :replaces_file } else { effect }, writer)
+  deadline = min((closed_since else open_since) + wait, waiting.noticed + longest_wait)
   if now.uptime >= deadline {
     save = waiting.save_of(look.reading, first, effect is :nothing)
     @files.swap_remove(file)
@@ -193,6 +205,8 @@ pub fn Backlog.settle(edit self, file: Str, look: Look, effect: Effect, now: Now
     or (effect is :adds_split_file
       and writer is :open
       and now.uptime >= waiting.noticed + longest_stall)
+  is_established = effect is not :adds_split_file | :adds_opaque_file
+    or (effect is :adds_split_file and waiting.is_old and has_lasted(look, now))
   waiting.seen = Sighting {
     reading: look.reading,
     extent: look.extent,
@@ -200,7 +214,7 @@ pub fn Backlog.settle(edit self, file: Str, look: Look, effect: Effect, now: Now
     last: now,
     closed_since,
     was_closed: writer is :closed,
-    may_be_kept: effect is not :adds_split_file | :adds_opaque_file and not look.is_fault,
+    may_be_kept: is_established and not look.is_fault,
     is_overdue: is_overdue and not look.is_fault,
   }
 
@@ -213,6 +227,23 @@ pub fn Backlog.settle(edit self, file: Str, look: Look, effect: Effect, now: Now
   may_settle_sooner = writer is :open or (writer is :unknown and waiting.stage is :saved(_, _))
   waiting.due = if may_settle_sooner { min(now.uptime + retry_delay, deadline) } else { deadline }
   none
+}
+
+// An old state has gone if the file is as it's on record, unless it has been at rest that way.
+fn Waiting.note_age(edit self, look: Look, effect: Effect, now: Now) {
+  if effect is not :nothing {
+    if @seen is none and now.wall - @earliest > shortest_life { @is_old = true }
+  } else if @is_old and look.reading is :values(_) {
+    if look.writer is :open or not has_lasted(look, now) { @may_return = true }
+  }
+}
+
+fn value_count(reading: Reading) -> Int {
+  if reading is :values(found) { found.size } else { 0 }
+}
+
+fn has_lasted(look: Look, now: Now) -> Bool {
+  look.modified is some(at) and now.wall - at >= shortest_life
 }
 
 // After a stall, a look accounts for one save, if it finds something new. It accounts for none if

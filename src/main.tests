@@ -2991,7 +2991,11 @@ test "no order covers a value that was set unseen before its window, however it'
 
     until(26)
     stop(watching)
-    expect not reported("B").contains("\n  done: ")
+
+    // Setting it again is real work only if it was gone for long enough to be recorded.
+    report = reported("B")
+    expect not report.contains("\n  done: ")
+      or (absence >= 10 and report.contains("speed 55 -> (none)"))
     found = main_host().run_function(() => journal.load("state").1).found
     speed =
       found.first_where(each => each.change.setting.name == "speed") else panic("it's on record")
@@ -3011,5 +3015,48 @@ test "a restart doesn't put a temporary file on record, or backdate a file that 
     until(26)
     stop(watching)
     expect changes_on_record() == ["covered by B: fan.cfg speed (none) -> 55 at 00:07"]
+  })
+}
+
+test "a file that's kept open and often saved is followed as usual after a restart" with scenarios {
+  in_plant(() => {
+    stop(start_watcher())
+    while_held_open(file => {
+      rewrite(file, "setpoint = 0\nalarm = 30\n")
+      watching = start_watcher()
+      for count in 1..=30 {
+        wait(500ms)
+        rewrite(file, "setpoint = {count}\nalarm = {if 10 <= count < 20 { 99 } else { 30 }}\n")
+      }
+
+      stop(watching)
+    })
+
+    expect changes_on_record().count(line => line.contains(" alarm ")) == 2
+  })
+}
+
+test "a setting that was added in downtime isn't covered because its file is saved slowly"
+    with scenarios {
+  in_plant(() => {
+    allow("A", `"setting": "limit", "max": 5`)
+    stop(start_watcher())
+    main_host().run_function(() => {
+      file = io.open_to_write("plant/ahu.ini")
+      rewrite(file, "setpoint = 20\nalarm = 30\nmode = 1\nlimit = 5\n")
+      until(6)
+      watching = start_watcher()
+      rewrite(file, "setpoint = 20\nalarm = 30\n")
+      for line in ["mode = 1\n", "limit = 5\n"] {
+        wait(3s)
+        file.add(line)
+      }
+
+      file.close()
+      stop_after_a_second(watching)
+    })
+
+    expect changes_on_record()[1]
+      .starts_with("maybe covered by A: ahu.ini limit (none) -> 5 between 00:00 ")
   })
 }

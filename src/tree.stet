@@ -26,7 +26,8 @@ pub data Look {
   reading: Reading,
   writer: Writer,
   is_fault: Bool = false,
-  extent: Extent? = none,        // none for a link, a special file or a fault
+  extent: Extent? = none,  // none for a link, a special file or a fault
+  modified: Moment? = none,
   has_grown: Bool = false,       // The file begins with the bytes that the look was told of.
   ends_mid_line: Bool = false,   // It's an INI file whose last value may be cut short.
   large_checksum: Text? = none,  // of a file that was only read because the look was told to
@@ -161,7 +162,16 @@ pub fn look(
       none
     }
 
-    Look { reading, writer, extent, has_grown: intake.has_start, ends_mid_line, large_checksum }
+    modified = before?.modified.moment()
+    Look {
+      reading,
+      writer,
+      extent,
+      modified,
+      has_grown: intake.has_start,
+      ends_mid_line,
+      large_checksum,
+    }
   } catch e {
     // A fault of the disk or the machine is nobody's doing and may pass, so it gets as long to
     // clear as a writer does.

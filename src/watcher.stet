@@ -328,8 +328,13 @@ fn Watcher.scan(edit self) {
   var files = Set.of(listing.files)
   files.extend(@books.known.file_names())
   files.retain(file => not @ignores(file))
+
+  // An order's file that's there with no values may be a new one, in the middle of being saved
+  // again.
+  is_blind = @feed.blind_since is not none
   differing = files.filter(file => {
     @books.known.effect_of(file, tree.read_file(@top, file)) != :nothing
+      or (is_blind and not @books.known.has(file) and @books.follows(file))
   })
 
   @to_hash.retain(file => differing.has(file))
@@ -345,13 +350,7 @@ fn Watcher.scan(edit self) {
 
     last_scan = @books.known.last_in_view(file, @last_scan)
     caught_up = @books.known.last_in_view(file, @feed.caught_up)
-    @backlog.add_scanned(
-      file,
-      last_scan,
-      caught_up,
-      expects_event: @feed.blind_since is none,
-      now: now,
-    )
+    @backlog.add_scanned(file, last_scan, caught_up, expects_event: not is_blind, now: now)
   }
 
   // A scan that missed a folder doesn't count until that folder is on record as unreadable. It's
