@@ -41,7 +41,7 @@ The watcher prints each change once it's saved, and each order as it closes. The
 
 Unapproved changes to other files are listed with an order as "elsewhere". As it closes one, the watcher prints only the first 100 of them, and then a line such as `  and 899 more elsewhere`. `report` lists them all.
 
-`workwatch report state` prints every order, and every change that no order covers. It can run beside the watcher. Each command exits with 0 whatever the verdicts are, with 1 if it fails and with 2 for a wrong command line. `outstanding` exits with 3 if it lists anything.
+`workwatch report state` prints every order, and every change that no order covers. It can run beside the watcher. Each command exits with 0 whatever the verdicts are, with 1 if it fails and with 2 for a wrong command line. `outstanding` exits with 3 if it lists anything. `report`, `accept` and `reject` exit with 101 if they can't write their output, and a sign-off is then recorded all the same.
 
 If the reader of either of the watcher's outputs ends, the watcher carries on, and drops the lines that it can't deliver. `report` still has the record. But if a reader stays and stops reading, the watcher waits for it once the pipe is full. Until that reader reads or ends, the watcher sees no saves, closes no orders and may not stop for SIGTERM. That counts as being frozen, so a wait of over 5 seconds is recorded as not watched, and marks verdicts. To rule that out, send both outputs to a file.
 
@@ -57,6 +57,17 @@ An order is a file named ID.json. Its window includes `opens` and not `closes`. 
 | `"remove": true` | removing the setting |
 
 All of them have to be done, except those with `"optional": true`. Changes with the same label, as in `"together": "fans"`, are needed as soon as one of them is done.
+
+An empty JSON object or list is a value of its own, so emptying or filling one is two changes, and an order has to allow both. These allow removing the last key of `overrides`, and adding the first item of `zones`:
+
+```json
+{"file": "fan.json", "setting": "overrides/night", "remove": true},
+{"file": "fan.json", "setting": "overrides", "one_of": [{}]},
+{"file": "fan.json", "setting": "zones[0]", "min": 1, "max": 5},
+{"file": "fan.json", "setting": "zones", "remove": true}
+```
+
+Likewise, `"one_of": [[]]` allows emptying a list, and `"remove": true` on an empty object allows filling it.
 
 Whether a job is done goes by a number's value, for a range and for a list. In an INI file, writing 30 as 30.0 is recorded and judged as a change, but does no job. So changing a version from 1.1 to 1.10 can't do one either.
 
@@ -116,19 +127,46 @@ Linux still reports each write to an ignored file, so a busy one can overflow it
 
 ## What it can miss
 inotify doesn't deliver a file's contents, and a save that's caught halfway mustn't get on record. So these leave no trace, and no mark:
-- A value that's overwritten before the watcher looks. That usually takes milliseconds. It takes up to a second if the writer doesn't close the file, or the watcher is frozen or busy, as in a scan. A stall of up to 5 seconds can also hide a file's absence, or a value that its writer replaced with another new one before it closed the file.
+- A value that's overwritten before the watcher looks. That usually takes milliseconds. It takes up to a second if the writer doesn't close the file, or the watcher is frozen or busy, as in a scan. A stall of up to 5 seconds can also hide a file's absence, or a value that was replaced with another new one before its writer closed the file.
 - A file that's gone, empty or unreadable for under a second, or that its writer has cut short for under 2.
 - Last lines that are missing for under a minute, while their writer has the file open, if they come back changed or beside another change. That looks just like a slow save. So does a file that isn't split, and is added to within a second.
-- A value that inotify doesn't report, and that's put back before the next scan. It doesn't report a write through a hard link or a mapping, from another machine, on a disk that was mounted inside the tree after the start, or to a path of over 4 KB.
+- A value that inotify doesn't report, and that's put back before the next scan. It doesn't report a write through a hard link or a mapping, from another machine, on a disk that was mounted inside the tree after the start, or to a path of over 4 KB. A second hard link doesn't mark a verdict by itself, and one with an ignored name can sit unlisted in the tree.
+- A new settings file with no values, such as an empty one or one with just a section's heading, though a controller may act on it.
+- Anything in .git or in an editor's backup, lock or swap file. Unlike `--ignore`, that doesn't mark an order that names such a file.
 
 These leave no change on record, but mark the orders that name the file:
 - A value that's changed and put back during downtime, or while its file is out of view. That includes the time between two scans, if the second finds a change to the file that inotify didn't report.
 - A value that's overwritten while the watcher is frozen or busy for over a second. Where it can't be told whether such a stall held one save of a file or several, the file counts as out of view, so a correct job can be marked. That's so if the file was renamed into place, as by `mv` or `sed -i`, was created and then written, or came or went with a folder.
 - A value that's seen, and replaced within about 2 seconds by a writer that doesn't close the file. That's up to a minute if the file is already on record, and the writer keeps changing its unfinished last line.
 - Last lines that are missing for a while and come back as they were, if that isn't recorded: for under a second in a file that isn't split, or under a minute while their writer has the file open.
-- A new file that's gone within a second of its last save, or within about 2 seconds while it's open for writing. That's a minute if it isn't split into settings, as rsync's temporary files and malformed ones aren't.
+- A new file that's gone within a second of its last save, or within about 2 seconds while it's open for writing. That's a minute if it isn't split into settings, as rsync's temporary files and malformed ones aren't. So one that's saved more than once a second can last for up to a minute.
 
 Half a save can still get on record. Linux doesn't say who closed a file, so a `touch` just after a write can pass off half a save as a whole one. That's one within 0.1 seconds, or a later one if the watcher doesn't own the file.
+
+## Other limits
+Orders
+- An order can't tell version 2.1 from 2.10 in an INI file. `"one_of": [2.1]` approves both, and `"one_of": ["2.10"]` neither.
+- These make a correct job exceeded: a comment after a text value, which counts as part of it, a number with a leading zero, which is a text, and a script that writes a file a line at a time and closes it after each, which removes and restores the later lines.
+- After downtime, the orders on file at the restart count. So one that was written after the work can cover it, and one that was removed before its window still stands if that has opened by the restart. The verdict is marked, but the change isn't outstanding.
+- An order's file can't be a link to another folder. `check` calls it well formed, but the watcher logs that access is denied, and never files it.
+
+What's outstanding
+- A rejected value that goes and comes back is a new change, and a range accepts that with no word of the rejection.
+- `outstanding` doesn't say that files are being ignored.
+
+The clock
+- A step of the clock can change a verdict. A step back can date a change before the window that it was made in, and leaves no mark. A step forward closes the orders that it passes, for good.
+- If the clock is briefly far ahead, all the time up to what it read counts as not watched, and marks verdicts until then. Only a new record clears that. Changes that are recorded after one with such a date also slow each close.
+
+Stalls, in which the watcher sees nothing
+- A scan reads every followed file of up to 256 MB, so forty of 200 MB take about 6 seconds, and mark every job.
+- A program that holds a write lease (`F_SETLEASE`) on any followed file stalls the watcher meanwhile.
+- A huge .json file among the orders is read into memory before it's refused.
+- A close takes time for each order and each change in its window. For 1,000 orders at once, that's about 0.3 seconds beside 9,100 changes, and 2.5 seconds beside 90,000.
+
+The machine
+- Changes that are waiting in memory while the disk is full are lost if the watcher is stopped then. It exits with 1, and that time counts as not watched.
+- Asking Linux whether a file is open can, rarely, make another program's `O_NONBLOCK` open of it fail with `EAGAIN`.
 
 ## What's proved
 The proofs are about what the program decides, given what it has read and what's on record. The work around them is only tested: noticing each save and order, timing it, putting it on record, loading the record again and printing the answers. So no proof says that the record is complete.
@@ -150,7 +188,7 @@ Verdicts
 - A job on a setting is done exactly when the order covers a change that leaves it other than it began the window, and only other orders' work follows in that window. Numbers go by their values, and the order's own work has to be more than new spellings. So an order is never fulfilled if a needed setting was only respelled.
 - If an order is fulfilled or partial with no mark, every recorded change to its files that may have been in its window is covered.
 - The record also has no time in that order's window that wasn't watched, or in which one of its files was out of view or ignored by a pattern. Noticing those times before the verdict, and remembering one once its file is back in view, is only tested.
-- When the watcher closes orders, it closes exactly those whose windows it counts as checked to the end. That they really were, and that it gets to them promptly, is only tested.
+- When the watcher closes orders, it closes exactly those whose windows it counts as checked to the end. It closes none before it counts that window's events as read. That they really were, counting the saves in a stall, and that it gets to them promptly, is only tested.
 
 Ignoring files
 - Starting with other patterns leaves the recorded changes, their numbers and the last known values as they were.
@@ -171,6 +209,6 @@ Saving, printing and reading
 The runtime's limits let the program write only in the state folder. Each journal's checksum is checked each time that it's loaded. That catches damage, but not a forger who can write there.
 
 ## What's only tested
-Parsing, with its encodings, comments and line ends, upgrading an old record, telling a whole save from half of one, how long a new file waits, a large file's size and time, the speed of a large job, the reports, and all that touches the system. That includes the intervals themselves, and keeping the record through crashes, power cuts and disk faults.
+Parsing, with its encodings, comments and line ends, upgrading an old record, telling a whole save from half of one, how long a new file waits and what time it keeps if it's saved again, a large file's size and time, the speed of a large job, the reports, and all that touches the system. That includes the intervals themselves, and keeping the record through crashes, power cuts and disk faults.
 
-Those run on a simulated machine. A model that shares no code with the program gives each change's standing and each verdict, for generated orders that overlap and have changes that go together, through new spellings, stops, kills and power cuts. It also gives what's outstanding after generated sign-offs, and a sign-off is tried with a kill, a power cut and a disk fault at each step. Saves to a known or new file that's kept open are generated too. Two more models say which names a pattern matches, and what's recorded through runs that ignore different files. The scripts in test/ use real inotify, signals, racing saves, files that are kept open, a closed pipe, a tree of 10,000 files, as many ignored logs, a save of 40,000 settings, the memory for 1,000 orders that close together, 40 sign-offs at once, a Latin-1 file of nearly 16 MB and a sparse one of 20 GB. Running as a user who doesn't own the files is only tested on the simulated machine.
+Those run on a simulated machine. A model that shares no code with the program gives each change's standing and each verdict, for generated orders that overlap and have changes that go together, through new spellings, stops, kills and power cuts. It also gives what's outstanding after generated sign-offs, and a sign-off is tried with a kill, a power cut and a disk fault at each step. Saves to a known or new file that's kept open are generated too, as are stalls around a close and ways to save a file again after a restart. Each pair of ways to change a file is tried in a stall. Two more models say which names a pattern matches, and what's recorded through runs that ignore different files. The scripts in test/ use real inotify, signals, racing saves, saves that are moved in or crowded out during a stall, a log that's written with no pause, files that are kept open, a closed pipe, a tree of 10,000 files, as many ignored logs, a save of 40,000 settings, 1,000 orders that close together beside 9,100 changes or after downtime, 40 sign-offs at once, a Latin-1 file of nearly 16 MB and a sparse one of 20 GB. slow/long_record.sh closes 1,000 orders on a record of 600,000 changes, and is run by hand. Running as a user who doesn't own the files is only tested on the simulated machine.

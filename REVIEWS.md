@@ -1,4 +1,5 @@
 # Reviews
+Bugs 1 to 4 have been fixed since. The rest stands, and README.md has it among its limits.
 
 ## 2027-01-09, at 23a6f93
 Two bugs, and neither is in `--ignore`. Below, ahu.ini has `[cooling]`, `setpoint = 20` and `alarm = 30`, and order A allows the setpoint from 18 to 22.
