@@ -90,7 +90,7 @@ pub fn Feed.wait(edit self, limit: Duration, signals: sockets.SignalQueue) -> Ba
     @caught_up = @last_emptied
   }
 
-  @is_late = emptied - since > longest_idle
+  @is_late = Clock.now() - since > longest_idle
   @last_emptied = emptied
   Batch { events, since, signal }
 }
