@@ -1,28 +1,19 @@
 # Notes
 
-## Open questions
-None.
-
 ## Rules that must always hold
+README.md gives the limits of rules 2 and 5, under What it can miss.
+
 1. A change is covered only when its setting, its value and its time all fit the same order.
-2. Every value that a save changes is recorded, if it lasts until it can be read and its file isn't ignored, and no value that the save left alone, in either encoding.
-3. An unapproved value stays on record, even after it's put back, and through a crash or a power cut.
-4. A change found after downtime, or after its file was ignored, gets an interval that holds its real time. If that crosses a window's edge, it's marked uncertain, and that order never covers it.
-5. A job that's half done, or that went beyond its order, is never reported as fulfilled. One that may have is marked uncertain.
-6. An order gets one verdict, after its window has closed, and the verdict never changes.
+2. Every value that a save changes is recorded, if it lasts until it can be read and no pattern matches its file. No value that the save left alone is recorded, in either encoding. A comment's bytes never hide a changed value, and, short of a zero byte, never make a change.
+3. A change stays on record, and its number never moves. That holds after its value is put back, through a crash or a power cut, when its file is ignored, and when a later version loads the record.
+4. A change that's found after downtime, or after its file was ignored, gets an interval that holds its real time. If that crosses a window's edge, it's marked uncertain, and that order never covers it, even if the same value is saved again. But once the value's removal is on record, setting it again is a new change, which an order can cover.
+5. A job that's half done, or that went beyond its order, is never reported as fulfilled, and nor is one in which a needed setting was only respelled. One that may have gone beyond it is marked uncertain. That holds in a stall of over a second, however its file was saved and whatever else went on.
+6. An order gets one verdict, after its window has closed, and the verdict never changes, even when a later version loads the record.
 7. The watcher never changes the settings or the orders.
-8. A comment's bytes never hide a changed value, and, short of a zero byte, never make a change.
-9. A job in which a needed setting was only respelled is never fulfilled.
-10. A new settings file can't hide an unapproved value by being kept open and then removed. The limit is a value that it gains once it's on record, which an unfinished last line can put off for up to a minute (see Timing).
-11. A change that no order covers is outstanding until it's signed off, and a rejected one for as long as it's in force.
-12. A sign-off never removes a change from a report, covers one, or alters a verdict or its mark.
-13. A sign-off that succeeded is never lost, even through a crash or a power cut, and never costs the record a change.
-14. A change's number never moves.
-15. A file that no pattern matches is followed just as it is without `--ignore`.
-16. Ignoring a file takes nothing off the record, and moves no change's number.
-17. A job that may have gone beyond its order in a stall of over a second is marked, however its file was saved and whatever else went on, within README.md's limits.
-18. An order never covers a value that may have been set in downtime before its window.
-19. Earlier records still load, with every change, number and verdict as it was.
+8. A new settings file can't hide an unapproved value by being kept open and then removed. The limit is a value that it gains once it's on record, which an unfinished last line can put off for up to a minute (see Timing).
+9. A change that no order covers is outstanding until it's signed off, and a rejected one for as long as it's in force.
+10. A sign-off never removes a change from a report, covers one, or alters a verdict or its mark.
+11. A sign-off that succeeded is never lost, even through a crash or a power cut, and never costs the record a change.
 
 ## Other rules
 Coverage and verdicts
@@ -35,7 +26,7 @@ Coverage and verdicts
 - So is one whose order names a file that was out of view for any of its window. That's a file that's a link, special or unreadable, or is in a folder that is, a file of over 256 MB, or a JSON or INI file that can't be split.
 - Any downtime in a window marks its verdict, however short, so a restart makes a correct job "fulfilled (uncertain)".
 - A save that's overwritten unseen only marks a verdict if that was in a stall of over a second.
-- A slow save marks no verdict, though it looks the same as a writer that drops a file's last lines and brings them back with a change. README.md lists this with the other things that can be missed, which are the limits of rules 2 and 5.
+- A slow save marks no verdict, though it looks the same as a writer that drops a file's last lines and brings them back with a change.
 - A file with a second hard link isn't out of view, until a scan finds a change to it that wasn't reported.
 - An order under which nothing was done is partial, even if the values were already in range.
 
@@ -55,7 +46,7 @@ Sign-offs
 - A change is in force until the record has a later change to its setting, other than a new spelling as under Orders. A change to `[file]` leaves that file's other settings in force.
 - A sign-off bears on its own change alone. Putting a rejected value back, or setting an accepted one again, is a new change.
 - So a rejected value that goes and comes back doesn't stay outstanding as rejected. A range can accept its return, with no word of the earlier rejection.
-- Damaged sign-offs don't stop the watcher, which never reads them (rule 13). `report`, `outstanding`, `accept` and `reject` refuse them.
+- Damaged sign-offs don't stop the watcher, which never reads them (rule 11). `report`, `outstanding`, `accept` and `reject` refuse them.
 - The watcher prints no sign-offs, even as it closes an order.
 - Sign-offs take turns, and each waits for as long as that takes.
 - Sign-offs count as damaged if the record doesn't have the very changes that were signed, as when it alone is restored from an older backup.
@@ -78,7 +69,7 @@ Patterns
 - An ignored file keeps its last known values, so a rejected change to it stays in force.
 - A file counts as ignored from the start of the downtime before the run that ignores it. What differs once it's followed again gets all of that time as its interval, and doesn't reopen a verdict. A file that the baseline left out is an addition.
 - A folder that can't be read is a change to `[file]`, whatever its name. The record doesn't say that it was a folder, so if a pattern matches its name and it's removed in downtime, that's taken for an ignored file's removal.
-- An ignored file's removal is listed in one case: a folder takes its name, and either can't be read, or the file was out of view on record. Otherwise what's in that folder couldn't be followed (rule 15).
+- An ignored file's removal is listed in one case: a folder takes its name, and either can't be read, or the file was out of view on record. Otherwise what's in that folder couldn't be followed (rule 2).
 - A file that's ignored at an upgrade's first start has its upgrade, as below, at the first start that follows it.
 
 Timing

@@ -127,7 +127,7 @@ Linux still reports each write to an ignored file, so a busy one can overflow it
 
 ## What it can miss
 inotify doesn't deliver a file's contents, and a save that's caught halfway mustn't get on record. So these leave no trace, and no mark:
-- A value that's overwritten before the watcher looks. That usually takes milliseconds. It takes up to a second if the writer doesn't close the file, or the watcher is frozen or busy, as in a scan. A stall of up to 5 seconds can also hide a file's absence, or a value that was replaced with another new one before its writer closed the file.
+- A value that's overwritten before the watcher looks. That usually takes milliseconds. It takes up to a second if the writer doesn't close the file, or the watcher is frozen or busy, as in a scan. A stall of up to 5 seconds can also hide a file's absence, or a value that was replaced with another new one before its writer closed the file. Two writers whose saves overlap in such a stall can look like one, even if both close the file.
 - A file that's gone, empty or unreadable for under a second, or that its writer has cut short for under 2.
 - Last lines that are missing for under a minute, while their writer has the file open, if they come back changed or beside another change. That looks just like a slow save. So does a file that isn't split, and is added to within a second.
 - A value that inotify doesn't report, and that's put back before the next scan. It doesn't report a write through a hard link or a mapping, from another machine, on a disk that was mounted inside the tree after the start, or to a path of over 4 KB. A second hard link doesn't mark a verdict by itself, and one with an ignored name can sit unlisted in the tree.
