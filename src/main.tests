@@ -17,8 +17,9 @@ const watch_command = "watch --settings plant --orders orders --state state"
 
 // Runs a scene on a machine whose clock starts at 08:00:00.
 fn in_plant(scene: fn()) {
+  first_ahu = ahu(20)
   files: List<(Str, [u8])> = [
-    ("plant/ahu.ini", "setpoint = 20\nalarm = 30\n"),
+    ("plant/ahu.ini", first_ahu),
     ("plant/line/fan.json", `{"speed": 50}`),
     ("orders/.keep", ""),
   ]
@@ -46,13 +47,18 @@ fn file_order(id: Str, opens: Int, closes: Int) {
       + "{second(opens)}"
       + `", "closes": "`
       + "{second(closes)}"
-      + `", "changes": [{"file": "ahu.ini", "setting": "setpoint", "min": 18, "max": 22},`
+      + `", "changes": [{"file": "ahu.ini", "setting": "cooling/setpoint", "min": 18, "max": 22},`
       + `{"file": "line/fan.json", "setting": "speed", "min": 40, "max": 60}]}`,
   )
 }
 
-fn save_ahu(setpoint: Int, alarm: Int = 30) {
-  write_file("plant/ahu.ini", "setpoint = {setpoint}\nalarm = {alarm}\n")
+// The text of ahu.ini. A value is a number, or a text that spells one, such as "21.0".
+fn ahu(setpoint: any Shown, alarm: any Shown = 30) -> Text {
+  "[cooling]\nsetpoint = {setpoint}\nalarm = {alarm}\n"
+}
+
+fn save_ahu(setpoint: any Shown, alarm: any Shown = 30) {
+  write_file("plant/ahu.ini", ahu(setpoint, alarm))
 }
 
 fn save_fan(speed: Int) { write_file("plant/line/fan.json", "\{\"speed\": {speed}}") }
@@ -77,7 +83,7 @@ test "check says whether an order is well formed" with scenarios {
   scenarios.run(main, autostart: false, () => {
     order =
       `{"technician": "Ann", "opens": "2027-03-01T08:00:00Z", "closes": "2027-03-01T09:00:00Z",`
-        + `"changes": [{"file": "ahu.ini", "setting": "setpoint", "min": 18, "max": 22}]}`
+        + `"changes": [{"file": "ahu.ini", "setting": "cooling/setpoint", "min": 18, "max": 22}]}`
     write_file("orders/WO-1.json", order)
     expect run_command("check orders/WO-1.json")
       == CommandResult { stdout: "WO-1 is well formed, and names 1 setting\n" }
@@ -120,10 +126,10 @@ test "a job that's done in its window is fulfilled" with scenarios {
     expect short(watching.stdout()) == """
       baseline at 00:00: 3 values
       A (Ann), 00:05 to 00:15: filed
-      covered by A: ahu.ini setpoint 20 -> 21 at 00:06
+      covered by A: ahu.ini cooling/setpoint 20 -> 21 at 00:06
       covered by A: line/fan.json speed 50 -> 55 at 00:07
       A (Ann), 00:05 to 00:15: fulfilled
-        done: ahu.ini setpoint
+        done: ahu.ini cooling/setpoint
         done: line/fan.json speed
       """
     expect watching.stderr() == ""
@@ -142,10 +148,10 @@ test "an extra change exceeds the order, though it's put back at once" with scen
     stop(watching)
     expect reported("A") == """
       A (Ann), 00:05 to 00:15: exceeded
-        done: ahu.ini setpoint
+        done: ahu.ini cooling/setpoint
         not done: line/fan.json speed
-        unapproved: ahu.ini alarm 30 -> 99 at 00:06; put back at 00:06
-        unapproved: ahu.ini alarm 99 -> 30 at 00:06
+        unapproved: ahu.ini cooling/alarm 30 -> 99 at 00:06; put back at 00:06
+        unapproved: ahu.ini cooling/alarm 99 -> 30 at 00:06
       Checked until 00:16
       """
   })
@@ -165,7 +171,7 @@ test "a whole save is recorded though another program keeps the file open" with 
       save_ahu(21)
       save_fan(55)
       until(9)
-      write_file("plant/ahu.ini", "setpoint = 99\n")
+      write_file("plant/ahu.ini", "[cooling]\nsetpoint = 99\n")
       wait(each(100ms, 10s))
       save_ahu(21)
       until(26)
@@ -174,8 +180,12 @@ test "a whole save is recorded though another program keeps the file open" with 
     stop(watching)
     lines = reported("A").lines()
     expect lines[0] == "A (Ann), 00:05 to 00:25: exceeded"
-    expect lines[3].starts_with("  unapproved: ahu.ini setpoint 21 -> 99 at 00:09; put back at ")
-    expect lines[4].starts_with("  unapproved: ahu.ini alarm 30 -> (none) at 00:09; put back at ")
+    expect lines[3].starts_with(
+      "  unapproved: ahu.ini cooling/setpoint 21 -> 99 at 00:09; put back at "
+    )
+    expect lines[4].starts_with(
+      "  unapproved: ahu.ini cooling/alarm 30 -> (none) at 00:09; put back at "
+    )
   })
 }
 
@@ -191,18 +201,18 @@ test "a save by a program that never closes the file is recorded once it's put b
     watching = start_watcher()
     while_held_open(file => {
       until(2)
-      rewrite(file, "setpoint = 99\n")
+      rewrite(file, "[cooling]\nsetpoint = 99\n")
       until(12)
-      rewrite(file, "setpoint = 20\nalarm = 30\n")
+      rewrite(file, ahu(20))
       until(16)
     })
 
     stop(watching)
     expect changes_on_record() == [
-      "unapproved: ahu.ini setpoint 20 -> 99 at 00:02",
-      "unapproved: ahu.ini alarm 30 -> (none) at 00:02",
-      "unapproved: ahu.ini setpoint 99 -> 20 between 00:11 and 00:13",
-      "unapproved: ahu.ini alarm (none) -> 30 between 00:11 and 00:13",
+      "unapproved: ahu.ini cooling/setpoint 20 -> 99 at 00:02",
+      "unapproved: ahu.ini cooling/alarm 30 -> (none) at 00:02",
+      "unapproved: ahu.ini cooling/setpoint 99 -> 20 between 00:11 and 00:13",
+      "unapproved: ahu.ini cooling/alarm (none) -> 30 between 00:11 and 00:13",
     ]
   })
 }
@@ -224,16 +234,16 @@ fn report_after_job(scene: fn(io.File)) -> Text {
 test "a state that's put back before it can be believed marks the verdict" with scenarios {
   in_plant(() => {
     (contents, lasts) = each(
-      ("setpoint = 99\nalarm = 30\n", 500ms),
-      ("setpoint = 99\n", 500ms),
-      ("setpoint = 21\n", 10s),
+      (ahu(99), 500ms),
+      ("[cooling]\nsetpoint = 99\n", 500ms),
+      ("[cooling]\nsetpoint = 21\n", 10s),
       ("", 10s),
     )
 
     report = report_after_job(file => {
       rewrite(file, contents)
       wait(lasts)
-      rewrite(file, "setpoint = 21\nalarm = 30\n")
+      rewrite(file, ahu(21))
     })
 
     expect report.starts_with("A (Ann), 00:05 to 00:25: fulfilled (uncertain)\n")
@@ -246,7 +256,7 @@ test "a slow save of an approved value neither counts against an order nor marks
   in_plant(() => {
     report = report_after_job(file => {
       file.resize(0)
-      for part in ["setpoint = 2", "2\n", "alarm", " = 30\n"] {
+      for part in ["[cooling]\nsetpoint = 2", "2\n", "alarm", " = 30\n"] {
         wait(3s)
         file.add(part)
       }
@@ -254,7 +264,7 @@ test "a slow save of an approved value neither counts against an order nor marks
 
     expect report == """
       A (Ann), 00:05 to 00:25: fulfilled
-        done: ahu.ini setpoint
+        done: ahu.ini cooling/setpoint
         done: line/fan.json speed
       Checked until 00:26
       """
@@ -264,7 +274,7 @@ test "a slow save of an approved value neither counts against an order nor marks
 test "a touch doesn't pass off a stalled save as whole" with scenarios {
   in_plant(() => {
     report = report_after_job(file => {
-      rewrite(file, "setpoint = 2")
+      rewrite(file, "[cooling]\nsetpoint = 2")
       wait(1s)
       touch_ahu()
       wait(1s)
@@ -275,7 +285,7 @@ test "a touch doesn't pass off a stalled save as whole" with scenarios {
   })
 }
 
-type Cut = Int where 1 <= it <= 16
+type Cut = Int where 1 <= it <= 26
 data Stall { after: Cut, lasts: Tenths, is_touched: Bool }
 type Stalls = List<Stall> where it.size <= 3
 
@@ -284,7 +294,7 @@ test "a slow save is one change, wherever it stalls and whoever else closes the 
 ) with scenarios {
   set_time_limit(120s)
   in_plant(() => {
-    contents = "setpoint = 22\nalarm = 30\n"
+    contents = ahu(22)
     _ = report_after_job(file => {
       file.resize(0)
       var written = 0
@@ -300,26 +310,27 @@ test "a slow save is one change, wherever it stalls and whoever else closes the 
     })
 
     expect changes_on_record().size == 3  // The first two are the job's.
-    expect changes_on_record()[2].starts_with("covered by A: ahu.ini setpoint 21 -> 22 ")
+    expect changes_on_record()[2].starts_with("covered by A: ahu.ini cooling/setpoint 21 -> 22 ")
   })
 }
 
 test "half of a number isn't believed because the save before it used up the wait" with scenarios {
   in_plant(() => {
-    write_file("plant/ahu.ini", "setpoint = 20\n")
+    write_file("plant/ahu.ini", "[cooling]\nsetpoint = 20\n")
     watching = start_watcher()
     while_held_open(file => {
       until(2)
-      rewrite(file, "setpoint = 21\n")
+      rewrite(file, "[cooling]\nsetpoint = 21\n")
       wait(1.7s)
-      rewrite(file, "setpoint = 2")
+      rewrite(file, "[cooling]\nsetpoint = 2")
       wait(600ms)
       file.add("2\n")
       until(8)
     })
 
     stop(watching)
-    expect changes_on_record() == ["unapproved: ahu.ini setpoint 20 -> 22 between 00:02 and 00:06"]
+    expect changes_on_record()
+      == ["unapproved: ahu.ini cooling/setpoint 20 -> 22 between 00:02 and 00:06"]
   })
 }
 
@@ -334,17 +345,17 @@ test "a watcher that doesn't own a file doesn't take half of the next save for t
     with scenarios {
   sim.set_max_delay(0ms)
   in_plant(() => {
-    write_file("plant/ahu.ini", "setpoint = 20\n")
+    write_file("plant/ahu.ini", "[cooling]\nsetpoint = 20\n")
     become_another_user()
     watching = start_watcher()
     while_held_open(file => {
       until(2)
-      write_file("plant/ahu.ini", "setpoint = 21\n")
+      write_file("plant/ahu.ini", "[cooling]\nsetpoint = 21\n")
       (_, pause) = sim.pause_at_file_operation(
         each(1..=20),
         1s,
         () => wait(900ms),
-        _ => rewrite(file, "setpoint = 2"),
+        _ => rewrite(file, "[cooling]\nsetpoint = 2"),
       )
       expect pause is not none
       file.add("2\n")
@@ -372,15 +383,15 @@ test "while a file is kept open, no bad save goes unnoticed and no half of one i
     if not is_owner { become_another_user() }
     report = report_after_job(file => {
       for save in saves {
-        contents = "setpoint = {if save.is_approved { 22 } else { 99 }}\n"
+        contents = "[cooling]\nsetpoint = {if save.is_approved { 22 } else { 99 }}\n"
           + if save.has_alarm { "alarm = 30\n" } else { "" }
         match save.way {
           :whole => write_file("plant/ahu.ini", contents)
           :unclosed => rewrite(file, contents)
           :slow => {
-            rewrite(file, contents.first_bytes("setpoint = 2".size))
+            rewrite(file, contents.first_bytes("[cooling]\nsetpoint = 2".size))
             wait(300ms)
-            file.add(contents["setpoint = 2".size..])
+            file.add(contents["[cooling]\nsetpoint = 2".size..])
           }
         }
 
@@ -409,7 +420,7 @@ test "a new file that's soon gone marks an order only if that names it" with sce
     watching = start_watcher()
     until(6)
     file = each("ahu.ini", "tmp1.ini")
-    write_file("plant/{file}", ahu_ini)
+    write_file("plant/{file}", ahu(20))
     wait(500ms)
     remove_file("plant/{file}")
     until(16)
@@ -490,10 +501,10 @@ test "a change in downtime is covered if the window holds all of that time" with
     stop(second_run)
     expect short(second_run.stdout()) == """
       not watched between 00:06 and 00:11
-      covered by A: ahu.ini setpoint 20 -> 21 between 00:06 and 00:11
+      covered by A: ahu.ini cooling/setpoint 20 -> 21 between 00:06 and 00:11
       covered by A: line/fan.json speed 50 -> 55 between 00:06 and 00:11
       A (Ann), 00:05 to 00:15: fulfilled (uncertain)
-        done: ahu.ini setpoint
+        done: ahu.ini cooling/setpoint
         done: line/fan.json speed
         not watched between 00:06 and 00:11
       """
@@ -513,7 +524,7 @@ test "a change in downtime that crosses the close is uncertain" with scenarios {
     stop_after_a_second(start_watcher())
     expect reported("A") == """
       A (Ann), 00:05 to 00:15: partial (uncertain)
-        done: ahu.ini setpoint
+        done: ahu.ini cooling/setpoint
         maybe done: line/fan.json speed
         maybe covered by A: line/fan.json speed 50 -> 55 between 00:08 and 00:21 (uncertain: crosses an edge of A)
         not watched between 00:08 and 00:21
@@ -541,7 +552,7 @@ test "freezing the watcher doesn't move an early change into the window" with sc
     stop_after_a_second(watching)
     expect short(watching.stdout()).lines()[2..] == [
       "not watched between 00:03 and 00:13",
-      "maybe covered by A: ahu.ini setpoint 20 -> 21 between 00:03 and 00:13 (uncertain: crosses an edge of A)",
+      "maybe covered by A: ahu.ini cooling/setpoint 20 -> 21 between 00:03 and 00:13 (uncertain: crosses an edge of A)",
     ]
   })
 }
@@ -580,7 +591,7 @@ test "a value that's put back during a short freeze marks the verdict" with scen
     stop(watching)
     expect reported("A") == """
       A (Ann), 00:05 to 00:15: fulfilled (uncertain)
-        done: ahu.ini setpoint
+        done: ahu.ini cooling/setpoint
         done: line/fan.json speed
         out of view: ahu.ini between 00:06 and 00:11
       Checked until 00:16
@@ -606,7 +617,7 @@ test "a short freeze marks a verdict exactly when it may have hidden a save" (sa
     main_host().run_function(() => {
       var writers = List<io.File>()
       for save in saves {
-        contents = "setpoint = {19 + save.setpoint}\nalarm = 30\n"
+        contents = ahu(19 + save.setpoint)
         match save.route {
           :in_place => write_file("plant/ahu.ini", contents)
           :renamed => io.save("plant/ahu.ini", contents)
@@ -661,7 +672,7 @@ test "setting the clock back into a closed window approves nothing" with scenari
     save_ahu(21)
     stop_after_a_second(watching)
     expect reported().starts_with("A (Ann), 00:02 to 00:06: partial\n")
-    expect reported().contains("\n  unapproved: ahu.ini setpoint 20 -> 21 at 00:04\n")
+    expect reported().contains("\n  unapproved: ahu.ini cooling/setpoint 20 -> 21 at 00:04\n")
   })
 }
 
@@ -716,17 +727,19 @@ test "a change that inotify doesn't report is found by the scan at the next edge
     file_order("A", 5, 15)
     watching = start_watcher()
     wait(second(15) - 200ms - now())  // This is after the scan that comes before the edge.
-    main_host().edit_disk(disk => disk.files["plant/ahu.ini"] = copy "setpoint = 20".bytes)
+    main_host()
+      .edit_disk(disk => disk.files["plant/ahu.ini"] = copy "[cooling]\nsetpoint = 20".bytes)
     until(16)
     stop(watching)
     expect reported("A").starts_with("A (Ann), 00:05 to 00:15: partial (uncertain)\n")
-    expect reported("A").contains("unapproved: ahu.ini alarm 30 -> (none) between 00:14 and 00:16")
+    expect reported("A")
+      .contains("unapproved: ahu.ini cooling/alarm 30 -> (none) between 00:14 and 00:16")
   })
 }
 
 // As through a hard link or a mapping, so that inotify reports nothing.
 fn save_ahu_unreported(setpoint: Int, alarm: Int = 30) {
-  contents = "setpoint = {setpoint}\nalarm = {alarm}\n"
+  contents = ahu(setpoint, alarm)
   main_host().edit_disk(disk => disk.files["plant/ahu.ini"] = copy contents.bytes)
 }
 
@@ -798,8 +811,8 @@ test "a value that's put back while the disk is full is still recorded" with sce
     expect watching.stderr().count("can't save") == 1
     expect reported() == """
       Changes that no order covers: 2
-        unapproved: ahu.ini setpoint 20 -> 99 at 00:02; put back at 00:03
-        unapproved: ahu.ini setpoint 99 -> 20 at 00:03
+        unapproved: ahu.ini cooling/setpoint 20 -> 99 at 00:02; put back at 00:03
+        unapproved: ahu.ini cooling/setpoint 99 -> 20 at 00:03
       Checked until 00:05
       """
   })
@@ -865,10 +878,9 @@ test "an order is marked if one of its files is a link throughout its window" wi
       setpoint_rule + `}, {"file": "fan.json", "setting": "speed", "max": 60, "optional": true`,
     )
 
-    write_file("plant/ahu.ini", ahu_ini)
     watching = start_watcher()
     until(6)
-    write_file("plant/ahu.ini", ahu_ini.replace("20", "21"))
+    save_ahu(21)
     write_file("fan.json", `{"speed": 99}`)
     until(17)
     expect short(watching.stdout()).ends_with("\n  out of view: fan.json since 00:00")
@@ -923,7 +935,7 @@ test "the record matches what technicians did, whenever the watcher was down" (s
     var watching: HostProcess? = start_watcher()
     var down_since = 0
     var truths = [
-      Truth { name: "setpoint", recorded: 20, current: 20 },
+      Truth { name: "cooling/setpoint", recorded: 20, current: 20 },
       Truth { name: "speed", recorded: 50, current: 50 },
     ]
 
@@ -931,14 +943,14 @@ test "the record matches what technicians did, whenever the watcher was down" (s
     for index, step in shift + [Step { ahu: none, fan: none, toggles_watcher: false }] {
       time_now = index + 1
       until(time_now)
-      ahu = step.ahu.map(choice => [17, 18, 20, 22][choice])
+      setpoint = step.ahu.map(choice => [17, 18, 20, 22][choice])
       fan = step.fan.map(choice => [50, 55, 60, 61][choice])
       _ = tasks.all(
-        () => if ahu is some(value) { save_ahu(value) },
+        () => if setpoint is some(value) { save_ahu(value) },
         () => if fan is some(value) { save_fan(value) },
       )
 
-      truths[0].current = ahu else truths[0].current
+      truths[0].current = setpoint else truths[0].current
       truths[1].current = fan else truths[1].current
       wait(200ms)
 
@@ -1004,7 +1016,7 @@ fn file_plan(id: Str, draft: Draft) -> Plan {
 
   plan = Plan { id, opens: draft.opens, closes: draft.opens + draft.lasts, jobs }
   changes = jobs.map(job => {
-    "\{\"file\": \"{job.knob.file}\", \"setting\": \"{job.knob.name}\", "
+    "\{\"file\": \"{job.knob.file}\", \"setting\": \"{job.knob.setting}\", "
       + "{job.rule.written}, {job.need.written}}"
   })
 
@@ -1064,7 +1076,7 @@ fn check_against_model(drafts: [Draft], turns: [Turn]) {
     current = next
     words = levels.map(level => if turn.has_decimals { "{level}.0" } else { "{level}" })
     _ = tasks.all(
-      () => write_file("plant/ahu.ini", "setpoint = {words[0]}\nalarm = {words[1]}\n"),
+      () => save_ahu(words[0], words[1]),
       () => write_file("plant/line/fan.json", "\{\"speed\": {words[2]}}"),
     )
 
@@ -1097,7 +1109,8 @@ fn check_against_model(drafts: [Draft], turns: [Turn]) {
   found = books.found.map(finding => {
     change = finding.change
     move = Move {
-      knob: Knob.from_name(change.setting.name) else panic("there are no other settings"),
+      knob: Knob.all.first_where(knob => knob.setting == change.setting.name)
+        else panic("there are no other settings"),
       before: change.before?.shown().trim_suffix(".0").to_int() else panic("it was a level"),
       after: change.after?.shown().trim_suffix(".0").to_int() else panic("it's a level"),
       span: Span {
@@ -1134,7 +1147,6 @@ test "so they do through stops, kills and power cuts" (a: Draft, b: Draft, turns
   in_plant(() => check_against_model([a, b], turns))
 }
 
-const ahu_ini = "; in °C\n[cooling]\nsetpoint = 20\nalarm = 30\n"
 const setpoint_rule = `"setting": "cooling/setpoint", "min": 18, "max": 22`
 
 // Files an order for one setting of ahu.ini, for 10 seconds.
@@ -1148,6 +1160,11 @@ fn allow(id: Str, rule: Str, opens: Int = 5) {
       + "}]}",
   )
 }
+
+const comment = "; in °C\n"
+
+// The text as a Windows tool would save it, under a comment that isn't valid UTF-8.
+fn commented(text: Str) -> List<u8> { latin1(comment + text) }
 
 // Watches ahu.ini alone under order A, and saves it every half second from second 6. Returns what
 // the watcher printed.
@@ -1170,8 +1187,8 @@ fn watch_saves(rule: Str, first: [u8], saves: [List<u8>]) -> Text {
 
 test "a job is fulfilled though its file has, or gains, a Latin-1 comment" with scenarios {
   in_plant(() => {
-    first = latin1(each(ahu_ini, ahu_ini.replace("; in °C\n", "")))
-    expect watch_saves(setpoint_rule, first, [latin1(ahu_ini.replace("20", "21"))]) == """
+    first = each(commented(ahu(20)), latin1(ahu(20)))
+    expect watch_saves(setpoint_rule, first, [commented(ahu(21))]) == """
       baseline at 00:00: 2 values
       A (Ann), 00:05 to 00:15: filed
       covered by A: ahu.ini cooling/setpoint 20 -> 21 at 00:06
@@ -1184,8 +1201,8 @@ test "a job is fulfilled though its file has, or gains, a Latin-1 comment" with 
 
 test "a Latin-1 comment doesn't hide a value that's soon put back" with scenarios {
   in_plant(() => {
-    saves = [latin1(ahu_ini.replace("20", "99")), latin1(ahu_ini)]
-    _ = watch_saves(setpoint_rule, latin1(ahu_ini), saves)
+    saves = [commented(ahu(99)), commented(ahu(20))]
+    _ = watch_saves(setpoint_rule, commented(ahu(20)), saves)
     expect reported("A") == """
       A (Ann), 00:05 to 00:15: exceeded
         not done: ahu.ini cooling/setpoint
@@ -1198,7 +1215,8 @@ test "a Latin-1 comment doesn't hide a value that's soon put back" with scenario
 test "an order in UTF-8 covers a value in Latin-1" with scenarios {
   in_plant(() => {
     rule = `"setting": "cooling/unit", "one_of": ["°F"]`
-    printed = watch_saves(rule, latin1("{ahu_ini}unit = °C\n"), [latin1("{ahu_ini}unit = °F\n")])
+    printed =
+      watch_saves(rule, commented(ahu(20) + "unit = °C\n"), [commented(ahu(20) + "unit = °F\n")])
     expect printed.lines()[2..] == [
       `covered by A: ahu.ini cooling/unit "°C" -> "°F" at 00:06`,
       "A (Ann), 00:05 to 00:15: fulfilled",
@@ -1222,9 +1240,9 @@ test "an order in UTF-8 covers a setting whose section is in Latin-1" with scena
 
 test "saving the same characters in the other encoding changes nothing" with scenarios {
   in_plant(() => {
-    text = "{ahu_ini}unit = °C\n"
-    saves = [copy text.bytes, concat([latin1("; in °C\n"), text.trim_prefix("; in °C\n")])]
-    expect watch_saves(setpoint_rule, latin1(text), saves) == """
+    text = ahu(20) + "unit = °C\n"
+    saves = [concat([comment, text]), concat([latin1(comment), text])]
+    expect watch_saves(setpoint_rule, commented(text), saves) == """
       baseline at 00:00: 3 values
       A (Ann), 00:05 to 00:15: filed
       A (Ann), 00:05 to 00:15: partial
@@ -1258,7 +1276,7 @@ fn checksum(contents: [u8]) -> Text { "\"sha256:{codec.hex(sha256.sha256(content
 
 test "a file in UTF-16 is followed whole" with scenarios {
   in_plant(() => {
-    (before, after) = (utf16(ahu_ini), utf16(ahu_ini.replace("20", "21")))
+    (before, after) = (utf16(comment + ahu(20)), utf16(comment + ahu(21)))
     _ = watch_saves(setpoint_rule, before, [after])
     expect reported().ends_with("""
       Changes that no order covers: 1
@@ -1296,8 +1314,6 @@ fn old_change(before: Str, after: [u8]) -> Text {
     + `"covered_by":[],"maybe_covered_by":[],"crosses":[]}}`
 }
 
-fn ahu_at(setpoint: Int) -> List<u8> { latin1(ahu_ini.replace("20", "{setpoint}")) }
-
 // Every change on record, covered or not.
 fn changes_on_record() -> List<Text> {
   books = main_host().run_function(() => journal.load("state").1)
@@ -1312,14 +1328,14 @@ fn changes_on_record() -> List<Text> {
 
 test "an untouched file that an old record knows by its checksum is split quietly" with scenarios {
   in_plant(() => {
-    write_file("plant/ahu.ini", ahu_at(20))
-    write_old_record(only_checksum(ahu_at(20)))
+    write_file("plant/ahu.ini", commented(ahu(20)))
+    write_old_record(only_checksum(commented(ahu(20))))
     allow("A", setpoint_rule)
     for _ in 0..each(0, 2) { stop(start_watcher()) }
     watching = start_watcher()
     until(6)
     expect changes_on_record().is_empty()
-    write_file("plant/ahu.ini", ahu_at(21))
+    write_file("plant/ahu.ini", commented(ahu(21)))
     until(16)
     stop(watching)
     expect changes_on_record() == ["covered by A: ahu.ini cooling/setpoint 20 -> 21 at 00:06"]
@@ -1334,9 +1350,9 @@ test "an old record keeps its changes and verdicts" with scenarios {
       + `"setting":{"file":"ahu.ini","name":"cooling/setpoint"},`
       + `"allowed":{"range":{"min":18,"max":22}},"is_optional":false}]},`
       + `"outcome":{"verdict":"exceeded","is_uncertain":false,"progress":["not_done"]}}}`
-    write_file("plant/ahu.ini", ahu_at(21))
-    write_old_record(only_checksum(ahu_at(20)), [
-      old_change(old_checksum(ahu_at(20)), ahu_at(21)),
+    write_file("plant/ahu.ini", commented(ahu(21)))
+    write_old_record(only_checksum(commented(ahu(20))), [
+      old_change(old_checksum(commented(ahu(20))), commented(ahu(21))),
       closed,
     ])
 
@@ -1349,15 +1365,15 @@ test "an old record keeps its changes and verdicts" with scenarios {
 
 test "a file that no longer has its old checksum is one change, and is then split" with scenarios {
   in_plant(() => {
-    changed = each(ahu_at(21), copy ahu_ini.replace("20", "21").bytes)
+    changed = each(commented(ahu(21)), concat([comment, ahu(21)]))
     write_file("plant/ahu.ini", changed)
-    write_old_record(only_checksum(ahu_at(20)))
+    write_old_record(only_checksum(commented(ahu(20))))
     watching = start_watcher()
     until(4)
-    write_file("plant/ahu.ini", ahu_at(22))
+    write_file("plant/ahu.ini", commented(ahu(22)))
     stop_after_a_second(watching)
     expect changes_on_record() == [
-      "unapproved: ahu.ini [file] {checksum(ahu_at(20))} -> {checksum(changed)} between 00:02 and 00:04",
+      "unapproved: ahu.ini [file] {checksum(commented(ahu(20)))} -> {checksum(changed)} between 00:02 and 00:04",
       "unapproved: ahu.ini cooling/setpoint 21 -> 22 at 00:04",
     ]
   })
@@ -1366,9 +1382,9 @@ test "a file that no longer has its old checksum is one change, and is then spli
 test "a value that an old record lost sight of is listed if it differs" with scenarios {
   in_plant(() => {
     setpoint = each(20, 99)
-    write_file("plant/ahu.ini", ahu_at(setpoint))
+    write_file("plant/ahu.ini", commented(ahu(setpoint)))
     write_old_record(`{"cooling/setpoint":{"number":20},"cooling/alarm":{"number":30}}`, [
-      old_change("null", ahu_at(setpoint)),
+      old_change("null", commented(ahu(setpoint))),
     ])
 
     for _ in 0..2 { stop(start_watcher()) }
@@ -1383,15 +1399,15 @@ test "a value that an old record lost sight of is listed if it differs" with sce
 
 test "a file that's half saved at the upgrade isn't split until it's whole" with scenarios {
   in_plant(() => {
-    write_file("plant/ahu.ini", latin1("; in °C\n"))
-    write_old_record(only_checksum(ahu_at(20)))
+    write_file("plant/ahu.ini", commented(""))
+    write_old_record(only_checksum(commented(ahu(20))))
     watching = start_watcher()
     if each(false, true) {
       stop(watching)
-      write_file("plant/ahu.ini", ahu_at(20))
+      write_file("plant/ahu.ini", commented(ahu(20)))
       stop_after_a_second(start_watcher())
     } else {
-      write_file("plant/ahu.ini", ahu_at(20))
+      write_file("plant/ahu.ini", commented(ahu(20)))
       stop_after_a_second(watching)
     }
 
@@ -1402,11 +1418,11 @@ test "a file that's half saved at the upgrade isn't split until it's whole" with
 test "mending a malformed file lists its values, in an upgraded record or a new one"
     with scenarios {
   in_plant(() => {
-    broken = latin1("; in °C\nbypass\n")
+    broken = commented("bypass\n")
     write_file("plant/ahu.ini", broken)
     if each(true, false) { write_old_record(only_checksum(broken)) }
     stop(start_watcher())
-    write_file("plant/ahu.ini", latin1("; in °C\nbypass = 1\n"))
+    write_file("plant/ahu.ini", commented("bypass = 1\n"))
     until(5)
     stop_after_a_second(start_watcher())
     changes = changes_on_record()
@@ -1420,8 +1436,10 @@ test "mending a malformed file lists its values, in an upgraded record or a new 
 
 test "whatever fails during an upgrade, an untouched file has no change" with scenarios {
   in_plant(() => {
-    (contents, recorded) =
-      each((ahu_at(20), only_checksum(ahu_at(20))), (ahu_at(20).replace("\n", "\r"), ""))
+    (contents, recorded) = each(
+      (commented(ahu(20)), only_checksum(commented(ahu(20)))),
+      (commented(ahu(20)).replace("\n", "\r"), ""),
+    )
 
     write_file("plant/ahu.ini", contents)
     write_old_record(recorded)
@@ -1436,7 +1454,7 @@ test "whatever fails during an upgrade, an untouched file has no change" with sc
     last = start_watcher()
     save_at = (now() - second(0)).seconds() + 3  // The simulation may have let minutes pass.
     until(save_at)
-    write_file("plant/ahu.ini", ahu_at(21))
+    write_file("plant/ahu.ini", commented(ahu(21)))
     stop_after_a_second(last)
     expect changes_on_record() == [
       short(
@@ -1483,7 +1501,7 @@ test "an upgrade still lists a change that was saved with CR while it was down" 
 test "after the upgrade, a new file can't pass for one that a comment had hidden" with scenarios {
   in_plant(() => {
     if each(true, false) {
-      write_old_record(`{"setpoint":{"number":20},"alarm":{"number":30}}`)
+      write_old_record(`{"cooling/setpoint":{"number":20},"cooling/alarm":{"number":30}}`)
     }
 
     stop(start_watcher())
@@ -1496,17 +1514,12 @@ test "after the upgrade, a new file can't pass for one that a comment had hidden
   })
 }
 
-// ahu.ini, with its two numbers spelled so.
-fn spelled(setpoint: Str, alarm: Str = "30") -> List<u8> {
-  copy "[cooling]\nsetpoint = {setpoint}\nalarm = {alarm}\n".bytes
-}
-
 test "a new spelling is a covered change, but doesn't do a job" with scenarios {
   in_plant(() => {
     rules = setpoint_rule
       + `}, {"file": "ahu.ini", "setting": "cooling/alarm", `
       + each(`"min": 30, "max": 35`, `"one_of": [30, 35]`)
-    expect watch_saves(rules, ahu_ini, [spelled("21.0", "30.0")]).lines()[2..] == [
+    expect watch_saves(rules, ahu(20), [ahu("21.0", "30.0").into_bytes()]).lines()[2..] == [
       "covered by A: ahu.ini cooling/setpoint 20 -> 21.0 at 00:06",
       "covered by A: ahu.ini cooling/alarm 30 -> 30.0 at 00:06",
       "A (Ann), 00:05 to 00:15: partial",
@@ -1519,13 +1532,13 @@ test "a new spelling is a covered change, but doesn't do a job" with scenarios {
 test "a job goes by the number that its setting ends at" with scenarios {
   in_plant(() => {
     (saves, verdict, progress) = each(
-      ([spelled("21"), spelled("20.0")], "partial", "undone"),
-      ([spelled("21"), spelled("21.0")], "fulfilled", "done"),
-      ([spelled("20.0"), spelled("20")], "partial", "not done"),
-      ([spelled("21", "30.0"), spelled("21", "30.0")], "exceeded", "done"),
+      ([ahu(21), ahu("20.0")], "partial", "undone"),
+      ([ahu(21), ahu("21.0")], "fulfilled", "done"),
+      ([ahu("20.0"), ahu(20)], "partial", "not done"),
+      ([ahu(21, "30.0"), ahu(21, "30.0")], "exceeded", "done"),
     )
 
-    _ = watch_saves(setpoint_rule, ahu_ini, saves)
+    _ = watch_saves(setpoint_rule, ahu(20), saves.map(save => copy save.bytes))
     expect reported("A").lines()[..2]
       == ["A (Ann), 00:05 to 00:15: {verdict}", "  {progress}: ahu.ini cooling/setpoint"]
   })
@@ -1534,7 +1547,6 @@ test "a job goes by the number that its setting ends at" with scenarios {
 // Runs a scene from second 6 of order A's window, while its program has a new file open. Returns
 // the changes that the scene brought.
 fn with_new_file(name: Str, scene: fn(take io.File)) -> List<Text> {
-  write_file("plant/ahu.ini", ahu_ini)
   write_file(
     "orders/A.json",
     `{"technician": "Ann", "opens": "2027-03-01T08:00:05Z", "closes": "2027-03-01T08:00:25Z",`
@@ -1545,7 +1557,7 @@ fn with_new_file(name: Str, scene: fn(take io.File)) -> List<Text> {
 
   watching = start_watcher()
   until(6)
-  write_file("plant/ahu.ini", spelled("21"))
+  save_ahu(21)
   main_host().run_function(() => scene(io.open_to_write("plant/{name}")))
   until(26)
   stop(watching)
@@ -1670,33 +1682,32 @@ test "the watcher carries on once the reader of its output has gone" with scenar
     stop(watching)
     expect reported("A") == """
       A (Ann), 00:05 to 00:15: exceeded
-        done: ahu.ini setpoint
+        done: ahu.ini cooling/setpoint
         not done: line/fan.json speed
-        unapproved: ahu.ini alarm 30 -> 99 at 00:07; put back at 00:08
-        unapproved: ahu.ini alarm 99 -> 30 at 00:08
+        unapproved: ahu.ini cooling/alarm 30 -> 99 at 00:07; put back at 00:08
+        unapproved: ahu.ini cooling/alarm 99 -> 30 at 00:08
       Checked until 00:16
       """
   })
 }
 
-fn save_cooling(setpoint: Str, alarm: Str) {
-  write_file("plant/ahu.ini", spelled(setpoint, alarm))
+fn save_and_wait(setpoint: any Shown, alarm: any Shown) {
+  save_ahu(setpoint, alarm)
   wait(1s)
 }
 
 // Runs a scene from second 17, after five changes of which A covers just the second.
 fn after_five_changes(scene: fn(HostProcess)) {
   in_plant(() => {
-    write_file("plant/ahu.ini", ahu_ini)
     allow("A", setpoint_rule)
     watching = start_watcher()
     until(6)
-    save_cooling("210", "30")
-    save_cooling("21", "30")
-    save_cooling("21", "99")
-    save_cooling("21", "30")
+    save_and_wait(210, 30)
+    save_and_wait(21, 30)
+    save_and_wait(21, 99)
+    save_and_wait(21, 30)
     until(16)
-    save_cooling("21", "45")
+    save_and_wait(21, 45)
     scene(watching)
   })
 }
@@ -1770,8 +1781,8 @@ test "accepting a change deals with it, but not with setting that value again" w
           #5 accepted by lead at 00:17: "too high"
       Checked until 00:15
       """
-    save_cooling("21", "30")
-    save_cooling("21", "45")
+    save_and_wait(21, 30)
+    save_and_wait(21, 45)
     expect outstanding_numbers() == [6, 7]
   })
 }
@@ -1822,12 +1833,11 @@ test "a sign-off doesn't create a state folder" with scenarios {
 
 test "a change that's accepted in an open window still exceeds its order" with scenarios {
   in_plant(() => {
-    write_file("plant/ahu.ini", ahu_ini)
     allow("A", setpoint_rule)
     watching = start_watcher()
     until(6)
-    save_cooling("21", "30")
-    save_cooling("21", "45")
+    save_and_wait(21, 30)
+    save_and_wait(21, 45)
     expect sign("accept 2") == "Accepted 1 change\n"
     until(16)
     stop(watching)
@@ -1842,10 +1852,9 @@ test "a change that's accepted in an open window still exceeds its order" with s
 
 test "accepting a change that's maybe covered doesn't do the job, or lift the mark" with scenarios {
   in_plant(() => {
-    write_file("plant/ahu.ini", ahu_ini)
     allow("A", setpoint_rule)
     stop_after_a_second(start_watcher())
-    save_cooling("21", "30")
+    save_and_wait(21, 30)
     until(7)
     watching = start_watcher()
     until(9)
@@ -1867,7 +1876,7 @@ test "a rejected value is outstanding until it goes or is accepted, however it's
   after_five_changes(_ => {
     expect sign("reject 5") == "Rejected 1 change\n"
     expect sign("accept 1-5") == "Accepted 3 changes\n"
-    save_cooling("21", "45.0")
+    save_and_wait(21, "45.0")
     expect sign("accept 6") == "Accepted 1 change\n"
     expect outstanding_text() == """
       Outstanding: 1
@@ -1880,11 +1889,11 @@ test "a rejected value is outstanding until it goes or is accepted, however it's
       :put_back_under_order => {
         allow("B", `"setting": "cooling/alarm", "one_of": [30]`, opens: 20)
         until(21)
-        save_cooling("21", "30")
+        save_and_wait(21, 30)
         expect outstanding_numbers() == []
       }
       :put_back_unapproved => {
-        save_cooling("21", "30")
+        save_and_wait(21, 30)
         expect outstanding_numbers() == [7]
       }
       :accepted => {
@@ -1924,7 +1933,7 @@ test "sign-offs run beside each other and a job, and while the watcher is down" 
     allow("B", setpoint_rule, opens: 20)
     until(22)
     signers = [1, 3, 4, 5].map(number => start_command(signing("accept {number}")))
-    save_cooling("22", "45")
+    save_and_wait(22, 45)
     for signer in signers { expect signer.wait_for_exit(5s) == 0 }
     until(31)
     expect reported("B").starts_with("B (Ann), 00:20 to 00:30: fulfilled\n")
@@ -1967,7 +1976,7 @@ fn while_frozen(command: Str, scene: fn()) {
 
 test "a frozen sign-off doesn't hold up the watcher or a reader" with scenarios {
   after_five_changes(watching => while_frozen(signing("accept 1 3"), () => {
-    save_cooling("21", "46")
+    save_and_wait(21, 46)
     expect watching.stdout().contains("45 -> 46") and watching.stderr() == ""
     expect outstanding_numbers() is [1, 3, 4, 5, 6] | [4, 5, 6]
   }))
@@ -1975,7 +1984,7 @@ test "a frozen sign-off doesn't hold up the watcher or a reader" with scenarios 
 
 test "a frozen report doesn't take a newer change's sign-off for damage" with scenarios {
   after_five_changes(_ => while_frozen("report state", () => {
-    save_cooling("21", "46")
+    save_and_wait(21, 46)
     expect sign("accept 6") == "Accepted 1 change\n"
   }))
 }
@@ -2017,7 +2026,7 @@ test "damaged sign-offs are refused, and the watcher carries on" with scenarios 
 
     stop(watching)
     restarted = start_watcher()
-    save_cooling("21", "46")
+    save_and_wait(21, 46)
     stop(restarted)
     expect changes_on_record().size == 6
   })
@@ -2039,7 +2048,7 @@ test "what's outstanding matches a model, through sign-offs, kills and power cut
   set_time_limit(120s)
   in_plant(() => {
     save_ahu(0, 0)
-    allow("A", `"setting": "setpoint", "max": 1`, opens: 0)
+    allow("A", `"setting": "cooling/setpoint", "max": 1`, opens: 0)
     var watching = start_watcher(), rows = List<Row>()
     var levels: List<Level> = [0, 0], spellings: List<Text> = ["0", "0"]
     first_saves: List<Deed> = [
@@ -2056,7 +2065,7 @@ test "what's outstanding matches a model, through sign-offs, kills and power cut
           before = replace(edit levels[Int(knob)], level)
           move = Move { knob, before, after: level, span: Span { from: 0, to: 9 } }
           rows.push(Row { move, is_covered: not is_alarm and level <= 1 })
-          write_file("plant/ahu.ini", "setpoint = {spellings[0]}\nalarm = {spellings[1]}\n")
+          save_ahu(spellings[0], spellings[1])
           wait(300ms)
         }
         :decide(is_accepted, first, other) => {
@@ -2082,7 +2091,6 @@ test "what's outstanding matches a model, through sign-offs, kills and power cut
 fn with_ahu_alone(scene: fn()) {
   in_plant(() => {
     remove_file("plant/line/fan.json")
-    write_file("plant/ahu.ini", ahu_ini)
     scene()
   })
 }
@@ -2102,11 +2110,11 @@ test "a log and a backup copy bring no change, and leave a job unmarked" with sc
       until(at)
       add_line("logs/trend.log")
       match at {
-        6 => write_file("plant/ahu.ini.bak", ahu_ini)
-        9 => write_file("plant/ahu.ini", spelled("21"))
+        6 => write_file("plant/ahu.ini.bak", ahu(20))
+        9 => save_ahu(21)
         12 => remove_file("plant/ahu.ini.bak")
         17 => expect reported().contains("\nChanges that no order covers: 0\n")
-        18 => write_file("plant/ahu.ini", spelled("21", "45"))
+        18 => save_ahu(21, 45)
         else => {}
       }
     }
@@ -2156,7 +2164,7 @@ test "renaming from an ignored name is a save, and renaming to one is a removal"
   with_ahu_alone(() => {
     watching = start_watcher(["*.bak"])
     until(3)
-    write_file("plant/new.bak", spelled("20", "45"))
+    write_file("plant/new.bak", ahu(20, 45))
     until(6)
     move_file("plant/new.bak", "plant/ahu.ini")
     until(9)
@@ -2191,7 +2199,7 @@ test "a pattern that's added to a record in use takes nothing off it" with scena
     until(15)
     remove_file("plant/trend.log")
     until(18)
-    write_file("plant/ahu.ini", spelled("20", "45"))
+    save_ahu(20, 45)
     until(21)
     expect short(last.stdout()) == """
       ignoring "*.log"
@@ -2263,7 +2271,7 @@ test "an order that names an ignored file is never fulfilled without a mark" wit
     stop_after_a_second(start_watcher(["tmp*"]))
     watching = start_watcher(["tmp*"])
     until(6)
-    write_file("plant/ahu.ini", spelled("21"))
+    save_ahu(21)
     write_file("plant/tmp.ini", "k = 99\n")
     until(9)
     write_file("plant/tmp.ini", "k = 1\n")
@@ -2287,7 +2295,7 @@ test "an order isn't marked for a file that was only ignored before its window" 
     stop_after_a_second(start_watcher(["*.ini"]))
     watching = start_watcher(each([], ["*.log"]))
     until(6)
-    write_file("plant/ahu.ini", spelled("21"))
+    save_ahu(21)
     until(16)
     stop(watching)
     expect reported("A").starts_with("A (Ann), 00:05 to 00:15: fulfilled\n")
@@ -2301,14 +2309,14 @@ test "an order can't cover what was changed before its window, while the file wa
     stop_after_a_second(start_watcher())
     first = start_watcher(["*.ini"])
     until(3)
-    write_file("plant/ahu.ini", spelled("21"))
+    save_ahu(21)
     until(6)
     end_by(each(Mishap.all), first)
     stop_after_a_second(start_watcher(each(["*.ini"], ["ahu*"])))
     until(9)
     last = start_watcher()
     until(12)
-    write_file("plant/ahu.ini", spelled("21", "45"))
+    save_ahu(21, 45)
     stop_after_a_second(last)
     expect changes_on_record() == [
       "maybe covered by A: ahu.ini cooling/setpoint 20 -> 21 between 00:01 and 00:10 "
@@ -2465,7 +2473,7 @@ test "an ignored link marks an order whose file is behind it, and a folder of th
     })
 
     until(8)
-    write_file("plant/ahu.ini", spelled("21"))
+    save_ahu(21)
     if made_at == 7 { main_host().run_function(() => io.remove("plant/old.log")) }
     until(16)
     stop(watching)
@@ -2489,7 +2497,7 @@ test "an untouched file that was ignored at an upgrade is split quietly later" w
 test "ignoring a new file doesn't let it pass for one that a comment had hidden" with scenarios {
   in_plant(() => {
     if each(true, false) {
-      write_old_record(`{"setpoint":{"number":20},"alarm":{"number":30}}`)
+      write_old_record(`{"cooling/setpoint":{"number":20},"cooling/alarm":{"number":30}}`)
       stop_after_a_second(start_watcher(["new*"]))
       stop_after_a_second(start_watcher())
     }
@@ -2607,12 +2615,12 @@ test "saves that are moved or linked in during a stall mark the verdict" with sc
     allow("A", setpoint_rule)
     watching = start_watcher()
     until(6)
-    if is_linked { write_file("plant/ahu.ini", spelled("21")) }
+    if is_linked { save_ahu(21) }
     until(7)
     watching.signal(:stop)
-    bring_in("plant/ahu.ini", spelled("21", "99"), is_linked)
+    bring_in("plant/ahu.ini", ahu(21, 99), is_linked)
     wait(2s)
-    bring_in("plant/ahu.ini", spelled("21"), is_linked)
+    bring_in("plant/ahu.ini", ahu(21), is_linked)
     watching.signal(:cont)
     until(16)
     stop(watching)
@@ -2627,9 +2635,9 @@ test "with no stall, saves that are moved in are recorded and leave no mark" wit
     allow("A", setpoint_rule)
     watching = start_watcher()
     until(7)
-    if has_alarm { bring_in("plant/ahu.ini", spelled("21", "99")) }
+    if has_alarm { bring_in("plant/ahu.ini", ahu(21, 99)) }
     until(9)
-    bring_in("plant/ahu.ini", spelled("21"))
+    bring_in("plant/ahu.ini", ahu(21))
     until(16)
     stop(watching)
     expect verdict_of("A") == if has_alarm { "exceeded" } else { "fulfilled" }
@@ -2678,11 +2686,10 @@ fn Act.saves(self) -> Bool { self is not :remove | :remove_folder }
 // Returns the report on an order that allows whatever a scene may leave, once that has run in a
 // stall. The order is for the setpoint and `rule`.
 fn report_after_stall(rule: Str, scene: fn(HostProcess), patterns: [Str] = []) -> Text {
-  write_file("plant/ahu.ini", ahu_ini)
   allow("A", setpoint_rule + `}, {"optional": true, ` + rule)
   watching = start_watcher(patterns)
   until(6)
-  write_file("plant/ahu.ini", spelled("21"))
+  save_ahu(21)
   until(7)
   scene(watching)
   watching.signal(:cont)
@@ -2792,13 +2799,13 @@ test "a value that's put back in a stall is marked, wherever that falls and what
     patterns = if is_ignored { ["c*"][..] } else { [] }
     watching = start_watcher(patterns)
     until(6)
-    write_file("plant/ahu.ini", spelled("21"))
+    save_ahu(21)
     wait(second(15) - 100ms * lead - now())
     watching.signal(:stop)
     save_others(crowd, 2)
-    write_file("plant/ahu.ini", spelled("21", "99"))
+    save_ahu(21, 99)
     wait(2s)
-    write_file("plant/ahu.ini", spelled("21"))
+    save_ahu(21)
     wait(1.5s)
     if is_stopped { watching.signal(:term) }
     watching.signal(:cont)
@@ -2817,16 +2824,16 @@ test "so it is wherever in a round the stall begins" with scenarios {
     allow("A", setpoint_rule)
     watching = start_watcher()
     until(6)
-    write_file("plant/ahu.ini", spelled("21"))
+    save_ahu(21)
     wait(second(13) + 900ms - now())
     (_, freeze) = sim.pause_at_file_operation(
       each(1..=20),
       1m,
       () => until(20),
       _ => {
-        write_file("plant/ahu.ini", spelled("21", "99"))
+        save_ahu(21, 99)
         wait(2s)
-        write_file("plant/ahu.ini", spelled("21"))
+        save_ahu(21)
       },
     )
 
@@ -2842,7 +2849,7 @@ test "a stall across the close marks nothing if the order's files weren't saved"
     save_others(2, 1)
     watching = start_watcher(["c0*"])
     until(6)
-    write_file("plant/ahu.ini", spelled("21"))
+    save_ahu(21)
     until(12)
     watching.signal(:stop)
     save_others(2, 1)
@@ -3022,31 +3029,31 @@ test "a file that's kept open and often saved is followed as usual after a resta
   in_plant(() => {
     stop(start_watcher())
     while_held_open(file => {
-      rewrite(file, "setpoint = 0\nalarm = 30\n")
+      rewrite(file, ahu(0))
       watching = start_watcher()
       for count in 1..=30 {
         wait(500ms)
-        rewrite(file, "setpoint = {count}\nalarm = {if 10 <= count < 20 { 99 } else { 30 }}\n")
+        rewrite(file, ahu(count, if 10 <= count < 20 { 99 } else { 30 }))
       }
 
       stop(watching)
     })
 
-    expect changes_on_record().count(line => line.contains(" alarm ")) == 2
+    expect changes_on_record().count(line => line.contains(" cooling/alarm ")) == 2
   })
 }
 
 test "a setting that was added in downtime isn't covered because its file is saved slowly"
     with scenarios {
   in_plant(() => {
-    allow("A", `"setting": "limit", "max": 5`)
+    allow("A", `"setting": "cooling/limit", "max": 5`)
     stop(start_watcher())
     main_host().run_function(() => {
       file = io.open_to_write("plant/ahu.ini")
-      rewrite(file, "setpoint = 20\nalarm = 30\nmode = 1\nlimit = 5\n")
+      rewrite(file, ahu(20) + "mode = 1\nlimit = 5\n")
       until(6)
       watching = start_watcher()
-      rewrite(file, "setpoint = 20\nalarm = 30\n")
+      rewrite(file, ahu(20))
       for line in ["mode = 1\n", "limit = 5\n"] {
         wait(3s)
         file.add(line)
@@ -3057,6 +3064,6 @@ test "a setting that was added in downtime isn't covered because its file is sav
     })
 
     expect changes_on_record()[1]
-      .starts_with("maybe covered by A: ahu.ini limit (none) -> 5 between 00:00 ")
+      .starts_with("maybe covered by A: ahu.ini cooling/limit (none) -> 5 between 00:00 ")
   })
 }

@@ -3,10 +3,10 @@
 
 pub type Level = Int where 0 <= it <= 3
 
-pub table Knob | file: Str {
-  setpoint     | "ahu.ini"
-  alarm        | "ahu.ini"
-  speed        | "line/fan.json"
+pub table Knob | file: Str       | setting: Str {
+  setpoint     | "ahu.ini"       | "cooling/setpoint"
+  alarm        | "ahu.ini"       | "cooling/alarm"
+  speed        | "line/fan.json" | "speed"
 }
 
 pub table Rule | written: Str {
