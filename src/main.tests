@@ -39,17 +39,21 @@ fn now() -> Moment { Moment.from_ms(checkpoint().at) }
 // Waits until a little way into that second.
 fn until(count: Int) { wait(second(count) + 100ms - now()) }
 
-// Files an order to change the setpoint and the fan's speed together.
-fn file_order(id: Str, opens: Int, closes: Int) {
-  write_file(
-    "orders/{id}.json",
-    `{"technician": "Ann", "opens": "`
-      + "{second(opens)}"
-      + `", "closes": "`
-      + "{second(closes)}"
-      + `", "changes": [{"file": "ahu.ini", "setting": "cooling/setpoint", "min": 18, "max": 22},`
-      + `{"file": "line/fan.json", "setting": "speed", "min": 40, "max": 60}]}`,
-  )
+// One of an order's changes. `fields` is the JSON that says what it allows.
+fn rule(file: Str, setting: Str, fields: Str) -> Text {
+  "\{\"file\": \"{file}\", \"setting\": \"{setting}\", {fields}}"
+}
+
+const setpoint_rule = rule("ahu.ini", "cooling/setpoint", `"min": 18, "max": 22`)
+const speed_rule = rule("line/fan.json", "speed", `"min": 40, "max": 60`)
+
+fn order_json(opens: Int, closes: Int, rules: [Text]) -> Text {
+  "\{\"technician\": \"Ann\", \"opens\": \"{second(opens)}\", \"closes\": \"{second(closes)}\", "
+    + "\"changes\": [{rules.join(", ")}]}"
+}
+
+fn file_order(id: Str, opens: Int, closes: Int, rules: [Text]) {
+  write_file("orders/{id}.json", order_json(opens, closes, rules))
 }
 
 // The text of ahu.ini. A value is a number, or a text that spells one, such as "21.0".
@@ -81,9 +85,7 @@ fn reported(order: Str = "") -> Text { short(run_command("report state {order}")
 
 test "check says whether an order is well formed" with scenarios {
   scenarios.run(main, autostart: false, () => {
-    order =
-      `{"technician": "Ann", "opens": "2027-03-01T08:00:00Z", "closes": "2027-03-01T09:00:00Z",`
-        + `"changes": [{"file": "ahu.ini", "setting": "cooling/setpoint", "min": 18, "max": 22}]}`
+    order = order_json(0, 3600, [setpoint_rule])
     write_file("orders/WO-1.json", order)
     expect run_command("check orders/WO-1.json")
       == CommandResult { stdout: "WO-1 is well formed, and names 1 setting\n" }
@@ -115,7 +117,7 @@ test "report doesn't call an empty or damaged record clean" with scenarios {
 
 test "a job that's done in its window is fulfilled" with scenarios {
   in_plant(() => {
-    file_order("A", 5, 15)
+    file_order("A", 5, 15, [setpoint_rule, speed_rule])
     watching = start_watcher()
     until(6)
     save_ahu(21)
@@ -139,7 +141,7 @@ test "a job that's done in its window is fulfilled" with scenarios {
 test "an extra change exceeds the order, though it's put back at once" with scenarios {
   in_plant(() => {
     watching = start_watcher()
-    file_order("A", 5, 15)
+    file_order("A", 5, 15, [setpoint_rule, speed_rule])
     until(6)
     save_ahu(21, alarm: 99)
     wait(50ms)
@@ -164,7 +166,7 @@ fn while_held_open(scene: fn(io.File)) {
 
 test "a whole save is recorded though another program keeps the file open" with scenarios {
   in_plant(() => {
-    file_order("A", 5, 25)
+    file_order("A", 5, 25, [setpoint_rule, speed_rule])
     watching = start_watcher()
     while_held_open(_ => {
       until(6)
@@ -219,7 +221,7 @@ test "a save by a program that never closes the file is recorded once it's put b
 
 // Does order A's job in seconds 6 and 7, and returns its report once `scene` has run from second 9.
 fn report_after_job(scene: fn(io.File)) -> Text {
-  file_order("A", 5, 25)
+  file_order("A", 5, 25, [setpoint_rule, speed_rule])
   watching = start_watcher()
   until(6)
   save_ahu(21)
@@ -415,7 +417,7 @@ test "while a file is kept open, no bad save goes unnoticed and no half of one i
 
 test "a new file that's soon gone marks an order only if that names it" with scenarios {
   in_plant(() => {
-    allow("A", setpoint_rule)
+    file_order("A", 5, 15, [setpoint_rule])
     remove_file("plant/ahu.ini")
     watching = start_watcher()
     until(6)
@@ -489,7 +491,7 @@ test "the watcher refuses folders that are missing, nested or in use" with scena
 
 test "a change in downtime is covered if the window holds all of that time" with scenarios {
   in_plant(() => {
-    file_order("A", 5, 15)
+    file_order("A", 5, 15, [setpoint_rule, speed_rule])
     first = start_watcher()
     until(6)
     stop(first)
@@ -513,7 +515,7 @@ test "a change in downtime is covered if the window holds all of that time" with
 
 test "a change in downtime that crosses the close is uncertain" with scenarios {
   in_plant(() => {
-    file_order("A", 5, 15)
+    file_order("A", 5, 15, [setpoint_rule, speed_rule])
     first = start_watcher()
     until(6)
     save_ahu(21)
@@ -540,7 +542,7 @@ fn stop_after_a_second(process: HostProcess) {
 
 test "freezing the watcher doesn't move an early change into the window" with scenarios {
   in_plant(() => {
-    file_order("A", 10, 20)
+    file_order("A", 10, 20, [setpoint_rule, speed_rule])
     watching = start_watcher()
     until(3)
     wait(600ms)  // The watcher has had a round in this second.
@@ -560,7 +562,7 @@ test "freezing the watcher doesn't move an early change into the window" with sc
 test "a freeze marks the verdict, wherever in a round it begins" with scenarios {
   sim.set_max_delay(0ms)
   in_plant(() => {
-    file_order("A", 2, 5)
+    file_order("A", 2, 5, [setpoint_rule, speed_rule])
     watching = start_watcher()
 
     // This save changes nothing, and brings the round that has the scan for the window's opening.
@@ -576,7 +578,7 @@ test "a freeze marks the verdict, wherever in a round it begins" with scenarios 
 
 test "a value that's put back during a short freeze marks the verdict" with scenarios {
   in_plant(() => {
-    file_order("A", 5, 15)
+    file_order("A", 5, 15, [setpoint_rule, speed_rule])
     watching = start_watcher()
     until(6)
     save_ahu(21)
@@ -607,7 +609,7 @@ test "a short freeze marks a verdict exactly when it may have hidden a save" (sa
     with scenarios {
   set_time_limit(120s)
   in_plant(() => {
-    file_order("A", 5, 15)
+    file_order("A", 5, 15, [setpoint_rule, speed_rule])
     watching = start_watcher()
     until(6)
     save_ahu(21)
@@ -645,7 +647,7 @@ test "a short freeze marks a verdict exactly when it may have hidden a save" (sa
 
 test "a verdict that's reached while the tree is only polled is marked" with scenarios {
   in_plant(() => {
-    file_order("A", 5, 15)
+    file_order("A", 5, 15, [setpoint_rule, speed_rule])
     watching = start_watcher()
     until(2)
     wait(600ms)  // The watcher has had a round in this second.
@@ -664,7 +666,7 @@ test "a verdict that's reached while the tree is only polled is marked" with sce
 
 test "setting the clock back into a closed window approves nothing" with scenarios {
   in_plant(() => {
-    file_order("A", 2, 6)
+    file_order("A", 2, 6, [setpoint_rule, speed_rule])
     watching = start_watcher()
     until(10)
     scenarios.move_clock(-7s)
@@ -678,7 +680,7 @@ test "setting the clock back into a closed window approves nothing" with scenari
 
 test "setting the clock back doesn't let an order be withdrawn after its work" with scenarios {
   in_plant(() => {
-    file_order("A", 5, 15)
+    file_order("A", 5, 15, [setpoint_rule, speed_rule])
     watching = start_watcher()
     until(6)
     save_ahu(21, alarm: 99)
@@ -699,12 +701,12 @@ test "an order that has opened gets its verdict as it was written" (steps: Meddl
     with scenarios {
   set_time_limit(120s)
   in_plant(() => {
-    file_order("A", 2, 12)
+    file_order("A", 2, 12, [setpoint_rule, speed_rule])
     var watching = start_watcher()
     until(3)
     for step in steps {
       match step {
-        :amend => file_order("A", 1, 13)
+        :amend => file_order("A", 1, 13, [setpoint_rule, speed_rule])
         :withdraw => remove_file("orders/A.json")
         :restart => {
           end_by(:kill, watching)
@@ -724,7 +726,7 @@ test "an order that has opened gets its verdict as it was written" (steps: Meddl
 
 test "a change that inotify doesn't report is found by the scan at the next edge" with scenarios {
   in_plant(() => {
-    file_order("A", 5, 15)
+    file_order("A", 5, 15, [setpoint_rule, speed_rule])
     watching = start_watcher()
     wait(second(15) - 200ms - now())  // This is after the scan that comes before the edge.
     main_host()
@@ -751,7 +753,7 @@ fn touch_ahu() {
 test "a touch just after the close doesn't move an unreported change out of the window"
     with scenarios {
   in_plant(() => {
-    file_order("A", 5, 15)
+    file_order("A", 5, 15, [setpoint_rule, speed_rule])
     wait(400ms)  // So the first round after each edge is this far behind it.
     watching = start_watcher()
     until(6)
@@ -776,7 +778,7 @@ test "an unreported change keeps to its side of an edge, whatever follows it" (
 ) with scenarios {
   set_time_limit(120s)
   in_plant(() => {
-    file_order("A", 8, 16)
+    file_order("A", 8, 16, [setpoint_rule, speed_rule])
     wait(100ms * phase)
     watching = start_watcher()
     edge = if is_at_close { 16 } else { 8 }
@@ -820,7 +822,7 @@ test "a value that's put back while the disk is full is still recorded" with sce
 
 test "whatever fails, what was printed stays on record, and nothing is there twice" with scenarios {
   in_plant(() => {
-    file_order("A", 1, 3)
+    file_order("A", 1, 3, [setpoint_rule, speed_rule])
     var watching = start_watcher()
     until(1)
     simulate(() => {
@@ -854,7 +856,8 @@ test "whatever fails, what was printed stays on record, and nothing is there twi
 
 test "a file that was put in an unreadable folder gets all of that time" with scenarios {
   in_plant(() => {
-    file_order("A", 4, 6)  // Its edges bring scans while the folder is unreadable.
+    // Its edges bring scans while the folder is unreadable.
+    file_order("A", 4, 6, [setpoint_rule, speed_rule])
     watching = start_watcher()
     until(2)
     main_host().run_function(() => file_details.chmod("plant/line", 0))
@@ -873,11 +876,10 @@ test "an order is marked if one of its files is a link throughout its window" wi
   in_plant(() => {
     write_file("fan.json", `{"speed": 50}`)
     main_host().run_function(() => file_details.make_symlink("../fan.json", "plant/fan.json"))
-    allow(
-      "A",
-      setpoint_rule + `}, {"file": "fan.json", "setting": "speed", "max": 60, "optional": true`,
-    )
-
+    file_order("A", 5, 15, [
+      setpoint_rule,
+      rule("fan.json", "speed", `"max": 60, "optional": true`),
+    ])
     watching = start_watcher()
     until(6)
     save_ahu(21)
@@ -899,7 +901,7 @@ test "an order is marked if one of its files is a link throughout its window" wi
 
 test "a fault at a restart doesn't pass off a new file as made later" with scenarios {
   in_plant(() => {
-    file_order("A", 3, 6)
+    file_order("A", 3, 6, [setpoint_rule, speed_rule])
     stop(start_watcher())
     write_file("plant/line/new.ini", "bypass = 1")
     until(4)
@@ -931,7 +933,7 @@ test "the record matches what technicians did, whenever the watcher was down" (s
   set_time_limit(120s)
   in_plant(() => {
     // Step n is at second n + 1, and the window holds steps 3 to 7.
-    file_order("A", 4, 9)
+    file_order("A", 4, 9, [setpoint_rule, speed_rule])
     var watching: HostProcess? = start_watcher()
     var down_since = 0
     var truths = [
@@ -1015,16 +1017,9 @@ fn file_plan(id: Str, draft: Draft) -> Plan {
   }
 
   plan = Plan { id, opens: draft.opens, closes: draft.opens + draft.lasts, jobs }
-  changes = jobs.map(job => {
-    "\{\"file\": \"{job.knob.file}\", \"setting\": \"{job.knob.setting}\", "
-      + "{job.rule.written}, {job.need.written}}"
-  })
-
-  write_file(
-    "orders/{id}.json",
-    "\{\"technician\": \"Ann\", \"opens\": \"{second(plan.opens)}\", "
-      + "\"closes\": \"{second(plan.closes)}\", \"changes\": [{changes.join(", ")}]}",
-  )
+  file_order(id, plan.opens, plan.closes, jobs.map(job => {
+    rule(job.knob.file, job.knob.setting, "{job.rule.written}, {job.need.written}")
+  }))
 
   plan
 }
@@ -1147,20 +1142,6 @@ test "so they do through stops, kills and power cuts" (a: Draft, b: Draft, turns
   in_plant(() => check_against_model([a, b], turns))
 }
 
-const setpoint_rule = `"setting": "cooling/setpoint", "min": 18, "max": 22`
-
-// Files an order for one setting of ahu.ini, for 10 seconds.
-fn allow(id: Str, rule: Str, opens: Int = 5) {
-  write_file(
-    "orders/{id}.json",
-    "\{\"technician\": \"Ann\", \"opens\": \"{second(opens)}\", "
-      + "\"closes\": \"{second(opens + 10)}\", "
-      + `"changes": [{"file": "ahu.ini", `
-      + rule
-      + "}]}",
-  )
-}
-
 const comment = "; in °C\n"
 
 // The text as a Windows tool would save it, under a comment that isn't valid UTF-8.
@@ -1168,10 +1149,10 @@ fn commented(text: Str) -> List<u8> { latin1(comment + text) }
 
 // Watches ahu.ini alone under order A, and saves it every half second from second 6. Returns what
 // the watcher printed.
-fn watch_saves(rule: Str, first: [u8], saves: [List<u8>]) -> Text {
+fn watch_saves(rules: [Text], first: [u8], saves: [List<u8>]) -> Text {
   write_file("plant/line/fan.json", `{}`)
   write_file("plant/ahu.ini", first)
-  allow("A", rule)
+  file_order("A", 5, 15, rules)
   watching = start_watcher()
   until(6)
   for contents in saves {
@@ -1188,7 +1169,7 @@ fn watch_saves(rule: Str, first: [u8], saves: [List<u8>]) -> Text {
 test "a job is fulfilled though its file has, or gains, a Latin-1 comment" with scenarios {
   in_plant(() => {
     first = each(commented(ahu(20)), latin1(ahu(20)))
-    expect watch_saves(setpoint_rule, first, [commented(ahu(21))]) == """
+    expect watch_saves([setpoint_rule], first, [commented(ahu(21))]) == """
       baseline at 00:00: 2 values
       A (Ann), 00:05 to 00:15: filed
       covered by A: ahu.ini cooling/setpoint 20 -> 21 at 00:06
@@ -1202,7 +1183,7 @@ test "a job is fulfilled though its file has, or gains, a Latin-1 comment" with 
 test "a Latin-1 comment doesn't hide a value that's soon put back" with scenarios {
   in_plant(() => {
     saves = [commented(ahu(99)), commented(ahu(20))]
-    _ = watch_saves(setpoint_rule, commented(ahu(20)), saves)
+    _ = watch_saves([setpoint_rule], commented(ahu(20)), saves)
     expect reported("A") == """
       A (Ann), 00:05 to 00:15: exceeded
         not done: ahu.ini cooling/setpoint
@@ -1214,9 +1195,10 @@ test "a Latin-1 comment doesn't hide a value that's soon put back" with scenario
 
 test "an order in UTF-8 covers a value in Latin-1" with scenarios {
   in_plant(() => {
-    rule = `"setting": "cooling/unit", "one_of": ["°F"]`
-    printed =
-      watch_saves(rule, commented(ahu(20) + "unit = °C\n"), [commented(ahu(20) + "unit = °F\n")])
+    unit_rule = rule("ahu.ini", "cooling/unit", `"one_of": ["°F"]`)
+    printed = watch_saves([unit_rule], commented(ahu(20) + "unit = °C\n"), [
+      commented(ahu(20) + "unit = °F\n"),
+    ])
     expect printed.lines()[2..] == [
       `covered by A: ahu.ini cooling/unit "°C" -> "°F" at 00:06`,
       "A (Ann), 00:05 to 00:15: fulfilled",
@@ -1227,9 +1209,9 @@ test "an order in UTF-8 covers a value in Latin-1" with scenarios {
 
 test "an order in UTF-8 covers a setting whose section is in Latin-1" with scenarios {
   in_plant(() => {
-    rule = `"setting": "Kühlung/soll", "min": 18, "max": 22`
+    soll_rule = rule("ahu.ini", "Kühlung/soll", `"min": 18, "max": 22`)
     printed =
-      watch_saves(rule, latin1("[Kühlung]\nsoll = 20\n"), [latin1("[Kühlung]\nsoll = 21\n")])
+      watch_saves([soll_rule], latin1("[Kühlung]\nsoll = 20\n"), [latin1("[Kühlung]\nsoll = 21\n")])
     expect printed.lines()[2..] == [
       "covered by A: ahu.ini Kühlung/soll 20 -> 21 at 00:06",
       "A (Ann), 00:05 to 00:15: fulfilled",
@@ -1242,7 +1224,7 @@ test "saving the same characters in the other encoding changes nothing" with sce
   in_plant(() => {
     text = ahu(20) + "unit = °C\n"
     saves = [concat([comment, text]), concat([latin1(comment), text])]
-    expect watch_saves(setpoint_rule, commented(text), saves) == """
+    expect watch_saves([setpoint_rule], commented(text), saves) == """
       baseline at 00:00: 3 values
       A (Ann), 00:05 to 00:15: filed
       A (Ann), 00:05 to 00:15: partial
@@ -1255,7 +1237,7 @@ test "a comment doesn't hide the lines after it in a file that ends them with CR
   in_plant(() => {
     text = "; site 4\r[cooling]\rsetpoint = 20\r"
     saves = [text.replace("\r", "\n"), text.replace("20", "99")].map(save => copy save.bytes)
-    expect watch_saves(setpoint_rule, text, saves) == """
+    expect watch_saves([setpoint_rule], text, saves) == """
       baseline at 00:00: 1 value
       A (Ann), 00:05 to 00:15: filed
       unapproved: ahu.ini cooling/setpoint 20 -> 99 at 00:06
@@ -1277,7 +1259,7 @@ fn checksum(contents: [u8]) -> Text { "\"sha256:{codec.hex(sha256.sha256(content
 test "a file in UTF-16 is followed whole" with scenarios {
   in_plant(() => {
     (before, after) = (utf16(comment + ahu(20)), utf16(comment + ahu(21)))
-    _ = watch_saves(setpoint_rule, before, [after])
+    _ = watch_saves([setpoint_rule], before, [after])
     expect reported().ends_with("""
       Changes that no order covers: 1
         unapproved: ahu.ini [file] {checksum(before)} -> {checksum(after)} at 00:06
@@ -1330,7 +1312,7 @@ test "an untouched file that an old record knows by its checksum is split quietl
   in_plant(() => {
     write_file("plant/ahu.ini", commented(ahu(20)))
     write_old_record(only_checksum(commented(ahu(20))))
-    allow("A", setpoint_rule)
+    file_order("A", 5, 15, [setpoint_rule])
     for _ in 0..each(0, 2) { stop(start_watcher()) }
     watching = start_watcher()
     until(6)
@@ -1516,9 +1498,8 @@ test "after the upgrade, a new file can't pass for one that a comment had hidden
 
 test "a new spelling is a covered change, but doesn't do a job" with scenarios {
   in_plant(() => {
-    rules = setpoint_rule
-      + `}, {"file": "ahu.ini", "setting": "cooling/alarm", `
-      + each(`"min": 30, "max": 35`, `"one_of": [30, 35]`)
+    allowed = each(`"min": 30, "max": 35`, `"one_of": [30, 35]`)
+    rules: List<Text> = [setpoint_rule, rule("ahu.ini", "cooling/alarm", allowed)]
     expect watch_saves(rules, ahu(20), [ahu("21.0", "30.0").into_bytes()]).lines()[2..] == [
       "covered by A: ahu.ini cooling/setpoint 20 -> 21.0 at 00:06",
       "covered by A: ahu.ini cooling/alarm 30 -> 30.0 at 00:06",
@@ -1538,7 +1519,7 @@ test "a job goes by the number that its setting ends at" with scenarios {
       ([ahu(21, "30.0"), ahu(21, "30.0")], "exceeded", "done"),
     )
 
-    _ = watch_saves(setpoint_rule, ahu(20), saves.map(save => copy save.bytes))
+    _ = watch_saves([setpoint_rule], ahu(20), saves.map(save => copy save.bytes))
     expect reported("A").lines()[..2]
       == ["A (Ann), 00:05 to 00:15: {verdict}", "  {progress}: ahu.ini cooling/setpoint"]
   })
@@ -1547,14 +1528,7 @@ test "a job goes by the number that its setting ends at" with scenarios {
 // Runs a scene from second 6 of order A's window, while its program has a new file open. Returns
 // the changes that the scene brought.
 fn with_new_file(name: Str, scene: fn(take io.File)) -> List<Text> {
-  write_file(
-    "orders/A.json",
-    `{"technician": "Ann", "opens": "2027-03-01T08:00:05Z", "closes": "2027-03-01T08:00:25Z",`
-      + `"changes": [{"file": "ahu.ini", `
-      + setpoint_rule
-      + "}]}",
-  )
-
+  file_order("A", 5, 25, [setpoint_rule])
   watching = start_watcher()
   until(6)
   save_ahu(21)
@@ -1588,13 +1562,7 @@ test "a new settings file that's kept open and then removed is recorded" with sc
 
 test "a new file that's written slowly fulfills its order with no mark" with scenarios {
   in_plant(() => {
-    write_file(
-      "orders/B.json",
-      `{"technician": "Ann", "opens": "2027-03-01T08:00:05Z", "closes": "2027-03-01T08:00:25Z",`
-        + `"changes": [{"file": "new.ini", "setting": "a", "min": 1, "max": 2},`
-        + `{"file": "new.ini", "setting": "b", "min": 1, "max": 2}]}`,
-    )
-
+    file_order("B", 5, 25, ["a", "b"].map(name => rule("new.ini", name, `"min": 1, "max": 2`)))
     _ = with_new_file("new.ini", file => {
       file.add("a = 1\n")
       wait(3s)
@@ -1669,7 +1637,7 @@ test "half of a number isn't recorded from a new file that's still growing" with
 
 test "the watcher carries on once the reader of its output has gone" with scenarios {
   in_plant(() => {
-    file_order("A", 5, 15)
+    file_order("A", 5, 15, [setpoint_rule, speed_rule])
     watching = start_watcher()
     watching.close_output()
     until(6)
@@ -1699,7 +1667,7 @@ fn save_and_wait(setpoint: any Shown, alarm: any Shown) {
 // Runs a scene from second 17, after five changes of which A covers just the second.
 fn after_five_changes(scene: fn(HostProcess)) {
   in_plant(() => {
-    allow("A", setpoint_rule)
+    file_order("A", 5, 15, [setpoint_rule])
     watching = start_watcher()
     until(6)
     save_and_wait(210, 30)
@@ -1833,7 +1801,7 @@ test "a sign-off doesn't create a state folder" with scenarios {
 
 test "a change that's accepted in an open window still exceeds its order" with scenarios {
   in_plant(() => {
-    allow("A", setpoint_rule)
+    file_order("A", 5, 15, [setpoint_rule])
     watching = start_watcher()
     until(6)
     save_and_wait(21, 30)
@@ -1852,7 +1820,7 @@ test "a change that's accepted in an open window still exceeds its order" with s
 
 test "accepting a change that's maybe covered doesn't do the job, or lift the mark" with scenarios {
   in_plant(() => {
-    allow("A", setpoint_rule)
+    file_order("A", 5, 15, [setpoint_rule])
     stop_after_a_second(start_watcher())
     save_and_wait(21, 30)
     until(7)
@@ -1887,7 +1855,7 @@ test "a rejected value is outstanding until it goes or is accepted, however it's
 
     match each(Sequel.all) {
       :put_back_under_order => {
-        allow("B", `"setting": "cooling/alarm", "one_of": [30]`, opens: 20)
+        file_order("B", 20, 30, [rule("ahu.ini", "cooling/alarm", `"one_of": [30]`)])
         until(21)
         save_and_wait(21, 30)
         expect outstanding_numbers() == []
@@ -1930,7 +1898,7 @@ test "a rejected change is only outstanding in force, and a link doesn't end tha
 
 test "sign-offs run beside each other and a job, and while the watcher is down" with scenarios {
   after_five_changes(watching => {
-    allow("B", setpoint_rule, opens: 20)
+    file_order("B", 20, 30, [setpoint_rule])
     until(22)
     signers = [1, 3, 4, 5].map(number => start_command(signing("accept {number}")))
     save_and_wait(22, 45)
@@ -2048,7 +2016,7 @@ test "what's outstanding matches a model, through sign-offs, kills and power cut
   set_time_limit(120s)
   in_plant(() => {
     save_ahu(0, 0)
-    allow("A", `"setting": "cooling/setpoint", "max": 1`, opens: 0)
+    file_order("A", 0, 10, [rule("ahu.ini", "cooling/setpoint", `"max": 1`)])
     var watching = start_watcher(), rows = List<Row>()
     var levels: List<Level> = [0, 0], spellings: List<Text> = ["0", "0"]
     first_saves: List<Deed> = [
@@ -2104,7 +2072,7 @@ fn move_file(from: Path, to: Path) { main_host().run_function(() => io.rename(fr
 test "a log and a backup copy bring no change, and leave a job unmarked" with scenarios {
   with_ahu_alone(() => {
     add_line("logs/trend.log")
-    allow("A", setpoint_rule)
+    file_order("A", 5, 15, [setpoint_rule])
     watching = start_watcher(["*.log", "*.bak"])
     for at in 1..=21 {
       until(at)
@@ -2256,18 +2224,10 @@ test "every start prints its patterns as text values, whatever they look like" w
   })
 }
 
-// Files order A for the setpoint, and an optional setting in another file.
-fn allow_setpoint_and(file: Str) {
-  allow(
-    "A",
-    setpoint_rule + "}, \{\"file\": \"{file}\", " + `"setting": "k", "max": 1, "optional": true`,
-  )
-}
-
 test "an order that names an ignored file is never fulfilled without a mark" with scenarios {
   with_ahu_alone(() => {
     write_file("plant/tmp.ini", "k = 1\n")
-    allow_setpoint_and("tmp.ini")
+    file_order("A", 5, 15, [setpoint_rule, rule("tmp.ini", "k", `"max": 1, "optional": true`)])
     stop_after_a_second(start_watcher(["tmp*"]))
     watching = start_watcher(["tmp*"])
     until(6)
@@ -2291,7 +2251,7 @@ test "an order that names an ignored file is never fulfilled without a mark" wit
 
 test "an order isn't marked for a file that was only ignored before its window" with scenarios {
   with_ahu_alone(() => {
-    allow("A", setpoint_rule)
+    file_order("A", 5, 15, [setpoint_rule])
     stop_after_a_second(start_watcher(["*.ini"]))
     watching = start_watcher(each([], ["*.log"]))
     until(6)
@@ -2305,7 +2265,7 @@ test "an order isn't marked for a file that was only ignored before its window" 
 test "an order can't cover what was changed before its window, while the file was ignored"
     with scenarios {
   with_ahu_alone(() => {
-    allow("A", setpoint_rule)
+    file_order("A", 5, 15, [setpoint_rule])
     stop_after_a_second(start_watcher())
     first = start_watcher(["*.ini"])
     until(3)
@@ -2462,7 +2422,10 @@ test "what's in a folder is in view once that has replaced an ignored link on re
 test "an ignored link marks an order whose file is behind it, and a folder of that name doesn't"
     with scenarios {
   with_ahu_alone(() => {
-    allow_setpoint_and("old.log/c.ini")
+    file_order("A", 5, 15, [
+      setpoint_rule,
+      rule("old.log/c.ini", "k", `"max": 1, "optional": true`),
+    ])
     (is_link, made_at) = each((true, 1), (true, 7), (false, 1))
     watching = start_watcher(["*.log"])
     until(made_at)
@@ -2612,7 +2575,7 @@ fn verdict_of(order: Str) -> Text { reported(order).lines()[0].split_text(": ").
 test "saves that are moved or linked in during a stall mark the verdict" with scenarios {
   with_ahu_alone(() => {
     is_linked = each(false, true)
-    allow("A", setpoint_rule)
+    file_order("A", 5, 15, [setpoint_rule])
     watching = start_watcher()
     until(6)
     if is_linked { save_ahu(21) }
@@ -2632,7 +2595,7 @@ test "saves that are moved or linked in during a stall mark the verdict" with sc
 test "with no stall, saves that are moved in are recorded and leave no mark" with scenarios {
   with_ahu_alone(() => {
     has_alarm = each(true, false)
-    allow("A", setpoint_rule)
+    file_order("A", 5, 15, [setpoint_rule])
     watching = start_watcher()
     until(7)
     if has_alarm { bring_in("plant/ahu.ini", ahu(21, 99)) }
@@ -2684,9 +2647,9 @@ fn act_on_fan(act: Act, speed: Int) {
 fn Act.saves(self) -> Bool { self is not :remove | :remove_folder }
 
 // Returns the report on an order that allows whatever a scene may leave, once that has run in a
-// stall. The order is for the setpoint and `rule`.
-fn report_after_stall(rule: Str, scene: fn(HostProcess), patterns: [Str] = []) -> Text {
-  allow("A", setpoint_rule + `}, {"optional": true, ` + rule)
+// stall. The order is for the setpoint and `other_rule`.
+fn report_after_stall(other_rule: Str, scene: fn(HostProcess), patterns: [Str] = []) -> Text {
+  file_order("A", 5, 15, [setpoint_rule, other_rule])
   watching = start_watcher(patterns)
   until(6)
   save_ahu(21)
@@ -2698,10 +2661,9 @@ fn report_after_stall(rule: Str, scene: fn(HostProcess), patterns: [Str] = []) -
   reported("A")
 }
 
-const fan_speed = `"file": "line/fan.json", "setting": "speed", `
-
 fn fan_rule(last: Act) -> Text {
-  fan_speed + if last.saves() { `"max": 60` } else { `"remove": true` }
+  allowed = if last.saves() { `"max": 60` } else { `"remove": true` }
+  rule("line/fan.json", "speed", allowed + `, "optional": true`)
 }
 
 test "a value that's replaced in a stall marks its order, however it came and went" with scenarios {
@@ -2760,8 +2722,8 @@ test "a folder or a link that comes and goes in a stall marks the orders for wha
     with scenarios {
   in_plant(() => {
     (is_link, patterns) = (each(false, true), each([], ["extra"][..]))
-    rule = `"file": "extra/fan.json", "setting": "speed", "max": 60`
-    report = report_after_stall(rule, watching => {
+    extra_rule = rule("extra/fan.json", "speed", `"max": 60, "optional": true`)
+    report = report_after_stall(extra_rule, watching => {
       watching.signal(:stop)
       write_file("next/fan.json", `{"speed": 99}`)
       if is_link {
@@ -2794,7 +2756,7 @@ test "a value that's put back in a stall is marked, wherever that falls and what
 ) with scenarios {
   set_time_limit(120s)
   with_ahu_alone(() => {
-    allow("A", setpoint_rule)
+    file_order("A", 5, 15, [setpoint_rule])
     save_others(crowd, 1)
     patterns = if is_ignored { ["c*"][..] } else { [] }
     watching = start_watcher(patterns)
@@ -2821,7 +2783,7 @@ test "so it is wherever in a round the stall begins" with scenarios {
   sim.set_max_delay(0ms)
   set_time_limit(120s)
   with_ahu_alone(() => {
-    allow("A", setpoint_rule)
+    file_order("A", 5, 15, [setpoint_rule])
     watching = start_watcher()
     until(6)
     save_ahu(21)
@@ -2845,7 +2807,7 @@ test "so it is wherever in a round the stall begins" with scenarios {
 
 test "a stall across the close marks nothing if the order's files weren't saved" with scenarios {
   with_ahu_alone(() => {
-    allow("A", setpoint_rule)
+    file_order("A", 5, 15, [setpoint_rule])
     save_others(2, 1)
     watching = start_watcher(["c0*"])
     until(6)
@@ -2870,11 +2832,7 @@ test "a change names five of the edges that it crosses, and a close prints 100 c
       each((5, ")"), (6, " and 1 more)"), (101, " and 96 more)"), (102, " and 97 more)"))
     save_others(count, 1)
     for n in 0..count {
-      write_file(
-        "orders/WO-{n.zero_pad(4)}.json",
-        `{"technician": "Ann", "opens": "2027-03-01T08:00:20Z", "closes": "2027-03-01T08:00:50Z",`
-          + "\"changes\": [\{\"file\": \"c{n}.ini\", \"setting\": \"k\", \"min\": 2, \"max\": 3}]}",
-      )
+      file_order("WO-{n.zero_pad(4)}", 20, 50, [rule("c{n}.ini", "k", `"min": 2, "max": 3`)])
     }
 
     first = start_watcher()
@@ -2903,12 +2861,7 @@ type Lapse = downtime | ignored | stall
 
 // Creates fan.cfg unseen at second 3, before order B's window. Returns at second 7, inside it.
 fn create_fan_early(lapse: Lapse, contents: Str) -> HostProcess {
-  write_file(
-    "orders/B.json",
-    `{"technician": "Ann", "opens": "2027-03-01T08:00:05Z", "closes": "2027-03-01T08:00:25Z",`
-      + `"changes": [{"file": "fan.cfg", "setting": "speed", "min": 50, "max": 60}]}`,
-  )
-
+  file_order("B", 5, 25, [rule("fan.cfg", "speed", `"min": 50, "max": 60`)])
   first = start_watcher(if lapse is :ignored { ["*.cfg"][..] } else { [] })
   until(2)
   wait(700ms)
@@ -3046,7 +2999,7 @@ test "a file that's kept open and often saved is followed as usual after a resta
 test "a setting that was added in downtime isn't covered because its file is saved slowly"
     with scenarios {
   in_plant(() => {
-    allow("A", `"setting": "cooling/limit", "max": 5`)
+    file_order("A", 5, 15, [rule("ahu.ini", "cooling/limit", `"max": 5`)])
     stop(start_watcher())
     main_host().run_function(() => {
       file = io.open_to_write("plant/ahu.ini")
