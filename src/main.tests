@@ -5,7 +5,8 @@ import sha256
 import sim
 import tasks
 import time
-import ./findings
+import ./findings { Change }
+import ./ledger { Ledger }
 import ./model { Job, Knob, Level, Move, Pick, Plan, Row, Span }
 import ./samples { latin1 }
 import server/scenarios {
@@ -34,6 +35,7 @@ fn second(count: Int) -> Moment {
   (time.parse("2027-03-01T08:00:00Z") else panic("it's a time")) + 1s * count
 }
 
+fn seconds_at(moment: Moment) -> Int { (moment - second(0)).seconds() }
 fn now() -> Moment { Moment.from_ms(checkpoint().at) }
 
 // Waits until a little way into that second.
@@ -67,6 +69,22 @@ fn save_ahu(setpoint: any Shown, alarm: any Shown = 30) {
 
 fn save_fan(speed: Int) { write_file("plant/line/fan.json", "\{\"speed\": {speed}}") }
 
+// Writes as through a hard link or a mapping, so that inotify reports nothing.
+fn write_unreported(file: Str, contents: Str) {
+  main_host().edit_disk(disk => disk.files[file] = copy contents.bytes)
+}
+
+fn move_file(from: Path, to: Path) { main_host().run_function(() => io.rename(from, to)) }
+fn make_folder(path: Path) { main_host().run_function(() => io.make_folders(path)) }
+
+fn make_link(target: Path, path: Path) {
+  main_host().run_function(() => file_details.make_symlink(target, path))
+}
+
+fn set_mode(path: Path, mode: u32) {
+  main_host().run_function(() => file_details.chmod(path, mode))
+}
+
 fn start_watcher(patterns: [Str] = []) -> HostProcess {
   process = start_command(watch_command + patterns.map(pattern => " --ignore '{pattern}'").join(""))
   wait(100ms)
@@ -78,10 +96,48 @@ fn stop(process: HostProcess) {
   expect process.wait_for_exit(5s) == 0
 }
 
+fn stop_after_a_second(process: HostProcess) {
+  wait(1s)
+  stop(process)
+}
+
+// The machine loses its power, and starts again.
+fn cut_power() {
+  main_host().power_loss()
+  main_host().start()
+}
+
 // Leaves the date and the hour out of each time.
 fn short(output: Str) -> Text { output.replace("2027-03-01T08:", "").replace("Z", "").trim() }
 
 fn reported(order: Str = "") -> Text { short(run_command("report state {order}").stdout) }
+
+fn verdict_of(order: Str) -> Text { reported(order).lines()[0].split_text(": ").last() else "" }
+
+fn has_state_folder() -> Bool { main_host().run_function(() => io.exists("state")) }
+fn books_on_record() -> Ledger { main_host().run_function(() => journal.load("state").1) }
+
+// Every change on record, covered or not.
+fn changes_on_record() -> List<Text> {
+  books = books_on_record()
+  var lines = List<Text>()
+  report.announce(
+    books,
+    books.found.map(finding => :change(finding)),
+    line => lines.push(short(line)),
+  )
+  lines
+}
+
+// The file of each change on record.
+fn changed_files() -> List<Text> {
+  books_on_record().found.map(each => each.change.setting.file)
+}
+
+// A change's two values, as in "20>21".
+fn values_text(change: Change) -> Text {
+  "{change.before?.shown() else ""}>{change.after?.shown() else ""}"
+}
 
 test "check says whether an order is well formed" with scenarios {
   scenarios.run(main, autostart: false, () => {
@@ -383,7 +439,7 @@ test "while a file is kept open, no bad save goes unnoticed and no half of one i
   set_time_limit(120s)
   in_plant(() => {
     if not is_owner { become_another_user() }
-    report = report_after_job(file => {
+    _ = report_after_job(file => {
       for save in saves {
         contents = "[cooling]\nsetpoint = {if save.is_approved { 22 } else { 99 }}\n"
           + if save.has_alarm { "alarm = 30\n" } else { "" }
@@ -404,7 +460,7 @@ test "while a file is kept open, no bad save goes unnoticed and no half of one i
     })
 
     expect not changes_on_record().any(line => line.contains("-> 2 ") or line.contains("-> 9 "))
-    verdict = report.lines()[0].split_text(": ").last() else ""
+    verdict = verdict_of("A")
     if saves.any(save => save.way is :whole and not (save.is_approved and save.has_alarm)) {
       expect verdict == "exceeded"
     } else if saves.any(save => not save.is_approved and save.lasts > 10) {
@@ -428,7 +484,7 @@ test "a new file that's soon gone marks an order only if that names it" with sce
     until(16)
     stop(watching)
     expect changes_on_record().is_empty()
-    expect reported("A").lines()[0].ends_with("(uncertain)") == (file == "ahu.ini")
+    expect verdict_of("A").ends_with("(uncertain)") == (file == "ahu.ini")
   })
 }
 
@@ -535,11 +591,6 @@ test "a change in downtime that crosses the close is uncertain" with scenarios {
   })
 }
 
-fn stop_after_a_second(process: HostProcess) {
-  wait(1s)
-  stop(process)
-}
-
 test "freezing the watcher doesn't move an early change into the window" with scenarios {
   in_plant(() => {
     file_order("A", 10, 20, [setpoint_rule, speed_rule])
@@ -641,7 +692,7 @@ test "a short freeze marks a verdict exactly when it may have hidden a save" (sa
     // The watcher can only be sure of one whole save, and only if it sees what that saved. Linux
     // reports any number of renames in a row as one.
     is_certain = saves.size == 1 and saves[0].route is :in_place and saves[0].setpoint != 2
-    expect reported("A").lines()[0].ends_with("(uncertain)") == not is_certain
+    expect verdict_of("A").ends_with("(uncertain)") == not is_certain
   })
 }
 
@@ -729,20 +780,13 @@ test "a change that inotify doesn't report is found by the scan at the next edge
     file_order("A", 5, 15, [setpoint_rule, speed_rule])
     watching = start_watcher()
     wait(second(15) - 200ms - now())  // This is after the scan that comes before the edge.
-    main_host()
-      .edit_disk(disk => disk.files["plant/ahu.ini"] = copy "[cooling]\nsetpoint = 20".bytes)
+    write_unreported("plant/ahu.ini", "[cooling]\nsetpoint = 20")
     until(16)
     stop(watching)
     expect reported("A").starts_with("A (Ann), 00:05 to 00:15: partial (uncertain)\n")
     expect reported("A")
       .contains("unapproved: ahu.ini cooling/alarm 30 -> (none) between 00:14 and 00:16")
   })
-}
-
-// As through a hard link or a mapping, so that inotify reports nothing.
-fn save_ahu_unreported(setpoint: Int, alarm: Int = 30) {
-  contents = ahu(setpoint, alarm)
-  main_host().edit_disk(disk => disk.files["plant/ahu.ini"] = copy contents.bytes)
 }
 
 // Opens ahu.ini for writing and closes it, as `touch` does.
@@ -760,7 +804,7 @@ test "a touch just after the close doesn't move an unreported change out of the 
     save_ahu(21)
     save_fan(55)
     until(7)
-    save_ahu_unreported(21, alarm: 99)
+    write_unreported("plant/ahu.ini", ahu(21, alarm: 99))
     until(15)
     touch_ahu()
     stop_after_a_second(watching)
@@ -783,7 +827,7 @@ test "an unreported change keeps to its side of an edge, whatever follows it" (
     watching = start_watcher()
     edge = if is_at_close { 16 } else { 8 }
     wait(second(edge - 1) - 100ms * lead - now())  // Times are only good to a second.
-    save_ahu_unreported(21)
+    write_unreported("plant/ahu.ini", ahu(21))
     until(edge)
     if is_saved_again { save_ahu(21) } else { touch_ahu() }
     until(17)
@@ -792,9 +836,7 @@ test "an unreported change keeps to its side of an edge, whatever follows it" (
     expect changes_on_record()[0].starts_with(if is_at_close { "covered by" } else { "unapproved" })
 
     // What wrote one value unseen may have written others, and put them back.
-    if is_at_close {
-      expect reported("A").lines()[0].ends_with("partial (uncertain)")
-    }
+    if is_at_close { expect verdict_of("A") == "partial (uncertain)" }
   })
 }
 
@@ -833,18 +875,12 @@ test "whatever fails, what was printed stays on record, and nothing is there twi
     })
 
     printed = short(watching.stdout())
-    watching.signal(:kill)
-    _ = watching.wait_for_exit(1s)
-    main_host().power_loss()
-    main_host().start()
+    end_by(:power_cut, watching)
     watching = start_watcher()
     stop_after_a_second(watching)
 
-    books = main_host().run_function(() => journal.load("state").1)
-    moves = books.found.map(finding => {
-      "{finding.change.before?.shown() else ""}>{finding.change.after?.shown() else ""}"
-    })
-
+    books = books_on_record()
+    moves = books.found.map(finding => values_text(finding.change))
     expect moves == ["20>99", "99>21"] or (moves == ["20>21"] and not printed.contains("99"))
     expect books.closed.keys() == ["A"]
     verdict = reported("A").lines()[0]
@@ -860,11 +896,11 @@ test "a file that was put in an unreadable folder gets all of that time" with sc
     file_order("A", 4, 6, [setpoint_rule, speed_rule])
     watching = start_watcher()
     until(2)
-    main_host().run_function(() => file_details.chmod("plant/line", 0))
+    set_mode("plant/line", 0)
     until(5)
-    main_host().edit_disk(disk => disk.files["plant/line/new.ini"] = copy "bypass = 1".bytes)
+    write_unreported("plant/line/new.ini", "bypass = 1")
     until(8)
-    main_host().run_function(() => file_details.chmod("plant/line", 0o755))
+    set_mode("plant/line", 0o755)
     until(10)
     stop(watching)
     expect reported().contains(`line [file] (none) -> "unreadable" at 00:02; put back at 00:08`)
@@ -875,7 +911,7 @@ test "a file that was put in an unreadable folder gets all of that time" with sc
 test "an order is marked if one of its files is a link throughout its window" with scenarios {
   in_plant(() => {
     write_file("fan.json", `{"speed": 50}`)
-    main_host().run_function(() => file_details.make_symlink("../fan.json", "plant/fan.json"))
+    make_link("../fan.json", "plant/fan.json")
     file_order("A", 5, 15, [
       setpoint_rule,
       rule("fan.json", "speed", `"max": 60, "optional": true`),
@@ -886,7 +922,7 @@ test "an order is marked if one of its files is a link throughout its window" wi
     write_file("fan.json", `{"speed": 99}`)
     until(17)
     expect short(watching.stdout()).ends_with("\n  out of view: fan.json since 00:00")
-    main_host().run_function(() => io.rename("fan.json", "plant/fan.json"))
+    move_file("fan.json", "plant/fan.json")
     stop_after_a_second(watching)
     expect reported("A") == """
       A (Ann), 00:05 to 00:15: fulfilled (uncertain)
@@ -985,13 +1021,13 @@ test "the record matches what technicians did, whenever the watcher was down" (s
     }
 
     stop(watching else panic("the last step starts it"))
-    found = main_host().run_function(() => journal.load("state").1).found.map(finding => {
+    found = books_on_record().found.map(finding => {
       change = finding.change
       (
         change.setting.name,
-        "{change.before?.shown() else ""}>{change.after?.shown() else ""}",
-        (change.when.earliest - second(0)).seconds(),
-        (change.when.latest - second(0)).seconds(),
+        values_text(change),
+        seconds_at(change.when.earliest),
+        seconds_at(change.when.latest),
         finding.standing(),
       )
     })
@@ -1042,10 +1078,7 @@ fn end_by(mishap: Mishap, process: HostProcess) {
   if mishap is :stop { return stop(process) }
   process.signal(:kill)
   _ = process.wait_for_exit(1s)
-  if mishap is :power_cut {
-    main_host().power_loss()
-    main_host().start()
-  }
+  if mishap is :power_cut { cut_power() }
 }
 
 // Turn n has its saves early in second n + 1, and its mishap late in that second.
@@ -1100,7 +1133,7 @@ fn check_against_model(drafts: [Draft], turns: [Turn]) {
 
   until(13)
   stop(watching else panic("the last turn starts it"))
-  books = main_host().run_function(() => journal.load("state").1)
+  books = books_on_record()
   found = books.found.map(finding => {
     change = finding.change
     move = Move {
@@ -1108,10 +1141,7 @@ fn check_against_model(drafts: [Draft], turns: [Turn]) {
         else panic("there are no other settings"),
       before: change.before?.shown().trim_suffix(".0").to_int() else panic("it was a level"),
       after: change.after?.shown().trim_suffix(".0").to_int() else panic("it's a level"),
-      span: Span {
-        from: (change.when.earliest - second(0)).seconds(),
-        to: (change.when.latest - second(0)).seconds(),
-      },
+      span: Span { from: seconds_at(change.when.earliest), to: seconds_at(change.when.latest) },
     }
 
     expect [finding.covered_by, finding.maybe_covered_by, finding.crosses.value][..]
@@ -1121,7 +1151,7 @@ fn check_against_model(drafts: [Draft], turns: [Turn]) {
 
   expect found.sorted_by(move => (move.span.to, Int(move.knob))) == seen
   for plan in plans {
-    verdict = reported(plan.id).lines()[0].split_text(": ").last() else ""
+    verdict = verdict_of(plan.id)
     expect verdict == plan.verdict(seen, downtime, plans)
 
     // Whatever the watcher missed, a verdict with no mark is the one that the real saves deserve.
@@ -1136,8 +1166,11 @@ test "overlapping orders get a model's verdicts" (a: Draft, b: Draft, c: Draft?,
   in_plant(() => check_against_model(drafts, turns.map(turn => Turn { ..turn, mishap: none })))
 }
 
-test "so they do through stops, kills and power cuts" (a: Draft, b: Draft, turns: Turns)
-    with scenarios {
+test "orders get a model's verdicts through stops, kills and power cuts" (
+  a: Draft,
+  b: Draft,
+  turns: Turns,
+) with scenarios {
   set_time_limit(120s)
   in_plant(() => check_against_model([a, b], turns))
 }
@@ -1296,18 +1329,6 @@ fn old_change(before: Str, after: [u8]) -> Text {
     + `"covered_by":[],"maybe_covered_by":[],"crosses":[]}}`
 }
 
-// Every change on record, covered or not.
-fn changes_on_record() -> List<Text> {
-  books = main_host().run_function(() => journal.load("state").1)
-  var lines = List<Text>()
-  report.announce(
-    books,
-    books.found.map(finding => :change(finding)),
-    line => lines.push(short(line)),
-  )
-  lines
-}
-
 test "an untouched file that an old record knows by its checksum is split quietly" with scenarios {
   in_plant(() => {
     write_file("plant/ahu.ini", commented(ahu(20)))
@@ -1431,10 +1452,9 @@ test "whatever fails during an upgrade, an untouched file has no change" with sc
       first.signal(:kill)
     })
 
-    main_host().power_loss()
-    main_host().start()
+    cut_power()
     last = start_watcher()
-    save_at = (now() - second(0)).seconds() + 3  // The simulation may have let minutes pass.
+    save_at = seconds_at(now()) + 3  // The simulation may have let minutes pass.
     until(save_at)
     write_file("plant/ahu.ini", commented(ahu(21)))
     stop_after_a_second(last)
@@ -1710,7 +1730,7 @@ test "outstanding tells a clean record from a missing one" with scenarios {
   in_plant(() => {
     expect run_command("outstanding state")
       == CommandResult { exit_code: 1, stderr: "workwatch: state: nothing is on record\n" }
-    expect not main_host().run_function(() => io.exists("state"))
+    expect not has_state_folder()
     stop(start_watcher())
     expect outstanding_text() == "Outstanding: 0\nChecked until 00:00"
   })
@@ -1795,7 +1815,7 @@ test "a sign-off doesn't create a state folder" with scenarios {
   in_plant(() => {
     expect run_command(signing(each("accept 1", "reject 1")))
       == CommandResult { exit_code: 1, stderr: "workwatch: state: nothing is on record\n" }
-    expect not main_host().run_function(() => io.exists("state"))
+    expect not has_state_folder()
   })
 }
 
@@ -2067,8 +2087,6 @@ fn add_line(file: Str) {
   write_file("plant/{file}", "{scenarios.read_file("plant/{file}") else ""}a line\n")
 }
 
-fn move_file(from: Path, to: Path) { main_host().run_function(() => io.rename(from, to)) }
-
 test "a log and a backup copy bring no change, and leave a job unmarked" with scenarios {
   with_ahu_alone(() => {
     add_line("logs/trend.log")
@@ -2104,13 +2122,6 @@ test "a log and a backup copy bring no change, and leave a job unmarked" with sc
       Checked until 00:21
       """
   })
-}
-
-// The file of each change on record.
-fn changed_files() -> List<Text> {
-  main_host()
-    .run_function(() => journal.load("state").1).found
-    .map(each => each.change.setting.file)
 }
 
 test "a pattern matches the whole of a file's name, and no folder's" with scenarios {
@@ -2209,7 +2220,7 @@ test "an empty pattern, or one with a slash, is refused and creates nothing" wit
     ran = run_command("{watch_command} {good} --ignore '{each("", "logs/*.log")}' {good}")
     expect ran.exit_code == 2 and ran.stdout == ""
     expect ran.stderr.contains("can't be empty or have a /")
-    expect not main_host().run_function(() => io.exists("state"))
+    expect not has_state_folder()
   })
 }
 
@@ -2300,8 +2311,7 @@ test "whatever fails once a file is followed again, its change gets all the time
       next.signal(:kill)
     })
 
-    main_host().power_loss()
-    main_host().start()
+    cut_power()
     last = start_watcher()
     wait(1s)
     stop_after_a_second(last)
@@ -2313,12 +2323,12 @@ test "a file that was put in an unreadable folder and then ignored gets both tim
   in_plant(() => {
     first = start_watcher()
     until(2)
-    main_host().run_function(() => file_details.chmod("plant/line", 0))
+    set_mode("plant/line", 0)
     until(4)
-    main_host().edit_disk(disk => disk.files["plant/line/new.ini"] = copy "bypass = 1".bytes)
+    write_unreported("plant/line/new.ini", "bypass = 1")
     until(6)
     stop(first)
-    main_host().run_function(() => file_details.chmod("plant/line", 0o755))
+    set_mode("plant/line", 0o755)
     for patterns in [["new*"][..], []] {
       watching = start_watcher(patterns)
       wait(3s)
@@ -2329,16 +2339,12 @@ test "a file that was put in an unreadable folder and then ignored gets both tim
   })
 }
 
-fn set_mode(path: Path, mode: u32) {
-  main_host().run_function(() => file_details.chmod(path, mode))
-}
-
 type FolderFate = opened | opened_in_downtime | removed | replaced_by_file
 
 test "a folder that can't be read is on record for just that time, whatever its name"
     with scenarios {
   with_ahu_alone(() => {
-    main_host().run_function(() => io.make_folders("plant/old.log"))
+    make_folder("plant/old.log")
     var watching = start_watcher(["*.log"])
     until(2)
     set_mode("plant/old.log", 0)
@@ -2387,9 +2393,7 @@ test "an ignored file on record brings no change, whatever becomes of it or its 
 
     remove_file("plant/logs/trend.log")
     wait(3s)
-    if is_readable {
-      main_host().run_function(() => io.make_folders("plant/logs/trend.log"))
-    }
+    if is_readable { make_folder("plant/logs/trend.log") }
 
     wait(3s)
     stop(watching)
@@ -2400,7 +2404,7 @@ test "an ignored file on record brings no change, whatever becomes of it or its 
 test "what's in a folder is in view once that has replaced an ignored link on record"
     with scenarios {
   with_ahu_alone(() => {
-    main_host().run_function(() => file_details.make_symlink("..", "plant/old.log"))
+    make_link("..", "plant/old.log")
     stop(start_watcher())
     watching = start_watcher(["*.log"])
     main_host().run_function(() => {
@@ -2429,12 +2433,7 @@ test "an ignored link marks an order whose file is behind it, and a folder of th
     (is_link, made_at) = each((true, 1), (true, 7), (false, 1))
     watching = start_watcher(["*.log"])
     until(made_at)
-    main_host().run_function(() => if is_link {
-      file_details.make_symlink("..", "plant/old.log")
-    } else {
-      io.make_folders("plant/old.log")
-    })
-
+    if is_link { make_link("..", "plant/old.log") } else { make_folder("plant/old.log") }
     until(8)
     save_ahu(21)
     if made_at == 7 { main_host().run_function(() => io.remove("plant/old.log")) }
@@ -2545,13 +2544,13 @@ test "each file's changes match a model, whichever runs ignore it and however th
       end_by(outing.end, watching)
     }
 
-    found = main_host().run_function(() => journal.load("state").1).found.map(finding => {
+    found = books_on_record().found.map(finding => {
       change = finding.change
       (
         change.setting.file,
-        "{change.before?.shown() else ""}>{change.after?.shown() else ""}",
-        (change.when.earliest - second(0)).seconds(),
-        (change.when.latest - second(0)).seconds(),
+        values_text(change),
+        seconds_at(change.when.earliest),
+        seconds_at(change.when.latest),
       )
     })
 
@@ -2569,8 +2568,6 @@ fn bring_in(file: Path, contents: [u8], is_linked: Bool = false) {
     io.remove("staged")
   })
 }
-
-fn verdict_of(order: Str) -> Text { reported(order).lines()[0].split_text(": ").last() else "" }
 
 test "saves that are moved or linked in during a stall mark the verdict" with scenarios {
   with_ahu_alone(() => {
@@ -2726,11 +2723,7 @@ test "a folder or a link that comes and goes in a stall marks the orders for wha
     report = report_after_stall(extra_rule, watching => {
       watching.signal(:stop)
       write_file("next/fan.json", `{"speed": 99}`)
-      if is_link {
-        main_host().run_function(() => file_details.make_symlink("../next", "plant/extra"))
-      } else {
-        move_file("next", "plant/extra")
-      }
+      if is_link { make_link("../next", "plant/extra") } else { move_file("next", "plant/extra") }
 
       wait(2s)
       move_file("plant/extra", "gone")
@@ -2779,7 +2772,8 @@ test "a value that's put back in a stall is marked, wherever that falls and what
   })
 }
 
-test "so it is wherever in a round the stall begins" with scenarios {
+test "a value that's put back in a stall is marked, wherever in a round the stall begins"
+    with scenarios {
   sim.set_max_delay(0ms)
   set_time_limit(120s)
   with_ahu_alone(() => {
@@ -2852,7 +2846,7 @@ test "a change names five of the edges that it crosses, and a close prints 100 c
     expect count < 102 or printed.count("{edges}\n  and 1 more elsewhere\n  not watched ") == 102
     expect report.count(edges) == count and report.count("\n  elsewhere, ") == count - 1
     expect not report.contains("more elsewhere") and outstanding_text().count(edges) == count
-    expect main_host().run_function(() => journal.load("state").1).found[0].crosses.size == count
+    expect books_on_record().found[0].crosses.size == count
   })
 }
 
@@ -2956,7 +2950,7 @@ test "no order covers a value that was set unseen before its window, however it'
     report = reported("B")
     expect not report.contains("\n  done: ")
       or (absence >= 10 and report.contains("speed 55 -> (none)"))
-    found = main_host().run_function(() => journal.load("state").1).found
+    found = books_on_record().found
     speed =
       found.first_where(each => each.change.setting.name == "speed") else panic("it's on record")
     expect speed.covered_by.is_empty() and speed.change.when.earliest <= second(3) + 100ms
