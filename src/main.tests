@@ -5,138 +5,25 @@ import sha256
 import sim
 import tasks
 import time
-import ./findings { Change }
-import ./ledger { Ledger }
+import server/scenarios {
+  CommandResult, HostProcess, main_host, remove_file, run_command, start_command, wait, write_file,
+}
+import ./findings
 import ./model { Job, Knob, Level, Move, Pick, Plan, Row, Span }
 import ./samples { latin1 }
-import server/scenarios {
-  CommandResult, HostProcess, checkpoint, main_host, remove_file, run_command, start_command, wait,
-  write_file,
+import ./scenes/plant {
+  Mishap, Phase, Tenths, ahu, become_another_user, books_on_record, changed_files,
+  changes_on_record, checksum, comment, commented, cut_power, end_by, file_order, has_state_folder,
+  in_plant, make_folder, make_link, move_file, now, order_json, outstanding_numbers,
+  outstanding_text, reported, rewrite, rule, save_ahu, save_fan, save_others, second, seconds_at,
+  set_mode, setpoint_rule, short, sign, signing, speed_rule, start_watcher, stop,
+  stop_after_a_second, touch_ahu, until, values_text, verdict_of, watch_command, while_held_open,
+  with_ahu_alone, write_unreported,
 }
 
-const watch_command = "watch --settings plant --orders orders --state state"
-
-// Runs a scene on a machine whose clock starts at 08:00:00.
-fn in_plant(scene: fn()) {
-  first_ahu = ahu(20)
-  files: List<(Str, [u8])> = [
-    ("plant/ahu.ini", first_ahu),
-    ("plant/line/fan.json", `{"speed": 50}`),
-    ("orders/.keep", ""),
-  ]
-
-  scenarios.run(main, autostart: false, files: files, () => {
-    scenarios.move_clock(second(0) - now())
-    scene()
-  })
-}
-
-fn second(count: Int) -> Moment {
-  (time.parse("2027-03-01T08:00:00Z") else panic("it's a time")) + 1s * count
-}
-
-fn seconds_at(moment: Moment) -> Int { (moment - second(0)).seconds() }
-fn now() -> Moment { Moment.from_ms(checkpoint().at) }
-
-// Waits until a little way into that second.
-fn until(count: Int) { wait(second(count) + 100ms - now()) }
-
-// One of an order's changes. `fields` is the JSON that says what it allows.
-fn rule(file: Str, setting: Str, fields: Str) -> Text {
-  "\{\"file\": \"{file}\", \"setting\": \"{setting}\", {fields}}"
-}
-
-const setpoint_rule = rule("ahu.ini", "cooling/setpoint", `"min": 18, "max": 22`)
-const speed_rule = rule("line/fan.json", "speed", `"min": 40, "max": 60`)
-
-fn order_json(opens: Int, closes: Int, rules: [Text]) -> Text {
-  "\{\"technician\": \"Ann\", \"opens\": \"{second(opens)}\", \"closes\": \"{second(closes)}\", "
-    + "\"changes\": [{rules.join(", ")}]}"
-}
-
-fn file_order(id: Str, opens: Int, closes: Int, rules: [Text]) {
-  write_file("orders/{id}.json", order_json(opens, closes, rules))
-}
-
-// The text of ahu.ini. A value is a number, or a text that spells one, such as "21.0".
-fn ahu(setpoint: any Shown, alarm: any Shown = 30) -> Text {
-  "[cooling]\nsetpoint = {setpoint}\nalarm = {alarm}\n"
-}
-
-fn save_ahu(setpoint: any Shown, alarm: any Shown = 30) {
-  write_file("plant/ahu.ini", ahu(setpoint, alarm))
-}
-
-fn save_fan(speed: Int) { write_file("plant/line/fan.json", "\{\"speed\": {speed}}") }
-
-// Writes as through a hard link or a mapping, so that inotify reports nothing.
-fn write_unreported(file: Str, contents: Str) {
-  main_host().edit_disk(disk => disk.files[file] = copy contents.bytes)
-}
-
-fn move_file(from: Path, to: Path) { main_host().run_function(() => io.rename(from, to)) }
-fn make_folder(path: Path) { main_host().run_function(() => io.make_folders(path)) }
-
-fn make_link(target: Path, path: Path) {
-  main_host().run_function(() => file_details.make_symlink(target, path))
-}
-
-fn set_mode(path: Path, mode: u32) {
-  main_host().run_function(() => file_details.chmod(path, mode))
-}
-
-fn start_watcher(patterns: [Str] = []) -> HostProcess {
-  process = start_command(watch_command + patterns.map(pattern => " --ignore '{pattern}'").join(""))
-  wait(100ms)
-  process
-}
-
-fn stop(process: HostProcess) {
-  process.signal(:term)
-  expect process.wait_for_exit(5s) == 0
-}
-
-fn stop_after_a_second(process: HostProcess) {
-  wait(1s)
-  stop(process)
-}
-
-// The machine loses its power, and starts again.
-fn cut_power() {
-  main_host().power_loss()
-  main_host().start()
-}
-
-// Leaves the date and the hour out of each time.
-fn short(output: Str) -> Text { output.replace("2027-03-01T08:", "").replace("Z", "").trim() }
-
-fn reported(order: Str = "") -> Text { short(run_command("report state {order}").stdout) }
-
-fn verdict_of(order: Str) -> Text { reported(order).lines()[0].split_text(": ").last() else "" }
-
-fn has_state_folder() -> Bool { main_host().run_function(() => io.exists("state")) }
-fn books_on_record() -> Ledger { main_host().run_function(() => journal.load("state").1) }
-
-// Every change on record, covered or not.
-fn changes_on_record() -> List<Text> {
-  books = books_on_record()
-  var lines = List<Text>()
-  report.announce(
-    books,
-    books.found.map(finding => :change(finding)),
-    line => lines.push(short(line)),
-  )
-  lines
-}
-
-// The file of each change on record.
-fn changed_files() -> List<Text> {
-  books_on_record().found.map(each => each.change.setting.file)
-}
-
-// A change's two values, as in "20>21".
-fn values_text(change: Change) -> Text {
-  "{change.before?.shown() else ""}>{change.after?.shown() else ""}"
+// Runs a scene on a simulated machine that has these files, and the real main.
+pub fn on_machine(files: [(Str, [u8])], scene: fn()) {
+  scenarios.run(main, autostart: false, files: files, () => scene())
 }
 
 test "check says whether an order is well formed" with scenarios {
@@ -215,11 +102,6 @@ test "an extra change exceeds the order, though it's put back at once" with scen
   })
 }
 
-// Runs a scene while another program has ahu.ini open for writing.
-fn while_held_open(scene: fn(io.File)) {
-  main_host().run_function(() => scene(io.open_to_write("plant/ahu.ini")))
-}
-
 test "a whole save is recorded though another program keeps the file open" with scenarios {
   in_plant(() => {
     file_order("A", 5, 25, [setpoint_rule, speed_rule])
@@ -245,11 +127,6 @@ test "a whole save is recorded though another program keeps the file open" with 
       "  unapproved: ahu.ini cooling/alarm 30 -> (none) at 00:09; put back at "
     )
   })
-}
-
-fn rewrite(file: io.File, contents: Str) {
-  file.resize(0)
-  file.write_at(0, contents)
 }
 
 test "a save by a program that never closes the file is recorded once it's put back"
@@ -392,13 +269,6 @@ test "half of a number isn't believed because the save before it used up the wai
   })
 }
 
-// From here on, Linux won't tell the watcher whether a file has a writer.
-fn become_another_user(file: Path = "plant/ahu.ini") {
-  main_host().run_function(() => file_details.chown(file, 7, none))
-  main_host().edit_disk(disk => disk.user = 1000)
-  expect main_host().run_function(() => io.is_open_for_writing(file)) is none
-}
-
 test "a watcher that doesn't own a file doesn't take half of the next save for this one"
     with scenarios {
   sim.set_max_delay(0ms)
@@ -428,7 +298,6 @@ test "a watcher that doesn't own a file doesn't take half of the next save for t
 // By another program that closes the file, or by the one that keeps it open, at once or in two
 // parts.
 type Way = whole | unclosed | slow
-type Tenths = Int where 1 <= it <= 50
 data HeldSave { way: Way, is_approved: Bool, has_alarm: Bool, lasts: Tenths }
 type HeldSaves = List<HeldSave> where it.size <= 3
 
@@ -789,11 +658,6 @@ test "a change that inotify doesn't report is found by the scan at the next edge
   })
 }
 
-// Opens ahu.ini for writing and closes it, as `touch` does.
-fn touch_ahu() {
-  while_held_open(_ => {})
-}
-
 test "a touch just after the close doesn't move an unreported change out of the window"
     with scenarios {
   in_plant(() => {
@@ -811,8 +675,6 @@ test "a touch just after the close doesn't move an unreported change out of the 
     expect reported("A").starts_with("A (Ann), 00:05 to 00:15: exceeded\n")
   })
 }
-
-type Phase = Int where 0 <= it <= 4
 
 test "an unreported change keeps to its side of an edge, whatever follows it" (
   phase: Phase,
@@ -1039,10 +901,8 @@ test "the record matches what technicians did, whenever the watcher was down" (s
 type Second = Int where 1 <= it <= 6
 data Draft { opens: Second, lasts: Second, first: Job, second: Job, third: Job? }
 
-// A mishap ends the watcher, or else starts it again.
-type Mishap = stop | kill | power_cut
-
-// A turn that `has_decimals` is saved by a tool that writes 2 as 2.0.
+// A turn that `has_decimals` is saved by a tool that writes 2 as 2.0. Its mishap ends the
+// watcher, or else starts it again.
 data Turn { setpoint: Level?, alarm: Level?, speed: Level?, has_decimals: Bool, mishap: Mishap? }
 type Turns = List<Turn> where 4 <= it.size <= 10
 
@@ -1072,13 +932,6 @@ fn moves_between(before: Saved, after: Saved, span: Span) -> List<Move> {
       span,
     })
     .filter(move => move.before != move.after or (is_respelled and move.knob.file == "ahu.ini"))
-}
-
-fn end_by(mishap: Mishap, process: HostProcess) {
-  if mishap is :stop { return stop(process) }
-  process.signal(:kill)
-  _ = process.wait_for_exit(1s)
-  if mishap is :power_cut { cut_power() }
 }
 
 // Turn n has its saves early in second n + 1, and its mishap late in that second.
@@ -1174,11 +1027,6 @@ test "orders get a model's verdicts through stops, kills and power cuts" (
   set_time_limit(120s)
   in_plant(() => check_against_model([a, b], turns))
 }
-
-const comment = "; in °C\n"
-
-// The text as a Windows tool would save it, under a comment that isn't valid UTF-8.
-fn commented(text: Str) -> List<u8> { latin1(comment + text) }
 
 // Watches ahu.ini alone under order A, and saves it every half second from second 6. Returns what
 // the watcher printed.
@@ -1286,8 +1134,6 @@ fn utf16(text: Str) -> List<u8> {
   for char in text.chars { encoded.put_le16(u16(Int(char))) }
   encoded
 }
-
-fn checksum(contents: [u8]) -> Text { "\"sha256:{codec.hex(sha256.sha256(contents))}\"" }
 
 test "a file in UTF-16 is followed whole" with scenarios {
   in_plant(() => {
@@ -1700,19 +1546,6 @@ fn after_five_changes(scene: fn(HostProcess)) {
   })
 }
 
-// What `outstanding` prints, once its count and its exit code have been checked.
-fn outstanding_text() -> Text {
-  ran = run_command("outstanding state")
-  count = ran.stdout.count("\n  #")
-  expect ran.stdout.starts_with("Outstanding: {count}\n") and ran.stderr == ""
-  expect ran.exit_code == if count == 0 { 0 } else { 3 }
-  short(ran.stdout)
-}
-
-fn outstanding_numbers() -> List<Int> {
-  outstanding_text().lines().filter_map(line => (try line.strip_prefix("  #")).cut(' ').0.to_int())
-}
-
 test "the changes that no order covers are outstanding, by number" with scenarios {
   after_five_changes(_ => {
     expect outstanding_text() == """
@@ -1734,15 +1567,6 @@ test "outstanding tells a clean record from a missing one" with scenarios {
     stop(start_watcher())
     expect outstanding_text() == "Outstanding: 0\nChecked until 00:00"
   })
-}
-
-// `words` is a command and its changes, as in "accept 1-5".
-fn signing(words: Str) -> Text { "{words} --state state --by lead --reason 'too high'" }
-
-fn sign(words: Str) -> Text {
-  ran = run_command(signing(words))
-  expect ran.exit_code == 0 and ran.stderr == ""
-  ran.stdout
 }
 
 test "accepting a change deals with it, but not with setting that value again" with scenarios {
@@ -2072,14 +1896,6 @@ test "what's outstanding matches a model, through sign-offs, kills and power cut
 
       expect outstanding_numbers() == model.outstanding(rows)
     }
-  })
-}
-
-// Runs a scene whose tree has just ahu.ini.
-fn with_ahu_alone(scene: fn()) {
-  in_plant(() => {
-    remove_file("plant/line/fan.json")
-    scene()
   })
 }
 
@@ -2735,10 +2551,6 @@ test "a folder or a link that comes and goes in a stall marks the orders for wha
 }
 
 type Crowd = Int where 0 <= it <= 5
-
-fn save_others(count: Int, value: Int) {
-  for n in 0..count { write_file("plant/c{n}.ini", "k = {value}\n") }
-}
 
 // The freeze begins `lead` before the close, and lasts for 3.5 seconds.
 test "a value that's put back in a stall is marked, wherever that falls and whatever else goes on" (
