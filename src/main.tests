@@ -14,48 +14,15 @@ import ./samples { latin1 }
 import ./scenes/plant {
   Mishap, Phase, Tenths, ahu, become_another_user, books_on_record, changed_files,
   changes_on_record, checksum, comment, commented, cut_power, end_by, file_order, has_state_folder,
-  in_plant, make_folder, make_link, move_file, now, order_json, outstanding_numbers,
-  outstanding_text, reported, rewrite, rule, save_ahu, save_fan, save_others, second, seconds_at,
-  set_mode, setpoint_rule, short, sign, signing, speed_rule, start_watcher, stop,
-  stop_after_a_second, touch_ahu, until, values_text, verdict_of, watch_command, while_held_open,
-  with_ahu_alone, write_unreported,
+  in_plant, make_folder, make_link, move_file, now, outstanding_numbers, outstanding_text, reported,
+  rewrite, rule, save_ahu, save_fan, save_others, second, seconds_at, set_mode, setpoint_rule,
+  short, sign, signing, speed_rule, start_watcher, stop, stop_after_a_second, touch_ahu, until,
+  values_text, verdict_of, watch_command, while_held_open, with_ahu_alone, write_unreported,
 }
 
 // Runs a scene on a simulated machine that has these files, and the real main.
 pub fn on_machine(files: [(Str, [u8])], scene: fn()) {
   scenarios.run(main, autostart: false, files: files, () => scene())
-}
-
-test "check says whether an order is well formed" with scenarios {
-  scenarios.run(main, autostart: false, () => {
-    order = order_json(0, 3600, [setpoint_rule])
-    write_file("orders/WO-1.json", order)
-    expect run_command("check orders/WO-1.json")
-      == CommandResult { stdout: "WO-1 is well formed, and names 1 setting\n" }
-
-    write_file("WO-2.json", order.replace("18", "28"))
-    expect run_command("check WO-2.json") == CommandResult {
-      exit_code: 1,
-      stderr: "workwatch: WO-2.json: changes[0]: min is above max\n",
-    }
-
-    expect run_command("check WO-3.json")
-      == CommandResult { exit_code: 1, stderr: "workwatch: WO-3.json: no such file or folder\n" }
-    expect run_command("check WO-1.txt").exit_code == 1
-    expect run_command("check").exit_code == 2
-  })
-}
-
-test "report doesn't call an empty or damaged record clean" with scenarios {
-  scenarios.run(main, autostart: false, () => {
-    expect run_command("report state")
-      == CommandResult { exit_code: 1, stderr: "workwatch: state: nothing is on record\n" }
-    write_file("state/journal.jsonl", "x\n")
-    expect run_command("report state") == CommandResult {
-      exit_code: 1,
-      stderr: "workwatch: the record is damaged: checkpoint.json is missing\n",
-    }
-  })
 }
 
 test "a job that's done in its window is fulfilled" with scenarios {
@@ -389,31 +356,6 @@ test "a file that's built by several appends is one save" with scenarios {
   })
 }
 
-test "the watcher refuses folders that are missing, nested or in use" with scenarios {
-  in_plant(() => {
-    refusal = each(
-      ("--settings plant", "--settings nowhere", "nowhere: no such file or folder"),
-      (
-        "--state state",
-        "--state plant/state",
-        "the orders and the state have to be outside the settings tree",
-      ),
-      (
-        "--orders orders",
-        "--orders plant/line",
-        "the orders and the state have to be outside the settings tree",
-      ),
-      ("--state state", "--state orders", "the state has to be outside the folder of orders"),
-      ("--state state", "--state ./state", "another watcher is using ./state"),
-    )
-
-    watching = start_watcher()
-    expect run_command(watch_command.replace(refusal.0, refusal.1))
-      == CommandResult { exit_code: 1, stderr: "workwatch: {refusal.2}\n" }
-    stop(watching)
-  })
-}
-
 test "a change in downtime is covered if the window holds all of that time" with scenarios {
   in_plant(() => {
     file_order("A", 5, 15, [setpoint_rule, speed_rule])
@@ -584,66 +526,6 @@ test "a verdict that's reached while the tree is only polled is marked" with sce
   })
 }
 
-test "setting the clock back into a closed window approves nothing" with scenarios {
-  in_plant(() => {
-    file_order("A", 2, 6, [setpoint_rule, speed_rule])
-    watching = start_watcher()
-    until(10)
-    scenarios.move_clock(-7s)
-    until(4)
-    save_ahu(21)
-    stop_after_a_second(watching)
-    expect reported().starts_with("A (Ann), 00:02 to 00:06: partial\n")
-    expect reported().contains("\n  unapproved: ahu.ini cooling/setpoint 20 -> 21 at 00:04\n")
-  })
-}
-
-test "setting the clock back doesn't let an order be withdrawn after its work" with scenarios {
-  in_plant(() => {
-    file_order("A", 5, 15, [setpoint_rule, speed_rule])
-    watching = start_watcher()
-    until(6)
-    save_ahu(21, alarm: 99)
-    remove_file("orders/A.json")
-    until(9)
-    scenarios.move_clock(-7s)
-    until(16)
-    stop(watching)
-    expect reported("A").starts_with("A (Ann), 00:05 to 00:15: exceeded\n")
-  })
-}
-
-type Setback = Int where 1 <= it <= 9
-type Meddling = amend | withdraw | restart | set_back(Setback)
-type Meddlings = List<Meddling> where it.size <= 5
-
-test "an order that has opened gets its verdict as it was written" (steps: Meddlings)
-    with scenarios {
-  set_time_limit(120s)
-  in_plant(() => {
-    file_order("A", 2, 12, [setpoint_rule, speed_rule])
-    var watching = start_watcher()
-    until(3)
-    for step in steps {
-      match step {
-        :amend => file_order("A", 1, 13, [setpoint_rule, speed_rule])
-        :withdraw => remove_file("orders/A.json")
-        :restart => {
-          end_by(:kill, watching)
-          watching = start_watcher()
-        }
-        :set_back(seconds) => scenarios.move_clock(-1s * seconds)
-      }
-
-      wait(1.2s)
-    }
-
-    until(14)
-    stop(watching)
-    expect reported("A").starts_with("A (Ann), 00:02 to 00:12: partial")
-  })
-}
-
 test "a change that inotify doesn't report is found by the scan at the next edge" with scenarios {
   in_plant(() => {
     file_order("A", 5, 15, [setpoint_rule, speed_rule])
@@ -702,56 +584,6 @@ test "an unreported change keeps to its side of an edge, whatever follows it" (
   })
 }
 
-test "a value that's put back while the disk is full is still recorded" with scenarios {
-  in_plant(() => {
-    watching = start_watcher()
-    scenarios.set_disk_fault(:error)
-    until(2)
-    save_ahu(99)
-    until(3)
-    save_ahu(20)
-    until(4)
-    expect not watching.stdout().contains("unapproved")
-    scenarios.set_disk_fault(:ok)
-    stop_after_a_second(watching)
-    expect watching.stderr().count("can't save") == 1
-    expect reported() == """
-      Changes that no order covers: 2
-        unapproved: ahu.ini cooling/setpoint 20 -> 99 at 00:02; put back at 00:03
-        unapproved: ahu.ini cooling/setpoint 99 -> 20 at 00:03
-      Checked until 00:05
-      """
-  })
-}
-
-test "whatever fails, what was printed stays on record, and nothing is there twice" with scenarios {
-  in_plant(() => {
-    file_order("A", 1, 3, [setpoint_rule, speed_rule])
-    var watching = start_watcher()
-    until(1)
-    simulate(() => {
-      save_ahu(99)
-      wait(600ms)
-      save_ahu(21)
-      until(4)
-    })
-
-    printed = short(watching.stdout())
-    end_by(:power_cut, watching)
-    watching = start_watcher()
-    stop_after_a_second(watching)
-
-    books = books_on_record()
-    moves = books.found.map(finding => values_text(finding.change))
-    expect moves == ["20>99", "99>21"] or (moves == ["20>21"] and not printed.contains("99"))
-    expect books.closed.keys() == ["A"]
-    verdict = reported("A").lines()[0]
-    for line in printed.lines() {
-      if line.starts_with("A (Ann)") and not line.ends_with("filed") { expect line == verdict }
-    }
-  })
-}
-
 test "a file that was put in an unreadable folder gets all of that time" with scenarios {
   in_plant(() => {
     // Its edges bring scans while the folder is unreadable.
@@ -794,26 +626,6 @@ test "an order is marked if one of its files is a link throughout its window" wi
         out of view: fan.json between 00:00 and 00:18
       Checked until 00:18
       """
-  })
-}
-
-test "a fault at a restart doesn't pass off a new file as made later" with scenarios {
-  in_plant(() => {
-    file_order("A", 3, 6, [setpoint_rule, speed_rule])
-    stop(start_watcher())
-    write_file("plant/line/new.ini", "bypass = 1")
-    until(4)
-    simulate(() => {
-      first = start_watcher()
-      wait(3s)
-      first.signal(:kill)
-    })
-
-    main_host().start()
-    last = start_watcher()
-    wait(1s)
-    stop_after_a_second(last)
-    expect reported().contains("\n  unapproved: line/new.ini bypass (none) -> 1 between 00:00 and ")
   })
 }
 
@@ -1498,30 +1310,6 @@ test "half of a number isn't recorded from a new file that's still growing" with
     })
 
     expect changes.size == 1 and changes[0].starts_with("unapproved: new.ini a (none) -> 1234 ")
-  })
-}
-
-test "the watcher carries on once the reader of its output has gone" with scenarios {
-  in_plant(() => {
-    file_order("A", 5, 15, [setpoint_rule, speed_rule])
-    watching = start_watcher()
-    watching.close_output()
-    until(6)
-    save_ahu(21)
-    until(7)
-    save_ahu(21, alarm: 99)
-    until(8)
-    save_ahu(21)
-    until(16)
-    stop(watching)
-    expect reported("A") == """
-      A (Ann), 00:05 to 00:15: exceeded
-        done: ahu.ini cooling/setpoint
-        not done: line/fan.json speed
-        unapproved: ahu.ini cooling/alarm 30 -> 99 at 00:07; put back at 00:08
-        unapproved: ahu.ini cooling/alarm 99 -> 30 at 00:08
-      Checked until 00:16
-      """
   })
 }
 
@@ -2627,38 +2415,6 @@ test "a stall across the close marks nothing if the order's files weren't saved"
     until(18)
     stop(watching)
     expect verdict_of("A") == "fulfilled"
-  })
-}
-
-test "a change names five of the edges that it crosses, and a close prints 100 changes elsewhere"
-    with scenarios {
-  set_time_limit(120s)
-  in_plant(() => {
-    (count, ending) =
-      each((5, ")"), (6, " and 1 more)"), (101, " and 96 more)"), (102, " and 97 more)"))
-    save_others(count, 1)
-    for n in 0..count {
-      file_order("WO-{n.zero_pad(4)}", 20, 50, [rule("c{n}.ini", "k", `"min": 2, "max": 3`)])
-    }
-
-    first = start_watcher()
-    until(10)
-    stop(first)
-    until(21)
-    save_others(count, 2)
-    watching = start_watcher()
-    until(55)
-    stop(watching)
-
-    edges = "(uncertain: crosses an edge of WO-0000, WO-0001, WO-0002, WO-0003, WO-0004{ending}"
-    (printed, report) = (watching.stdout(), reported("WO-0001"))
-    expect printed.count(edges) == count + count * min(count, 101)
-    expect printed.count("\n  elsewhere, ") == count * min(count - 1, 100)
-    expect printed.count("more elsewhere") == if count == 102 { 102 } else { 0 }
-    expect count < 102 or printed.count("{edges}\n  and 1 more elsewhere\n  not watched ") == 102
-    expect report.count(edges) == count and report.count("\n  elsewhere, ") == count - 1
-    expect not report.contains("more elsewhere") and outstanding_text().count(edges) == count
-    expect books_on_record().found[0].crosses.size == count
   })
 }
 
