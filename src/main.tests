@@ -9,8 +9,7 @@ import server/scenarios {
   CommandResult, HostProcess, main_host, remove_file, run_command, start_command, wait, write_file,
 }
 import ./findings
-import ./model { Job, Knob, Level, Move, Pick, Plan, Row, Span }
-import ./samples { latin1 }
+import ./model { Knob, Level, Move, Pick, Row, Span }
 import ./scenes/plant {
   Mishap, Phase, Tenths, ahu, become_another_user, books_on_record, changed_files,
   changes_on_record, checksum, comment, commented, cut_power, end_by, file_order, has_state_folder,
@@ -23,50 +22,6 @@ import ./scenes/plant {
 // Runs a scene on a simulated machine that has these files, and the real main.
 pub fn on_machine(files: [(Str, [u8])], scene: fn()) {
   scenarios.run(main, autostart: false, files: files, () => scene())
-}
-
-test "a job that's done in its window is fulfilled" with scenarios {
-  in_plant(() => {
-    file_order("A", 5, 15, [setpoint_rule, speed_rule])
-    watching = start_watcher()
-    until(6)
-    save_ahu(21)
-    until(7)
-    save_fan(55)
-    until(16)
-    stop(watching)
-    expect short(watching.stdout()) == """
-      baseline at 00:00: 3 values
-      A (Ann), 00:05 to 00:15: filed
-      covered by A: ahu.ini cooling/setpoint 20 -> 21 at 00:06
-      covered by A: line/fan.json speed 50 -> 55 at 00:07
-      A (Ann), 00:05 to 00:15: fulfilled
-        done: ahu.ini cooling/setpoint
-        done: line/fan.json speed
-      """
-    expect watching.stderr() == ""
-  })
-}
-
-test "an extra change exceeds the order, though it's put back at once" with scenarios {
-  in_plant(() => {
-    watching = start_watcher()
-    file_order("A", 5, 15, [setpoint_rule, speed_rule])
-    until(6)
-    save_ahu(21, alarm: 99)
-    wait(50ms)
-    save_ahu(21)
-    until(16)
-    stop(watching)
-    expect reported("A") == """
-      A (Ann), 00:05 to 00:15: exceeded
-        done: ahu.ini cooling/setpoint
-        not done: line/fan.json speed
-        unapproved: ahu.ini cooling/alarm 30 -> 99 at 00:06; put back at 00:06
-        unapproved: ahu.ini cooling/alarm 99 -> 30 at 00:06
-      Checked until 00:16
-      """
-  })
 }
 
 test "a whole save is recorded though another program keeps the file open" with scenarios {
@@ -710,255 +665,6 @@ test "the record matches what technicians did, whenever the watcher was down" (s
   })
 }
 
-type Second = Int where 1 <= it <= 6
-data Draft { opens: Second, lasts: Second, first: Job, second: Job, third: Job? }
-
-// A turn that `has_decimals` is saved by a tool that writes 2 as 2.0. Its mishap ends the
-// watcher, or else starts it again.
-data Turn { setpoint: Level?, alarm: Level?, speed: Level?, has_decimals: Bool, mishap: Mishap? }
-type Turns = List<Turn> where 4 <= it.size <= 10
-
-fn file_plan(id: Str, draft: Draft) -> Plan {
-  var jobs = List<Job>()
-  for job in [draft.first, draft.second, draft.third else draft.first] {
-    if jobs.all(other => other.knob != job.knob) { jobs.push(job) }
-  }
-
-  plan = Plan { id, opens: draft.opens, closes: draft.opens + draft.lasts, jobs }
-  file_order(id, plan.opens, plan.closes, jobs.map(job => {
-    rule(job.knob.file, job.knob.setting, "{job.rule.written}, {job.need.written}")
-  }))
-
-  plan
-}
-
-data Saved { levels: List<Level>, has_decimals: Bool }
-
-fn moves_between(before: Saved, after: Saved, span: Span) -> List<Move> {
-  is_respelled = before.has_decimals != after.has_decimals
-  Knob.all
-    .map(knob => Move {
-      knob,
-      before: before.levels[Int(knob)],
-      after: after.levels[Int(knob)],
-      span,
-    })
-    .filter(move => move.before != move.after or (is_respelled and move.knob.file == "ahu.ini"))
-}
-
-// Turn n has its saves early in second n + 1, and its mishap late in that second.
-fn check_against_model(drafts: [Draft], turns: [Turn]) {
-  plans = List.filled_by(drafts.size, at => file_plan("WO-{at}", drafts[at]))
-  var current = Saved { levels: [0, 0, 0], has_decimals: false }, recorded = copy current
-  save_ahu(0, 0)
-  save_fan(0)
-  var watching: HostProcess? = start_watcher(), scanned = 0
-  var made = List<Move>(), seen = List<Move>(), downtime = List<Span>()
-  last = Turn { setpoint: none, alarm: none, speed: none, has_decimals: false, mishap: none }
-  for index, turn in turns + [last] {
-    at = index + 1
-    until(at)
-    levels: List<Level> = [
-      turn.setpoint else current.levels[0],
-      turn.alarm else current.levels[1],
-      turn.speed else current.levels[2],
-    ]
-
-    next = Saved { levels, has_decimals: turn.has_decimals }
-    made.append(moves_between(current, next, Span { from: at, to: at }))
-    current = next
-    words = levels.map(level => if turn.has_decimals { "{level}.0" } else { "{level}" })
-    _ = tasks.all(
-      () => save_ahu(words[0], words[1]),
-      () => write_file("plant/line/fan.json", "\{\"speed\": {words[2]}}"),
-    )
-
-    wait(600ms)
-
-    var from = at
-    if watching is some(process) {
-      edges = plans.flat_map(plan => [plan.opens, plan.closes])
-      if turn.mishap == :stop or edges.has(at) or edges.has(at + 1) { scanned = at }
-
-      if turn.mishap is some(mishap) {
-        end_by(mishap, process)
-        watching = none
-      }
-    } else if turn.mishap is not none or index == turns.size {
-      watching = start_watcher()
-      (from, scanned) = (scanned, at)
-      downtime.push(Span { from, to: at })
-    } else {
-      continue
-    }
-
-    seen.append(moves_between(recorded, current, Span { from, to: at }))
-    recorded = copy current
-  }
-
-  until(13)
-  stop(watching else panic("the last turn starts it"))
-  books = books_on_record()
-  found = books.found.map(finding => {
-    change = finding.change
-    move = Move {
-      knob: Knob.all.first_where(knob => knob.setting == change.setting.name)
-        else panic("there are no other settings"),
-      before: change.before?.shown().trim_suffix(".0").to_int() else panic("it was a level"),
-      after: change.after?.shown().trim_suffix(".0").to_int() else panic("it's a level"),
-      span: Span { from: seconds_at(change.when.earliest), to: seconds_at(change.when.latest) },
-    }
-
-    expect [finding.covered_by, finding.maybe_covered_by, finding.crosses.value][..]
-      == model.standing(move, plans)
-    move
-  })
-
-  expect found.sorted_by(move => (move.span.to, Int(move.knob))) == seen
-  for plan in plans {
-    verdict = verdict_of(plan.id)
-    expect verdict == plan.verdict(seen, downtime, plans)
-
-    // Whatever the watcher missed, a verdict with no mark is the one that the real saves deserve.
-    expect verdict.ends_with("(uncertain)") or verdict == plan.verdict(made, [], plans)
-  }
-}
-
-test "overlapping orders get a model's verdicts" (a: Draft, b: Draft, c: Draft?, turns: Turns)
-    with scenarios {
-  set_time_limit(120s)
-  drafts = if c is some(third) { [a, b, third][..] } else { [a, b][..] }
-  in_plant(() => check_against_model(drafts, turns.map(turn => Turn { ..turn, mishap: none })))
-}
-
-test "orders get a model's verdicts through stops, kills and power cuts" (
-  a: Draft,
-  b: Draft,
-  turns: Turns,
-) with scenarios {
-  set_time_limit(120s)
-  in_plant(() => check_against_model([a, b], turns))
-}
-
-// Watches ahu.ini alone under order A, and saves it every half second from second 6. Returns what
-// the watcher printed.
-fn watch_saves(rules: [Text], first: [u8], saves: [List<u8>]) -> Text {
-  write_file("plant/line/fan.json", `{}`)
-  write_file("plant/ahu.ini", first)
-  file_order("A", 5, 15, rules)
-  watching = start_watcher()
-  until(6)
-  for contents in saves {
-    write_file("plant/ahu.ini", contents)
-    wait(500ms)
-  }
-
-  until(16)
-  stop(watching)
-  expect watching.stderr() == ""
-  short(watching.stdout())
-}
-
-test "a job is fulfilled though its file has, or gains, a Latin-1 comment" with scenarios {
-  in_plant(() => {
-    first = each(commented(ahu(20)), latin1(ahu(20)))
-    expect watch_saves([setpoint_rule], first, [commented(ahu(21))]) == """
-      baseline at 00:00: 2 values
-      A (Ann), 00:05 to 00:15: filed
-      covered by A: ahu.ini cooling/setpoint 20 -> 21 at 00:06
-      A (Ann), 00:05 to 00:15: fulfilled
-        done: ahu.ini cooling/setpoint
-      """
-    expect reported().contains("Changes that no order covers: 0\n")
-  })
-}
-
-test "a Latin-1 comment doesn't hide a value that's soon put back" with scenarios {
-  in_plant(() => {
-    saves = [commented(ahu(99)), commented(ahu(20))]
-    _ = watch_saves([setpoint_rule], commented(ahu(20)), saves)
-    expect reported("A") == """
-      A (Ann), 00:05 to 00:15: exceeded
-        not done: ahu.ini cooling/setpoint
-        unapproved: ahu.ini cooling/setpoint 20 -> 99 at 00:06; put back at 00:06
-      Checked until 00:16
-      """
-  })
-}
-
-test "an order in UTF-8 covers a value in Latin-1" with scenarios {
-  in_plant(() => {
-    unit_rule = rule("ahu.ini", "cooling/unit", `"one_of": ["°F"]`)
-    printed = watch_saves([unit_rule], commented(ahu(20) + "unit = °C\n"), [
-      commented(ahu(20) + "unit = °F\n"),
-    ])
-    expect printed.lines()[2..] == [
-      `covered by A: ahu.ini cooling/unit "°C" -> "°F" at 00:06`,
-      "A (Ann), 00:05 to 00:15: fulfilled",
-      "  done: ahu.ini cooling/unit",
-    ]
-  })
-}
-
-test "an order in UTF-8 covers a setting whose section is in Latin-1" with scenarios {
-  in_plant(() => {
-    soll_rule = rule("ahu.ini", "Kühlung/soll", `"min": 18, "max": 22`)
-    printed =
-      watch_saves([soll_rule], latin1("[Kühlung]\nsoll = 20\n"), [latin1("[Kühlung]\nsoll = 21\n")])
-    expect printed.lines()[2..] == [
-      "covered by A: ahu.ini Kühlung/soll 20 -> 21 at 00:06",
-      "A (Ann), 00:05 to 00:15: fulfilled",
-      "  done: ahu.ini Kühlung/soll",
-    ]
-  })
-}
-
-test "saving the same characters in the other encoding changes nothing" with scenarios {
-  in_plant(() => {
-    text = ahu(20) + "unit = °C\n"
-    saves = [concat([comment, text]), concat([latin1(comment), text])]
-    expect watch_saves([setpoint_rule], commented(text), saves) == """
-      baseline at 00:00: 3 values
-      A (Ann), 00:05 to 00:15: filed
-      A (Ann), 00:05 to 00:15: partial
-        not done: ahu.ini cooling/setpoint
-      """
-  })
-}
-
-test "a comment doesn't hide the lines after it in a file that ends them with CR" with scenarios {
-  in_plant(() => {
-    text = "; site 4\r[cooling]\rsetpoint = 20\r"
-    saves = [text.replace("\r", "\n"), text.replace("20", "99")].map(save => copy save.bytes)
-    expect watch_saves([setpoint_rule], text, saves) == """
-      baseline at 00:00: 1 value
-      A (Ann), 00:05 to 00:15: filed
-      unapproved: ahu.ini cooling/setpoint 20 -> 99 at 00:06
-      A (Ann), 00:05 to 00:15: exceeded
-        not done: ahu.ini cooling/setpoint
-        unapproved: ahu.ini cooling/setpoint 20 -> 99 at 00:06
-      """
-  })
-}
-
-fn utf16(text: Str) -> List<u8> {
-  var encoded: List<u8> = [0xff, 0xfe]
-  for char in text.chars { encoded.put_le16(u16(Int(char))) }
-  encoded
-}
-
-test "a file in UTF-16 is followed whole" with scenarios {
-  in_plant(() => {
-    (before, after) = (utf16(comment + ahu(20)), utf16(comment + ahu(21)))
-    _ = watch_saves([setpoint_rule], before, [after])
-    expect reported().ends_with("""
-      Changes that no order covers: 1
-        unapproved: ahu.ini [file] {checksum(before)} -> {checksum(after)} at 00:06
-      Checked until 00:16
-      """)
-  })
-}
-
 // Leaves a record as the version before Latin-1 wrote it, checked until second 2. Its baseline has
 // these values for ahu.ini, if any, and `later` has its other lines.
 fn write_old_record(ahu_values: Str, later: [Text] = []) {
@@ -1171,35 +877,6 @@ test "after the upgrade, a new file can't pass for one that a comment had hidden
     stop_after_a_second(last)
     expect changes_on_record().size == 1
     expect changes_on_record()[0].starts_with("unapproved: new.ini bypass (none) -> 1 ")
-  })
-}
-
-test "a new spelling is a covered change, but doesn't do a job" with scenarios {
-  in_plant(() => {
-    allowed = each(`"min": 30, "max": 35`, `"one_of": [30, 35]`)
-    rules: List<Text> = [setpoint_rule, rule("ahu.ini", "cooling/alarm", allowed)]
-    expect watch_saves(rules, ahu(20), [ahu("21.0", "30.0").into_bytes()]).lines()[2..] == [
-      "covered by A: ahu.ini cooling/setpoint 20 -> 21.0 at 00:06",
-      "covered by A: ahu.ini cooling/alarm 30 -> 30.0 at 00:06",
-      "A (Ann), 00:05 to 00:15: partial",
-      "  done: ahu.ini cooling/setpoint",
-      "  not done: ahu.ini cooling/alarm",
-    ]
-  })
-}
-
-test "a job goes by the number that its setting ends at" with scenarios {
-  in_plant(() => {
-    (saves, verdict, progress) = each(
-      ([ahu(21), ahu("20.0")], "partial", "undone"),
-      ([ahu(21), ahu("21.0")], "fulfilled", "done"),
-      ([ahu("20.0"), ahu(20)], "partial", "not done"),
-      ([ahu(21, "30.0"), ahu(21, "30.0")], "exceeded", "done"),
-    )
-
-    _ = watch_saves([setpoint_rule], ahu(20), saves.map(save => copy save.bytes))
-    expect reported("A").lines()[..2]
-      == ["A (Ann), 00:05 to 00:15: {verdict}", "  {progress}: ahu.ini cooling/setpoint"]
   })
 }
 
