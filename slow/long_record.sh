@@ -6,15 +6,8 @@ set -eu
 
 mkdir -p plant/before orders
 ahu 20 30 > plant/ahu.ini
-write_units 1000 1
-awk 'BEGIN {
-  for (unit = 0; unit < 10000; unit++) {
-    file = "plant/before/" unit ".ini"
-    for (key = 0; key < 30; key++) print "limit" key " = " key > file
-    close(file)
-  }
-}'
-
+write_units 0 999 1 1
+seq -f 'plant/before/%.0f.ini' 10000 | write_files 1 30
 start
 mv plant/before plant/after
 printed '^unapproved' 600000

@@ -6,14 +6,14 @@ set -eu
 
 mkdir plant orders
 ahu 20 30 > plant/ahu.ini
-write_units 1000 1
+write_units 0 999 1 1
 opens=$(($(date +%s) + 8))
 file_units 1000 $opens $((opens + 12))
 start
 printed '^WO-.*: filed' 1000
 stop
 sleep_until $opens.2
-write_units 1000 2
+write_units 0 999 2 1
 start
 printed '^maybe covered' 1000
 file_order A 2 $((opens + 30 - $(date +%s))) "$(setpoint_in ahu.ini)"

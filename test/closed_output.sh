@@ -4,8 +4,7 @@ set -eu
 . "$(dirname "$0")/common.sh"
 
 mkdir plant orders
-save() { printf '[cooling]\nsetpoint = %s\nalarm = %s\n' "$1" "$2" > plant/ahu.ini; }
-save 20 30
+ahu 20 30 > plant/ahu.ini
 : > err
 mkfifo pipe
 "$PROGRAM" watch --settings plant --orders orders --state state > pipe 2>&1 &
@@ -13,13 +12,13 @@ watcher=$!
 head -n 1 < pipe > out
 
 echo 'This is logged as malformed.' > orders/B.json
-file_order A -1 8 '{"file": "ahu.ini", "setting": "cooling/setpoint", "min": 18, "max": 22}'
+file_order A -1 8 "$(setpoint_in ahu.ini)"
 sleep 2
-save 21 30
+ahu 21 30 > plant/ahu.ini
 sleep 0.5
-save 21 99
+ahu 21 99 > plant/ahu.ini
 sleep 1
-save 21 30
+ahu 21 30 > plant/ahu.ini
 for _ in $(seq 60); do
   "$PROGRAM" report state > out
   if grep -q '^A .*: exceeded$' out; then break; fi

@@ -65,11 +65,30 @@ sleep_until() { sleep "$(awk -v at="$1" -v now="$(date +%s.%N)" 'BEGIN { print (
 # closing ID: prints when that order closes, in seconds since 1970.
 closing() { date -u -d "$(sed -n 's/.*"closes": "\([^"]*\)".*/\1/p' "orders/$1.json")" +%s; }
 
-# write_units COUNT X: writes u0.ini and so on.
-write_units() { for n in $(seq 0 $(($1 - 1))); do echo "x = $2" > plant/u$n.ini; done; }
+# write_files X VALUES: writes each file that's named on standard input, with x and enough other
+# settings to make that many values.
+write_files() {
+  awk -v x="$1" -v values="$2" '{
+    print "x = " x > $0
+    for (key = 1; key < values; key++) print "limit" key " = " key > $0
+    close($0)
+  }'
+}
 
-# file_units COUNT OPENS CLOSES: files WO-0000 and so on, one for each of those files. The times are
-# seconds since 1970.
+# write_units FIRST LAST X VALUES: writes plant/u0.ini and so on, with those numbers.
+write_units() { seq -f 'plant/u%.0f.ini' "$1" "$2" | write_files "$3" "$4"; }
+
+# tree_files: prints the names of 10,000 files in 100 folders, from line1/unit1.ini on.
+tree_files() { seq 0 9999 | awk '{ print "line" int($1 / 100) + 1 "/unit" $1 % 100 + 1 ".ini" }'; }
+
+# write_tree X VALUES: writes those files in plant/.
+write_tree() {
+  mkdir -p $(seq -f 'plant/line%.0f' 100)
+  tree_files | sed 's|^|plant/|' | write_files "$1" "$2"
+}
+
+# file_units COUNT OPENS CLOSES: files WO-0000 for u0.ini, and so on. The times are seconds since
+# 1970.
 file_units() {
   awk -v count="$1" -v opens="$(date -u -d "@$2" +%FT%TZ)" -v closes="$(date -u -d "@$3" +%FT%TZ)" 'BEGIN {
     for (n = 0; n < count; n++) {

@@ -7,10 +7,10 @@ set -eu
 
 mkdir plant orders
 ahu 20 30 > plant/ahu.ini
-for n in $(seq 0 1499); do echo 'k = 1' > plant/c$n.ini; done
+write_units 0 1499 1 1
 start --ignore '*.log'
 
-touches() { touch plant/c*.ini; }
+touches() { touch plant/u*.ini; }
 log() { for n in $(seq 3000); do echo "$n" >> plant/trend.log; done; }
 setpoint=18
 

@@ -4,7 +4,7 @@ set -eu
 . "$(dirname "$0")/common.sh"
 
 mkdir plant orders
-printf '[cooling]\nsetpoint = 20\nalarm = 30\n' > plant/ahu.ini
+ahu 20 30 > plant/ahu.ini
 echo '{"speed": 50}' > plant/fan.json
 truncate -s 20G plant/disk.img
 touch -d 2020-01-02T03:04:05.5Z plant/disk.img
@@ -17,7 +17,7 @@ quickly() {
 }
 
 quickly start
-setpoint='{"file": "ahu.ini", "setting": "cooling/setpoint", "min": 18, "max": 22}'
+setpoint=$(setpoint_in ahu.ini)
 file_order A 3 9 "$setpoint"
 file_order C 3 9 "$setpoint"', {"file": "disk.img", "setting": "[file]", "remove": true, "optional": true}'
 opened A

@@ -4,8 +4,8 @@ set -eu
 . "$(dirname "$0")/common.sh"
 
 mkdir -p plant/logs orders
-printf '[cooling]\nsetpoint = 20\nalarm = 30\n' > plant/ahu.ini
-awk 'BEGIN { for (n = 1; n <= 10000; n++) { file = "plant/logs/" n ".log"; print n > file; close(file) } }'
+ahu 20 30 > plant/ahu.ini
+seq -f 'plant/logs/%.0f.log' 10000 | write_files 1 1
 latin1=$(printf 'k\374hl')
 start --ignore '*.log' --ignore '*.bak' --ignore "$latin1*"
 test "$(head -n 2 out | tr '\n' ' ')" = 'ignoring "*.log" ignoring "*.bak" ' || die "it began with something else"
@@ -14,7 +14,7 @@ began=$(sed -n 's/^baseline at \(.*\): .*/\1/p' out)
 
 (for n in $(seq 60); do echo "$n"; sleep 0.1; done) >> plant/logs/1.log &
 logger=$!
-file_order A 2 12 '{"file": "ahu.ini", "setting": "cooling/setpoint", "min": 18, "max": 22}'
+file_order A 2 12 "$(setpoint_in ahu.ini)"
 opened A
 sleep 2
 cp plant/ahu.ini plant/ahu.ini.bak

@@ -5,13 +5,13 @@ set -eu
 . "$(dirname "$0")/common.sh"
 
 mkdir plant orders
-printf '[cooling]\nsetpoint = 20\nalarm = 30\n' > plant/ahu.ini
+ahu 20 30 > plant/ahu.ini
 save_all() { seq 40000 | sed "s/.*/key& = $1/" > plant/big.ini; }
 save_all 1
 start
 
 file_order D 3 13 "$(seq 40000 | sed 's/.*/{"file": "big.ini", "setting": "key&", "min": 2, "max": 3}/' | paste -sd ,)"
-file_order A 2 33 '{"file": "ahu.ini", "setting": "cooling/setpoint", "min": 18, "max": 22}'
+file_order A 2 33 "$(setpoint_in ahu.ini)"
 opened D
 sleep 1
 save_all 2

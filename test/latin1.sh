@@ -16,7 +16,7 @@ save() {
 save '\260' 20
 start
 printed '^baseline .*: 600,\?000 values'
-file_order A -60 600 '{"file": "ahu.ini", "setting": "cooling/setpoint", "min": 18, "max": 22}'
+file_order A -60 600 "$(setpoint_in ahu.ini)"
 save '\260' 21
 printed '^covered by A: ahu.ini cooling/setpoint 20 -> 21'
 

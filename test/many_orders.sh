@@ -5,44 +5,27 @@ set -eu
 . "$(dirname "$0")/common.sh"
 
 mkdir plant orders
-# write_files FIRST LAST X
-write_files() {
-  awk -v first="$1" -v last="$2" -v x="$3" 'BEGIN {
-    for (unit = first; unit <= last; unit++) {
-      file = "plant/" unit ".ini"
-      print "x = " x > file
-      for (key = 1; key < 30; key++) print "limit" key " = " key > file
-      close(file)
-    }
-  }'
-}
-
-write_files 1 10000 1
+write_units 0 9999 1 30
 start
-opens=$(date -u -d '5 seconds' +%FT%TZ)
-closes=$(date -u -d '30 seconds' +%FT%TZ)
-for unit in $(seq 1000); do
-  echo "{\"technician\": \"Ann\", \"opens\": \"$opens\", \"closes\": \"$closes\", \"changes\":
-    [{\"file\": \"$unit.ini\", \"setting\": \"x\", \"min\": 2, \"max\": 3}]}" > orders/W$unit.json
-done
-
-opened W1000
-write_files 1 800 2
+opens=$(($(date +%s) + 5))
+file_units 1000 $opens $((opens + 25))
+opened WO-0999
+write_units 0 799 2 30
 
 # All at once, these would overflow inotify's queue, and lost events mark verdicts.
-for last in $(seq 2200 1300 10000); do
-  write_files $((last - 1299)) $last 9
-  printed '^unapproved' $((last - 900))
+for last in $(seq 2199 1300 9999); do
+  write_units $((last - 1299)) $last 9 30
+  printed '^unapproved' $((last - 899))
 done
 
-printed '^W999 .*: exceeded$'
-write_files 10000 10000 8
-printed '^unapproved: 10000.ini x 9 -> 8 '
+printed '^WO-0999 .*: exceeded$'
+write_units 9999 9999 8 30
+printed '^unapproved: u9999.ini x 9 -> 8 '
 ! sed -n '/: fulfilled$/,$p' out | grep '^not watched' || die "closing held the watcher up"
 test "$(grep -c '^  and 9000 more elsewhere$' out)" = 900 || die "the rest weren't counted"
 peak=$(awk '/^VmHWM/ { print $2 }' /proc/$watcher/status)
 stop
-verdicts=$(grep '^W' out | sed 's/.*: //' | sort | uniq -c | awk '{ $1 = $1; print }' | paste -sd ,)
+verdicts=$(grep '^WO-' out | sed 's/.*: //' | sort | uniq -c | awk '{ $1 = $1; print }' | paste -sd ,)
 test "$verdicts" = '100 exceeded,1000 filed,800 fulfilled,100 partial' || die "orders: $verdicts"
 test $((peak * 1024)) -lt 150000000 || die "the watcher's peak memory was $peak KB"
 logged_nothing
