@@ -3,7 +3,7 @@ import server/scenarios { CommandResult, run_command, write_file }
 import ../main
 import ./plant {
   books_on_record, file_order, in_plant, order_json, outstanding_text, reported, rule, save_ahu,
-  save_others, setpoint_rule, speed_rule, start_watcher, stop, until, watch_command,
+  save_others, setpoint_rule, speed_rule, start_watcher, stop, until, watch_command, with_ahu_alone,
 }
 
 test "check says whether an order is well formed" with scenarios {
@@ -60,6 +60,16 @@ test "the watcher refuses folders that are missing, nested or in use" with scena
     expect run_command(watch_command.replace(refusal.0, refusal.1))
       == CommandResult { exit_code: 1, stderr: "workwatch: {refusal.2}\n" }
     stop(watching)
+  })
+}
+
+test "SIGINT and SIGHUP stop the watcher, with the record checked until then" with scenarios {
+  with_ahu_alone(() => {
+    watching = start_watcher()
+    until(5)
+    if each(true, false) { watching.signal(:int) } else { watching.signal(:hup) }
+    expect watching.wait_for_exit(5s) == 0
+    expect reported() == "Changes that no order covers: 0\nChecked until 00:05"
   })
 }
 

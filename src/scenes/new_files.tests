@@ -2,8 +2,9 @@
 import io
 import server/scenarios { main_host, remove_file, wait, write_file }
 import ./plant {
-  Tenths, ahu, become_another_user, changes_on_record, file_order, in_plant, reported, rewrite,
-  rule, save_ahu, setpoint_rule, start_watcher, stop, until, verdict_of,
+  Tenths, ahu, become_another_user, changes_on_record, checksum, file_order, in_plant,
+  outstanding_numbers, reported, rewrite, rule, save_ahu, setpoint_rule, start_watcher, stop, until,
+  verdict_of, with_ahu_alone,
 }
 
 test "a new file that's soon gone marks an order only if that names it" with scenarios {
@@ -130,5 +131,25 @@ test "half of a number isn't recorded from a new file that's still growing" with
     })
 
     expect changes.size == 1 and changes[0].starts_with("unapproved: new.ini a (none) -> 1234 ")
+  })
+}
+
+test "an editor's lock and swap files are left out, but not names that are only like them"
+    with scenarios {
+  with_ahu_alone(() => {
+    watching = start_watcher()
+    until(2)
+    for file in [".#ahu.ini", "#ahu.ini#", ".ahu.ini.swo", ".ahu.ini.swx", "ahu.swp", "#ahu.ini"] {
+      write_file("plant/{file}", "k = 1\n")
+    }
+
+    until(5)
+    expect outstanding_numbers() == [1, 2]
+    expect changes_on_record().sorted() == [
+      "unapproved: #ahu.ini k (none) -> 1 at 00:02",
+      "unapproved: ahu.swp [file] (none) -> {checksum("k = 1\n")} at 00:02",
+    ]
+
+    stop(watching)
   })
 }

@@ -1,8 +1,31 @@
 // Orders that are amended or withdrawn, and a clock that's set back.
-import server/scenarios { remove_file, wait }
+import server/scenarios { CommandResult, remove_file, run_command, wait }
 import ./plant {
-  end_by, file_order, in_plant, reported, save_ahu, setpoint_rule, speed_rule, start_watcher, stop,
-  stop_after_a_second, until,
+  end_by, file_order, in_plant, outstanding_numbers, reported, save_ahu, setpoint_rule, short,
+  speed_rule, start_watcher, stop, stop_after_a_second, until, with_ahu_alone,
+}
+
+test "an order that's withdrawn before it opens covers nothing, and gets no verdict"
+    with scenarios {
+  with_ahu_alone(() => {
+    file_order("A", 5, 15, [setpoint_rule])
+    watching = start_watcher()
+    until(2)
+    remove_file("orders/A.json")
+    until(6)
+    save_ahu(21)
+    until(20)
+    stop(watching)
+    expect short(watching.stdout()) == """
+      baseline at 00:00: 2 values
+      A (Ann), 00:05 to 00:15: filed
+      A: withdrawn
+      unapproved: ahu.ini cooling/setpoint 20 -> 21 at 00:06
+      """
+    expect outstanding_numbers() == [1]
+    expect run_command("report state A")
+      == CommandResult { exit_code: 1, stderr: "workwatch: no order A is on record\n" }
+  })
 }
 
 test "setting the clock back into a closed window approves nothing" with scenarios {

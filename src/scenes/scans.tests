@@ -1,9 +1,10 @@
 // Changes that inotify doesn't report, and files that are out of view.
 import server/scenarios { main_host, wait, write_file }
 import ./plant {
-  Phase, Tenths, ahu, changes_on_record, file_order, in_plant, make_link, move_file, now, reported,
-  rule, save_ahu, save_fan, second, set_mode, setpoint_rule, short, speed_rule, start_watcher, stop,
-  stop_after_a_second, touch_ahu, until, verdict_of, write_unreported,
+  Phase, Tenths, ahu, changes_on_record, file_order, in_plant, make_link, move_file, now,
+  outstanding_numbers, reported, rule, save_ahu, save_fan, second, set_mode, setpoint_rule, short,
+  speed_rule, start_watcher, stop, stop_after_a_second, touch_ahu, until, verdict_of,
+  with_ahu_alone, write_unreported,
 }
 
 test "a change that inotify doesn't report is found by the scan at the next edge" with scenarios {
@@ -80,6 +81,31 @@ test "a verdict that's reached while the tree is only polled is marked" with sce
     expect watching.stderr().contains("polling")
     expect reported("A").starts_with("A (Ann), 00:05 to 00:15: fulfilled (uncertain)\n")
     expect reported("A").contains("\n  not watched between 00:02 and ")
+  })
+}
+
+test "a tree that goes and comes back is polled meanwhile, and is then followed again"
+    with scenarios {
+  with_ahu_alone(() => {
+    watching = start_watcher()
+    until(2)
+    move_file("plant", "away")
+    until(7)
+    move_file("away", "plant")
+    until(11)
+    save_ahu(20, alarm: 45)
+    stop_after_a_second(watching)
+    expect watching.stderr().count("polling") == 1
+    expect watching.stdout().contains("\nnot watched between ")
+    expect outstanding_numbers() == [1, 2, 3, 4, 5]
+    untimed = changes_on_record().map(line => line.cut_text(" between ").0.cut_text(" at ").0)
+    expect untimed.join("\n") == """
+      unapproved: ahu.ini cooling/setpoint 20 -> (none)
+      unapproved: ahu.ini cooling/alarm 30 -> (none)
+      unapproved: ahu.ini cooling/setpoint (none) -> 20
+      unapproved: ahu.ini cooling/alarm (none) -> 30
+      unapproved: ahu.ini cooling/alarm 30 -> 45
+      """
   })
 }
 

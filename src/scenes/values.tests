@@ -1,9 +1,9 @@
-// Encodings, line ends and the ways to spell a number.
+// Encodings, line ends, the ways to spell a number, and JSON's empty values.
 import server/scenarios { wait, write_file }
 import ../samples { latin1 }
 import ./plant {
   ahu, checksum, comment, commented, file_order, in_plant, reported, rule, setpoint_rule, short,
-  start_watcher, stop, until,
+  start_watcher, stop, until, with_ahu_alone,
 }
 
 // Watches ahu.ini alone under order A, and saves it every half second from second 6. Returns what
@@ -151,5 +151,32 @@ test "a job goes by the number that its setting ends at" with scenarios {
     _ = watch_saves([setpoint_rule], ahu(20), saves.map(save => copy save.bytes))
     expect reported("A").lines()[..2]
       == ["A (Ann), 00:05 to 00:15: {verdict}", "  {progress}: ahu.ini cooling/setpoint"]
+  })
+}
+
+test "README.md's four changes allow emptying an object and filling a list" with scenarios {
+  with_ahu_alone(() => {
+    write_file("plant/fan.json", `{"overrides":{"night":10},"zones":[]}`)
+    file_order("A", 5, 15, [
+      rule("fan.json", "overrides/night", `"remove": true`),
+      rule("fan.json", "overrides", `"one_of": [{}]`),
+      rule("fan.json", "zones[0]", `"min": 1, "max": 5`),
+      rule("fan.json", "zones", `"remove": true`),
+    ])
+
+    watching = start_watcher()
+    until(6)
+    write_file("plant/fan.json", `{"overrides":{},"zones":[3]}`)
+    until(16)
+    stop(watching)
+    expect reported() == """
+      A (Ann), 00:05 to 00:15: fulfilled
+        done: fan.json overrides/night
+        done: fan.json overrides
+        done: fan.json zones[0]
+        done: fan.json zones
+      Changes that no order covers: 0
+      Checked until 00:16
+      """
   })
 }

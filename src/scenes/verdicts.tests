@@ -5,6 +5,7 @@ import ../model { Job, Knob, Level, Move, Plan, Span }
 import ./plant {
   Mishap, books_on_record, end_by, file_order, in_plant, reported, rule, save_ahu, save_fan,
   seconds_at, setpoint_rule, short, speed_rule, start_watcher, stop, until, verdict_of,
+  with_ahu_alone,
 }
 
 test "a job that's done in its window is fulfilled" with scenarios {
@@ -46,6 +47,53 @@ test "an extra change exceeds the order, though it's put back at once" with scen
         not done: line/fan.json speed
         unapproved: ahu.ini cooling/alarm 30 -> 99 at 00:06; put back at 00:06
         unapproved: ahu.ini cooling/alarm 99 -> 30 at 00:06
+      Checked until 00:16
+      """
+  })
+}
+
+test "an order that opened before the first start is marked, and says when that was"
+    with scenarios {
+  with_ahu_alone(() => {
+    file_order("A", 0, 66, [setpoint_rule])
+    until(60)
+    watching = start_watcher()
+    until(63)
+    save_ahu(21)
+    until(67)
+    stop(watching)
+    expect short(watching.stdout()).starts_with("baseline at 01:00: ")
+    expect reported("A") == """
+      A (Ann), 00:00 to 01:06: fulfilled (uncertain)
+        done: ahu.ini cooling/setpoint
+        not watched before 01:00
+      Checked until 01:07
+      """
+  })
+}
+
+test "a job is partial if only one of two optional changes that go together is done"
+    with scenarios {
+  with_ahu_alone(() => {
+    allowed = `"min": 50, "max": 60, "optional": true, "together": "fans"`
+    for file in ["f1.cfg", "f2.cfg"] { write_file("plant/{file}", "speed = 50\n") }
+    file_order("A", 5, 15, [
+      setpoint_rule,
+      rule("f1.cfg", "speed", allowed),
+      rule("f2.cfg", "speed", allowed),
+    ])
+
+    watching = start_watcher()
+    until(6)
+    save_ahu(21)
+    write_file("plant/f1.cfg", "speed = 55\n")
+    until(16)
+    stop(watching)
+    expect reported("A") == """
+      A (Ann), 00:05 to 00:15: partial
+        done: ahu.ini cooling/setpoint
+        done: f1.cfg speed (optional, together: fans)
+        not done: f2.cfg speed (optional, together: fans)
       Checked until 00:16
       """
   })
