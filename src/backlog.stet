@@ -29,26 +29,46 @@ data Waiting {
   stage: Stage = :unknown,
   quiet_look: Moment? = none,  // the first look since the latest event
   seen: Sighting? = none,
-  unseen_saves: Int = 0,  // how many the events since the last look may stand for
-  is_late: Bool = false,  // One of those events was queued during a stall.
-  was_overwritten: Bool = false,  // A state that couldn't be believed was replaced by another.
-  is_unreported: Bool = false,  // A scan found a change, and no event has come for it.
-  is_old: Bool = false,  // It may have been changed long before it was first looked at.
-  may_return: Bool = false,  // That old state is gone unrecorded, and a save may bring it back.
-  was_cut_short: Bool = false,  // One that looked like a save was passed over as a stage of one.
+  unseen: UnseenSaves = UnseenSaves {},
+  age: Age = :recent,
+  doubts: Doubts = Doubts {},
 }
 
-// What the last look found. `closed_since` is none if the file had a writer.
+// How many saves the events since the last look may stand for, and whether one of those events was
+// queued during a stall. Together they show whether the stall may have hidden a save.
+data UnseenSaves { count: Int = 0, is_late: Bool = false }
+
+// A value that was set in downtime, while ignored or in a stall has to keep that time, even if it's
+// saved again before it's on record.
+type Age =
+  | recent
+  | earlier     // The file may have been changed long before it was first looked at.
+  | may_return  // That earlier state is gone unrecorded, and a save may bring it back.
+
+// The reasons to think that the file had a state which won't be on record. They decide whether the
+// orders that name it are marked.
+data Doubts {
+  may_have_lost_state: Bool = false,  // One was overwritten unrecorded, or a stall may hide one.
+  was_cut_short: Bool = false,  // One that looked like a save was passed over as a stage of one.
+  is_unreported: Bool = false,  // A scan found a change, and no event has come for it.
+}
+
+// What the last look found, and the first and last looks in a row that found it.
 data Sighting {
   reading: Reading,
   extent: Extent?,
   first: Now,
   last: Now,
-  closed_since: Duration?,
-  was_closed: Bool,
-  may_be_kept: Bool,  // It's of a known file or an old settings file, and isn't a fault.
-  is_overdue: Bool,   // It's of a new settings file that has outlasted its wait.
+  writer: Writer,
+  closed_since: Duration?,  // none if the file had a writer
+  footing: Footing,
 }
+
+// Whether a state is still recorded if it's overwritten while it waits.
+type Footing =
+  | passing      // It isn't, since it's a fault or may be a temporary file.
+  | established  // It is if it looked whole. It's of a known file or an earlier settings file.
+  | overdue      // It is. It's of a new settings file that has outlasted its wait.
 
 // A state of a file that can be believed, and when it was saved. `has_missed` is true if the file
 // may have had another save in that time.
@@ -56,14 +76,19 @@ pub data Save { reading: Reading, when: Interval, has_missed: Bool = false }
 
 // How long a file is given to reach its final state. Each wait ends, so that holding a file open
 // doesn't hide what's written to it.
-table patience(effect: Effect, writer: Writer) -> Duration {
-  :nothing         | _       => 0s
-  :sets_values     | :open   => longest_stall
-  :adds_split_file | :open   => longest_stall
-  :sets_values     | _       => 0s
-  _                | :open   => longest_wait
-  :removes_values  | :closed => 0s
-  _                | _       => shortest_life
+//
+// The first two rows keep an earlier state's values from getting the time of their return. The file
+// waits to be filled again, and keeps its interval.
+table patience(age: Age, effect: Effect, writer: Writer) -> Duration {
+  :may_return | _                | :open   => longest_wait
+  :may_return | :nothing         | _       => shortest_life
+  _           | :nothing         | _       => 0s
+  _           | :sets_values     | :open   => longest_stall
+  _           | :adds_split_file | :open   => longest_stall
+  _           | :sets_values     | _       => 0s
+  _           | _                | :open   => longest_wait
+  _           | :removes_values  | :closed => 0s
+  _           | _                | _       => shortest_life
 }
 
 const shortest_delay = 10ms
@@ -79,11 +104,11 @@ pub fn Backlog.add_reported(edit self, file: Str, activity: Activity, earliest: 
   edit waiting =
     @files.get_or_insert(file, Waiting { earliest, noticed: now.uptime, due: now.uptime })
   if waiting.earliest_if_reported.take() is some(later) { waiting.earliest = later }
-  waiting.is_unreported = false
+  waiting.doubts.is_unreported = false
   waiting.quiet_look = none
   if activity is :finished | :arrived | :left { waiting.due = now.uptime }
-  waiting.unseen_saves += waiting.saves_in(activity)
-  if now.is_late { waiting.is_late = true }
+  waiting.unseen.count += waiting.saves_in(activity)
+  if now.is_late { waiting.unseen.is_late = true }
   match activity {
     :writing => waiting.stage = :being_written(now.uptime)
     :finished => if waiting.stage is :being_written(at) {
@@ -100,8 +125,8 @@ pub fn Backlog.add_reported(edit self, file: Str, activity: Activity, earliest: 
 fn Waiting.saves_in(self, activity: Activity) -> Int {
   match activity {
     :arrived => 2  // Linux reports any number of renames in a row onto one name as one.
-    :created => if @stage is :gone and @unseen_saves > 0 { 0 } else { 1 }
-    :writing => if @stage is :being_written(_) and @unseen_saves > 0 { 0 } else { 1 }
+    :created => if @stage is :gone and @unseen.count > 0 { 0 } else { 1 }
+    :writing => if @stage is :being_written(_) and @unseen.count > 0 { 0 } else { 1 }
     :left => 1
     :finished | :other => 0
   }
@@ -124,8 +149,8 @@ pub fn Backlog.add_scanned(
     earliest_if_reported: caught_up,
     noticed: now.uptime,
     due: now.uptime + shortest_delay,
-    is_unreported: expects_event,
-    is_old: not expects_event,
+    age: if expects_event { :recent } else { :earlier },
+    doubts: Doubts { is_unreported: expects_event },
   }
 }
 
@@ -144,97 +169,66 @@ pub fn Backlog.last_extent(self, file: Str) -> Extent? { @files.get(file)?.seen?
 // file comes due again, and at once if what's returned is a save that this look found overwritten.
 pub fn Backlog.settle(edit self, file: Str, look: Look, effect: Effect, now: Now) -> Save? {
   edit waiting = @files.get(file) else panic("only a file that's due is looked at")
-  if waiting.seen is some(seen) and seen.reading != look.reading {
-    if seen.may_have_led_to(look) {
-      if seen.has_stalled() or (seen.was_closed and seen.extent?.size != 0) {
-        waiting.was_cut_short = true
-      }
-    } else if seen.was_a_save(look) {
-      save = waiting.save_of(seen.reading, seen.first, false)
-      waiting = Waiting {
-        earliest: seen.last.caught_up,
-        noticed: now.uptime,
-        due: now.uptime,
-        stage: waiting.stage,
-        unseen_saves: waiting.unseen_saves,
-        is_late: waiting.is_late,
-      }
-
-      return save
-    } else {
-      waiting.was_overwritten = true
-      if waiting.is_old and value_count(look.reading) < value_count(seen.reading) {
-        waiting.may_return = true
-      }
-    }
-  }
-
+  if waiting.note_overwrite(look, now) is some(overwritten) { return overwritten }
   waiting.note_age(look, effect, now)
-  if waiting.may_have_missed_save(look, effect) {
-    waiting.was_overwritten = true
-    waiting.seen = none
+  waiting.account_for_saves(look, effect)
+
+  sighting = waiting.sighting_of(look, effect, now)
+  deadline = waiting.deadline_for(sighting, effect, look.ends_mid_line)
+  if now.uptime < deadline {
+    waiting.hold_back(sighting, deadline)
+    return none
   }
 
-  waiting.unseen_saves = 0
-  waiting.is_late = false
-  same = if waiting.seen?.reading == look.reading { waiting.seen } else { none }
-  first = same?.first else now
-  writer = waiting.writer_at(look, now)
-
-  // A closed file's wait starts again at each new state. Otherwise a temporary file that took long
-  // to write would be believed in the instant before it's renamed.
-  closed_since = if writer is :open { none } else { same?.closed_since else now.uptime }
-
-  // So does the wait for a last line to end. Otherwise one save could use it up for the next.
-  open_since = if look.ends_mid_line { first.uptime } else { waiting.noticed }
-
-  // An old state's values would get the time of their return. So the file waits as a known one does
-  // when it's emptied, and keeps its interval.
-  is_refilling = waiting.may_return and (effect is :nothing or writer is :open)
-  wait = patience(if is_refilling { :replaces_file } else { effect }, writer)
-  deadline = min((closed_since else open_since) + wait, waiting.noticed + longest_wait)
-  if now.uptime >= deadline {
-    save = waiting.save_of(look.reading, first, effect is :nothing)
-    @files.swap_remove(file)
-    return save
-  }
-
-  // A writer can restart that wait again and again. A new file would then leave no trace, since it
-  // may be in no order, so from here on it's recorded if it's overwritten or removed.
-  is_overdue = waiting.seen?.is_overdue == true
-    or (effect is :adds_split_file
-      and writer is :open
-      and now.uptime >= waiting.noticed + longest_stall)
-  is_established = effect is not :adds_split_file | :adds_opaque_file
-    or (effect is :adds_split_file and waiting.is_old and has_lasted(look, now))
-  waiting.seen = Sighting {
-    reading: look.reading,
-    extent: look.extent,
-    first,
-    last: now,
-    closed_since,
-    was_closed: writer is :closed,
-    may_be_kept: is_established and not look.is_fault,
-    is_overdue: is_overdue and not look.is_fault,
-  }
-
-  waiting.earliest_if_reported = none
-  waiting.quiet_look = waiting.quiet_look else now.wall
-
-  // Linux reports a close just before it stops counting the writer, so the first retries are quick.
-  retries_from = if waiting.stage is :saved(at, _) { at } else { waiting.noticed }
-  retry_delay = min(max(now.uptime - retries_from, shortest_delay), 1s)
-  may_settle_sooner = writer is :open or (writer is :unknown and waiting.stage is :saved(_, _))
-  waiting.due = if may_settle_sooner { min(now.uptime + retry_delay, deadline) } else { deadline }
-  none
+  save = waiting.save_of(sighting, is_unchanged: effect is :nothing)
+  @files.swap_remove(file)
+  save
 }
 
-// An old state has gone if the file is as it's on record, unless it has been at rest that way.
+// Deals with the state that was waiting, if this look finds another. If it was a save, returns it,
+// and the wait begins again for what came after it.
+fn Waiting.note_overwrite(edit self, look: Look, now: Now) -> Save? {
+  seen = try @seen
+  if seen.reading == look.reading { return none }
+  if seen.may_have_led_to(look) {
+    if seen.has_stalled() or (seen.writer is :closed and seen.extent?.size != 0) {
+      @doubts.was_cut_short = true
+    }
+
+    return none
+  }
+
+  if not seen.was_a_save(look) {
+    has_lost_values = value_count(look.reading) < value_count(seen.reading)
+    if @age is :earlier and has_lost_values { @age = :may_return }
+    @doubts.may_have_lost_state = true
+    return none
+  }
+
+  save = @save_of(seen, is_unchanged: false)
+  self = Waiting {
+    earliest: seen.last.caught_up,
+    noticed: now.uptime,
+    due: now.uptime,
+    stage: @stage,
+    unseen: @unseen,
+  }
+
+  save
+}
+
+// An earlier state has gone if the file is as it's on record, unless it has been at rest that way.
 fn Waiting.note_age(edit self, look: Look, effect: Effect, now: Now) {
-  if effect is not :nothing {
-    if @seen is none and now.wall - @earliest > shortest_life { @is_old = true }
-  } else if @is_old and look.reading is :values(_) {
-    if look.writer is :open or not has_lasted(look, now) { @may_return = true }
+  match @age {
+    :recent => if effect is not :nothing
+        and @seen is none
+        and now.wall - @earliest > shortest_life {
+      @age = :earlier
+    }
+    :earlier => if effect is :nothing and look.reading is :values(_) {
+      if look.writer is :open or not has_lasted(look, now) { @age = :may_return }
+    }
+    :may_return => {}
   }
 }
 
@@ -248,19 +242,87 @@ fn has_lasted(look: Look, now: Now) -> Bool {
 
 // After a stall, a look accounts for one save, if it finds something new. It accounts for none if
 // the file is kept open, since that writer's saves can't be counted.
-fn Waiting.may_have_missed_save(self, look: Look, effect: Effect) -> Bool {
+fn Waiting.account_for_saves(edit self, look: Look, effect: Effect) {
   is_new = if @seen is some(seen) { seen.reading != look.reading } else { effect is not :nothing }
   is_open = look.writer is :open or (look.writer is :unknown and @stage is :being_written(_))
-  @is_late and @unseen_saves > if is_new and not is_open { 1 } else { 0 }
+  accounted_for = if is_new and not is_open { 1 } else { 0 }
+  if @unseen.is_late and @unseen.count > accounted_for {
+    @doubts.may_have_lost_state = true
+    @seen = none
+  }
+
+  @unseen = UnseenSaves {}
+}
+
+// A look that finds the same as the last one carries that sighting on.
+fn Waiting.sighting_of(self, look: Look, effect: Effect, now: Now) -> Sighting {
+  same = if @seen?.reading == look.reading { @seen } else { none }
+  writer = @writer_at(look, now)
+  Sighting {
+    reading: look.reading,
+    extent: look.extent,
+    first: same?.first else now,
+    last: now,
+    writer,
+    closed_since: if writer is :open { none } else { same?.closed_since else now.uptime },
+    footing: @footing_of(look, effect, writer, now),
+  }
+}
+
+// A writer can restart a new settings file's wait again and again. It would then leave no trace,
+// since it may be in no order, so it stays overdue once its first wait is over.
+fn Waiting.footing_of(self, look: Look, effect: Effect, writer: Writer, now: Now) -> Footing {
+  if look.is_fault { return :passing }
+  if @seen?.footing == :overdue { return :overdue }
+  match effect {
+    :adds_split_file if writer is :open and now.uptime >= @noticed + longest_stall => :overdue
+    :adds_split_file if @age is not :recent and has_lasted(look, now) => :established
+    :adds_split_file | :adds_opaque_file => :passing
+    :nothing | :sets_values | :removes_values | :replaces_file => :established
+  }
+}
+
+// When a state is believed, if it lasts.
+fn Waiting.deadline_for(self, sighting: Sighting, effect: Effect, ends_mid_line: Bool) -> Duration {
+  // The wait for a last line to end starts again at each new state. Otherwise one save could use it
+  // up for the next.
+  open_since = if ends_mid_line { sighting.first.uptime } else { @noticed }
+
+  // So does a closed file's. Otherwise a temporary file that took long to write would be believed
+  // in the instant before it's renamed.
+  start = sighting.closed_since else open_since
+  min(start + patience(@age, effect, sighting.writer), @noticed + longest_wait)
+}
+
+// Keeps a state that can't be believed yet, and sets the time for the next look.
+fn Waiting.hold_back(edit self, take sighting: Sighting, deadline: Duration) {
+  @due = min(@retry_time(sighting) else deadline, deadline)
+  @earliest_if_reported = none
+  @quiet_look = @quiet_look else sighting.last.wall
+  @seen = sighting
+}
+
+// Returns none if no look before the deadline could settle the file.
+fn Waiting.retry_time(self, sighting: Sighting) -> Duration? {
+  may_settle_sooner =
+    sighting.writer is :open or (sighting.writer is :unknown and @stage is :saved(_, _))
+  if not may_settle_sooner { return none }
+
+  // Linux reports a close just before it stops counting the writer, so the first retries are quick.
+  since = if @stage is :saved(at, _) { at } else { @noticed }
+  sighting.last.uptime + min(max(sighting.last.uptime - since, shortest_delay), 1s)
+}
+
+fn Waiting.save_of(self, take sighting: Sighting, is_unchanged: Bool) -> Save {
+  when = Interval.between(@earliest, sighting.first.wall)
+  Save { reading: sighting.reading, when, has_missed: @doubts.suggest_missed_save(is_unchanged) }
 }
 
 // A file that grows into something new was saved slowly. One that grows into what it was before may
 // have lost its last lines and been put back. Whatever changed a file without an event may have
 // done so more than once.
-fn Waiting.save_of(self, reading: Reading, first_seen: Now, is_unchanged: Bool) -> Save {
-  when = Interval.between(@earliest, first_seen.wall)
-  has_missed = @was_overwritten or if is_unchanged { @was_cut_short } else { @is_unreported }
-  Save { reading, when, has_missed }
+fn Doubts.suggest_missed_save(self, is_unchanged: Bool) -> Bool {
+  @may_have_lost_state or if is_unchanged { @was_cut_short } else { @is_unreported }
 }
 
 // A save that was written and promptly closed is whole, even if another program keeps the file
@@ -282,7 +344,11 @@ fn Sighting.may_have_led_to(self, next: Look) -> Bool { @extent?.size == 0 or ne
 
 // A writer that overwrites in place leaves a mix of old and new bytes, but not for long.
 fn Sighting.was_a_save(self, next: Look) -> Bool {
-  not next.is_fault and (@is_overdue or (@may_be_kept and (@was_closed or @has_stalled())))
+  not next.is_fault and match @footing {
+    :passing => false
+    :established => @writer is :closed or @has_stalled()
+    :overdue => true
+  }
 }
 
 fn Sighting.has_stalled(self) -> Bool { @last.uptime - @first.uptime >= longest_stall }
