@@ -4,6 +4,7 @@ import ./findings { Change, Finding, Interval, approves_at }
 import ./ignoring { Ignoring }
 import ./orders { Item, Order, Window }
 import ./snapshot { Baseline, Reading, Snapshot }
+import ./upgrades { Upgrade }
 import ./values { Values }
 import ./verdicts { Outcome }
 
@@ -16,12 +17,15 @@ pub type Entry =
   | gap(Interval)  // Saves may have been missed in this time.
   | missed(MissedSave)
   | closed(ClosedOrder)
-  | split(SplitFile)  // A file that an earlier version read another way has these values.
-  | reads_latin1(since: Moment)  // From here on, no INI file is opaque just for being in Latin-1.
-  | reads_cr(since: Moment)  // The same, and a lone CR has ended a line in every INI file.
-  | unread(LargeFile)  // A file that an earlier version knew by its checksum was found untouched.
-  | skips_large(since: Moment)  // From here on, a file of over 256 MB is never read.
   | ignoring(Ignoring)  // These patterns replace any earlier ones.
+  // The rest are for upgrading a record that an earlier version wrote. See upgrades.stet.
+  | split(SplitFile)  // A file that an earlier version read another way has these values.
+  | unread(LargeFile)  // A file that an earlier version knew by its checksum was found untouched.
+  | reads_cr(since: Moment)  // From here on, INI files may be Latin-1, and a lone CR ends a line.
+  | skips_large(since: Moment)  // From here on, a file of over 256 MB is never read.
+  // Only the version before `reads_cr` wrote this, and it has no effect now. It has to stay, since
+  // a journal with an unknown entry is refused as damaged.
+  | reads_latin1(since: Moment)
 
 pub data ClosedOrder { order: Order, outcome: Outcome }
 pub data MissedSave { file: Text, when: Interval }  // It was seen, but couldn't be believed.
@@ -37,9 +41,8 @@ pub data BlindSpot { path: Text, since: Moment, until: Moment? }
 data Spell {
   patterns: List<Text>,
   since: Moment,
-  hidden: Map<Text, Moment>,  // what was already out of view, and since when
-  is_before_cr: Bool,
-  is_before_large: Bool,
+  hidden: Map<Text, Moment>,    // what was already out of view, and since when
+  upgrades_due: List<Upgrade>,  // those that the record still needed when it began
 }
 
 // When a file that the spell ignores was last in view.
@@ -54,8 +57,7 @@ fn Spell.last_in_view(self, file: Str) -> Moment {
 
 pub type Ledger {
   pub readonly started: Moment? = none,
-  pub readonly is_upgraded: Bool = false,
-  pub readonly skips_large: Bool = false,
+  pub readonly upgraded: Set<Upgrade> = Set(),
   pub readonly known: Snapshot,
   pub readonly open: Map<Text, Order> = Map(),  // These include orders that haven't opened yet.
   pub readonly closed: Map<Text, ClosedOrder> = Map(),
@@ -156,20 +158,19 @@ pub fn Ledger.apply(edit self, entry: Entry) {
       @open.swap_remove(closing.order.id)
       if not @closed.has(closing.order.id) { @closed[closing.order.id] = closing }
     }
-    :split(split) => @known.split(split.file, split.values)
-    :reads_latin1(_) => {}
-    :reads_cr(_) => @is_upgraded = true
-    :unread(large) => @known.stop_reading(large.file, large.description, large.since)
-    :skips_large(_) => @skips_large = true
     :ignoring(Ignoring { patterns, since }) => if @spells.last()?.patterns != patterns {
       @spells.push(Spell {
         patterns,
         since,
         hidden: Map.of_pairs(@known.hidden()),
-        is_before_cr: @started is not none and not @is_upgraded,
-        is_before_large: @started is not none and not @skips_large,
+        upgrades_due: Upgrade.all.filter(each => @started is not none and not @upgraded.has(each)),
       })
     }
+    :split(split) => @known.split(split.file, split.values)
+    :unread(large) => @known.stop_reading(large.file, large.description, large.since)
+    :reads_cr(_) => @upgraded.add(:ini_files)
+    :skips_large(_) => @upgraded.add(:large_files)
+    :reads_latin1(_) => {}
   }
 }
 
@@ -234,19 +235,14 @@ pub fn Ledger.with_time_ignored(self, file: Str, when: Interval) -> Interval {
 
 // An upgrade leaves out the files that are being ignored, so each has it once it's followed again.
 // `downtime` is the time before the run that asks.
-pub fn Ledger.has_reread(self, file: Str, downtime: Interval) -> Bool {
-  @is_upgraded and not @is_ignored_since(file, downtime, spell => spell.is_before_cr)
-}
-
-pub fn Ledger.has_hashed(self, file: Str, downtime: Interval) -> Bool {
-  @skips_large and not @is_ignored_since(file, downtime, spell => spell.is_before_large)
-}
-
-fn Ledger.is_ignored_since(self, file: Str, downtime: Interval, test: fn(Spell) -> Bool) -> Bool {
+pub fn Ledger.has_upgraded(self, upgrade: Upgrade, file: Str, downtime: Interval) -> Bool {
+  if not @upgraded.has(upgrade) { return false }
   earliest = @with_time_ignored(file, downtime).earliest
-  @spells.any(
-    spell => test(spell) and earliest <= spell.since and ignoring.matches(spell.patterns, file)
-  )
+  not @spells.any(spell => {
+    spell.upgrades_due.has(upgrade)
+      and earliest <= spell.since
+      and ignoring.matches(spell.patterns, file)
+  })
 }
 
 // Returns an entry for each value that differs from the last known one. A file that was read both

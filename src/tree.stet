@@ -70,8 +70,9 @@ fn Intake.extent(self) -> Extent {
 
 fn Intake.checksum(self) -> Text { "{checksum_prefix}{codec.hex(@hash.digest())}" }
 
-// How an earlier version followed an INI file, if it's to be read that way too.
-pub type Earlier = by_checksum | by_values
+// The ways in which an earlier version read a file, if a look is to read it so too.
+pub data OldWays { ini: OldIniWay? = none, hashes_any_size: Bool = false }
+pub type OldIniWay = by_checksum | by_values
 
 fn base_name(file: Str) -> Str { file.cut_last('/').1 else file }
 
@@ -122,23 +123,19 @@ pub fn read_file(top: Path, file: Str) -> Reading {
 }
 
 // Reads a file, and finds out whether that may have been in the middle of a save. `last` is what
-// the look before this one read. `hashes_any_size` is for comparing with an earlier version's
-// record.
-pub fn look(
-  top: Path,
-  file: Str,
-  earlier: Earlier? = none,
-  last: Extent? = none,
-  hashes_any_size: Bool = false,
-) -> Look {
-  claim before io.File.read_with(max_bytes: limit) { limit <= 268_435_456 or hashes_any_size }
+// the look before this one read.
+pub fn look(top: Path, file: Str, last: Extent? = none, old_ways: OldWays = OldWays {}) -> Look {
+  claim before io.File.read_with(max_bytes: limit) {
+    limit <= 268_435_456 or old_ways.hashes_any_size
+  }
+
   claim io.File.read_with.calls.size <= 1
 
-  var intake = Intake { ..Intake.new(last), hashes_any_size }
+  var intake = Intake { ..Intake.new(last), hashes_any_size: old_ways.hashes_any_size }
   {
     folder = io.Folder.open_to_read(top)
     before = folder.stat(file)
-    reading = read_in(folder, file, earlier, edit intake)
+    reading = read_in(folder, file, old_ways.ini, edit intake)
 
     // In this order, a writer that was at work during the read is either still there or has left
     // the file different.
@@ -156,7 +153,7 @@ pub fn look(
     ends_mid_line = formats.format_of(file) == :ini
       and intake.last_byte is some(last_byte)
       and last_byte is not '\n' | '\r'
-    large_checksum = if hashes_any_size and intake.large_size is not none {
+    large_checksum = if intake.hashes_any_size and intake.large_size is not none {
       intake.checksum()
     } else {
       none
@@ -190,7 +187,7 @@ fn reading_for(failure: io.Error) -> Reading {
   if is_gone(failure) { :values(Map()) } else { :opaque("unreadable") }
 }
 
-fn read_in(folder: io.Folder, file: Str, earlier: Earlier?, edit intake: Intake) -> Reading {
+fn read_in(folder: io.Folder, file: Str, old_way: OldIniWay?, edit intake: Intake) -> Reading {
   // So the claims on read_with cover every byte that's read.
   claim never uses files except [
     io.File.read_with,
@@ -203,7 +200,7 @@ fn read_in(folder: io.Folder, file: Str, earlier: Earlier?, edit intake: Intake)
 
   stat = folder.stat(file) else return :values(Map())
   match stat.kind {
-    :file => read_regular(folder.open(file), formats.format_of(file), earlier, edit intake)
+    :file => read_regular(folder.open(file), formats.format_of(file), old_way, edit intake)
     :folder => {
       _ = folder.list(file)  // A folder only counts as a setting while this fails.
       :values(Map())
@@ -216,7 +213,7 @@ fn read_in(folder: io.Folder, file: Str, earlier: Earlier?, edit intake: Intake)
 fn read_regular(
   file: io.File,
   format: formats.Format?,
-  earlier: Earlier?,
+  old_way: OldIniWay?,
   edit intake: Intake,
 ) -> Reading {
   stat = file.stat()
@@ -239,7 +236,7 @@ fn read_regular(
   parsed = formats.parse(known, contents)
   if parsed is none or not intake.is_for_scan { intake.add(contents) }
   found = parsed else return :opaque(intake.checksum())
-  match earlier {
+  match old_way {
     some(:by_checksum) => :both(found, intake.checksum())
     some(:by_values)
       if formats.parse_ini_as_before(contents) is some(misread) and misread != found =>

@@ -7,14 +7,14 @@ import unix
 import ./backlog { Activity, Backlog, Now }
 import ./feed { Feed }
 import ./findings { Interval }
-import ./formats
 import ./ignoring { Ignoring }
 import ./journal { Journal }
-import ./ledger { Entry, LargeFile, Ledger, MissedSave }
+import ./ledger { Entry, Ledger, MissedSave }
 import ./order_folder { OrderFolder }
 import ./report
 import ./snapshot { Baseline }
 import ./tree
+import ./upgrades { Upgrade, Upgrader }
 
 pub data Folders { settings: Path, orders: Path, state: Path }
 
@@ -42,17 +42,15 @@ type Watcher {
   feed: Feed,
   backlog: Backlog,
   orders: OrderFolder,
+  upgrader: Upgrader,
   started: MonotonicTime,
   last_round: Moment,
   last_scan: Moment,
   next_scan: Duration = 0s,
   give_up_listing: Duration? = none,
   next_orders: Duration = 0s,
-  to_reread: Set<Text> = Set(),   // INI files that an earlier version may have read another way
-  to_hash: Set<Text> = Set(),     // files that it knew by their checksums, and may now be too large
   unwritten: List<Entry> = [],    // in the ledger, and not yet in the journal
   unannounced: List<Entry> = [],  // in the journal, and not yet committed
-  has_scanned: Bool = false,
   is_watch_failing: Bool = false,
   is_disk_failing: Bool = false,
 }
@@ -91,6 +89,7 @@ fn Watcher.start(folders: Folders, patterns: [Text]) -> Watcher {
     feed: Feed.new(folders.settings, checked_until),
     backlog: Backlog.new(),
     orders: OrderFolder.new(folders.orders),
+    upgrader: Upgrader.new(),
     started: Clock.monotonic(),
     last_round: now,
     last_scan: checked_until,
@@ -102,12 +101,7 @@ fn Watcher.start(folders: Folders, patterns: [Text]) -> Watcher {
   }
 
   if watcher.books.started is none { watcher.take_baseline(now) }
-  known = watcher.books.known
-  downtime = Interval.between(checked_until, now)
-  watcher.to_hash = Set.of(known.file_names().filter(file => {
-    known.has_checksum(file) and not watcher.books.has_hashed(file, downtime)
-  }))
-
+  watcher.upgrader.note_start(watcher.books, Interval.between(checked_until, now))
   watcher
 }
 
@@ -119,8 +113,7 @@ fn Watcher.take_baseline(edit self, at: Moment) {
 
   _ = @feed.note_scan(at)
   @record(:baseline(baseline))
-  @record(:reads_cr(at))
-  @record(:skips_large(at))
+  for upgrade in Upgrade.all { @record(upgrade.entry(at)) }
   @save()
 }
 
@@ -219,14 +212,11 @@ fn Watcher.work(edit self) {
   for file in due { @examine(file) }
   if @is_scan_due(now) {
     @save_or_warn()  // A scan can take a while.
-    @scan()
+    found = @scan()
+    @upgrader.note_scan(@books, found.differing, found.since_last, found.is_complete)
   }
 
-  if not @books.is_upgraded and @has_scanned and @to_reread.is_empty() {
-    @record(:reads_cr(now.wall))
-  }
-
-  if not @books.skips_large and @to_hash.is_empty() { @record(:skips_large(now.wall)) }
+  for entry in @upgrader.finished(@books, now.wall) { @record(entry) }
   @close_orders()
   @save_or_warn()
 }
@@ -268,10 +258,10 @@ fn Watcher.close_orders(edit self) {
 
 fn Watcher.examine(edit self, file: Str) {
   look = @look_at(file)
-  @upgrade_large_file(file, look)
+  if @upgrader.note_look(@books, file, look, @last_scan) is some(entry) { @record(entry) }
   effect = @books.known.effect_of(file, look.reading)
   save = @backlog.settle(file, look, effect, @now()) else return
-  @to_reread.swap_remove(file)
+  @upgrader.note_save(file)
   if save.has_missed and @books.follows(file) {
     @record(:missed(MissedSave { file, when: save.when }))
   }
@@ -286,22 +276,7 @@ fn Watcher.look_at(self, file: Str) -> tree.Look {
     return tree.Look { reading: :values(Map()), writer: :unknown }
   }
 
-  tree.look(@top, file, @earlier_way(file), @backlog.last_extent(file), @to_hash.has(file))
-}
-
-// An earlier version knew even a large file by its checksum. One read shows whether it's untouched.
-fn Watcher.upgrade_large_file(edit self, file: Str, look: tree.Look) {
-  if not look.is_fault { @to_hash.swap_remove(file) }
-  if look.large_checksum is some(checksum)
-      and @books.known.description_of(file) == :text(checksum)
-      and look.reading is :opaque(description) {
-    @record(:unread(LargeFile { file, description, since: @last_scan }))
-  }
-}
-
-fn Watcher.earlier_way(self, file: Str) -> tree.Earlier? {
-  if not @to_reread.has(file) { return none }
-  if @books.known.has_checksum(file) { :by_checksum } else { :by_values }
+  tree.look(@top, file, @backlog.last_extent(file), @upgrader.old_ways(@books, file))
 }
 
 // A scan at each edge of a window puts an unreported change on the right side of it. But an event
@@ -317,12 +292,17 @@ fn Watcher.is_scan_due(self, now: Now) -> Bool {
     )
 }
 
-fn Watcher.scan(edit self) {
+// The files that a scan found to differ from the record, and the time since the one before it.
+data Scan { differing: Set<Text>, since_last: Interval, is_complete: Bool }
+
+// Reads the whole tree, and puts each file that differs from the record on the backlog.
+fn Watcher.scan(edit self) -> Scan {
   @ensure_watch_or_warn()
   started = Clock.now()
+  since_last = Interval.between(@last_scan, started)
   listing = tree.list(@top)
   for file in listing.files {
-    if @ignores(file) { @note_ignored(file, Interval.between(@last_scan, started)) }
+    if @ignores(file) { @note_ignored(file, since_last) }
   }
 
   var files = Set.of(listing.files)
@@ -337,17 +317,8 @@ fn Watcher.scan(edit self) {
       or (is_blind and not @books.known.has(file) and @books.follows(file))
   })
 
-  @to_hash.retain(file => differing.has(file))
   now = @now()
   for file in differing {
-    // Earlier versions didn't read Latin-1, or end a line at a lone CR, so the file may be
-    // untouched.
-    if not @has_scanned
-        and formats.format_of(file) == :ini
-        and not @books.has_reread(file, Interval.between(@last_scan, started)) {
-      @to_reread.add(file)
-    }
-
     last_scan = @books.known.last_in_view(file, @last_scan)
     caught_up = @books.known.last_in_view(file, @feed.caught_up)
     @backlog.add_scanned(file, last_scan, caught_up, expects_event: not is_blind, now: now)
@@ -358,11 +329,10 @@ fn Watcher.scan(edit self) {
   if listing.unlisted.any(folder => @books.known.hidden_since(folder) is none) {
     give_up = @give_up_listing else now.uptime + scan_period
     @give_up_listing = give_up
-    if now.uptime < give_up { return }
+    if now.uptime < give_up { return Scan { differing, since_last, is_complete: false } }
   }
 
   @give_up_listing = none
-  @has_scanned = true
   if @feed.note_scan(started) is some(blind_since) {
     @record(:gap(Interval.between(blind_since, started)))
   }
@@ -370,6 +340,7 @@ fn Watcher.scan(edit self) {
   @last_scan = started
   @next_scan = now.uptime + scan_period
   @orders.forget_reads()
+  Scan { differing, since_last, is_complete: true }
 }
 
 // With no watch, as while the tree is missing, there's a scan in every round.
