@@ -82,7 +82,7 @@ Timing
 - A known file's unfinished last line puts off its other values for up to a minute, if the writer keeps the file open and changes that line every second or so. What's then put back or removed only marks the orders that name the file.
 - If an unfinished last line keeps a new settings file waiting past its first 2 seconds, the state that was last seen is recorded once it's overwritten or removed, with that line as it stood.
 - A file of over 256 MB counts as having only grown whenever it's larger than at the last look.
-- A state that was seen and isn't recorded counts as a time out of view, which marks the orders that name the file. That's unless it was a stage of a save: the file then grew into something new, or it grew back and had neither stalled for 2 seconds nor been closed with anything in it.
+- A state that was seen and isn't recorded counts as a time out of view, which marks the orders that name the file. That's unless it was a stage of a save: the file then grew into something new, or it grew back and had neither paused for 2 seconds nor been closed with anything in it.
 - So does a stall of over a second in which a file was saved, unless that can only have been one save, it changed something, and nobody has the file open. One write in place, one link or one removal can be told from several. A rename onto the file can't, even from inside the tree, and nor can a file that's created and then written, since it may have been linked in.
 - A folder or a link that comes or goes during such a stall puts all that's below it out of view.
 - Times are by the machine's clock, in UTC, and are good to a second. A change gets an interval if the save was slow, or the watcher was frozen or busy.

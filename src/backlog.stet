@@ -80,13 +80,13 @@ pub data Save { reading: Reading, when: Interval, has_missed: Bool = false }
 // The first two rows keep an earlier state's values from getting the time of their return. The file
 // waits to be filled again, and keeps its interval.
 table patience(age: Age, effect: Effect, writer: Writer) -> Duration {
-  :may_return | _                | :open   => longest_wait
+  :may_return | _                | :open   => longest_hold
   :may_return | :nothing         | _       => shortest_life
   _           | :nothing         | _       => 0s
-  _           | :sets_values     | :open   => longest_stall
-  _           | :adds_split_file | :open   => longest_stall
+  _           | :sets_values     | :open   => longest_pause
+  _           | :adds_split_file | :open   => longest_pause
   _           | :sets_values     | _       => 0s
-  _           | _                | :open   => longest_wait
+  _           | _                | :open   => longest_hold
   _           | :removes_values  | :closed => 0s
   _           | _                | _       => shortest_life
 }
@@ -94,8 +94,8 @@ table patience(age: Age, effect: Effect, writer: Writer) -> Duration {
 const shortest_delay = 10ms
 const longest_close = 100ms  // from a save's last write
 const shortest_life = 1s     // of a file that isn't a temporary one
-const longest_stall = 2s
-const longest_wait = 1m
+const longest_pause = 2s     // of a writer in the middle of a save
+const longest_hold = 1m      // of any file on the backlog
 
 pub fn Backlog.new() -> Backlog { Backlog {} }
 
@@ -191,7 +191,7 @@ fn Waiting.note_overwrite(edit self, look: Look, now: Now) -> Save? {
   seen = try @seen
   if seen.reading == look.reading { return none }
   if seen.may_have_led_to(look) {
-    if seen.has_stalled() or (seen.writer is :closed and seen.extent?.size != 0) {
+    if seen.has_paused() or (seen.writer is :closed and seen.extent?.size != 0) {
       @doubts.was_cut_short = true
     }
 
@@ -275,7 +275,7 @@ fn Waiting.footing_of(self, look: Look, effect: Effect, writer: Writer, now: Now
   if look.is_fault { return :passing }
   if @seen?.footing == :overdue { return :overdue }
   match effect {
-    :adds_split_file if writer is :open and now.uptime >= @noticed + longest_stall => :overdue
+    :adds_split_file if writer is :open and now.uptime >= @noticed + longest_pause => :overdue
     :adds_split_file if @age is not :recent and has_lasted(look, now) => :established
     :adds_split_file | :adds_opaque_file => :passing
     :nothing | :sets_values | :removes_values | :replaces_file => :established
@@ -291,7 +291,7 @@ fn Waiting.deadline_for(self, sighting: Sighting, effect: Effect, ends_mid_line:
   // So does a closed file's. Otherwise a temporary file that took long to write would be believed
   // in the instant before it's renamed.
   start = sighting.closed_since else open_since
-  min(start + patience(@age, effect, sighting.writer), @noticed + longest_wait)
+  min(start + patience(@age, effect, sighting.writer), @noticed + longest_hold)
 }
 
 // Keeps a state that can't be believed yet, and sets the time for the next look.
@@ -346,9 +346,9 @@ fn Sighting.may_have_led_to(self, next: Look) -> Bool { @extent?.size == 0 or ne
 fn Sighting.was_a_save(self, next: Look) -> Bool {
   not next.is_fault and match @footing {
     :passing => false
-    :established => @writer is :closed or @has_stalled()
+    :established => @writer is :closed or @has_paused()
     :overdue => true
   }
 }
 
-fn Sighting.has_stalled(self) -> Bool { @last.uptime - @first.uptime >= longest_stall }
+fn Sighting.has_paused(self) -> Bool { @last.uptime - @first.uptime >= longest_pause }

@@ -1,7 +1,7 @@
 // The kernel's reports of changes in the tree, and how old they can be.
 //
 // inotify's events carry no time. One that wakes a waiting watcher has just happened, but one that
-// was queued while the watcher was busy, stopped or asleep may be as old as that spell.
+// was queued while the watcher was busy, stopped or asleep may be as old as that stall.
 import file_watch
 import io
 import sockets
@@ -27,7 +27,7 @@ pub type Feed {
   top: Path,
   watch: file_watch.TreeWatch? = none,
   watched: io.Stat? = none,
-  // Every event from before this has been returned, or is from a blind spell that a scan has ended.
+  // Every event from before this has been returned, or is from a gap that a scan has ended.
   pub readonly caught_up: Moment,
   // Events have been missed since this, so a scan is needed.
   pub readonly blind_since: Moment?,
@@ -48,19 +48,19 @@ pub fn Feed.new(top: Path, caught_up: Moment) -> Feed {
 pub fn Feed.ensure_watch(edit self) {
   if @watch is not none { return }
   @watched = io.stat(@top)
-  @watch = file_watch.watch_tree(@top, [tree.ignored_folder])
+  @watch = file_watch.watch_tree(@top, [tree.git_folder])
 }
 
-// Notes a scan of the whole tree. If it ended a blind spell, returns when that began. It makes up
-// for no other events, since only they show a value that was put back.
+// Notes a scan of the whole tree. If it ended a gap in the events, returns when that began. It
+// makes up for no other events, since only they show a value that was put back.
 pub fn Feed.note_scan(edit self, started: Moment) -> Moment? {
   if @blind_since is none { return none }
   (@caught_up, @last_emptied) = (started, started)
   if @watch is none { none } else { @blind_since.take() }
 }
 
-// If events are being missed, returns since when, and counts the rest of that spell from `now`.
-pub fn Feed.restart_blind_spell(edit self, now: Moment) -> Moment? {
+// If events are being missed, returns since when, and counts the rest of that gap from `now`.
+pub fn Feed.restart_gap(edit self, now: Moment) -> Moment? {
   if @blind_since is none { none } else { replace(edit @blind_since, now) }
 }
 

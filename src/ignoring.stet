@@ -1,6 +1,7 @@
 // The files that a run of the watcher is told to leave alone.
 import glob
 import json { Json }
+import ./tree
 
 // The patterns of a run, which has to account for all that has changed since `since`.
 pub data Ignoring { patterns: List<Text>, since: Moment }
@@ -13,6 +14,6 @@ pub fn matches(patterns: [Text], file: Str) -> Bool {
   patterns.any(pattern => {
     // Of the library's special characters, only `*` is special here.
     escaped = pattern.replace(`\`, `\\`).replace("?", `\?`)
-    glob.matches_wildcard(escaped, file.cut_last('/').1 else file)
+    glob.matches_wildcard(escaped, tree.base_name(file))
   })
 }

@@ -23,7 +23,7 @@ type Word = List<Symbol> where it.size <= 6
 
 fn spelled(word: [Symbol]) -> Text { word.map(symbol => "{symbol.char}").join("") }
 
-// The ticket's rule, a character at a time.
+// README.md's rule, a character at a time.
 fn fits(pattern: [Symbol], name: [Symbol]) -> Bool {
   first = pattern.first() else return name.is_empty()
   if first is not :star {

@@ -37,22 +37,17 @@ pub Entry is Json { is_saved = true }
 // hasn't ended.
 pub data BlindSpot { path: Text, since: Moment, until: Moment? }
 
-// Runs in a row that had the same patterns, or none. It lasts until the next spell's `since`.
-data Spell {
+// Runs in a row that had the same patterns, or none. It lasts until the next period's `since`.
+data PatternPeriod {
   patterns: List<Text>,
   since: Moment,
   hidden: Map<Text, Moment>,    // what was already out of view, and since when
   upgrades_due: List<Upgrade>,  // those that the record still needed when it began
 }
 
-// When a file that the spell ignores was last in view.
-fn Spell.last_in_view(self, file: Str) -> Moment {
-  var earliest = @since
-  for at, byte in file.bytes {
-    if byte == '/' and @hidden.get(file[..at]) is some(since) { earliest = min(earliest, since) }
-  }
-
-  earliest
+// When a file that the period ignores was last in view.
+fn PatternPeriod.last_in_view(self, file: Str) -> Moment {
+  snapshot.last_in_view(file, @since, folder => @hidden.get(folder))
 }
 
 pub type Ledger {
@@ -66,7 +61,7 @@ pub type Ledger {
   latest_so_far: List<Moment> = [],  // for each change, the latest time of it and those before it
   opened: Set<Text> = Set(),
   past_blind_spots: List<BlindSpot> = [],
-  spells: List<Spell> = [],
+  periods: List<PatternPeriod> = [],
 }
   // A recorded change is never removed or judged again.
   claim every method {
@@ -79,7 +74,8 @@ pub type Ledger {
   claim every id, order in @open { order.id == id }
   // A time in which files were ignored stays on record.
   claim every method {
-    (old @spells).size <= @spells.size and identical(@spells[..(old @spells).size], old @spells[..])
+    (old @periods).size <= @periods.size
+      and identical(@periods[..(old @periods).size], old @periods[..])
   }
   // A verdict is final.
   claim every method {
@@ -106,9 +102,9 @@ pub fn Ledger.apply(edit self, entry: Entry) {
   claim if entry is :ignoring(run) {
     @found == old @found
       and identical(@known, old @known)
-      and @spells.last() is some(spell)
-      and spell.patterns == run.patterns
-      and (spell.since == run.since or identical(@spells, old @spells))
+      and @periods.last() is some(period)
+      and period.patterns == run.patterns
+      and (period.since == run.since or identical(@periods, old @periods))
   }
 
   // An order whose opening is on record is fixed for good, whatever the clock says.
@@ -158,8 +154,8 @@ pub fn Ledger.apply(edit self, entry: Entry) {
       @open.swap_remove(closing.order.id)
       if not @closed.has(closing.order.id) { @closed[closing.order.id] = closing }
     }
-    :ignoring(Ignoring { patterns, since }) => if @spells.last()?.patterns != patterns {
-      @spells.push(Spell {
+    :ignoring(Ignoring { patterns, since }) => if @periods.last()?.patterns != patterns {
+      @periods.push(PatternPeriod {
         patterns,
         since,
         hidden: Map.of_pairs(@known.hidden()),
@@ -176,7 +172,7 @@ pub fn Ledger.apply(edit self, entry: Entry) {
 
 // Whether the latest run on record had patterns.
 pub fn Ledger.has_patterns(self) -> Bool {
-  @spells.last() is some(spell) and not spell.patterns.is_empty()
+  @periods.last() is some(period) and not period.patterns.is_empty()
 }
 
 pub fn Ledger.order(self, id: Str) -> read Order? {
@@ -204,29 +200,32 @@ pub fn Ledger.follows(self, file: Str) -> Bool {
     or @open.any((_, order) => order.items.names_file(file) or order.items.names_file_below(file))
 }
 
-// A save that may be as old as the end of a spell that ignored its file may be as old as its start.
+// A save that may be as old as the end of a period that ignored its file may be as old as its
+// start.
 pub fn Ledger.with_time_ignored(self, file: Str, when: Interval) -> Interval {
   claim result.earliest <= when.earliest and result.latest == when.latest
-  claim if every spell in @spells { not ignoring.matches(spell.patterns, file) } { result == when }
+  claim if every period in @periods { not ignoring.matches(period.patterns, file) } {
+    result == when
+  }
 
-  // It goes back through any number of spells in a row.
-  claim every first in 0..@spells.size, next in first + 1..@spells.size {
-    is_ignored = every at in first..next { ignoring.matches(@spells[at].patterns, file) }
+  // It goes back through any number of periods in a row.
+  claim every first in 0..@periods.size, next in first + 1..@periods.size {
+    is_ignored = every at in first..next { ignoring.matches(@periods[at].patterns, file) }
     if is_ignored
-        and when.earliest <= @spells[next].since <= when.latest
-        and (every at in first..next { @spells[at].since <= when.latest }) {
-      result.earliest <= @spells[first].since
+        and when.earliest <= @periods[next].since <= when.latest
+        and (every at in first..next { @periods[at].since <= when.latest }) {
+      result.earliest <= @periods[first].since
     }
   }
 
   var earliest = when.earliest
-  for at, spell in reverse @spells {
+  for at, period in reverse @periods {
     invariant earliest <= when.earliest
 
-    if @spells.get(at + 1)?.since is some(end)
+    if @periods.get(at + 1)?.since is some(end)
         and earliest <= end <= when.latest
-        and ignoring.matches(spell.patterns, file) {
-      earliest = min(earliest, spell.last_in_view(file))
+        and ignoring.matches(period.patterns, file) {
+      earliest = min(earliest, period.last_in_view(file))
     }
   }
 
@@ -238,10 +237,10 @@ pub fn Ledger.with_time_ignored(self, file: Str, when: Interval) -> Interval {
 pub fn Ledger.has_upgraded(self, upgrade: Upgrade, file: Str, downtime: Interval) -> Bool {
   if not @upgraded.has(upgrade) { return false }
   earliest = @with_time_ignored(file, downtime).earliest
-  not @spells.any(spell => {
-    spell.upgrades_due.has(upgrade)
-      and earliest <= spell.since
-      and ignoring.matches(spell.patterns, file)
+  not @periods.any(period => {
+    period.upgrades_due.has(upgrade)
+      and earliest <= period.since
+      and ignoring.matches(period.patterns, file)
   })
 }
 
@@ -387,7 +386,7 @@ pub fn Ledger.outcome_so_far(self, order: Order) -> Outcome {
 
   // Nor was one of its files ignored for any of its window.
   claim if result.verdict != :exceeded and not result.is_uncertain {
-    every at in 0..@spells.size { not @ignores_file_of(at, order) }
+    every at in 0..@periods.size { not @ignores_file_of(at, order) }
   }
 
   recent = @found[@count_before(order.window.opens)..]
@@ -428,10 +427,10 @@ spec fn Ledger.was_in_view(self, file: Str, window: Window) -> Bool {
 }
 
 spec fn Ledger.ignores_file_of(self, at: Int, order: Order) -> Bool {
-  @spells.get(at) is some(spell)
-    and spell.since < order.window.closes
-    and order.window.opens <= (@spells.get(at + 1)?.since else order.window.opens)
-    and any item in order.items.list { ignoring.matches(spell.patterns, item.setting.file) }
+  @periods.get(at) is some(period)
+    and period.since < order.window.closes
+    and order.window.opens <= (@periods.get(at + 1)?.since else order.window.opens)
+    and any item in order.items.list { ignoring.matches(period.patterns, item.setting.file) }
 }
 
 // A value that's changed and put back while nobody is watching leaves no trace.
@@ -448,19 +447,19 @@ pub fn Ledger.blind_spots_of(self, order: Order) -> List<BlindSpot> {
     + @ignored_in(order)
 }
 
-// A spot for each of the order's files, and each spell that ignored it during the window.
+// A spot for each of the order's files, and each period that ignored it during the window.
 fn Ledger.ignored_in(self, order: Order) -> List<BlindSpot> {
-  claim result.is_empty() == every at in 0..@spells.size { not @ignores_file_of(at, order) }
+  claim result.is_empty() == every at in 0..@periods.size { not @ignores_file_of(at, order) }
 
   var spots = List<BlindSpot>()
-  for at, spell in @spells {
-    until = @spells.get(at + 1)?.since
-    if order.window.closes <= spell.since or (until is some(end) and end < order.window.opens) {
+  for at, period in @periods {
+    until = @periods.get(at + 1)?.since
+    if order.window.closes <= period.since or (until is some(end) and end < order.window.opens) {
       continue
     }
 
-    ignored = order.items.files_where(file => ignoring.matches(spell.patterns, file))
-    spots.append(ignored.map(path => BlindSpot { path, since: spell.since, until }))
+    ignored = order.items.files_where(file => ignoring.matches(period.patterns, file))
+    spots.append(ignored.map(path => BlindSpot { path, since: period.since, until }))
   }
 
   spots

@@ -135,7 +135,7 @@ test "a verdict is marked if one of its files was ignored for any of its window"
   expect books.outcome_so_far(books.open["A"]).is_uncertain == is_marked
 }
 
-test "a save's interval goes back through just the spells in a row that ignored its file" {
+test "a save's interval goes back through just the periods in a row that ignored its file" {
   var books = Ledger.new()
   books.ignore(["a*"], 10)
   books.ignore(["b*"], 20)

@@ -10,6 +10,7 @@ import ./record
 import ./report
 import ./selection { Selection }
 import ./signoffs { Decision }
+import ./tree
 import ./watcher
 
 // Matches edits in a tree of controller settings to approved work orders.
@@ -129,8 +130,7 @@ fn sign_off(decision: Decision, options: Signing) {
 }
 
 fn check(file: cli.File) {
-  name = file.text().cut_last('/').1 else file.text()
-  id = orders.id_of(name)
+  id = orders.id_of(tree.base_name(file.text()))
     else fail Refusal { message: "{file.text()}: an order's file is named ID.json" }
   order = orders.parse(id, io.read(file.path())) catch orders.InvalidOrder(invalid) {
     fail Refusal { message: "{file.text()}: {invalid.reason}" }

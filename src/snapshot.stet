@@ -86,11 +86,16 @@ pub fn Snapshot.has_checksum(self, file: Str) -> Bool { is_checksum(@description
 // A file may have changed at any time while a folder above it couldn't be read. Returns when that
 // began, or else `otherwise`.
 pub fn Snapshot.last_in_view(self, file: Str, otherwise: Moment) -> Moment {
+  last_in_view(file, otherwise, folder => @hidden_since(folder))
+}
+
+// The same, for the folders that were out of view at some other time.
+pub fn last_in_view(file: Str, otherwise: Moment, hidden_since: fn(Str) -> Moment?) -> Moment {
+  claim result <= otherwise
+
   var earliest = otherwise
   for at, byte in file.bytes {
-    if byte == '/' and @files.get(file[..at])?.hidden_since is some(since) {
-      earliest = min(earliest, since)
-    }
+    if byte == '/' and hidden_since(file[..at]) is some(since) { earliest = min(earliest, since) }
   }
 
   earliest

@@ -14,7 +14,7 @@ const max_parsed_bytes = 16 << 20
 // A larger file isn't read at all, since the watcher sees nothing else meanwhile.
 const max_read_bytes = 256 << 20
 
-pub const ignored_folder = ".git"
+pub const git_folder = ".git"
 
 // Whether some program has the file open for writing. Linux only tells its owner and root.
 pub type Writer = open | closed | unknown
@@ -74,12 +74,13 @@ fn Intake.checksum(self) -> Text { "{checksum_prefix}{codec.hex(@hash.digest())}
 pub data OldWays { ini: OldIniWay? = none, hashes_any_size: Bool = false }
 pub type OldIniWay = by_checksum | by_values
 
-fn base_name(file: Str) -> Str { file.cut_last('/').1 else file }
+pub fn base_name(file: Str) -> Str { file.cut_last('/').1 else file }
 
-// Editors keep their backups, locks and swap files beside the file that's being edited.
-pub fn is_ignored(file: Str) -> Bool {
+// These are never followed, whatever the patterns. Editors keep their backups, locks and swap files
+// beside the file that's being edited.
+pub fn is_editor_or_git(file: Str) -> Bool {
   name = base_name(file)
-  name == ignored_folder
+  name == git_folder
     or name.ends_with("~")
     or name.starts_with(".#")
     or (name.starts_with("#") and name.ends_with("#"))
@@ -93,15 +94,17 @@ pub fn list(top: Path) -> Listing {
   var unlisted = List<Text>()
   entries = io.Folder.open_to_read(top)
       .walk(
-        enter: below => base_name(below) != ignored_folder,
-        on_failure: (below, _) => if not is_ignored(below) { unlisted.push(below) },
+        enter: below => base_name(below) != git_folder,
+        on_failure: (below, _) => if not is_editor_or_git(below) { unlisted.push(below) },
       ) catch e {
     return Listing { files: [], unlisted: if is_gone(e) { [] } else { [""] } }
   }
 
   var files = copy unlisted
   for entry in entries {
-    if entry.stat.kind is not :folder and not is_ignored(entry.name) { files.push(entry.name) }
+    if entry.stat.kind is not :folder and not is_editor_or_git(entry.name) {
+      files.push(entry.name)
+    }
   }
 
   Listing { files: files.sorted(), unlisted }

@@ -18,7 +18,7 @@ import ./upgrades { Upgrade, Upgrader }
 
 pub data Folders { settings: Path, orders: Path, state: Path }
 
-const longest_wait = 500ms
+const longest_listen = 500ms  // between two rounds
 const orders_period = 1s
 
 // A scan finds what inotify doesn't report, such as a write through a hard link or a mapping.
@@ -108,7 +108,7 @@ fn Watcher.start(folders: Folders, patterns: [Text]) -> Watcher {
 fn Watcher.take_baseline(edit self, at: Moment) {
   var baseline = Baseline { at, files: Map() }
   for file in tree.list(@top).files {
-    if not @ignores(file) { baseline.add(file, tree.read_file(@top, file)) }
+    if @triage(file) is :follow { baseline.add(file, tree.read_file(@top, file)) }
   }
 
   _ = @feed.note_scan(at)
@@ -117,21 +117,25 @@ fn Watcher.take_baseline(edit self, at: Moment) {
   @save()
 }
 
-fn Watcher.matches(self, name: Str) -> Bool { ignoring.matches(@patterns, name) }
+fn Watcher.matches_pattern(self, name: Str) -> Bool { ignoring.matches(@patterns, name) }
 
+type Handling = follow | ignore
+
+// Decides what `--ignore` makes of a name, and remembers a folder that's followed despite it.
+//
 // A folder's name is never matched. But a folder has nothing to record unless it can't be listed,
 // or the record has it out of view. Otherwise it's passed over, as an ignored file on record may
 // have had its name.
-fn Watcher.ignores(edit self, name: Str) -> Bool {
-  if not @matches(name) { return false }
+fn Watcher.triage(edit self, name: Str) -> Handling {
+  if not @matches_pattern(name) { return :follow }
   is_hidden = @books.known.hidden_since(name) is not none
   if tree.is_folder(@top, name) == true
       and (is_hidden or tree.read_file(@top, name) is :opaque(_)) {
     @hidden_folders.add(name)
-    return false
+    return :follow
   }
 
-  not (is_hidden and @hidden_folders.has(name))
+  if is_hidden and @hidden_folders.has(name) { :follow } else { :ignore }
 }
 
 fn Watcher.now(self) -> Now {
@@ -144,8 +148,8 @@ fn Watcher.now(self) -> Now {
 }
 
 fn Watcher.time_to_wait(self) -> Duration {
-  due = @backlog.next_due() else return longest_wait
-  min(max(due - @now().uptime, 1ms), longest_wait)
+  due = @backlog.next_due() else return longest_listen
+  min(max(due - @now().uptime, 1ms), longest_listen)
 }
 
 // Notes the events that come within `limit`, and returns any signal.
@@ -169,19 +173,19 @@ fn Watcher.note(edit self, event: unix.Change, since: Moment) {
   name = system.decode_file_name(event.name)
   if name.is_empty() { return }
   now = @now()
-  is_ignored = if event.is_folder { @ignores(name) } else { @matches(name) }
+  is_ignored = if event.is_folder { @triage(name) is :ignore } else { @matches_pattern(name) }
   if is_ignored {
     if not event.is_folder or (now.is_late and activity is not :other) {
       @note_ignored(name, Interval.between(since, now.wall))
     }
-  } else if not tree.is_ignored(name) {
+  } else if not tree.is_editor_or_git(name) {
     @backlog.add_reported(name, activity, @books.known.last_in_view(name, since), now)
   }
 
   // One event stands for all that was in a folder. What's in a new one is reported by itself.
   if event.is_folder and event.kind is not :created {
     for file in @books.known.files_below(name) {
-      if not @ignores(file) { @backlog.add_reported(file, :other, since, now) }
+      if @triage(file) is :follow { @backlog.add_reported(file, :other, since, now) }
     }
 
     if @books.known.hidden_since(name) is not none { @next_scan = 0s }
@@ -244,7 +248,7 @@ fn Watcher.close_orders(edit self) {
   if not @books.open.any((_, order) => order.window.closes <= checked_until) { return }
   now = Clock.now()
   @end_round(now)
-  if @feed.restart_blind_spell(now) is some(since) { @record(:gap(Interval.between(since, now))) }
+  if @feed.restart_gap(now) is some(since) { @record(:gap(Interval.between(since, now))) }
   due = @books.due_to_close(checked_until)
   for done, closing in due {
     invariant every id, _ in old @books.open {
@@ -272,7 +276,7 @@ fn Watcher.examine(edit self, file: Str) {
 
 fn Watcher.look_at(self, file: Str) -> tree.Look {
   // A name that a pattern matches is only followed as a folder's, and a file may have taken it.
-  if @matches(file) and tree.is_folder(@top, file) == false {
+  if @matches_pattern(file) and tree.is_folder(@top, file) == false {
     return tree.Look { reading: :values(Map()), writer: :unknown }
   }
 
@@ -302,12 +306,12 @@ fn Watcher.scan(edit self) -> Scan {
   since_last = Interval.between(@last_scan, started)
   listing = tree.list(@top)
   for file in listing.files {
-    if @ignores(file) { @note_ignored(file, since_last) }
+    if @triage(file) is :ignore { @note_ignored(file, since_last) }
   }
 
   var files = Set.of(listing.files)
   files.extend(@books.known.file_names())
-  files.retain(file => not @ignores(file))
+  files.retain(file => @triage(file) is :follow)
 
   // An order's file that's there with no values may be a new one, in the middle of being saved
   // again.

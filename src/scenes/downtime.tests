@@ -187,7 +187,7 @@ test "saving a value from before the window again doesn't get it covered" with s
   })
 }
 
-// How a file is taken away before its text is saved again. A writer that keeps it open may stall
+// How a file is taken away before its text is saved again. A writer that keeps it open may pause
 // between the lines, and may have begun before the watcher is back.
 type Resave = removed | emptied | kept_open(pause: Tenths, is_early: Bool)
 

@@ -112,7 +112,7 @@ test "a slow save of an approved value neither counts against an order nor marks
   })
 }
 
-test "a touch doesn't pass off a stalled save as whole" with scenarios {
+test "a touch doesn't pass off a paused save as whole" with scenarios {
   in_plant(() => {
     report = report_after_job(file => {
       rewrite(file, "[cooling]\nsetpoint = 2")
@@ -127,11 +127,11 @@ test "a touch doesn't pass off a stalled save as whole" with scenarios {
 }
 
 type Cut = Int where 1 <= it <= 26
-data Stall { after: Cut, lasts: Tenths, is_touched: Bool }
-type Stalls = List<Stall> where it.size <= 3
+data Pause { after: Cut, lasts: Tenths, is_touched: Bool }
+type Pauses = List<Pause> where it.size <= 3
 
-test "a slow save is one change, wherever it stalls and whoever else closes the file" (
-  stalls: Stalls,
+test "a slow save is one change, wherever it pauses and whoever else closes the file" (
+  pauses: Pauses,
 ) with scenarios {
   set_time_limit(120s)
   in_plant(() => {
@@ -139,11 +139,11 @@ test "a slow save is one change, wherever it stalls and whoever else closes the 
     _ = report_after_job(file => {
       file.resize(0)
       var written = 0
-      for stall in stalls.sorted_by(each => each.after) {
-        file.add(contents[written..stall.after])
-        written = stall.after
-        wait(200ms + 50ms * stall.lasts)
-        if stall.is_touched { touch_ahu() }
+      for pause in pauses.sorted_by(each => each.after) {
+        file.add(contents[written..pause.after])
+        written = pause.after
+        wait(200ms + 50ms * pause.lasts)
+        if pause.is_touched { touch_ahu() }
         wait(200ms)
       }
 
