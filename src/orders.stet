@@ -109,6 +109,11 @@ pub fn Items.names_file_below(self, folder: Str) -> Bool {
 
 // README.md's table of rules. It shares nothing with the code but std's comparison of two numbers.
 pub spec fn allows(rule: Allowed, value: Value?) -> Bool {
+  // These are checks on the definition below, and not further rules: leave to alter a setting is
+  // never leave to remove it, or to give it a value of another kind.
+  claim if result { (value is none) == (rule is :removal) }
+  claim if result and rule is :range(_) { value is some(:number(_)) }
+
   match (rule, value) {
     (:range(range), some(:number(number))) => is_in_range(number, range.min, range.max)
     (:one_of(choices), some(given)) => any choice in choices { is_same_value(choice, given) }
@@ -134,10 +139,6 @@ spec fn is_same_value(a: Value, b: Value) -> Bool {
 // `value` is none for a setting that was removed.
 pub fn Allowed.accepts(self, value: Value?) -> Bool {
   claim result == allows(self, value)
-
-  // Leave to alter a setting is never leave to remove it, or to give it a value of another kind.
-  claim if result { (value is none) == (self is :removal) }
-  claim if result and self is :range(_) { value is some(:number(_)) }
 
   match self {
     :range(range) => value is some(:number(number)) and range.has(number)

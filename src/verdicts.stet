@@ -46,6 +46,12 @@ spec fn was_begun(order: Order, inside: [Finding]) -> Bool {
 // A job was done if, inside the window, it was begun, the order covers a change that leaves the
 // setting other than it began, and all that came after was other orders' work.
 pub spec fn was_done(order: Order, item: Item, found: [Finding]) -> Bool {
+  // This is a check on the definition below, and not a further rule: a job isn't done if the
+  // window's last change to it was one that nobody covers.
+  claim if made_in_window(order, item, found).last() is some(last) and last.covered_by.is_empty() {
+    not result
+  }
+
   inside = made_in_window(order, item, found)
   was_begun(order, inside) and any at, finding in inside {
     finding.covered_by.has(order.id)
@@ -62,18 +68,6 @@ fn progress_of(order: Order, item: Item, found: [Finding]) -> Progress {
   claim (result == :done) == was_done(order, item, found)
   claim if result == :undone { was_begun(order, made_in_window(order, item, found)) }
   claim if result == :not_done { not was_begun(order, made_in_window(order, item, found)) }
-
-  // Only a change that this order covers can do the job.
-  claim if result == :done {
-    any finding in found {
-      finding.change.setting == item.setting and finding.covered_by.has(order.id)
-    }
-  }
-
-  // It isn't done if the window's last change to it was one that nobody covers.
-  claim if changes_to(item, order, found).last() is some(last) and last.covered_by.is_empty() {
-    result != :done
-  }
 
   inside = changes_to(item, order, found)
   began = inside.first()?.change.before
@@ -233,13 +227,8 @@ pub fn outcome_of(order: Order, found: [Finding], was_watched: Bool) -> Outcome 
     }
   }
 
-  // An unmarked "fulfilled" can be trusted: it was watched, and every change to its files that may
-  // have been in its window is covered.
-  claim if result.verdict == :fulfilled and not result.is_uncertain {
-    was_watched and every finding in found { not may_exceed(order, finding) }
-  }
-
-  // A mark has a reason, so a clean job that was watched gets none.
+  // It's marked exactly when there's a reason. So an unmarked "fulfilled" can be trusted, and a
+  // clean job that was watched gets no mark.
   claim result.is_uncertain
     == (result.verdict != :exceeded
       and (not was_watched or any finding in found {
