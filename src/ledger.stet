@@ -17,15 +17,15 @@ pub type Entry =
   | gap(Interval)  // Saves may have been missed in this time.
   | missed(MissedSave)
   | closed(ClosedOrder)
-  | ignoring(Ignoring)  // These patterns replace any earlier ones.
-  // The rest are for upgrading a record that an earlier version wrote. See upgrades.stet.
+  // The next five are for upgrading a record that an earlier version wrote. See upgrades.stet.
   | split(SplitFile)  // A file that an earlier version read another way has these values.
-  | unread(LargeFile)  // A file that an earlier version knew by its checksum was found untouched.
-  | reads_cr(since: Moment)  // From here on, INI files may be Latin-1, and a lone CR ends a line.
-  | skips_large(since: Moment)  // From here on, a file of over 256 MB is never read.
-  // Only the version before `reads_cr` wrote this, and it has no effect now. It has to stay, since
-  // a journal with an unknown entry is refused as damaged.
+  // Only an earlier version wrote this, and it has no effect now. It has to stay, since a journal
+  // with an unknown entry is refused as damaged.
   | reads_latin1(since: Moment)
+  | reads_cr(since: Moment)  // From here on, INI files may be Latin-1, and a lone CR ends a line.
+  | unread(LargeFile)  // A file that an earlier version knew by its checksum was found untouched.
+  | skips_large(since: Moment)  // From here on, a file of over 256 MB is never read.
+  | ignoring(Ignoring)  // These patterns replace any earlier ones.
 
 pub data ClosedOrder { order: Order, outcome: Outcome }
 pub data MissedSave { file: Text, when: Interval }  // It was seen, but couldn't be believed.
