@@ -1,3 +1,6 @@
+import ./samples { number }
+import ./values { Values }
+
 fn ms(count: Int) -> Moment { Moment.from_ms(count) }
 
 fn time(count: Int) -> Now {
@@ -133,4 +136,23 @@ test "a scan's find may be as old as the last scan, unless its event follows" {
   if is_reported { backlog.add_reported("a", :finished, ms(5005), time(5005)) }
   expect backlog.see("x", :sets_values, :closed, 5011)
     == span(if is_reported { 5000 } else { 100 }, 5011)
+}
+
+test "a file from downtime that loses a value waits for its writer, and keeps its interval" {
+  whole: Values = Map.of_pairs([("mode", number(1)), ("speed", number(55))])
+  (saved, cut) = (
+    Look { reading: :values(whole), writer: :closed },
+    Look { reading: :values(Map.of_pairs([("mode", number(1))])), writer: :open },
+  )
+
+  var backlog = Backlog.new()
+  backlog.add_scanned("a", ms(0), ms(0), expects_event: false, now: time(5000))
+  expect backlog.settle("a", saved, :adds_split_file, time(5010)) is none
+  for at in [5500, 9000] {
+    expect backlog.settle("a", cut, :adds_split_file, time(at)) is none
+  }
+
+  refilled = Look { ..saved, has_grown: true }
+  expect backlog.settle("a", refilled, :adds_split_file, time(9100)) is none
+  expect backlog.settle("a", refilled, :adds_split_file, time(10_100))?.when == span(0, 9100)
 }
